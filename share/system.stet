@@ -1,0 +1,46 @@
+// A pipe system, as an instructor describes it: junctions on a grid, joined by valves.
+
+pub const column_count = 10
+pub const row_count = 7
+pub const max_junctions = 60
+pub const max_valves = 90
+pub const max_name_length = 24
+pub const max_tag_length = 6
+
+pub type Column = Int where 0 <= it < column_count
+pub type Row = Int where 0 <= it < row_count
+pub data Spot { column: Column, row: Row }
+
+// These may be blank while an exercise is a draft.
+pub type Name = Text where it.char_count() <= max_name_length, "Keep a name to 24 characters."
+pub type Tag = Text where it.char_count() <= max_tag_length, "Keep a tag to 6 characters."
+
+// Pressure passes through every kind of junction, and only a closed valve stops it.
+pub table Kind | label: Str {
+  plain        | "Junction"
+  source       | "Pressure source"
+  pump         | "Pump to repair"
+  essential    | "Essential equipment"
+  equipment    | "Other equipment"
+}
+
+pub data Junction { key id: Int, name: Name, kind: Kind, spot: Spot }
+
+// A valve, with the pipe that it's in. Pressure passes through it in either direction.
+pub data Valve { key id: Int, tag: Tag, from: Int, to: Int, is_stuck_open: Bool = false }
+
+pub data System { junctions: List<Junction> = [], valves: List<Valve> = [] }
+  where junctions.size <= max_junctions, "A system can have up to 60 junctions.",
+    valves.size <= max_valves, "A system can have up to 90 valves.",
+    are_distinct(junctions.map(junction => junction.id)), "Two junctions have the same id.",
+    are_distinct(valves.map(valve => valve.id)), "Two valves have the same id."
+
+pub type Title = Text
+  where not it.is_blank() and it.char_count() <= 80, "Enter a title of up to 80 characters."
+
+pub type Brief = Text where it.char_count() <= 2_000, "Keep the brief to 2,000 characters."
+
+// All that an instructor writes for an exercise.
+pub data Design { title: Title, brief: Brief = "", system: System = System {} }
+
+fn are_distinct(ids: [Int]) -> Bool { Set.of(ids).size == ids.size }
