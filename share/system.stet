@@ -35,6 +35,14 @@ pub data System { junctions: List<Junction> = [], valves: List<Valve> = [] }
     are_distinct(junctions.map(junction => junction.id)), "Two junctions have the same id.",
     are_distinct(valves.map(valve => valve.id)), "Two valves have the same id."
 
+pub fn System.ids_of(self, kind: Kind) -> List<Int> {
+  claim every id: Int {
+    result.has(id) == (any it in @junctions { it.id == id and it.kind == kind })
+  }
+
+  @junctions.filter(junction => junction.kind == kind).map(junction => junction.id)
+}
+
 pub type Title = Text
   where not it.is_blank() and it.char_count() <= 80, "Enter a title of up to 80 characters."
 

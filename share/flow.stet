@@ -1,0 +1,137 @@
+// Where pressure can get to. Everything that the app says about a plan rests on `distances`.
+import ./system { Valve }
+
+// The ids of the junctions along a route. It may be of any length.
+pub spec data Route { ids: List<Int> }
+
+// The route begins at one of the `starts`, and an `open` valve joins each junction to the next.
+pub spec fn is_route(open: [Valve], starts: [Int], ids: [Int]) -> Bool {
+  ids.size > 0
+    and starts.has(ids[0])
+    and every i in 1..ids.size { are_joined(open, ids[i - 1], ids[i]) }
+}
+
+pub spec fn are_joined(open: [Valve], a: Int, b: Int) -> Bool {
+  any valve in open {
+    (valve.from == a and valve.to == b) or (valve.from == b and valve.to == a)
+  }
+}
+
+pub spec fn leads_to(open: [Valve], starts: [Int], route: Route, junction: Int) -> Bool {
+  is_route(open, starts, route.ids) and route.ids[route.ids.size - 1] == junction
+}
+
+pub spec fn has_route(open: [Valve], starts: [Int], junction: Int) -> Bool {
+  any route: Route { leads_to(open, starts, route, junction) }
+}
+
+// Returns the junctions that the `open` valves join to any of the `starts`, each with the number of
+// valves on the shortest route there.
+pub fn distances(open: [Valve], starts: [Int]) -> Map<Int, Int> {
+  claim every junction: Int { result.has(junction) == has_route(open, starts, junction) }
+
+  var reached = Map<Int, Int>()
+  for start in starts {
+    proof start_has_route(open, starts, start)
+    reached[start] = 0
+  }
+
+  var distance = 0
+  loop {
+    invariant every start in starts { reached.has(start) }
+    invariant every junction, _ in reached { has_route(open, starts, junction) }
+
+    next = just_beyond(open, reached)
+    if next.is_empty() {
+      prove every junction: Int {
+        if has_route(open, starts, junction) { reached.has(junction) }
+      } by {
+        no_route_leaves(open, starts, reached, junction)
+      }
+
+      return reached
+    }
+
+    distance += 1
+    spec before = reached
+    for junction in next {
+      invariant every start in starts { reached.has(start) }
+      invariant every known, _ in reached { has_route(open, starts, known) }
+
+      proof routes_go_on(open, starts, before, junction)
+      reached[junction] = distance
+    }
+  }
+}
+
+// Returns the junctions that haven't been reached, but are one open valve from one that has.
+fn just_beyond(open: [Valve], reached: Map<Int, Int>) -> List<Int> {
+  claim every junction in result { is_next_to(open, reached, junction) }
+  claim if result.is_empty() { is_sealed(open, reached) }
+
+  var found = List<Int>()
+  for valve in open {
+    if reached.has(valve.from) and not reached.has(valve.to) { found.push(valve.to) }
+    if reached.has(valve.to) and not reached.has(valve.from) { found.push(valve.from) }
+  }
+
+  found
+}
+
+// ## Proofs
+
+spec fn is_next_to(open: [Valve], reached: Map<Int, Int>, junction: Int) -> Bool {
+  any valve in open {
+    (reached.has(valve.from) and valve.to == junction)
+      or (reached.has(valve.to) and valve.from == junction)
+  }
+}
+
+spec fn is_sealed(open: [Valve], reached: Map<Int, Int>) -> Bool {
+  every valve in open { reached.has(valve.from) == reached.has(valve.to) }
+}
+
+proof fn start_has_route(open: [Valve], starts: [Int], start: Int) {
+  require starts.has(start)
+  claim has_route(open, starts, start)
+
+  prove leads_to(open, starts, Route { ids: [start] }, start)
+}
+
+// Whatever is next to a junction that has a route has one too.
+pub proof fn route_goes_on(open: [Valve], starts: [Int], from: Int, to: Int) {
+  require has_route(open, starts, from) and are_joined(open, from, to)
+  claim has_route(open, starts, to)
+
+  prove every route: Route {
+    if leads_to(open, starts, route, from) { has_route(open, starts, to) }
+  } by {
+    prove leads_to(open, starts, Route { ids: route.ids + [to] }, to)
+  }
+}
+
+proof fn routes_go_on(open: [Valve], starts: [Int], reached: Map<Int, Int>, junction: Int) {
+  require every known, _ in reached { has_route(open, starts, known) }
+  require is_next_to(open, reached, junction)
+  claim has_route(open, starts, junction)
+
+  prove every known: Int {
+    if reached.has(known) and are_joined(open, known, junction) {
+      has_route(open, starts, junction)
+    }
+  } by {
+    route_goes_on(open, starts, known, junction)
+  }
+}
+
+proof fn no_route_leaves(open: [Valve], starts: [Int], reached: Map<Int, Int>, junction: Int) {
+  require is_sealed(open, reached) and every start in starts { reached.has(start) }
+  require has_route(open, starts, junction)
+  claim reached.has(junction)
+
+  prove every route: Route {
+    if leads_to(open, starts, route, junction) { reached.has(junction) }
+  } by {
+    prove every at in 0..route.ids.size { reached.has(route.ids[at]) }
+  }
+}

@@ -1,0 +1,86 @@
+// Small systems for tests, and a slow, plain way to find their routes.
+import ./system { Junction, Kind, Spot, System, Valve }
+
+// Builds a system from words such as "S-A A=P". Each is a valve between two junctions, which is
+// stuck open if it's written "=". The valves' ids count from 1. S and T are sources, P is the pump,
+// E and F are essential equipment, and X, Y and Z are other equipment.
+pub fn sketch(words: Str) -> System {
+  var letters = Set<u8>(), valves = List<Valve>()
+  for i, word in words.split(' ').list() {
+    letters.add(word[0])
+    letters.add(word[2])
+    (id, from, to) = (i + 1, Int(word[0]), Int(word[2]))
+    valves.push(Valve { id, tag: "V{id}", from, to, is_stuck_open: word[1] == '=' })
+  }
+
+  var junctions = List<Junction>()
+  for letter in letters {
+    spot = Spot { column: junctions.size % 10, row: junctions.size / 10 }
+    junctions.push(Junction {
+      id: Int(letter),
+      name: "{Char(letter)}",
+      kind: kind_of(letter),
+      spot,
+    })
+  }
+
+  System { junctions, valves }
+}
+
+table kind_of(letter: u8) -> Kind {
+  'S' or 'T' => :source
+  'P'        => :pump
+  'E' or 'F' => :essential
+  'X'..='Z'  => :equipment
+  else       => :plain
+}
+
+// Turns junctions' ids back into letters.
+pub fn spelled(ids: [Int]) -> Text { ids.map(id => "{Char(u8(id))}").join("") }
+
+// ## Generated systems
+
+const drawn_letters = "STPEXYAB"
+
+pub type LetterIndex = Int where 0 <= it < 8
+pub type Setting = open | closed | stuck_open
+pub data DrawnValve { from: LetterIndex, to: LetterIndex, setting: Setting }
+
+// Returns a system that has a source and a pump, and a plan for it.
+pub fn drawn_system(drawn: [DrawnValve]) -> (System, List<Int>) {
+  var words = "S-A B-P", closed = List<Int>(), count = 2
+  for valve in drawn {
+    (from, to) = (Char(drawn_letters[valve.from]), Char(drawn_letters[valve.to]))
+    if from == to or count == 12 { continue }
+    if ["{from}-{to}", "{to}-{from}"].any(pair => words.replace("=", "-").contains(pair)) {
+      continue
+    }
+
+    words.add(" {from}{if valve.setting == :stuck_open { "=" } else { "-" }}{to}")
+    count += 1
+    if valve.setting == :closed { closed.push(count) }
+  }
+
+  (sketch(words), closed)
+}
+
+// Returns every open route from a source to `target` that passes no junction twice and no other
+// source. It tries them all, and shares no code with the app.
+pub fn every_route(system: System, closed: [Int], target: Int) -> List<List<Int>> {
+  var found = List<List<Int>>(), unfinished: List<List<Int>> = [[target]]
+  while unfinished.pop() is some(route) {
+    if route[0] == Int('S') or route[0] == Int('T') {
+      found.push(route)
+      continue
+    }
+
+    for valve in system.valves {
+      if closed.has(valve.id) and not valve.is_stuck_open { continue }
+      for (near, far) in [(valve.from, valve.to), (valve.to, valve.from)] {
+        if near == route[0] and not route.has(far) { unfinished.push([far] + route) }
+      }
+    }
+  }
+
+  found
+}
