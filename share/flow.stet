@@ -91,7 +91,7 @@ spec fn is_sealed(open: [Valve], reached: Map<Int, Int>) -> Bool {
   every valve in open { reached.has(valve.from) == reached.has(valve.to) }
 }
 
-proof fn start_has_route(open: [Valve], starts: [Int], start: Int) {
+pub proof fn start_has_route(open: [Valve], starts: [Int], start: Int) {
   require starts.has(start)
   claim has_route(open, starts, start)
 

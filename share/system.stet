@@ -51,4 +51,12 @@ pub type Brief = Text where it.char_count() <= 2_000, "Keep the brief to 2,000 c
 // All that an instructor writes for an exercise.
 pub data Design { title: Title, brief: Brief = "", system: System = System {} }
 
-fn are_distinct(ids: [Int]) -> Bool { Set.of(ids).size == ids.size }
+fn are_distinct(ids: [Int]) -> Bool {
+  claim result == (every i in 0..ids.size { every j in 0..i { ids[i] != ids[j] } })
+
+  for i, id in ids {
+    if ids[..i].has(id) { return false }
+  }
+
+  true
+}

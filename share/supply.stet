@@ -1,0 +1,157 @@
+// Which equipment a plan cuts off, and whether it had to.
+import ./flow { Route, are_joined, has_route, is_route, leads_to }
+import ./marking { is_supplied, isolates_pump, live_junctions, open_valves }
+import ./system { Junction, System, Valve }
+
+// Equipment that's cut off needlessly could have stayed supplied with the pump isolated.
+pub data Losses { needless: List<Junction>, unavoidable: List<Junction> }
+
+pub fn losses(system: System, closed: [Int]) -> Losses {
+  claim every it: Junction {
+    result.needless.has(it)
+      == (is_cut_off(system, closed, it) and is_supplied(system, tightest_plan(system), it.id))
+  }
+
+  claim every it: Junction {
+    result.unavoidable.has(it) == (is_cut_off(system, closed, it) and not result.needless.has(it))
+  }
+
+  (live, keepable) = (live_junctions(system, closed), live_junctions(system, tightest_plan(system)))
+  cut_off =
+    system.junctions.filter(it => it.kind is :essential | :equipment and not live.has(it.id))
+  Losses {
+    needless: cut_off.filter(it => keepable.has(it.id)),
+    unavoidable: cut_off.filter(it => not keepable.has(it.id)),
+  }
+}
+
+// Closes the nearest working valve on every side of the pump. No plan does better, as
+// `tightest_plan_is_best` shows, so an exercise can be passed only if this passes it.
+pub fn tightest_plan(system: System) -> List<Int> {
+  claim every valve in system.valves {
+    result.has(valve.id) == (is_in_zone(system, valve.from) != is_in_zone(system, valve.to))
+  }
+
+  zone = flow.distances(stuck_valves(system), system.ids_of(:pump))
+  system.valves.filter(valve => zone.has(valve.from) != zone.has(valve.to)).map(valve => valve.id)
+}
+
+fn stuck_valves(system: System) -> List<Valve> {
+  system.valves.filter(valve => valve.is_stuck_open)
+}
+
+// ## Proofs
+
+spec fn is_cut_off(system: System, closed: [Int], it: Junction) -> Bool {
+  system.junctions.has(it)
+    and it.kind is :essential | :equipment
+    and not is_supplied(system, closed, it.id)
+}
+
+// The zone is the pump, and whatever no valve can part from it.
+spec fn is_in_zone(system: System, junction: Int) -> Bool {
+  has_route(stuck_valves(system), system.ids_of(:pump), junction)
+}
+
+// If any plan isolates the pump, so does the tightest, and it supplies all that the other does.
+pub proof fn tightest_plan_is_best(system: System, other: [Int], junction: Int) {
+  require isolates_pump(system, other)
+  claim isolates_pump(system, tightest_plan(system))
+  claim if is_supplied(system, other, junction) {
+    is_supplied(system, tightest_plan(system), junction)
+  }
+
+  prove every id: Int {
+    if is_in_zone(system, id) { not is_supplied(system, other, id) }
+  } by {
+    zone_is_dead(system, other, id)
+  }
+
+  prove every id in system.ids_of(:source) { not is_in_zone(system, id) } by {
+    flow.start_has_route(open_valves(system, other), system.ids_of(:source), id)
+  }
+
+  prove every id in system.ids_of(:pump) { not is_supplied(system, tightest_plan(system), id) } by {
+    flow.start_has_route(stuck_valves(system), system.ids_of(:pump), id)
+    zone_is_sealed(system, id)
+  }
+
+  prove every route: Route {
+    if leads_to(open_valves(system, other), system.ids_of(:source), route, junction) {
+      is_supplied(system, tightest_plan(system), junction)
+    }
+  } by {
+    route_stays_open(system, other, route.ids, route.ids.size - 1)
+  }
+}
+
+proof fn zone_is_dead(system: System, closed: [Int], junction: Int) {
+  require isolates_pump(system, closed) and is_in_zone(system, junction)
+  claim not is_supplied(system, closed, junction)
+
+  prove every route: Route {
+    if leads_to(stuck_valves(system), system.ids_of(:pump), route, junction) {
+      not is_supplied(system, closed, junction)
+    }
+  } by {
+    stuck_route_is_dead(system, closed, route.ids, route.ids.size - 1)
+  }
+}
+
+proof fn stuck_route_is_dead(system: System, closed: [Int], ids: [Int], at: Int) {
+  require isolates_pump(system, closed)
+  require is_route(stuck_valves(system), system.ids_of(:pump), ids) and 0 <= at < ids.size
+  claim not is_supplied(system, closed, ids[at])
+
+  if at == 0 { return }
+  stuck_route_is_dead(system, closed, ids, at - 1)
+  if is_supplied(system, closed, ids[at]) {
+    flow.route_goes_on(open_valves(system, closed), system.ids_of(:source), ids[at], ids[at - 1])
+  }
+}
+
+proof fn zone_is_sealed(system: System, junction: Int) {
+  require every id in system.ids_of(:source) { not is_in_zone(system, id) }
+  require is_in_zone(system, junction)
+  claim not is_supplied(system, tightest_plan(system), junction)
+
+  open = open_valves(system, tightest_plan(system))
+  prove every valve in open {
+    is_in_zone(system, valve.from) == is_in_zone(system, valve.to)
+  } by {
+    if valve.is_stuck_open and is_in_zone(system, valve.from) {
+      flow.route_goes_on(stuck_valves(system), system.ids_of(:pump), valve.from, valve.to)
+    }
+
+    if valve.is_stuck_open and is_in_zone(system, valve.to) {
+      flow.route_goes_on(stuck_valves(system), system.ids_of(:pump), valve.to, valve.from)
+    }
+  }
+
+  prove every route: Route { not leads_to(open, system.ids_of(:source), route, junction) } by {
+    if is_route(open, system.ids_of(:source), route.ids) {
+      prove every at in 0..route.ids.size { not is_in_zone(system, route.ids[at]) }
+    }
+  }
+}
+
+proof fn route_stays_open(system: System, other: [Int], ids: [Int], at: Int) {
+  require every id: Int {
+    if is_in_zone(system, id) { not is_supplied(system, other, id) }
+  }
+
+  require is_route(open_valves(system, other), system.ids_of(:source), ids) and 0 <= at < ids.size
+  claim is_supplied(system, other, ids[at]) and is_supplied(system, tightest_plan(system), ids[at])
+
+  sources = system.ids_of(:source)
+  (open, open_in_tightest) =
+    (open_valves(system, other), open_valves(system, tightest_plan(system)))
+  if at == 0 {
+    flow.start_has_route(open, sources, ids[0])
+    flow.start_has_route(open_in_tightest, sources, ids[0])
+  } else {
+    route_stays_open(system, other, ids, at - 1)
+    flow.route_goes_on(open, sources, ids[at - 1], ids[at])
+    flow.route_goes_on(open_in_tightest, sources, ids[at - 1], ids[at])
+  }
+}

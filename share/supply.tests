@@ -1,0 +1,43 @@
+import ./sketches { DrawnValve, drawn_system, every_route, sketch, spelled }
+
+// Returns the letters of what's cut off needlessly, and of what's cut off unavoidably.
+fn lost(words: Str, closed: [Int]) -> (Text, Text) {
+  found = losses(sketch(words), closed)
+  (spelled(found.needless.map(it => it.id)), spelled(found.unavoidable.map(it => it.id)))
+}
+
+test "equipment that only the pump feeds can't be kept" {
+  expect lost("S-A A-P P-X A-Y", [2]) == ("", "X")
+}
+
+test "closing a valve too far upstream cuts equipment off needlessly" {
+  expect lost("S-A A-P P-X A-Y A-E", [1]) == ("YE", "X")
+}
+
+test "a stuck valve takes more equipment out with the pump" {
+  expect lost("S-A A=P A-Y S-X", [1]) == ("", "Y")
+}
+
+test "equipment that can be fed round the other way isn't unavoidable" {
+  expect lost("S-P P-X X-B B-S", [1, 2, 4]) == ("X", "")
+}
+
+test "a loss is needless just when some isolating plan avoids it" (drawn: List<DrawnValve>) {
+  (system, closed) = drawn_system(drawn[..min(drawn.size, 5)])
+  isolating = every_plan(system).filter(plan => every_route(system, plan, Int('P')).is_empty())
+  if isolating.is_empty() { return }
+
+  needless = system.junctions.filter(it => {
+    it.name is "E" | "X" | "Y"
+      and every_route(system, closed, it.id).is_empty()
+      and isolating.any(plan => not every_route(system, plan, it.id).is_empty())
+  })
+
+  expect losses(system, closed).needless == needless
+}
+
+fn every_plan(system: System) -> List<List<Int>> {
+  var plans: List<List<Int>> = [[]]
+  for valve in system.valves { plans.append(plans.map(plan => plan + [valve.id])) }
+  plans
+}
