@@ -29,6 +29,10 @@ pub data Junction { key id: Int, name: Name, kind: Kind, spot: Spot }
 // A valve, with the pipe that it's in. Pressure passes through it in either direction.
 pub data Valve { key id: Int, tag: Tag, from: Int, to: Int, is_stuck_open: Bool = false }
 
+pub fn Valve.other_end(self, junction: Int) -> Int? {
+  if @from == junction { @to } else if @to == junction { @from } else { none }
+}
+
 pub data System { junctions: List<Junction> = [], valves: List<Valve> = [] }
   where junctions.size <= max_junctions, "A system can have up to 60 junctions.",
     valves.size <= max_valves, "A system can have up to 90 valves.",

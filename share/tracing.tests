@@ -1,0 +1,54 @@
+import ./sketches { DrawnValve, drawn_system, every_route, sketch, spelled }
+import ./system { Junction, Kind, Spot }
+
+fn routes_of(words: Str, closed: [Int]) -> List<Text> {
+  trace(sketch(words), closed).routes.map(route => spelled(route))
+}
+
+test "every open route is listed, shortest first" {
+  expect routes_of("S-A A-B B-P A-P T-P", []) == ["TP", "SAP", "SABP"]
+  expect routes_of("S-A A-B B-P A-P T-P", [4, 5]) == ["SABP"]
+  expect routes_of("S-A A-B B-P A-P T-P", [1, 5]).is_empty()
+}
+
+test "a dead end or a loop that's under pressure isn't a route" {
+  expect routes_of("S-A A-P A-X A-B B-C C-A", []) == ["SAP"]
+}
+
+test "a route begins at the last source that it passes" {
+  expect routes_of("S-T T-P", []) == ["TP"]
+}
+
+test "the routes are the shortest of those that trying them all finds" (drawn: List<DrawnValve>) {
+  (system, closed) = drawn_system(drawn)
+  (found, all) = (trace(system, closed), every_route(system, closed, Int('P')))
+  expect found.routes.all(route => all.has(route))
+    and Set.of(found.routes).size == found.routes.size
+  expect found.routes.map(it => it.size) == all.map(it => it.size).sorted()[..min(all.size, 12)]
+  expect found.has_more == (all.size > 12)
+}
+
+test "a mesh with millions of routes gives the twelve shortest" {
+  found = trace(mesh(7), [])
+  expect found.has_more and Set.of(found.routes).size == 12
+  expect found.routes.all(route => route.size == 13)
+}
+
+// A square of junctions, with the source and the pump in opposite corners.
+fn mesh(side: Int) -> System {
+  var junctions = List<Junction>(), valves = List<Valve>()
+  for id in 0..side * side {
+    spot = Spot { column: id % side, row: id / side }
+    kind: Kind = if id == 0 { :source } else if id == side * side - 1 { :pump } else { :plain }
+    junctions.push(Junction { id, name: "J{id}", kind, spot })
+    if spot.column > 0 {
+      valves.push(Valve { id: valves.size, tag: "", from: id - 1, to: id })
+    }
+
+    if spot.row > 0 {
+      valves.push(Valve { id: valves.size, tag: "", from: id - side, to: id })
+    }
+  }
+
+  System { junctions, valves }
+}
