@@ -39,6 +39,9 @@ pub data System { junctions: List<Junction> = [], valves: List<Valve> = [] }
     are_distinct(junctions.map(junction => junction.id)), "Two junctions have the same id.",
     are_distinct(valves.map(valve => valve.id)), "Two valves have the same id."
 
+pub fn System.junction(self, id: Int) -> read Junction? { @junctions.first_where(it => it.id == id) }
+pub fn System.valve(self, id: Int) -> read Valve? { @valves.first_where(it => it.id == id) }
+
 pub fn System.ids_of(self, kind: Kind) -> List<Int> {
   claim every id: Int {
     result.has(id) == (any it in @junctions { it.id == id and it.kind == kind })

@@ -1,0 +1,60 @@
+import ./sketches { sketch }
+import ./system { Spot }
+
+// Puts the junctions of a sketch at these columns and rows, in the order that it first names them.
+fn placed(words: Str, spots: [(Int, Int)]) -> System {
+  System { junctions, valves } = take sketch(words)
+  var moved = junctions
+  for i, (column, row) in spots { moved[i].spot = Spot { column, row } }
+  System { junctions: moved, valves }
+}
+
+test "a system that can be solved, and is clearly drawn, is ready" {
+  expect is_ready(sketch("E-S S-A A=P P-X"))
+}
+
+test "a system needs a source and just one pump" {
+  expect problems(System {}) == ["Add a pressure source.", "Add the pump to be repaired."]
+  var two_pumps = sketch("S-P P-A")
+  two_pumps.junctions[2].kind = :pump
+  expect problems(two_pumps) == ["Only one pump can be the one to repair."]
+}
+
+test "everything has to be joined to a source" {
+  expect problems(sketch("S-A P-X")) == ["Join P, X to a pressure source."]
+}
+
+test "a system that no plan can pass is refused, with the reason" {
+  expect problems(sketch("S=A A=P"))
+    == ["No plan can pass, since stuck valves join a source to the pump."]
+  expect problems(sketch("S-P P-X X-E"))
+    == ["No plan can pass, since isolating the pump always cuts off E."]
+}
+
+test "names and tags have to tell the parts apart" {
+  var unclear = sketch("S-A A-P")
+  unclear.junctions[1].name = " s"
+  unclear.valves[0].tag = " "
+  expect problems(unclear) == ["More than one junction is called  s.", "Give every valve a tag."]
+}
+
+test "a drawing mustn't suggest a joint that isn't there" {
+  expect problems(sketch("S-A S-P")) == ["The pipe of V2 runs through A."]
+  expect problems(placed("S-A S-P", [(0, 0), (2, 1), (3, 2)]))
+    == ["The pipes of V1 and V2 overlap."]
+  expect problems(placed("S-P P-S", [(0, 0), (1, 1)])) == ["V1 and V2 join the same two junctions."]
+  expect problems(placed("S-P", [(1, 1), (1, 1)])) == ["S and P are on the same spot."]
+}
+
+test "pipes may cross, but not at a valve or a bend" {
+  expect is_ready(placed("S-P T-X", [(0, 1), (3, 1), (1, 0), (1, 3)]))
+  expect not is_ready(placed("S-P T-X", [(0, 1), (2, 1), (1, 0), (1, 3)]))
+  expect not is_ready(placed("S-P T-X", [(0, 2), (2, 1), (5, 2), (2, 3)]))
+}
+
+test "a valve has to join two junctions that exist" {
+  var loose = sketch("S-P P-A")
+  loose.junctions.truncate(2)
+  expect problems(loose) == ["V2 has lost a junction. Remove it."]
+  expect problems(sketch("S-P P-P")) == ["V2 joins a junction to itself."]
+}
