@@ -18,7 +18,9 @@ pub fn course_of(system: System, valve: Valve) -> Course? {
 }
 
 // The valve goes in the middle of the longer leg.
-pub fn Course.is_valve_upright(self) -> Bool { (@end.y - @start.y).abs() > (@end.x - @start.x).abs() }
+pub fn Course.is_valve_upright(self) -> Bool {
+  (@end.y - @start.y).abs() > (@end.x - @start.x).abs()
+}
 
 pub fn Course.valve_point(self) -> Point {
   far = if @is_valve_upright() { @end } else { @start }

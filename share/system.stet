@@ -39,7 +39,10 @@ pub data System { junctions: List<Junction> = [], valves: List<Valve> = [] }
     are_distinct(junctions.map(junction => junction.id)), "Two junctions have the same id.",
     are_distinct(valves.map(valve => valve.id)), "Two valves have the same id."
 
-pub fn System.junction(self, id: Int) -> read Junction? { @junctions.first_where(it => it.id == id) }
+pub fn System.junction(self, id: Int) -> read Junction? {
+  @junctions.first_where(it => it.id == id)
+}
+
 pub fn System.valve(self, id: Int) -> read Valve? { @valves.first_where(it => it.id == id) }
 
 pub fn System.ids_of(self, kind: Kind) -> List<Int> {
@@ -59,7 +62,9 @@ pub type Brief = Text where it.char_count() <= 2_000, "Keep the brief to 2,000 c
 pub data Design { title: Title, brief: Brief = "", system: System = System {} }
 
 fn are_distinct(ids: [Int]) -> Bool {
-  claim result == (every i in 0..ids.size { every j in 0..i { ids[i] != ids[j] } })
+  claim result == (every i in 0..ids.size {
+    every j in 0..i { ids[i] != ids[j] }
+  })
 
   for i, id in ids {
     if ids[..i].has(id) { return false }

@@ -1,11 +1,71 @@
 // What instructors do to exercises.
+import calls { Edit, Seen }
 import server/backend { Staff, Tx }
-import ../share/system { Design }
-import ./state { Exercise, State }
+import ../share/problems
+import ../share/system { Design, System, Title }
+import ./access
+import ./exercises { Version }
+import ./samples
+import ./state { Exercise, State, Status }
 
 // Adds a draft, and returns its id.
 export mutation create(_: Staff, edit db: State, edit tx: Tx, design: Design) -> Text {
+  add_draft(edit db, edit tx, design)
+}
+
+// Adds a draft that has the same design as another exercise, and returns its id.
+export mutation duplicate(staff: Staff, edit db: State, edit tx: Tx, id: Text) -> Text {
+  design = access.exercise_to_manage(db, staff, id).design
+  title = Title.of("{design.title} (copy)") else design.title
+  add_draft(edit db, edit tx, Design { ..design, title })
+}
+
+// Adds the samples as drafts, apart from any whose title is taken. Returns how many it added.
+export mutation add_samples(_: Staff, edit db: State, edit tx: Tx) -> Int {
+  titles = db.exercises.all().map(row => row.value().design.title)
+  missing = samples.all().filter(sample => not titles.has(sample.title))
+  for sample in missing { _ = add_draft(edit db, edit tx, sample) }
+  missing.size
+}
+
+export mutation save(staff: Staff, edit db: State, id: Text, change: Edit<Design>) -> Design {
+  saved = access.exercise_to_manage(db, staff, id)
+  design = change.over(saved.design)
+  if design == saved.design { return design }
+  if saved.status != :draft {
+    check_ready(design.system, "Trainees can see this exercise, so it can't be saved like this.")
+  }
+
+  db.exercises.put(id, Exercise { ..saved, design, revision: saved.revision + 1 })
+  design
+}
+
+export mutation set_status(staff: Staff, edit db: State, seen: Seen<Version>, status: Status) {
+  id = seen.value.id
+  saved = access.exercise_to_manage(db, staff, id)
+  seen.check_unchanged(Version.of(id, saved))
+  if status != :draft {
+    check_ready(saved.design.system, "This exercise isn't ready for trainees.")
+  }
+
+  db.exercises.put(id, Exercise { ..saved, status })
+}
+
+export mutation delete(staff: Staff, edit db: State, seen: Seen<Version>) {
+  id = seen.value.id
+  saved = access.exercise_to_manage(db, staff, id)
+  seen.check_unchanged(Version.of(id, saved))
+  db.exercises.remove(id)
+}
+
+fn add_draft(edit db: State, edit tx: Tx, design: Design) -> Text {
   id = tx.new_id()
   db.exercises.insert(id, Exercise { design })
   id
+}
+
+fn check_ready(system: System, refusal: Str) {
+  if not problems.is_ready(system) {
+    fail calls.invalid("{refusal} {problems.problems(system)[0]}")
+  }
 }

@@ -6,10 +6,22 @@ import ./state { State }
 
 pub type Status = state.Status
 
-pub data Exercise { key id: Text, design: Design, status: Status, revision: Int }
+// Which exercise someone was looking at, and how it stood. The page sends this back with a
+// decision, which is refused if the exercise has changed since.
+pub data Version { id: Text, revision: Int, status: Status }
 
-pub fn shown(id: Str, saved: state.Exercise) -> Exercise {
-  Exercise { id, design: saved.design, status: saved.status, revision: saved.revision }
+pub fn Version.of(id: Str, saved: state.Exercise) -> Version {
+  Version { id, revision: saved.revision, status: saved.status }
+}
+
+pub data Exercise { version: Version, design: Design }
+
+fn shown(id: Str, saved: state.Exercise) -> Exercise {
+  Exercise { version: Version.of(id, saved), design: saved.design }
+}
+
+export query one(user: User, db: State, id: Text) -> Exercise {
+  shown(id, access.exercise(db, user, id))
 }
 
 export query list(user: User, db: State) -> List<Exercise> {

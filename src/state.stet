@@ -3,6 +3,7 @@
 import server/members
 import server/saved_state
 import server/store
+import ../share/problems
 import ../share/system { Design }
 import ./roles { Role }
 
@@ -54,5 +55,14 @@ pub State is saved_state.Stored {
     by_instructor = is_instructor or exercises.all_changes(before.exercises, (_, _, _) => false)
     kept_by_instructor = tx.keeps_rule("only an instructor can change an exercise", by_instructor)
     proved require kept_by_instructor
+
+    can_be_passed = exercises.all_new_values(
+      before.exercises,
+      exercise => (exercise.status, exercise.design.system),
+      ((status, system)) => status == :draft or problems.is_ready(system),
+    )
+    kept_can_be_passed =
+      tx.keeps_rule("trainees only see exercises that can be passed", can_be_passed)
+    proved require kept_can_be_passed
   }
 }

@@ -1,5 +1,6 @@
 // These tests break each rule in `State.rules` on purpose. The mutations never do, so nothing else
 // would notice if a rule were weakened or removed.
+import ./samples
 
 // Ines and Ivan are instructors, and everyone else is a trainee.
 fn role_of(user_id: Str) -> Role {
@@ -34,4 +35,16 @@ test "only an instructor can change an exercise" {
   expect broken_rule("ines", db => db.exercises.put(id, other)) is none
   expect broken_rule("ann", db => db.exercises.put(id, other)) == rule
   expect broken_rule("ann", db => db.exercises.remove("draft")) == rule
+}
+
+test "trainees only see exercises that can be passed" {
+  status = each(Status.open, Status.closed)
+  expect broken_rule("ines", db => db.exercises.put("draft", Exercise {
+    design: samples.diesel(),
+    status,
+  })) is none
+
+  expect broken_rule("ines", db => {
+    _ = db.exercises.update("draft", it => { it.status = status })
+  }) == "trainees only see exercises that can be passed"
 }

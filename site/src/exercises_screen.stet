@@ -9,7 +9,7 @@ view ExercisesScreen() at "/" in Shell {
     <h1>"Exercises"</h1>
     if @listed.is_empty() { <p class="empty">"There are no exercises yet."</p> }
     <ul class="list">
-      for exercise in @listed { <li>{exercise.design.title}</li> }
+      for exercise in @listed key exercise.version.id { <li>{exercise.design.title}</li> }
     </ul>
   </main>
 }

@@ -1,0 +1,105 @@
+import server/scenarios { TestClient }
+import ./account { joined, signed_in }
+import ./main { play }
+import ./people { invited }
+
+with scenarios
+
+pub fn version_of(client: TestClient, id: Str) -> Seen<Version> {
+  Seen.of(client.send(Server.exercises.one(id)).version)
+}
+
+pub fn change_status(instructor: TestClient, id: Str, status: Status) {
+  instructor.send(Server.authoring.set_status(version_of(instructor, id), status))
+}
+
+// Adds an exercise, opens it to trainees and returns its id.
+pub fn opened(instructor: TestClient, design: Design = samples.cooling_water()) -> Text {
+  id = instructor.send(Server.authoring.create(design))
+  change_status(instructor, id, :open)
+  id
+}
+
+pub fn change_design(instructor: TestClient, id: Str, make_edit: fn(edit Design)) {
+  saved = instructor.send(Server.exercises.one(id)).design
+  var design = copy saved
+  make_edit(edit design)
+  _ = instructor.send(Server.authoring.save(id, Edit.of(saved, design)))
+}
+
+test "the samples are added once, and each can be opened" {
+  play(() => {
+    (admin, ann) = (signed_in("admin"), joined("ann"))
+    expect admin.send(Server.authoring.add_samples()) == 3
+    expect admin.send(Server.authoring.add_samples()) == 0
+    for it in admin.send(Server.exercises.list()) { change_status(admin, it.version.id, :open) }
+    expect ann.send(Server.exercises.list()).size == 3
+  })
+}
+
+test "a draft may be unfinished, but then it can't be shown to trainees" {
+  play(() => {
+    admin = signed_in("admin")
+    id = admin.send(Server.authoring.create(Design { title: "Empty" }))
+    change_design(admin, id, design => { design.brief = "To do" })
+    for status in [Status.open, Status.closed] {
+      expect change_status(admin, id, status) fails e
+        and e.message == "This exercise isn't ready for trainees. Add a pressure source."
+    }
+  })
+}
+
+test "an open exercise can be edited, but not so that no plan passes" {
+  play(() => {
+    admin = signed_in("admin")
+    id = opened(admin)
+    expect change_design(admin, id, it => { it.system.valves[1].is_stuck_open = true }) fails e
+      and e.message.ends_with("always cuts off Generator cooler.")
+    expect admin.send(Server.exercises.one(id)).design == samples.cooling_water()
+    change_design(admin, id, design => { design.title = "Renamed" })
+    expect admin.send(Server.exercises.one(id)).design.title == "Renamed"
+  })
+}
+
+test "an instructor can't overwrite, open or delete what a colleague has just changed" {
+  play(() => {
+    (admin, (ines, _)) = (signed_in("admin"), invited("ines", :instructor))
+    design = samples.cooling_water()
+    id = admin.send(Server.authoring.create(design))
+    seen = version_of(admin, id)
+    change_design(ines, id, it => { it.title = "Hers" })
+
+    overwrite = Edit.of(design, Design { ..design, title: "Mine" })
+    expect admin.send(Server.authoring.save(id, overwrite)) fails e
+      and e.code == "changed_elsewhere"
+    expect admin.send(Server.authoring.set_status(seen, :open)) fails e
+      and e.code == "changed_elsewhere"
+    expect admin.send(Server.authoring.delete(seen)) fails e and e.code == "changed_elsewhere"
+    admin.send(Server.authoring.delete(version_of(admin, id)))
+    expect ines.send(Server.exercises.list()).is_empty()
+  })
+}
+
+test "a copy is a draft, which a trainee can't tell from nothing" {
+  play(() => {
+    (admin, ann) = (signed_in("admin"), joined("ann"))
+    id = admin.send(Server.authoring.duplicate(opened(admin)))
+    copied = admin.send(Server.exercises.one(id))
+    expect copied.design.title == "Cooling water booster (copy)" and copied.version.status == :draft
+    expect ann.post_call(Server.exercises.one(id)).body
+      == ann.post_call(Server.exercises.one("none")).body
+    expect ann.send(Server.exercises.one(id)) fails e and e.kind is :not_found
+  })
+}
+
+test "a trainee can't change an exercise" {
+  play(() => {
+    (id, ann) = (opened(signed_in("admin")), joined("ann"))
+    expect change_design(ann, id, design => { design.title = "Easy" }) fails e
+      and e.kind is :forbidden
+    expect change_status(ann, id, :closed) fails e and e.kind is :forbidden
+    expect ann.send(Server.authoring.delete(version_of(ann, id))) fails e and e.kind is :forbidden
+    expect ann.send(Server.authoring.duplicate(id)) fails e and e.kind is :forbidden
+    expect ann.send(Server.authoring.add_samples()) fails e and e.kind is :forbidden
+  })
+}
