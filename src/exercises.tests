@@ -1,4 +1,4 @@
-import test_tabs
+import test_tabs { css }
 import server/scenarios { anonymous }
 import ./account { joined, signed_in }
 import ./authoring
@@ -13,5 +13,19 @@ test "a draft is listed for instructors, and for nobody else" with test_tabs {
     expect admin.open_tab("/").is_visible("Cooling loop")
     expect ann.send(Server.exercises.list()).is_empty()
     expect anonymous().send(Server.exercises.list()) fails e and e.kind is :signed_out
+  })
+}
+
+test "an instructor adds the samples, and each card says what's in its system" with test_tabs {
+  play(() => {
+    tab = signed_in("admin").open_tab("/")
+    expect tab.has_text(css(".empty"), "There are no exercises yet.")
+    tab.click("Add samples")
+    expect tab.texts(css(".exercise-card h2"))
+      == ["Cooling water booster", "Firewater ring main", "Diesel transfer"]
+    expect tab.texts(css(".size"))
+      == ["7 valves · 1 source", "14 valves · 2 sources", "15 valves · 3 sources"]
+    tab.click("Add samples")
+    expect tab.is_visible("You already have all of the samples.")
   })
 }

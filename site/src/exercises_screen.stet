@@ -1,15 +1,78 @@
-// The first screen, which lists the exercises.
-import ../../src/exercises
+// The first screen, which has a card for each exercise.
+import widgets/toasts
+import ../../src/account
+import ../../src/authoring
+import ../../src/exercises { Exercise }
+import ./badges { StatusBadge }
+import ./diagram { Thumbnail }
 import ./layout { Shell }
 
 view ExercisesScreen() at "/" in Shell {
   live listed = await Server.exercises.list()
+  live is_instructor = await Server.account.is_instructor()
 
   <main class="flow">
-    <h1>"Exercises"</h1>
-    if @listed.is_empty() { <p class="empty">"There are no exercises yet."</p> }
-    <ul class="list">
-      for exercise in @listed key exercise.version.id { <li>{exercise.design.title}</li> }
+    <header>
+      <hgroup>
+        <h1>"Exercises"</h1>
+        if @is_instructor {
+          <p>"Build a pipe system, open it to your trainees, and see how they'd isolate it."</p>
+        }
+      </hgroup>
+      if @is_instructor { <AddButtons/> }
+    </header>
+    if @listed.is_empty() {
+      <p class="empty">
+        if @is_instructor {
+          "There are no exercises yet. Build one, or add the samples to start from."
+        } else {
+          "Your instructor hasn't opened any exercises yet."
+        }
+      </p>
+    }
+    <ul class="exercise-cards">
+      for exercise in @listed key exercise.version.id {
+        <ExerciseCard exercise={exercise} is_instructor={@is_instructor}/>
+      }
     </ul>
   </main>
+}
+
+view AddButtons() {
+  <div class="row">
+    <button
+      on.click={
+        added = await Server.authoring.add_samples()
+        toasts.show(
+          if added == 0 {
+            "You already have all of the samples."
+          } else {
+            "Added {added.with_noun("draft", "drafts")}. Trainees see an exercise once you open it."
+          }
+        )
+      }
+    >
+      "Add samples"
+    </button>
+  </div>
+}
+
+view ExerciseCard(exercise: Exercise, is_instructor: Bool) {
+  live system = exercise.design.system
+
+  <li class="card exercise-card">
+    <Thumbnail system={@system}/>
+    <div>
+      <h2><a href="/exercises/{exercise.version.id}">{exercise.design.title}</a></h2>
+      <p class="muted size">
+        "{@system.valves.size.with_noun("valve", "valves")} · "
+        {@system.ids_of(:source).size.with_noun("source", "sources")}
+      </p>
+      <p class="row standing">
+        if is_instructor or exercise.version.status == :closed {
+          <StatusBadge status={exercise.version.status}/>
+        }
+      </p>
+    </div>
+  </li>
 }

@@ -1,0 +1,84 @@
+// The symbols of a drawing. As on a real piping diagram, a closed valve is filled in.
+import icons { Icon }
+import ../../share/courses { Course, Point }
+import ../../share/system { Junction, Kind, System, Valve }
+import ./geometry { free_side, name_lines, placed_at, polyline }
+
+// The casing is the color of the paper, so that a pipe seems to pass over one that it crosses.
+pub view PipeRun(points: [Point], ...g) {
+  <g class="pipe" ...>
+    <polyline class="casing" points={polyline(points)}/>
+    <polyline class="bore" points={polyline(points)}/>
+  </g>
+}
+
+pub view ValveSymbol(valve: Valve, course: Course, is_closed: Bool, ...g) {
+  live is_upright = course.is_valve_upright()
+
+  <g
+    class="valve"
+    class.closed={is_closed}
+    class.stuck={valve.is_stuck_open}
+    transform={placed_at(course.valve_point())}
+    ...
+  >
+    <circle class="target" r="27"/>
+    <g transform={if @is_upright { "rotate(90)" }}>
+      <Bowtie/>
+    </g>
+    <text
+      class="tag"
+      class.upright={@is_upright}
+      x={if @is_upright { -19 } else { 0 }}
+      y={if @is_upright { 5 } else { 31 }}
+    >
+      {valve.tag}
+    </text>
+    if valve.is_stuck_open {
+      <text
+        class="remark"
+        class.upright={@is_upright}
+        x={if @is_upright { 19 } else { 0 }}
+        y={if @is_upright { 4 } else { -19 }}
+      >
+        "stuck open"
+      </text>
+    }
+  </g>
+}
+
+pub view Bowtie() { <path class="bowtie" d="M-16,-11 L16,11 V-11 L-16,11 Z"/> }
+
+pub view JunctionSymbol(system: System, junction: Junction, ...g) {
+  live side = free_side(system, junction)
+  live lines = name_lines(junction.name)
+  live reach = if junction.kind == :plain { 8 } else { 24 }
+  live top = if @side == :below { @reach + 19 } else { 8 - @reach - 17 * @lines.size }
+
+  <g class="junction kind-{junction.kind.name}" transform={placed_at(Point.of(junction.spot))} ...>
+    <circle class="target" r="32"/>
+    <Shape kind={junction.kind}/>
+    for i, line in @lines key i {
+      <text class="name {@side.name}" x={if @side == :beside { 14 } else { 0 }} y={@top + 17 * i}>
+        {line}
+      </text>
+    }
+  </g>
+}
+
+pub view Shape(kind: Kind) {
+  match kind {
+    :plain => <circle class="body" r="7"/>
+    :source | :pump => <circle class="body" r="24"/>
+    :essential | :equipment => <rect class="body" x="-24" y="-22" width="48" height="44" rx="7"/>
+  }
+  <g class="glyph" transform="translate(-13 -13)">
+    match kind {
+      :plain => {}
+      :source => <Icon name={icons.gauge}/>
+      :pump => <Icon name={icons.wrench}/>
+      :essential => <Icon name={icons.shield_check}/>
+      :equipment => <Icon name={icons.cog}/>
+    }
+  </g>
+}
