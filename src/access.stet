@@ -2,11 +2,14 @@
 // user themselves. An export that takes `Staff` is only for instructors and admins.
 
 import calls
-import server/backend { Staff, User }
+import server/backend { Staff, Tx, User }
+import server/private_rows { Private }
 import ./roles { Role }
-import ./state { Exercise, State }
+import ./state { Attempt, AttemptKey, Exercise, State }
 
 pub fn is_instructor(user: User) -> Bool { user.role >= Role.instructor.rank() }
+
+// ## Exercises
 
 fn may_see(user: User, saved: Exercise) -> Bool { saved.status != :draft or is_instructor(user) }
 
@@ -25,4 +28,42 @@ pub fn exercise(db: State, user: User, id: Str) -> Exercise {
 // The instructors share all of the exercises.
 pub fn exercise_to_manage(db: State, _: Staff, id: Str) -> Exercise {
   db.exercises.get(id) else fail calls.not_found(no_exercise)
+}
+
+// Instructors try plans in the page, which saves nothing and so doesn't lock the exercise.
+pub fn exercise_to_attempt(db: State, tx: Tx, user: User, id: Str) -> Exercise {
+  if tx.role >= Role.instructor.rank() { fail calls.forbidden("Only trainees can submit plans.") }
+  saved = exercise(db, user, id)
+  if saved.status != :open {
+    fail calls.forbidden("This exercise has been closed, so it takes no more plans.")
+  }
+
+  saved
+}
+
+// ## Attempts
+
+// Looks inside a trainee's row, if it's the user's own or the user is an instructor.
+pub fn readable<T>(user: User, stored: Private<T>) -> read T? {
+  from stored
+
+  claim (result is not none) == (stored.owner == user.id or user.role >= Role.instructor.rank())
+
+  stored.read(private_rows.read_as(if is_instructor(user) { stored.owner } else { user.id }))
+}
+
+// Someone else's attempt gets the same answer as one that was never made.
+pub fn attempt(db: State, user: User, key: AttemptKey) -> Attempt {
+  if db.attempts.get(key) is some(stored) and readable(user, stored) is some(saved) { return saved }
+  fail calls.not_found("There's no such attempt, or it isn't yours.")
+}
+
+pub fn attempts_at(db: State, user: User, exercise_id: Str) -> List<(AttemptKey, Attempt)> {
+  rows = if is_instructor(user) {
+    db.attempts.all().under(exercise_id).to_list()
+  } else {
+    db.attempts.all().under((exercise_id, user.id)).to_list()
+  }
+
+  rows.filter_map(((key, stored)) => (key, copy try readable(user, stored)))
 }

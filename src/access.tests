@@ -2,7 +2,8 @@ import server/access_test { Customer }
 import server/scenarios { anonymous }
 import server/two_worlds
 import ./account { joined, signed_in }
-import ./authoring { opened }
+import ./attempts { attempted }
+import ./authoring { opened, version_of }
 import ./main { play }
 import ./people { invited }
 
@@ -14,6 +15,7 @@ test "each route keeps users apart" with scenarios {
     :shared("/_calls/account/join"),
     :shared("/_calls/reset/*"),
     :shared("/_calls/exercises/*"),
+    :shared_input("POST /_calls/attempts/submit", "id"),  // This is the exercise's id.
   ])
 }
 
@@ -33,6 +35,16 @@ test "only staff can tell what a member's email address is" with scenarios {
   })
 }
 
+test "a trainee can't tell that another has made an attempt" with scenarios {
+  set_time_limit(5m)
+  two_worlds.run(play, worlds => {
+    (id, ann, bo) = (opened(signed_in("admin")), joined("ann"), joined("bo"))
+    submit = Server.attempts.submit(version_of(ann, id), [2], "Suction only")
+    _ = worlds.secretly(owner: ann, outsiders: [bo, anonymous()], () => ann.post_call(submit))
+    _ = attempted(bo, id, [2, 3])
+  })
+}
+
 // List what a lower role may use after `except`, so that a route that's added later is refused too.
 const only_for_admins = """
   /_calls/people/* except /_calls/people/list /_calls/people/invite /_calls/people/withdraw
@@ -46,6 +58,7 @@ fn set_up_users(name: Str) -> Customer {
   expect signed_out.post("/_calls/sign_out", "").status() == 204
   ((clerk, _), (leaver, leaver_id)) =
     (invited("clerk-{name}", :instructor), invited("left-{name}", :instructor))
+  _ = attempted(user, opened(admin), [2, 3])
   _ = opened(admin)
   Customer {
     people: [user],

@@ -30,6 +30,7 @@ export mutation add_samples(_: Staff, edit db: State, edit tx: Tx) -> Int {
 
 export mutation save(staff: Staff, edit db: State, id: Text, change: Edit<Design>) -> Design {
   saved = access.exercise_to_manage(db, staff, id)
+  check_not_attempted(db, id, "edited. Make a copy to change it")
   design = change.over(saved.design)
   if design == saved.design { return design }
   if saved.status != :draft {
@@ -44,7 +45,9 @@ export mutation set_status(staff: Staff, edit db: State, seen: Seen<Version>, st
   id = seen.value.id
   saved = access.exercise_to_manage(db, staff, id)
   seen.check_unchanged(Version.of(id, saved))
-  if status != :draft {
+  if status == :draft {
+    check_not_attempted(db, id, "hidden. Close it instead")
+  } else {
     check_ready(saved.design.system, "This exercise isn't ready for trainees.")
   }
 
@@ -55,6 +58,7 @@ export mutation delete(staff: Staff, edit db: State, seen: Seen<Version>) {
   id = seen.value.id
   saved = access.exercise_to_manage(db, staff, id)
   seen.check_unchanged(Version.of(id, saved))
+  check_not_attempted(db, id, "deleted. Close it instead")
   db.exercises.remove(id)
 }
 
@@ -62,6 +66,12 @@ fn add_draft(edit db: State, edit tx: Tx, design: Design) -> Text {
   id = tx.new_id()
   db.exercises.insert(id, Exercise { design })
   id
+}
+
+fn check_not_attempted(db: State, id: Str, ending: Str) {
+  if db.attempts.count_under(id) > 0 {
+    fail calls.forbidden("Someone has attempted this exercise, so it can't be {ending}.")
+  }
 }
 
 fn check_ready(system: System, refusal: Str) {

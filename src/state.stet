@@ -1,11 +1,13 @@
 // What the server saves, and the rules that it follows. Rows are held in memory, and each change is
 // synced to a log on disk before the reply is sent.
 import server/members
+import server/private_rows { Private }
 import server/saved_state
 import server/store
-import ../share/problems
+import ../share/marking { Outcome }
 import ../share/system { Design }
 import ./roles { Role }
+import ./rules
 
 // A form shows the message that follows each `where`.
 pub type UserName = Text
@@ -17,10 +19,21 @@ pub type Status = draft | open | closed
 // `revision` goes up whenever the design changes.
 pub data Exercise { design: Design, status: Status = :draft, revision: Int = 1 }
 
+pub type Reasoning = Text where it.char_count() <= 1_000, "Keep your reasoning to 1,000 characters."
+
+// The exercise's id, the trainee's id, and which of their attempts at it this is.
+pub type AttemptKey = (Text, Text, Int)
+
+// `closed` has the ids of the valves that the plan closes.
+pub data Attempt { closed: List<Int>, reasoning: Reasoning, outcome: Outcome, submitted: Moment }
+
 pub type State {
   // By user id. Show these to others, and not email addresses.
   pub names: store.Table<Text, UserName> = store.Table(),
   pub exercises: store.Table<Text, Exercise> = store.Table(),  // by id
+
+  // Each is owned by the trainee who made it.
+  pub attempts: store.Table<AttemptKey, Private<Attempt>> = store.Table(),
 }
 
 pub State is store.Tables
@@ -46,23 +59,35 @@ pub State is saved_state.Stored {
   // This runs after every change, whichever mutation, job or sign-up made it. If a rule is broken,
   // nothing is saved. state.tests breaks each of them on purpose.
   fn rules(before: State, after: State, edit tx: saved_state.Tx) {
-    State { names, exercises } = after
+    State { names, exercises: _, attempts: _ } = after
     is_instructor = tx.role >= Role.instructor.rank()
 
     only_own_name = names.all_changes(before.names, (member_id, _, _) => member_id == tx.user_id)
     tx.guard_rule("only an instructor can set someone else's name", only_own_name or is_instructor)
 
-    by_instructor = is_instructor or exercises.all_changes(before.exercises, (_, _, _) => false)
+    by_instructor = is_instructor or rules.leaves_exercises_alone(before, after)
     kept_by_instructor = tx.keeps_rule("only an instructor can change an exercise", by_instructor)
     proved require kept_by_instructor
 
-    can_be_passed = exercises.all_new_values(
-      before.exercises,
-      exercise => (exercise.status, exercise.design.system),
-      ((status, system)) => status == :draft or problems.is_ready(system),
-    )
-    kept_can_be_passed =
-      tx.keeps_rule("trainees only see exercises that can be passed", can_be_passed)
-    proved require kept_can_be_passed
+    are_ready = rules.shows_only_ready_exercises(before, after)
+    kept_ready = tx.keeps_rule("trainees only see exercises that can be passed", are_ready)
+    proved require kept_ready
+
+    are_locked = rules.keeps_attempted_exercises(before, after)
+    kept_locked = tx.keeps_rule("an attempted exercise isn't edited, hidden or deleted", are_locked)
+    proved require kept_locked
+
+    are_final = rules.keeps_attempts(before, after)
+    kept_final = tx.keeps_rule("an attempt is never changed or deleted", are_final)
+    proved require kept_final
+
+    trainee_id = if is_instructor { none } else { some(tx.user_id) }
+    are_own = rules.adds_only_own_attempts(before, after, trainee_id)
+    kept_own = tx.keeps_rule("an attempt is a trainee's own, at an open exercise", are_own)
+    proved require kept_own
+
+    are_marked = rules.marks_attempts_rightly(before, after)
+    kept_marked = tx.keeps_rule("an attempt has the result that its plan earns", are_marked)
+    proved require kept_marked
   }
 }

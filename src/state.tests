@@ -10,7 +10,17 @@ fn role_of(user_id: Str) -> Role {
 fn sample_state() -> State {
   var sample = State {}
   sample.exercises.insert("draft", Exercise { design: Design { title: "Unfinished" } })
+  for id in ["open", "tried"] { sample.exercises.insert(id, cooling(:open)) }
+  sample.exercises.insert("closed", cooling(:closed))
+  sample.attempts.insert(("tried", "ann", 1), attempt_by("ann"))
   sample
+}
+
+fn cooling(status: Status) -> Exercise { Exercise { design: samples.cooling_water(), status } }
+
+// The plan is one that passes.
+fn attempt_by(owner: Str, outcome: Outcome = :passed) -> Private<Attempt> {
+  Private(owner, Attempt { closed: [2, 3], reasoning: "", outcome, submitted: Moment.epoch() })
 }
 
 // Returns the name of the rule that stops `user_id` from making this edit, or none if they may.
@@ -47,4 +57,37 @@ test "trainees only see exercises that can be passed" {
   expect broken_rule("ines", db => {
     _ = db.exercises.update("draft", it => { it.status = status })
   }) == "trainees only see exercises that can be passed"
+}
+
+test "an attempted exercise isn't edited, hidden or deleted" {
+  rule = "an attempted exercise isn't edited, hidden or deleted"
+  other = Exercise { design: samples.diesel(), status: :open }
+  expect broken_rule("ines", db => db.exercises.put("open", other)) is none
+  expect broken_rule("ines", db => db.exercises.put("tried", cooling(:closed))) is none
+  expect broken_rule("ines", db => db.exercises.put("tried", other)) == rule
+  expect broken_rule("ines", db => db.exercises.put("tried", cooling(:draft))) == rule
+  expect broken_rule("ines", db => db.exercises.remove("tried")) == rule
+}
+
+test "an attempt is never changed or deleted" {
+  (rule, user) = ("an attempt is never changed or deleted", each("ann", "ines"))
+  key: AttemptKey = ("tried", "ann", 1)
+  expect broken_rule(user, db => db.attempts.remove(key)) == rule
+  expect broken_rule(user, db => db.attempts.put(key, attempt_by("ann", :unsafe))) == rule
+}
+
+test "an attempt is a trainee's own, at an open exercise" {
+  rule = "an attempt is a trainee's own, at an open exercise"
+  expect broken_rule("bo", db => db.attempts.put(("open", "bo", 1), attempt_by("bo"))) is none
+  expect broken_rule("bo", db => db.attempts.put(("open", "ann", 1), attempt_by("bo"))) == rule
+  expect broken_rule("bo", db => db.attempts.put(("open", "bo", 1), attempt_by("ann"))) == rule
+  expect broken_rule("ines", db => db.attempts.put(("open", "ines", 1), attempt_by("ines"))) == rule
+  shut = each("draft", "closed", "missing")
+  expect broken_rule("bo", db => db.attempts.put((shut, "bo", 1), attempt_by("bo"))) == rule
+}
+
+test "an attempt has the result that its plan earns" {
+  wrong = attempt_by("bo", each(Outcome.unsafe, Outcome.supply_lost))
+  expect broken_rule("bo", db => db.attempts.put(("open", "bo", 1), wrong))
+    == "an attempt has the result that its plan earns"
 }

@@ -1,0 +1,96 @@
+// Submitting a plan, and reading the attempts that the user may see.
+import calls { Seen }
+import server/backend { Now, Tx, User }
+import server/private_rows { Private }
+import ../share/marking { Outcome }
+import ../share/system { System }
+import ./access
+import ./account
+import ./exercises { Version }
+import ./state { AttemptKey, State }
+
+pub type Reasoning = state.Reasoning
+
+// A trainee's attempts at each exercise are numbered from 1, so an id says nothing of anyone
+// else's.
+pub data AttemptId { exercise: Text, trainee: Text, number: Int }
+
+pub fn AttemptId.key(self) -> AttemptKey { (@exercise, @trainee, @number) }
+
+pub data Attempt {
+  id: AttemptId,
+  exercise_title: Text,
+  trainee_name: Text,
+  closed: List<Int>,
+  reasoning: Text,
+  outcome: Outcome,
+  submitted: Moment,
+}
+
+// `closed` has the ids of the valves that the trainee ticked.
+export mutation submit(
+  user: User,
+  edit db: State,
+  edit tx: Tx,
+  seen: Seen<Version>,
+  closed: List<Int>,
+  reasoning: Reasoning = "",
+) -> AttemptId {
+  exercise_id = seen.value.id
+  exercise = access.exercise_to_attempt(db, tx, user, exercise_id)
+  seen.check_unchanged(
+    Version.of(exercise_id, exercise),
+    "Your instructor has just changed this exercise. Check your plan against it, and submit again.",
+  )
+
+  system = exercise.design.system
+  plan = checked_plan(system, closed)
+  outcome = marking.outcome(system, plan)
+  number = db.attempts.count_under((exercise_id, tx.user_id)) + 1
+  attempt = state.Attempt { closed: plan, reasoning, outcome, submitted: tx.now }
+  db.attempts.insert((exercise_id, tx.user_id, number), Private(tx.user_id, attempt))
+  AttemptId { exercise: exercise_id, trainee: tx.user_id, number }
+}
+
+// Returns each of the valves once, in the system's order.
+fn checked_plan(system: System, closed: [Int]) -> List<Int> {
+  claim if succeeds {
+    every id: Int { result.has(id) == closed.has(id) }
+  }
+
+  for id in closed {
+    valve = system.valve(id) else fail calls.invalid("One of those valves isn't in this system.")
+    if valve.is_stuck_open {
+      fail calls.invalid("{valve.tag} is stuck open, and can't be closed.")
+    }
+  }
+
+  system.valves.map(valve => valve.id).filter(id => closed.has(id))
+}
+
+export query one(user: User, db: State, id: AttemptId) -> Attempt {
+  shown(db, id.key(), access.attempt(db, user, id.key()))
+}
+
+// An instructor gets everyone's attempts, and a trainee their own.
+export query at_exercise(user: User, db: State, exercise_id: Text) -> List<Attempt> {
+  newest_first(db, access.attempts_at(db, user, exercise_id))
+}
+
+fn newest_first(db: State, rows: [(AttemptKey, state.Attempt)]) -> List<Attempt> {
+  rows.map(((key, saved)) => shown(db, key, saved)).sorted_by(it => it.submitted).reversed()
+}
+
+fn shown(db: State, key: AttemptKey, saved: state.Attempt) -> Attempt {
+  (exercise, trainee, number) = key
+  Attempt {
+    id: AttemptId { exercise, trainee, number },
+    exercise_title: db.exercises.read(exercise, it => copy it.design.title)
+      else panic("an attempted exercise stays"),
+    trainee_name: account.name_of(db, trainee),
+    closed: saved.closed,
+    reasoning: saved.reasoning,
+    outcome: saved.outcome,
+    submitted: saved.submitted,
+  }
+}

@@ -1,0 +1,138 @@
+import tasks
+import server/scenarios { TestClient, kill, start }
+import ./account { joined, signed_in }
+import ./authoring { change_design, change_status, opened, version_of }
+import ./main { play }
+import ./people { invited }
+import ./samples
+
+with scenarios
+
+// In the samples, a valve's id is the number in its tag.
+pub fn attempted(trainee: TestClient, exercise_id: Str, closed: List<Int>) -> AttemptId {
+  trainee.send(Server.attempts.submit(version_of(trainee, exercise_id), closed, ""))
+}
+
+fn outcomes(client: TestClient, exercise_id: Str) -> List<(Text, Int, Outcome)> {
+  listed = client.send(Server.attempts.at_exercise(exercise_id))
+  listed.map(it => (it.trainee_name, it.id.number, it.outcome))
+}
+
+test "each plan is marked, and a trainee sees only their own" {
+  play(() => {
+    (admin, ann, bo) = (signed_in("admin"), joined("ann"), joined("bo"))
+    id = opened(admin)
+    first = attempted(ann, id, [2])
+    _ = attempted(bo, id, [1])
+    _ = attempted(ann, id, [3, 2, 3])
+
+    expect outcomes(ann, id) == [("ann", 2, :passed), ("ann", 1, :unsafe)]
+    expect outcomes(bo, id) == [("bo", 1, :supply_lost)]
+    expect outcomes(admin, id)
+      == [("ann", 2, :passed), ("bo", 1, :supply_lost), ("ann", 1, :unsafe)]
+    expect ann.send(Server.attempts.at_exercise(id))[0].closed == [2, 3]
+    expect admin.send(Server.attempts.one(first)).closed == [2]
+    expect bo.send(Server.attempts.one(first)) fails e and e.kind is :not_found
+  })
+}
+
+test "a plan can't close a valve that's stuck open, or that isn't there" {
+  play(() => {
+    (id, ann) = (opened(signed_in("admin"), samples.firewater()), joined("ann"))
+    expect attempted(ann, id, [7, 8]) fails e
+      and e.message == "V7 is stuck open, and can't be closed."
+    expect attempted(ann, id, [99]) fails e
+      and e.message == "One of those valves isn't in this system."
+    expect outcomes(ann, id).is_empty()
+  })
+}
+
+test "only a trainee can attempt an exercise, and only while it's open" {
+  play(() => {
+    (admin, ann) = (signed_in("admin"), joined("ann"))
+    id = opened(admin)
+    submit = Server.attempts.submit(version_of(ann, id), [2, 3], "")
+    expect admin.send(submit) fails e and e.kind is :forbidden
+    change_status(admin, id, :draft)
+    expect ann.send(submit) fails e and e.kind is :not_found
+    change_status(admin, id, :closed)
+    expect ann.send(submit) fails e
+      and e.message == "This exercise has been closed, so it takes no more plans."
+    change_status(admin, id, :open)
+    expect ann.send(submit).number == 1
+  })
+}
+
+test "an attempted exercise can be closed or copied, but not edited, hidden or deleted" {
+  play(() => {
+    (admin, ann) = (signed_in("admin"), joined("ann"))
+    id = opened(admin)
+    _ = attempted(ann, id, [])
+    locked = "Someone has attempted this exercise"
+    expect change_design(admin, id, it => { it.brief = "" }) fails e
+      and e.message.starts_with(locked)
+    expect change_status(admin, id, :draft) fails e and e.message.starts_with(locked)
+    expect admin.send(Server.authoring.delete(version_of(admin, id))) fails e
+      and e.message.starts_with(locked)
+
+    change_status(admin, id, :closed)
+    expect change_design(admin, id, it => { it.brief = "" }) fails e
+      and e.message.starts_with(locked)
+    expect outcomes(ann, id) == [("ann", 1, :unsafe)]
+    change_design(admin, admin.send(Server.authoring.duplicate(id)), it => { it.brief = "" })
+  })
+}
+
+test "when an edit races with a first attempt, just one of them is saved" {
+  play(() => {
+    simulate(only: [], () => {
+      (admin, ann) = (signed_in("admin"), joined("ann"))
+      (id, design) = (opened(admin), samples.cooling_water())
+      save = Server.authoring.save(id, calls.Edit.of(design, samples.firewater()))
+      submit = Server.attempts.submit(version_of(ann, id), [2, 3], "")
+      replies =
+        tasks.map_index(2, i => if i == 0 { admin.post_call(save) } else { ann.post_call(submit) })
+      expect replies.count(reply => reply.status() == 200) == 1
+      is_unchanged = ann.send(Server.exercises.one(id)).design == design
+      expect outcomes(ann, id).size == if is_unchanged { 1 } else { 0 }
+    })
+  })
+}
+
+test "plans that arrive together are all kept, and numbered for each trainee" {
+  play(() => {
+    simulate(only: [], () => {
+      (admin, trainees) = (signed_in("admin"), [joined("ann"), joined("bo")])
+      id = opened(admin)
+      submit = Server.attempts.submit(version_of(admin, id), [2, 3], "")
+      _ = tasks.map_index(4, i => trainees[i % 2].post_call(submit))
+      expect outcomes(admin, id).map(it => (it.0, it.1)).sorted()
+        == [("ann", 1), ("ann", 2), ("bo", 1), ("bo", 2)]
+    })
+  })
+}
+
+test "an attempt is saved once, even if the server crashes or its disk fails" {
+  play(() => {
+    (id, ann) = (opened(signed_in("admin")), joined("ann"))
+    submit = Server.attempts.submit(version_of(ann, id), [2, 3], "")
+    same_call = ann.with_header("idempotency-key", "first-plan")
+    _ = simulate(() => same_call.post_call(submit))
+    expect same_call.send(submit).number == 1
+    kill()
+    start([])
+    expect outcomes(ann, id) == [("ann", 1, :passed)]
+  })
+}
+
+test "an instructor who's made a trainee stops seeing other people's attempts" {
+  play(() => {
+    (admin, (ines, ines_id)) = (signed_in("admin"), invited("ines", :instructor))
+    id = opened(ines)
+    anns = attempted(joined("ann"), id, [2])
+    expect outcomes(ines, id).size == 1
+    admin.send(Server.people.set_role(ines_id, :trainee))
+    expect outcomes(ines, id).is_empty()
+    expect ines.send(Server.attempts.one(anns)) fails e and e.kind is :not_found
+  })
+}
