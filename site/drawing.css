@@ -21,6 +21,17 @@
 .pipe polyline { fill: none; stroke-linejoin: round }
 .pipe .casing { stroke: var(--paper); stroke-width: 13 }
 .pipe .bore { stroke: var(--pipe); stroke-width: 4 }
+.pipe.live .bore { stroke: var(--pressure); stroke-width: 5 }
+.pipe.dead .bore { stroke: var(--pipe-dead); stroke-width: 3 }
+
+/* A traced route is dashed as well as red, and its dashes move toward the pump. */
+.traced .pipe .casing { stroke: color-mix(in srgb, var(--leak) 20%, var(--paper)) }
+.traced .pipe .bore { stroke: var(--leak); stroke-width: 6; stroke-dasharray: 14 6 }
+@media (prefers-reduced-motion: no-preference) {
+  .drawing .traced .bore { animation: flowing .9s linear infinite }
+  .drawing .traced.backward .bore { animation-direction: reverse }
+}
+@keyframes flowing { to { stroke-dashoffset: -20 } }
 
 .bowtie { fill: var(--paper); stroke: var(--ink); stroke-width: 2.5; stroke-linejoin: round }
 .closed .bowtie { fill: var(--ink) }
@@ -44,6 +55,19 @@
 .drawing .kind-pump .name { font-weight: 700 }
 .kind-essential { color: var(--kept) }
 .kind-essential .body { fill: color-mix(in srgb, var(--kept) 14%, var(--paper)) }
+.kind-plain.live { color: var(--pressure) }
+.junction.dead:not(.kind-pump) { color: var(--pipe-dead) }
+.junction.needless { color: var(--caution) }
+.kind-essential.needless { color: var(--leak) }
+.needless .body { fill: color-mix(in srgb, currentColor 12%, var(--paper)); stroke-dasharray: 6 4 }
+.drawing .needless .name { fill: currentColor; font-weight: 700 }
+.kind-pump.live .target { fill: var(--leak); fill-opacity: .25; stroke: var(--leak); stroke-width: 2 }
+
+.diagram { display: block; margin: 0; padding: 0; overflow: hidden; background: var(--paper) }
+.diagram .drawing { max-height: 70vh; padding-block: 1.5rem }
+.legend { display: flex; flex-wrap: wrap; gap: .5rem 1.1rem; padding: .75rem 1rem; border-top: 1px solid var(--border); background: var(--card); color: var(--muted-foreground); font-size: .8rem }
+.legend span { display: inline-flex; align-items: center; gap: .35rem }
+.swatch { width: 1.35rem; height: 1.35rem; flex: none }
 
 .thumbnail { aspect-ratio: 2 }
 .thumbnail text { display: none }

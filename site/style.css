@@ -4,6 +4,9 @@
 /* The build works out the page's colors from this one. */
 @palette { color: #14598c; gray: cool }
 
+h1 { overflow-wrap: anywhere }
+.back-link { display: inline-flex; align-items: center; gap: .15rem; width: fit-content; color: var(--muted-foreground); text-decoration: none }
+.back-link:hover { color: var(--primary-text) }
 .account-link { display: flex; align-items: center; gap: .5rem; color: inherit; text-decoration: none }
 
 /* The list of exercises. A card's link covers all of it. */
@@ -15,6 +18,31 @@
 .exercise-card h2 a { color: inherit; text-decoration: none }
 .exercise-card h2 a::after { content: ""; position: absolute; inset: 0 }
 .exercise-card .standing { --gap: .5rem; margin-top: auto; padding-top: .5rem }
+
+/* A drawing, with a panel beside it. */
+.workspace { display: grid; grid-template-columns: minmax(0, 1fr) 21rem; gap: 1.25rem; align-items: start }
+@media (max-width: 60rem) { .workspace { grid-template-columns: minmax(0, 1fr) } }
+.panel { display: grid; gap: 1.1rem; padding: 1.1rem; overflow-wrap: anywhere }
+.panel section { display: grid; gap: .5rem; margin: 0; padding: 0; border: 0 }
+.panel section + section { padding-top: 1.1rem; border-top: 1px solid var(--border) }
+.panel h2, .panel h3 { margin: 0; font-size: .95rem }
+.panel p { margin: 0 }
+.chips { display: flex; flex-wrap: wrap; gap: .35rem; margin: 0; padding: 0; list-style: none }
+.chips li { margin: 0 }
+.chips:empty { display: none }
+.written { white-space: pre-line; overflow-wrap: anywhere }
+
+/* What a plan would do. */
+.verdict { --tone: var(--leak); display: flex; gap: .85rem; align-items: center; padding: .85rem 1.1rem; border: 1px solid color-mix(in srgb, var(--tone) 35%, transparent); border-radius: var(--radius); background: color-mix(in srgb, var(--tone) 8%, var(--card)) }
+.verdict.passed { --tone: var(--kept) }
+.verdict.supply_lost { --tone: var(--caution) }
+.verdict > svg { width: 2rem; height: 2rem; flex: none; color: var(--tone) }
+.verdict h2 { margin: 0; font-size: 1.1rem; color: var(--tone) }
+.verdict p { margin: 0 }
+.routes ol { display: grid; gap: .35rem; max-height: 22rem; overflow-y: auto; margin: 0; padding: 0; list-style: none }
+.routes li { margin: 0 }
+.routes button { display: block; width: 100%; padding: .45rem .65rem; border-inline-start: 3px solid var(--leak); border-radius: 0 var(--radius) var(--radius) 0; background: var(--muted); text-align: start; white-space: normal }
+.routes button:hover, .routes button[aria-pressed=true] { background: color-mix(in srgb, var(--leak) 14%, var(--card)) }
 
 /* Signing in. */
 .sign-in { width: 100%; max-width: 24rem; margin-inline: auto }

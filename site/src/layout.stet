@@ -63,3 +63,8 @@ pub view NarrowLayout(children: view()) in Layout { <main class="flow narrow">ch
 // An input and its label. If what's typed is refused, Stet puts the reason after the label, inside
 // the div.
 pub view Field(label: Str, ...input) {<div><label>{label} <input .../></label></div>}
+
+// Goes above a screen's heading, and leads to the screen that it's part of.
+pub view BackLink(children: view(), ...a) {
+  <a class="back-link" ...><Icon name={icons.chevron_left}/>children()</a>
+}

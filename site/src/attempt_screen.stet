@@ -1,0 +1,65 @@
+// One attempt: the plan, and what it would have done.
+import widgets/relative_time { RelativeTime }
+import ../../share/system { System }
+import ../../src/attempts { Attempt, AttemptId }
+import ../../src/exercises
+import ./diagram { Diagram }
+import ./findings { Findings }
+import ./layout { BackLink, Shell }
+import ./report { LossList, RouteList, Verdict }
+
+pub fn address_of(id: AttemptId) -> Href {
+  "/exercises/{id.exercise}/attempts/{id.trainee}/{id.number}"
+}
+
+view AttemptScreen(
+  exercise_id: Text,
+  trainee: Text,
+  number: Int,
+) at "/exercises/{exercise_id}/attempts/{trainee}/{number}" in Shell {
+  live attempt = await Server.attempts.one(AttemptId { exercise: exercise_id, trainee, number })
+  live exercise = await Server.exercises.one(exercise_id)
+  live system = @exercise.design.system
+  live found = Findings.of(@system, @attempt.closed)
+  var picked_route: Int? = none
+
+  <title>"{@attempt.exercise_title}, attempt {number}"</title>
+  <main class="flow">
+    <header>
+      <hgroup>
+        <BackLink href="/exercises/{exercise_id}">{@attempt.exercise_title}</BackLink>
+        <h1>"{@attempt.trainee_name}, attempt {number}"</h1>
+        <p>"Submitted " <RelativeTime at={@attempt.submitted} is_past={true}/></p>
+      </hgroup>
+    </header>
+    <Verdict system={@system} findings={@found}/>
+    <div class="workspace">
+      <Diagram
+        system={@system}
+        closed={@attempt.closed}
+        findings={@found}
+        picked_route={@picked_route}
+      />
+      <aside class="card panel">
+        <RouteList system={@system} findings={@found} picked={edit @picked_route}/>
+        <LossList findings={@found}/>
+        <PlanSummary system={@system} attempt={@attempt}/>
+      </aside>
+    </div>
+  </main>
+}
+
+view PlanSummary(system: System, attempt: Attempt) {
+  <section class="plan-summary">
+    <h3>"Valves closed"</h3>
+    if attempt.closed.is_empty() { <p class="muted">"None."</p> }
+    <ul class="chips">
+      for valve in system.valves if attempt.closed.has(valve.id) {
+        <li class="badge">{valve.tag}</li>
+      }
+    </ul>
+  </section>
+  if not attempt.reasoning.is_blank() {
+    <section><h3>"Reasoning"</h3><p class="written">{attempt.reasoning}</p></section>
+  }
+}

@@ -1,0 +1,111 @@
+// Says in words what the drawing shows about a plan.
+import icons { Icon }
+import ../../share/marking { Outcome }
+import ../../share/system { Junction, System }
+import ./findings { Findings, Route, in_words, name_of }
+
+pub view Verdict(system: System, findings: Findings) {
+  live pump = in_words(system.ids_of(:pump).map(id => name_of(system, id)))
+
+  <div class="verdict {findings.outcome.name}" role="status">
+    <Icon
+      name={if findings.outcome == :passed { icons.circle_check } else { icons.triangle_alert }}
+    />
+    <div>
+      <h2>{headline(findings.outcome)}</h2>
+      <p>
+        if findings.outcome == :unsafe {
+          "Pressure can still reach {@pump}. "
+        } else {
+          "No open route reaches {@pump}. "
+        }
+        {supply_sentence(system, findings)}
+      </p>
+    </div>
+  </div>
+}
+
+table headline(outcome: Outcome) -> Str {
+  :passed      => "This plan passes"
+  :unsafe      => "Not safe to start work"
+  :supply_lost => "Isolated, but essential supply is lost"
+}
+
+fn supply_sentence(system: System, findings: Findings) -> Text {
+  essentials = system.ids_of(:essential)
+  lost = essentials.filter(id => not findings.live.has(id)).map(id => name_of(system, id))
+  if essentials.is_empty() { return "" }
+  if lost.is_empty() { return "All essential equipment stays supplied." }
+  "{in_words(lost)} {if lost.size == 1 { "is" } else { "are" }} essential, and would be cut off."
+}
+
+// Pressing a route traces just that one in the drawing.
+pub view RouteList(system: System, findings: Findings, edit picked: Int?) {
+  if not findings.routes.is_empty() {
+    <section class="routes">
+      <h3>
+        if findings.has_more_routes {
+          "The {findings.routes.size} shortest of the open routes"
+        } else {
+          "{findings.routes.size.with_noun("open route", "open routes")} to the pump"
+        }
+      </h3>
+      <ol>
+        for i, route in findings.routes key i {
+          <li>
+            <button
+              type="button"
+              class="plain"
+              aria-pressed={@picked == i}
+              on.click={@picked = if @picked == i { none } else { i }}
+            >
+              <RouteText system={system} route={route}/>
+            </button>
+          </li>
+        }
+      </ol>
+      if findings.routes.size > 1 { <p class="muted">"Choose a route to trace it alone."</p> }
+    </section>
+  }
+}
+
+view RouteText(system: System, route: Route) {
+  {name_of(system, route.source)}
+  for step in route.steps key step.to {
+    " → "
+    <b>{step.valve.tag}</b>
+    " → {name_of(system, step.to)}"
+  }
+}
+
+pub view LossList(findings: Findings) {
+  live losses = findings.losses
+
+  <section class="needless-losses">
+    <h3>"Cut off needlessly"</h3>
+    if @losses.needless.is_empty() {
+      <p class="muted">"Nothing."</p>
+    } else {
+      <EquipmentList equipment={@losses.needless}/>
+      <p class="muted">"The pump can be isolated without that."</p>
+    }
+  </section>
+  if not @losses.unavoidable.is_empty() {
+    <section class="unavoidable-losses">
+      <h3>"Cut off unavoidably"</h3>
+      <EquipmentList equipment={@losses.unavoidable}/>
+      <p class="muted">"Every plan that isolates the pump does that."</p>
+    </section>
+  }
+}
+
+view EquipmentList(equipment: [Junction]) {
+  <ul class="chips">
+    for it in equipment {
+      <li class="badge" class.danger={it.kind == :essential}>
+        {it.name}
+        if it.kind == :essential { " (essential)" }
+      </li>
+    }
+  </ul>
+}

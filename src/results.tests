@@ -1,0 +1,94 @@
+// The screen that shows a marked attempt. Each answer here was worked out by hand from the sample.
+import test_tabs { BrowserTab, css }
+import server/scenarios
+import ../share/system { Design }
+import ./account { joined, signed_in }
+import ./attempts { AttemptId, attempted }
+import ./authoring { opened }
+import ./main { play }
+import ./samples
+
+with scenarios, test_tabs
+
+pub fn address_of(id: AttemptId) -> Text {
+  "/exercises/{id.exercise}/attempts/{id.trainee}/{id.number}"
+}
+
+fn result_of(design: Design, closed: List<Int>) -> BrowserTab {
+  ann = joined("ann")
+  ann.open_tab(address_of(attempted(ann, opened(signed_in("admin"), design), closed)))
+}
+
+// Returns the numbers of the valves whose pipes match a selector.
+fn pipes(tab: BrowserTab, selector: Str) -> List<Int> {
+  var found = List<Int>()
+  for number in 1..=15 {
+    if tab.count(css("[data-valve=V{number}]{selector}")) > 0 { found.push(number) }
+  }
+
+  found
+}
+
+test "closing only the suction valve shows the route round through the bypass" {
+  play(() => {
+    tab = result_of(samples.cooling_water(), [2])
+    expect tab.is_visible("Not safe to start work")
+    expect tab.texts(css(".verdict p"))
+      == ["Pressure can still reach Booster pump. All essential equipment stays supplied."]
+    expect tab.texts(css(".routes li"))
+      == ["Cooling header → V1 → A → V5 → C → V6 → B → V3 → Booster pump"]
+    expect pipes(tab, ".traced") == [1, 3, 5, 6]
+    expect pipes(tab, ".backward") == [3, 5]
+    expect tab.texts(css(".valve.closed .tag")) == ["V2"]
+      and tab.texts(css(".plan-summary li")) == ["V2"]
+  })
+}
+
+test "each route is listed, shortest first, and can be traced alone" {
+  play(() => {
+    tab = result_of(samples.firewater(), [2, 12])
+    expect tab.is_visible("2 open routes to the pump")
+    expect tab.texts(css(".routes li")).sorted() == [
+      "Header tank → V4 → C → V9 → E → V8 → Jockey pump",
+      "Seawater lift → V1 → A → V6 → D → V7 → Jockey pump",
+    ]
+    expect pipes(tab, ".traced") == [1, 4, 6, 7, 8, 9]
+    tab.click("Header tank → V4 → C → V9 → E → V8 → Jockey pump")
+    expect pipes(tab, ".traced") == [4, 8, 9]
+  })
+}
+
+test "a plan can pass and still cut equipment off, needlessly or not" {
+  play(() => {
+    tab = result_of(samples.firewater(), [6, 8, 12])
+    expect tab.is_visible("This plan passes") and tab.count(css(".routes")) == 0
+    expect tab.texts(css(".needless-losses li")) == ["Deck shower"]
+    expect tab.texts(css(".unavoidable-losses li")) == ["Hose reel"]
+    expect tab.texts(css(".junction.needless .name")) == ["Deck shower"]
+    expect tab.texts(css(".junction.dead .name")) == ["D", "Jockey pump", "Hose reel", "F"]
+    expect pipes(tab, " .dead:first-child") == [7, 8, 10, 11, 12, 14]
+    expect pipes(tab, " .dead:last-child") == [6, 7, 10, 11, 14]
+  })
+}
+
+test "shutting off the sources isolates the pump, and names the essential equipment that's lost" {
+  play(() => {
+    tab = result_of(samples.firewater(), [1, 4])
+    expect tab.is_visible("Isolated, but essential supply is lost")
+    expect tab.has_text(
+      css(".verdict"),
+      "Wellbay deluge and Helideck foam are essential, and would be cut off.",
+    )
+    expect tab.texts(css(".needless-losses li"))
+      == ["Wellbay deluge (essential)", "Helideck foam (essential)", "Deck shower"]
+  })
+}
+
+test "another trainee who has the link is told no more than if there were no such attempt" {
+  play(() => {
+    id = attempted(joined("ann"), opened(signed_in("admin")), [2])
+    address = address_of(AttemptId { ..id, number: each(1, 2) })
+    expect joined("bo").open_tab(address).texts(css("h1"))
+      == ["There's no such attempt, or it isn't yours."]
+  })
+}
