@@ -13,10 +13,13 @@
 
 .drawing { display: block; width: 100%; background: var(--paper); user-select: none }
 .drawing text {
-  fill: var(--ink); font-size: 15px; text-anchor: middle;
+  fill: var(--ink); font-size: 16px; text-anchor: middle;
   stroke: var(--paper); stroke-width: 4px; stroke-linejoin: round; paint-order: stroke;
 }
 .drawing .target { fill: transparent; stroke: none }
+.drawing [tabindex] { cursor: pointer; outline: none }
+.drawing [tabindex]:hover > .target { fill: var(--pressure); fill-opacity: .15 }
+.drawing [tabindex]:focus-visible > .target { stroke: var(--pressure); stroke-width: 2 }
 
 .pipe polyline { fill: none; stroke-linejoin: round }
 .pipe .casing { stroke: var(--paper); stroke-width: 13 }
@@ -35,10 +38,11 @@
 
 .bowtie { fill: var(--paper); stroke: var(--ink); stroke-width: 2.5; stroke-linejoin: round }
 .closed .bowtie { fill: var(--ink) }
+.drawing .closed .target { fill: var(--ink); fill-opacity: .1 }
 .stuck .bowtie { stroke: var(--caution); fill: color-mix(in srgb, var(--job) 25%, var(--paper)) }
-.drawing .tag { font-size: 14px; font-weight: 600 }
+.drawing .tag { font-size: 16px; font-weight: 600 }
 .drawing .tag.upright { text-anchor: end }
-.drawing .remark { fill: var(--caution); font-size: 12px; font-weight: 600 }
+.drawing .remark { fill: var(--caution); font-size: 14px; font-weight: 600 }
 .drawing .remark.upright, .drawing .name.beside { text-anchor: start }
 
 .junction { color: var(--ink) }
@@ -64,7 +68,7 @@
 .kind-pump.live .target { fill: var(--leak); fill-opacity: .25; stroke: var(--leak); stroke-width: 2 }
 
 .diagram { display: block; margin: 0; padding: 0; overflow: hidden; background: var(--paper) }
-.diagram .drawing { max-height: 70vh; padding-block: 1.5rem }
+.diagram .drawing { max-height: 70vh; padding-block: 1rem 2.75rem }
 .legend { display: flex; flex-wrap: wrap; gap: .5rem 1.1rem; padding: .75rem 1rem; border-top: 1px solid var(--border); background: var(--card); color: var(--muted-foreground); font-size: .8rem }
 .legend span { display: inline-flex; align-items: center; gap: .35rem }
 .swatch { width: 1.35rem; height: 1.35rem; flex: none }

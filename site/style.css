@@ -20,17 +20,29 @@ h1 { overflow-wrap: anywhere }
 .exercise-card .standing { --gap: .5rem; margin-top: auto; padding-top: .5rem }
 
 /* A drawing, with a panel beside it. */
-.workspace { display: grid; grid-template-columns: minmax(0, 1fr) 21rem; gap: 1.25rem; align-items: start }
+.workspace { display: grid; grid-template-columns: minmax(0, 1fr) 21rem; gap: 1.25rem; max-width: none; align-items: start }
 @media (max-width: 60rem) { .workspace { grid-template-columns: minmax(0, 1fr) } }
 .panel { display: grid; gap: 1.1rem; padding: 1.1rem; overflow-wrap: anywhere }
 .panel section { display: grid; gap: .5rem; margin: 0; padding: 0; border: 0 }
 .panel section + section { padding-top: 1.1rem; border-top: 1px solid var(--border) }
 .panel h2, .panel h3 { margin: 0; font-size: .95rem }
+.panel section > * { margin-block: 0 }
 .panel p { margin: 0 }
 .chips { display: flex; flex-wrap: wrap; gap: .35rem; margin: 0; padding: 0; list-style: none }
 .chips li { margin: 0 }
 .chips:empty { display: none }
 .written { white-space: pre-line; overflow-wrap: anywhere }
+
+/* Making a plan. */
+.job { display: grid; gap: .6rem }
+.job p { max-width: 52rem; margin: 0 }
+.job ul { display: flex; flex-wrap: wrap; gap: .4rem 1.75rem; margin: 0; padding: 0; list-style: none }
+.job li { display: flex; align-items: center; gap: .5rem; margin: 0 }
+.checklist { display: grid; max-height: 30rem; overflow-y: auto; border: 1px solid var(--border); border-radius: var(--radius) }
+.checklist label { display: flex; align-items: center; gap: .6rem; padding: .25rem .65rem; font-weight: 400 }
+.checklist label + label { border-top: 1px solid var(--border) }
+.checklist label:has(:checked) { background: color-mix(in srgb, var(--primary) 10%, var(--card)) }
+.checklist b { min-width: 1.9rem; flex: none }
 
 /* What a plan would do. */
 .verdict { --tone: var(--leak); display: flex; gap: .85rem; align-items: center; padding: .85rem 1.1rem; border: 1px solid color-mix(in srgb, var(--tone) 35%, transparent); border-radius: var(--radius); background: color-mix(in srgb, var(--tone) 8%, var(--card)) }

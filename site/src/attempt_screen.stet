@@ -1,6 +1,7 @@
 // One attempt: the plan, and what it would have done.
 import widgets/relative_time { RelativeTime }
 import ../../share/system { System }
+import ../../src/account
 import ../../src/attempts { Attempt, AttemptId }
 import ../../src/exercises
 import ./diagram { Diagram }
@@ -19,6 +20,7 @@ view AttemptScreen(
 ) at "/exercises/{exercise_id}/attempts/{trainee}/{number}" in Shell {
   live attempt = await Server.attempts.one(AttemptId { exercise: exercise_id, trainee, number })
   live exercise = await Server.exercises.one(exercise_id)
+  live is_instructor = await Server.account.is_instructor()
   live system = @exercise.design.system
   live found = Findings.of(@system, @attempt.closed)
   var picked_route: Int? = none
@@ -31,6 +33,15 @@ view AttemptScreen(
         <h1>"{@attempt.trainee_name}, attempt {number}"</h1>
         <p>"Submitted " <RelativeTime at={@attempt.submitted} is_past={true}/></p>
       </hgroup>
+      if not @is_instructor and @exercise.version.status == :open {
+        <a
+          class="button"
+          class.primary={@attempt.outcome != :passed}
+          href="/exercises/{exercise_id}?revise={number}"
+        >
+          "Revise this plan"
+        </a>
+      }
     </header>
     <Verdict system={@system} findings={@found}/>
     <div class="workspace">

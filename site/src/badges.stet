@@ -1,4 +1,5 @@
 // Short, colored words for how things stand.
+import ../../share/marking { Outcome }
 import ../../src/exercises { Status }
 
 pub view StatusBadge(status: Status) {
@@ -7,4 +8,14 @@ pub view StatusBadge(status: Status) {
     :open => <span class="badge primary">"Open"</span>
     :closed => <span class="badge">"Closed"</span>
   }
+}
+
+pub view OutcomeBadge(outcome: Outcome) {
+  <span class="badge {tone(outcome)}">{outcome.label}</span>
+}
+
+table tone(outcome: Outcome) -> Literal {
+  :passed      => "success"
+  :unsafe      => "danger"
+  :supply_lost => "warning"
 }

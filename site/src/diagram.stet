@@ -1,7 +1,7 @@
 // Drawings of a whole system.
 import extra/zoomable { Zoomable }
-import ../../share/courses { course_of }
-import ../../share/system { Junction, System }
+import ../../share/courses { Course, course_of }
+import ../../share/system { Junction, System, Valve }
 import ./findings { Findings, Step }
 import ./geometry { fitted_to, halves }
 import ./legend { Legend }
@@ -14,14 +14,25 @@ pub view Diagram(
   closed: [Int],
   findings: Findings? = none,
   picked_route: Int? = none,
+  is_tickable: Bool = false,
+  on.toggle: Int,
 ) {
   <figure class="card diagram">
     <Zoomable label="Pipe system" most={4.0}>
       <svg class="drawing" viewBox={fitted_to(system)}>
-        <Pipes system={system} live={findings?.live} traced={traced_steps(findings, picked_route)}/>
+        <Pipes system={system} findings={findings} picked_route={picked_route}/>
         for valve in system.valves {
           course = course_of(system, valve) else continue
-          <ValveSymbol valve={valve} course={course} is_closed={closed.has(valve.id)}/>
+          if is_tickable and not valve.is_stuck_open {
+            <TickableValve
+              valve={valve}
+              course={course}
+              is_closed={closed.has(valve.id)}
+              on.toggle={on.toggle(valve.id)}
+            />
+          } else {
+            <ValveSymbol valve={valve} course={course} is_closed={closed.has(valve.id)}/>
+          }
         }
         for junction in system.junctions {
           <JunctionSymbol system={system} junction={junction} class={standing(findings, junction)}/>
@@ -30,6 +41,22 @@ pub view Diagram(
     </Zoomable>
     <Legend system={system} shows_pressure={findings is not none}/>
   </figure>
+}
+
+view TickableValve(valve: Valve, course: Course, is_closed: Bool, on.toggle) {
+  <ValveSymbol
+    valve={valve}
+    course={course}
+    is_closed={is_closed}
+    role="checkbox"
+    tabindex="0"
+    aria-label={valve.tag}
+    aria-checked={is_closed}
+    on.click={on.toggle()}
+    on.keydown.space.prevent={on.toggle()}
+    // Otherwise a second click, which opens the valve again, would also zoom the drawing.
+    on.pointerdown={event.stop_propagation()}
+  />
 }
 
 fn traced_steps(findings: Findings?, picked_route: Int?) -> List<Step> {
@@ -45,25 +72,27 @@ fn standing(findings: Findings?, junction: Junction) -> Literal {
 }
 
 // Each half of a pipe has the pressure of the junction that it touches.
-pub view Pipes(system: System, live: Set<Int>? = none, traced: [Step] = []) {
+pub view Pipes(system: System, findings: Findings? = none, picked_route: Int? = none) {
+  live traced = traced_steps(findings, picked_route)
+
   for valve in system.valves {
     course = course_of(system, valve) else continue
     (first, second) = halves(course)
-    step = traced.first_where(it => it.valve.id == valve.id)
+    step = @traced.first_where(it => it.valve.id == valve.id)
     <g
       class.traced={step is not none}
       class.backward={step?.to == valve.from}
       data-valve={valve.tag}
     >
-      <PipeRun points={first} class={pressure_at(live, valve.from)}/>
-      <PipeRun points={second} class={pressure_at(live, valve.to)}/>
+      <PipeRun points={first} class={pressure_at(findings, valve.from)}/>
+      <PipeRun points={second} class={pressure_at(findings, valve.to)}/>
     </g>
   }
 }
 
-fn pressure_at(live: Set<Int>?, junction: Int) -> Literal {
-  known = live else return "unmarked"
-  if known.has(junction) { "live" } else { "dead" }
+fn pressure_at(findings: Findings?, junction: Int) -> Literal {
+  found = findings else return "unmarked"
+  if found.live.has(junction) { "live" } else { "dead" }
 }
 
 // A small picture, which shows only the system's shape.

@@ -53,7 +53,7 @@ pub view JunctionSymbol(system: System, junction: Junction, ...g) {
   live side = free_side(system, junction)
   live lines = name_lines(junction.name)
   live reach = if junction.kind == :plain { 8 } else { 24 }
-  live top = if @side == :below { @reach + 19 } else { 8 - @reach - 17 * @lines.size }
+  live top = if @side == :below { @reach + 23 } else { 6 - @reach - 17 * @lines.size }
 
   <g class="junction kind-{junction.kind.name}" transform={placed_at(Point.of(junction.spot))} ...>
     <circle class="target" r="32"/>

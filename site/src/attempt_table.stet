@@ -1,0 +1,50 @@
+// A table of attempts, in which each row leads to its marked plan.
+import fields
+import extra/data_table { Column, FilterOption }
+import widgets/relative_time { RelativeTime }
+import ../../share/marking { Outcome }
+import ../../src/attempts { Attempt, AttemptId }
+import ./attempt_screen { address_of }
+import ./badges { OutcomeBadge }
+
+data Row { id: AttemptId, number: Int, outcome: Outcome, valves: Int, submitted: Moment }
+
+Row is fields.Fields
+
+fn Row.of(attempt: Attempt) -> Row {
+  Row {
+    id: attempt.id,
+    number: attempt.id.number,
+    outcome: attempt.outcome,
+    valves: attempt.closed.size,
+    submitted: attempt.submitted,
+  }
+}
+
+fn columns() -> List<Column> {
+  results = Outcome.all.map(it => FilterOption { value: it.name, label: it.label })
+  [
+    data_table.column("number", "Attempt", has_data: false),
+    data_table.column("outcome", "Result", options: results),
+    data_table.column("valves", "Valves closed"),
+    data_table.column("submitted", "Submitted"),
+  ]
+}
+
+pub view AttemptTable(attempts: List<Attempt>) {
+  live rows = attempts.map(attempt => Row.of(attempt))
+  live table =
+    data_table.table(@rows, row => "{address_of(row.id)}", columns(), default_sort: "-submitted")
+
+  <data_table.Table table={@table} label="Attempts" class="attempts">
+    view cell(row, field) {
+      match field {
+        "number" => <a class="row-link" href={address_of(row.id)}>"Attempt {row.number}"</a>
+        "outcome" => <OutcomeBadge outcome={row.outcome}/>
+        "submitted" => <RelativeTime at={row.submitted} is_past={true}/>
+        else => "{@table.cell_text(row, field)}"
+      }
+    }
+  </data_table.Table>
+  if @table.page_count > 1 { <data_table.Footer table={@table}/> }
+}

@@ -1,0 +1,62 @@
+// One exercise.
+import ../../share/system { Design, Kind, System }
+import ../../src/attempts { Attempt }
+import ../../src/exercises { Exercise }
+import ./attempt_table { AttemptTable }
+import ./diagram { Diagram }
+import ./findings { in_words, name_of }
+import ./layout { BackLink, Shell }
+import ./legend { KindIcon }
+import ./planner { Planner }
+
+// `revise` is the number of the trainee's earlier attempt whose valves start out ticked.
+view ExerciseScreen(id: Text, revise: Int? = none) at "/exercises/{id}" in Shell {
+  live exercise = await Server.exercises.one(id)
+  live attempts = await Server.attempts.at_exercise(id)
+
+  <title>{@exercise.design.title}</title>
+  <main class="flow">
+    <header>
+      <hgroup>
+        <BackLink href="/">"Exercises"</BackLink>
+        <h1>{@exercise.design.title}</h1>
+      </hgroup>
+    </header>
+    <Job design={@exercise.design}/>
+    <Practice exercise={@exercise} attempts={@attempts} revise={revise}/>
+  </main>
+}
+
+view Job(design: Design) {
+  <div class="job">
+    if not design.brief.is_blank() { <p class="written">{design.brief}</p> }
+    <ul>
+      <Aim system={design.system} kind={:pump} verb="Isolate"/>
+      <Aim system={design.system} kind={:essential} verb="Keep supplied"/>
+    </ul>
+  </div>
+}
+
+view Aim(system: System, kind: Kind, verb: Str) {
+  live names = system.ids_of(kind).map(id => name_of(system, id))
+
+  if not @names.is_empty() {
+    <li><KindIcon kind={kind}/><span>"{verb}: " <b>{in_words(@names)}</b></span></li>
+  }
+}
+
+view Practice(exercise: Exercise, attempts: List<Attempt>, revise: Int?) {
+  if exercise.version.status == :open {
+    earlier = attempts.first_where(it => it.id.number == revise)?.closed else []
+    <Planner exercise={exercise} first_ticks={earlier} key={revise else 0}/>
+  } else {
+    <p class="alert">"This exercise has been closed, so it takes no more plans."</p>
+    <Diagram system={exercise.design.system} closed={[]}/>
+  }
+  if not attempts.is_empty() {
+    <section>
+      <h2>"Your attempts"</h2>
+      <AttemptTable attempts={attempts}/>
+    </section>
+  }
+}

@@ -1,0 +1,114 @@
+// A trainee makes a plan on the page.
+import test_tabs { BrowserTab, css }
+import server/scenarios { becomes_true, wait }
+import ./account { joined, signed_in }
+import ./attempts { attempted }
+import ./authoring { change_design, change_status, opened }
+import ./main { play }
+import ./samples
+
+with scenarios, test_tabs
+
+pub fn valve(tag: Str) -> Text { css(".valve[aria-label='{tag}']") }
+
+fn ticks(tab: BrowserTab) -> List<Text> {
+  expect tab.texts(css(".valve.closed .tag")) == tab.texts(css(".checklist :checked + b"))
+  tab.texts(css(".valve.closed .tag"))
+}
+
+test "a trainee fails, revises their plan and passes" {
+  play(() => {
+    _ = opened(signed_in("admin"))
+    tab = joined("ann").open_tab("/")
+    tab.click("Cooling water booster")
+    expect tab.texts(css(".job li")) == ["Isolate: Booster pump", "Keep supplied: Generator cooler"]
+    tab.click("V2 A – Booster pump")
+    tab.type("Your reasoning (optional)", "It's the only inlet.")
+    expect ticks(tab) == ["V2"] and tab.count(css(".drawing .live, .verdict")) == 0
+    tab.click("Submit plan")
+    expect tab.is_visible("Not safe to start work") and tab.is_visible("It's the only inlet.")
+
+    wait(5m)
+    tab.click("Revise this plan")
+    tab.click(valve("V3"))
+    expect ticks(tab) == ["V2", "V3"] and tab.is_visible("2 ticked")
+    tab.click("Submit plan")
+    expect tab.is_visible("ann, attempt 2") and tab.is_visible("This plan passes")
+
+    tab.click("Cooling water booster")
+    expect ticks(tab).is_empty()
+    expect tab.texts(css(".attempts td")) == [
+      "Attempt 2", "Passed", "2", "now",
+      "Attempt 1", "Pump still live", "1", "5 minutes ago",
+    ]
+  })
+}
+
+test "a tick can be taken back, and a stuck valve can't be ticked" {
+  play(() => {
+    tab = joined("ann").open_tab("/exercises/{opened(signed_in("admin"), samples.firewater())}")
+    for tag in ["V6", "V10", "V8", "V6"] { tab.click(valve(tag)) }
+    tab.click(css(".valve.stuck"))
+    expect ticks(tab) == ["V8", "V10"] and tab.is_disabled("V7 Stuck open")
+    tab.click("Clear")
+    expect ticks(tab).is_empty()
+  })
+}
+
+test "a plan is submitted once, whatever the network does" {
+  play(() => {
+    (id, ann) = (opened(signed_in("admin")), joined("ann"))
+    tab = ann.open_tab("/exercises/{id}")
+    tab.click(valve("V2"))
+    tab.set_network(each(:lost_request(1), :lost_reply(1), :repeat(5s)))
+    tab.click("Submit plan")
+    wait(45s)
+    expect ann.send(Server.attempts.at_exercise(id)).size == 1 and tab.is_visible("ann, attempt 1")
+  })
+}
+
+test "a plan that's overtaken by an edit isn't marked against the new system" {
+  play(() => {
+    (admin, ann) = (signed_in("admin"), joined("ann"))
+    id = opened(admin)
+    tab = ann.open_tab("/exercises/{id}")
+    for tag in ["V2", "V3", "V7"] { tab.click(valve(tag)) }
+    tab.set_network(:late_request(2s))
+    tab.click("Submit plan")
+    change_design(admin, id, it => { it.system.valves[6].is_stuck_open = true })
+    expect becomes_true(15s, () => tab.has_text(css("body"), "has just changed this exercise"))
+    expect ann.send(Server.attempts.at_exercise(id)).is_empty()
+
+    tab.set_network(:ok)
+    expect becomes_true(15s, () => ticks(tab) == ["V2", "V3"])
+    tab.click("Submit plan")
+    expect tab.is_visible("This plan passes")
+  })
+}
+
+test "a closed exercise takes no plans, and still shows the trainee's attempts" {
+  play(() => {
+    (admin, ann) = (signed_in("admin"), joined("ann"))
+    id = opened(admin)
+    _ = attempted(ann, id, [2])
+    tab = ann.open_tab("/exercises/{id}")
+    change_status(admin, id, :closed)
+    expect becomes_true(15s, () => not tab.is_visible("Submit plan"))
+    expect tab.is_visible("This exercise has been closed, so it takes no more plans.")
+    tab.click("Attempt 1")
+    expect tab.is_visible("Not safe to start work") and not tab.is_visible("Revise this plan")
+  })
+}
+
+test "zooming in, or a double click on a valve, submits nothing and ticks nothing" {
+  play(() => {
+    (id, ann) = (opened(signed_in("admin")), joined("ann"))
+    tab = ann.open_tab("/exercises/{id}")
+    tab.double_click(valve("V2"))
+    expect tab.is_disabled("Zoom out")
+    tab.click("Zoom in")
+    expect ticks(tab).is_empty() and ann.send(Server.attempts.at_exercise(id)).is_empty()
+    tab.press_in(valve("V3"), "space")
+    expect ticks(tab) == ["V3"]
+  })
+}
