@@ -56,6 +56,19 @@ h1 { overflow-wrap: anywhere }
 .routes button { display: block; width: 100%; padding: .45rem .65rem; border-inline-start: 3px solid var(--leak); border-radius: 0 var(--radius) var(--radius) 0; background: var(--muted); text-align: start; white-space: normal }
 .routes button:hover, .routes button[aria-pressed=true] { background: color-mix(in srgb, var(--leak) 14%, var(--card)) }
 
+/* Comments go under the drawing, however long the panel beside it is. */
+@media (min-width: 60.01rem) {
+  .workspace:has(.comments) { grid-template-rows: auto 1fr }
+  .workspace:has(.comments) > .panel { grid-row: span 2 }
+}
+.comments, .comments ul { display: grid; gap: .75rem; margin: 0; padding: 0; border: 0; list-style: none }
+.comments > * { margin: 0 }
+.comments ul:empty { display: none }
+.comments form { max-width: none; gap: .75rem }
+.comment { display: grid; grid-template-columns: auto minmax(0, 1fr); gap: .75rem; margin: 0; padding: .85rem 1rem }
+.comment .row { --gap: .5rem; min-height: 2rem }
+.comment p { margin: 0 }
+
 /* Signing in. */
 .sign-in { width: 100%; max-width: 24rem; margin-inline: auto }
 .signed-out { visibility: hidden }

@@ -5,7 +5,7 @@ import calls
 import server/backend { Staff, Tx, User }
 import server/private_rows { Private }
 import ./roles { Role }
-import ./state { Attempt, AttemptKey, Exercise, State }
+import ./state { Attempt, AttemptKey, Comment, CommentKey, Exercise, State }
 
 pub fn is_instructor(user: User) -> Bool { user.role >= Role.instructor.rank() }
 
@@ -52,10 +52,12 @@ pub fn readable<T>(user: User, stored: Private<T>) -> read T? {
   stored.read(private_rows.read_as(if is_instructor(user) { stored.owner } else { user.id }))
 }
 
+const no_attempt = "There's no such attempt, or it isn't yours."
+
 // Someone else's attempt gets the same answer as one that was never made.
 pub fn attempt(db: State, user: User, key: AttemptKey) -> Attempt {
   if db.attempts.get(key) is some(stored) and readable(user, stored) is some(saved) { return saved }
-  fail calls.not_found("There's no such attempt, or it isn't yours.")
+  fail calls.not_found(no_attempt)
 }
 
 pub fn attempts_at(db: State, user: User, exercise_id: Str) -> List<(AttemptKey, Attempt)> {
@@ -66,4 +68,34 @@ pub fn attempts_at(db: State, user: User, exercise_id: Str) -> List<(AttemptKey,
   }
 
   rows.filter_map(((key, stored)) => (key, copy try readable(user, stored)))
+}
+
+// ## Comments
+
+// Returns them with their ids, oldest first.
+pub fn comments_on(db: State, user: User, key: AttemptKey) -> List<(Text, Comment)> {
+  rows = db.comments.all().under(key).to_list()
+  rows.filter_map(((comment_key, stored)) => (copy comment_key.3, copy try readable(user, stored)))
+}
+
+fn comment(db: State, user: User, key: CommentKey) -> Comment? {
+  stored = try db.comments.get(key)
+  readable(user, stored)
+}
+
+pub fn may_delete_comment(user: User, saved: Comment) -> Bool { saved.author_id == user.id }
+
+pub fn check_may_delete_comment(db: State, tx: Tx, user: User, key: CommentKey) {
+  saved = comment(db, user, key)
+    else fail calls.not_found("There's no such comment. It may have been deleted.")
+  if saved.author_id != tx.user_id {
+    fail calls.forbidden("Only the instructor who wrote a comment can delete it.")
+  }
+}
+
+// Returns a comment on one of the user's own attempts, or none if it has been deleted.
+pub fn comment_received(db: State, tx: Tx, user: User, key: CommentKey) -> Comment? {
+  if key.1 != tx.user_id { fail calls.not_found(no_attempt) }
+  if db.comments.get(key)?.owner != tx.user_id { return none }
+  comment(db, user, key)
 }

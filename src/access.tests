@@ -2,8 +2,9 @@ import server/access_test { Customer }
 import server/scenarios { anonymous }
 import server/two_worlds
 import ./account { joined, signed_in }
-import ./attempts { attempted }
+import ./attempts { AttemptId, attempted }
 import ./authoring { opened, version_of }
+import ./comments
 import ./main { play }
 import ./people { invited }
 
@@ -38,9 +39,12 @@ test "only staff can tell what a member's email address is" with scenarios {
 test "a trainee can't tell that another has made an attempt" with scenarios {
   set_time_limit(5m)
   two_worlds.run(play, worlds => {
-    (id, ann, bo) = (opened(signed_in("admin")), joined("ann"), joined("bo"))
+    (id, (ann, anns_id), bo) = (opened(signed_in("admin")), invited("ann"), joined("bo"))
     submit = Server.attempts.submit(version_of(ann, id), [2], "Suction only")
     _ = worlds.secretly(owner: ann, outsiders: [bo, anonymous()], () => ann.post_call(submit))
+    anns = AttemptId { exercise: id, trainee: anns_id, number: 1 }
+    _ = bo.post_call(Server.attempts.one(anns))
+    _ = bo.post_call(Server.comments.list(anns))
     _ = attempted(bo, id, [2, 3])
   })
 }
@@ -58,12 +62,16 @@ fn set_up_users(name: Str) -> Customer {
   expect signed_out.post("/_calls/sign_out", "").status() == 204
   ((clerk, _), (leaver, leaver_id)) =
     (invited("clerk-{name}", :instructor), invited("left-{name}", :instructor))
-  _ = attempted(user, opened(admin), [2, 3])
+  attempt = attempted(user, opened(admin), [2, 3])
+  for text in ["Oops", "Well done"] { admin.send(Server.comments.add(attempt, "{text}, {name}.")) }
+  admin.send(Server.comments.delete(attempt, user.send(Server.comments.list(attempt))[0].id))
   _ = opened(admin)
   Customer {
     people: [user],
     staff: [copy admin, copy clerk],  // They may see every user's data.
-    staff_only: ["/_calls/people/*", "/_calls/authoring/*"],
+    staff_only: [
+      "/_calls/people/*", "/_calls/authoring/*", "/_calls/comments/add", "/_calls/comments/delete",
+    ],
     refused: [(signed_out, "/_calls/account/my_name"), (clerk, only_for_admins)],
     leavers: [(leaver, admin.new_call(Server.people.set_disabled(leaver_id, true)))],
   }

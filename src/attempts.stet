@@ -25,6 +25,8 @@ pub data Attempt {
   reasoning: Text,
   outcome: Outcome,
   submitted: Moment,
+  comment_count: Int,
+  unread_count: Int,  // of the comments, by the trainee
 }
 
 // `closed` has the ids of the valves that the trainee ticked.
@@ -69,20 +71,21 @@ fn checked_plan(system: System, closed: [Int]) -> List<Int> {
 }
 
 export query one(user: User, db: State, id: AttemptId) -> Attempt {
-  shown(db, id.key(), access.attempt(db, user, id.key()))
+  shown(db, user, id.key(), access.attempt(db, user, id.key()))
 }
 
 // An instructor gets everyone's attempts, and a trainee their own.
 export query at_exercise(user: User, db: State, exercise_id: Text) -> List<Attempt> {
-  newest_first(db, access.attempts_at(db, user, exercise_id))
+  newest_first(db, user, access.attempts_at(db, user, exercise_id))
 }
 
-fn newest_first(db: State, rows: [(AttemptKey, state.Attempt)]) -> List<Attempt> {
-  rows.map(((key, saved)) => shown(db, key, saved)).sorted_by(it => it.submitted).reversed()
+fn newest_first(db: State, user: User, rows: [(AttemptKey, state.Attempt)]) -> List<Attempt> {
+  rows.map(((key, saved)) => shown(db, user, key, saved)).sorted_by(it => it.submitted).reversed()
 }
 
-fn shown(db: State, key: AttemptKey, saved: state.Attempt) -> Attempt {
+fn shown(db: State, user: User, key: AttemptKey, saved: state.Attempt) -> Attempt {
   (exercise, trainee, number) = key
+  comments = access.comments_on(db, user, key)
   Attempt {
     id: AttemptId { exercise, trainee, number },
     exercise_title: db.exercises.read(exercise, it => copy it.design.title)
@@ -92,5 +95,7 @@ fn shown(db: State, key: AttemptKey, saved: state.Attempt) -> Attempt {
     reasoning: saved.reasoning,
     outcome: saved.outcome,
     submitted: saved.submitted,
+    comment_count: comments.size,
+    unread_count: comments.count(((_, comment)) => not comment.is_read),
   }
 }

@@ -15,11 +15,10 @@ import server/saved_state
 import ./access
 import ./people
 import ./routes
-import ./rules
 import ./state { database }
 
-// Queries can only look inside a saved attempt through access.readable. The rules give nothing out.
-claim never uses private_rows.read_as except [access.readable, rules.marks_attempts_rightly]
+// Queries can only look inside a saved attempt or comment through access.readable.
+claim never uses private_rows.read_as except [access.readable, state.State.rules]
 
 fn main() {
   system.private_file_modes()  // so that this machine's other users can't read what it saves

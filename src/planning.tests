@@ -38,8 +38,8 @@ test "a trainee fails, revises their plan and passes" {
     tab.click("Cooling water booster")
     expect ticks(tab).is_empty()
     expect tab.texts(css(".attempts td")) == [
-      "Attempt 2", "Passed", "2", "now",
-      "Attempt 1", "Pump still live", "1", "5 minutes ago",
+      "Attempt 2", "Passed", "2", "None", "now",
+      "Attempt 1", "Pump still live", "1", "None", "5 minutes ago",
     ]
   })
 }

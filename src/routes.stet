@@ -5,6 +5,7 @@ import ./account
 import ./account_mail
 import ./attempts
 import ./authoring
+import ./comments
 import ./exercises
 import ./people
 import ./reset
@@ -22,6 +23,7 @@ pub fn add(edit router: backend.Router) {
   account.add_routes(edit router)
   attempts.add_routes(edit router)
   authoring.add_routes(edit router)
+  comments.add_routes(edit router)
   exercises.add_routes(edit router)
   people.add_routes(edit router)
   reset.add_routes(edit router)

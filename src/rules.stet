@@ -1,8 +1,8 @@
 // The tests behind `State.rules`. Each compares the State before a change with the State after it.
-import server/private_rows
+import server/private_rows { Private }
 import ../share/marking
 import ../share/problems
-import ./state { State }
+import ./state { Comment, State }
 
 pub fn leaves_exercises_alone(before: State, after: State) -> Bool {
   after.exercises.all_changes(before.exercises, (_, _, _) => false)
@@ -39,9 +39,42 @@ pub fn adds_only_own_attempts(before: State, after: State, trainee_id: Text?) ->
 
 pub fn marks_attempts_rightly(before: State, after: State) -> Bool {
   after.attempts.all_changes(before.attempts, (key, _, added) => {
-    stored = added else return true
-    attempt = stored.read(private_rows.read_as(stored.owner)) else return false
+    attempt = contents(added else return true)
     exercise = after.exercises.get(key.0) else return false
     attempt.outcome == marking.outcome(exercise.design.system, attempt.closed)
   })
+}
+
+pub fn adds_only_own_comments(
+  before: State,
+  after: State,
+  user_id: Str,
+  is_instructor: Bool,
+) -> Bool {
+  after.comments.all_changes(before.comments, (key, old_row, new_row) => {
+    if old_row is not none { return true }
+    added = new_row else return true
+    is_instructor
+      and contents(added).author_id == user_id
+      and added.owner == key.1
+      and after.attempts.has((key.0, key.1, key.2))
+  })
+}
+
+// All that can happen to a comment is that its author deletes it, or its trainee reads it.
+pub fn keeps_comments(before: State, after: State, user_id: Str) -> Bool {
+  after.comments.all_changes(before.comments, (_, old_row, new_row) => {
+    previous = old_row else return true
+    edited = new_row else return contents(previous).author_id == user_id
+    previous.owner == user_id
+      and edited.owner == user_id
+      and contents(edited) == Comment { ..contents(previous), is_read: true }
+  })
+}
+
+// The rules may look inside any row, since they only answer yes or no.
+fn contents<T>(stored: Private<T>) -> read T {
+  from stored
+
+  stored.read(private_rows.read_as(stored.owner)) else never
 }

@@ -27,13 +27,22 @@ pub type AttemptKey = (Text, Text, Int)
 // `closed` has the ids of the valves that the plan closes.
 pub data Attempt { closed: List<Int>, reasoning: Reasoning, outcome: Outcome, submitted: Moment }
 
+pub type CommentText = Text
+  where not it.is_blank() and it.char_count() <= 2_000, "Write a comment of up to 2,000 characters."
+
+// The attempt's key, and then the comment's id.
+pub type CommentKey = (Text, Text, Int, Text)
+
+pub data Comment { author_id: Text, text: CommentText, written: Moment, is_read: Bool = false }
+
 pub type State {
   // By user id. Show these to others, and not email addresses.
   pub names: store.Table<Text, UserName> = store.Table(),
   pub exercises: store.Table<Text, Exercise> = store.Table(),  // by id
 
-  // Each is owned by the trainee who made it.
+  // An attempt, and each comment on it, is owned by the trainee who made it.
   pub attempts: store.Table<AttemptKey, Private<Attempt>> = store.Table(),
+  pub comments: store.Table<CommentKey, Private<Comment>> = store.Table(),
 }
 
 pub State is store.Tables
@@ -59,7 +68,7 @@ pub State is saved_state.Stored {
   // This runs after every change, whichever mutation, job or sign-up made it. If a rule is broken,
   // nothing is saved. state.tests breaks each of them on purpose.
   fn rules(before: State, after: State, edit tx: saved_state.Tx) {
-    State { names, exercises: _, attempts: _ } = after
+    State { names, exercises: _, attempts: _, comments: _ } = after
     is_instructor = tx.role >= Role.instructor.rank()
 
     only_own_name = names.all_changes(before.names, (member_id, _, _) => member_id == tx.user_id)
@@ -89,5 +98,13 @@ pub State is saved_state.Stored {
     are_marked = rules.marks_attempts_rightly(before, after)
     kept_marked = tx.keeps_rule("an attempt has the result that its plan earns", are_marked)
     proved require kept_marked
+
+    are_signed = rules.adds_only_own_comments(before, after, tx.user_id, is_instructor)
+    kept_signed = tx.keeps_rule("a comment is an instructor's own, on a real attempt", are_signed)
+    proved require kept_signed
+
+    are_kept = rules.keeps_comments(before, after, tx.user_id)
+    kept_comments = tx.keeps_rule("nobody rewords a comment, or deletes another's", are_kept)
+    proved require kept_comments
   }
 }

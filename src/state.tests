@@ -13,7 +13,17 @@ fn sample_state() -> State {
   for id in ["open", "tried"] { sample.exercises.insert(id, cooling(:open)) }
   sample.exercises.insert("closed", cooling(:closed))
   sample.attempts.insert(("tried", "ann", 1), attempt_by("ann"))
+  sample.comments.insert(("tried", "ann", 1, "a"), comment_by("ines"))
   sample
+}
+
+fn comment_by(
+  author_id: Str,
+  owner: Str = "ann",
+  text: CommentText = "Good",
+  is_read: Bool = false,
+) -> Private<Comment> {
+  Private(owner, Comment { author_id, text, written: Moment.epoch(), is_read })
 }
 
 fn cooling(status: Status) -> Exercise { Exercise { design: samples.cooling_water(), status } }
@@ -90,4 +100,28 @@ test "an attempt has the result that its plan earns" {
   wrong = attempt_by("bo", each(Outcome.unsafe, Outcome.supply_lost))
   expect broken_rule("bo", db => db.attempts.put(("open", "bo", 1), wrong))
     == "an attempt has the result that its plan earns"
+}
+
+test "a comment is an instructor's own, on a real attempt" {
+  rule = "a comment is an instructor's own, on a real attempt"
+  key: CommentKey = ("tried", "ann", 1, "b")
+  expect broken_rule("ivan", db => db.comments.put(key, comment_by("ivan"))) is none
+  expect broken_rule("ann", db => db.comments.put(key, comment_by("ann"))) == rule
+  expect broken_rule("ivan", db => db.comments.put(key, comment_by("ines"))) == rule
+  expect broken_rule("ivan", db => db.comments.put(key, comment_by("ivan", owner: "bo"))) == rule
+  expect broken_rule("ivan", db => db.comments.put(("tried", "ann", 2, "b"), comment_by("ivan")))
+    == rule
+}
+
+test "nobody rewords a comment, or deletes another's" {
+  rule = "nobody rewords a comment, or deletes another's"
+  key: CommentKey = ("tried", "ann", 1, "a")
+  expect broken_rule("ines", db => db.comments.remove(key)) is none
+  expect broken_rule(each("ann", "ivan"), db => db.comments.remove(key)) == rule
+
+  marked = comment_by("ines", is_read: true)
+  expect broken_rule("ann", db => db.comments.put(key, marked)) is none
+  expect broken_rule("ines", db => db.comments.put(key, marked)) == rule
+  reworded = comment_by("ines", text: "Superb", is_read: true)
+  expect broken_rule(each("ann", "ines"), db => db.comments.put(key, reworded)) == rule
 }

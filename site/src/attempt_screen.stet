@@ -3,7 +3,9 @@ import widgets/relative_time { RelativeTime }
 import ../../share/system { System }
 import ../../src/account
 import ../../src/attempts { Attempt, AttemptId }
+import ../../src/comments
 import ../../src/exercises
+import ./comment_list { CommentList }
 import ./diagram { Diagram }
 import ./findings { Findings }
 import ./layout { BackLink, Shell }
@@ -19,6 +21,7 @@ view AttemptScreen(
   number: Int,
 ) at "/exercises/{exercise_id}/attempts/{trainee}/{number}" in Shell {
   live attempt = await Server.attempts.one(AttemptId { exercise: exercise_id, trainee, number })
+  live comments = await Server.comments.list(AttemptId { exercise: exercise_id, trainee, number })
   live exercise = await Server.exercises.one(exercise_id)
   live is_instructor = await Server.account.is_instructor()
   live system = @exercise.design.system
@@ -56,6 +59,7 @@ view AttemptScreen(
         <LossList findings={@found}/>
         <PlanSummary system={@system} attempt={@attempt}/>
       </aside>
+      <CommentList attempt={@attempt.id} comments={@comments} is_instructor={@is_instructor}/>
     </div>
   </main>
 }

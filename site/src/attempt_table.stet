@@ -7,7 +7,15 @@ import ../../src/attempts { Attempt, AttemptId }
 import ./attempt_screen { address_of }
 import ./badges { OutcomeBadge }
 
-data Row { id: AttemptId, number: Int, outcome: Outcome, valves: Int, submitted: Moment }
+data Row {
+  id: AttemptId,
+  number: Int,
+  outcome: Outcome,
+  valves: Int,
+  submitted: Moment,
+  comments: Int,
+  unread: Int,
+}
 
 Row is fields.Fields
 
@@ -18,6 +26,8 @@ fn Row.of(attempt: Attempt) -> Row {
     outcome: attempt.outcome,
     valves: attempt.closed.size,
     submitted: attempt.submitted,
+    comments: attempt.comment_count,
+    unread: attempt.unread_count,
   }
 }
 
@@ -27,6 +37,7 @@ fn columns() -> List<Column> {
     data_table.column("number", "Attempt", has_data: false),
     data_table.column("outcome", "Result", options: results),
     data_table.column("valves", "Valves closed"),
+    data_table.column("comments", "Comments"),
     data_table.column("submitted", "Submitted"),
   ]
 }
@@ -41,10 +52,21 @@ pub view AttemptTable(attempts: List<Attempt>) {
       match field {
         "number" => <a class="row-link" href={address_of(row.id)}>"Attempt {row.number}"</a>
         "outcome" => <OutcomeBadge outcome={row.outcome}/>
+        "comments" => <CommentCount row={row}/>
         "submitted" => <RelativeTime at={row.submitted} is_past={true}/>
         else => "{@table.cell_text(row, field)}"
       }
     }
   </data_table.Table>
   if @table.page_count > 1 { <data_table.Footer table={@table}/> }
+}
+
+view CommentCount(row: Row) {
+  if row.unread > 0 {
+    <span class="comment-count badge primary">"{row.unread} new"</span>
+  } else if row.comments > 0 {
+    <span class="comment-count">"{row.comments}"</span>
+  } else {
+    <span class="muted">"None"</span>
+  }
 }
