@@ -7,6 +7,7 @@
 h1 { overflow-wrap: anywhere }
 .back-link { display: inline-flex; align-items: center; gap: .15rem; width: fit-content; color: var(--muted-foreground); text-decoration: none }
 .back-link:hover { color: var(--primary-text) }
+.standing, .actions { --gap: .5rem }
 .account-link { display: flex; align-items: center; gap: .5rem; color: inherit; text-decoration: none }
 
 /* The list of exercises. A card's link covers all of it. */
@@ -17,7 +18,7 @@ h1 { overflow-wrap: anywhere }
 .exercise-card h2 { font-size: 1.1rem; overflow-wrap: anywhere }
 .exercise-card h2 a { color: inherit; text-decoration: none }
 .exercise-card h2 a::after { content: ""; position: absolute; inset: 0 }
-.exercise-card .standing { --gap: .5rem; margin-top: auto; padding-top: .5rem }
+.exercise-card .standing { margin-top: auto; padding-top: .5rem }
 
 /* A drawing, with a panel beside it. */
 .workspace { display: grid; grid-template-columns: minmax(0, 1fr) 21rem; gap: 1.25rem; max-width: none; align-items: start }
@@ -51,6 +52,9 @@ h1 { overflow-wrap: anywhere }
 .verdict > svg { width: 2rem; height: 2rem; flex: none; color: var(--tone) }
 .verdict h2 { margin: 0; font-size: 1.1rem; color: var(--tone) }
 .verdict p { margin: 0 }
+.panel .verdict { align-items: start; gap: .6rem; padding: .7rem }
+.panel .verdict > svg { width: 1.4rem; height: 1.4rem }
+.problems ul { margin: 0; padding-inline-start: 1.1rem; color: var(--caution) }
 .routes ol { display: grid; gap: .35rem; max-height: 22rem; overflow-y: auto; margin: 0; padding: 0; list-style: none }
 .routes li { margin: 0 }
 .routes button { display: block; width: 100%; padding: .45rem .65rem; border-inline-start: 3px solid var(--leak); border-radius: 0 var(--radius) var(--radius) 0; background: var(--muted); text-align: start; white-space: normal }

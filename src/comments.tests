@@ -24,7 +24,7 @@ test "an instructor comments on an attempt, and is told once the trainee has rea
     expect desk.texts(css(".comment .badge")) == ["Not read yet", "Not read yet"]
     expect ann.send(Server.comments.list(second)).is_empty()
     tab = ann.open_tab("/exercises/{id}")
-    expect tab.texts(css(".comment-count")) == ["2 new"]
+    expect tab.texts(css(".comment-count")) == ["2 unread"]
     tab.click("Attempt 1")
     expect tab.texts(css(".comment p")) == ["Look at the bypass.", "And the outlet."]
     expect tab.texts(css(".comment b, .comment .badge")) == ["ines", "New", "ines", "New"]

@@ -9,6 +9,7 @@ import ./badges { OutcomeBadge }
 
 data Row {
   id: AttemptId,
+  trainee: Text,
   number: Int,
   outcome: Outcome,
   valves: Int,
@@ -22,6 +23,7 @@ Row is fields.Fields
 fn Row.of(attempt: Attempt) -> Row {
   Row {
     id: attempt.id,
+    trainee: attempt.trainee_name,
     number: attempt.id.number,
     outcome: attempt.outcome,
     valves: attempt.closed.size,
@@ -31,10 +33,17 @@ fn Row.of(attempt: Attempt) -> Row {
   }
 }
 
-fn columns() -> List<Column> {
+// What tells the rows apart, and so goes in the first column.
+pub type Heading = number | trainee
+
+fn columns(by: Heading) -> List<Column> {
   results = Outcome.all.map(it => FilterOption { value: it.name, label: it.label })
-  [
-    data_table.column("number", "Attempt", has_data: false),
+  first: List<Column> = match by {
+    :number => [data_table.column("link", "Attempt", has_data: false)]
+    :trainee => [data_table.column("trainee", "Trainee"), data_table.column("number", "Attempt")]
+  }
+
+  first + [
     data_table.column("outcome", "Result", options: results),
     data_table.column("valves", "Valves closed"),
     data_table.column("comments", "Comments"),
@@ -42,15 +51,19 @@ fn columns() -> List<Column> {
   ]
 }
 
-pub view AttemptTable(attempts: List<Attempt>) {
+pub view AttemptTable(attempts: List<Attempt>, by: Heading) {
   live rows = attempts.map(attempt => Row.of(attempt))
   live table =
-    data_table.table(@rows, row => "{address_of(row.id)}", columns(), default_sort: "-submitted")
+    data_table.table(@rows, row => "{address_of(row.id)}", columns(by), default_sort: "-submitted")
 
+  if by != :number { <data_table.Toolbar table={@table}/> }
   <data_table.Table table={@table} label="Attempts" class="attempts">
     view cell(row, field) {
       match field {
-        "number" => <a class="row-link" href={address_of(row.id)}>"Attempt {row.number}"</a>
+        "link" => <a class="row-link" href={address_of(row.id)}>"Attempt {row.number}"</a>
+        "trainee" => <a class="row-link" href={address_of(row.id)}>
+          {@table.cell_text(row, field)}
+        </a>
         "outcome" => <OutcomeBadge outcome={row.outcome}/>
         "comments" => <CommentCount row={row}/>
         "submitted" => <RelativeTime at={row.submitted} is_past={true}/>
@@ -58,12 +71,12 @@ pub view AttemptTable(attempts: List<Attempt>) {
       }
     }
   </data_table.Table>
-  if @table.page_count > 1 { <data_table.Footer table={@table}/> }
+  if @rows.size > 25 { <data_table.Footer table={@table}/> }
 }
 
 view CommentCount(row: Row) {
   if row.unread > 0 {
-    <span class="comment-count badge primary">"{row.unread} new"</span>
+    <span class="comment-count badge primary">"{row.unread} unread"</span>
   } else if row.comments > 0 {
     <span class="comment-count">"{row.comments}"</span>
   } else {

@@ -1,18 +1,24 @@
-// One exercise.
+// One exercise, which a trainee attempts and an instructor runs.
 import ../../share/system { Design, Kind, System }
+import ../../src/account
 import ../../src/attempts { Attempt }
-import ../../src/exercises { Exercise }
+import ../../src/exercises { Exercise, Status }
 import ./attempt_table { AttemptTable }
+import ./badges { StatusBadge }
 import ./diagram { Diagram }
+import ./exercise_actions { ExerciseActions }
 import ./findings { in_words, name_of }
 import ./layout { BackLink, Shell }
 import ./legend { KindIcon }
 import ./planner { Planner }
+import ./teaching { Teaching }
 
 // `revise` is the number of the trainee's earlier attempt whose valves start out ticked.
 view ExerciseScreen(id: Text, revise: Int? = none) at "/exercises/{id}" in Shell {
   live exercise = await Server.exercises.one(id)
   live attempts = await Server.attempts.at_exercise(id)
+  live is_instructor = await Server.account.is_instructor()
+  live is_attempted = not @attempts.is_empty()
 
   <title>{@exercise.design.title}</title>
   <main class="flow">
@@ -20,11 +26,34 @@ view ExerciseScreen(id: Text, revise: Int? = none) at "/exercises/{id}" in Shell
       <hgroup>
         <BackLink href="/">"Exercises"</BackLink>
         <h1>{@exercise.design.title}</h1>
+        if @is_instructor {
+          <Standing status={@exercise.version.status} is_attempted={@is_attempted}/>
+        }
       </hgroup>
+      if @is_instructor {
+        <ExerciseActions exercise={@exercise} is_attempted={@is_attempted}/>
+      }
     </header>
     <Job design={@exercise.design}/>
-    <Practice exercise={@exercise} attempts={@attempts} revise={revise}/>
+    if @is_instructor {
+      <Teaching system={@exercise.design.system} attempts={@attempts}/>
+    } else {
+      <Practice exercise={@exercise} attempts={@attempts} revise={revise}/>
+    }
   </main>
+}
+
+view Standing(status: Status, is_attempted: Bool) {
+  <p class="row standing">
+    <StatusBadge status={status}/>
+    if is_attempted {
+      "Locked, since it has been attempted. To change it, make a copy."
+    } else if status == :draft {
+      "Trainees can't see this yet."
+    } else {
+      "It can be edited until someone attempts it."
+    }
+  </p>
 }
 
 view Job(design: Design) {
@@ -56,7 +85,7 @@ view Practice(exercise: Exercise, attempts: List<Attempt>, revise: Int?) {
   if not attempts.is_empty() {
     <section>
       <h2>"Your attempts"</h2>
-      <AttemptTable attempts={attempts}/>
+      <AttemptTable attempts={attempts} by={:number}/>
     </section>
   }
 }

@@ -1,0 +1,118 @@
+// What an instructor sees of an exercise: everyone's attempts, and a drawing to try plans on.
+import widgets/tabs
+import ../../share/problems
+import ../../share/supply
+import ../../share/system { System }
+import ../../src/attempts { Attempt }
+import ./attempt_table { AttemptTable }
+import ./diagram { Diagram }
+import ./findings { Findings }
+import ./planner { closable, toggle }
+import ./report { LossList, RouteList, Verdict }
+
+table Tab  | label: Str {
+  attempts | "Attempts"
+  trial    | "Try a plan"
+}
+
+pub view Teaching(system: System, attempts: List<Attempt>) {
+  var tab: Tab = if attempts.is_empty() { :trial } else { :attempts }
+
+  <tabs.Tabs
+    id="teaching"
+    aria-label="Views"
+    items={Tab.all}
+    selected={@tab}
+    on.select={@tab = value}
+  >
+    view label(it) { {it.label} }
+  </tabs.Tabs>
+  <tabs.Panel id="teaching" class="stack">
+    match @tab {
+      :attempts => <Results attempts={attempts}/>
+      :trial => <Trial system={system}/>
+    }
+  </tabs.Panel>
+}
+
+view Results(attempts: List<Attempt>) {
+  live passes = attempts.filter(it => it.outcome == :passed)
+
+  if attempts.is_empty() {
+    <p class="empty">"Nobody has attempted this yet."</p>
+  } else {
+    <dl class="stats">
+      <div><dt>"Trainees who've tried"</dt><dd>"{trainee_count(attempts)}"</dd></div>
+      <div><dt>"Have passed"</dt><dd>"{trainee_count(@passes)}"</dd></div>
+      <div><dt>"Passed first time"</dt><dd>"{@passes.count(it => it.id.number == 1)}"</dd></div>
+      <div>
+        <dt>"Unsafe plans"</dt>
+        <dd>"{attempts.count(it => it.outcome == :unsafe)} of {attempts.size}"</dd>
+      </div>
+    </dl>
+    <AttemptTable attempts={attempts} by={:trainee}/>
+  }
+}
+
+fn trainee_count(attempts: [Attempt]) -> Int { Set.of(attempts.map(it => it.id.trainee)).size }
+
+// Nothing here is saved, so it doesn't lock the exercise.
+view Trial(system: System) {
+  live unfinished = problems.problems(system)
+
+  if @unfinished.is_empty() {
+    <LivePlan system={system}/>
+  } else {
+    <div class="workspace">
+      <Diagram system={system} closed={[]}/>
+      <aside class="card panel"><ProblemList problems={@unfinished}/></aside>
+    </div>
+  }
+}
+
+pub view ProblemList(problems: [Text]) {
+  <section class="problems">
+    <h3>"Before trainees can use this"</h3>
+    <ul>
+      for i, problem in problems key i { <li>{problem}</li> }
+    </ul>
+  </section>
+}
+
+view LivePlan(system: System) {
+  var ticked = List<Int>()
+  var picked_route: Int? = none
+  live closed = closable(system, @ticked)
+  live found = Findings.of(system, @closed)
+
+  task forget_route {
+    restart on @closed
+
+    @picked_route = none
+  }
+
+  <div class="workspace">
+    <Diagram
+      system={system}
+      closed={@closed}
+      findings={@found}
+      picked_route={@picked_route}
+      is_tickable={true}
+      on.toggle={toggle(edit @ticked, value)}
+    />
+    <aside class="card panel">
+      <section>
+        <Verdict system={system} findings={@found}/>
+        <p class="muted">"Click valves to close them. Nothing is saved."</p>
+        <div class="row">
+          <button class="small" on.click={@ticked = supply.tightest_plan(system)}>
+            "Show a solution"
+          </button>
+          <button class="small ghost" on.click={@ticked.clear()}>"Open all valves"</button>
+        </div>
+      </section>
+      <RouteList system={system} findings={@found} picked={edit @picked_route}/>
+      <LossList findings={@found}/>
+    </aside>
+  </div>
+}

@@ -1,0 +1,88 @@
+// An instructor runs an exercise from its screen.
+import test_tabs { css }
+import server/scenarios { becomes_true }
+import ../share/system { Design }
+import ./account { joined, signed_in }
+import ./attempts { attempted }
+import ./authoring { opened }
+import ./main { play }
+import ./planning { valve }
+import ./samples
+
+with scenarios, test_tabs
+
+test "the figures count trainees, and the table lists everyone's attempts" {
+  play(() => {
+    (admin, ann, bo, cy) = (signed_in("admin"), joined("ann"), joined("bo"), joined("cy"))
+    (id, other) = (opened(admin), opened(admin, samples.diesel()))
+    _ = attempted(joined("di"), other, [])
+    for plan in [[2, 4], [2, 3], [2, 3]] { _ = attempted(ann, id, plan) }
+    for plan in [[2, 3], [1, 2]] { _ = attempted(bo, id, plan) }
+    tab = admin.open_tab("/exercises/{id}")
+    for plan in [[3], [2]] { _ = attempted(cy, id, plan) }
+
+    expect becomes_true(15s, () => tab.texts(css(".stats dd")) == ["3", "2", "1", "3 of 7"])
+    expect tab.texts(css(".attempts td:first-child"))
+      == ["cy", "cy", "bo", "bo", "ann", "ann", "ann"]
+    expect tab.texts(css(".attempts td:nth-child(2)")) == ["2", "1", "2", "1", "3", "2", "1"]
+    tab.type("Search", "bo")
+    expect becomes_true(
+      5s,
+      () => tab.texts(css(".attempts .badge")) == ["Essential supply lost", "Passed"],
+    )
+  })
+}
+
+test "an instructor tries plans without locking the exercise" {
+  play(() => {
+    admin = signed_in("admin")
+    id = opened(admin, samples.diesel())
+    tab = admin.open_tab("/exercises/{id}")
+    expect tab.is_visible("Not safe to start work")
+    tab.click("Show a solution")
+    expect tab.is_visible("This plan passes")
+    expect tab.texts(css(".valve.closed .tag")) == ["V7", "V9", "V10", "V12", "V15"]
+    tab.click(valve("V10"))
+    expect tab.texts(css(".routes li"))
+      == ["Accumulator → V11 → Crane engine → V10 → D → V8 → Transfer pump"]
+    expect admin.send(Server.attempts.at_exercise(id)).is_empty()
+  })
+}
+
+test "once there's an attempt, the exercise can only be closed or copied" {
+  play(() => {
+    (admin, ann) = (signed_in("admin"), joined("ann"))
+    id = admin.send(Server.authoring.create(samples.cooling_water()))
+    tab = admin.open_tab("/exercises/{id}")
+    tab.click("Open to trainees")
+    expect tab.is_visible("Delete") and tab.is_visible("Back to draft")
+    _ = attempted(ann, id, [2])
+    expect becomes_true(
+      15s,
+      () => tab.texts(css(".actions > *")) == ["Make a copy", "Close exercise"],
+    )
+    expect tab.has_text(css("hgroup"), "Locked")
+    tab.click("Close exercise")
+    expect tab.texts(css("hgroup .badge")) == ["Closed"]
+    expect ann.open_tab("/exercises/{id}").count(css(".actions, .stats")) == 0
+
+    tab.click("Make a copy")
+    expect tab.texts(css("h1")) == ["Cooling water booster (copy)"]
+    tab.click("Delete")
+    tab.click("Delete it")
+    expect tab.address() == "/" and tab.texts(css(".exercise-card h2")) == ["Cooling water booster"]
+  })
+}
+
+test "an unfinished draft says what it lacks, and can't be opened" {
+  play(() => {
+    admin = signed_in("admin")
+    tab = admin.open_tab(
+      "/exercises/{admin.send(Server.authoring.create(Design { title: "Empty" }))}"
+    )
+    expect tab.texts(css(".problems li"))
+      == ["Add a pressure source.", "Add the pump to be repaired."]
+    tab.click("Open to trainees")
+    expect tab.has_text(css("body"), "This exercise isn't ready for trainees.")
+  })
+}
