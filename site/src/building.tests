@@ -1,0 +1,72 @@
+import ../../share/problems { problems }
+
+fn at(column: Column, row: Row) -> Spot { Spot { column, row } }
+
+fn built(changes: [Change]) -> System {
+  var system = System {}
+  for change in changes { system = changed(system, change) }
+  system
+}
+
+// A source, a junction and a pump in a row, with a valve between each two.
+fn line() -> List<Change> {
+  [
+    :place(1, :source, at(0, 0)), :place(2, :plain, at(1, 0)), :place(3, :pump, at(2, 0)),
+    :join(1, 1, 2), :join(2, 2, 3),
+  ]
+}
+
+test "new parts get names that are free" {
+  system = built(line() + [:remove(:valve(1)), :place(4, :plain, at(1, 1)), :join(3, 2, 4)])
+  expect system.junctions.map(it => it.name) == ["Source 1", "A", "Pump 1", "B"]
+  expect system.valves.map(it => it.tag) == ["V2", "V1"]
+}
+
+test "removing a junction removes its valves, and no others" {
+  expect built(line() + [:remove(:junction(3))]).valves.map(it => it.tag) == ["V1"]
+}
+
+test "a new pipe bends away from what's already there" {
+  expect problems(built(line() + [:place(4, :equipment, at(2, 1)), :join(3, 1, 4)])).is_empty()
+}
+
+test "two junctions are joined only once" {
+  expect built(line() + [:join(3, 2, 1)]) fails e and e.message == "V1 already joins those two."
+}
+
+test "a nudge jumps over other junctions, and stops at the edge" {
+  system = built(line())
+  expect next_free(system, at(0, 0), 1, 0) == at(3, 0)
+  expect next_free(system, at(2, 0), -1, 0) is none
+}
+
+test "a full system refuses another junction" {
+  var changes = List<Change>()
+  for id in 0..61 { changes.push(:place(id, :plain, at(id % 10, id / 10))) }
+  expect built(changes[..60]).junctions[59].name == "J60"
+  expect built(changes) fails e and e.message == "A system can have up to 60 junctions."
+}
+
+type Small = Int where 0 <= it < 5
+
+test "no changes leave a loose valve, or two junctions on a spot" (
+  steps: List<(Small, Small, Small)>,
+) {
+  var system = System {}
+  for new_id, (choice, a, b) in steps {
+    ids = system.junctions.map(it => it.id)
+    (first, second) = (ids.get(a) else -1, ids.get(b) else -1)
+    change: Change = match choice {
+      0 | 1 => :place(new_id, :plain, at(a, b))
+      2 => :join(new_id, first, second)
+      3 => :move(first, at(a, b))
+      else => :remove(:junction(first))
+    }
+
+    system = changed(system, change) catch _ { continue }
+    expect system.valves.all(
+      it => system.junction(it.from) is not none and system.junction(it.to) is not none
+    )
+    expect Set.of(system.junctions.map(it => it.spot)).size == system.junctions.size
+  }
+}
