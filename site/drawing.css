@@ -38,7 +38,7 @@
 
 .bowtie { fill: var(--paper); stroke: var(--ink); stroke-width: 2.5; stroke-linejoin: round }
 .closed .bowtie { fill: var(--ink) }
-.drawing .closed .target { fill: var(--ink); fill-opacity: .1 }
+.drawing .closed .target { r: 22px; fill: var(--ink); fill-opacity: .1 }
 .stuck .bowtie { stroke: var(--caution); fill: color-mix(in srgb, var(--job) 25%, var(--paper)) }
 .drawing .tag { font-size: 16px; font-weight: 600 }
 .drawing .tag.upright { text-anchor: end }
@@ -48,7 +48,7 @@
 .junction { color: var(--ink) }
 .junction .body { fill: var(--paper); stroke: currentColor; stroke-width: 2.5 }
 .junction .glyph svg { width: 26px; height: 26px }
-.junction .glyph { font-size: 26px }
+.junction .glyph { font-size: 26px; pointer-events: none }
 .drawing .name { font-weight: 500 }
 .kind-plain .body { fill: currentColor }
 .kind-source { color: var(--pressure) }
@@ -69,9 +69,17 @@
 
 .diagram { display: block; margin: 0; padding: 0; overflow: hidden; background: var(--paper) }
 .diagram .drawing { max-height: 70vh; padding-block: 1rem 2.75rem }
-.legend { display: flex; flex-wrap: wrap; gap: .5rem 1.1rem; padding: .75rem 1rem; border-top: 1px solid var(--border); background: var(--card); color: var(--muted-foreground); font-size: .8rem }
+.legend { display: flex; flex-wrap: wrap; gap: .5rem 1.1rem; max-width: none; margin: 0; padding: .75rem 1rem; border-top: 1px solid var(--border); background: var(--card); color: var(--muted-foreground); font-size: .8rem }
 .legend span { display: inline-flex; align-items: center; gap: .35rem }
 .swatch { width: 1.35rem; height: 1.35rem; flex: none }
+
+/* The editor's grid. Pipes let a click or a drop through to the spot beneath. */
+.diagram .canvas { padding-block: 0; max-height: none }
+.canvas .pipe { pointer-events: none }
+.spot .dot { fill: var(--pipe-dead) }
+.canvas:not(.placing) .spot { cursor: default }
+.canvas:not(.placing) .spot:hover > .target { fill: transparent }
+.canvas [aria-pressed=true] > .target { fill: var(--pressure); fill-opacity: .18; stroke: var(--pressure); stroke-width: 2; stroke-dasharray: 5 4 }
 
 .thumbnail { aspect-ratio: 2 }
 .thumbnail text { display: none }

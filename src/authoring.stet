@@ -8,6 +8,8 @@ import ./exercises { Version }
 import ./samples
 import ./state { Exercise, State, Status }
 
+export query is_attempted(_: Staff, db: State, id: Text) -> Bool { db.attempts.count_under(id) > 0 }
+
 // Adds a draft, and returns its id.
 export mutation create(_: Staff, edit db: State, edit tx: Tx, design: Design) -> Text {
   add_draft(edit db, edit tx, design)

@@ -51,10 +51,10 @@ pub fn diesel() -> Design {
   var system = System {}
   storage = add(edit system, "Storage tank", :source, 0, 0)
   a = add(edit system, "A", :plain, 1, 0)
-  b = add(edit system, "B", :plain, 3, 0)
+  b = add(edit system, "B", :plain, 2, 0)
   c = add(edit system, "C", :plain, 5, 0)
   generator = add(edit system, "Emergency generator", :essential, 7, 0)
-  purifier = add(edit system, "Purifier", :equipment, 3, 1)
+  purifier = add(edit system, "Purifier", :equipment, 2, 1)
   filter = add(edit system, "Filter skid", :equipment, 1, 2)
   pump = add(edit system, "Transfer pump", :pump, 3, 2)
   d = add(edit system, "D", :plain, 5, 2)

@@ -5,6 +5,7 @@ import site
 import ./layout { Layout }
 import ./account_screen
 import ./attempt_screen
+import ./editor_screen
 import ./exercise_screen
 import ./exercises_screen
 import ./people_screen

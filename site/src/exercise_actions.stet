@@ -39,6 +39,9 @@ pub view ExerciseActions(exercise: Exercise, is_attempted: Bool) {
     <button class="ghost" on.click={await duplicate()}>
       <Icon name={icons.files}/>"Make a copy"
     </button>
+    if not is_attempted {
+      <a class="button" href="/exercises/{@version.id}/edit"><Icon name={icons.pencil}/>"Edit"</a>
+    }
     if @version.status != :draft and not is_attempted {
       <button on.click={await change_status(:draft)}>"Back to draft"</button>
     }

@@ -1,11 +1,14 @@
 // The first screen, which has a card for each exercise.
+import icons { Icon }
+import router
+import widgets/dialog
 import widgets/toasts
 import ../../src/account
 import ../../src/authoring
 import ../../src/exercises { Exercise }
 import ./badges { StatusBadge }
 import ./diagram { Thumbnail }
-import ./layout { Shell }
+import ./layout { Field, Shell }
 
 view ExercisesScreen() at "/" in Shell {
   live listed = await Server.exercises.list()
@@ -39,6 +42,8 @@ view ExercisesScreen() at "/" in Shell {
 }
 
 view AddButtons() {
+  var is_naming = false
+
   <div class="row">
     <button
       on.click={
@@ -54,7 +59,29 @@ view AddButtons() {
     >
       "Add samples"
     </button>
+    <button class="primary" on.click={@is_naming = true}>
+      <Icon name={icons.plus}/>"New exercise"
+    </button>
   </div>
+  if @is_naming { <NewExercise on.close={@is_naming = false}/> }
+}
+
+view NewExercise(on.close) {
+  <dialog.Dialog aria-label="New exercise" on.close={on.close()}>
+    <form
+      on.submit={
+        id = await Server.authoring.create(form)
+        router.push("/exercises/{id}/edit")
+      }
+    >
+      <h2>"New exercise"</h2>
+      <Field label="Title" name="title" required autofocus autocomplete="off"/>
+      <footer>
+        <button type="button" on.click={on.close()}>"Cancel"</button>
+        <button class="primary">"Start building"</button>
+      </footer>
+    </form>
+  </dialog.Dialog>
 }
 
 view ExerciseCard(exercise: Exercise, is_instructor: Bool) {

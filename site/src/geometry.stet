@@ -3,7 +3,7 @@ import ../../share/courses { Course, Point, course_of }
 import ../../share/system { Junction, Spot, System, column_count, row_count }
 
 pub const column_width = 130
-pub const row_height = 120
+pub const row_height = 130
 
 pub fn x_of(point: Point) -> Int { point.x * column_width / 2 }
 pub fn y_of(point: Point) -> Int { point.y * row_height / 2 }
@@ -25,7 +25,14 @@ pub fn polyline(points: [Point]) -> Text { points.map(it => "{x_of(it)},{y_of(it
 
 // ## View boxes
 
-pub fn whole_grid() -> Text { view_box(0, 0, column_count - 1, row_count - 1) }
+// The editor shows the part of the grid that's in use, and room to grow. This is its last spot.
+pub fn far_corner(system: System) -> Spot {
+  column = system.junctions.map(it => it.spot.column + 1).max() else 0
+  row = system.junctions.map(it => it.spot.row + 1).max() else 0
+  Spot { column: column.clamp(6, column_count - 1), row: row.clamp(3, row_count - 1) }
+}
+
+pub fn grid_up_to(corner: Spot) -> Text { view_box(0, 0, corner.column, corner.row) }
 
 // Fits the system, with empty room round a small one so that its symbols don't become huge.
 pub fn fitted_to(system: System) -> Text {
@@ -45,7 +52,7 @@ fn view_box(left: Int, top: Int, right: Int, bottom: Int) -> Text {
 
 pub type Side = below | above | beside
 
-// A junction's name goes where no pipe runs through it.
+// A junction's name goes where no pipe runs through it, and the junction above won't have its own.
 pub fn free_side(system: System, junction: Junction) -> Side {
   here = Point.of(junction.spot)
   taken = system.valves
@@ -53,7 +60,9 @@ pub fn free_side(system: System, junction: Junction) -> Side {
     .filter_map(valve => course_of(system, valve))
     .flat_map(course => course.inner_points())
   if not taken.has(Point { x: here.x, y: here.y + 1 }) { return :below }
-  if not taken.has(Point { x: here.x, y: here.y - 1 }) { :above } else { :beside }
+  is_under_another =
+    system.junctions.any(it => Point.of(it.spot) == Point { x: here.x, y: here.y - 2 })
+  if is_under_another or taken.has(Point { x: here.x, y: here.y - 1 }) { :beside } else { :above }
 }
 
 // Breaks a long name at the space that's nearest to its middle.

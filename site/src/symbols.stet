@@ -29,8 +29,8 @@ pub view ValveSymbol(valve: Valve, course: Course, is_closed: Bool, ...g) {
     <text
       class="tag"
       class.upright={@is_upright}
-      x={if @is_upright { -19 } else { 0 }}
-      y={if @is_upright { 5 } else { 31 }}
+      x={if @is_upright { -24 } else { 0 }}
+      y={if @is_upright { 5 } else { 36 }}
     >
       {valve.tag}
     </text>

@@ -1,0 +1,79 @@
+// Where an instructor writes an exercise.
+import drafts
+import editing { Draft }
+import router
+import ../../src/authoring
+import ../../src/exercises
+import ./builder { Builder }
+import ./layout { BackLink, Field, Shell }
+
+view EditorScreen(id: Text) at "/exercises/{id}/edit" in Shell {
+  live exercise = await Server.exercises.one(id)
+  live is_attempted = await Server.authoring.is_attempted(id)
+  var draft = Draft.of(@exercise.design)
+
+  <title>"Edit {@exercise.design.title}"</title>
+  <main class="flow">
+    <header>
+      <hgroup>
+        <BackLink href="/exercises/{id}">{@exercise.design.title}</BackLink>
+        <h1>"Edit the exercise"</h1>
+      </hgroup>
+      <div class="row actions">
+        <button
+          form="design"
+          type="button"
+          class="ghost"
+          on.click={
+            @draft.set(@exercise.design)
+            router.push("/exercises/{id}")
+          }
+        >
+          "Cancel"
+        </button>
+        <button form="design" class="primary">
+          if @is_attempted { "Save as a new draft" } else { "Save" }
+        </button>
+      </div>
+    </header>
+    if @is_attempted {
+      <p class="alert warning">
+        "Someone has attempted this exercise, so it can't be edited. You can save your changes as a new draft."
+      </p>
+    }
+    <form
+      id="design"
+      class="design-fields"
+      edits={edit @draft}
+      key={id}
+      on.submit={
+        if @is_attempted {
+          // allow(unchecked-edit): This adds a draft, and replaces nothing.
+          copy_id = await Server.authoring.create(form)
+          router.push("/exercises/{copy_id}")
+        } else {
+          await Server.authoring.save(id, form)
+          router.push("/exercises/{id}")
+        }
+      }
+    >
+      <Field label="Title" value={edit @draft.title} required/>
+      <div>
+        <label>
+          "Brief"
+          <textarea
+            value={edit @draft.brief}
+            placeholder="What's the job, and what else is going on?"
+          ></textarea>
+        </label>
+      </div>
+      <drafts.Autosave name="design"/>
+    </form>
+    // It starts over if a colleague saves a change, since Undo would otherwise take that back too.
+    <Builder
+      key={@exercise.version.revision}
+      system={@draft.system.value() else @exercise.design.system}
+      on.change={@draft.system.set(value)}
+    />
+  </main>
+}

@@ -1,0 +1,148 @@
+// An instructor builds and edits an exercise on the page.
+import test_tabs { BrowserTab, css }
+import server/scenarios { TestClient, becomes_true }
+import ../share/system { Design, Spot, Valve }
+import ./account { joined, signed_in }
+import ./attempts { attempted }
+import ./authoring { change_design, opened }
+import ./main { play }
+import ./planning { valve }
+import ./samples
+import ./exercises
+
+with scenarios, test_tabs
+
+fn junction(name: Str) -> Text { css(".junction[aria-label='{name}']") }
+
+fn place(tab: BrowserTab, tool: Str, column: Int, row: Int, name: Str) {
+  tab.click(css(".toolbox button", text: tool))
+  tab.click("Column {column}, row {row}")
+  tab.type("Name", name)
+}
+
+fn join(tab: BrowserTab, from: Str, to: Str) {
+  tab.click("Valve")
+  tab.click(junction(from))
+  tab.click(junction(to))
+}
+
+fn saved(instructor: TestClient, id: Str) -> Design {
+  instructor.send(Server.exercises.one(id)).design
+}
+
+test "an instructor builds an exercise from nothing, and a trainee passes it" {
+  play(() => {
+    tab = signed_in("admin").open_tab("/")
+    tab.click("New exercise")
+    tab.type("Title", "Air line")
+    tab.click("Start building")
+    tab.type("Brief", "Change the filter.")
+    place(tab, "Source", 1, 1, "Tank")
+    place(tab, "Pump", 3, 1, "Blower")
+    place(tab, "Essential", 3, 2, "Alarm")
+    join(tab, "Tank", "Blower")
+    expect tab.texts(css(".problems li")) == ["Join Alarm to a pressure source."]
+    join(tab, "Blower", "Alarm")
+    expect tab.texts(css(".problems li"))
+      == ["No plan can pass, since isolating the pump always cuts off Alarm."]
+    join(tab, "Tank", "Alarm")
+    tab.type("Tag", "XV-9")
+    expect tab.is_visible("One plan that passes closes V1 and V2.")
+    tab.click("Save")
+    tab.click("Open to trainees")
+
+    trainee = joined("ann").open_tab("/")
+    trainee.click("Air line")
+    expect trainee.is_visible("Change the filter.")
+    expect trainee.texts(css(".checklist label"))
+      == ["V1 Tank – Blower", "V2 Blower – Alarm", "XV-9 Alarm – Tank"]
+    for tag in ["V1", "V2"] { trainee.click(valve(tag)) }
+    trainee.click("Submit plan")
+    expect trainee.is_visible("This plan passes")
+  })
+}
+
+test "parts can be moved, changed and removed, and each step undone" {
+  play(() => {
+    admin = signed_in("admin")
+    id = opened(admin)
+    tab = admin.open_tab("/exercises/{id}")
+    tab.click("Edit")
+    tab.drag(junction("Deck wash"), "Column 6, row 4")
+    tab.click(junction("Deck wash"))
+    tab.click("Move left")
+    tab.type("Kind", "essential")
+    tab.click(valve("V7"))
+    expect tab.texts(css(".problems li")) == ["The pipes of V6 and V7 overlap."]
+    tab.click("Bend the other way")
+    tab.click("Stuck open, so it can't be closed")
+    tab.click(junction("C"))
+    tab.press("delete")
+    expect tab.texts(css(".canvas .tag")) == ["V1", "V2", "V3", "V4"]
+    tab.click("Undo")
+    tab.click("Undo")
+    tab.click("Redo")
+    tab.click("Save")
+
+    var expected = samples.cooling_water()
+    expected.system.junctions[6].spot = Spot { column: 4, row: 3 }
+    expected.system.junctions[6].kind = :essential
+    expected.system.valves[6] = Valve { id: 7, tag: "V7", from: 7, to: 6, is_stuck_open: true }
+    expect saved(admin, id) == expected
+  })
+}
+
+test "unsaved work outlasts a reload, and Cancel throws it away" {
+  play(() => {
+    admin = signed_in("admin")
+    id = opened(admin)
+    tab = admin.open_tab("/exercises/{id}/edit")
+    place(tab, "Equipment", 1, 1, "Galley")
+    tab.reload()
+    expect tab.count(junction("Galley")) == 1
+    tab.click("Save")
+    expect tab.has_text(css("body"), "can't be saved like this. Join Galley to a pressure source.")
+    tab.click("Cancel")
+    tab.click("Edit")
+    expect tab.count(junction("Galley")) == 0 and saved(admin, id) == samples.cooling_water()
+  })
+}
+
+test "a colleague's change is kept beside the editor's own" {
+  play(() => {
+    admin = signed_in("admin")
+    id = opened(admin)
+    tab = admin.open_tab("/exercises/{id}/edit")
+    tab.click(junction("A"))
+    tab.type("Name", "Inlet")
+    change_design(admin, id, it => { it.system.valves[0].tag = "XV-1" })
+    expect becomes_true(15s, () => tab.count(valve("XV-1")) == 1)
+    expect tab.is_disabled("Undo")
+    tab.click("Save")
+    expect saved(admin, id).system.junctions[1].name == "A"
+    tab.click("Save")
+    system = saved(admin, id).system
+    expect system.junctions[1].name == "Inlet" and system.valves[0].tag == "XV-1"
+  })
+}
+
+test "if a trainee gets in first, the editor's work can be saved as a new draft" {
+  play(() => {
+    admin = signed_in("admin")
+    id = opened(admin)
+    tab = admin.open_tab("/exercises/{id}/edit")
+    tab.type("Title", "Harder")
+    _ = attempted(joined("ann"), id, [2])
+    expect becomes_true(15s, () => tab.is_visible("Save as a new draft"))
+    tab.click("Save as a new draft")
+    expect tab.texts(css("h1, hgroup .badge")) == ["Harder", "Draft"]
+    expect saved(admin, id) == samples.cooling_water()
+  })
+}
+
+test "a trainee can't open the editor" {
+  play(() => {
+    tab = joined("ann").open_tab("/exercises/{opened(signed_in("admin"))}/edit")
+    expect tab.count(css(".canvas")) == 0 and tab.is_visible("Go to the exercises")
+  })
+}
