@@ -16,6 +16,9 @@ test "each route keeps users apart" with scenarios {
     :shared("/_calls/account/join"),
     :shared("/_calls/reset/*"),
     :shared("/_calls/exercises/*"),
+    // These show the exercises too. The last test here checks that their figures are the user's
+    // own.
+    :shared_reply("POST /_calls/progress/cards"),
     :shared_input("POST /_calls/attempts/submit", "id"),  // This is the exercise's id.
   ])
 }

@@ -1,6 +1,7 @@
 import server/scenarios { TestClient }
 import ./account { joined, signed_in }
 import ./main { play }
+import ./progress
 import ./people { invited }
 
 with scenarios
@@ -32,8 +33,11 @@ test "the samples are added once, and each can be opened" {
     (admin, ann) = (signed_in("admin"), joined("ann"))
     expect admin.send(Server.authoring.add_samples()) == 3
     expect admin.send(Server.authoring.add_samples()) == 0
-    for it in admin.send(Server.exercises.list()) { change_status(admin, it.version.id, :open) }
-    expect ann.send(Server.exercises.list()).size == 3
+    for it in admin.send(Server.progress.cards()) {
+      change_status(admin, it.exercise.version.id, :open)
+    }
+
+    expect ann.send(Server.progress.cards()).size == 3
   })
 }
 
@@ -76,7 +80,7 @@ test "an instructor can't overwrite, open or delete what a colleague has just ch
       and e.code == "changed_elsewhere"
     expect admin.send(Server.authoring.delete(seen)) fails e and e.code == "changed_elsewhere"
     admin.send(Server.authoring.delete(version_of(admin, id)))
-    expect ines.send(Server.exercises.list()).is_empty()
+    expect ines.send(Server.progress.cards()).is_empty()
   })
 }
 

@@ -1,4 +1,4 @@
-// Reading the exercises. authoring.stet changes them.
+// Reading an exercise. authoring.stet changes them, and progress.stet lists them.
 import server/backend { User }
 import ../share/system { Design }
 import ./access
@@ -16,14 +16,10 @@ pub fn Version.of(id: Str, saved: state.Exercise) -> Version {
 
 pub data Exercise { version: Version, design: Design }
 
-fn shown(id: Str, saved: state.Exercise) -> Exercise {
+pub fn Exercise.of(id: Str, saved: state.Exercise) -> Exercise {
   Exercise { version: Version.of(id, saved), design: saved.design }
 }
 
 export query one(user: User, db: State, id: Text) -> Exercise {
-  shown(id, access.exercise(db, user, id))
-}
-
-export query list(user: User, db: State) -> List<Exercise> {
-  access.exercises(db, user).map(((id, saved)) => shown(id, saved))
+  Exercise.of(id, access.exercise(db, user, id))
 }

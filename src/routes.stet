@@ -8,6 +8,7 @@ import ./authoring
 import ./comments
 import ./exercises
 import ./people
+import ./progress
 import ./reset
 import ./state { database }
 
@@ -26,6 +27,7 @@ pub fn add(edit router: backend.Router) {
   comments.add_routes(edit router)
   exercises.add_routes(edit router)
   people.add_routes(edit router)
+  progress.add_routes(edit router)
   reset.add_routes(edit router)
   backend.add_sign_out(edit router, database)
   router.background(() => account_mail.send_codes(database))

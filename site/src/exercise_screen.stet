@@ -3,6 +3,7 @@ import ../../share/system { Design, Kind, System }
 import ../../src/account
 import ../../src/attempts { Attempt }
 import ../../src/exercises { Exercise, Status }
+import ../../src/progress
 import ./attempt_table { AttemptTable }
 import ./badges { StatusBadge }
 import ./diagram { Diagram }
@@ -17,6 +18,7 @@ import ./teaching { Teaching }
 view ExerciseScreen(id: Text, revise: Int? = none) at "/exercises/{id}" in Shell {
   live exercise = await Server.exercises.one(id)
   live attempts = await Server.attempts.at_exercise(id)
+  live tally = await Server.progress.at_exercise(id)
   live is_instructor = await Server.account.is_instructor()
   live is_attempted = not @attempts.is_empty()
 
@@ -36,7 +38,7 @@ view ExerciseScreen(id: Text, revise: Int? = none) at "/exercises/{id}" in Shell
     </header>
     <Job design={@exercise.design}/>
     if @is_instructor {
-      <Teaching system={@exercise.design.system} attempts={@attempts}/>
+      <Teaching system={@exercise.design.system} attempts={@attempts} tally={@tally}/>
     } else {
       <Practice exercise={@exercise} attempts={@attempts} revise={revise}/>
     }

@@ -5,13 +5,13 @@ import widgets/dialog
 import widgets/toasts
 import ../../src/account
 import ../../src/authoring
-import ../../src/exercises { Exercise }
+import ../../src/progress { Card, Tally }
 import ./badges { StatusBadge }
 import ./diagram { Thumbnail }
 import ./layout { Field, Shell }
 
 view ExercisesScreen() at "/" in Shell {
-  live listed = await Server.exercises.list()
+  live cards = await Server.progress.cards()
   live is_instructor = await Server.account.is_instructor()
 
   <main class="flow">
@@ -20,11 +20,13 @@ view ExercisesScreen() at "/" in Shell {
         <h1>"Exercises"</h1>
         if @is_instructor {
           <p>"Build a pipe system, open it to your trainees, and see how they'd isolate it."</p>
+        } else if not @cards.is_empty() {
+          <p>"You've passed {@cards.count(card => card.tally.passed > 0)} of {@cards.size}."</p>
         }
       </hgroup>
       if @is_instructor { <AddButtons/> }
     </header>
-    if @listed.is_empty() {
+    if @cards.is_empty() {
       <p class="empty">
         if @is_instructor {
           "There are no exercises yet. Build one, or add the samples to start from."
@@ -34,8 +36,8 @@ view ExercisesScreen() at "/" in Shell {
       </p>
     }
     <ul class="exercise-cards">
-      for exercise in @listed key exercise.version.id {
-        <ExerciseCard exercise={exercise} is_instructor={@is_instructor}/>
+      for card in @cards key card.exercise.version.id {
+        <ExerciseCard card={card} is_instructor={@is_instructor}/>
       }
     </ul>
   </main>
@@ -84,22 +86,54 @@ view NewExercise(on.close) {
   </dialog.Dialog>
 }
 
-view ExerciseCard(exercise: Exercise, is_instructor: Bool) {
-  live system = exercise.design.system
+view ExerciseCard(card: Card, is_instructor: Bool) {
+  live design = card.exercise.design
+  live version = card.exercise.version
 
   <li class="card exercise-card">
-    <Thumbnail system={@system}/>
+    <Thumbnail system={@design.system}/>
     <div>
-      <h2><a href="/exercises/{exercise.version.id}">{exercise.design.title}</a></h2>
+      <h2><a href="/exercises/{@version.id}">{@design.title}</a></h2>
       <p class="muted size">
-        "{@system.valves.size.with_noun("valve", "valves")} · "
-        {@system.ids_of(:source).size.with_noun("source", "sources")}
+        "{@design.system.valves.size.with_noun("valve", "valves")} · "
+        {@design.system.ids_of(:source).size.with_noun("source", "sources")}
       </p>
       <p class="row standing">
-        if is_instructor or exercise.version.status == :closed {
-          <StatusBadge status={exercise.version.status}/>
+        if is_instructor or @version.status == :closed { <StatusBadge status={@version.status}/> }
+        if is_instructor {
+          <ClassStanding tally={card.tally}/>
+        } else {
+          <OwnStanding tally={card.tally}/>
         }
       </p>
     </div>
   </li>
+}
+
+view ClassStanding(tally: Tally) {
+  <span class="muted">
+    if tally.trainees == 0 {
+      "No attempts"
+    } else {
+      "{tally.trainees} tried, {tally.passed} passed"
+    }
+  </span>
+}
+
+view OwnStanding(tally: Tally) {
+  if tally.attempts == 0 {
+    <span class="badge">"Not tried"</span>
+  } else {
+    if tally.passed > 0 {
+      <span class="badge success">"Passed"</span>
+    } else {
+      <span class="badge warning">"Not passed yet"</span>
+    }
+    <span class="muted">{tally.attempts.with_noun("attempt", "attempts")}</span>
+  }
+  if tally.unread_comments > 0 {
+    <span class="badge primary end">
+      {tally.unread_comments.with_noun("new comment", "new comments")}
+    </span>
+  }
 }

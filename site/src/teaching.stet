@@ -4,6 +4,7 @@ import ../../share/problems
 import ../../share/supply
 import ../../share/system { System }
 import ../../src/attempts { Attempt }
+import ../../src/progress { Tally }
 import ./attempt_table { AttemptTable }
 import ./diagram { Diagram }
 import ./findings { Findings }
@@ -15,7 +16,7 @@ table Tab  | label: Str {
   trial    | "Try a plan"
 }
 
-pub view Teaching(system: System, attempts: List<Attempt>) {
+pub view Teaching(system: System, attempts: List<Attempt>, tally: Tally) {
   var tab: Tab = if attempts.is_empty() { :trial } else { :attempts }
 
   <tabs.Tabs
@@ -29,32 +30,25 @@ pub view Teaching(system: System, attempts: List<Attempt>) {
   </tabs.Tabs>
   <tabs.Panel id="teaching" class="stack">
     match @tab {
-      :attempts => <Results attempts={attempts}/>
+      :attempts => <Results attempts={attempts} tally={tally}/>
       :trial => <Trial system={system}/>
     }
   </tabs.Panel>
 }
 
-view Results(attempts: List<Attempt>) {
-  live passes = attempts.filter(it => it.outcome == :passed)
-
+view Results(attempts: List<Attempt>, tally: Tally) {
   if attempts.is_empty() {
     <p class="empty">"Nobody has attempted this yet."</p>
   } else {
     <dl class="stats">
-      <div><dt>"Trainees who've tried"</dt><dd>"{trainee_count(attempts)}"</dd></div>
-      <div><dt>"Have passed"</dt><dd>"{trainee_count(@passes)}"</dd></div>
-      <div><dt>"Passed first time"</dt><dd>"{@passes.count(it => it.id.number == 1)}"</dd></div>
-      <div>
-        <dt>"Unsafe plans"</dt>
-        <dd>"{attempts.count(it => it.outcome == :unsafe)} of {attempts.size}"</dd>
-      </div>
+      <div><dt>"Trainees who've tried"</dt><dd>"{tally.trainees}"</dd></div>
+      <div><dt>"Have passed"</dt><dd>"{tally.passed}"</dd></div>
+      <div><dt>"Passed first time"</dt><dd>"{tally.passed_first_time}"</dd></div>
+      <div><dt>"Unsafe plans"</dt><dd>"{tally.unsafe} of {tally.attempts}"</dd></div>
     </dl>
     <AttemptTable attempts={attempts} by={:trainee}/>
   }
 }
-
-fn trainee_count(attempts: [Attempt]) -> Int { Set.of(attempts.map(it => it.id.trainee)).size }
 
 // Nothing here is saved, so it doesn't lock the exercise.
 view Trial(system: System) {
