@@ -8,6 +8,7 @@ h1 { overflow-wrap: anywhere }
 .back-link { display: inline-flex; align-items: center; gap: .15rem; width: fit-content; color: var(--muted-foreground); text-decoration: none }
 .back-link:hover { color: var(--primary-text) }
 .standing, .actions { --gap: .5rem }
+a.badge { text-decoration: none }
 .account-link { display: flex; align-items: center; gap: .5rem; color: inherit; text-decoration: none }
 
 /* The list of exercises. A card's link covers all of it. */
@@ -55,6 +56,9 @@ h1 { overflow-wrap: anywhere }
 .panel .verdict { align-items: start; gap: .6rem; padding: .7rem }
 .panel .verdict > svg { width: 1.4rem; height: 1.4rem }
 .problems ul { margin: 0; padding-inline-start: 1.1rem; color: var(--caution) }
+.other-attempts { display: flex; flex-wrap: wrap; align-items: center; gap: .4rem; margin-inline-start: auto }
+.other-attempts a { justify-content: center; min-width: 2rem; height: 2rem; font-weight: 600 }
+.other-attempts [aria-current] { box-shadow: inset 0 0 0 2px currentColor }
 .routes ol { display: grid; gap: .35rem; max-height: 22rem; overflow-y: auto; margin: 0; padding: 0; list-style: none }
 .routes li { margin: 0 }
 .routes button { display: block; width: 100%; padding: .45rem .65rem; border-inline-start: 3px solid var(--leak); border-radius: 0 var(--radius) var(--radius) 0; background: var(--muted); text-align: start; white-space: normal }

@@ -60,22 +60,43 @@ pub fn attempt(db: State, user: User, key: AttemptKey) -> Attempt {
   fail calls.not_found(no_attempt)
 }
 
+// An instructor gets everyone's attempts at the exercise, and a trainee their own.
 pub fn attempts_at(db: State, user: User, exercise_id: Str) -> List<(AttemptKey, Attempt)> {
-  rows = if is_instructor(user) {
-    db.attempts.all().under(exercise_id).to_list()
-  } else {
-    db.attempts.all().under((exercise_id, user.id)).to_list()
+  if not is_instructor(user) { return attempts_by(db, user, exercise_id, user.id) }
+  only_readable(user, db.attempts.all().under(exercise_id).to_list())
+}
+
+// Gives the oldest first.
+pub fn attempts_by(
+  db: State,
+  user: User,
+  exercise_id: Str,
+  trainee_id: Str,
+) -> List<(AttemptKey, Attempt)> {
+  only_readable(user, db.attempts.all().under((exercise_id, trainee_id)).to_list())
+}
+
+pub fn trainee_name(db: State, user: User, trainee_id: Str) -> Text {
+  if (trainee_id == user.id or is_instructor(user)) and db.names.get(trainee_id) is some(name) {
+    return name
   }
 
-  rows.filter_map(((key, stored)) => (key, copy try readable(user, stored)))
+  fail calls.not_found("There's no such trainee, or you can't see their attempts.")
+}
+
+fn only_readable<K: Copy + Owned, T: Copy + Owned>(
+  user: User,
+  rows: [(K, Private<T>)],
+) -> List<(K, T)> {
+  rows.filter_map(((key, stored)) => (copy key, copy try readable(user, stored)))
 }
 
 // ## Comments
 
 // Returns them with their ids, oldest first.
 pub fn comments_on(db: State, user: User, key: AttemptKey) -> List<(Text, Comment)> {
-  rows = db.comments.all().under(key).to_list()
-  rows.filter_map(((comment_key, stored)) => (copy comment_key.3, copy try readable(user, stored)))
+  rows = only_readable(user, db.comments.all().under(key).to_list())
+  rows.map(((comment_key, saved)) => (comment_key.3, saved))
 }
 
 fn comment(db: State, user: User, key: CommentKey) -> Comment? {

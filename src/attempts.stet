@@ -79,6 +79,16 @@ export query at_exercise(user: User, db: State, exercise_id: Text) -> List<Attem
   newest_first(db, user, access.attempts_at(db, user, exercise_id))
 }
 
+pub data History { name: Text, attempts: List<Attempt> }
+
+// Gives a trainee's attempts at every exercise. With no id, they're the user's own.
+export query history(user: User, db: State, trainee_id: Text?) -> History {
+  id = trainee_id else user.id
+  name = access.trainee_name(db, user, id)
+  rows = db.exercises.all().keys().flat_map(exercise => access.attempts_by(db, user, exercise, id))
+  History { name, attempts: newest_first(db, user, rows) }
+}
+
 fn newest_first(db: State, user: User, rows: [(AttemptKey, state.Attempt)]) -> List<Attempt> {
   rows.map(((key, saved)) => shown(db, user, key, saved)).sorted_by(it => it.submitted).reversed()
 }

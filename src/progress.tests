@@ -6,6 +6,7 @@ import ./authoring { change_status, opened }
 import ./comments
 import ./main { play }
 import ./samples
+import ./trainees
 
 with scenarios, test_tabs
 
@@ -39,5 +40,42 @@ test "a trainee's cards show their own progress, and an instructor's the class's
       "Closed", "1 tried, 0 passed",
       "Draft", "No attempts",
     ]
+  })
+}
+
+test "the class table shows each trainee's first pass, or else their latest attempt" {
+  play(() => {
+    (admin, ann) = set_up_class()
+    _ = attempted(ann, ann.send(Server.progress.cards())[1].exercise.version.id, [1, 4])
+    tab = admin.open_tab("/class")
+    expect tab.texts(css("th"))
+      == ["Trainee", "Passed", "Cooling water booster", "Firewater ring main", "Diesel transfer"]
+    expect tab.texts(css("td")) == [
+      "ann", "1 of 3", "Passed · try 2", "Essential supply lost · try 2", "Not tried",
+      "bo", "1 of 3", "Not tried", "Passed · try 1", "Pump still live · try 1",
+      "cy", "0 of 3", "Not tried", "Not tried", "Not tried",
+    ]
+
+    tab.click("Passed · try 2")
+    expect tab.is_visible("ann, attempt 2")
+      and tab.texts(css(".other-attempts a")) == ["1", "2", "3"]
+    tab.click("Attempt 3: Essential supply lost")
+    expect tab.is_visible("Isolated, but essential supply is lost")
+    expect ann.send(Server.trainees.class()) fails e and e.kind is :forbidden
+  })
+}
+
+test "a trainee's attempts are listed for them and for instructors, and for nobody else" {
+  play(() => {
+    (admin, ann) = set_up_class()
+    (desk, tab) = (admin.open_tab("/class"), ann.open_tab("/"))
+    desk.click("bo")
+    expect desk.is_visible("bo's attempts")
+    expect desk.texts(css("td:first-child")) == ["Diesel transfer", "Firewater ring main"]
+
+    tab.click("My attempts")
+    expect tab.texts(css("td:nth-child(2)")) == ["1", "3", "2", "1"]
+    tab.visit(desk.address())
+    expect tab.texts(css("h1")) == ["There's no such trainee, or you can't see their attempts."]
   })
 }

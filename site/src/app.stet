@@ -5,9 +5,11 @@ import site
 import ./layout { Layout }
 import ./account_screen
 import ./attempt_screen
+import ./class_screen
 import ./editor_screen
 import ./exercise_screen
 import ./exercises_screen
+import ./history_screen
 import ./people_screen
 import ./reset_screens
 import ./sign_in { SignInForm }

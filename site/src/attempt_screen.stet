@@ -5,6 +5,7 @@ import ../../src/account
 import ../../src/attempts { Attempt, AttemptId }
 import ../../src/comments
 import ../../src/exercises
+import ./badges { tone }
 import ./comment_list { CommentList }
 import ./diagram { Diagram }
 import ./findings { Findings }
@@ -22,6 +23,7 @@ view AttemptScreen(
 ) at "/exercises/{exercise_id}/attempts/{trainee}/{number}" in Shell {
   live attempt = await Server.attempts.one(AttemptId { exercise: exercise_id, trainee, number })
   live comments = await Server.comments.list(AttemptId { exercise: exercise_id, trainee, number })
+  live history = await Server.attempts.history(trainee)
   live exercise = await Server.exercises.one(exercise_id)
   live is_instructor = await Server.account.is_instructor()
   live system = @exercise.design.system
@@ -36,6 +38,7 @@ view AttemptScreen(
         <h1>"{@attempt.trainee_name}, attempt {number}"</h1>
         <p>"Submitted " <RelativeTime at={@attempt.submitted} is_past={true}/></p>
       </hgroup>
+      <OtherAttempts current={@attempt.id} history={@history.attempts}/>
       if not @is_instructor and @exercise.version.status == :open {
         <a
           class="button"
@@ -62,6 +65,27 @@ view AttemptScreen(
       <CommentList attempt={@attempt.id} comments={@comments} is_instructor={@is_instructor}/>
     </div>
   </main>
+}
+
+view OtherAttempts(current: AttemptId, history: List<Attempt>) {
+  live at_exercise =
+    history.filter(it => it.id.exercise == current.exercise).sorted_by(it => it.id.number)
+
+  if @at_exercise.size > 1 {
+    <nav class="other-attempts" aria-label="Attempts at this exercise">
+      <span class="muted">"Attempts"</span>
+      for it in @at_exercise key it.id.number {
+        <a
+          class="badge {tone(it.outcome)}"
+          href={address_of(it.id)}
+          aria-label="Attempt {it.id.number}: {it.outcome.label}"
+          aria-current={if it.id == current { "page" }}
+        >
+          "{it.id.number}"
+        </a>
+      }
+    </nav>
+  }
 }
 
 view PlanSummary(system: System, attempt: Attempt) {

@@ -10,6 +10,7 @@ import ./badges { OutcomeBadge }
 data Row {
   id: AttemptId,
   trainee: Text,
+  exercise: Text,
   number: Int,
   outcome: Outcome,
   valves: Int,
@@ -24,6 +25,7 @@ fn Row.of(attempt: Attempt) -> Row {
   Row {
     id: attempt.id,
     trainee: attempt.trainee_name,
+    exercise: attempt.exercise_title,
     number: attempt.id.number,
     outcome: attempt.outcome,
     valves: attempt.closed.size,
@@ -34,13 +36,14 @@ fn Row.of(attempt: Attempt) -> Row {
 }
 
 // What tells the rows apart, and so goes in the first column.
-pub type Heading = number | trainee
+pub type Heading = number | trainee | exercise
 
 fn columns(by: Heading) -> List<Column> {
   results = Outcome.all.map(it => FilterOption { value: it.name, label: it.label })
   first: List<Column> = match by {
     :number => [data_table.column("link", "Attempt", has_data: false)]
     :trainee => [data_table.column("trainee", "Trainee"), data_table.column("number", "Attempt")]
+    :exercise => [data_table.column("exercise", "Exercise"), data_table.column("number", "Attempt")]
   }
 
   first + [
@@ -61,7 +64,7 @@ pub view AttemptTable(attempts: List<Attempt>, by: Heading) {
     view cell(row, field) {
       match field {
         "link" => <a class="row-link" href={address_of(row.id)}>"Attempt {row.number}"</a>
-        "trainee" => <a class="row-link" href={address_of(row.id)}>
+        "trainee" | "exercise" => <a class="row-link" href={address_of(row.id)}>
           {@table.cell_text(row, field)}
         </a>
         "outcome" => <OutcomeBadge outcome={row.outcome}/>

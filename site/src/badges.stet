@@ -14,7 +14,7 @@ pub view OutcomeBadge(outcome: Outcome) {
   <span class="badge {tone(outcome)}">{outcome.label}</span>
 }
 
-table tone(outcome: Outcome) -> Literal {
+pub table tone(outcome: Outcome) -> Literal {
   :passed      => "success"
   :unsafe      => "danger"
   :supply_lost => "warning"

@@ -23,25 +23,13 @@ pub view Layout(children: view()) {
 pub view Shell(children: view()) in Layout {
   live name = await Server.account.my_name()
   live is_instructor = await Server.account.is_instructor()
-  live section = router.segments().first() else "exercises"
 
   task live { await Server.follow_changes() }
 
   <div class="shell">
     <header>
       <a class="brand" href="/"><Icon name={icons.lock_keyhole}/>"Isolation Practice"</a>
-      <nav>
-        <a href="/" aria-current={if @section == "exercises" { "page" }}>
-          <Icon name={icons.waypoints}/>
-          "Exercises"
-        </a>
-        if @is_instructor {
-          <a href="/people" aria-current={if @section == "people" { "page" }}>
-            <Icon name={icons.users}/>
-            "People"
-          </a>
-        }
-      </nav>
+      <Navigation is_instructor={@is_instructor}/>
       <div class="row">
         <a class="account-link" href="/account" aria-label="Your account">
           <Avatar name={@name}/>
@@ -54,6 +42,34 @@ pub view Shell(children: view()) in Layout {
   </div>
   <dialog.ConfirmDialog/>
   <toasts.ToastList/>
+}
+
+view Navigation(is_instructor: Bool) {
+  live section = router.segments().first() else "exercises"
+
+  <nav>
+    <NavLink href="/" is_current={@section == "exercises"}>
+      <Icon name={icons.waypoints}/>"Exercises"
+    </NavLink>
+    if is_instructor {
+      <NavLink href="/class" is_current={@section is "class" | "attempts"}>
+        <Icon name={icons.clipboard_check}/>"Class"
+      </NavLink>
+      <NavLink href="/people" is_current={@section == "people"}>
+        <Icon name={icons.users}/>"People"
+      </NavLink>
+    } else {
+      <NavLink href="/attempts" is_current={@section == "attempts"}>
+        <Icon name={icons.clipboard_check}/>"My attempts"
+      </NavLink>
+    }
+  </nav>
+}
+
+view NavLink(is_current: Bool, children: view(), ...a) {
+  <a aria-current={if is_current { "page" }} ...>
+    children()
+  </a>
 }
 
 // Goes around a screen that's one column of forms.
