@@ -92,13 +92,17 @@ test "parts can be moved, changed and removed, and each step undone" {
   })
 }
 
-test "unsaved work outlasts a reload, and Cancel throws it away" {
+test "unsaved work is asked about, outlasts a reload, and Cancel throws it away" {
   play(() => {
     admin = signed_in("admin")
     id = opened(admin)
     tab = admin.open_tab("/exercises/{id}/edit")
     place(tab, "Equipment", 1, 1, "Galley")
+    tab.click("Class")
+    expect tab.address() == "/exercises/{id}/edit"
+    tab.set_allowed(:dialogs, true)
     tab.reload()
+    tab.set_allowed(:dialogs, false)
     expect tab.count(junction("Galley")) == 1
     tab.click("Save")
     expect tab.has_text(css("body"), "can't be saved like this. Join Galley to a pressure source.")

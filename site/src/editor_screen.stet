@@ -1,6 +1,7 @@
 // Where an instructor writes an exercise.
 import drafts
 import editing { Draft }
+import form_state
 import router
 import ../../src/authoring
 import ../../src/exercises
@@ -11,6 +12,14 @@ view EditorScreen(id: Text) at "/exercises/{id}/edit" in Shell {
   live exercise = await Server.exercises.one(id)
   live is_attempted = await Server.authoring.is_attempted(id)
   var draft = Draft.of(@exercise.design)
+
+  task warn_of_unsaved_work {
+    run while form_state.is_dirty("design")
+
+    await router.ask_before_leaving(
+      "Trainees won't see your changes until you save them. Leave anyway?"
+    )
+  }
 
   <title>"Edit {@exercise.design.title}"</title>
   <main class="flow">
