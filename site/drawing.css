@@ -44,6 +44,7 @@
 .drawing .tag.upright { text-anchor: end }
 .drawing .remark { fill: var(--caution); font-size: 14px; font-weight: 600 }
 .drawing .remark.upright, .drawing .name.beside { text-anchor: start }
+@media (max-width: 40rem) { .drawing .tag { font-size: 22px } }
 
 .junction { color: var(--ink) }
 .junction .body { fill: var(--paper); stroke: currentColor; stroke-width: 2.5 }

@@ -16,7 +16,8 @@ a.badge { text-decoration: none }
 .exercise-card { position: relative; padding: 0; overflow: hidden; display: flex; flex-direction: column; gap: 0 }
 .exercise-card:hover, .exercise-card:focus-within { border-color: var(--primary) }
 .exercise-card > div { display: flex; flex-direction: column; flex: 1; gap: .25rem; padding: 1rem; border-top: 1px solid var(--border) }
-.exercise-card h2 { font-size: 1.1rem; overflow-wrap: anywhere }
+.exercise-card p { margin: 0 }
+.exercise-card h2 { margin: 0; font-size: 1.1rem; overflow-wrap: anywhere }
 .exercise-card h2 a { color: inherit; text-decoration: none }
 .exercise-card h2 a::after { content: ""; position: absolute; inset: 0 }
 .exercise-card .standing { margin-top: auto; padding-top: .5rem }
@@ -24,6 +25,7 @@ a.badge { text-decoration: none }
 /* A drawing, with a panel beside it. */
 .workspace { display: grid; grid-template-columns: minmax(0, 1fr) 21rem; gap: 1.25rem; max-width: none; align-items: start }
 @media (max-width: 60rem) { .workspace { grid-template-columns: minmax(0, 1fr) } }
+@media (min-width: 60.01rem) { form.workspace > .diagram { position: sticky; top: 4.5rem } }
 .panel { display: grid; gap: 1.1rem; padding: 1.1rem; overflow-wrap: anywhere }
 .panel section { display: grid; gap: .5rem; margin: 0; padding: 0; border: 0 }
 .panel section + section { padding-top: 1.1rem; border-top: 1px solid var(--border) }
@@ -73,6 +75,7 @@ a.badge { text-decoration: none }
 .comments > * { margin: 0 }
 .comments ul:empty { display: none }
 .comments form { max-width: none; gap: .75rem }
+.comments footer { margin: 0; padding: 0; border: 0 }
 .comment { display: grid; grid-template-columns: auto minmax(0, 1fr); gap: .75rem; margin: 0; padding: .85rem 1rem }
 .comment .row { --gap: .5rem; min-height: 2rem }
 .comment p { margin: 0 }
@@ -92,6 +95,11 @@ a.badge { text-decoration: none }
 .nudge-down svg { rotate: 180deg }
 
 /* Signing in. */
+.welcome { display: grid; grid-template-columns: minmax(0, 40rem) 24rem; gap: 2rem 4rem; place-content: center; align-items: center; min-height: 100dvh; padding: 1.5rem }
+.welcome h1 { font-size: 2.2rem }
+.welcome h1 + p { font-size: 1.15rem }
+.welcome .diagram .drawing { padding-block: .5rem }
+@media (max-width: 60rem) { .welcome { grid-template-columns: minmax(0, 30rem) } }
 .sign-in { width: 100%; max-width: 24rem; margin-inline: auto }
 .signed-out { visibility: hidden }
 .sign-in-again { width: 26rem; border: 0; background: none; box-shadow: none }

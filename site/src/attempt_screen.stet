@@ -36,7 +36,14 @@ view AttemptScreen(
       <hgroup>
         <BackLink href="/exercises/{exercise_id}">{@attempt.exercise_title}</BackLink>
         <h1>"{@attempt.trainee_name}, attempt {number}"</h1>
-        <p>"Submitted " <RelativeTime at={@attempt.submitted} is_past={true}/></p>
+        <p>
+          "Submitted "
+          <RelativeTime at={@attempt.submitted} is_past={true}/>
+          if not @comments.is_empty() {
+            " · "
+            <a href="#comments">{@comments.size.with_noun("comment", "comments")}</a>
+          }
+        </p>
       </hgroup>
       <OtherAttempts current={@attempt.id} history={@history.attempts}/>
       if not @is_instructor and @exercise.version.status == :open {

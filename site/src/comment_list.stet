@@ -6,7 +6,7 @@ import ../../src/attempts { AttemptId }
 import ../../src/comments { Comment }
 
 pub view CommentList(attempt: AttemptId, comments: List<Comment>, is_instructor: Bool) {
-  <section class="comments">
+  <section id="comments" class="comments">
     <h2>"Instructor's comments"</h2>
     if comments.is_empty() and not is_instructor { <p class="muted">"There are none yet."</p> }
     <ul tabindex="-1">
@@ -71,7 +71,7 @@ view CommentForm(attempt: AttemptId) {
       <textarea
         name="text"
         aria-label="Your comment"
-        placeholder="Only this trainee and the instructors will see it."
+        placeholder="Write a comment. Only this trainee and the instructors will see it."
         required
       ></textarea>
     </div>

@@ -95,14 +95,16 @@ fn pressure_at(findings: Findings?, junction: Int) -> Literal {
   if found.live.has(junction) { "live" } else { "dead" }
 }
 
-// A small picture, which shows only the system's shape.
-pub view Thumbnail(system: System) {
-  <svg class="drawing thumbnail" viewBox={fitted_to(system)} aria-hidden="true">
-    <Pipes system={system}/>
+// A picture with no controls and no key.
+pub view Picture(system: System, closed: [Int] = [], findings: Findings? = none, ...svg) {
+  <svg class="drawing" viewBox={fitted_to(system)} aria-hidden="true" ...>
+    <Pipes system={system} findings={findings}/>
     for valve in system.valves {
       course = course_of(system, valve) else continue
-      <ValveSymbol valve={valve} course={course} is_closed={false}/>
+      <ValveSymbol valve={valve} course={course} is_closed={closed.has(valve.id)}/>
     }
-    for junction in system.junctions { <JunctionSymbol system={system} junction={junction}/> }
+    for junction in system.junctions {
+      <JunctionSymbol system={system} junction={junction} class={standing(findings, junction)}/>
+    }
   </svg>
 }

@@ -7,7 +7,7 @@ import ../../src/account
 import ../../src/authoring
 import ../../src/progress { Card, Tally }
 import ./badges { StatusBadge }
-import ./diagram { Thumbnail }
+import ./diagram { Picture }
 import ./layout { Field, Shell }
 
 view ExercisesScreen() at "/" in Shell {
@@ -91,7 +91,7 @@ view ExerciseCard(card: Card, is_instructor: Bool) {
   live version = card.exercise.version
 
   <li class="card exercise-card">
-    <Thumbnail system={@design.system}/>
+    <Picture class="thumbnail" system={@design.system}/>
     <div>
       <h2><a href="/exercises/{@version.id}">{@design.title}</a></h2>
       <p class="muted size">

@@ -87,14 +87,14 @@ pub view LossList(findings: Findings) {
       <p class="muted">"Nothing."</p>
     } else {
       <EquipmentList equipment={@losses.needless}/>
-      <p class="muted">"The pump can be isolated without that."</p>
+      <p class="muted">"There is a way to isolate the pump that avoids this."</p>
     }
   </section>
   if not @losses.unavoidable.is_empty() {
     <section class="unavoidable-losses">
       <h3>"Cut off unavoidably"</h3>
       <EquipmentList equipment={@losses.unavoidable}/>
-      <p class="muted">"Every plan that isolates the pump does that."</p>
+      <p class="muted">"No way of isolating the pump avoids this."</p>
     </section>
   }
 }

@@ -30,7 +30,7 @@ pub view ValveSymbol(valve: Valve, course: Course, is_closed: Bool, ...g) {
       class="tag"
       class.upright={@is_upright}
       x={if @is_upright { -24 } else { 0 }}
-      y={if @is_upright { 5 } else { 36 }}
+      y={if @is_upright { 5 } else { 32 }}
     >
       {valve.tag}
     </text>
