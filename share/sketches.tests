@@ -1,5 +1,5 @@
 // Small systems for tests, and a slow, plain way to find their routes.
-import ./system { Junction, Kind, Spot, System, Valve }
+import ./system { Junction, Kind, Spot, System, Valve, max_valves }
 
 // Builds a system from words such as "S-A A=P". Each is a valve between two junctions, which is
 // stuck open if it's written "=". The valves' ids count from 1. S and T are sources, P is the pump,
@@ -33,6 +33,37 @@ table kind_of(letter: u8) -> Kind {
   'E' or 'F' => :essential
   'X'..='Z'  => :equipment
   else       => :plain
+}
+
+// A grid of junctions, with the source and the pump in opposite corners. If there aren't enough
+// valves to join all of the neighbors, some of the upright ones in the last columns are left out.
+pub fn mesh(columns: Int, rows: Int) -> System {
+  var junctions = List<Junction>(), pairs = List<(Int, Int)>()
+  count = columns * rows
+  for id in 0..count {
+    kind: Kind = if id == 0 { :source } else if id == count - 1 { :pump } else { :plain }
+    junctions.push(Junction {
+      id,
+      name: "J{id}",
+      kind,
+      spot: Spot { column: id % columns, row: id / columns },
+    })
+
+    if id % columns > 0 { pairs.push((id - 1, id)) }
+  }
+
+  for column in 0..columns {
+    for row in 1..rows {
+      pairs.push(((row - 1) * columns + column, row * columns + column))
+    }
+  }
+
+  var valves = List<Valve>()
+  for id, (from, to) in pairs[..min(pairs.size, max_valves)] {
+    valves.push(Valve { id, tag: "V{id}", from, to })
+  }
+
+  System { junctions, valves }
 }
 
 // Turns junctions' ids back into letters.

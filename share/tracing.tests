@@ -1,5 +1,4 @@
-import ./sketches { DrawnValve, drawn_system, every_route, sketch, spelled }
-import ./system { Junction, Kind, Spot }
+import ./sketches { DrawnValve, drawn_system, every_route, mesh, sketch, spelled }
 
 fn routes_of(words: Str, closed: [Int]) -> List<Text> {
   trace(sketch(words), closed).routes.map(route => spelled(route))
@@ -29,26 +28,7 @@ test "the routes are the shortest of those that trying them all finds" (drawn: L
 }
 
 test "a mesh with millions of routes gives the twelve shortest" {
-  found = trace(mesh(7), [])
+  found = trace(mesh(7, 7), [])
   expect found.has_more and Set.of(found.routes).size == 12
   expect found.routes.all(route => route.size == 13)
-}
-
-// A square of junctions, with the source and the pump in opposite corners.
-fn mesh(side: Int) -> System {
-  var junctions = List<Junction>(), valves = List<Valve>()
-  for id in 0..side * side {
-    spot = Spot { column: id % side, row: id / side }
-    kind: Kind = if id == 0 { :source } else if id == side * side - 1 { :pump } else { :plain }
-    junctions.push(Junction { id, name: "J{id}", kind, spot })
-    if spot.column > 0 {
-      valves.push(Valve { id: valves.size, tag: "", from: id - 1, to: id })
-    }
-
-    if spot.row > 0 {
-      valves.push(Valve { id: valves.size, tag: "", from: id - side, to: id })
-    }
-  }
-
-  System { junctions, valves }
 }

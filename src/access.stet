@@ -1,5 +1,6 @@
 // Who may see what. Queries and mutations get their rows from these functions, and don't test the
-// user themselves. An export that takes `Staff` is only for instructors and admins.
+// user themselves. An export that takes `Staff` is only for instructors and admins. Those
+// that guard a change go by its `tx`, as `State.rules` does, so that the rules can be proved.
 
 import calls
 import server/backend { Staff, Tx, User }

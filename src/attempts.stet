@@ -3,13 +3,16 @@ import calls { Seen }
 import server/backend { Now, Tx, User }
 import server/private_rows { Private }
 import ../share/marking { Outcome }
-import ../share/system { System }
+import ../share/system { System, max_valves }
 import ./access
 import ./account
 import ./exercises { Version }
 import ./state { AttemptKey, State }
 
 pub type Reasoning = state.Reasoning
+
+// The ids of the valves that a trainee has ticked.
+pub type Ticks = List<Int> where it.size <= max_valves, "That's more valves than a system can have."
 
 // A trainee's attempts at each exercise are numbered from 1, so an id says nothing of anyone
 // else's.
@@ -29,13 +32,12 @@ pub data Attempt {
   unread_count: Int,  // of the comments, by the trainee
 }
 
-// `closed` has the ids of the valves that the trainee ticked.
 export mutation submit(
   user: User,
   edit db: State,
   edit tx: Tx,
   seen: Seen<Version>,
-  closed: List<Int>,
+  closed: Ticks,
   reasoning: Reasoning = "",
 ) -> AttemptId {
   exercise_id = seen.value.id

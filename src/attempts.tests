@@ -1,5 +1,8 @@
 import tasks
+import test_tabs { css }
 import server/scenarios { TestClient, kill, start }
+import ../share/sketches { mesh }
+import ../share/system { Design }
 import ./account { joined, signed_in }
 import ./authoring { change_design, change_status, opened, version_of }
 import ./main { play }
@@ -134,5 +137,17 @@ test "an instructor who's made a trainee stops seeing other people's attempts" {
     admin.send(Server.people.set_role(ines_id, :trainee))
     expect outcomes(ines, id).is_empty()
     expect ines.send(Server.attempts.one(anns)) fails e and e.kind is :not_found
+  })
+}
+
+test "the largest system can be opened, attempted and traced" with test_tabs {
+  play(() => {
+    ann = joined("ann")
+    id = opened(signed_in("admin"), Design { title: "Mesh", system: mesh(10, 6) })
+    tab = ann.open_tab("/exercises/{id}")
+    expect tab.count(css(".junction[transform]")) == 60 and tab.count(css(".checklist input")) == 90
+    tab.click("Submit plan")
+    expect tab.is_visible("The 12 shortest of the open routes")
+      and tab.count(css(".routes li")) == 12
   })
 }

@@ -8,7 +8,7 @@ import ./exercises { Version }
 import ./samples
 import ./state { Exercise, State, Status }
 
-export query is_attempted(_: Staff, db: State, id: Text) -> Bool { db.attempts.count_under(id) > 0 }
+export query is_attempted(_: Staff, db: State, id: Text) -> Bool { db.is_attempted(id) }
 
 // Adds a draft, and returns its id.
 export mutation create(_: Staff, edit db: State, edit tx: Tx, design: Design) -> Text {
@@ -71,7 +71,7 @@ fn add_draft(edit db: State, edit tx: Tx, design: Design) -> Text {
 }
 
 fn check_not_attempted(db: State, id: Str, ending: Str) {
-  if db.attempts.count_under(id) > 0 {
+  if db.is_attempted(id) {
     fail calls.forbidden("Someone has attempted this exercise, so it can't be {ending}.")
   }
 }

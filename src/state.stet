@@ -47,6 +47,8 @@ pub type State {
 
 pub State is store.Tables
 
+pub fn State.is_attempted(self, exercise_id: Str) -> Bool { @attempts.count_under(exercise_id) > 0 }
+
 pub const database = saved_state.Database<State>.new()
 
 // Users sign in with an email address that they've shown is theirs. Their session is in a cookie.
