@@ -56,3 +56,40 @@ pub spec fn supplies_essentials(system: System, closed: [Int]) -> Bool {
     if it.kind == :essential { is_supplied(system, closed, it.id) }
   }
 }
+
+// ## The harm that must never happen
+
+// This is worded with no routes, in case they were defined wrongly. If a plan passes, a line can be
+// drawn with all of the sources on one side and the pump on the other, and every valve that it
+// crosses was ticked and really shuts.
+pub proof fn a_pass_has_a_barrier(system: System, closed: [Int]) {
+  require outcome(system, closed) == :passed
+  claim every it in system.junctions {
+    (if it.kind == :source { live_junctions(system, closed).has(it.id) })
+      and (if it.kind == :pump { not live_junctions(system, closed).has(it.id) })
+  }
+
+  claim every valve in system.valves {
+    if live_junctions(system, closed).has(valve.from)
+        != live_junctions(system, closed).has(valve.to) {
+      closed.has(valve.id) and not valve.is_stuck_open
+    }
+  }
+
+  (open, sources) = (open_valves(system, closed), system.ids_of(:source))
+  prove every id in sources { has_route(open, sources, id) } by {
+    flow.start_has_route(open, sources, id)
+  }
+
+  prove every valve in open {
+    has_route(open, sources, valve.from) == has_route(open, sources, valve.to)
+  } by {
+    if has_route(open, sources, valve.from) {
+      flow.route_goes_on(open, sources, valve.from, valve.to)
+    }
+
+    if has_route(open, sources, valve.to) {
+      flow.route_goes_on(open, sources, valve.to, valve.from)
+    }
+  }
+}
