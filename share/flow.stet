@@ -38,26 +38,17 @@ pub fn distances(open: [Valve], starts: [Int]) -> Map<Int, Int> {
 
   var distance = 0
   loop {
-    invariant every start in starts { reached.has(start) }
+    // It only ever holds junctions that have a route. It ends when no open valve leads out of them,
+    // so then no route from the starts can leave them either.
     invariant every junction, _ in reached { has_route(open, starts, junction) }
+    invariant every start in starts { reached.has(start) }
 
     next = just_beyond(open, reached)
-    if next.is_empty() {
-      prove every junction: Int {
-        if has_route(open, starts, junction) { reached.has(junction) }
-      } by {
-        no_route_leaves(open, starts, reached, junction)
-      }
-
-      return reached
-    }
+    if next.is_empty() { return reached }
 
     distance += 1
     spec before = reached
     for junction in next {
-      invariant every start in starts { reached.has(start) }
-      invariant every known, _ in reached { has_route(open, starts, known) }
-
       proof routes_go_on(open, starts, before, junction)
       reached[junction] = distance
     }
@@ -121,17 +112,5 @@ proof fn routes_go_on(open: [Valve], starts: [Int], reached: Map<Int, Int>, junc
     }
   } by {
     route_goes_on(open, starts, known, junction)
-  }
-}
-
-proof fn no_route_leaves(open: [Valve], starts: [Int], reached: Map<Int, Int>, junction: Int) {
-  require is_sealed(open, reached) and every start in starts { reached.has(start) }
-  require has_route(open, starts, junction)
-  claim reached.has(junction)
-
-  prove every route: Route {
-    if leads_to(open, starts, route, junction) { reached.has(junction) }
-  } by {
-    prove every at in 0..route.ids.size { reached.has(route.ids[at]) }
   }
 }

@@ -81,6 +81,7 @@ pub proof fn a_pass_has_a_barrier(system: System, closed: [Int]) {
     flow.start_has_route(open, sources, id)
   }
 
+  // An open valve has pressure on both sides or on neither, whichever way it was drawn.
   prove every valve in open {
     has_route(open, sources, valve.from) == has_route(open, sources, valve.to)
   } by {

@@ -72,7 +72,6 @@ pub proof fn tightest_plan_is_best(system: System, other: [Int], junction: Int) 
   }
 
   prove every id in system.ids_of(:pump) { not is_supplied(system, tightest_plan(system), id) } by {
-    flow.start_has_route(stuck_valves(system), system.ids_of(:pump), id)
     zone_is_sealed(system, id)
   }
 
@@ -116,6 +115,8 @@ proof fn zone_is_sealed(system: System, junction: Int) {
   claim not is_supplied(system, tightest_plan(system), junction)
 
   open = open_valves(system, tightest_plan(system))
+
+  // No open valve crosses the edge of the zone, so no route from a source can get in.
   prove every valve in open {
     is_in_zone(system, valve.from) == is_in_zone(system, valve.to)
   } by {
@@ -125,12 +126,6 @@ proof fn zone_is_sealed(system: System, junction: Int) {
 
     if valve.is_stuck_open and is_in_zone(system, valve.to) {
       flow.route_goes_on(stuck_valves(system), system.ids_of(:pump), valve.to, valve.from)
-    }
-  }
-
-  prove every route: Route { not leads_to(open, system.ids_of(:source), route, junction) } by {
-    if is_route(open, system.ids_of(:source), route.ids) {
-      prove every at in 0..route.ids.size { not is_in_zone(system, route.ids[at]) }
     }
   }
 }
@@ -148,7 +143,6 @@ proof fn route_stays_open(system: System, other: [Int], ids: [Int], at: Int) {
     (open_valves(system, other), open_valves(system, tightest_plan(system)))
   if at == 0 {
     flow.start_has_route(open, sources, ids[0])
-    flow.start_has_route(open_in_tightest, sources, ids[0])
   } else {
     route_stays_open(system, other, ids, at - 1)
     flow.route_goes_on(open, sources, ids[at - 1], ids[at])

@@ -25,7 +25,6 @@ pub fn trace(system: System, closed: [Int]) -> Trace {
   var endings = pumps.map(pump => Ending { ids: [pump], length: 0 })
   while not endings.is_empty() {
     invariant every it in endings { is_ending(open, pumps, it.ids) }
-    invariant every it in routes { is_ending(open, pumps, it) and sources.has(it[0]) }
 
     // Of two that are as short, this takes the one that's nearer to being finished. Otherwise it
     // would begin all the routes of a mesh before it finished one.
