@@ -19,7 +19,7 @@
 - A plan is never marked against a system other than the one that the trainee was looking at.
 
 ### Attempts and comments
-- A trainee sees only their own attempts, and the comments on those. They can't tell whether anyone else has made one.
+- A trainee sees only their own attempts, the comments on those, and figures that count those.
 - Only a trainee can make an attempt, in their own name, and while the exercise is open.
 - An attempt is never changed or deleted.
 - Only an instructor can comment, and in their own name. Nobody can reword a comment, and only its author can delete it.
@@ -31,3 +31,14 @@
 | A trainee | Open and closed exercises, their own attempts, and the comments on those | Submits plans |
 | An instructor | Every exercise, attempt and comment, and the list of people | Builds, opens, closes and copies exercises, tries plans without saving them, comments, and invites and disables trainees |
 | An admin | The same | The same, and gives out roles |
+
+## Other rules that a user would notice
+- Pressure passes through every junction, including the pump and other equipment, and through a valve in either direction.
+- A plan that leaves the pump live is marked "Pump still live", even if it also cuts off essential equipment.
+- At most 12 routes are listed and traced, shortest first, and the page says when there are more. The drawing still colors every pipe that's under pressure. A route doesn't pass a junction twice, or a second source.
+- Trainees see what a plan does only after they submit it. They may try as often as they like, and a pass isn't taken away by a later failure.
+- An exercise is a draft, open or closed. Closing or reopening one doesn't count as editing it. To change one that has been attempted, an instructor makes a copy.
+- A draft may be unfinished. To be opened, it needs a source, just one pump, every junction joined to a source, distinct names and tags, and a plan that passes. No two valves may join the same two junctions, and pipes may cross but not overlap or run through a junction.
+- A system has up to 60 junctions and 90 valves, on a grid of 10 by 7.
+- A comment counts as read once its trainee has opened that attempt.
+- The class table leaves out disabled accounts. Their attempts stay listed under each exercise.
