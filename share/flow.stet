@@ -38,13 +38,21 @@ pub fn distances(open: [Valve], starts: [Int]) -> Map<Int, Int> {
 
   var distance = 0
   loop {
-    // It only ever holds junctions that have a route. It ends when no open valve leads out of them,
-    // so then no route from the starts can leave them either.
+    // It only ever holds junctions that have a route.
     invariant every junction, _ in reached { has_route(open, starts, junction) }
     invariant every start in starts { reached.has(start) }
 
     next = just_beyond(open, reached)
-    if next.is_empty() { return reached }
+    if next.is_empty() {
+      // No open valve leads out of what's been reached, so no route from the starts does either.
+      prove every junction: Int {
+        if has_route(open, starts, junction) { reached.has(junction) }
+      } by {
+        no_route_leaves(open, starts, reached, junction)
+      }
+
+      return reached
+    }
 
     distance += 1
     spec before = reached
@@ -112,5 +120,17 @@ proof fn routes_go_on(open: [Valve], starts: [Int], reached: Map<Int, Int>, junc
     }
   } by {
     route_goes_on(open, starts, known, junction)
+  }
+}
+
+proof fn no_route_leaves(open: [Valve], starts: [Int], reached: Map<Int, Int>, junction: Int) {
+  require is_sealed(open, reached) and every start in starts { reached.has(start) }
+  require has_route(open, starts, junction)
+  claim reached.has(junction)
+
+  prove every route: Route {
+    if leads_to(open, starts, route, junction) { reached.has(junction) }
+  } by {
+    prove every at in 0..route.ids.size { reached.has(route.ids[at]) }
   }
 }
