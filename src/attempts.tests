@@ -88,30 +88,30 @@ test "an attempted exercise can be closed or copied, but not edited, hidden or d
 
 test "when an edit races with a first attempt, just one of them is saved" {
   play(() => {
-    simulate(only: [], () => {
-      (admin, ann) = (signed_in("admin"), joined("ann"))
-      (id, design) = (opened(admin), samples.cooling_water())
-      save = Server.authoring.save(id, calls.Edit.of(design, samples.firewater()))
-      submit = Server.attempts.submit(version_of(ann, id), [2, 3], "")
+    (admin, ann) = (signed_in("admin"), joined("ann"))
+    (id, design) = (opened(admin), samples.cooling_water())
+    save = Server.authoring.save(id, calls.Edit.of(design, samples.firewater()))
+    submit = Server.attempts.submit(version_of(ann, id), [2, 3], "")
+    saved_count = simulate(only: [], () => {
       replies =
         tasks.map_index(2, i => if i == 0 { admin.post_call(save) } else { ann.post_call(submit) })
-      expect replies.count(reply => reply.status() == 200) == 1
-      is_unchanged = ann.send(Server.exercises.one(id)).design == design
-      expect outcomes(ann, id).size == if is_unchanged { 1 } else { 0 }
+      replies.count(reply => reply.status() == 200)
     })
+
+    expect saved_count == 1
+    is_unchanged = ann.send(Server.exercises.one(id)).design == design
+    expect outcomes(ann, id).size == if is_unchanged { 1 } else { 0 }
   })
 }
 
 test "plans that arrive together are all kept, and numbered for each trainee" {
   play(() => {
-    simulate(only: [], () => {
-      (admin, trainees) = (signed_in("admin"), [joined("ann"), joined("bo")])
-      id = opened(admin)
-      submit = Server.attempts.submit(version_of(admin, id), [2, 3], "")
-      _ = tasks.map_index(4, i => trainees[i % 2].post_call(submit))
-      expect outcomes(admin, id).map(it => (it.0, it.1)).sorted()
-        == [("ann", 1), ("ann", 2), ("bo", 1), ("bo", 2)]
-    })
+    (admin, trainees) = (signed_in("admin"), [joined("ann"), joined("bo")])
+    id = opened(admin)
+    submit = Server.attempts.submit(version_of(admin, id), [2, 3], "")
+    _ = simulate(only: [], () => tasks.map_index(4, i => trainees[i % 2].post_call(submit)))
+    expect outcomes(admin, id).map(it => (it.0, it.1)).sorted()
+      == [("ann", 1), ("ann", 2), ("bo", 1), ("bo", 2)]
   })
 }
 
