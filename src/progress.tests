@@ -5,6 +5,7 @@ import ./attempts { attempted }
 import ./authoring { change_status, opened }
 import ./comments
 import ./main { play }
+import ./people
 import ./samples
 import ./trainees
 
@@ -77,5 +78,15 @@ test "a trainee's attempts are listed for them and for instructors, and for nobo
     expect tab.texts(css("td:nth-child(2)")) == ["1", "3", "2", "1"]
     tab.visit(desk.address())
     expect tab.texts(css("h1")) == ["There's no such trainee, or you can't see their attempts."]
+  })
+}
+
+test "the class table leaves out someone who has been disabled, but their attempts stay" {
+  play(() => {
+    (admin, _) = set_up_class()
+    ann_id = copy admin.send(Server.trainees.class()).trainees[0].id
+    admin.send(Server.people.set_disabled(ann_id, true))
+    expect admin.open_tab("/class").texts(css("td:first-child")) == ["bo", "cy"]
+    expect admin.send(Server.attempts.history(ann_id)).attempts.size == 4
   })
 }

@@ -44,6 +44,24 @@ test "closing only the suction valve shows the route round through the bypass" {
   })
 }
 
+test "each pipe is drawn from one of its junctions, through its valve, to the other" {
+  play(() => {
+    tab = result_of(samples.cooling_water(), [5, 7])
+    expect tab.attribute(css(".drawing .kind-source"), "transform") == "translate(0 130)"
+    expect tab.attribute(css(".drawing .kind-equipment"), "transform") == "translate(390 390)"
+    expect tab.count(css(".valve.closed[transform='translate(260 260)']", text: "V5")) == 1
+    expect tab.count(css(".valve.closed[transform='translate(390 325)']", text: "V7")) == 1
+    expect course(tab, "V5") == ["390,260 260,260", "260,260 130,260 130,130"]
+    expect course(tab, "V7") == ["390,260 390,260 390,325", "390,325 390,390"]
+  })
+}
+
+fn course(tab: BrowserTab, tag: Str) -> List<Text> {
+  ["first", "last"].map(
+    half => tab.attribute(css("[data-valve={tag}] .pipe:{half}-child .bore"), "points") else ""
+  )
+}
+
 test "each route is listed, shortest first, and can be traced alone" {
   play(() => {
     tab = result_of(samples.firewater(), [2, 12])
@@ -75,6 +93,7 @@ test "shutting off the sources isolates the pump, and names the essential equipm
   play(() => {
     tab = result_of(samples.firewater(), [1, 4])
     expect tab.is_visible("Isolated, but essential supply is lost")
+    expect tab.has_text(css(".verdict"), "No open route reaches Jockey pump.")
     expect tab.has_text(
       css(".verdict"),
       "Wellbay deluge and Helideck foam are essential, and would be cut off.",
