@@ -29,6 +29,8 @@ pub spec fn has_route(open: [Valve], starts: [Int], junction: Int) -> Bool {
 // valves on the shortest route there.
 pub fn distances(open: [Valve], starts: [Int]) -> Map<Int, Int> {
   claim every junction: Int { result.has(junction) == has_route(open, starts, junction) }
+  claim terminates
+  claim never panics
 
   var reached = Map<Int, Int>()
   for start in starts {
@@ -41,6 +43,8 @@ pub fn distances(open: [Valve], starts: [Int]) -> Map<Int, Int> {
     // It only ever holds junctions that have a route.
     invariant every junction, _ in reached { has_route(open, starts, junction) }
     invariant every start in starts { reached.has(start) }
+    invariant 0 <= distance <= open.size - valves_ahead(open, reached)
+    decreases valves_ahead(open, reached)
 
     next = just_beyond(open, reached)
     if next.is_empty() {
@@ -56,16 +60,24 @@ pub fn distances(open: [Valve], starts: [Int]) -> Map<Int, Int> {
 
     distance += 1
     spec before = reached
-    for junction in next {
+    for at, junction in next {
+      invariant every known, _ in before { reached.has(known) }
+      invariant at == 0 or reached.has(next[0])
+
       proof routes_go_on(open, starts, before, junction)
       reached[junction] = distance
     }
+
+    proof fewer_valves_ahead(open, before, reached, next[0])
   }
 }
 
 // Returns the junctions that haven't been reached, but are one open valve from one that has.
 fn just_beyond(open: [Valve], reached: Map<Int, Int>) -> List<Int> {
-  claim every junction in result { is_next_to(open, reached, junction) }
+  claim every junction in result {
+    is_next_to(open, reached, junction) and not reached.has(junction)
+  }
+
   claim if result.is_empty() { is_sealed(open, reached) }
 
   var found = List<Int>()
@@ -86,8 +98,25 @@ spec fn is_next_to(open: [Valve], reached: Map<Int, Int>, junction: Int) -> Bool
   }
 }
 
+// Counts the valves that have an end still to be reached.
+spec fn valves_ahead(open: [Valve], reached: Map<Int, Int>) -> Int {
+  open.count(valve => not (reached.has(valve.from) and reached.has(valve.to)))
+}
+
 spec fn is_sealed(open: [Valve], reached: Map<Int, Int>) -> Bool {
   every valve in open { reached.has(valve.from) == reached.has(valve.to) }
+}
+
+// Each round reaches the far end of some valve, so there are no more rounds than valves.
+proof fn fewer_valves_ahead(
+  open: [Valve],
+  before: Map<Int, Int>,
+  after: Map<Int, Int>,
+  junction: Int,
+) {
+  require every known, _ in before { after.has(known) }
+  require is_next_to(open, before, junction) and after.has(junction) and not before.has(junction)
+  claim valves_ahead(open, after) < valves_ahead(open, before)
 }
 
 pub proof fn start_has_route(open: [Valve], starts: [Int], start: Int) {

@@ -21,6 +21,8 @@ pub fn open_valves(system: System, closed: [Int]) -> List<Valve> {
 // Returns the ids of the junctions that are under pressure once those valves are closed.
 pub fn live_junctions(system: System, closed: [Int]) -> Set<Int> {
   claim every id: Int { result.has(id) == is_supplied(system, closed, id) }
+  claim terminates
+  claim never panics
 
   Set.of(flow.distances(open_valves(system, closed), system.ids_of(:source)).keys())
 }
@@ -29,6 +31,8 @@ pub fn outcome(system: System, closed: [Int]) -> Outcome {
   claim (result == :passed)
     == (isolates_pump(system, closed) and supplies_essentials(system, closed))
   claim (result == :unsafe) == (not isolates_pump(system, closed))
+  claim terminates
+  claim never panics
 
   live = live_junctions(system, closed)
   if system.junctions.any(it => it.kind == :pump and live.has(it.id)) { return :unsafe }

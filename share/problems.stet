@@ -8,6 +8,8 @@ import ./system { Junction, System, Valve }
 pub fn is_ready(system: System) -> Bool {
   claim if result { outcome(system, tightest_plan(system)) == :passed }
   claim if result { outcome(system, []) == :unsafe }
+  claim terminates
+  claim never panics
 
   problems(system).is_empty()
 }

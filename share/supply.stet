@@ -16,6 +16,9 @@ pub fn losses(system: System, closed: [Int]) -> Losses {
     result.unavoidable.has(it) == (is_cut_off(system, closed, it) and not result.needless.has(it))
   }
 
+  claim terminates
+  claim never panics
+
   (live, keepable) = (live_junctions(system, closed), live_junctions(system, tightest_plan(system)))
   cut_off =
     system.junctions.filter(it => it.kind is :essential | :equipment and not live.has(it.id))
@@ -31,6 +34,9 @@ pub fn tightest_plan(system: System) -> List<Int> {
   claim every valve in system.valves {
     result.has(valve.id) == (is_in_zone(system, valve.from) != is_in_zone(system, valve.to))
   }
+
+  claim terminates
+  claim never panics
 
   zone = flow.distances(stuck_valves(system), system.ids_of(:pump))
   system.valves.filter(valve => zone.has(valve.from) != zone.has(valve.to)).map(valve => valve.id)
