@@ -32,3 +32,12 @@ test "a mesh with millions of routes gives the twelve shortest" {
   expect found.has_more and Set.of(found.routes).size == 12
   expect found.routes.all(route => route.size == 13)
 }
+
+// Generated systems seldom have this many routes.
+test "it only says that there are more routes once there's a thirteenth" {
+  // There are three ways from S to M, and four from there to the pump.
+  twelve = "S-M S-A A-M S-B B-M M-P M-C C-P M-D D-P M-G G-P"
+  (full, over) = (trace(sketch(twelve), []), trace(sketch("{twelve} T-P"), []))
+  expect Set.of(full.routes).size == 12 and not full.has_more
+  expect Set.of(over.routes).size == 12 and over.has_more
+}

@@ -17,6 +17,11 @@ pub data Findings {
 }
 
 pub fn Findings.of(system: System, closed: [Int]) -> Findings {
+  // The verdict and the routes that are shown beside it never disagree.
+  claim result.routes.is_empty() == (result.outcome != :unsafe)
+  claim result.outcome == marking.outcome(system, closed)
+  claim every route in result.routes { shows_a_way_in(system, closed, route) }
+
   (trace, open) = (tracing.trace(system, closed), marking.open_valves(system, closed))
   Findings {
     outcome: marking.outcome(system, closed),
@@ -28,6 +33,12 @@ pub fn Findings.of(system: System, closed: [Int]) -> Findings {
 }
 
 fn route_through(open: [Valve], ids: [Int]) -> Route {
+  require ids.size > 0
+  claim result.source == ids[0] and result.steps.size == ids.size - 1
+  claim every i, step in result.steps {
+    open.has(step.valve) and step.valve.other_end(ids[i]) == step.to and step.to == ids[i + 1]
+  }
+
   var steps = List<Step>()
   for i in 1..ids.size {
     valve = open.first_where(it => it.other_end(ids[i - 1]) == ids[i])
@@ -36,6 +47,22 @@ fn route_through(open: [Valve], ids: [Int]) -> Route {
   }
 
   Route { source: ids[0], steps }
+}
+
+// Someone who follows the route from its source, valve by valve, gets to the pump and meets nothing
+// that's shut.
+spec fn shows_a_way_in(system: System, closed: [Int], route: Route) -> Bool {
+  system.ids_of(:source).has(route.source)
+    and system.ids_of(:pump).has(route.junction_after(route.steps.size))
+    and every i, step in route.steps {
+      system.valves.has(step.valve)
+        and (step.valve.is_stuck_open or not closed.has(step.valve.id))
+        and step.valve.other_end(route.junction_after(i)) == step.to
+    }
+}
+
+spec fn Route.junction_after(self, step_count: Int) -> Int {
+  if step_count == 0 { @source } else { @steps[step_count - 1].to }
 }
 
 pub fn name_of(system: System, junction: Int) -> Text { system.junction(junction)?.name else "" }
