@@ -29,6 +29,7 @@ pub spec fn has_route(open: [Valve], starts: [Int], junction: Int) -> Bool {
 // valves on the shortest route there.
 pub fn distances(open: [Valve], starts: [Int]) -> Map<Int, Int> {
   claim every junction: Int { result.has(junction) == has_route(open, starts, junction) }
+  claim every _, distance in result { 0 <= distance <= open.size }
   claim terminates
   claim never panics
 
@@ -44,6 +45,7 @@ pub fn distances(open: [Valve], starts: [Int]) -> Map<Int, Int> {
     invariant every junction, _ in reached { has_route(open, starts, junction) }
     invariant every start in starts { reached.has(start) }
     invariant 0 <= distance <= open.size - valves_ahead(open, reached)
+    invariant every _, steps in reached { 0 <= steps <= distance }
     decreases valves_ahead(open, reached)
 
     next = just_beyond(open, reached)

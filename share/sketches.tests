@@ -115,3 +115,9 @@ pub fn every_route(system: System, closed: [Int], target: Int) -> List<List<Int>
 
   found
 }
+
+pub fn every_plan(system: System) -> List<List<Int>> {
+  var plans: List<List<Int>> = [[]]
+  for valve in system.valves { plans.append(plans.map(plan => plan + [valve.id])) }
+  plans
+}

@@ -1,4 +1,4 @@
-import ./sketches { DrawnValve, drawn_system, every_route, sketch, spelled }
+import ./sketches { DrawnValve, drawn_system, every_plan, every_route, sketch, spelled }
 
 // Returns the letters of what's cut off needlessly, and of what's cut off unavoidably.
 fn lost(words: Str, closed: [Int]) -> (Text, Text) {
@@ -34,10 +34,4 @@ test "a loss is needless just when some isolating plan avoids it" (drawn: List<D
   })
 
   expect losses(system, closed).needless == needless
-}
-
-fn every_plan(system: System) -> List<List<Int>> {
-  var plans: List<List<Int>> = [[]]
-  for valve in system.valves { plans.append(plans.map(plan => plan + [valve.id])) }
-  plans
 }

@@ -29,6 +29,9 @@ pub fn trace(system: System, closed: [Int]) -> Trace {
     }
   }
 
+  claim terminates
+  claim never panics
+
   (open, sources, pumps) =
     (open_valves(system, closed), system.ids_of(:source), system.ids_of(:pump))
   var routes = List<List<Int>>()
@@ -43,10 +46,13 @@ pub fn trace(system: System, closed: [Int]) -> Trace {
       }
     }
 
+    decreases work_left(open, endings)
+
     // Of two that are as short, this takes the one that's nearer to being finished. Otherwise it
     // would begin all the routes of a mesh before it finished one.
     endings.sort_by(it => (it.length, -it.ids.size))
     ending = endings.remove(0)
+    prove is_ending(open, sources, pumps, ending.ids)
     if not sources.has(ending.ids[0]) {
       longer = longer_endings(open, sources, ending.ids)
       prove every route: Route {
@@ -61,6 +67,7 @@ pub fn trace(system: System, closed: [Int]) -> Trace {
         }
       }
 
+      proof going_back_leaves_less_work(open, sources, pumps, ending, longer)
       endings.append(longer)
     } else if routes.size < max_routes {
       routes.push(ending.ids)
@@ -89,6 +96,7 @@ fn longer_endings(open: [Valve], sources: [Int], ids: [Int]) -> List<Ending> {
     it.ids.size > 0 and it.ids[1..] == ids and can_go_back_to(open, sources, ids, it.ids[0])
   }
 
+  claim result.size <= open.size
   claim every earlier: Int {
     if can_go_back_to(open, sources, ids, earlier) {
       any it in result { it.ids[0] == earlier }

@@ -1,4 +1,4 @@
-import ./sketches { DrawnValve, drawn_system, every_route, mesh, sketch, spelled }
+import ./sketches { DrawnValve, drawn_system, every_plan, every_route, mesh, sketch, spelled }
 
 fn routes_of(words: Str, closed: [Int]) -> List<Text> {
   trace(sketch(words), closed).routes.map(route => spelled(route))
@@ -20,6 +20,16 @@ test "a route begins at the last source that it passes" {
 
 test "the routes are the shortest of those that trying them all finds" (drawn: List<DrawnValve>) {
   (system, closed) = drawn_system(drawn)
+  expect_shortest_routes(system, closed)
+}
+
+// Unlike a generated system, this often has more routes than are listed.
+test "so are they for every plan on a dense system" {
+  system = sketch("S-A S-B S-X T-A A-B A-X B-X A-P B-P X-P")
+  for plan in every_plan(system) { expect_shortest_routes(system, plan) }
+}
+
+fn expect_shortest_routes(system: System, closed: [Int]) {
   (found, all) = (trace(system, closed), every_route(system, closed, Int('P')))
   expect found.routes.all(route => all.has(route))
     and Set.of(found.routes).size == found.routes.size

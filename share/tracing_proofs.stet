@@ -58,3 +58,61 @@ spec fn without_detours(open: [Valve], sources: [Int], ids: [Int]) -> [Int] {
   earlier = without_detours(open, sources, ids[..ids.size - 1])
   if earlier.find(last) is some(at) { earlier[..at + 1] } else { earlier + [last] }
 }
+
+// ## Why the search ends
+
+// An ending is replaced by at most one for each valve, and each of those has fewer valves to choose
+// from. So this gets smaller, although it's far more than the search really takes.
+spec fn work_left(open: [Valve], endings: [Ending]) -> Int { endings.sum(it => work_for(open, it)) }
+
+spec fn work_for(open: [Valve], it: Ending) -> Int {
+  claim result >= 1
+
+  (open.size + 1).power(choices(open, it.ids))
+}
+
+// Counts the valves that touch nothing in an ending, apart from the junction that it has got back
+// to.
+spec fn choices(open: [Valve], ids: [Int]) -> Int { open.count(valve => is_choice(valve, ids)) }
+
+spec fn is_choice(valve: Valve, ids: [Int]) -> Bool {
+  every i in 1..ids.size { ids[i] != valve.from and ids[i] != valve.to }
+}
+
+proof fn going_back_leaves_less_work(
+  open: [Valve],
+  sources: [Int],
+  pumps: [Int],
+  ending: Ending,
+  longer: [Ending],
+) {
+  require is_ending(open, sources, pumps, ending.ids) and longer.size <= open.size
+  require every it in longer {
+    is_ending(open, sources, pumps, it.ids) and it.ids[1..] == ending.ids
+  }
+
+  claim work_left(open, longer) < work_for(open, ending)
+
+  if longer.is_empty() { return }
+  (base, count) = (open.size + 1, choices(open, ending.ids))
+  each_one = base.power(count - 1)
+  prove every it in longer { count >= 1 and work_for(open, it) <= each_one } by {
+    going_back_leaves_fewer_choices(open, it.ids, ending.ids)
+    power_grows_with_exponent(base, choices(open, it.ids), count - 1)
+  }
+
+  sum_bounds(longer, it => work_for(open, it), 1, each_one)
+  prove work_for(open, ending) == base * each_one
+}
+
+proof fn going_back_leaves_fewer_choices(open: [Valve], longer: [Int], ids: [Int]) {
+  require ids.size > 0 and longer.size > 0 and longer[1..] == ids
+  require longer.all_distinct(id => id) and are_joined(open, longer[0], longer[1])
+  claim 0 <= choices(open, longer) < choices(open, ids)
+
+  prove every valve in open {
+    if is_choice(valve, longer) { is_choice(valve, ids) }
+  }
+
+  prove any valve in open { is_choice(valve, ids) and not is_choice(valve, longer) }
+}

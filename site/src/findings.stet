@@ -1,4 +1,5 @@
 // What a plan does to a system, ready to be drawn and listed.
+import ../../share/flow { are_joined }
 import ../../share/marking { Outcome }
 import ../../share/supply { Losses }
 import ../../share/system { System, Valve }
@@ -21,6 +22,8 @@ pub fn Findings.of(system: System, closed: [Int]) -> Findings {
   claim result.routes.is_empty() == (result.outcome != :unsafe)
   claim result.outcome == marking.outcome(system, closed)
   claim every route in result.routes { shows_a_way_in(system, closed, route) }
+  claim terminates
+  claim never panics
 
   (trace, open) = (tracing.trace(system, closed), marking.open_valves(system, closed))
   Findings {
@@ -33,7 +36,7 @@ pub fn Findings.of(system: System, closed: [Int]) -> Findings {
 }
 
 fn route_through(open: [Valve], ids: [Int]) -> Route {
-  require ids.size > 0
+  proved require ids.size > 0 and every i in 1..ids.size { are_joined(open, ids[i - 1], ids[i]) }
   claim result.source == ids[0] and result.steps.size == ids.size - 1
   claim every i, step in result.steps {
     open.has(step.valve) and step.valve.other_end(ids[i]) == step.to and step.to == ids[i + 1]
