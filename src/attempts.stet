@@ -40,6 +40,12 @@ export mutation submit(
   closed: Ticks,
   reasoning: Reasoning = "",
 ) -> AttemptId {
+  // A plan is only marked against the revision that the trainee saw.
+  claim if succeeds {
+    result.exercise == seen.value.id
+      and (old db).exercises.row(result.exercise)?.revision == seen.value.revision
+  }
+
   exercise_id = seen.value.id
   exercise = access.exercise_to_attempt(db, tx, user, exercise_id)
   seen.check_unchanged(

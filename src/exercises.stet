@@ -21,5 +21,12 @@ pub fn Exercise.of(id: Str, saved: state.Exercise) -> Exercise {
 }
 
 export query one(user: User, db: State, id: Text) -> Exercise {
+  // The revision that the page sends back with a plan is the one of the design that it drew.
+  claim if succeeds {
+    db.exercises.row(id) is some(saved)
+      and result.design == saved.design
+      and result.version == Version { id, revision: saved.revision, status: saved.status }
+  }
+
   Exercise.of(id, access.exercise(db, user, id))
 }

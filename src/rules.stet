@@ -24,6 +24,15 @@ pub fn keeps_attempted_exercises(before: State, after: State) -> Bool {
   })
 }
 
+// A revision that went back could be given to a second design later.
+pub fn revises_changed_designs(before: State, after: State) -> Bool {
+  after.exercises.all_changes(before.exercises, (_, old_exercise, new_exercise) => {
+    (previous, edited) = (old_exercise else return true, new_exercise else return true)
+    edited.revision > previous.revision
+      or (edited.revision == previous.revision and edited.design == previous.design)
+  })
+}
+
 pub fn keeps_attempts(before: State, after: State) -> Bool {
   after.attempts.all_old_rows(before.attempts, _ => false)
 }

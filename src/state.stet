@@ -88,6 +88,10 @@ pub State is saved_state.Stored {
     kept_locked = tx.keeps_rule("an attempted exercise isn't edited, hidden or deleted", are_locked)
     proved require kept_locked
 
+    are_revised = rules.revises_changed_designs(before, after)
+    kept_revised = tx.keeps_rule("a changed design has a later revision", are_revised)
+    proved require kept_revised
+
     are_final = rules.keeps_attempts(before, after)
     kept_final = tx.keeps_rule("an attempt is never changed or deleted", are_final)
     proved require kept_final

@@ -28,6 +28,9 @@ fn comment_by(
 
 fn cooling(status: Status) -> Exercise { Exercise { design: samples.cooling_water(), status } }
 
+// It can take the place of any exercise in `sample_state`.
+fn revised(design: Design, status: Status) -> Exercise { Exercise { design, status, revision: 2 } }
+
 // The plan is one that passes.
 fn attempt_by(owner: Str, outcome: Outcome = :passed) -> Private<Attempt> {
   Private(owner, Attempt { closed: [2, 3], reasoning: "", outcome, submitted: Moment.epoch() })
@@ -51,7 +54,7 @@ test "only an instructor can set someone else's name" {
 
 test "only an instructor can change an exercise" {
   rule = "only an instructor can change an exercise"
-  (id, other) = (each("draft", "new"), Exercise { design: Design { title: "Other" } })
+  (id, other) = (each("draft", "new"), revised(Design { title: "Other" }, :draft))
   expect broken_rule("ines", db => db.exercises.put(id, other)) is none
   expect broken_rule("ann", db => db.exercises.put(id, other)) == rule
   expect broken_rule("ann", db => db.exercises.remove("draft")) == rule
@@ -59,10 +62,8 @@ test "only an instructor can change an exercise" {
 
 test "trainees only see exercises that can be passed" {
   status = each(Status.open, Status.closed)
-  expect broken_rule("ines", db => db.exercises.put("draft", Exercise {
-    design: samples.diesel(),
-    status,
-  })) is none
+  expect broken_rule("ines", db => db.exercises.put("draft", revised(samples.diesel(), status)))
+    is none
 
   expect broken_rule("ines", db => {
     _ = db.exercises.update("draft", it => { it.status = status })
@@ -71,12 +72,27 @@ test "trainees only see exercises that can be passed" {
 
 test "an attempted exercise isn't edited, hidden or deleted" {
   rule = "an attempted exercise isn't edited, hidden or deleted"
-  other = Exercise { design: samples.diesel(), status: :open }
+  other = revised(samples.diesel(), :open)
   expect broken_rule("ines", db => db.exercises.put("open", other)) is none
   expect broken_rule("ines", db => db.exercises.put("tried", cooling(:closed))) is none
   expect broken_rule("ines", db => db.exercises.put("tried", other)) == rule
   expect broken_rule("ines", db => db.exercises.put("tried", cooling(:draft))) == rule
   expect broken_rule("ines", db => db.exercises.remove("tried")) == rule
+}
+
+test "a changed design has a later revision" {
+  rule = "a changed design has a later revision"
+  var design = samples.cooling_water()
+  expect broken_rule("ines", db => db.exercises.put("open", revised(design, :closed))) is none
+  expect broken_rule("ines", db => db.exercises.put("open", Exercise { design, revision: 0 }))
+    == rule
+
+  design.system.valves[6].is_stuck_open = true
+  expect broken_rule("ines", db => db.exercises.put("open", revised(design, :open))) is none
+  expect broken_rule("ines", db => db.exercises.put("open", Exercise {
+    design,
+    revision: each(0, 1),
+  })) == rule
 }
 
 test "an attempt is never changed or deleted" {
