@@ -7,6 +7,8 @@ import ../share/system { System, max_valves }
 import ./access
 import ./account
 import ./exercises { Version }
+import ./roles { Role }
+import ./rules { are_working_valves }
 import ./state { AttemptKey, State }
 
 pub type Reasoning = state.Reasoning
@@ -46,6 +48,23 @@ export mutation submit(
       and (old db).exercises.row(result.exercise)?.revision == seen.value.revision
   }
 
+  // A trainee's plan is always taken if it's for an open exercise as it stands.
+  claim succeeds
+    == (tx.role < Role.instructor.rank()
+      and (old db).exercises.row(seen.value.id) is some(saved)
+      and saved.status == :open
+      and seen.value == Version.of(seen.value.id, saved)
+      and are_working_valves(saved.design.system, closed))
+
+  // What's saved is just what they ticked, with each valve once.
+  claim if succeeds {
+    db.attempts.row(result.key()) is some(stored)
+      and stored.read(private_rows.read_as(tx.user_id)) is some(saved)
+      and saved.reasoning == reasoning
+      and saved.closed.all_distinct(id => id)
+      and every id: Int { saved.closed.has(id) == closed.has(id) }
+  }
+
   exercise_id = seen.value.id
   exercise = access.exercise_to_attempt(db, tx, user, exercise_id)
   seen.check_unchanged(
@@ -64,8 +83,10 @@ export mutation submit(
 
 // Returns each of the valves once, in the system's order.
 fn checked_plan(system: System, closed: [Int]) -> List<Int> {
+  claim succeeds == are_working_valves(system, closed)
+  claim if succeeds { are_working_valves(system, result) }
   claim if succeeds {
-    every id: Int { result.has(id) == closed.has(id) }
+    result.all_distinct(id => id) and every id: Int { result.has(id) == closed.has(id) }
   }
 
   for id in closed {

@@ -18,7 +18,7 @@ import ./routes
 import ./state { database }
 
 // Queries can only look inside a saved attempt or comment through access.readable.
-claim never uses private_rows.read_as except [access.readable, state.State.rules]
+claim never uses private_rows.read_as except [access.readable, state.State.rules, state.State.invariants]
 
 fn main() {
   system.private_file_modes()  // so that this machine's other users can't read what it saves

@@ -1,7 +1,8 @@
-// The tests behind `State.rules`. Each compares the State before a change with the State after it.
+// The tests behind `State.rules` and `State.invariants`. Each compares the State before a change with the State after it.
 import server/private_rows { Private }
 import ../share/marking
 import ../share/problems
+import ../share/system { System }
 import ./state { Comment, State }
 
 pub fn leaves_exercises_alone(before: State, after: State) -> Bool {
@@ -44,6 +45,29 @@ pub fn adds_only_own_attempts(before: State, after: State, trainee_id: Text?) ->
       and added?.owner == trainee_id
       and before.exercises.get(key.0)?.status == :open
   })
+}
+
+// No two attempts have the same key, so if none has a number beyond their count, there's no gap.
+pub fn numbers_attempts_in_turn(before: State, after: State) -> Bool {
+  after.attempts.all_changes(before.attempts, (key, _, added) => {
+    added is none or 1 <= key.2 <= after.attempts.count_under((key.0, key.1))
+  })
+}
+
+pub fn saves_only_possible_plans(before: State, after: State) -> Bool {
+  after.attempts.all_changes(before.attempts, (key, _, added) => {
+    attempt = contents(added else return true)
+    exercise = after.exercises.get(key.0) else return false
+    are_working_valves(exercise.design.system, attempt.closed)
+  })
+}
+
+pub fn are_working_valves(system: System, ids: [Int]) -> Bool {
+  claim result == (every id in ids {
+    any valve in system.valves { valve.id == id and not valve.is_stuck_open }
+  })
+
+  ids.all(id => system.valves.any(valve => valve.id == id and not valve.is_stuck_open))
 }
 
 pub fn marks_attempts_rightly(before: State, after: State) -> Bool {

@@ -101,10 +101,6 @@ pub State is saved_state.Stored {
     kept_own = tx.keeps_rule("an attempt is a trainee's own, at an open exercise", are_own)
     proved require kept_own
 
-    are_marked = rules.marks_attempts_rightly(before, after)
-    kept_marked = tx.keeps_rule("an attempt has the result that its plan earns", are_marked)
-    proved require kept_marked
-
     are_signed = rules.adds_only_own_comments(before, after, tx.user_id, is_instructor)
     kept_signed = tx.keeps_rule("a comment is an instructor's own, on a real attempt", are_signed)
     proved require kept_signed
@@ -112,5 +108,23 @@ pub State is saved_state.Stored {
     are_kept = rules.keeps_comments(before, after, tx.user_id)
     kept_comments = tx.keeps_rule("nobody rewords a comment, or deletes another's", are_kept)
     proved require kept_comments
+  }
+
+  // These run after every change too. A release also tests all of the saved attempts against them
+  // as it starts, so one that would mark an old plan differently doesn't start.
+  fn invariants(before: State, after: State, edit checks: saved_state.Checks) {
+    are_numbered = rules.numbers_attempts_in_turn(before, after)
+    kept_numbered =
+      checks.keeps_rule("a trainee's attempts are numbered with no gaps", are_numbered)
+    proved require kept_numbered
+
+    are_possible = rules.saves_only_possible_plans(before, after)
+    kept_possible =
+      checks.keeps_rule("a plan only closes working valves of its own system", are_possible)
+    proved require kept_possible
+
+    are_marked = rules.marks_attempts_rightly(before, after)
+    kept_marked = checks.keeps_rule("an attempt has the result that its plan earns", are_marked)
+    proved require kept_marked
   }
 }

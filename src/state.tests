@@ -12,6 +12,7 @@ fn sample_state() -> State {
   sample.exercises.insert("draft", Exercise { design: Design { title: "Unfinished" } })
   for id in ["open", "tried"] { sample.exercises.insert(id, cooling(:open)) }
   sample.exercises.insert("closed", cooling(:closed))
+  sample.exercises.insert("stuck", Exercise { design: samples.firewater(), status: :open })
   sample.attempts.insert(("tried", "ann", 1), attempt_by("ann"))
   sample.comments.insert(("tried", "ann", 1, "a"), comment_by("ines"))
   sample
@@ -32,8 +33,12 @@ fn cooling(status: Status) -> Exercise { Exercise { design: samples.cooling_wate
 fn revised(design: Design, status: Status) -> Exercise { Exercise { design, status, revision: 2 } }
 
 // The plan is one that passes.
-fn attempt_by(owner: Str, outcome: Outcome = :passed) -> Private<Attempt> {
-  Private(owner, Attempt { closed: [2, 3], reasoning: "", outcome, submitted: Moment.epoch() })
+fn attempt_by(
+  owner: Str,
+  outcome: Outcome = :passed,
+  closed: List<Int> = [2, 3],
+) -> Private<Attempt> {
+  Private(owner, Attempt { closed, reasoning: "", outcome, submitted: Moment.epoch() })
 }
 
 // Returns the name of the rule that stops `user_id` from making this edit, or none if they may.
@@ -110,6 +115,26 @@ test "an attempt is a trainee's own, at an open exercise" {
   expect broken_rule("ines", db => db.attempts.put(("open", "ines", 1), attempt_by("ines"))) == rule
   shut = each("draft", "closed", "missing")
   expect broken_rule("bo", db => db.attempts.put((shut, "bo", 1), attempt_by("bo"))) == rule
+}
+
+test "a trainee's attempts are numbered with no gaps" {
+  rule = "a trainee's attempts are numbered with no gaps"
+  expect broken_rule("ann", db => db.attempts.put(("tried", "ann", 2), attempt_by("ann"))) is none
+  expect broken_rule("bo", db => db.attempts.put(("tried", "bo", 1), attempt_by("bo"))) is none
+
+  // The last two count on from someone else's attempt, and from one at another exercise.
+  key: AttemptKey =
+    each(("tried", "ann", 0), ("tried", "ann", 3), ("tried", "bo", 2), ("open", "ann", 2))
+  expect broken_rule(key.1, db => db.attempts.put(key, attempt_by(key.1))) == rule
+}
+
+test "a plan only closes working valves of its own system" {
+  // In the firewater system, V7 is stuck open, and there are 14 valves.
+  key: AttemptKey = ("stuck", "bo", 1)
+  expect broken_rule("bo", db => db.attempts.put(key, attempt_by("bo", :unsafe, [8, 14]))) is none
+  closed: List<Int> = each([7, 8], [8, 15])
+  expect broken_rule("bo", db => db.attempts.put(key, attempt_by("bo", :unsafe, closed)))
+    == "a plan only closes working valves of its own system"
 }
 
 test "an attempt has the result that its plan earns" {
