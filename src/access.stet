@@ -1,6 +1,7 @@
 // Who may see what. Queries and mutations get their rows from these functions, and don't test the
 // user themselves. An export that takes `Staff` is only for instructors and admins. Those
 // that guard a change go by its `tx`, as `State.rules` does, so that the rules can be proved.
+part access_walks
 
 import calls
 import server/backend { Staff, Tx, User }
@@ -16,6 +17,8 @@ fn may_see(user: User, saved: Exercise) -> Bool { saved.status != :draft or is_i
 
 // Returns the exercises that `user` may see, with their ids, oldest first.
 pub fn exercises(db: State, user: User) -> List<(Text, Exercise)> {
+  claim identical(result, exercise_entries(db, user))
+
   db.exercises.all().to_list().filter(((_, saved)) => may_see(user, saved))
 }
 
@@ -74,7 +77,14 @@ pub fn attempts_by(
   exercise_id: Str,
   trainee_id: Str,
 ) -> List<(AttemptKey, Attempt)> {
-  only_readable(user, db.attempts.all().under((exercise_id, trainee_id)).to_list())
+  only_readable(user, attempt_rows(db, exercise_id, trainee_id))
+}
+
+// Gives their attempts at every exercise.
+pub fn all_attempts_by(db: State, user: User, trainee_id: Str) -> List<(AttemptKey, Attempt)> {
+  claim every (key, _) in result { key.1 == trainee_id and db.attempts.row(key) is not none }
+
+  only_readable(user, all_attempt_rows(db, exercise_ids(db, user), trainee_id))
 }
 
 pub fn trainee_name(db: State, user: User, trainee_id: Str) -> Text {
@@ -96,7 +106,7 @@ fn only_readable<K: Copy + Owned, T: Copy + Owned>(
 
 // Returns them with their ids, oldest first.
 pub fn comments_on(db: State, user: User, key: AttemptKey) -> List<(Text, Comment)> {
-  rows = only_readable(user, db.comments.all().under(key).to_list())
+  rows = only_readable(user, comment_rows(db, key))
   rows.map(((comment_key, saved)) => (comment_key.3, saved))
 }
 

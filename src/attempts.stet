@@ -114,15 +114,15 @@ pub data History { name: Text, attempts: List<Attempt> }
 export query history(user: User, db: State, trainee_id: Text?) -> History {
   id = trainee_id else user.id
   name = access.trainee_name(db, user, id)
-  rows = db.exercises.all().keys().flat_map(exercise => access.attempts_by(db, user, exercise, id))
+  rows = access.all_attempts_by(db, user, id)
   History { name, attempts: newest_first(db, user, rows) }
 }
 
-fn newest_first(db: State, user: User, rows: [(AttemptKey, state.Attempt)]) -> List<Attempt> {
+pub fn newest_first(db: State, user: User, rows: [(AttemptKey, state.Attempt)]) -> List<Attempt> {
   rows.map(((key, saved)) => shown(db, user, key, saved)).sorted_by(it => it.submitted).reversed()
 }
 
-fn shown(db: State, user: User, key: AttemptKey, saved: state.Attempt) -> Attempt {
+pub fn shown(db: State, user: User, key: AttemptKey, saved: state.Attempt) -> Attempt {
   (exercise, trainee, number) = key
   comments = access.comments_on(db, user, key)
   Attempt {

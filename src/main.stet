@@ -14,11 +14,16 @@ import server/private_rows
 import server/saved_state
 import ./access
 import ./people
+import ./privacy
 import ./routes
 import ./state { database }
 
 // Queries can only look inside a saved attempt or comment through access.readable.
-claim never uses private_rows.read_as except [access.readable, state.State.rules, state.State.invariants]
+claim never uses private_rows.read_as except [
+  access.readable,
+  state.State.rules,
+  state.State.invariants,
+]
 
 fn main() {
   system.private_file_modes()  // so that this machine's other users can't read what it saves

@@ -2,7 +2,7 @@
 import server/backend { User }
 import ./access
 import ./exercises { Exercise }
-import ./state { State }
+import ./state { AttemptKey, State }
 
 pub data Tally {
   attempts: Int,
@@ -13,19 +13,21 @@ pub data Tally {
   passed_first_time: Int,
 }
 
-fn tally_of(db: State, user: User, exercise_id: Str) -> Tally {
+pub fn tally_of(db: State, user: User, exercise_id: Str) -> Tally {
   made = access.attempts_at(db, user, exercise_id)
   passes = made.filter(((_, it)) => it.outcome == :passed).map(((key, _)) => key)
   Tally {
     attempts: made.size,
     unsafe: made.count(((_, it)) => it.outcome == :unsafe),
-    unread_comments: made.sum(
-      ((key, _)) => access.comments_on(db, user, key).count(((_, it)) => not it.is_read)
-    ),
+    unread_comments: made.map(((key, _)) => unread_count(db, user, key)).sum(),
     trainees: Set.of(made.map(((key, _)) => key.1)).size,
     passed: Set.of(passes.map(key => key.1)).size,
     passed_first_time: passes.count(key => key.2 == 1),
   }
+}
+
+fn unread_count(db: State, user: User, key: AttemptKey) -> Int {
+  access.comments_on(db, user, key).count(((_, it)) => not it.is_read)
 }
 
 export query at_exercise(user: User, db: State, exercise_id: Text) -> Tally {

@@ -1,4 +1,5 @@
-// The tests behind `State.rules` and `State.invariants`. Each compares the State before a change with the State after it.
+// The tests behind `State.rules` and `State.invariants`. Each compares the State before a change
+// with the State after it.
 import server/private_rows { Private }
 import ../share/marking
 import ../share/problems
@@ -76,6 +77,29 @@ pub fn marks_attempts_rightly(before: State, after: State) -> Bool {
     exercise = after.exercises.get(key.0) else return false
     attempt.outcome == marking.outcome(exercise.design.system, attempt.closed)
   })
+}
+
+pub fn files_rows_under_their_owners(before: State, after: State) -> Bool {
+  after.attempts.all_changes(before.attempts, (key, _, row) => row is none or row?.owner == key.1)
+    and after.comments.all_changes(
+      before.comments,
+      (key, _, row) => row is none or row?.owner == key.1,
+    )
+}
+
+pub fn keeps_attempts_off_drafts(before: State, after: State) -> Bool {
+  are_at_published = after.attempts.all_changes(before.attempts, (key, _, row) => {
+    row is none or is_published(after, key.0)
+  })
+
+  are_at_published and after.exercises.all_changes(before.exercises, (id, _, _) => {
+    is_withdrawn = is_published(before, id) and not is_published(after, id)
+    not is_withdrawn or after.attempts.count_under(id) == 0
+  })
+}
+
+fn is_published(db: State, id: Str) -> Bool {
+  db.exercises.read(id, it => it.status != :draft) == true
 }
 
 pub fn adds_only_own_comments(

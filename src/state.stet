@@ -49,6 +49,22 @@ pub State is store.Tables
 
 pub fn State.is_attempted(self, exercise_id: Str) -> Bool { @attempts.count_under(exercise_id) > 0 }
 
+// What privacy.stet takes for granted. `invariants` proves it of every State that's served.
+pub spec fn State.is_valid(self) -> Bool {
+  (every key: AttemptKey {
+    if @attempts.row(key) is some(row) { row.owner == key.1 and @published(key.0) is not none }
+  })
+    and (every key: CommentKey {
+      if @comments.row(key) is some(row) { row.owner == key.1 }
+    })
+}
+
+pub spec fn State.published(self, id: Text) -> Exercise? {
+  if @exercises.row(id) is some(saved) and saved.status != :draft { saved } else { none }
+}
+
+pub proof fn new_state_is_valid() { claim State {}.is_valid() }
+
 pub const database = saved_state.Database<State>.new()
 
 // Users sign in with an email address that they've shown is theirs. Their session is in a cookie.
@@ -126,5 +142,15 @@ pub State is saved_state.Stored {
     are_marked = rules.marks_attempts_rightly(before, after)
     kept_marked = checks.keeps_rule("an attempt has the result that its plan earns", are_marked)
     proved require kept_marked
+
+    are_owned = rules.files_rows_under_their_owners(before, after)
+    kept_owned = checks.keeps_rule("an attempt or a comment is filed under its owner", are_owned)
+    proved require kept_owned
+
+    are_published = rules.keeps_attempts_off_drafts(before, after)
+    kept_published = checks.keeps_rule("an attempt's exercise is open or closed", are_published)
+    proved require kept_published
+
+    proved require if before.is_valid() and checks.have_passed() { after.is_valid() }
   }
 }

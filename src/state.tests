@@ -166,3 +166,30 @@ test "nobody rewords a comment, or deletes another's" {
   reworded = comment_by("ines", text: "Superb", is_read: true)
   expect broken_rule(each("ann", "ines"), db => db.comments.put(key, reworded)) == rule
 }
+
+// `State.rules` would refuse these edits first. So this looks at the rows as a release does when it
+// starts, with nothing before them.
+fn would_start_after(make_edit: fn(edit State)) -> Bool {
+  var saved = sample_state()
+  make_edit(edit saved)
+  rules.files_rows_under_their_owners(State {}, saved)
+    and rules.keeps_attempts_off_drafts(State {}, saved)
+}
+
+test "an attempt or a comment is filed under its owner" {
+  expect would_start_after(db => db.attempts.put(("open", "bo", 1), attempt_by("bo")))
+  expect not would_start_after(db => db.attempts.put(("open", "bo", 1), attempt_by("ann")))
+  expect not would_start_after(
+    db => db.comments.put(("tried", "ann", 1, "b"), comment_by("ines", owner: "bo"))
+  )
+}
+
+test "an attempt's exercise is open or closed" {
+  expect would_start_after(db => db.exercises.put("tried", cooling(:closed)))
+  expect not would_start_after(db => db.exercises.put("tried", cooling(:draft)))
+  expect not would_start_after(db => db.exercises.remove("tried"))
+
+  var withdrawn = sample_state()
+  withdrawn.exercises.remove("tried")
+  expect not rules.keeps_attempts_off_drafts(sample_state(), withdrawn)
+}
