@@ -3,29 +3,29 @@ import server/scenarios { anonymous }
 import server/two_worlds
 import ./account { joined, signed_in }
 import ./attempts { AttemptId, attempted }
-import ./authoring { opened, version_of }
+import ./authoring { change_design, opened, version_of }
 import ./comments
 import ./main { play }
 import ./people { invited }
 
 // This fails if a user can see or change what's another's, or use what's only for staff. It finds
-// each export by itself. The exercises are meant for everyone.
+// each export by itself. The exercises are meant for everyone, apart from drafts, which
+// privacy.tests covers.
 test "each route keeps users apart" with scenarios {
   set_time_limit(5m)
   access_test.run(play, set_up_users, [
     :shared("/_calls/account/join"),
     :shared("/_calls/reset/*"),
-    :shared("/_calls/exercises/*"),
-    // These show the exercises too. The last test here checks that their figures are the user's
-    // own.
+    :shared("/_calls/exercises/one"),
+    // These show the exercises too. privacy.tests checks that their figures are the user's own.
     :shared_reply("POST /_calls/progress/cards"),
     :shared_input("POST /_calls/attempts/submit", "id"),  // This is the exercise's id.
   ])
 }
 
 // The test above lets a `:shared` route send anything. This one plays a scene twice, changing only
-// a secret, and fails if any route then sends an outsider something different. Copy it for each
-// thing that your app hides, such as a private title or a bid.
+// a secret, and fails if any route then sends an outsider something different. privacy.tests
+// has more of them.
 test "only staff can tell what a member's email address is" with scenarios {
   set_time_limit(5m)
   two_worlds.run(play, worlds => {
@@ -36,19 +36,6 @@ test "only staff can tell what a member's email address is" with scenarios {
       () => admin.post_call(Server.people.invite("Ann", "ann@example.com", :trainee)),
       () => admin.post_call(Server.people.invite("Ann", "amy@example.com", :trainee)),
     )
-  })
-}
-
-test "a trainee can't tell that another has made an attempt" with scenarios {
-  set_time_limit(5m)
-  two_worlds.run(play, worlds => {
-    (id, (ann, anns_id), bo) = (opened(signed_in("admin")), invited("ann"), joined("bo"))
-    submit = Server.attempts.submit(version_of(ann, id), [2], "Suction only")
-    _ = worlds.secretly(owner: ann, outsiders: [bo, anonymous()], () => ann.post_call(submit))
-    anns = AttemptId { exercise: id, trainee: anns_id, number: 1 }
-    _ = bo.post_call(Server.attempts.one(anns))
-    _ = bo.post_call(Server.comments.list(anns))
-    _ = attempted(bo, id, [2, 3])
   })
 }
 
@@ -68,7 +55,7 @@ fn set_up_users(name: Str) -> Customer {
   attempt = attempted(user, opened(admin), [2, 3])
   for text in ["Oops", "Well done"] { admin.send(Server.comments.add(attempt, "{text}, {name}.")) }
   admin.send(Server.comments.delete(attempt, user.send(Server.comments.list(attempt))[0].id))
-  _ = opened(admin)
+  change_design(admin, opened(admin), design => { design.brief = "Edited" })
   Customer {
     people: [user],
     staff: [copy admin, copy clerk],  // They may see every user's data.

@@ -1,0 +1,113 @@
+// Each test plays a scene twice, changing only a secret, and fails if any route then sends an
+// outsider something different. Unlike the proofs in privacy.stet, these go through sign-in, and
+// find new exports by themselves.
+import server/scenarios { TestClient, anonymous }
+import server/two_worlds
+import ./account { joined, signed_in }
+import ./attempts { attempted }
+import ./authoring { opened, version_of }
+import ./main { play }
+import ./people { invited }
+import ./samples
+
+with scenarios
+
+test "a trainee can't tell that another has made an attempt" {
+  set_time_limit(5m)
+  two_worlds.run(play, worlds => {
+    (id, (ann, anns_id), bo) = (opened(signed_in("admin")), invited("ann"), joined("bo"))
+    submit = Server.attempts.submit(version_of(ann, id), [2], "Suction only")
+    _ = worlds.secretly(owner: ann, outsiders: [bo, anonymous()], () => ann.post_call(submit))
+    anns = AttemptId { exercise: id, trainee: anns_id, number: 1 }
+    _ = bo.post_call(Server.attempts.one(anns))
+    _ = bo.post_call(Server.comments.list(anns))
+    _ = attempted(bo, id, [2, 3])
+  })
+}
+
+test "a trainee can't tell whether another passed, or what their plan was" {
+  set_time_limit(5m)
+  two_worlds.run(play, worlds => {
+    (id, (ann, anns_id), bo) = (opened(signed_in("admin")), invited("ann"), joined("bo"))
+    seen = version_of(ann, id)
+    _ = worlds.secretly_either(
+      owner: ann,
+      outsiders: [bo],
+      () => ann.post_call(Server.attempts.submit(seen, [2, 3], "Both sides")),
+      () => ann.post_call(Server.attempts.submit(seen, [2], "Suction only")),
+    )
+
+    anns = AttemptId { exercise: id, trainee: anns_id, number: 1 }
+    _ = bo.post_call(Server.attempts.one(anns))
+    _ = bo.post_call(Server.comments.list(anns))
+  })
+}
+
+// Bo has an attempt at the same exercise, and a comment on it, so there are figures of his own for
+// Ann's to get into.
+data Scene { admin: TestClient, ann: TestClient, bo: TestClient, anns: AttemptId, comment_id: Text }
+
+fn set_up_comments() -> Scene {
+  (admin, (ann, _), bo) = (signed_in("admin"), invited("ann"), joined("bo"))
+  id = opened(admin)
+  (anns, bos) = (attempted(ann, id, [2]), attempted(bo, id, [2]))
+  for attempt in [copy anns, bos] { admin.send(Server.comments.add(attempt, "Look again.")) }
+  comment_id = copy ann.send(Server.comments.list(anns))[0].id
+  Scene { admin, ann, bo, anns, comment_id }
+}
+
+// These need several ids at once, which two_worlds may not put together.
+fn Scene.pry(self) {
+  _ = @bo.post_call(Server.attempts.one(@anns))
+  _ = @bo.post_call(Server.comments.list(@anns))
+  _ = @bo.post_call(Server.comments.mark_read(@anns, @comment_id))
+  _ = @bo.post_call(Server.comments.delete(@anns, @comment_id))
+}
+
+// The secret is a deletion, so that Bo can ask for the comment by its id in both worlds.
+test "a trainee can't tell whether another's attempt has a comment" {
+  set_time_limit(5m)
+  two_worlds.run(play, worlds => {
+    scene = set_up_comments()
+    delete = Server.comments.delete(scene.anns, scene.comment_id)
+    _ = worlds.secretly(
+      owner: scene.ann,
+      outsiders: [scene.bo],
+      () => scene.admin.post_call(delete),
+    )
+    scene.pry()
+  })
+}
+
+test "a trainee can't tell whether another has read a comment" {
+  set_time_limit(5m)
+  two_worlds.run(play, worlds => {
+    scene = set_up_comments()
+    mark_read = Server.comments.mark_read(scene.anns, scene.comment_id)
+    _ = worlds.secretly(
+      owner: scene.ann,
+      outsiders: [scene.bo],
+      () => scene.ann.post_call(mark_read),
+    )
+    scene.pry()
+  })
+}
+
+test "a trainee can't tell that there's a draft" {
+  set_time_limit(5m)
+  two_worlds.run(play, worlds => {
+    (admin, (bo, _)) = (signed_in("admin"), invited("bo"))
+    create = Server.authoring.create(samples.firewater())
+    reply =
+      worlds.secretly(owner: admin, outsiders: [bo, anonymous()], () => admin.post_call(create))
+    id = reply.text_at("")
+    expect id.size == 32
+    _ = bo.post_call(Server.exercises.one(id))
+    _ = bo.post_call(
+      Server.attempts.submit(Seen.of(Version { id, revision: 1, status: :draft }), [7], "")
+    )
+
+    // Nor does a later exercise's id count it.
+    _ = attempted(bo, opened(admin), [2])
+  })
+}
