@@ -1,0 +1,185 @@
+// Runs generated lessons on the server and on plain lists, and compares what everyone is shown.
+import calls { Seen }
+import server/scenarios { TestClient, kill, start }
+import ../share/marking { Outcome }
+import ./account { signed_in }
+import ./attempts { AttemptId }
+import ./authoring { change_design, change_status, opened }
+import ./comments
+import ./exercises { Status, Version }
+import ./main { play }
+import ./people { invited }
+import ./progress { Tally }
+import ./trainees
+
+// There are two trainees and two exercises, so that steps often meet.
+type Index = Int where 0 <= it <= 1
+
+// A trainee's screen shows an exercise as it was when they last looked.
+type Step =
+  | submit(trainee: Index, exercise: Index, outcome: Outcome)
+  | look_and_submit(trainee: Index, exercise: Index, outcome: Outcome)
+  | rename(exercise: Index)
+  | set_status(exercise: Index, status: Status)
+  | comment_on_latest
+  | read_comments(trainee: Index)
+  | crash
+
+type Steps = List<Step> where it.size <= 16
+
+// These were worked out by hand, for the cooling water sample.
+table plan_for(outcome: Outcome) -> List<Int> {
+  :passed      => [2, 3]
+  :unsafe      => [2]
+  :supply_lost => [1]
+}
+
+data Made { trainee: Int, exercise: Int, id: AttemptId, outcome: Outcome, unread: Int = 0 }
+
+data Lesson {
+  admin: TestClient,
+  trainees: List<(TestClient, Text)>,
+  ids: List<Text>,
+  versions: List<Version>,              // by exercise
+  on_screen: Map<(Int, Int), Version>,  // by trainee and exercise
+  made: List<Made> = [],                // oldest first
+}
+
+fn new_lesson() -> Lesson {
+  admin = signed_in("admin")
+  ids = [opened(admin), opened(admin)]
+  versions = ids.map(id => Version { id, revision: 1, status: :open })
+  on_screen = Map.of([(0, 0), (0, 1), (1, 0), (1, 1)], key => (key, copy versions[key.1]))
+  Lesson { admin, trainees: [invited("ann"), invited("bo")], ids, versions, on_screen }
+}
+
+test "the attempts, the figures and the class table agree with plain lists" (steps: Steps)
+    with scenarios {
+  set_time_limit(5m)
+  play(() => {
+    var lesson = new_lesson()
+    for step in steps {
+      lesson.follow(step)
+      lesson.check_figures()
+      lesson.check_lists()
+    }
+  })
+}
+
+fn Lesson.follow(edit self, step: Step) {
+  match step {
+    :submit(trainee, exercise, outcome) => @submit(trainee, exercise, outcome)
+    :look_and_submit(trainee, exercise, outcome) => {
+      @on_screen[(trainee, exercise)] = @versions[exercise]
+      @submit(trainee, exercise, outcome)
+    }
+    :rename(exercise) => if @is_locked(exercise) {
+      expect change_design(@admin, @ids[exercise], it => { it.title = "Late" }) fails e
+        and e.kind is :forbidden
+    } else {
+      @versions[exercise].revision += 1
+      change_design(@admin, @ids[exercise], it => {
+        it.title = "Edit {@versions[exercise].revision}"
+      })
+    }
+    :set_status(exercise, status) => if status == :draft and @is_locked(exercise) {
+      expect change_status(@admin, @ids[exercise], status) fails e and e.kind is :forbidden
+    } else {
+      change_status(@admin, @ids[exercise], status)
+      @versions[exercise].status = status
+    }
+    :comment_on_latest => if not @made.is_empty() {
+      edit latest = @made[@made.size - 1]
+      @admin.send(Server.comments.add(latest.id, "Noted."))
+      latest.unread += 1
+    }
+    :read_comments(trainee) => for edit it in @made {
+      if it.trainee != trainee { continue }
+      for comment in @trainees[trainee].0.send(Server.comments.list(it.id)) {
+        @trainees[trainee].0.send(Server.comments.mark_read(it.id, comment.id))
+      }
+
+      it.unread = 0
+    }
+    :crash => {
+      kill()
+      start([])
+    }
+  }
+}
+
+fn Lesson.is_locked(self, exercise: Int) -> Bool { @made.any(it => it.exercise == exercise) }
+
+fn Lesson.made_by(self, trainee: Int, exercise: Int) -> List<Made> {
+  @made.filter(it => it.trainee == trainee and it.exercise == exercise)
+}
+
+fn Lesson.submit(edit self, trainee: Int, exercise: Int, outcome: Outcome) {
+  ((client, trainee_id), seen) = (@trainees[trainee], @on_screen[(trainee, exercise)])
+  call = Server.attempts.submit(Seen.of(seen), plan_for(outcome), "")
+  match @versions[exercise].status {
+    :draft => expect client.send(call) fails e and e.kind is :not_found
+    :closed => expect client.send(call) fails e and e.kind is :forbidden
+    :open if seen != @versions[exercise] =>
+      expect client.send(call) fails e and e.code == "changed_elsewhere"
+    :open => {
+      id = AttemptId {
+        exercise: @ids[exercise],
+        trainee: trainee_id,
+        number: @made_by(trainee, exercise).size + 1,
+      }
+
+      expect client.send(call) == id
+      @made.push(Made { trainee, exercise, id, outcome })
+    }
+  }
+}
+
+fn Lesson.tally(self, trainees: [Int], exercise: Int) -> Tally {
+  by_trainee = trainees.map(trainee => @made_by(trainee, exercise))
+  Tally {
+    attempts: by_trainee.sum(made => made.size),
+    unsafe: by_trainee.sum(made => made.count(it => it.outcome == :unsafe)),
+    unread_comments: by_trainee.sum(made => made.sum(it => it.unread)),
+    trainees: by_trainee.count(made => not made.is_empty()),
+    passed: by_trainee.count(made => made.any(it => it.outcome == :passed)),
+    passed_first_time: by_trainee.count(made => made.first()?.outcome == :passed),
+  }
+}
+
+fn Lesson.published(self) -> List<Int> {
+  [0, 1].filter(exercise => @versions[exercise].status != :draft)
+}
+
+fn cards_of(client: TestClient) -> List<(Version, Tally)> {
+  client.send(Server.progress.cards()).map(it => (it.exercise.version, it.tally))
+}
+
+fn Lesson.check_figures(self) {
+  expect cards_of(@admin) == [0, 1].map(it => (copy @versions[it], @tally([0, 1], it)))
+  for trainee, (client, _) in @trainees {
+    expect cards_of(client) == @published().map(it => (copy @versions[it], @tally([trainee], it)))
+  }
+}
+
+fn Lesson.check_lists(self) {
+  class = @admin.send(Server.trainees.class())
+  expect class.exercises.map(it => it.exercise) == @published().map(it => @ids[it])
+  for trainee, (client, _) in @trainees {
+    standings = [0, 1].filter_map(exercise => standing(@made_by(trainee, exercise)))
+    expect class.trainees[trainee].standings.map(it => (it.attempt, it.outcome)) == standings
+
+    history = client.send(Server.attempts.history(none)).attempts
+    expect history.map(it => (it.id, it.outcome, it.unread_count))
+      == @made
+        .filter(it => it.trainee == trainee)
+        .reversed()
+        .map(it => (it.id, it.outcome, it.unread))
+  }
+}
+
+// Their first pass, or else their latest attempt.
+fn standing(made: [Made]) -> (AttemptId, Outcome)? {
+  it = made.first_where(it => it.outcome == :passed) else try made.last()
+  (it.id, it.outcome)
+}
