@@ -38,10 +38,9 @@ fn missing_parts(system: System) -> List<Text> {
 }
 
 fn job_problems(system: System) -> List<Text> {
-  claim if result.is_empty() { outcome(system, tightest_plan(system)) == :passed }
-  claim if result.is_empty() {
-    every it in system.junctions { marking.is_supplied(system, [], it.id) }
-  }
+  claim result.is_empty()
+    == (outcome(system, tightest_plan(system)) == :passed
+      and every it in system.junctions { marking.is_supplied(system, [], it.id) })
 
   live = live_junctions(system, [])
   apart = system.junctions.filter(it => not live.has(it.id))

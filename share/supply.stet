@@ -90,6 +90,19 @@ pub proof fn tightest_plan_is_best(system: System, other: [Int], junction: Int) 
   }
 }
 
+// So an instructor who's told that no plan can pass hasn't been refused a fair exercise.
+pub proof fn tightest_plan_passes_if_any_does(system: System, other: [Int]) {
+  require marking.outcome(system, other) == :passed
+  claim marking.outcome(system, tightest_plan(system)) == :passed
+
+  tightest_plan_is_best(system, other, 0)
+  prove every it in system.junctions {
+    if it.kind == :essential { is_supplied(system, tightest_plan(system), it.id) }
+  } by {
+    tightest_plan_is_best(system, other, it.id)
+  }
+}
+
 proof fn zone_is_dead(system: System, closed: [Int], junction: Int) {
   require isolates_pump(system, closed) and is_in_zone(system, junction)
   claim not is_supplied(system, closed, junction)
