@@ -43,9 +43,7 @@ pub fn distances(open: [Valve], starts: [Int]) -> Map<Int, Int> {
   loop {
     // It only ever holds junctions that have a route.
     invariant every junction, _ in reached { has_route(open, starts, junction) }
-    invariant every start in starts { reached.has(start) }
     invariant 0 <= distance <= open.size - valves_ahead(open, reached)
-    invariant every _, steps in reached { 0 <= steps <= distance }
     decreases valves_ahead(open, reached)
 
     next = just_beyond(open, reached)
@@ -70,6 +68,7 @@ pub fn distances(open: [Valve], starts: [Int]) -> Map<Int, Int> {
       reached[junction] = distance
     }
 
+    // This is why the loop ends.
     proof fewer_valves_ahead(open, before, reached, next[0])
   }
 }
@@ -159,6 +158,7 @@ proof fn no_route_leaves(open: [Valve], starts: [Int], reached: Map<Int, Int>, j
   require has_route(open, starts, junction)
   claim reached.has(junction)
 
+  // A route starts inside, and each step along it stays inside.
   prove every route: Route {
     if leads_to(open, starts, route, junction) { reached.has(junction) }
   } by {

@@ -93,6 +93,7 @@ pub proof fn a_pass_has_a_barrier(system: System, closed: [Int]) {
       flow.route_goes_on(open, sources, valve.from, valve.to)
     }
 
+    // The same goes for the other direction.
     if has_route(open, sources, valve.to) {
       flow.route_goes_on(open, sources, valve.to, valve.from)
     }

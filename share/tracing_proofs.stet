@@ -102,7 +102,6 @@ proof fn going_back_leaves_less_work(
   }
 
   sum_bounds(longer, it => work_for(open, it), 1, each_one)
-  prove work_for(open, ending) == base * each_one
 }
 
 proof fn going_back_leaves_fewer_choices(open: [Valve], longer: [Int], ids: [Int]) {
@@ -110,9 +109,6 @@ proof fn going_back_leaves_fewer_choices(open: [Valve], longer: [Int], ids: [Int
   require longer.all_distinct(id => id) and are_joined(open, longer[0], longer[1])
   claim 0 <= choices(open, longer) < choices(open, ids)
 
-  prove every valve in open {
-    if is_choice(valve, longer) { is_choice(valve, ids) }
-  }
-
+  // The valve that it went back through is no longer a choice.
   prove any valve in open { is_choice(valve, ids) and not is_choice(valve, longer) }
 }
