@@ -15,6 +15,7 @@
 ### Exercises
 - Only an instructor can add, change or delete an exercise.
 - Once someone has attempted an exercise, its title, its brief and its pipe system never change, and it can't be deleted or hidden.
+- A trainee can't tell that a draft exists.
 - Trainees are never set an exercise that can't be passed.
 - A plan is never marked against a system other than the one that the trainee was looking at.
 
@@ -22,6 +23,8 @@
 - A trainee sees only their own attempts, the comments on those, and figures that count those.
 - Only a trainee can make an attempt, in their own name, and while the exercise is open.
 - An attempt is never changed or deleted.
+- Each trainee's attempts at an exercise are numbered 1, 2, 3, with no gaps.
+- A saved plan holds just the valves that were ticked, and they're working valves of its own system.
 - Only an instructor can comment, and in their own name. Nobody can reword a comment, and only its author can delete it.
 
 ### Who may see and do what

@@ -16,26 +16,42 @@ Open http://127.0.0.1:8081, sign in as that admin, press **Add samples**, and op
     stet accept                       # records the saved types, after they change
 
 ## What's proved
-For every system and plan, if the calculation finishes:
+**About every system and plan.** Each of these calculations is also proved to finish without a panic, given enough memory. How long one takes is only tested, on the largest system.
 - A plan passes exactly when no open route joins a source to the pump, and an open route joins each piece of essential equipment to a source. A plan that passes has a barrier of ticked, working valves between the sources and the pump.
-- Each route that's traced is open, and leads from a source to the pump. That none is missed, and that the shortest come first, is only tested.
+- A plan gets at least one route exactly when it leaves the pump live. Each route is open, leads from a source to the pump, and passes no junction twice and no second source. None is left out, unless 12 are listed and the list is marked as having more. The proof follows them as far as the valves that the page is given to draw. That the shortest come first, that none is listed twice, and that there really are more when it says so, is only tested.
 - Where the pump can be isolated at all, cut-off equipment is called needless exactly when some plan that isolates the pump would keep it supplied.
-- A system that's called ready has a plan that passes, and closing nothing doesn't pass it. That a good system is called ready is only tested.
+- A system that's called ready has a plan that passes, and closing nothing doesn't pass it. The check on whether a system can be solved only refuses one that has a junction joined to no source, or that no plan passes. The checks on its parts, names and drawing are only tested.
 
-For every change to the saved data, each of which is also checked as it's made:
+**About every change to the saved data,** each of which is also checked as it's made:
 - Only an instructor or an admin changes an exercise, and one that isn't a draft is ready.
+- An exercise's revision goes up whenever its title, brief or system changes, and never goes down.
 - Once an exercise has an attempt, its title, brief and system stay as they are, and it isn't deleted or made a draft.
-- An attempt is a trainee's own, is made while its exercise is open, has the result that its saved plan earns, and is never changed or deleted.
+- An attempt is a trainee's own, is made while its exercise is open, and is never changed or deleted.
+- Each trainee's attempts at an exercise are numbered from 1, with no gaps. An attempt closes only working valves of its own system, and has the result that its plan earns.
 - A comment is an instructor's own and is on a real attempt. Nobody rewords it, and only its author deletes it.
 
-Attempts and comments are private rows. The compiler checks that a query can only look inside one through `access.readable`, which is proved to open it just for its trainee, an instructor or an admin. That each query passes it the real caller, and that no count or refusal gives away another trainee's attempt, is only tested.
+Rows that an earlier release saved are outside those proofs. So a release checks the saved attempts' numbers, valves, results, owners and exercises as it starts, and doesn't start if one is wrong. That only an instructor can set someone else's name is checked at each change, and isn't proved.
+
+**About submitting a plan,** unless the call panics:
+- An exercise is sent with the revision of its design, and a plan is refused unless it comes with the current one. That the page sends back the revision that it drew is only tested.
+- A trainee's plan is taken whenever it's for an open exercise as it stands, and ticks only working valves. What's saved is just the valves that they ticked, and their reasoning.
+
+**About what a trainee can learn** (src/privacy.stet). Other people's attempts, the comments on those, whether those have been read, and drafts make no difference to the reply or the refusal that a trainee gets from any export in attempts.stet, comments.stet, exercises.stet or progress.stet. That covers every count and order, and submitting, marking and deleting as well as reading. The compiler also checks that no export can look inside an attempt or a comment except through `access.readable`, which is proved to open it just for its trainee, an instructor or an admin.
+
+That proof stops at the exports that privacy.stet lists, so a new one isn't covered until it's added. It takes sign-in's word for who is calling, and relies on Stet to keep trainees out of the exports that take `Staff`, such as `comments.add`. It says nothing of panics, of how long a reply takes, or of when a page is told to refresh.
+
+All of the proofs about the server take Stet's store to work as it says, and the ranks in src/roles.stet to be right.
 
 ## What's only tested
-Everything on the page, including the drawings, the editor and the figures. So are that drafts are hidden from trainees, that a permitted call succeeds, that a plan made on an out-of-date screen is refused, and what happens in races, crashes and lost replies. Marking, tracing and losses are also compared with a slow search of every route, on generated systems.
+- Everything that the page draws, including the drawings and the editor.
+- That the lists, the figures and the class table are right, and that a permitted call succeeds, apart from submitting. src/model.tests compares those with plain lists over generated lessons, which include restarts and out-of-date screens.
+- Accounts, roles and mail, and what happens in races, crashes and lost replies.
+
+Marking, tracing and losses are also compared with a slow search of every route, on generated systems. src/privacy.tests tries the secrets above on the whole server, through sign-in and with every export.
 
 ## The code
 - share/ has the model of a system, and all the reasoning about it. Start with marking.stet. The server marks with it, and the page draws from it.
-- src/ is the server. state.stet and rules.stet have the saved data and its rules, and access.stet says who may see what. Its .tests files play scenes, with a tab for each person.
+- src/ is the server. state.stet and rules.stet have the saved data and its rules, access.stet says who may see what, and privacy.stet proves what trainees can't. Its .tests files play scenes, with a tab for each person.
 - site/ is the page, which starts in site/src/app.stet.
 
 The page uses Stet's look, data tables, zoomable frame, undo history, dialogs, tabs, toasts, shortcuts and icons. It leaves out the zoomable frame in the editor, where a drag moves a junction, and panes, since the side panel goes under the drawing on a phone. It leaves out MultiSelect too, since trainees need to see the valves that they haven't ticked. The People screen is the starter's list.

@@ -16,7 +16,7 @@ pub type UserName = Text
 // Trainees can't see a draft, and can only attempt an exercise while it's open.
 pub type Status = draft | open | closed
 
-// `revision` goes up whenever the design changes.
+// `revision` goes up whenever the design changes, as `State.rules` insists.
 pub data Exercise { design: Design, status: Status = :draft, revision: Int = 1 }
 
 pub type Reasoning = Text where it.char_count() <= 1_000, "Keep your reasoning to 1,000 characters."

@@ -1,5 +1,5 @@
-// These tests break each rule in `State.rules` on purpose. The mutations never do, so nothing else
-// would notice if a rule were weakened or removed.
+// These tests break each rule in `State.rules` and `State.invariants` on purpose. The mutations
+// never do, so nothing else would notice if a rule were weakened or removed.
 import ./samples
 
 // Ines and Ivan are instructors, and everyone else is a trainee.
