@@ -50,6 +50,20 @@ test "a plan can't close a valve that's stuck open, or that isn't there" {
   })
 }
 
+test "a trainee gets 100 attempts at each exercise, however many others have made" {
+  set_time_limit(2m)
+  play(() => {
+    (admin, ann) = (signed_in("admin"), joined("ann"))
+    (id, other) = (opened(admin), opened(admin))
+    submit = Server.attempts.submit(version_of(ann, id), [2], "🔧".repeat(1_000))
+    for _ in 0..100 { _ = ann.send(submit) }
+    expect ann.send(submit) fails e
+      and e.message == "You've used all 100 of your attempts at this exercise."
+    expect outcomes(admin, id).size == 100
+    expect attempted(ann, other, [2]).number == 1 and attempted(joined("bo"), id, [2]).number == 1
+  })
+}
+
 test "only a trainee can attempt an exercise, and only while it's open" {
   play(() => {
     (admin, ann) = (signed_in("admin"), joined("ann"))
