@@ -4,7 +4,7 @@ import server/private_rows { Private }
 import ../share/marking
 import ../share/problems
 import ../share/system { System }
-import ./state { Comment, State }
+import ./state { Comment, State, max_attempts }
 
 pub fn leaves_exercises_alone(before: State, after: State) -> Bool {
   after.exercises.all_changes(before.exercises, (_, _, _) => false)
@@ -45,6 +45,14 @@ pub fn adds_only_own_attempts(before: State, after: State, trainee_id: Text?) ->
     key.1 == trainee_id
       and added?.owner == trainee_id
       and before.exercises.get(key.0)?.status == :open
+  })
+}
+
+// This isn't an invariant, so a release still starts on attempts that were made under a higher
+// limit.
+pub fn limits_attempts(before: State, after: State) -> Bool {
+  after.attempts.all_changes(before.attempts, (key, _, added) => {
+    added is none or after.attempts.count_under((key.0, key.1)) <= max_attempts
   })
 }
 

@@ -24,6 +24,10 @@ pub type Reasoning = Text where it.char_count() <= 1_000, "Keep your reasoning t
 // The exercise's id, the trainee's id, and which of their attempts at it this is.
 pub type AttemptKey = (Text, Text, Int)
 
+// For each trainee at each exercise. Attempts are never deleted, and an instructor's screens read
+// them all, so with no limit one account could make those too large to load.
+pub const max_attempts = 100
+
 // `closed` has the ids of the valves that the plan closes.
 pub data Attempt { closed: List<Int>, reasoning: Reasoning, outcome: Outcome, submitted: Moment }
 
@@ -116,6 +120,10 @@ pub State is saved_state.Stored {
     are_own = rules.adds_only_own_attempts(before, after, trainee_id)
     kept_own = tx.keeps_rule("an attempt is a trainee's own, at an open exercise", are_own)
     proved require kept_own
+
+    are_limited = rules.limits_attempts(before, after)
+    kept_limited = tx.keeps_rule("a trainee's attempts at an exercise are limited", are_limited)
+    proved require kept_limited
 
     are_signed = rules.adds_only_own_comments(before, after, tx.user_id, is_instructor)
     kept_signed = tx.keeps_rule("a comment is an instructor's own, on a real attempt", are_signed)

@@ -117,6 +117,18 @@ test "an attempt is a trainee's own, at an open exercise" {
   expect broken_rule("bo", db => db.attempts.put((shut, "bo", 1), attempt_by("bo"))) == rule
 }
 
+test "a trainee's attempts at an exercise are limited" {
+  expect broken_rule("ann", db => try_until(edit db, 100)) is none
+  expect broken_rule("ann", db => try_until(edit db, 101))
+    == "a trainee's attempts at an exercise are limited"
+}
+
+fn try_until(edit db: State, last: Int) {
+  for number in 2..=last {
+    db.attempts.insert(("tried", "ann", number), attempt_by("ann"))
+  }
+}
+
 test "a trainee's attempts are numbered with no gaps" {
   rule = "a trainee's attempts are numbered with no gaps"
   expect broken_rule("ann", db => db.attempts.put(("tried", "ann", 2), attempt_by("ann"))) is none
