@@ -24,6 +24,7 @@
 - Only a trainee can make an attempt, in their own name, and while the exercise is open.
 - An attempt is never changed or deleted.
 - Each trainee's attempts at an exercise are numbered 1, 2, 3, with no gaps.
+- No trainee adds more than 100 attempts to an exercise, so one account can't fill the server.
 - A saved plan holds just the valves that were ticked, and they're working valves of its own system.
 - Only an instructor can comment, and in their own name. Nobody can reword a comment, and only its author can delete it.
 
@@ -39,7 +40,7 @@
 - Pressure passes through every junction, including the pump and other equipment, and through a valve in either direction.
 - A plan that leaves the pump live is marked "Pump still live", even if it also cuts off essential equipment.
 - At most 12 routes are listed and traced, shortest first, and the page says when there are more. The drawing still colors every pipe that's under pressure. A route doesn't pass a junction twice, or a second source.
-- Trainees see what a plan does only after they submit it. They may try as often as they like, and a pass isn't taken away by a later failure.
+- Trainees see what a plan does only after they submit it. A pass isn't taken away by a later failure.
 - An exercise is a draft, open or closed. Closing or reopening one doesn't count as editing it. To change one that has been attempted, an instructor makes a copy.
 - A draft may be unfinished. To be opened, it needs a source, just one pump, every junction joined to a source, distinct names and tags, and a plan that passes. No two valves may join the same two junctions, and pipes may cross but not overlap or run through a junction.
 - A system has up to 60 junctions and 90 valves, on a grid of 10 by 7.

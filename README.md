@@ -27,14 +27,14 @@ Open http://127.0.0.1:8081, sign in as that admin, press **Add samples**, and op
 - An exercise's revision goes up whenever its title, brief or system changes, and never goes down.
 - Once an exercise has an attempt, its title, brief and system stay as they are, and it isn't deleted or made a draft.
 - An attempt is a trainee's own, is made while its exercise is open, and is never changed or deleted.
-- Each trainee's attempts at an exercise are numbered from 1, with no gaps. An attempt closes only working valves of its own system, and has the result that its plan earns.
+- Each trainee's attempts at an exercise are numbered from 1, with no gaps, and none is added after the 100th. An attempt closes only working valves of its own system, and has the result that its plan earns.
 - A comment is an instructor's own and is on a real attempt. Nobody rewords it, and only its author deletes it.
 
 Rows that an earlier release saved are outside those proofs. So a release checks the saved attempts' numbers, valves, results, owners and exercises as it starts, and doesn't start if one is wrong. That only an instructor can set someone else's name is checked at each change, and isn't proved.
 
 **About submitting a plan,** unless the call panics:
 - An exercise is sent with the revision of its design, and a plan is refused unless it comes with the current one. That the page sends back the revision that it drew is only tested.
-- A trainee's plan is taken whenever it's for an open exercise as it stands, and ticks only working valves. What's saved is just the valves that they ticked, and their reasoning.
+- A trainee's plan is taken whenever it's for an open exercise as it stands, ticks only working valves, and they have an attempt left. What's saved is just the valves that they ticked, and their reasoning.
 
 **About what a trainee can learn** (src/privacy.stet). Other people's attempts, the comments on those, whether those have been read, and drafts make no difference to the reply or the refusal that a trainee gets from any export in attempts.stet, comments.stet, exercises.stet or progress.stet. That covers every count and order, and submitting, marking and deleting as well as reading. The compiler also checks that no export can look inside an attempt or a comment except through `access.readable`, which is proved to open it just for its trainee, an instructor or an admin.
 

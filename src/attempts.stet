@@ -9,7 +9,7 @@ import ./account
 import ./exercises { Version }
 import ./roles { Role }
 import ./rules { are_working_valves }
-import ./state { AttemptKey, State }
+import ./state { AttemptKey, State, max_attempts }
 
 pub type Reasoning = state.Reasoning
 
@@ -48,13 +48,15 @@ export mutation submit(
       and (old db).exercises.row(result.exercise)?.revision == seen.value.revision
   }
 
-  // A trainee's plan is always taken if it's for an open exercise as it stands.
+  // A trainee's plan is always taken if it's for an open exercise as it stands, and they have
+  // an attempt left.
   claim succeeds
     == (tx.role < Role.instructor.rank()
       and (old db).exercises.row(seen.value.id) is some(saved)
       and saved.status == :open
       and seen.value == Version.of(seen.value.id, saved)
-      and are_working_valves(saved.design.system, closed))
+      and are_working_valves(saved.design.system, closed)
+      and (old db).attempts.count_under((seen.value.id, tx.user_id)) < max_attempts)
 
   // What's saved is just what they ticked, with each valve once.
   claim if succeeds {
@@ -72,10 +74,14 @@ export mutation submit(
     "Your instructor has just changed this exercise. Check your plan against it, and submit again.",
   )
 
+  number = db.attempts.count_under((exercise_id, tx.user_id)) + 1
+  if number > max_attempts {
+    fail calls.forbidden("You've used all {max_attempts} of your attempts at this exercise.")
+  }
+
   system = exercise.design.system
   plan = checked_plan(system, closed)
   outcome = marking.outcome(system, plan)
-  number = db.attempts.count_under((exercise_id, tx.user_id)) + 1
   attempt = state.Attempt { closed: plan, reasoning, outcome, submitted: tx.now }
   db.attempts.insert((exercise_id, tx.user_id, number), Private(tx.user_id, attempt))
   AttemptId { exercise: exercise_id, trainee: tx.user_id, number }
