@@ -55,6 +55,18 @@ test "a tick can be taken back, and a stuck valve can't be ticked" {
   })
 }
 
+const reasoning = "Your reasoning (optional)"
+
+test "a plan that hasn't been submitted outlasts a reload" {
+  play(() => {
+    tab = joined("ann").open_tab("/exercises/{opened(signed_in("admin"))}")
+    for tag in ["V2", "V3"] { tab.click(valve(tag)) }
+    tab.type(reasoning, "Both sides")
+    tab.reload()
+    expect ticks(tab) == ["V2", "V3"] and tab.value(reasoning) == "Both sides"
+  })
+}
+
 test "a plan is submitted once, whatever the network does" {
   play(() => {
     (id, ann) = (opened(signed_in("admin")), joined("ann"))
