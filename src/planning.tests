@@ -1,6 +1,6 @@
 // A trainee makes a plan on the page.
 import test_tabs { BrowserTab, css }
-import server/scenarios { becomes_true, wait }
+import server/scenarios { TestClient, becomes_true, wait }
 import ./account { joined, signed_in }
 import ./attempts { attempted }
 import ./authoring { change_design, change_status, opened }
@@ -65,6 +65,86 @@ test "a plan that hasn't been submitted outlasts a reload" {
     tab.reload()
     expect ticks(tab) == ["V2", "V3"] and tab.value(reasoning) == "Both sides"
   })
+}
+
+type ValveNumber = Int where 1 <= it <= 7
+type Interruption = reload | leave_and_go_back | leave_and_follow_a_link | closing | withdrawal
+
+type Move =
+  | tick_drawing(ValveNumber)
+  | tick_list(ValveNumber)
+  | clear
+  | explain(u8)
+  | interrupt(Interruption)
+  | submit
+
+type Moves = List<Move> where it.size <= 10
+
+test "the plan on the screen is all that the trainee has done since they last submitted" (
+  moves: Moves,
+) {
+  set_time_limit(5m)
+  play(() => {
+    (admin, ann) = (signed_in("admin"), joined("ann"))
+    id = opened(admin)
+    tab = ann.open_tab("/exercises/{id}")
+    var ticked = List<Int>(), written = ""
+
+    // A quick run draws few lists, so each ends with something to lose, and each way to lose it.
+    ending: List<Move> = [:tick_drawing(2), :explain(0), :interrupt(each(Interruption.all))]
+    for move in moves + ending {
+      match move {
+        :tick_drawing(number) => tab.click(valve("V{number}"))
+        :tick_list(number) => tab.click(css(".checklist label:nth-child({number}) input"))
+        :clear => if not ticked.is_empty() { tab.click("Clear") }
+        :explain(number) => tab.type(reasoning, "Reason {number}")
+        :interrupt(interruption) => interrupt(tab, admin, id, interruption)
+        :submit => {
+          tab.click("Submit plan")
+          saved = copy ann.send(Server.attempts.at_exercise(id))[0]
+          expect saved.closed == ticked and saved.reasoning == written
+          tab.click("Cooling water booster")
+        }
+      }
+
+      match move {
+        :tick_drawing(number) | :tick_list(number) =>
+          ticked = [1, 2, 3, 4, 5, 6, 7].filter(it => ticked.has(it) != (it == number))
+        :clear => ticked = []
+        :explain(number) => written = "Reason {number}"
+        :interrupt(_) => {}
+        :submit => (ticked, written) = ([], "")
+      }
+
+      expect ticks(tab) == ticked.map(it => "V{it}") and tab.value(reasoning) == written
+    }
+  })
+}
+
+fn interrupt(tab: BrowserTab, instructor: TestClient, id: Str, interruption: Interruption) {
+  match interruption {
+    :reload => tab.reload()
+    :leave_and_go_back => {
+      tab.click("My attempts")
+      tab.back()
+    }
+    :leave_and_follow_a_link => {
+      tab.click("Isolation Practice")
+      tab.click("Cooling water booster")
+    }
+    :closing | :withdrawal => {
+      may_hide = not instructor.send(Server.authoring.is_attempted(id))
+      change_status(
+        instructor,
+        id,
+        if interruption == :withdrawal and may_hide { :draft } else { :closed },
+      )
+      expect becomes_true(15s, () => not tab.is_visible("Submit plan"))
+      change_status(instructor, id, :open)
+      expect becomes_true(15s, () => tab.is_visible("Submit plan"))
+      wait(1s)
+    }
+  }
 }
 
 test "a plan is submitted once, whatever the network does" {
