@@ -41,6 +41,7 @@
 - A plan that leaves the pump live is marked "Pump still live", even if it also cuts off essential equipment.
 - At most 12 routes are listed and traced, shortest first, and the page says when there are more. The drawing still colors every pipe that's under pressure. A route doesn't pass a junction twice, or a second source.
 - Trainees see what a plan does only after they submit it. A pass isn't taken away by a later failure.
+- A plan that hasn't been submitted is kept in the trainee's browser, for their account, even after they sign out.
 - An exercise is a draft, open or closed. Closing or reopening one doesn't count as editing it. To change one that has been attempted, an instructor makes a copy.
 - A draft may be unfinished. To be opened, it needs a source, just one pump, every junction joined to a source, distinct names and tags, and a plan that passes. No two valves may join the same two junctions, and pipes may cross but not overlap or run through a junction.
 - A system has up to 60 junctions and 90 valves, on a grid of 10 by 7.

@@ -46,6 +46,7 @@ a.badge { text-decoration: none }
 .checklist label { display: flex; align-items: center; gap: .6rem; padding: .25rem .65rem; font-weight: 400 }
 .checklist label + label { border-top: 1px solid var(--border) }
 .checklist label:has(:checked) { background: color-mix(in srgb, var(--primary) 10%, var(--card)) }
+form .panel :not(.row) > button + button { margin-inline-start: .5rem }
 .checklist b { min-width: 1.9rem; flex: none }
 
 /* What a plan would do. */

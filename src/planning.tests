@@ -1,7 +1,7 @@
 // A trainee makes a plan on the page.
 import test_tabs { BrowserTab, css }
 import server/scenarios { TestClient, becomes_true, wait }
-import ./account { joined, signed_in }
+import ./account { joined, sign_in_by_form, signed_in }
 import ./attempts { attempted }
 import ./authoring { change_design, change_status, opened }
 import ./main { play }
@@ -67,6 +67,51 @@ test "a plan that hasn't been submitted outlasts a reload" {
   })
 }
 
+test "an unfinished revision is offered when the exercise is next opened" {
+  play(() => {
+    (id, ann) = (opened(signed_in("admin")), joined("ann"))
+    _ = attempted(ann, id, [2])
+    tab = ann.open_tab("/exercises/{id}?revise=1")
+    tab.click(valve("V3"))
+    tab.click("Attempt 1")
+    tab.click("Cooling water booster")
+    tab.click("Continue here")
+    expect ticks(tab) == ["V2", "V3"]
+  })
+}
+
+test "the next trainee at a computer isn't shown the last one's unfinished plan" {
+  play(() => {
+    (id, _) = (opened(signed_in("admin")), joined("bo"))
+    tab = joined("ann").open_tab("/exercises/{id}")
+    tab.click(valve("V2"))
+    tab.type(reasoning, "Suction only")
+    tab.click("Sign out")
+    sign_in_by_form(tab, "bo", "a-password")
+    tab.click("Cooling water booster")
+    expect ticks(tab).is_empty() and tab.value(reasoning) == ""
+    expect not tab.screen().contains("Suction only") and not tab.is_visible("Continue here")
+  })
+}
+
+test "a plan that's refused, or whose reasoning is too long, stays on the screen" {
+  play(() => {
+    (id, ann) = (opened(signed_in("admin")), joined("ann"))
+    tab = ann.open_tab("/exercises/{id}")
+    tab.click(valve("V2"))
+    tab.type(reasoning, "x".repeat(1_001))
+    tab.click("Submit plan")
+    expect tab.is_visible("Keep your reasoning to 1,000 characters.") and ticks(tab) == ["V2"]
+
+    tab.type(reasoning, "Shorter")
+    for _ in 0..100 { _ = attempted(ann, id, []) }
+    wait(2s)
+    tab.click("Submit plan")
+    expect tab.has_text(css("body"), "You've used all 100 of your attempts at this exercise.")
+    expect ticks(tab) == ["V2"] and tab.value(reasoning) == "Shorter"
+  })
+}
+
 type ValveNumber = Int where 1 <= it <= 7
 type Interruption = reload | leave_and_go_back | leave_and_follow_a_link | closing | withdrawal
 
@@ -78,7 +123,7 @@ type Move =
   | interrupt(Interruption)
   | submit
 
-type Moves = List<Move> where it.size <= 10
+type Moves = List<Move> where it.size <= 6
 
 test "the plan on the screen is all that the trainee has done since they last submitted" (
   moves: Moves,
@@ -91,8 +136,8 @@ test "the plan on the screen is all that the trainee has done since they last su
     var ticked = List<Int>(), written = ""
 
     // A quick run draws few lists, so each ends with something to lose, and each way to lose it.
-    ending: List<Move> = [:tick_drawing(2), :explain(0), :interrupt(each(Interruption.all))]
-    for move in moves + ending {
+    ending: List<Move> = [:tick_drawing(2), :explain(0)]
+    for move in moves + ending + Interruption.all.map(it => Move.interrupt(it)) {
       match move {
         :tick_drawing(number) => tab.click(valve("V{number}"))
         :tick_list(number) => tab.click(css(".checklist label:nth-child({number}) input"))

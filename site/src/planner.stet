@@ -1,25 +1,41 @@
 // Where a trainee chooses valves, on the drawing or in the list beside it.
 import calls
+import drafts
+import editing { Draft }
 import router
 import ../../share/system { System, Valve }
-import ../../src/attempts { Reasoning }
+import ../../src/attempts { AttemptId, Reasoning }
 import ../../src/exercises { Exercise }
 import ./attempt_screen { address_of }
 import ./diagram { Diagram }
 import ./findings { name_of }
 
+data Plan { ticked: List<Int> = [], reasoning: Reasoning = "" }
+
 // It shows nothing of what a plan would do until that's been submitted.
 pub view Planner(exercise: Exercise, first_ticks: List<Int>) {
-  var ticked = copy first_ticks
+  var draft = Draft<Plan>.blank().preset((edit plan) => plan.ticked.set(first_ticks))
   live system = exercise.design.system
-  live closed = closable(@system, @ticked)
+  live closed = closable(@system, @draft.ticked.value() else panic("any ids fit"))
   live decision = calls.deciding_on(exercise.version)
+
+  fn toggle_valve(id: Int) {
+    var ticked = copy @closed
+    toggle(edit ticked, id)
+    @draft.ticked.set(ticked)
+  }
+
+  fn submit(plan: Plan) -> AttemptId {
+    await Server.attempts.submit(@decision.seen, @closed, plan.reasoning)
+  }
 
   <form
     class="workspace"
+    edits={edit @draft}
     key={exercise.version.id}
     on.submit={
-      id = await Server.attempts.submit(@decision.seen, @closed, form)
+      id = await submit(form)
+      form.reset()
       router.push(address_of(id))
     }
   >
@@ -27,22 +43,23 @@ pub view Planner(exercise: Exercise, first_ticks: List<Int>) {
       system={@system}
       closed={@closed}
       is_tickable={true}
-      on.toggle={toggle(edit @ticked, value)}
+      on.toggle={toggle_valve(value)}
     />
     <aside class="card panel">
       <Checklist
         system={@system}
         closed={@closed}
-        on.toggle={toggle(edit @ticked, value)}
-        on.clear={@ticked.clear()}
+        on.toggle={toggle_valve(value)}
+        on.clear={@draft.ticked.set([])}
       />
       <label>
         "Your reasoning (optional)"
         <textarea
-          name="reasoning"
+          value={edit @draft.reasoning}
           placeholder="Tell your instructor why you chose these valves."
         ></textarea>
       </label>
+      <drafts.Autosave name="plan"/>
       <button class="primary">"Submit plan"</button>
     </aside>
   </form>
