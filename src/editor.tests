@@ -1,6 +1,6 @@
 // An instructor builds and edits an exercise on the page.
 import test_tabs { BrowserTab, css }
-import server/scenarios { TestClient, becomes_true }
+import server/scenarios { TestClient, becomes_true, wait }
 import ../share/system { Design, Spot, Valve }
 import ./account { joined, signed_in }
 import ./attempts { attempted }
@@ -127,6 +127,24 @@ test "a colleague's change is kept beside the editor's own" {
     tab.click("Save")
     system = saved(admin, id).system
     expect system.junctions[1].name == "Inlet" and system.valves[0].tag == "XV-1"
+  })
+}
+
+test "a valve can be removed after a colleague has removed its junction" {
+  play(() => {
+    admin = signed_in("admin")
+    id = opened(admin)
+    tab = admin.open_tab("/exercises/{id}/edit")
+    join(tab, "Deck wash", "Generator cooler")
+    change_design(admin, id, it => {
+      it.system.valves.truncate(6)
+      it.system.junctions.truncate(6)
+    })
+
+    expect becomes_true(15s, () => tab.is_visible("V8 has lost a junction. Remove it."))
+    wait(1s)
+    tab.click("Remove V8")
+    expect tab.is_visible("Ready for trainees")
   })
 }
 
