@@ -1,7 +1,7 @@
 // An instructor builds and edits an exercise on the page.
 import test_tabs { BrowserTab, css }
 import server/scenarios { TestClient, becomes_true, wait }
-import ../share/system { Design, Spot, Valve }
+import ../share/system { Design, Spot, System, Valve }
 import ./account { joined, signed_in }
 import ./attempts { attempted }
 import ./authoring { change_design, opened }
@@ -145,6 +145,38 @@ test "a valve can be removed after a colleague has removed its junction" {
     wait(1s)
     tab.click("Remove V8")
     expect tab.is_visible("Ready for trainees")
+  })
+}
+
+// The sample's junctions are 1 to 7, so the rest are missing.
+type End = Int where 1 <= it <= 10
+type Ends = List<(End, End)> where it.size <= 4
+
+test "any valve that a draft can hold can be removed by itself" (drawn: Ends) {
+  set_time_limit(5m)
+  play(() => {
+    var design = samples.cooling_water()
+    design.system.valves.clear()
+
+    // A quick run draws few lists, so each ends with one end missing, then the other, then both.
+    for i, (from, to) in drawn + [(1, 8), (8, 1), (8, 9)] {
+      design.system.valves.push(Valve { id: i, tag: "V{i}", from, to })
+    }
+
+    admin = signed_in("admin")
+    id = admin.send(Server.authoring.create(design))
+    tab = admin.open_tab("/exercises/{id}/edit")
+    for it in design.system.valves {
+      if tab.count(valve(it.tag)) == 1 {
+        tab.press_in(valve(it.tag), "enter")
+        tab.click("Remove")
+      } else {
+        tab.click("Remove {it.tag}")
+      }
+    }
+
+    tab.click("Save")
+    expect saved(admin, id).system == System { junctions: design.system.junctions }
   })
 }
 
