@@ -2,6 +2,7 @@
 import icons { Icon }
 import extra/undo
 import widgets/shortcuts
+import ../../share/courses { course_of }
 import ../../share/problems
 import ../../share/supply
 import ../../share/system { System }
@@ -78,6 +79,7 @@ pub view Builder(system: System, on.change: System) {
     <aside class="card panel">
       <Inspector system={system} selected={@selected} on.change={make(value)}/>
       <Readiness system={system}/>
+      <LooseValves system={system} on.change={make(value)}/>
     </aside>
   </div>
 }
@@ -101,5 +103,15 @@ view Readiness(system: System) {
     </section>
   } else {
     <ProblemList problems={@unfinished}/>
+  }
+}
+
+// If one instructor removes a junction while another joins a valve to it, the valve is left with
+// nowhere to be drawn, and so can't be selected.
+view LooseValves(system: System, on.change: Change) {
+  for valve in system.valves if course_of(system, valve) is none {
+    <button class="small" on.click={on.change(:remove(:valve(valve.id)))}>
+      "Remove {valve.tag}"
+    </button>
   }
 }
