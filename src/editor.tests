@@ -1,7 +1,8 @@
 // An instructor builds and edits an exercise on the page.
 import test_tabs { BrowserTab, css }
 import server/scenarios { TestClient, becomes_true, wait }
-import ../share/system { Design, Spot, System, Valve }
+import ../share/sketches { mesh }
+import ../share/system { Design, Junction, Spot, System, Valve, max_junctions, max_valves }
 import ./account { joined, signed_in }
 import ./attempts { attempted }
 import ./authoring { change_design, opened }
@@ -177,6 +178,33 @@ test "any valve that a draft can hold can be removed by itself" (drawn: Ends) {
 
     tab.click("Save")
     expect saved(admin, id).system == System { junctions: design.system.junctions }
+  })
+}
+
+// It has room for this many more junctions and valves, and nothing in its last row.
+fn nearly_full(junctions: Int, valves: Int) -> Design {
+  var system = mesh(10, 6)
+  system.junctions.truncate(max_junctions - junctions)
+  system.valves.truncate(max_valves - valves)
+  Design { title: "Nearly full", system }
+}
+
+fn spare_junction(number: Int) -> Junction {
+  spot = Spot { column: 9 - number, row: 6 }
+  Junction { id: 100 + number, name: "Spare {number}", kind: :plain, spot }
+}
+
+test "the editor's work stays when a colleague takes the last junction" {
+  play(() => {
+    admin = signed_in("admin")
+    id = admin.send(Server.authoring.create(nearly_full(1, 0)))
+    tab = admin.open_tab("/exercises/{id}/edit")
+    tab.click(junction("J1"))
+    tab.type("Name", "Inlet")
+    place(tab, "Equipment", 1, 7, "Galley")
+    change_design(admin, id, it => it.system.junctions.push(spare_junction(0)))
+    expect becomes_true(15s, () => tab.count(junction("Spare 0")) == 1)
+    expect tab.count(junction("Inlet")) == 1 and tab.count(junction("Galley")) == 1
   })
 }
 
