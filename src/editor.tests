@@ -208,6 +208,63 @@ test "the editor's work stays when a colleague takes the last junction" {
   })
 }
 
+type Count = Int where 0 <= it <= 2
+
+test "two instructors' additions are all shown, and can be saved once they fit" (
+  mine: Count,
+  theirs: Count,
+) {
+  set_time_limit(5m)
+  play(() => {
+    (admin, are_valves) = (signed_in("admin"), each(false, true))
+    id = admin.send(Server.authoring.create(nearly_full(2, 2)))
+    tab = admin.open_tab("/exercises/{id}/edit")
+    tab.click(junction("J1"))
+    tab.type("Name", "Inlet")
+    for i in 0..mine {
+      if are_valves {
+        join(tab, "J0", "J{20 + i}")
+        tab.type("Tag", "Mine {i}")
+      } else {
+        place(tab, "Junction", i + 1, 7, "Mine {i}")
+      }
+    }
+
+    change_design(admin, id, it => {
+      it.title = "Theirs"
+      for i in 0..theirs {
+        if are_valves {
+          it.system.valves.push(Valve { id: 100 + i, tag: "S{i}", from: 9, to: 30 + i })
+        } else {
+          it.system.junctions.push(spare_junction(i))
+        }
+      }
+    })
+
+    expect becomes_true(15s, () => tab.value("Title") == "Theirs")
+    wait(1s)
+    (part, limit) = if are_valves { ("valves", 90) } else { ("junctions", 60) }
+    added = [0, 1].count(i => tab.is_visible("Mine {i}"))
+    expect added == mine and tab.count(junction("Inlet")) == 1
+
+    // The first press after a colleague's change only points that out.
+    tab.click("Save")
+    if mine + theirs > 2 {
+      tab.click("Save")
+      expect tab.has_text(css("body"), "A system can have up to {limit} {part}.")
+      for i in 0..mine + theirs - 2 {
+        tab.press_in(css(".canvas [aria-label='Mine {i}']"), "enter")
+        tab.click("Remove")
+      }
+    }
+
+    tab.click("Save")
+    system = saved(admin, id).system
+    count = if are_valves { system.valves.size } else { system.junctions.size }
+    expect count == limit - 2 + min(mine + theirs, 2) and system.junctions[1].name == "Inlet"
+  })
+}
+
 test "if a trainee gets in first, the editor's work can be saved as a new draft" {
   play(() => {
     admin = signed_in("admin")
