@@ -34,9 +34,7 @@ pub fn Valve.other_end(self, junction: Int) -> Int? {
 }
 
 pub data System { junctions: List<Junction> = [], valves: List<Valve> = [] }
-  where junctions.size <= max_junctions, "A system can have up to 60 junctions.",
-    valves.size <= max_valves, "A system can have up to 90 valves.",
-    are_distinct(junctions.map(junction => junction.id)), "Two junctions have the same id.",
+  where are_distinct(junctions.map(junction => junction.id)), "Two junctions have the same id.",
     are_distinct(valves.map(valve => valve.id)), "Two valves have the same id."
 
 pub fn System.junction(self, id: Int) -> read Junction? {
@@ -58,8 +56,11 @@ pub type Title = Text
 
 pub type Brief = Text where it.char_count() <= 2_000, "Keep the brief to 2,000 characters."
 
-// All that an instructor writes for an exercise.
+// All that an instructor writes for an exercise. The limits are here and not on System, since the
+// editor has to draw two instructors' additions even when they don't both fit.
 pub data Design { title: Title, brief: Brief = "", system: System = System {} }
+  where system.junctions.size <= max_junctions, "A system can have up to 60 junctions.",
+    system.valves.size <= max_valves, "A system can have up to 90 valves."
 
 fn are_distinct(ids: [Int]) -> Bool {
   claim result == (every i in 0..ids.size {

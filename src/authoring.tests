@@ -1,4 +1,4 @@
-import server/scenarios { TestClient }
+import server/scenarios { Reply, TestClient }
 import ./account { joined, signed_in }
 import ./main { play }
 import ./progress
@@ -51,6 +51,32 @@ test "a draft may be unfinished, but then it can't be shown to trainees" {
         and e.message == "This exercise isn't ready for trainees. Add a pressure source."
     }
   })
+}
+
+test "the server refuses a system that has too many parts" {
+  play(() => {
+    junctions = List.filled_by(
+      61,
+      id => `{"id":ID,"name":"","kind":"plain","spot":{"column":0,"row":0}}`.replace("ID", "{id}"),
+    )
+    valves = List.filled_by(91, id => `{"id":ID,"tag":"","from":0,"to":1}`.replace("ID", "{id}"))
+    admin = signed_in("admin")
+    for (part, items) in [("junctions", junctions), ("valves", valves)] {
+      expect post_system(admin, part, items[1..]).status() == 200
+      expect post_system(admin, part, items).contains("can have up to {items.size - 1} {part}.")
+    }
+
+    expect admin.send(Server.progress.cards()).size == 2
+  })
+}
+
+// A Design can't hold such a system, so this writes the request by hand.
+fn post_system(instructor: TestClient, part: Str, items: [Text]) -> Reply {
+  system = "\{\"{part}\":[{items.join(",")}]\}"
+  instructor.post(
+    "/_calls/authoring/create",
+    "\{\"design\":\{\"title\":\"Big\",\"system\":{system}\}\}",
+  )
 }
 
 test "an open exercise can be edited, but not so that no plan passes" {

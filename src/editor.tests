@@ -247,8 +247,6 @@ test "two instructors' additions are all shown, and can be saved once they fit" 
     added = [0, 1].count(i => tab.is_visible("Mine {i}"))
     expect added == mine and tab.count(junction("Inlet")) == 1
 
-    // The first press after a colleague's change only points that out.
-    tab.click("Save")
     if mine + theirs > 2 {
       tab.click("Save")
       expect tab.has_text(css("body"), "A system can have up to {limit} {part}.")
@@ -258,6 +256,8 @@ test "two instructors' additions are all shown, and can be saved once they fit" 
       }
     }
 
+    // The first press that could save only points out the colleague's change.
+    tab.click("Save")
     tab.click("Save")
     system = saved(admin, id).system
     count = if are_valves { system.valves.size } else { system.junctions.size }

@@ -64,7 +64,7 @@ pub fn next_free(system: System, from: Spot, across: Int, down: Int) -> Spot? {
 }
 
 fn new_junction(system: System, id: Int, kind: Kind, spot: Spot) -> Junction {
-  if system.junctions.size == max_junctions {
+  if system.junctions.size >= max_junctions {
     fail calls.invalid("A system can have up to {max_junctions} junctions.")
   }
 
@@ -84,7 +84,7 @@ fn default_name(kind: Kind, number: Int) -> Text {
 
 // The pipe bends whichever way keeps the drawing clear.
 fn new_valve(system: System, id: Int, from: Int, to: Int) -> Valve {
-  if system.valves.size == max_valves {
+  if system.valves.size >= max_valves {
     fail calls.invalid("A system can have up to {max_valves} valves.")
   }
 

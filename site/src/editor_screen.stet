@@ -81,7 +81,7 @@ view EditorScreen(id: Text) at "/exercises/{id}/edit" in Shell {
     // It starts over if a colleague saves a change, since Undo would otherwise take that back too.
     <Builder
       key={@exercise.version.revision}
-      system={@draft.system.value() else @exercise.design.system}
+      system={@draft.system.value() else panic("any merge of two systems is a system")}
       on.change={@draft.system.set(value)}
     />
   </main>
