@@ -5,7 +5,7 @@ import ../share/sketches { mesh }
 import ../share/system { Design, Junction, Spot, System, Valve, max_junctions, max_valves }
 import ./account { joined, signed_in }
 import ./attempts { attempted }
-import ./authoring { change_design, opened }
+import ./authoring { change_design, opened, version_of }
 import ./main { play }
 import ./planning { valve }
 import ./samples
@@ -276,6 +276,18 @@ test "if a trainee gets in first, the editor's work can be saved as a new draft"
     tab.click("Save as a new draft")
     expect tab.texts(css("h1, hgroup .badge")) == ["Harder", "Draft"]
     expect saved(admin, id) == samples.cooling_water()
+  })
+}
+
+test "the editor's work stays when a colleague deletes the exercise" {
+  play(() => {
+    admin = signed_in("admin")
+    id = admin.send(Server.authoring.create(Design { title: "Air line" }))
+    tab = admin.open_tab("/exercises/{id}/edit")
+    place(tab, "Source", 1, 1, "Tank")
+    admin.send(Server.authoring.delete(version_of(admin, id)))
+    expect becomes_true(15s, () => tab.is_visible("Save as a new draft"))
+    expect tab.count(junction("Tank")) == 1
   })
 }
 
