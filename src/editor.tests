@@ -5,11 +5,12 @@ import ../share/sketches { mesh }
 import ../share/system { Design, Junction, Spot, System, Valve, max_junctions, max_valves }
 import ./account { joined, signed_in }
 import ./attempts { attempted }
-import ./authoring { change_design, opened, version_of }
+import ./authoring { change_design, change_status, opened, version_of }
 import ./main { play }
 import ./planning { valve }
 import ./samples
-import ./exercises
+import ./exercises { Status }
+import ./progress
 
 with scenarios, test_tabs
 
@@ -289,6 +290,46 @@ test "the editor's work stays when a colleague deletes the exercise" {
     expect becomes_true(15s, () => tab.is_visible("Save as a new draft"))
     expect tab.count(junction("Tank")) == 1
   })
+}
+
+// All that other people can do to an exercise.
+type Event = rewritten | given_status(Status) | copied | tried | deleted
+type Events = List<Event> where it.size <= 3
+
+test "whatever happens to an exercise meanwhile, the editor's work can be saved" (events: Events) {
+  set_time_limit(5m)
+  play(() => {
+    admin = signed_in("admin")
+    id = opened(admin)
+    tab = admin.open_tab("/exercises/{id}/edit")
+    tab.click(junction("Deck wash"))
+    tab.click("Move down")
+    tab.type("Title", "Mine")
+    for i, event in events {
+      // Some are refused, such as a deletion after an attempt.
+      make_happen(admin, id, event, i) catch _ { continue }
+      wait(2s)
+    }
+
+    // After a colleague's change, the first press may only point that out.
+    for _ in 0..2 {
+      if tab.address().ends_with("/edit") { tab.click(css(".actions .primary")) }
+    }
+
+    designs = admin.send(Server.progress.cards()).map(it => it.exercise.design)
+    mine = designs.filter(it => it.title == "Mine")
+    expect mine.map(it => it.system.junctions[6].spot) == [Spot { column: 3, row: 4 }]
+  })
+}
+
+fn make_happen(colleague: TestClient, id: Str, event: Event, number: Int) {
+  match event {
+    :rewritten => change_design(colleague, id, it => { it.brief = "Take {number}" })
+    :given_status(status) => change_status(colleague, id, status)
+    :copied => _ = colleague.send(Server.authoring.duplicate(id))
+    :tried => _ = attempted(joined("trainee{number}"), id, [])
+    :deleted => colleague.send(Server.authoring.delete(version_of(colleague, id)))
+  }
 }
 
 test "a trainee can't open the editor" {
