@@ -43,6 +43,7 @@
 - Trainees see what a plan does only after they submit it. A pass isn't taken away by a later failure.
 - A plan that hasn't been submitted is kept in the trainee's browser, for their account, even after they sign out.
 - An exercise is a draft, open or closed. Closing or reopening one doesn't count as editing it. To change one that has been attempted, an instructor makes a copy.
+- If an exercise is attempted or deleted while an instructor is editing it, they can save their work as a new draft.
 - A draft may be unfinished. To be opened, it needs a source, just one pump, every junction joined to a source, distinct names and tags, and a plan that passes. No two valves may join the same two junctions, and pipes may cross but not overlap or run through a junction.
 - A system has up to 60 junctions and 90 valves, on a grid of 10 by 7.
 - A comment counts as read once its trainee has opened that attempt.

@@ -8,6 +8,13 @@ import ./exercises { Version }
 import ./samples
 import ./state { Exercise, State, Status }
 
+// Gives none once it has been deleted. A refusal would take the editor off the screen, with its
+// unsaved work.
+export query to_edit(staff: Staff, db: State, id: Text) -> exercises.Exercise? {
+  if not db.exercises.has(id) { return none }
+  exercises.Exercise.of(id, access.exercise_to_manage(db, staff, id))
+}
+
 export query is_attempted(_: Staff, db: State, id: Text) -> Bool { db.is_attempted(id) }
 
 // Adds a draft, and returns its id.

@@ -289,6 +289,11 @@ test "the editor's work stays when a colleague deletes the exercise" {
     admin.send(Server.authoring.delete(version_of(admin, id)))
     expect becomes_true(15s, () => tab.is_visible("Save as a new draft"))
     expect tab.count(junction("Tank")) == 1
+    wait(1s)
+    tab.click("Save as a new draft")
+    expect tab.texts(css("h1, .drawing .name")) == ["Air line", "Tank"]
+    tab.visit("/exercises/{id}/edit")
+    expect tab.texts(css("h1")) == ["There's no such exercise. It may have been deleted."]
   })
 }
 

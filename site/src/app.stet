@@ -2,7 +2,7 @@
 // import that file here.
 import calls { CallError }
 import site
-import ./layout { Layout }
+import ./layout { DeadEnd, Layout }
 import ./account_screen
 import ./attempt_screen
 import ./class_screen
@@ -24,9 +24,6 @@ view ErrorPage(error: CallError) at else in Layout {
   if error.kind is :signed_out and not Server.session_ended {
     <Welcome/>
   } else {
-    <main class="flow narrow">
-      <h1>{error.message}</h1>
-      <a href="/">"Go to the exercises"</a>
-    </main>
+    <DeadEnd message={error.message}/>
   }
 }

@@ -4,14 +4,34 @@ import editing { Draft }
 import form_state
 import router
 import ../../src/authoring
-import ../../src/exercises
+import ../../src/exercises { Exercise }
 import ./builder { Builder }
-import ./layout { BackLink, Field, Shell }
+import ./layout { BackLink, DeadEnd, Field, Shell }
 
 view EditorScreen(id: Text) at "/exercises/{id}/edit" in Shell {
-  live exercise = await Server.exercises.one(id)
+  live saved = await Server.authoring.to_edit(id)
   live is_attempted = await Server.authoring.is_attempted(id)
-  var draft = Draft.of(@exercise.design)
+
+  // If a colleague deletes the exercise, the editor carries on from this.
+  var last_seen = @saved
+  live latest = if @saved is none { @last_seen } else { @saved }
+
+  task remember {
+    restart on @saved
+
+    if @saved is not none { @last_seen = @saved }
+  }
+
+  if @latest is some(exercise) {
+    <Editor id={id} exercise={exercise} is_attempted={@is_attempted} is_deleted={@saved is none}/>
+  } else {
+    <DeadEnd message="There's no such exercise. It may have been deleted."/>
+  }
+}
+
+view Editor(id: Text, exercise: Exercise, is_attempted: Bool, is_deleted: Bool) {
+  live needs_new_draft = is_attempted or is_deleted
+  var draft = Draft.of(exercise.design)
 
   task warn_of_unsaved_work {
     run while form_state.is_dirty("design")
@@ -21,11 +41,11 @@ view EditorScreen(id: Text) at "/exercises/{id}/edit" in Shell {
     )
   }
 
-  <title>"Edit {@exercise.design.title}"</title>
+  <title>"Edit {exercise.design.title}"</title>
   <main class="flow">
     <header>
       <hgroup>
-        <BackLink href="/exercises/{id}">{@exercise.design.title}</BackLink>
+        <BackLink href="/exercises/{id}">{exercise.design.title}</BackLink>
         <h1>"Edit the exercise"</h1>
       </hgroup>
       <div class="row actions">
@@ -34,18 +54,22 @@ view EditorScreen(id: Text) at "/exercises/{id}/edit" in Shell {
           type="button"
           class="ghost"
           on.click={
-            @draft.set(@exercise.design)
+            @draft.set(exercise.design)
             router.push("/exercises/{id}")
           }
         >
           "Cancel"
         </button>
         <button form="design" class="primary">
-          if @is_attempted { "Save as a new draft" } else { "Save" }
+          if @needs_new_draft { "Save as a new draft" } else { "Save" }
         </button>
       </div>
     </header>
-    if @is_attempted {
+    if is_deleted {
+      <p class="alert warning">
+        "Someone has deleted this exercise. You can save your work as a new draft."
+      </p>
+    } else if is_attempted {
       <p class="alert warning">
         "Someone has attempted this exercise, so it can't be edited. You can save your changes as a new draft."
       </p>
@@ -56,7 +80,7 @@ view EditorScreen(id: Text) at "/exercises/{id}/edit" in Shell {
       edits={edit @draft}
       key={id}
       on.submit={
-        if @is_attempted {
+        if @needs_new_draft {
           // allow(unchecked-edit): This adds a draft, and replaces nothing.
           copy_id = await Server.authoring.create(form)
           router.push("/exercises/{copy_id}")
@@ -80,7 +104,7 @@ view EditorScreen(id: Text) at "/exercises/{id}/edit" in Shell {
     </form>
     // It starts over if a colleague saves a change, since Undo would otherwise take that back too.
     <Builder
-      key={@exercise.version.revision}
+      key={exercise.version.revision}
       system={@draft.system.value() else panic("any merge of two systems is a system")}
       on.change={@draft.system.set(value)}
     />
