@@ -3,7 +3,7 @@ import ../../share/flow { are_joined }
 import ../../share/marking { Outcome }
 import ../../share/supply { Losses }
 import ../../share/system { System, Valve }
-import ../../share/tracing
+import ../../share/tracing { Trace }
 
 // One valve on a route, and the junction that the pressure goes on to.
 pub data Step { valve: Valve, to: Int }
@@ -22,6 +22,14 @@ pub fn Findings.of(system: System, closed: [Int]) -> Findings {
   claim result.routes.is_empty() == (result.outcome != :unsafe)
   claim result.outcome == marking.outcome(system, closed)
   claim every route in result.routes { shows_a_way_in(system, closed, route) }
+
+  // What's proved in share/ of the routes, the pressure and the losses reaches the page whole.
+  claim result.lists(tracing.trace(system, closed))
+  claim every id: Int {
+    result.live.has(id) == marking.is_supplied(system, closed, id)
+  }
+
+  claim identical(result.losses, supply.losses(system, closed))
   claim terminates
   claim never panics
 
@@ -62,6 +70,16 @@ spec fn shows_a_way_in(system: System, closed: [Int], route: Route) -> Bool {
         and (step.valve.is_stuck_open or not closed.has(step.valve.id))
         and step.valve.other_end(route.junction_after(i)) == step.to
     }
+}
+
+spec fn Findings.lists(self, trace: Trace) -> Bool {
+  @has_more_routes == trace.has_more
+    and @routes.size == trace.routes.size
+    and every i, route in @routes { route.follows(trace.routes[i]) }
+}
+
+spec fn Route.follows(self, ids: [Int]) -> Bool {
+  ids.size == @steps.size + 1 and every i, id in ids { @junction_after(i) == id }
 }
 
 spec fn Route.junction_after(self, step_count: Int) -> Int {

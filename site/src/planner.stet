@@ -39,12 +39,7 @@ pub view Planner(exercise: Exercise, first_ticks: List<Int>) {
       router.push(address_of(id))
     }
   >
-    <Diagram
-      system={@system}
-      closed={@closed}
-      is_tickable={true}
-      on.toggle={toggle_valve(value)}
-    />
+    <Diagram system={@system} closed={@closed} is_tickable={true} on.toggle={toggle_valve(value)}/>
     <aside class="card panel">
       <Checklist
         system={@system}
