@@ -4,6 +4,11 @@
 1. **What is "needlessly" cut off?** We take it to be equipment that a plan leaves without supply, although some plan that isolates the pump would have kept it supplied. Equipment that every such plan cuts off is listed apart, as unavoidable. Neither fails a plan unless it's essential, since the spec says that *any* plan that meets its two conditions passes.
 2. **Can every valve be closed?** If so, closing the valves that touch the pump would solve every exercise. So an instructor may mark a valve as stuck open, which is our addition. An exercise that has none is just as the spec describes.
 3. **Who is "the instructor" if there are several?** We take a server to be one school. Its instructors share all of its exercises, and each sees every trainee's attempts.
+4. **Should strangers be able to join?** Today anyone with an email address can. They see every open exercise, and one attempt locks it for good. Some 250 accounts, each using all of its attempts with the longest reasoning, make that exercise's screen too large for an instructor to load, and more do the same to the list of exercises. Attempts are never deleted, so only a backup mends that. On the open internet we advise invitations only, which is one line in share/joining.stet.
+5. **How often may a trainee try?** The spec sets no limit. We allow 100 attempts at each exercise, so that one account can't do the harm above. To give someone more, an instructor opens a copy.
+6. **Does "any open route" mean every one?** We trace the 12 shortest, and say when there are more. So a longer route, even one from another source, may be colored as under pressure but not traced until the shorter ones are shut. The alternative is to trace every pipe that's on any route, and list just 12.
+7. **How is an instructor to tell two trainees of the same name apart?** The class table and the attempts show only the name, which a trainee chooses as they join and nobody can change. The alternative is to show instructors the email address too.
+8. **Should any pipe system be allowed?** We refuse to open one that can't be drawn clearly on the grid. So a junction has at most four valves, and a bypass round a single valve needs a junction of its own. The alternative is to warn, and open it anyway.
 
 ## Rules that must always hold
 

@@ -44,6 +44,7 @@ All of the proofs about the server take Stet's store to work as it says, and the
 
 ## What's only tested
 - Everything that the page draws, including the drawings and the editor.
+- That an unsubmitted plan outlasts leaving its screen, and that the editor's work outlasts what others do to its exercise.
 - That the lists, the figures and the class table are right, and that a permitted call succeeds, apart from submitting. src/model.tests compares those with plain lists over generated lessons, which include restarts and out-of-date screens.
 - Accounts, roles and mail, and what happens in races, crashes and lost replies.
 
@@ -57,7 +58,7 @@ Marking, tracing and losses are also compared with a slow search of every route,
 The page uses Stet's look, data tables, zoomable frame, undo history, dialogs, tabs, toasts, shortcuts and icons. It leaves out the zoomable frame in the editor, where a drag moves a junction, and panes, since the side panel goes under the drawing on a phone. It leaves out MultiSelect too, since trainees need to see the valves that they haven't ticked. The People screen is the starter's list.
 
 ## Putting it online
-Stet's pages are experimental.
+Stet's pages are experimental. Before strangers can reach the app, decide whether they may join (NOTES.md, question 4).
 
 For a hosting service, run `stet release --verify --target x86_64-linux-gnu` and then `stet deploy docker`, which adds a Dockerfile and out/backup. Ship everything in out/, and give it these settings. `stet doc DEPLOY BACKUPS` has the rest.
 - HOST=0.0.0.0 serves other machines, and PORT is 8080 by default. HOSTS lists the names that people call it by, separated by commas, such as notes.example.com or a router's nas.lan or nas.fritz.box. The server refuses any other, apart from an address or a local name such as localhost.
