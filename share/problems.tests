@@ -52,6 +52,50 @@ test "pipes may cross, but not at a valve or a bend" {
   expect not is_ready(placed("S-P T-X", [(0, 2), (2, 1), (5, 2), (2, 3)]))
 }
 
+// Walks a pipe one spot at a time, across and then up or down. It shares no code with courses.stet.
+fn walk(from: (Int, Int), to: (Int, Int)) -> List<(Int, Int)> {
+  var spots: List<(Int, Int)> = [from], column = from.0, row = from.1
+  while (column, row) != to {
+    if column != to.0 {
+      column += (to.0 - column).clamp(-1, 1)
+    } else {
+      row += (to.1 - row).clamp(-1, 1)
+    }
+
+    spots.push((column, row))
+  }
+
+  spots
+}
+
+// Returns the way that a pipe goes through a spot, or none if it ends, bends or has its valve
+// there.
+fn heading_at(pipe: [(Int, Int)], spot: (Int, Int)) -> Text? {
+  at = try pipe.find(spot)
+  (before, after) = (try pipe.get(at - 1), try pipe.get(at + 1))
+  across = (pipe[pipe.size - 1].0 - pipe[0].0).abs()
+  upright = pipe.size - 1 - across
+  if 2 * at == (if upright > across { 2 * across + upright } else { across }) { return none }
+  if before.1 == after.1 { "across" } else if before.0 == after.0 { "upright" } else { none }
+}
+
+test "on a small grid, two separate pipes are accepted just when they only meet at plain crossings" {
+  spots = List.filled_by(16, i => (i % 4, i / 4))
+  pairs = spots.flat_map(from => spots.filter(to => to != from).map(to => (from, to)))
+  for (a, b) in pairs {
+    for (c, d) in pairs {
+      (first, second) = (walk(a, b), walk(c, d))
+      is_clear = first.filter(spot => second.has(spot)).all(spot => {
+        heading_at(first, spot) is some(mine)
+          and heading_at(second, spot) is some(theirs)
+          and mine != theirs
+      })
+
+      expect drawing_problems(placed("S-P T-X", [a, b, c, d])).is_empty() == is_clear
+    }
+  }
+}
+
 test "a valve has to join two junctions that exist" {
   var loose = sketch("S-P P-A")
   loose.junctions.truncate(2)
