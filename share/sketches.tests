@@ -1,5 +1,5 @@
 // Small systems for tests, and a slow, plain way to find their routes.
-import ./system { Junction, Kind, Spot, System, Valve, max_valves }
+import ./system { Junction, Kind, Name, Spot, System, Valve, max_valves }
 
 // Builds a system from words such as "S-A A=P". Each is a valve between two junctions, which is
 // stuck open if it's written "=". The valves' ids count from 1. S and T are sources, P is the pump,
@@ -64,6 +64,24 @@ pub fn mesh(columns: Int, rows: Int) -> System {
   }
 
   System { junctions, valves }
+}
+
+// A mesh of 4 by 4 from Well to Pump, in which V11 and V23 touch the pump. V24 to V30 are a line from
+// there to a second source, Tank, which is longer than the mesh's shortest routes. V31 leads to Drain.
+pub fn mesh_with_far_tank() -> System {
+  var system = mesh(4, 4)
+  system.junctions[0].name = "Well"
+  system.junctions[15].name = "Pump"
+  for id in 16..22 { add_branch(edit system, id - 1, "J{id}", :plain, Spot { column: id - 12, row: 3 }) }
+  add_branch(edit system, 21, "Tank", :source, Spot { column: 9, row: 4 })
+  add_branch(edit system, 12, "Drain", :equipment, Spot { column: 0, row: 4 })
+  system
+}
+
+fn add_branch(edit system: System, from: Int, name: Name, kind: Kind, spot: Spot) {
+  (to, id) = (system.junctions.size, system.valves.size)
+  system.junctions.push(Junction { id: to, name, kind, spot })
+  system.valves.push(Valve { id, tag: "V{id}", from, to })
 }
 
 // Turns junctions' ids back into letters.

@@ -1,6 +1,7 @@
 // The screen that shows a marked attempt. Each answer here was worked out by hand from the sample.
 import test_tabs { BrowserTab, css }
 import server/scenarios
+import ../share/sketches { mesh_with_far_tank }
 import ../share/system { Design }
 import ./account { joined, signed_in }
 import ./attempts { AttemptId, attempted }
@@ -22,7 +23,7 @@ fn result_of(design: Design, closed: List<Int>) -> BrowserTab {
 // Returns the numbers of the valves whose pipes match a selector.
 fn pipes(tab: BrowserTab, selector: Str) -> List<Int> {
   var found = List<Int>()
-  for number in 1..=15 {
+  for number in 0..=31 {
     if tab.count(css("[data-valve=V{number}]{selector}")) > 0 { found.push(number) }
   }
 
@@ -73,6 +74,20 @@ test "each route is listed, shortest first, and can be traced alone" {
     expect pipes(tab, ".traced") == [1, 4, 6, 7, 8, 9]
     tab.click("Header tank → V4 → C → V9 → E → V8 → Jockey pump")
     expect pipes(tab, ".traced") == [4, 8, 9]
+  })
+}
+
+test "a route that's too long to be listed is still traced, and its source is named" {
+  play(() => {
+    tab = result_of(Design { title: "Mesh", system: mesh_with_far_tank() }, [])
+    expect tab.count(css(".drawing .traced")) == 31 and not pipes(tab, ".traced").has(31)
+    expect tab.texts(css(".verdict p")) == ["Pressure can still reach Pump from Well and Tank."]
+    expect tab.is_visible("The 12 shortest of the open routes")
+    expect tab.texts(css(".routes li")).map(it => it.split_text("→ V").list().size - 1) == [6; 12]
+
+    tab.click(css(".routes li:first-child button"))
+    expect pipes(tab, ".traced").map(it => "V{it}").sorted()
+      == tab.texts(css(".routes li:first-child b")).sorted()
   })
 }
 
