@@ -118,7 +118,7 @@ pub fn drawn_system(drawn: [DrawnValve]) -> (System, List<Int>) {
 pub fn every_route(system: System, closed: [Int], target: Int) -> List<List<Int>> {
   var found = List<List<Int>>(), unfinished: List<List<Int>> = [[target]]
   while unfinished.pop() is some(route) {
-    if route[0] == Int('S') or route[0] == Int('T') {
+    if system.junctions.any(it => it.id == route[0] and it.kind == :source) {
       found.push(route)
       continue
     }
@@ -132,6 +132,16 @@ pub fn every_route(system: System, closed: [Int], target: Int) -> List<List<Int>
   }
 
   found
+}
+
+// Returns the valves that any of those routes passes, in the system's order.
+pub fn valves_along(system: System, routes: [List<Int>]) -> List<Valve> {
+  var hops = Set<(Int, Int)>()
+  for route in routes {
+    for i in 1..route.size { hops.add((route[i - 1], route[i])) }
+  }
+
+  system.valves.filter(it => hops.has((it.from, it.to)) or hops.has((it.to, it.from)))
 }
 
 pub fn every_plan(system: System) -> List<List<Int>> {

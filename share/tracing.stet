@@ -129,6 +129,16 @@ pub spec fn is_route_to_pump(system: System, closed: [Int], ids: [Int]) -> Bool 
   is_direct_route(open_valves(system, closed), system.ids_of(:source), system.ids_of(:pump), ids)
 }
 
+// The valve is open, and one of those routes goes through it.
+pub spec fn is_on_route(system: System, closed: [Int], valve: Valve) -> Bool {
+  open_valves(system, closed).has(valve)
+    and any route: Route { is_route_to_pump(system, closed, route.ids) and passes(route.ids, valve) }
+}
+
+pub spec fn passes(ids: [Int], valve: Valve) -> Bool {
+  any i in 1..ids.size { valve.other_end(ids[i]) == ids[i - 1] }
+}
+
 pub spec fn is_direct_route(open: [Valve], sources: [Int], pumps: [Int], ids: [Int]) -> Bool {
   is_route(open, sources, ids) and pumps.has(ids[ids.size - 1]) and is_direct(sources, ids)
 }

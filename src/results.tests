@@ -1,12 +1,13 @@
 // The screen that shows a marked attempt. Each answer here was worked out by hand from the sample.
 import test_tabs { BrowserTab, css }
 import server/scenarios
-import ../share/sketches { mesh_with_far_tank }
+import ../share/sketches { every_route, mesh_with_far_tank, valves_along }
 import ../share/system { Design }
 import ./account { joined, signed_in }
 import ./attempts { AttemptId, attempted }
 import ./authoring { opened }
 import ./main { play }
+import ./planning { valve }
 import ./samples
 
 with scenarios, test_tabs
@@ -88,6 +89,36 @@ test "a route that's too long to be listed is still traced, and its source is na
     tab.click(css(".routes li:first-child button"))
     expect pipes(tab, ".traced").map(it => "V{it}").sorted()
       == tab.texts(css(".routes li:first-child b")).sorted()
+  })
+}
+
+type MeshJunction = Int where 0 <= it < 15
+type MeshValve = Int where 0 <= it <= 31
+type FewJunctions = List<MeshJunction> where it.size <= 3
+type FewValves = List<MeshValve> where it.size <= 8
+
+test "an attempt and a trial show the pipes and the sources of every open route, and no others" (
+  more_sources: FewJunctions,
+  ticked: FewValves,
+) {
+  set_time_limit(5m)
+  var system = mesh_with_far_tank()
+  for id in more_sources { system.junctions[id].kind = :source }
+  closed = Set.of(ticked.map(id => Int(id))).keys()
+  routes = every_route(system, closed, 15)
+  sources = system.junctions.filter(it => routes.any(route => route[0] == it.id))
+  play(() => {
+    (admin, ann) = (signed_in("admin"), joined("ann"))
+    id = opened(admin, Design { title: "Mesh", system })
+    trial = admin.open_tab("/exercises/{id}")
+    for number in closed { trial.click(valve("V{number}")) }
+    marked = ann.open_tab(address_of(attempted(ann, id, closed)))
+    for tab in [trial, marked] {
+      expect pipes(tab, ".traced") == valves_along(system, routes).map(it => it.id)
+      words = tab.texts(css(".verdict p"))[0].replace(",", "").replace(".", "").split(' ').list()
+      expect words.filter(word => word != "Pump" and system.junctions.any(it => it.name == word))
+        == sources.map(it => it.name[..])
+    }
   })
 }
 

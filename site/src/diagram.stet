@@ -2,7 +2,7 @@
 import extra/zoomable { Zoomable }
 import ../../share/courses { Course, course_of }
 import ../../share/system { Junction, System, Valve }
-import ./findings { Findings, Step }
+import ./findings { Findings }
 import ./geometry { fitted_to, halves }
 import ./legend { Legend }
 import ./symbols { JunctionSymbol, PipeRun, ValveSymbol }
@@ -59,12 +59,6 @@ view TickableValve(valve: Valve, course: Course, is_closed: Bool, on.toggle) {
   />
 }
 
-fn traced_steps(findings: Findings?, picked_route: Int?) -> List<Step> {
-  found = findings else return []
-  if picked_route is some(i) and found.routes.get(i) is some(route) { return route.steps }
-  found.routes.flat_map(route => route.steps)
-}
-
 fn standing(findings: Findings?, junction: Junction) -> Literal {
   found = findings else return "unmarked"
   if found.live.has(junction.id) { return "live" }
@@ -73,14 +67,15 @@ fn standing(findings: Findings?, junction: Junction) -> Literal {
 
 // Each half of a pipe has the pressure of the junction that it touches.
 pub view Pipes(system: System, findings: Findings? = none, picked_route: Int? = none) {
-  live traced = traced_steps(findings, picked_route)
+  live traced = findings?.traced_valves(picked_route) else []
+  live steps = findings?.listed_steps(picked_route) else []
 
   for valve in system.valves {
     course = course_of(system, valve) else continue
     (first, second) = halves(course)
-    step = @traced.first_where(it => it.valve.id == valve.id)
+    step = @steps.first_where(it => it.valve.id == valve.id)
     <g
-      class.traced={step is not none}
+      class.traced={@traced.has(valve)}
       class.backward={step?.to == valve.from}
       data-valve={valve.tag}
     >

@@ -23,6 +23,11 @@ pub fn Findings.of(system: System, closed: [Int]) -> Findings {
   claim result.outcome == marking.outcome(system, closed)
   claim every route in result.routes { shows_a_way_in(system, closed, route) }
 
+  // Unless one route has been chosen, a pipe is traced exactly when it's on an open route.
+  claim every valve: Valve {
+    result.traced_valves(none).has(valve) == tracing.is_on_route(system, closed, valve)
+  }
+
   // What's proved in share/ of the routes, the pressure and the losses reaches the page whole.
   claim result.lists(tracing.trace(system, closed))
   claim every id: Int {
@@ -41,6 +46,17 @@ pub fn Findings.of(system: System, closed: [Int]) -> Findings {
     has_more_routes: trace.has_more,
     losses: supply.losses(system, closed),
   }
+}
+
+// The valves whose pipes the drawing traces.
+pub fn Findings.traced_valves(self, picked_route: Int?) -> List<Valve> {
+  @listed_steps(picked_route).map(step => step.valve)
+}
+
+// The steps of the route that's been chosen, or else of all those in the list.
+pub fn Findings.listed_steps(self, picked_route: Int?) -> List<Step> {
+  if picked_route is some(i) and @routes.get(i) is some(route) { return route.steps }
+  @routes.flat_map(route => route.steps)
 }
 
 fn route_through(open: [Valve], ids: [Int]) -> Route {
