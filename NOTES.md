@@ -9,6 +9,7 @@ There are none.
 - A plan passes exactly when no open route joins a source to the pump, and an open route joins each piece of essential equipment to some source. There's no model answer.
 - The result that's saved with an attempt is the one that its plan earns.
 - A route that a trainee is shown is really open, and a plan that leaves one open is shown at least one.
+- Unless one route has been chosen, a pipe is traced exactly when it's on an open route to the pump. That goes for old attempts and an instructor's trial too.
 
 ### Exercises
 - Only an instructor can add, change or delete an exercise.
@@ -45,7 +46,9 @@ A server is one school. Its instructors share all of its exercises, and each see
 - An instructor may mark a valve as stuck open, and then no plan can close it.
 - Equipment is cut off needlessly if some plan that isolates the pump would have kept it supplied. Equipment that every such plan cuts off is listed apart, as unavoidable. Neither fails a plan unless it's essential.
 - A plan that leaves the pump live is marked "Pump still live", even if it also cuts off essential equipment.
-- At most 12 routes are listed and traced, shortest first, and the page says when there are more. The drawing still colors every pipe that's under pressure. A route doesn't pass a junction twice, or a second source.
+- An open route runs from a source to the pump through open valves, and passes no junction twice and no second source. The drawing also colors every other pipe that's under pressure.
+- When the pump is live, the verdict names each source at which an open route begins, once.
+- At most 12 routes are listed, shortest first, and the page says when there are more. Choosing one traces it alone. A traced pipe that's on no listed route shows no direction.
 - Trainees see what a plan does only after they submit it. A pass isn't taken away by a later failure.
 - A plan that hasn't been submitted is kept in the trainee's browser, for their account, even after they sign out.
 - An exercise is a draft, open or closed. Closing or reopening one doesn't count as editing it. To change one that has been attempted, an instructor makes a copy.

@@ -120,7 +120,7 @@ fn longer_endings(open: [Valve], sources: [Int], ids: [Int]) -> List<Ending> {
   longer
 }
 
-fn unused_valves(open: [Valve], ids: [Int]) -> List<Valve> {
+pub fn unused_valves(open: [Valve], ids: [Int]) -> List<Valve> {
   open.filter(valve => not ids.has(valve.from) and not ids.has(valve.to))
 }
 

@@ -27,11 +27,11 @@
 .pipe.live .bore { stroke: var(--pressure); stroke-width: 5 }
 .pipe.dead .bore { stroke: var(--pipe-dead); stroke-width: 3 }
 
-/* A traced route is dashed as well as red, and its dashes move toward the pump for a while. */
+/* A traced route is dashed as well as red, and a listed one's dashes move toward the pump for a while. */
 .traced .pipe .casing { stroke: color-mix(in srgb, var(--leak) 20%, var(--paper)) }
 .traced .pipe .bore { stroke: var(--leak); stroke-width: 6; stroke-dasharray: 14 6 }
 @media (prefers-reduced-motion: no-preference) {
-  .drawing .traced .bore { animation: flowing .9s linear 12 }
+  .drawing .traced:is(.forward, .backward) .bore { animation: flowing .9s linear 12 }
   .drawing .traced.backward .bore { animation-direction: reverse }
 }
 @keyframes flowing { to { stroke-dashoffset: -20 } }

@@ -1,8 +1,8 @@
 // The screen that shows a marked attempt. Each answer here was worked out by hand from the sample.
 import test_tabs { BrowserTab, css }
 import server/scenarios
-import ../share/sketches { every_route, mesh_with_far_tank, valves_along }
-import ../share/system { Design }
+import ../share/sketches { every_route, mesh, mesh_with_far_tank, sketch, valves_along }
+import ../share/system { Design, Spot }
 import ./account { joined, signed_in }
 import ./attempts { AttemptId, attempted }
 import ./authoring { opened }
@@ -35,12 +35,13 @@ test "closing only the suction valve shows the route round through the bypass" {
   play(() => {
     tab = result_of(samples.cooling_water(), [2])
     expect tab.is_visible("Not safe to start work")
-    expect tab.texts(css(".verdict p"))
-      == ["Pressure can still reach Booster pump. All essential equipment stays supplied."]
+    expect tab.texts(css(".verdict p")) == [
+      "Pressure can still reach Booster pump from Cooling header. All essential equipment stays supplied.",
+    ]
     expect tab.texts(css(".routes li"))
       == ["Cooling header → V1 → A → V5 → C → V6 → B → V3 → Booster pump"]
     expect pipes(tab, ".traced") == [1, 3, 5, 6]
-    expect pipes(tab, ".backward") == [3, 5]
+    expect pipes(tab, ".backward") == [3, 5] and pipes(tab, ".forward") == [1, 6]
     expect tab.texts(css(".valve.closed .tag")) == ["V2"]
       and tab.texts(css(".plan-summary li")) == ["V2"]
   })
@@ -85,10 +86,48 @@ test "a route that's too long to be listed is still traced, and its source is na
     expect tab.texts(css(".verdict p")) == ["Pressure can still reach Pump from Well and Tank."]
     expect tab.is_visible("The 12 shortest of the open routes")
     expect tab.texts(css(".routes li")).map(it => it.split_text("→ V").list().size - 1) == [6; 12]
+    expect pipes(tab, ":is(.forward, .backward)").map(it => "V{it}").sorted()
+      == Set.of(tab.texts(css(".routes b"))).keys().sorted()
 
     tab.click(css(".routes li:first-child button"))
     expect pipes(tab, ".traced").map(it => "V{it}").sorted()
       == tab.texts(css(".routes li:first-child b")).sorted()
+  })
+}
+
+test "a source that's under pressure, but has no open route, isn't traced or named" {
+  play(() => {
+    tab = result_of(Design { title: "Mesh", system: mesh_with_far_tank() }, [11, 23])
+    expect pipes(tab, ".traced") == [24, 25, 26, 27, 28, 29, 30]
+    expect tab.texts(css(".verdict p")) == ["Pressure can still reach Pump from Tank."]
+    expect tab.count(css(".routes li")) == 1
+  })
+}
+
+test "a loop, and the pipe from a source behind another, are only shown as under pressure" {
+  var system = sketch("T-S S-A A-P A-B B-C C-D D-A")
+  places = [
+    ("North", 1, 0), ("South", 1, 1), ("Tee", 1, 2), ("Pump", 0, 2),
+    ("B", 2, 2), ("C", 2, 3), ("D", 1, 3),
+  ]
+
+  for i, (name, column, row) in places {
+    system.junctions[i].name = name
+    system.junctions[i].spot = Spot { column, row }
+  }
+
+  play(() => {
+    tab = result_of(Design { title: "Loop", system }, [])
+    expect pipes(tab, ".traced") == [2, 3]
+    expect pipes(tab, ":not(.traced) .live + .live") == [1, 4, 5, 6, 7]
+    expect tab.texts(css(".verdict p")) == ["Pressure can still reach Pump from South."]
+  })
+}
+
+test "every pipe of a square of 7 by 7 is traced" {
+  play(() => {
+    tab = result_of(Design { title: "Square", system: mesh(7, 7) }, [])
+    expect tab.count(css(".drawing .traced")) == 84
   })
 }
 

@@ -65,7 +65,8 @@ fn standing(findings: Findings?, junction: Junction) -> Literal {
   if found.losses.needless.has(junction) { "needless" } else { "dead" }
 }
 
-// Each half of a pipe has the pressure of the junction that it touches.
+// Each half of a pipe has the pressure of the junction that it touches. A traced pipe only has a
+// direction if it's on a listed route.
 pub view Pipes(system: System, findings: Findings? = none, picked_route: Int? = none) {
   live traced = findings?.traced_valves(picked_route) else []
   live steps = findings?.listed_steps(picked_route) else []
@@ -76,6 +77,7 @@ pub view Pipes(system: System, findings: Findings? = none, picked_route: Int? = 
     step = @steps.first_where(it => it.valve.id == valve.id)
     <g
       class.traced={@traced.has(valve)}
+      class.forward={step?.to == valve.to}
       class.backward={step?.to == valve.from}
       data-valve={valve.tag}
     >

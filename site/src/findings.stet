@@ -1,5 +1,6 @@
 // What a plan does to a system, ready to be drawn and listed.
 import ../../share/flow { are_joined }
+import ../../share/inflow { Inflow }
 import ../../share/marking { Outcome }
 import ../../share/supply { Losses }
 import ../../share/system { System, Valve }
@@ -14,6 +15,7 @@ pub data Findings {
   live: Set<Int>,
   routes: List<Route>,
   has_more_routes: Bool,
+  inflow: Inflow,  // by every open route, and not just those in `routes`
   losses: Losses,
 }
 
@@ -44,13 +46,18 @@ pub fn Findings.of(system: System, closed: [Int]) -> Findings {
     live: marking.live_junctions(system, closed),
     routes: trace.routes.map(ids => route_through(open, ids)),
     has_more_routes: trace.has_more,
+    inflow: Inflow.of(system, closed),
     losses: supply.losses(system, closed),
   }
 }
 
 // The valves whose pipes the drawing traces.
 pub fn Findings.traced_valves(self, picked_route: Int?) -> List<Valve> {
-  @listed_steps(picked_route).map(step => step.valve)
+  if picked_route is some(i) and @routes.get(i) is some(route) {
+    return route.steps.map(step => step.valve)
+  }
+
+  @inflow.valves
 }
 
 // The steps of the route that's been chosen, or else of all those in the list.

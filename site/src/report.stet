@@ -6,6 +6,7 @@ import ./findings { Findings, Route, in_words, name_of }
 
 pub view Verdict(system: System, findings: Findings) {
   live pump = in_words(system.ids_of(:pump).map(id => name_of(system, id)))
+  live sources = in_words(findings.inflow.sources.map(id => name_of(system, id)))
 
   <div class="verdict {findings.outcome.name}" role="status">
     <Icon
@@ -15,7 +16,7 @@ pub view Verdict(system: System, findings: Findings) {
       <h2>{headline(findings.outcome)}</h2>
       <p>
         if findings.outcome == :unsafe {
-          "Pressure can still reach {@pump}. "
+          "Pressure can still reach {@pump} from {@sources}. "
         } else {
           "No open route reaches {@pump}. "
         }
