@@ -1,6 +1,6 @@
 # Paper Isolation Practice
 
-A web app for offshore maintenance trainees. An instructor draws an invented pipe system, and names its pressure sources, the pump to be repaired and the equipment that has to stay supplied. Trainees tick the valves that they'd close and submit the plan. The app traces the open routes to the pump, and lists the equipment that's cut off needlessly. Instructors see every attempt and comment on it. It's for the classroom, and not for planning real isolations.
+A web app for offshore maintenance trainees. An instructor draws an invented pipe system, and names its pressure sources, the pump to be repaired and the equipment that has to stay supplied. Trainees tick the valves that they'd close and submit the plan. The app traces every open route to the pump, and lists the equipment that's cut off needlessly. Instructors see every attempt and comment on it. It's for the classroom, and not for planning real isolations.
 
 NOTES.md has the rules, who may do what, and the open questions about SPEC.md.
 
@@ -18,7 +18,8 @@ Open http://127.0.0.1:8081, sign in as that admin, press **Add samples**, and op
 ## What's proved
 **About every system and plan.** Each of these calculations is also proved to finish without a panic, given enough memory. How long one takes is only tested, on the largest system.
 - A plan passes exactly when no open route joins a source to the pump, and an open route joins each piece of essential equipment to a source. A plan that passes has a barrier of ticked, working valves between the sources and the pump.
-- A plan gets at least one route exactly when it leaves the pump live. Each route is open, leads from a source to the pump, and passes no junction twice and no second source. None is left out, unless 12 are listed and the list is marked as having more. The proof follows them as far as the valves that the page is given to draw. That the shortest come first, that none is listed twice, and that there really are more when it says so, is only tested.
+- Unless one route has been chosen, the pipes that the drawing is given to trace are exactly those on an open route to the pump, however many routes there are. The sources that the verdict is given to name are exactly those at which such a route begins, each once.
+- A plan's written list has at least one route exactly when the plan leaves the pump live. Each route is open, leads from a source to the pump, and passes no junction twice and no second source. None is left out, unless 12 are listed and the list is marked as having more. The proof follows them as far as the valves that the page is given to draw. That the shortest come first, that none is listed twice, and that there really are more when it says so, is only tested.
 - Where the pump can be isolated at all, cut-off equipment is called needless exactly when some plan that isolates the pump would keep it supplied. The proof follows this, and which junctions are under pressure, as far as what the page is given to draw.
 - A system that's called ready has a plan that passes, and closing nothing doesn't pass it. The check on whether a system can be solved only refuses one that has a junction joined to no source, or that no plan passes. The checks on its parts, names and drawing are only tested.
 

@@ -66,13 +66,17 @@ pub fn mesh(columns: Int, rows: Int) -> System {
   System { junctions, valves }
 }
 
-// A mesh of 4 by 4 from Well to Pump, in which V11 and V23 touch the pump. V24 to V30 are a line from
-// there to a second source, Tank, which is longer than the mesh's shortest routes. V31 leads to Drain.
+// A mesh of 4 by 4 from Well to Pump, in which V11 and V23 touch the pump. V24 to V30 are a line
+// from there to a second source, Tank, which is longer than the mesh's shortest routes. V31 leads
+// to Drain.
 pub fn mesh_with_far_tank() -> System {
   var system = mesh(4, 4)
   system.junctions[0].name = "Well"
   system.junctions[15].name = "Pump"
-  for id in 16..22 { add_branch(edit system, id - 1, "J{id}", :plain, Spot { column: id - 12, row: 3 }) }
+  for id in 16..22 {
+    add_branch(edit system, id - 1, "J{id}", :plain, Spot { column: id - 12, row: 3 })
+  }
+
   add_branch(edit system, 21, "Tank", :source, Spot { column: 9, row: 4 })
   add_branch(edit system, 12, "Drain", :equipment, Spot { column: 0, row: 4 })
   system

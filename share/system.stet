@@ -48,6 +48,8 @@ pub fn System.ids_of(self, kind: Kind) -> List<Int> {
     result.has(id) == (any it in @junctions { it.id == id and it.kind == kind })
   }
 
+  claim result.all_distinct(id => id)
+
   @junctions.filter(junction => junction.kind == kind).map(junction => junction.id)
 }
 

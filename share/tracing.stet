@@ -131,8 +131,15 @@ pub spec fn is_route_to_pump(system: System, closed: [Int], ids: [Int]) -> Bool 
 
 // The valve is open, and one of those routes goes through it.
 pub spec fn is_on_route(system: System, closed: [Int], valve: Valve) -> Bool {
-  open_valves(system, closed).has(valve)
-    and any route: Route { is_route_to_pump(system, closed, route.ids) and passes(route.ids, valve) }
+  open_valves(system, closed).has(valve) and any route: Route {
+    is_route_to_pump(system, closed, route.ids) and passes(route.ids, valve)
+  }
+}
+
+pub spec fn begins_a_route(system: System, closed: [Int], source: Int) -> Bool {
+  any route: Route {
+    is_route_to_pump(system, closed, route.ids) and route.ids[0] == source
+  }
 }
 
 pub spec fn passes(ids: [Int], valve: Valve) -> Bool {

@@ -47,7 +47,7 @@ proof fn a_route_can_be_direct(open: [Valve], sources: [Int], pumps: [Int], pump
 }
 
 // Cuts out each loop, and starts again at each source.
-spec fn without_detours(open: [Valve], sources: [Int], ids: [Int]) -> [Int] {
+pub spec fn without_detours(open: [Valve], sources: [Int], ids: [Int]) -> [Int] {
   require is_route(open, sources, ids)
   decreases ids.size
   claim is_route(open, sources, result) and is_direct(sources, result)

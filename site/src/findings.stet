@@ -30,6 +30,13 @@ pub fn Findings.of(system: System, closed: [Int]) -> Findings {
     result.traced_valves(none).has(valve) == tracing.is_on_route(system, closed, valve)
   }
 
+  // The verdict is given each source at which one begins, once.
+  claim every id: Int {
+    result.inflow.sources.has(id) == tracing.begins_a_route(system, closed, id)
+  }
+
+  claim result.inflow.sources.all_distinct(id => id)
+
   // What's proved in share/ of the routes, the pressure and the losses reaches the page whole.
   claim result.lists(tracing.trace(system, closed))
   claim every id: Int {
