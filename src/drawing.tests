@@ -2,7 +2,7 @@
 import test_tabs { BrowserTab, css }
 import server/scenarios
 import ../share/sketches { mesh }
-import ../share/system { Design }
+import ../share/system { Design, System }
 import ./account { joined, signed_in }
 import ./authoring { opened }
 import ./main { play }
@@ -37,4 +37,81 @@ test "a long name at each end of a full row is whole, before and after submittin
     expect tab.texts(css(".drawing :is(.kind-source, .kind-pump) .name"))
       == ["ELECTROCHLORINATION", "UNIT", "HYDRODESULPHURISATION"]
   })
+}
+
+// Those that are called widest are so in DejaVu Sans Bold.
+table Letter   | text: Str {
+  narrow       | "r"
+  small        | "n"
+  digit        | "0"
+  capital      | "E"
+  ampersand    | "&"
+  widest_ascii | "W"
+  widest_latin | "Ǆ"
+  cyrillic     | "Щ"
+  chinese      | "漢"
+  emoji        | "🔧"
+  widest       | "ᙱ"
+}
+
+type NameLength = Int where 1 <= it <= 24
+type TagLength = Int where 1 <= it <= 6
+type MeshRow = Int where 0 <= it < 3
+type Width = Int where 2 <= it <= 10
+
+// In a mesh's three rows, the names go above, beside and below their junctions.
+type Writing =
+  | name(row: MeshRow, letter: Letter, length: NameLength, has_space: Bool)
+  | tag(letter: Letter, length: TagLength)
+  | stuck_open
+
+fn write(edit system: System, column: Int, writing: Writing) {
+  width = system.junctions.size / 3
+  upright = system.valves.find_where(it => it.from == column and it.to == column + width) else never
+  match writing {
+    :name(row, letter, length, has_space) => {
+      word = letter.text.repeat(if has_space { min(length, 22) } else { length })
+      system.junctions[row * width + column].name = if has_space { "{word} x" } else { word }
+    }
+    :tag(letter, length) => system.valves[upright].tag = letter.text.repeat(length)
+    :stuck_open => system.valves[upright].is_stuck_open = true
+  }
+}
+
+fn expect_whole_everywhere(width: Int, left: Writing, right: Writing) {
+  var system = mesh(width, 3)
+  write(edit system, 0, left)
+  write(edit system, width - 1, right)
+  play(() => {
+    admin = signed_in("admin")
+    id = admin.send(Server.authoring.create(Design { title: "Edges", system }))
+    tab = admin.open_tab("/exercises/{id}")
+    expect cut_off(tab) == []
+    tab.resize(390, 800)
+    expect cut_off(tab) == []
+    tab.click("Edit")
+    expect tab.is_visible(css(".canvas")) and cut_off(tab) == []
+    tab.resize(1280, 800)
+    expect cut_off(tab) == []
+  })
+}
+
+test "whatever is written at a system's edges is whole, on any screen and in the editor" (
+  width: Width,
+  left: Writing,
+  right: Writing,
+) {
+  set_time_limit(5m)
+  expect_whole_everywhere(width, left, right)
+}
+
+test "so are the widest names, tags and remarks" {
+  set_time_limit(5m)
+  (left, right): (Writing, Writing) = each(
+    (:tag(:widest_ascii, 6), :stuck_open),
+    (:name(0, :widest_ascii, 24, false), :name(1, :widest_latin, 24, false)),
+    (:name(2, :widest, 24, true), :name(2, :ampersand, 24, false)),
+  )
+
+  expect_whole_everywhere(10, left, right)
 }
