@@ -55,6 +55,7 @@ A server is one school. Its instructors share all of its exercises, and each see
 - If an exercise is attempted or deleted while an instructor is editing it, they can save their work as a new draft.
 - A draft may be unfinished. To be opened, it needs a source, just one pump, every junction joined to a source, distinct names and tags, and a plan that passes.
 - A system that can't be drawn clearly can't be opened. No two valves may join the same two junctions, and pipes may cross but not overlap or run through a junction. So a junction has at most four valves, and a bypass round a single valve needs a junction of its own.
+- Every name, tag and remark is whole inside the drawing before any zooming, and in the editor. A drawing is made smaller to fit a long one at its edge.
 - A system has up to 60 junctions and 90 valves, on a grid of 10 by 7.
 - A comment counts as read once its trainee has opened that attempt.
 - A disabled instructor's comments stay.

@@ -44,7 +44,7 @@ That proof stops at the exports that privacy.stet lists, so a new one isn't cove
 All of the proofs about the server take Stet's store to work as it says, and the ranks in src/roles.stet to be right.
 
 ## What's only tested
-- Everything that the page draws, including the drawings and the editor.
+- Everything that the page draws, including the drawings and the editor. The room for a name is estimated from a very wide font, and measured in Chromium.
 - That an unsubmitted plan outlasts leaving its screen, and that the editor's work outlasts what others do to its exercise.
 - That the lists, the figures and the class table are right, and that a permitted call succeeds, apart from submitting. src/model.tests compares those with plain lists over generated lessons, which include restarts and out-of-date screens.
 - Accounts, roles and mail, and what happens in races, crashes and lost replies.

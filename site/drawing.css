@@ -1,4 +1,4 @@
-/* The drawings of pipe systems. */
+/* The drawings of pipe systems. src/geometry.stet makes room for text of the sizes that are set here. */
 :root {
   --paper: light-dark(#fbfcfd, #111a23);
   --ink: light-dark(#1c2b39, #dfe8f0);

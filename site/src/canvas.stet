@@ -4,7 +4,7 @@ import ../../share/courses { Point, course_of }
 import ../../share/system { Kind, Spot, System }
 import ./building { Change, Part, is_free }
 import ./diagram { Pipes }
-import ./geometry { far_corner, grid_up_to, placed_at }
+import ./geometry { far_corner, grid_up_to, placed_at, writing_of }
 import ./legend { KindIcon, Swatch }
 import ./symbols { Bowtie, JunctionSymbol, ValveSymbol }
 
@@ -76,7 +76,7 @@ pub view Canvas(system: System, tool: Tool, edit selected: Part?, on.change: Cha
   <svg
     class="drawing canvas"
     class.placing={tool is :place(_) or @held is not none}
-    viewBox={grid_up_to(@corner)}
+    viewBox={grid_up_to(@corner, writing_of(system))}
     on.pointerup={@held = none}
     on.pointerleave={@held = none}
   >

@@ -3,7 +3,7 @@ import extra/zoomable { Zoomable }
 import ../../share/courses { Course, course_of }
 import ../../share/system { Junction, System, Valve }
 import ./findings { Findings }
-import ./geometry { fitted_to, halves }
+import ./geometry { fitted_to, halves, writing_of }
 import ./legend { Legend }
 import ./symbols { JunctionSymbol, PipeRun, ValveSymbol }
 
@@ -19,7 +19,7 @@ pub view Diagram(
 ) {
   <figure class="card diagram">
     <Zoomable label="Pipe system" most={4.0}>
-      <svg class="drawing" viewBox={fitted_to(system)}>
+      <svg class="drawing" viewBox={fitted_to(system, writing_of(system))}>
         <Pipes system={system} findings={findings} picked_route={picked_route}/>
         for valve in system.valves {
           course = course_of(system, valve) else continue
@@ -92,9 +92,19 @@ fn pressure_at(findings: Findings?, junction: Int) -> Literal {
   if found.live.has(junction) { "live" } else { "dead" }
 }
 
-// A picture with no controls and no key.
-pub view Picture(system: System, closed: [Int] = [], findings: Findings? = none, ...svg) {
-  <svg class="drawing" viewBox={fitted_to(system)} aria-hidden="true" ...>
+// A picture with no controls and no key. A thumbnail has no writing either.
+pub view Picture(
+  system: System,
+  closed: [Int] = [],
+  findings: Findings? = none,
+  is_thumbnail: Bool = false,
+) {
+  <svg
+    class="drawing"
+    class.thumbnail={is_thumbnail}
+    viewBox={fitted_to(system, if is_thumbnail { [] } else { writing_of(system) })}
+    aria-hidden="true"
+  >
     <Pipes system={system} findings={findings}/>
     for valve in system.valves {
       course = course_of(system, valve) else continue

@@ -91,7 +91,7 @@ view ExerciseCard(card: Card, is_instructor: Bool) {
   live version = card.exercise.version
 
   <li class="card exercise-card">
-    <Picture class="thumbnail" system={@design.system}/>
+    <Picture system={@design.system} is_thumbnail={true}/>
     <div>
       <h2><a href="/exercises/{@version.id}">{@design.title}</a></h2>
       <p class="muted size">

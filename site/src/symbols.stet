@@ -2,7 +2,10 @@
 import icons { Icon }
 import ../../share/courses { Course, Point }
 import ../../share/system { Junction, Kind, System, Valve }
-import ./geometry { free_side, name_lines, placed_at, polyline }
+import ./geometry {
+  beside_name_x, free_side, name_lines, placed_at, polyline, stuck_remark, upright_remark_x,
+  upright_tag_x,
+}
 
 // The casing is the color of the paper, so that a pipe seems to pass over one that it crosses.
 pub view PipeRun(points: [Point], ...g) {
@@ -29,7 +32,7 @@ pub view ValveSymbol(valve: Valve, course: Course, is_closed: Bool, ...g) {
     <text
       class="tag"
       class.upright={@is_upright}
-      x={if @is_upright { -24 } else { 0 }}
+      x={if @is_upright { upright_tag_x } else { 0 }}
       y={if @is_upright { 5 } else { 32 }}
     >
       {valve.tag}
@@ -38,10 +41,10 @@ pub view ValveSymbol(valve: Valve, course: Course, is_closed: Bool, ...g) {
       <text
         class="remark"
         class.upright={@is_upright}
-        x={if @is_upright { 19 } else { 0 }}
+        x={if @is_upright { upright_remark_x } else { 0 }}
         y={if @is_upright { 4 } else { -19 }}
       >
-        "stuck open"
+        {stuck_remark}
       </text>
     }
   </g>
@@ -59,7 +62,11 @@ pub view JunctionSymbol(system: System, junction: Junction, ...g) {
     <circle class="target" r="32"/>
     <Shape kind={junction.kind}/>
     for i, line in @lines key i {
-      <text class="name {@side.name}" x={if @side == :beside { 14 } else { 0 }} y={@top + 17 * i}>
+      <text
+        class="name {@side.name}"
+        x={if @side == :beside { beside_name_x } else { 0 }}
+        y={@top + 17 * i}
+      >
         {line}
       </text>
     }
