@@ -2,14 +2,14 @@
 
 A web app for offshore maintenance trainees. An instructor draws an invented pipe system, and names its pressure sources, the pump to be repaired and the equipment that has to stay supplied. Trainees tick the valves that they'd close and submit the plan. The app traces every open route to the pump, and lists the equipment that's cut off needlessly. Instructors see every attempt and comment on it. It's for the classroom, and not for planning real isolations.
 
-NOTES.md has the rules, who may do what, and the open questions about SPEC.md.
+NOTES.md has the rules, who may do what, and any open questions about SPEC.md.
 
 ## Starting it
 It needs Stet, and Node 22.15 or later.
 
     ADMIN_EMAIL=you@example.com ADMIN_PASSWORD=choose-a-long-one stet run --watch
 
-Open http://127.0.0.1:8081, sign in as that admin, press **Add samples**, and open one to trainees. Anyone can join as a trainee, with a code that's mailed to them, unless share/joining.stet says otherwise. `stet run` prints the mail. Invite instructors under **People**. Admins give out roles, and can demote or disable each other.
+Open http://127.0.0.1:8081, sign in as that admin, press **Add samples**, and open one to trainees. Invite trainees and instructors under **People**, since nobody can make an account for themselves. Each is mailed a link to choose a password, and `stet run` prints the mail. Admins give out roles, and can demote or disable each other.
 
     stet prove --thorough             # proves the claims
     stet test --thorough --scripts    # runs the tests, some of them in Chromium
@@ -37,6 +37,8 @@ Rows that an earlier release saved are outside those proofs. So a release checks
 - An exercise is sent with the revision of its design, and a plan is refused unless it comes with the current one. That the page sends back the revision that it drew is only tested.
 - A trainee's plan is taken whenever it's for an open exercise as it stands, ticks only working valves, and they have an attempt left. What's saved is just the valves that they ticked, and their reasoning.
 
+**About accounts.** A request to join is always refused before it reaches the code that mails a code or adds an account, and the compiler checks that nothing else uses Stet's ways of signing up. That only an instructor or an admin can invite is only tested.
+
 **About what a trainee can learn** (src/privacy.stet). Other people's attempts, the comments on those, whether those have been read, and drafts make no difference to the reply or the refusal that a trainee gets from any export in attempts.stet, comments.stet, exercises.stet or progress.stet. That covers every count and order, and submitting, marking and deleting as well as reading. The compiler also checks that no export can look inside an attempt or a comment except through `access.readable`, which is proved to open it just for its trainee, an instructor or an admin.
 
 That proof stops at the exports that privacy.stet lists, so a new one isn't covered until it's added. It takes sign-in's word for who is calling, and relies on Stet to keep trainees out of the exports that take `Staff`, such as `comments.add`. It says nothing of panics, of how long a reply takes, or of when a page is told to refresh.
@@ -59,11 +61,11 @@ Marking, tracing and losses are also compared with a slow search of every route,
 The page uses Stet's look, data tables, zoomable frame, undo history, dialogs, tabs, toasts, shortcuts and icons. It leaves out the zoomable frame in the editor, where a drag moves a junction, and panes, since the side panel goes under the drawing on a phone. It leaves out MultiSelect too, since trainees need to see the valves that they haven't ticked. The People screen is the starter's list.
 
 ## Putting it online
-Stet's pages are experimental. Before strangers can reach the app, decide whether they may join (NOTES.md, question 4).
+Stet's pages are experimental.
 
 For a hosting service, run `stet release --verify --target x86_64-linux-gnu` and then `stet deploy docker`, which adds a Dockerfile and out/backup. Ship everything in out/, and give it these settings. `stet doc DEPLOY BACKUPS` has the rest.
 - HOST=0.0.0.0 serves other machines, and PORT is 8080 by default. HOSTS lists the names that people call it by, separated by commas, such as notes.example.com or a router's nas.lan or nas.fritz.box. The server refuses any other, apart from an address or a local name such as localhost.
 - STET_BEHIND_PROXY=https says that a proxy in front of it handles TLS. With no proxy, as on a local network, set it to `none`. Passwords and cookies then travel unencrypted.
 - DATA is the folder that it saves in, which has to be on a disk that lasts. After the first start, set DATA_THERE=1, so that it won't start empty if that disk is missing. Back it up with `out/backup --from FOLDER --to NEW_FOLDER`, and never with cp.
 - ADMIN_EMAIL and ADMIN_PASSWORD add an admin. Use an address that's yours, since its mail can reset the password. If no admin can sign in, a new address adds another.
-- SMTP is the mail relay's HOST:PORT, and SMTP_LOGIN is user:password@HOST if it needs a login. MAIL_FROM is the sender's address, and SITE_URL is where a mail's links lead.
+- SMTP is the mail relay's HOST:PORT, and SMTP_LOGIN is user:password@HOST if it needs a login. MAIL_FROM is the sender's address, and SITE_URL is where a mail's links lead. Nobody can be invited until mail can be sent.

@@ -29,6 +29,9 @@ export mutation join(
 ) by anyone {
   safe to repeat
 
+  // Nobody can make an account for themselves, or have a code mailed to do it with.
+  claim fails and backend.sign_up_with_code never called
+
   if not anyone_may_join { fail calls.forbidden("You need an invitation to join.") }
   account_mail.check_can_send()
   backend.sign_up_with_code(edit session, email, password, code, database, (draft, user) => {

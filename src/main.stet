@@ -10,9 +10,11 @@ import server/compression
 import server/config
 import server/earlier_pages
 import server/http
+import server/members
 import server/private_rows
 import server/saved_state
 import ./access
+import ./account
 import ./people
 import ./privacy
 import ./routes
@@ -24,6 +26,13 @@ claim never uses private_rows.read_as except [
   state.State.rules,
   state.State.invariants,
 ]
+
+// Nobody can make an account for themselves. account.join claims that it never gets that far.
+claim never uses backend.sign_up_with_code except [account.join]
+claim never uses members.sign_up except [backend.sign_up_with_code]
+claim never uses members.sign_up_and_log_in except [backend.sign_up_with_code]
+claim never uses members.sign_up_with_identity
+claim never uses members.sign_up_as_guest
 
 fn main() {
   system.private_file_modes()  // so that this machine's other users can't read what it saves

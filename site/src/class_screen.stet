@@ -24,9 +24,7 @@ view ClassScreen() at "/class" in Shell {
       </hgroup>
     </header>
     if @class.trainees.is_empty() {
-      <p class="empty">
-        "No trainees have joined yet. Give them this site's address, or invite them under People."
-      </p>
+      <p class="empty">"There are no trainees yet. Invite them under People."</p>
     } else {
       <ClassTable class={@class}/>
     }
