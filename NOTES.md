@@ -29,7 +29,7 @@ There are none.
 
 ### Accounts
 - Nobody can make an account for themselves. One comes only from an invitation, or from the server's admin settings.
-- The app never gives a trainee the email address of another account.
+- The app never gives a trainee the email address of another account. What an instructor types in a name, a brief or a comment is shown as they typed it.
 
 ### Who may see and do what
 A server is one school. Its instructors share all of its exercises, and each sees every trainee's attempts.

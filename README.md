@@ -37,7 +37,7 @@ Rows that an earlier release saved are outside those proofs. So a release checks
 - An exercise is sent with the revision of its design, and a plan is refused unless it comes with the current one. That the page sends back the revision that it drew is only tested.
 - A trainee's plan is taken whenever it's for an open exercise as it stands, ticks only working valves, and they have an attempt left. What's saved is just the valves that they ticked, and their reasoning.
 
-**About accounts.** A request to join is always refused before it reaches the code that mails a code or adds an account, and the compiler checks that nothing else uses Stet's ways of signing up. That only an instructor or an admin can invite is only tested.
+**About accounts.** A request to join is always refused before it reaches the code that mails a code or adds an account, and the compiler checks that nothing else uses Stet's ways of signing up. The two queries that a trainee can call for email addresses, `account.email_of` and `account.emails`, give them none. That no other reply holds one, and that only an instructor or an admin can invite, is only tested.
 
 **About what a trainee can learn** (src/privacy.stet). Other people's attempts, the comments on those, whether those have been read, and drafts make no difference to the reply or the refusal that a trainee gets from any export in attempts.stet, comments.stet, exercises.stet or progress.stet. That covers every count and order, and submitting, marking and deleting as well as reading. The compiler also checks that no export can look inside an attempt or a comment except through `access.readable`, which is proved to open it just for its trainee, an instructor or an admin.
 
@@ -68,4 +68,4 @@ For a hosting service, run `stet release --verify --target x86_64-linux-gnu` and
 - STET_BEHIND_PROXY=https says that a proxy in front of it handles TLS. With no proxy, as on a local network, set it to `none`. Passwords and cookies then travel unencrypted.
 - DATA is the folder that it saves in, which has to be on a disk that lasts. After the first start, set DATA_THERE=1, so that it won't start empty if that disk is missing. Back it up with `out/backup --from FOLDER --to NEW_FOLDER`, and never with cp.
 - ADMIN_EMAIL and ADMIN_PASSWORD add an admin. Use an address that's yours, since its mail can reset the password. If no admin can sign in, a new address adds another.
-- SMTP is the mail relay's HOST:PORT, and SMTP_LOGIN is user:password@HOST if it needs a login. MAIL_FROM is the sender's address, and SITE_URL is where a mail's links lead. Nobody can be invited until mail can be sent.
+- SMTP is the mail relay's HOST:PORT, and SMTP_LOGIN is user:password@HOST if it needs a login. MAIL_FROM is the sender's address, which trainees see, so don't use an account's. SITE_URL is where a mail's links lead. Nobody can be invited until mail can be sent.

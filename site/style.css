@@ -9,6 +9,8 @@ h1 { overflow-wrap: anywhere }
 .back-link:hover { color: var(--primary-text) }
 .standing, .actions { --gap: .5rem }
 a.badge { text-decoration: none }
+small.email { display: block; color: var(--muted-foreground) }
+p.email { overflow-wrap: anywhere }
 .account-link { display: flex; align-items: center; gap: .5rem; color: inherit; text-decoration: none }
 
 /* The list of exercises. A card's link covers all of it. */

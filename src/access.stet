@@ -5,11 +5,19 @@ part access_walks
 
 import calls
 import server/backend { Staff, Tx, User }
+import server/members { Member }
 import server/private_rows { Private }
 import ./roles { Role }
 import ./state { Attempt, AttemptKey, Comment, CommentKey, Exercise, State }
 
 pub fn is_instructor(user: User) -> Bool { user.role >= Role.instructor.rank() }
+
+// ## Email addresses
+
+// A member's `name` is the address that they sign in with.
+pub fn email(user: User, member: Member) -> Text? {
+  if is_instructor(user) { member.name } else { none }
+}
 
 // ## Exercises
 

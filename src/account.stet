@@ -1,4 +1,4 @@
-// Joining, signing in, and a user's own account.
+// Joining, signing in, a user's own account, and people's names and addresses.
 import calls
 import server/backend { Password, Session, User }
 import ../share/joining { anyone_may_join }
@@ -12,6 +12,26 @@ pub type UserName = state.UserName
 pub fn name_of(db: State, user_id: Str) -> Text { db.names.get(user_id) else "" }
 
 export query my_name(user: User, db: State) -> Text { name_of(db, user.id) }
+
+// Instructors tell trainees of the same name apart by these two. Trainees call them too, since they
+// have the same screens. With no id, it's the user's own.
+export query email_of(user: User, id: Text?) -> Text? {
+  claim if succeeds and user.role < Role.instructor.rank() { result is none }
+
+  access.email(user, try database.members().get(id else user.id))
+}
+
+// By user id.
+export query emails(user: User) -> Map<Text, Text> {
+  claim if succeeds and user.role < Role.instructor.rank() { result.is_empty() }
+
+  var found = Map<Text, Text>()
+  for member in database.members().list().items {
+    found[member.id] = access.email(user, member) else continue
+  }
+
+  found
+}
 
 export query is_instructor(user: User) -> Bool { access.is_instructor(user) }
 export query is_admin(user: User) -> Bool { user.role >= Role.admin.rank() }

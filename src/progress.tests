@@ -52,9 +52,21 @@ test "the class table shows each trainee's first pass, or else their latest atte
     expect tab.texts(css("th"))
       == ["Trainee", "Passed", "Cooling water booster", "Firewater ring main", "Diesel transfer"]
     expect tab.texts(css("td")) == [
-      "ann", "1 of 3", "Passed · try 2", "Essential supply lost · try 2", "Not tried",
-      "bo", "1 of 3", "Not tried", "Passed · try 1", "Pump still live · try 1",
-      "cy", "0 of 3", "Not tried", "Not tried", "Not tried",
+      "ann ann@example.com",
+      "1 of 3",
+      "Passed · try 2",
+      "Essential supply lost · try 2",
+      "Not tried",
+      "bo bo@example.com",
+      "1 of 3",
+      "Not tried",
+      "Passed · try 1",
+      "Pump still live · try 1",
+      "cy cy@example.com",
+      "0 of 3",
+      "Not tried",
+      "Not tried",
+      "Not tried",
     ]
 
     tab.click("Passed · try 2")
@@ -86,7 +98,7 @@ test "the class table leaves out someone who has been disabled, but their attemp
     (admin, _) = set_up_class()
     ann_id = copy admin.send(Server.trainees.class()).trainees[0].id
     admin.send(Server.people.set_disabled(ann_id, true))
-    expect admin.open_tab("/class").texts(css("td:first-child")) == ["bo", "cy"]
+    expect admin.open_tab("/class").texts(css("td:first-child a")) == ["bo", "cy"]
     expect admin.send(Server.attempts.history(ann_id)).attempts.size == 4
   })
 }

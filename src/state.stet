@@ -40,7 +40,7 @@ pub type CommentKey = (Text, Text, Int, Text)
 pub data Comment { author_id: Text, text: CommentText, written: Moment, is_read: Bool = false }
 
 pub type State {
-  // By user id. Show these to others, and not email addresses.
+  // By user id. Show these to trainees, and not email addresses.
   pub names: store.Table<Text, UserName> = store.Table(),
   pub exercises: store.Table<Text, Exercise> = store.Table(),  // by id
 

@@ -22,7 +22,7 @@ test "the figures count trainees, and the table lists everyone's attempts" {
     for plan in [[3], [2]] { _ = attempted(cy, id, plan) }
 
     expect becomes_true(15s, () => tab.texts(css(".stats dd")) == ["3", "2", "1", "3 of 7"])
-    expect tab.texts(css(".attempts td:first-child"))
+    expect tab.texts(css(".attempts td:first-child a"))
       == ["cy", "cy", "bo", "bo", "ann", "ann", "ann"]
     expect tab.texts(css(".attempts td:nth-child(2)")) == ["2", "1", "2", "1", "3", "2", "1"]
     tab.type("Search", "bo")

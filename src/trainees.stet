@@ -12,7 +12,7 @@ pub data Heading { key exercise: Text, title: Text }
 // It describes the trainee's first pass, or if they have none, their latest attempt.
 pub data Standing { attempt: AttemptId, outcome: Outcome }
 
-pub data Trainee { key id: Text, name: Text, standings: List<Standing> }
+pub data Trainee { key id: Text, name: Text, email: Text, standings: List<Standing> }
 pub data Class { exercises: List<Heading>, trainees: List<Trainee> }
 
 // It leaves out drafts, and accounts that have been disabled.
@@ -26,6 +26,7 @@ export query class(staff: Staff) -> Class {
     .map(member => Trainee {
       id: member.id,
       name: account.name_of(db, member.id),
+      email: member.name,
       standings: headings.filter_map(heading => standing(db, user, heading.exercise, member.id)),
     })
 

@@ -24,6 +24,7 @@ view AttemptScreen(
   live attempt = await Server.attempts.one(AttemptId { exercise: exercise_id, trainee, number })
   live comments = await Server.comments.list(AttemptId { exercise: exercise_id, trainee, number })
   live history = await Server.attempts.history(trainee)
+  live email = await Server.account.email_of(trainee)
   live exercise = await Server.exercises.one(exercise_id)
   live is_instructor = await Server.account.is_instructor()
   live system = @exercise.design.system
@@ -36,6 +37,7 @@ view AttemptScreen(
       <hgroup>
         <BackLink href="/exercises/{exercise_id}">{@attempt.exercise_title}</BackLink>
         <h1>"{@attempt.trainee_name}, attempt {number}"</h1>
+        if @email is some(email) { <p class="email">{email}</p> }
         <p>
           "Submitted "
           <RelativeTime at={@attempt.submitted} is_past={true}/>

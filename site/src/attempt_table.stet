@@ -10,6 +10,7 @@ import ./badges { OutcomeBadge }
 data Row {
   id: AttemptId,
   trainee: Text,
+  email: Text?,
   exercise: Text,
   number: Int,
   outcome: Outcome,
@@ -21,10 +22,11 @@ data Row {
 
 Row is fields.Fields
 
-fn Row.of(attempt: Attempt) -> Row {
+fn Row.of(attempt: Attempt, email: Text?) -> Row {
   Row {
     id: attempt.id,
     trainee: attempt.trainee_name,
+    email,
     exercise: attempt.exercise_title,
     number: attempt.id.number,
     outcome: attempt.outcome,
@@ -42,7 +44,10 @@ fn columns(by: Heading) -> List<Column> {
   results = Outcome.all.map(it => FilterOption { value: it.name, label: it.label })
   first: List<Column> = match by {
     :number => [data_table.column("link", "Attempt", has_data: false)]
-    :trainee => [data_table.column("trainee", "Trainee"), data_table.column("number", "Attempt")]
+    :trainee => [
+      data_table.column("trainee", "Trainee", also_shows: ["email"]),
+      data_table.column("number", "Attempt"),
+    ]
     :exercise => [data_table.column("exercise", "Exercise"), data_table.column("number", "Attempt")]
   }
 
@@ -54,8 +59,9 @@ fn columns(by: Heading) -> List<Column> {
   ]
 }
 
-pub view AttemptTable(attempts: List<Attempt>, by: Heading) {
-  live rows = attempts.map(attempt => Row.of(attempt))
+// `emails` are by trainee, and go under their names.
+pub view AttemptTable(attempts: List<Attempt>, by: Heading, emails: Map<Text, Text> = Map()) {
+  live rows = attempts.map(attempt => Row.of(attempt, emails.get(attempt.id.trainee)))
   live table =
     data_table.table(@rows, row => "{address_of(row.id)}", columns(by), default_sort: "-submitted")
 
@@ -64,9 +70,11 @@ pub view AttemptTable(attempts: List<Attempt>, by: Heading) {
     view cell(row, field) {
       match field {
         "link" => <a class="row-link" href={address_of(row.id)}>"Attempt {row.number}"</a>
-        "trainee" | "exercise" => <a class="row-link" href={address_of(row.id)}>
-          {@table.cell_text(row, field)}
-        </a>
+        "trainee" => {
+          <a class="row-link" href={address_of(row.id)}>{row.trainee}</a>
+          if row.email is some(email) { <small class="email">{email}</small> }
+        }
+        "exercise" => <a class="row-link" href={address_of(row.id)}>{row.exercise}</a>
         "outcome" => <OutcomeBadge outcome={row.outcome}/>
         "comments" => <CommentCount row={row}/>
         "submitted" => <RelativeTime at={row.submitted} is_past={true}/>

@@ -6,7 +6,7 @@ import ./attempt_screen { address_of }
 import ./badges { tone }
 import ./layout { Shell }
 
-data Row { id: Text, name: Text, passed: Int }
+data Row { id: Text, name: Text, email: Text, passed: Int }
 
 Row is fields.Fields
 
@@ -35,6 +35,7 @@ view ClassTable(class: Class) {
   live rows = class.trainees.map(it => Row {
     id: it.id,
     name: it.name,
+    email: it.email,
     passed: it.standings.count(standing => standing.outcome == :passed),
   })
 
@@ -44,7 +45,10 @@ view ClassTable(class: Class) {
   <data_table.Table table={@table} label="Class">
     view cell(row, field) {
       match field {
-        "name" => <a href="/attempts?trainee={row.id}">{row.name}</a>
+        "name" => {
+          <a href="/attempts?trainee={row.id}">{row.name}</a>
+          <small class="email">{row.email}</small>
+        }
         "passed" => "{row.passed} of {class.exercises.size}"
         else => <StandingCell standing={standing_of(class, row.id, field)}/>
       }
@@ -55,8 +59,10 @@ view ClassTable(class: Class) {
 
 // An exercise's column has its id as its field.
 fn columns(class: Class) -> List<Column> {
-  [data_table.column("name", "Trainee"), data_table.column("passed", "Passed")]
-    + class.exercises.map(it => data_table.column(it.exercise, it.title, has_data: false))
+  [
+    data_table.column("name", "Trainee", also_shows: ["email"]),
+    data_table.column("passed", "Passed"),
+  ] + class.exercises.map(it => data_table.column(it.exercise, it.title, has_data: false))
 }
 
 fn standing_of(class: Class, trainee_id: Str, exercise_id: Str) -> Standing? {

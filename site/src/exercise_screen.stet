@@ -18,6 +18,7 @@ import ./teaching { Teaching }
 view ExerciseScreen(id: Text, revise: Int? = none) at "/exercises/{id}" in Shell {
   live exercise = await Server.exercises.one(id)
   live attempts = await Server.attempts.at_exercise(id)
+  live emails = await Server.account.emails()
   live tally = await Server.progress.at_exercise(id)
   live is_instructor = await Server.account.is_instructor()
   live is_attempted = not @attempts.is_empty()
@@ -38,7 +39,12 @@ view ExerciseScreen(id: Text, revise: Int? = none) at "/exercises/{id}" in Shell
     </header>
     <Job design={@exercise.design}/>
     if @is_instructor {
-      <Teaching system={@exercise.design.system} attempts={@attempts} tally={@tally}/>
+      <Teaching
+        system={@exercise.design.system}
+        attempts={@attempts}
+        emails={@emails}
+        tally={@tally}
+      />
     } else {
       <Practice exercise={@exercise} attempts={@attempts} revise={revise}/>
     }

@@ -16,7 +16,7 @@ table Tab  | label: Str {
   trial    | "Try a plan"
 }
 
-pub view Teaching(system: System, attempts: List<Attempt>, tally: Tally) {
+pub view Teaching(system: System, attempts: List<Attempt>, emails: Map<Text, Text>, tally: Tally) {
   var tab: Tab = if attempts.is_empty() { :trial } else { :attempts }
 
   <tabs.Tabs
@@ -30,13 +30,13 @@ pub view Teaching(system: System, attempts: List<Attempt>, tally: Tally) {
   </tabs.Tabs>
   <tabs.Panel id="teaching" class="stack">
     match @tab {
-      :attempts => <Results attempts={attempts} tally={tally}/>
+      :attempts => <Results attempts={attempts} emails={emails} tally={tally}/>
       :trial => <Trial system={system}/>
     }
   </tabs.Panel>
 }
 
-view Results(attempts: List<Attempt>, tally: Tally) {
+view Results(attempts: List<Attempt>, emails: Map<Text, Text>, tally: Tally) {
   if attempts.is_empty() {
     <p class="empty">"Nobody has attempted this yet."</p>
   } else {
@@ -46,7 +46,7 @@ view Results(attempts: List<Attempt>, tally: Tally) {
       <div><dt>"Passed first time"</dt><dd>"{tally.passed_first_time}"</dd></div>
       <div><dt>"Unsafe plans"</dt><dd>"{tally.unsafe} of {tally.attempts}"</dd></div>
     </dl>
-    <AttemptTable attempts={attempts} by={:trainee}/>
+    <AttemptTable attempts={attempts} by={:trainee} emails={emails}/>
   }
 }
 
