@@ -31,6 +31,7 @@ claim never uses private_rows.read_as except [
 claim never uses backend.sign_up_with_code except [account.join]
 claim never uses members.sign_up except [backend.sign_up_with_code]
 claim never uses members.sign_up_and_log_in except [backend.sign_up_with_code]
+claim never uses members.sign_up_by_name
 claim never uses members.sign_up_with_identity
 claim never uses members.sign_up_as_guest
 
