@@ -1,7 +1,7 @@
 # Notes
 
 ## Open questions about the spec
-There are none.
+1. **Should long names be kept off each other?** A name is never cut off by the drawing's edge, but a word of more than about 12 capitals is wider than a column, so it can run into a neighbor's name or symbol. The instructor sees that in the editor, and can move the junction. The alternatives are to refuse to open such a system, or to squeeze the name.
 
 ## Rules that must always hold
 
