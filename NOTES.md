@@ -1,21 +1,25 @@
 # Notes
 
 ## Open questions about the spec
-1. **Should long names be kept off each other?** A name is never cut off by the drawing's edge, but a word of more than about 12 capitals is wider than a column, so it can run into a neighbor's name or symbol. The instructor sees that in the editor, and can move the junction. The alternatives are to refuse to open such a system, or to squeeze the name.
+None.
 
 ## Rules that must always hold
 
 ### Marking
-- A plan passes exactly when no open route joins a source to the pump, and an open route joins each piece of essential equipment to some source. There's no model answer.
+- A plan passes single block exactly when no open route joins a source to the pump, and an open route joins each piece of essential equipment to some source.
+- A plan passes double block and bleed only if the pump is bled, and every way from a source to the pump crosses two closed valves with a bled junction between them.
+- A plan needn't match the instructor's answer, which has no part in its result.
+- Every earlier exercise and attempt keeps its results.
 - The result that's saved with an attempt is the one that its plan earns.
 - A route that a trainee is shown is really open, and a plan that leaves one open is shown at least one.
 - Unless one route has been chosen, a pipe is traced exactly when it's on an open route to the pump. That goes for old attempts and an instructor's trial too.
 
 ### Exercises
 - Only an instructor can add, change or delete an exercise.
-- Once someone has attempted an exercise, its title, its brief and its pipe system never change, and it can't be deleted or hidden.
+- Once someone has attempted an exercise, its title, its brief, its pipe system, its standard and its answer never change, and it can't be deleted or hidden.
 - A trainee can't tell that a draft exists.
-- Trainees are never set an exercise that can't be passed.
+- Trainees are never set an exercise that can't be passed. Under double block and bleed, the instructor's answer passes it.
+- A trainee is never sent the instructor's answer, only which equipment it keeps supplied.
 - A plan is never marked against a system other than the one that the trainee was looking at.
 
 ### Attempts and comments
@@ -24,7 +28,7 @@
 - An attempt is never changed or deleted.
 - Each trainee's attempts at an exercise are numbered 1, 2, 3, with no gaps.
 - No trainee adds more than 100 attempts to an exercise, so one account can't fill the server. To give someone more, an instructor opens a copy.
-- A saved plan holds just the valves that were ticked, and they're working valves of its own system.
+- A saved plan holds just the valves and the bleeds that were ticked. It closes only working valves of its own system that aren't bleeds, and opens only that system's bleeds.
 - Only an instructor can comment, and in their own name. Nobody can reword a comment, and only its author can delete it.
 
 ### Accounts
@@ -38,13 +42,31 @@ A server is one school. Its instructors share all of its exercises, and each see
 |-|-|-|
 | A visitor | The sign-in form | Signs in, or chooses a password by a link that was mailed to them |
 | A trainee | Open and closed exercises, their own attempts, and the comments on those | Submits plans |
-| An instructor | Every exercise, attempt and comment, and the list of people, with their email addresses | Builds, opens, closes and copies exercises, tries plans without saving them, comments, and invites and disables trainees |
+| An instructor | Every exercise, answer, attempt and comment, and the list of people, with their email addresses | Builds, opens, closes and copies exercises, tries plans without saving them, comments, and invites and disables trainees |
 | An admin | The same | The same, and gives out roles |
 
 ## Other rules that a user would notice
+
+### Double block and bleed
+- An exercise's standard is "Single block", which is the default, or "Double block and bleed". Its card, its screen and its attempts say which. SPEC.md's rule for passing is for single block alone.
+- A vent is a junction that's open to the air. Its valve is a bleed, which is closed unless a plan opens it. Trainees tick bleeds to open, on the drawing or in a list of their own, and the bleeds go wherever the plan does.
+- A junction is *live* if open valves join it to a source. Otherwise it's *bled* if it's a vent or open valves join it to one, and *shut in* if not. A marked drawing and its key tell the three apart by more than color.
+- The *job* is the pump and all that open valves join to it. A *block* is a closed valve with just one end in the job.
+- The result is the first that applies, and the first four count as unsafe in the figures:
+  1. "Pump still live".
+  2. "Bleed under pressure": an open bleed leaves its vent live.
+  3. "Single barrier": a block's far end is live.
+  4. "Not bled": the pump, or a block's far end, is shut in.
+  5. "Essential supply lost".
+  6. "Passed".
+- For 2 to 4, the verdict explains the danger and names everything that causes that result, and the drawing marks it. Whatever the result, the verdict names the bleed of each live vent, and any essential equipment that's lost.
+- The instructor gives one plan in the editor as the answer, and sees its result while working. A valve that's removed, sticks, or becomes or stops being a bleed drops out of it. A copy has the same standard and answer.
+- Cut-off equipment is needless if the answer keeps it supplied. The rest is listed as "Also cut off by your instructor's plan". While a draft's answer fails, a trial just lists what's cut off.
+
+### Everything else
 - Pressure passes through every junction, including the pump and other equipment, and through a valve in either direction.
 - An instructor may mark a valve as stuck open, and then no plan can close it.
-- Equipment is cut off needlessly if some plan that isolates the pump would have kept it supplied. Equipment that every such plan cuts off is listed apart, as unavoidable. Neither fails a plan unless it's essential.
+- Under single block, equipment is cut off needlessly if some plan that isolates the pump would have kept it supplied. Equipment that every such plan cuts off is listed apart, as unavoidable. Neither fails a plan unless it's essential.
 - A plan that leaves the pump live is marked "Pump still live", even if it also cuts off essential equipment.
 - An open route runs from a source to the pump through open valves, and passes no junction twice and no second source. The drawing also colors every other pipe that's under pressure.
 - When the pump is live, the verdict names each source at which an open route begins, once.
@@ -53,9 +75,11 @@ A server is one school. Its instructors share all of its exercises, and each see
 - A plan that hasn't been submitted is kept in the trainee's browser, for their account, even after they sign out.
 - An exercise is a draft, open or closed. Closing or reopening one doesn't count as editing it. To change one that has been attempted, an instructor makes a copy.
 - If an exercise is attempted or deleted while an instructor is editing it, they can save their work as a new draft.
-- A draft may be unfinished. To be opened, it needs a source, just one pump, every junction joined to a source, distinct names and tags, and a plan that passes.
+- A draft may be unfinished. To be opened, it needs a source, just one pump, every junction joined to a source (counting bleeds as open), distinct names and tags, and a plan that passes. Under double block and bleed, that plan has to be the answer. An open or closed exercise can't be saved without these.
+- An exercise can't be opened if a vent hasn't exactly one valve, a bleed is stuck, or it's single block and has a vent.
 - A system that can't be drawn clearly can't be opened. No two valves may join the same two junctions, and pipes may cross but not overlap or run through a junction. So a junction has at most four valves, and a bypass round a single valve needs a junction of its own.
 - Every name, tag and remark is whole inside the drawing before any zooming, and in the editor. A drawing is made smaller to fit a long one at its edge.
+- A long name may run into a neighbor's name or symbol. That doesn't stop an exercise from being opened, and it's for the instructor to move the junction.
 - A system has up to 60 junctions and 90 valves, on a grid of 10 by 7.
 - A comment counts as read once its trainee has opened that attempt.
 - A disabled instructor's comments stay.
