@@ -20,7 +20,7 @@ pub fn problems(system: System) -> List<Text> {
   claim if result.is_empty() { outcome(system, []) == :unsafe }
 
   // Whether it can be solved means little until the parts are in place.
-  missing = missing_parts(system)
+  missing = missing_parts(system) + vent_problems(system)
   of_job = if missing.is_empty() { job_problems(system) } else { missing }
   of_job + naming_problems(system) + drawing_problems(system)
 }
@@ -35,6 +35,12 @@ fn missing_parts(system: System) -> List<Text> {
   }
 
   found
+}
+
+fn vent_problems(system: System) -> List<Text> {
+  vents = system.junctions.filter(it => it.kind == :vent)
+  if vents.is_empty() { return [] }
+  ["A single block exercise can't have a vent. Remove {names_of(vents)}."]
 }
 
 fn job_problems(system: System) -> List<Text> {

@@ -31,6 +31,11 @@ test "a system that no plan can pass is refused, with the reason" {
     == ["No plan can pass, since isolating the pump always cuts off E."]
 }
 
+test "a single block exercise can't have a vent" {
+  expect problems(sketch("U-S S-P P-V"))
+    == ["A single block exercise can't have a vent. Remove U, V."]
+}
+
 test "names and tags have to tell the parts apart" {
   var unclear = sketch("S-A A-P")
   unclear.junctions[1].name = " s"

@@ -3,7 +3,7 @@ import ./system { Junction, Kind, Name, Spot, System, Valve, max_valves }
 
 // Builds a system from words such as "S-A A=P". Each is a valve between two junctions, which is
 // stuck open if it's written "=". The valves' ids count from 1. S and T are sources, P is the pump,
-// E and F are essential equipment, and X, Y and Z are other equipment.
+// E and F are essential equipment, X, Y and Z are other equipment, and U, V and W are vents.
 pub fn sketch(words: Str) -> System {
   var letters = Set<u8>(), valves = List<Valve>()
   for i, word in words.split(' ').list() {
@@ -31,6 +31,7 @@ table kind_of(letter: u8) -> Kind {
   'S' or 'T' => :source
   'P'        => :pump
   'E' or 'F' => :essential
+  'U'..='W'  => :vent
   'X'..='Z'  => :equipment
   else       => :plain
 }

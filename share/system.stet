@@ -22,6 +22,7 @@ pub table Kind | label: Str {
   pump         | "Pump to repair"
   essential    | "Essential equipment"
   equipment    | "Other equipment"
+  vent         | "Vent"
 }
 
 pub data Junction { key id: Int, name: Name, kind: Kind, spot: Spot }
@@ -51,6 +52,11 @@ pub fn System.ids_of(self, kind: Kind) -> List<Int> {
   claim result.all_distinct(id => id)
 
   @junctions.filter(junction => junction.kind == kind).map(junction => junction.id)
+}
+
+// A bleed is a vent's valve, and is closed unless a plan opens it.
+pub fn System.is_bleed(self, valve: Valve) -> Bool {
+  @junctions.any(it => it.kind == :vent and valve.other_end(it.id) is not none)
 }
 
 pub type Title = Text

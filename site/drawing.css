@@ -60,6 +60,7 @@
 .drawing .kind-pump .name { font-weight: 700 }
 .kind-essential { color: var(--kept) }
 .kind-essential .body { fill: color-mix(in srgb, var(--kept) 14%, var(--paper)) }
+.kind-vent .body { stroke-linejoin: round }
 .kind-plain.live { color: var(--pressure) }
 .junction.dead:not(.kind-pump) { color: var(--pipe-dead) }
 .junction.needless { color: var(--caution) }

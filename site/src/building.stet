@@ -79,6 +79,7 @@ fn default_name(kind: Kind, number: Int) -> Text {
     :source => "Source {number}"
     :pump => "Pump {number}"
     :essential | :equipment => "Equipment {number}"
+    :vent => "Vent {number}"
   }
 }
 
@@ -96,13 +97,9 @@ fn new_valve(system: System, id: Int, from: Int, to: Int) -> Valve {
     fail calls.invalid("{other.tag} already joins those two.")
   }
 
-  valve = Valve {
-    id,
-    tag: first_unused(system.valves.map(it => it.tag), number => "V{number}"),
-    from,
-    to,
-  }
-
+  var valve = Valve { id, tag: "", from, to }
+  letters = if system.is_bleed(valve) { "BL" } else { "V" }
+  valve.tag = first_unused(system.valves.map(it => it.tag), number => "{letters}{number}")
   if pipe_problem(system, valve, system.valves) is none { valve } else { flipped(valve) }
 }
 

@@ -22,6 +22,13 @@ test "new parts get names that are free" {
   expect system.valves.map(it => it.tag) == ["V2", "V1"]
 }
 
+test "a vent's valve is tagged as a bleed, whichever end is chosen first" {
+  vents: List<Change> = [:place(4, :vent, at(1, 1)), :place(5, :vent, at(2, 1))]
+  system = built(line() + vents + [:join(3, 2, 4), :join(4, 5, 3)])
+  expect system.junctions[3..].map(it => it.name) == ["Vent 1", "Vent 2"]
+  expect system.valves.map(it => it.tag) == ["V1", "V2", "BL1", "BL2"]
+}
+
 test "removing a junction removes its valves, and no others" {
   expect built(line() + [:remove(:junction(3))]).valves.map(it => it.tag) == ["V1"]
 }

@@ -30,6 +30,7 @@ table tool_name(kind: Kind) -> Str {
   :pump      => "Pump"
   :essential => "Essential"
   :equipment => "Equipment"
+  :vent      => "Vent"
 }
 
 view ToolButton(tool: Tool, edit chosen: Tool, children: view()) {

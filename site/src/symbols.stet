@@ -78,6 +78,7 @@ pub view Shape(kind: Kind) {
     :plain => <circle class="body" r="7"/>
     :source | :pump => <circle class="body" r="24"/>
     :essential | :equipment => <rect class="body" x="-24" y="-22" width="48" height="44" rx="7"/>
+    :vent => <path class="body" d="M0,-25 L25,0 L0,25 L-25,0 Z"/>
   }
   <g class="glyph" transform="translate(-13 -13)">
     match kind {
@@ -86,6 +87,7 @@ pub view Shape(kind: Kind) {
       :pump => <Icon name={icons.wrench}/>
       :essential => <Icon name={icons.shield_check}/>
       :equipment => <Icon name={icons.cog}/>
+      :vent => <Icon name={icons.wind}/>
     }
   </g>
 }
