@@ -27,7 +27,7 @@ pub fn live_junctions(system: System, closed: [Int]) -> Set<Int> {
   Set.of(flow.distances(open_valves(system, closed), system.ids_of(:source)).keys())
 }
 
-pub fn outcome(system: System, closed: [Int]) -> Outcome {
+pub fn single_block_outcome(system: System, closed: [Int]) -> Outcome {
   claim (result == :passed)
     == (isolates_pump(system, closed) and supplies_essentials(system, closed))
   claim (result == :unsafe) == (not isolates_pump(system, closed))
@@ -67,7 +67,7 @@ pub spec fn supplies_essentials(system: System, closed: [Int]) -> Bool {
 // drawn with all of the sources on one side and the pump on the other, and every valve that it
 // crosses was ticked and really shuts.
 pub proof fn a_pass_has_a_barrier(system: System, closed: [Int]) {
-  require outcome(system, closed) == :passed
+  require single_block_outcome(system, closed) == :passed
   claim every it in system.junctions {
     (if it.kind == :source { live_junctions(system, closed).has(it.id) })
       and (if it.kind == :pump { not live_junctions(system, closed).has(it.id) })

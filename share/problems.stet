@@ -1,13 +1,16 @@
 // What has to be put right before trainees can be set a system. A draft may have any of these.
 import unicode
 import ./courses { Point, course_of }
-import ./marking { live_junctions, outcome }
+import ./marking { live_junctions, single_block_outcome }
 import ./supply { tightest_plan }
 import ./system { Junction, System, Valve }
 
 pub fn is_ready(system: System) -> Bool {
-  claim if result { outcome(system, tightest_plan(system)) == :passed }
-  claim if result { outcome(system, []) == :unsafe }
+  claim if result {
+    single_block_outcome(system, tightest_plan(system)) == :passed
+  }
+
+  claim if result { single_block_outcome(system, []) == :unsafe }
   claim terminates
   claim never panics
 
@@ -16,8 +19,11 @@ pub fn is_ready(system: System) -> Bool {
 
 // Returns a sentence for each problem.
 pub fn problems(system: System) -> List<Text> {
-  claim if result.is_empty() { outcome(system, tightest_plan(system)) == :passed }
-  claim if result.is_empty() { outcome(system, []) == :unsafe }
+  claim if result.is_empty() {
+    single_block_outcome(system, tightest_plan(system)) == :passed
+  }
+
+  claim if result.is_empty() { single_block_outcome(system, []) == :unsafe }
 
   // Whether it can be solved means little until the parts are in place.
   missing = missing_parts(system) + vent_problems(system)
@@ -45,7 +51,7 @@ fn vent_problems(system: System) -> List<Text> {
 
 fn job_problems(system: System) -> List<Text> {
   claim result.is_empty()
-    == (outcome(system, tightest_plan(system)) == :passed
+    == (single_block_outcome(system, tightest_plan(system)) == :passed
       and every it in system.junctions { marking.is_supplied(system, [], it.id) })
 
   live = live_junctions(system, [])
@@ -53,7 +59,7 @@ fn job_problems(system: System) -> List<Text> {
   if not apart.is_empty() { return ["Join {names_of(apart)} to a pressure source."] }
 
   best = tightest_plan(system)
-  match outcome(system, best) {
+  match single_block_outcome(system, best) {
     :passed => []
     :unsafe => ["No plan can pass, since stuck valves join a source to the pump."]
     :supply_lost => {

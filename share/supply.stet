@@ -92,8 +92,8 @@ pub proof fn tightest_plan_is_best(system: System, other: [Int], junction: Int) 
 
 // So an instructor who's told that no plan can pass hasn't been refused a fair exercise.
 pub proof fn tightest_plan_passes_if_any_does(system: System, other: [Int]) {
-  require marking.outcome(system, other) == :passed
-  claim marking.outcome(system, tightest_plan(system)) == :passed
+  require marking.single_block_outcome(system, other) == :passed
+  claim marking.single_block_outcome(system, tightest_plan(system)) == :passed
 
   tightest_plan_is_best(system, other, 0)
   prove every it in system.junctions {

@@ -81,7 +81,7 @@ export mutation submit(
 
   system = exercise.design.system
   plan = checked_plan(system, closed)
-  outcome = marking.outcome(system, plan)
+  outcome = marking.single_block_outcome(system, plan)
   attempt = state.Attempt { closed: plan, reasoning, outcome, submitted: tx.now }
   db.attempts.insert((exercise_id, tx.user_id, number), Private(tx.user_id, attempt))
   AttemptId { exercise: exercise_id, trainee: tx.user_id, number }

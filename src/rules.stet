@@ -83,7 +83,7 @@ pub fn marks_attempts_rightly(before: State, after: State) -> Bool {
   after.attempts.all_changes(before.attempts, (key, _, added) => {
     attempt = contents(added else return true)
     exercise = after.exercises.get(key.0) else return false
-    attempt.outcome == marking.outcome(exercise.design.system, attempt.closed)
+    attempt.outcome == marking.single_block_outcome(exercise.design.system, attempt.closed)
   })
 }
 

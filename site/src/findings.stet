@@ -22,7 +22,7 @@ pub data Findings {
 pub fn Findings.of(system: System, closed: [Int]) -> Findings {
   // The verdict and the routes that are shown beside it never disagree.
   claim result.routes.is_empty() == (result.outcome != :unsafe)
-  claim result.outcome == marking.outcome(system, closed)
+  claim result.outcome == marking.single_block_outcome(system, closed)
   claim every route in result.routes { shows_a_way_in(system, closed, route) }
 
   // Unless one route has been chosen, a pipe is traced exactly when it's on an open route.
@@ -49,7 +49,7 @@ pub fn Findings.of(system: System, closed: [Int]) -> Findings {
 
   (trace, open) = (tracing.trace(system, closed), marking.open_valves(system, closed))
   Findings {
-    outcome: marking.outcome(system, closed),
+    outcome: marking.single_block_outcome(system, closed),
     live: marking.live_junctions(system, closed),
     routes: trace.routes.map(ids => route_through(open, ids)),
     has_more_routes: trace.has_more,
