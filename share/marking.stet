@@ -1,12 +1,39 @@
-// Whether a plan passes. A plan is the ids of the valves that it closes.
+// Whether a plan passes. `closed` is the ids of all the valves that it leaves closed.
+import ./bleeding { Hazards, is_block, is_live_bleed, is_shut_in_pump }
 import ./flow { has_route }
-import ./system { Kind, System, Valve }
+import ./plans { Plan }
+import ./system { Kind, Standard, System, Valve }
 
-// A plan that leaves a route to the pump is unsafe, whatever else is wrong with it.
-pub table Outcome | label: Str {
-  passed          | "Passed"
-  unsafe          | "Pump still live"
-  supply_lost     | "Essential supply lost"
+// A plan that leaves a route to the pump is `unsafe`, whatever else is wrong with it. The three
+// that follow that are only for double block and bleed.
+pub table Outcome | label: Str              | is_unsafe: Bool {
+  passed          | "Passed"                | false
+  unsafe          | "Pump still live"       | true
+  live_bleed      | "Bleed under pressure"  | true
+  single_barrier  | "Single barrier"        | true
+  not_bled        | "Not bled"              | true
+  supply_lost     | "Essential supply lost" | false
+}
+
+pub fn outcome(system: System, standard: Standard, plan: Plan) -> Outcome {
+  claim (result == :unsafe) == (not isolates_pump(system, plan.shut_valves(system)))
+
+  // Exercises from before there were vents are marked as they always were.
+  claim if standard == :single_block and system.ids_of(:vent).is_empty() {
+    result == single_block_outcome(system, plan.closed)
+  }
+
+  claim if standard == :double_block {
+    result == first_that_applies(system, plan.shut_valves(system))
+  }
+
+  claim terminates
+  claim never panics
+
+  match standard {
+    :single_block => single_block_outcome(system, plan.shut_valves(system))
+    :double_block => double_block_outcome(system, plan.shut_valves(system))
+  }
 }
 
 pub fn open_valves(system: System, closed: [Int]) -> List<Valve> {
@@ -31,6 +58,7 @@ pub fn single_block_outcome(system: System, closed: [Int]) -> Outcome {
   claim (result == :passed)
     == (isolates_pump(system, closed) and supplies_essentials(system, closed))
   claim (result == :unsafe) == (not isolates_pump(system, closed))
+  claim result is :passed | :unsafe | :supply_lost
   claim terminates
   claim never panics
 
@@ -43,7 +71,30 @@ pub fn single_block_outcome(system: System, closed: [Int]) -> Outcome {
   :passed
 }
 
+fn double_block_outcome(system: System, closed: [Int]) -> Outcome {
+  claim result == first_that_applies(system, closed)
+
+  (as_single_block, hazards) = (single_block_outcome(system, closed), Hazards.of(system, closed))
+  if as_single_block == :unsafe { return :unsafe }
+  if not hazards.live_bleeds.is_empty() { return :live_bleed }
+  if not hazards.live_blocks.is_empty() { return :single_barrier }
+  if not (hazards.shut_in_pumps.is_empty() and hazards.shut_in_blocks.is_empty()) {
+    return :not_bled
+  }
+
+  as_single_block
+}
+
 // ## The spec's words
+
+pub spec fn first_that_applies(system: System, closed: [Int]) -> Outcome {
+  if not isolates_pump(system, closed) { return :unsafe }
+  if (any it in system.valves { is_live_bleed(system, closed, it) }) { return :live_bleed }
+  if (any it in system.valves { is_block(system, closed, it, :live) }) { return :single_barrier }
+  if (any it in system.junctions { is_shut_in_pump(system, closed, it) }) { return :not_bled }
+  if (any it in system.valves { is_block(system, closed, it, :shut_in) }) { return :not_bled }
+  if supplies_essentials(system, closed) { :passed } else { :supply_lost }
+}
 
 pub spec fn is_supplied(system: System, closed: [Int], junction: Int) -> Bool {
   has_route(open_valves(system, closed), system.ids_of(:source), junction)

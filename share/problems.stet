@@ -61,11 +61,11 @@ fn job_problems(system: System) -> List<Text> {
   best = tightest_plan(system)
   match single_block_outcome(system, best) {
     :passed => []
-    :unsafe => ["No plan can pass, since stuck valves join a source to the pump."]
     :supply_lost => {
       lost = supply.losses(system, best).unavoidable.filter(it => it.kind == :essential)
       ["No plan can pass, since isolating the pump always cuts off {names_of(lost)}."]
     }
+    else => ["No plan can pass, since stuck valves join a source to the pump."]
   }
 }
 

@@ -100,9 +100,9 @@ pub type LetterIndex = Int where 0 <= it < 8
 pub type Setting = open | closed | stuck_open
 pub data DrawnValve { from: LetterIndex, to: LetterIndex, setting: Setting }
 
-// Returns a system that has a source and a pump, and a plan for it.
-pub fn drawn_system(drawn: [DrawnValve]) -> (System, List<Int>) {
-  var words = "S-A B-P", closed = List<Int>(), count = 2
+// Returns a system that has the valves of `start` and more, and a plan for those others.
+pub fn drawn_system(drawn: [DrawnValve], start: Str = "S-A B-P") -> (System, List<Int>) {
+  var words = Text(start), closed = List<Int>(), count = start.split(' ').list().size
   for valve in drawn {
     (from, to) = (Char(drawn_letters[valve.from]), Char(drawn_letters[valve.to]))
     if from == to or count == 12 { continue }

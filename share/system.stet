@@ -59,6 +59,12 @@ pub fn System.is_bleed(self, valve: Valve) -> Bool {
   @junctions.any(it => it.kind == :vent and valve.other_end(it.id) is not none)
 }
 
+// What a plan has to achieve.
+pub table Standard | label: Str {
+  single_block     | "Single block"
+  double_block     | "Double block and bleed"
+}
+
 pub type Title = Text
   where not it.is_blank() and it.char_count() <= 80, "Enter a title of up to 80 characters."
 

@@ -30,8 +30,8 @@ type Steps = List<Step> where it.size <= 16
 // These were worked out by hand, for the cooling water sample.
 table plan_for(outcome: Outcome) -> List<Int> {
   :passed      => [2, 3]
-  :unsafe      => [2]
   :supply_lost => [1]
+  else         => [2]
 }
 
 data Made { trainee: Int, exercise: Int, id: AttemptId, outcome: Outcome, unread: Int = 0 }
@@ -130,7 +130,12 @@ fn Lesson.submit(edit self, trainee: Int, exercise: Int, outcome: Outcome) {
       }
 
       expect client.send(call) == id
-      @made.push(Made { trainee, exercise, id, outcome })
+      @made.push(Made {
+        trainee,
+        exercise,
+        id,
+        outcome: if outcome.is_unsafe { :unsafe } else { outcome },
+      })
     }
   }
 }

@@ -16,6 +16,6 @@ pub view OutcomeBadge(outcome: Outcome) {
 
 pub table tone(outcome: Outcome) -> Literal {
   :passed      => "success"
-  :unsafe      => "danger"
+  :unsafe or :live_bleed or :single_barrier or :not_bled => "danger"
   :supply_lost => "warning"
 }

@@ -27,9 +27,10 @@ pub view Verdict(system: System, findings: Findings) {
 }
 
 table headline(outcome: Outcome) -> Str {
-  :passed      => "This plan passes"
-  :unsafe      => "Not safe to start work"
-  :supply_lost => "Isolated, but essential supply is lost"
+  :passed                                     => "This plan passes"
+  :unsafe                                     => "Not safe to start work"
+  :supply_lost                                => "Isolated, but essential supply is lost"
+  :live_bleed or :single_barrier or :not_bled => outcome.label
 }
 
 fn supply_sentence(system: System, findings: Findings) -> Text {
