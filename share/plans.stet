@@ -16,3 +16,27 @@ pub fn Plan.shut_valves(self, system: System) -> List<Int> {
   unopened = system.valves.filter(valve => system.is_bleed(valve) and not @bleeds.has(valve.id))
   @closed + unopened.map(valve => valve.id)
 }
+
+pub fn Plan.is_possible(self, system: System) -> Bool {
+  @closed.all(id => system.can_close(id)) and @bleeds.all(id => system.can_open(id))
+}
+
+// Drops any valve that has been removed, has stuck, or has become or stopped being a bleed. The
+// rest come once each, in the system's order.
+pub fn Plan.within(self, system: System) -> Plan {
+  claim every id: Int {
+    result.closed.has(id) == (@closed.has(id) and system.can_close(id))
+  }
+
+  claim every id: Int {
+    result.bleeds.has(id) == (@bleeds.has(id) and system.can_open(id))
+  }
+
+  claim result.closed.all_distinct(id => id) and result.bleeds.all_distinct(id => id)
+
+  ids = system.valves.map(valve => valve.id)
+  Plan {
+    closed: ids.filter(id => @closed.has(id) and system.can_close(id)),
+    bleeds: ids.filter(id => @bleeds.has(id) and system.can_open(id)),
+  }
+}

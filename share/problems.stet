@@ -1,37 +1,66 @@
 // What has to be put right before trainees can be set a system. A draft may have any of these.
 import unicode
 import ./courses { Point, course_of }
-import ./marking { live_junctions, single_block_outcome }
+import ./marking { live_junctions, outcome, single_block_outcome }
+import ./plans { Plan }
 import ./supply { tightest_plan }
-import ./system { Junction, System, Valve }
+import ./system { Design, Junction, Standard, System, Valve }
 
-pub fn is_ready(system: System) -> Bool {
+pub fn is_ready(design: Design) -> Bool {
+  spec system = design.system
   claim if result {
-    single_block_outcome(system, tightest_plan(system)) == :passed
+    outcome(system, design.standard, solution(design)) == :passed
   }
 
-  claim if result { single_block_outcome(system, []) == :unsafe }
+  claim if result { outcome(system, design.standard, Plan {}) != :passed }
+  claim if result and design.standard == :single_block {
+    outcome(system, :single_block, Plan {}) == :unsafe
+  }
+
+  claim if result { has_sound_vents(system, design.standard) }
   claim terminates
   claim never panics
 
-  problems(system).is_empty()
+  problems(design.system, design.standard, design.answer).is_empty()
+}
+
+// A plan that passes, if the exercise is ready.
+pub fn solution(design: Design) -> Plan {
+  match design.standard {
+    :single_block => Plan { closed: tightest_plan(design.system) }
+    :double_block => design.answer
+  }
 }
 
 // Returns a sentence for each problem.
-pub fn problems(system: System) -> List<Text> {
-  claim if result.is_empty() {
+pub fn problems(
+  system: System,
+  standard: Standard = :single_block,
+  answer: Plan = Plan {},
+) -> List<Text> {
+  found = system_problems(system, standard)
+  if standard == :single_block or not found.is_empty() { return found }
+  match outcome(system, standard, answer) {
+    :passed => []
+    failure => ["The answer has to pass, but its result is “{failure.label}”."]
+  }
+}
+
+// The same, whatever the answer is.
+pub fn system_problems(system: System, standard: Standard) -> List<Text> {
+  claim if result.is_empty() { has_sound_vents(system, standard) }
+  claim if result.is_empty() { single_block_outcome(system, []) == :unsafe }
+  claim if result.is_empty() and standard == :single_block {
     single_block_outcome(system, tightest_plan(system)) == :passed
   }
 
-  claim if result.is_empty() { single_block_outcome(system, []) == :unsafe }
-
   // Whether it can be solved means little until the parts are in place.
-  missing = missing_parts(system) + vent_problems(system)
-  of_job = if missing.is_empty() { job_problems(system) } else { missing }
+  missing = missing_parts(system) + vent_problems(system, standard)
+  of_job = if missing.is_empty() { job_problems(system, standard) } else { missing }
   of_job + naming_problems(system) + drawing_problems(system)
 }
 
-fn missing_parts(system: System) -> List<Text> {
+pub fn missing_parts(system: System) -> List<Text> {
   var found = List<Text>()
   if system.ids_of(:source).is_empty() { found.push("Add a pressure source.") }
   match system.ids_of(:pump).size {
@@ -43,20 +72,39 @@ fn missing_parts(system: System) -> List<Text> {
   found
 }
 
-fn vent_problems(system: System) -> List<Text> {
+fn vent_problems(system: System, standard: Standard) -> List<Text> {
+  claim result.is_empty() == has_sound_vents(system, standard)
+
   vents = system.junctions.filter(it => it.kind == :vent)
-  if vents.is_empty() { return [] }
-  ["A single block exercise can't have a vent. Remove {names_of(vents)}."]
+  if standard == :single_block and not vents.is_empty() {
+    return [
+      "A single block exercise can't have a vent. Remove {names_of(vents)}, or change the standard.",
+    ]
+  }
+
+  misjoined = vents.filter(it => system.valve_count(it.id) != 1)
+  stuck = system.valves.filter(it => it.is_stuck_open and system.is_bleed(it))
+  misjoined.map(it => "{it.name} is a vent, so it needs exactly one valve.")
+    + stuck.map(it => "{it.tag} is a bleed, so it can't be stuck open.")
 }
 
-fn job_problems(system: System) -> List<Text> {
+spec fn has_sound_vents(system: System, standard: Standard) -> Bool {
+  (every it in system.junctions {
+    if it.kind == :vent { standard == :double_block and system.valve_count(it.id) == 1 }
+  }) and every it in system.valves { not (system.is_bleed(it) and it.is_stuck_open) }
+}
+
+fn job_problems(system: System, standard: Standard) -> List<Text> {
   claim result.is_empty()
-    == (single_block_outcome(system, tightest_plan(system)) == :passed
+    == ((standard == :double_block
+        or single_block_outcome(system, tightest_plan(system)) == :passed)
       and every it in system.junctions { marking.is_supplied(system, [], it.id) })
 
+  // With no valve closed, the bleeds are open too.
   live = live_junctions(system, [])
   apart = system.junctions.filter(it => not live.has(it.id))
   if not apart.is_empty() { return ["Join {names_of(apart)} to a pressure source."] }
+  if standard == :double_block { return [] }  // It's for the answer to show that a plan can pass.
 
   best = tightest_plan(system)
   match single_block_outcome(system, best) {

@@ -10,7 +10,7 @@ fn placed(words: Str, spots: [(Int, Int)]) -> System {
 }
 
 test "a system that can be solved, and is clearly drawn, is ready" {
-  expect is_ready(sketch("E-S S-A A=P P-X"))
+  expect is_ready(Design { title: "Sketch", system: sketch("E-S S-A A=P P-X") })
 }
 
 test "a system needs a source and just one pump" {
@@ -33,7 +33,28 @@ test "a system that no plan can pass is refused, with the reason" {
 
 test "a single block exercise can't have a vent" {
   expect problems(sketch("U-S S-P P-V"))
-    == ["A single block exercise can't have a vent. Remove U, V."]
+    == ["A single block exercise can't have a vent. Remove U, V, or change the standard."]
+}
+
+test "a vent needs exactly one valve, which isn't stuck" {
+  expect problems(sketch("S-P P-U U-V"), :double_block)
+    == ["U is a vent, so it needs exactly one valve."]
+  expect problems(sketch("S-P P=U"), :double_block) == ["V2 is a bleed, so it can't be stuck open."]
+  var bare = sketch("S-P P-U")
+  bare.valves.truncate(1)
+  expect problems(bare, :double_block) == ["U is a vent, so it needs exactly one valve."]
+}
+
+test "a vent is joined to a source through its bleed, if it's joined at all" {
+  expect system_problems(sketch("S-P P-U"), :double_block).is_empty()
+  expect problems(sketch("S-P U-V"), :double_block) == ["Join U, V to a pressure source."]
+}
+
+test "under double block and bleed, the answer has to pass" {
+  system = placed("S-A A-P A-U P-V", [(0, 0), (1, 0), (2, 0), (1, 1), (2, 1)])
+  expect problems(system, :double_block, Plan { closed: [1, 2], bleeds: [3, 4] }).is_empty()
+  expect problems(system, :double_block, Plan { closed: [2] })
+    == ["The answer has to pass, but its result is “Single barrier”."]
 }
 
 test "names and tags have to tell the parts apart" {
@@ -52,9 +73,20 @@ test "a drawing mustn't suggest a joint that isn't there" {
 }
 
 test "pipes may cross, but not at a valve or a bend" {
-  expect is_ready(placed("S-P T-X", [(0, 1), (3, 1), (1, 0), (1, 3)]))
-  expect not is_ready(placed("S-P T-X", [(0, 1), (2, 1), (1, 0), (1, 3)]))
-  expect not is_ready(placed("S-P T-X", [(0, 2), (2, 1), (5, 2), (2, 3)]))
+  expect is_ready(Design {
+    title: "Sketch",
+    system: placed("S-P T-X", [(0, 1), (3, 1), (1, 0), (1, 3)]),
+  })
+
+  expect not is_ready(Design {
+    title: "Sketch",
+    system: placed("S-P T-X", [(0, 1), (2, 1), (1, 0), (1, 3)]),
+  })
+
+  expect not is_ready(Design {
+    title: "Sketch",
+    system: placed("S-P T-X", [(0, 2), (2, 1), (5, 2), (2, 3)]),
+  })
 }
 
 // Walks a pipe one spot at a time, across and then up or down. It shares no code with courses.stet.

@@ -1,4 +1,5 @@
 // A pipe system, as an instructor describes it: junctions on a grid, joined by valves.
+import ./plans { Plan }
 
 pub const column_count = 10
 pub const row_count = 7
@@ -54,9 +55,21 @@ pub fn System.ids_of(self, kind: Kind) -> List<Int> {
   @junctions.filter(junction => junction.kind == kind).map(junction => junction.id)
 }
 
+pub fn System.valve_count(self, junction: Int) -> Int {
+  @valves.count(it => it.other_end(junction) is not none)
+}
+
 // A bleed is a vent's valve, and is closed unless a plan opens it.
 pub fn System.is_bleed(self, valve: Valve) -> Bool {
   @junctions.any(it => it.kind == :vent and valve.other_end(it.id) is not none)
+}
+
+pub fn System.can_close(self, id: Int) -> Bool {
+  @valves.any(it => it.id == id and not it.is_stuck_open and not @is_bleed(it))
+}
+
+pub fn System.can_open(self, id: Int) -> Bool {
+  @valves.any(it => it.id == id and not it.is_stuck_open and @is_bleed(it))
 }
 
 // What a plan has to achieve.
@@ -72,7 +85,14 @@ pub type Brief = Text where it.char_count() <= 2_000, "Keep the brief to 2,000 c
 
 // All that an instructor writes for an exercise. The limits are here and not on System, since the
 // editor has to draw two instructors' additions even when they don't both fit.
-pub data Design { title: Title, brief: Brief = "", system: System = System {} }
+pub data Design {
+  title: Title,
+  brief: Brief = "",
+  system: System = System {},
+  standard: Standard = :single_block,
+  // It only counts under double block and bleed, and trainees never get it.
+  answer: Plan = Plan {},
+}
   where system.junctions.size <= max_junctions, "A system can have up to 60 junctions.",
     system.valves.size <= max_valves, "A system can have up to 90 valves."
 

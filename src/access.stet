@@ -7,6 +7,8 @@ import calls
 import server/backend { Staff, Tx, User }
 import server/members { Member }
 import server/private_rows { Private }
+import ../share/plans { Plan }
+import ../share/system { Design }
 import ./roles { Role }
 import ./state { Attempt, AttemptKey, Comment, CommentKey, Exercise, State }
 
@@ -35,6 +37,11 @@ const no_exercise = "There's no such exercise. It may have been withdrawn."
 pub fn exercise(db: State, user: User, id: Str) -> Exercise {
   if db.exercises.get(id) is some(saved) and may_see(user, saved) { return saved }
   fail calls.not_found(no_exercise)
+}
+
+// A design has to go through this before it's sent. A trainee's has a blank in place of the answer.
+pub fn design(user: User, saved: Exercise) -> Design {
+  if is_instructor(user) { saved.design } else { Design { ..saved.design, answer: Plan {} } }
 }
 
 // The instructors share all of the exercises.

@@ -1,8 +1,8 @@
 // What instructors do to exercises.
 import calls { Edit, Seen }
-import server/backend { Staff, Tx }
+import server/backend { Staff, Tx, User }
 import ../share/problems
-import ../share/system { Design, System, Title }
+import ../share/system { Design, Title }
 import ./access
 import ./exercises { Version }
 import ./samples
@@ -12,7 +12,7 @@ import ./state { Exercise, State, Status }
 // unsaved work.
 export query to_edit(staff: Staff, db: State, id: Text) -> exercises.Exercise? {
   if not db.exercises.has(id) { return none }
-  exercises.Exercise.of(id, access.exercise_to_manage(db, staff, id))
+  exercises.Exercise.of(User.of_staff(staff), id, access.exercise_to_manage(db, staff, id))
 }
 
 export query is_attempted(_: Staff, db: State, id: Text) -> Bool { db.is_attempted(id) }
@@ -40,10 +40,10 @@ export mutation add_samples(_: Staff, edit db: State, edit tx: Tx) -> Int {
 export mutation save(staff: Staff, edit db: State, id: Text, change: Edit<Design>) -> Design {
   saved = access.exercise_to_manage(db, staff, id)
   check_not_attempted(db, id, "edited. Make a copy to change it")
-  design = change.over(saved.design)
+  design = with_possible_answer(change.over(saved.design))
   if design == saved.design { return design }
   if saved.status != :draft {
-    check_ready(design.system, "Trainees can see this exercise, so it can't be saved like this.")
+    check_ready(design, "Trainees can see this exercise, so it can't be saved like this.")
   }
 
   db.exercises.put(id, Exercise { ..saved, design, revision: saved.revision + 1 })
@@ -57,7 +57,7 @@ export mutation set_status(staff: Staff, edit db: State, seen: Seen<Version>, st
   if status == :draft {
     check_not_attempted(db, id, "hidden. Close it instead")
   } else {
-    check_ready(saved.design.system, "This exercise isn't ready for trainees.")
+    check_ready(saved.design, "This exercise isn't ready for trainees.")
   }
 
   db.exercises.put(id, Exercise { ..saved, status })
@@ -73,8 +73,13 @@ export mutation delete(staff: Staff, edit db: State, seen: Seen<Version>) {
 
 fn add_draft(edit db: State, edit tx: Tx, design: Design) -> Text {
   id = tx.new_id()
-  db.exercises.insert(id, Exercise { design })
+  db.exercises.insert(id, Exercise { design: with_possible_answer(design) })
   id
+}
+
+// The editor does this too, but a colleague's change to the system may have been merged in since.
+fn with_possible_answer(design: Design) -> Design {
+  Design { ..design, answer: design.answer.within(design.system) }
 }
 
 fn check_not_attempted(db: State, id: Str, ending: Str) {
@@ -83,8 +88,9 @@ fn check_not_attempted(db: State, id: Str, ending: Str) {
   }
 }
 
-fn check_ready(system: System, refusal: Str) {
-  if not problems.is_ready(system) {
-    fail calls.invalid("{refusal} {problems.problems(system)[0]}")
+fn check_ready(design: Design, refusal: Str) {
+  if not problems.is_ready(design) {
+    found = problems.problems(design.system, design.standard, design.answer)
+    fail calls.invalid("{refusal} {found[0]}")
   }
 }

@@ -1,4 +1,6 @@
 import server/scenarios { Reply, TestClient }
+import ../share/plans { Plan }
+import ../share/system { Valve }
 import ./account { joined, signed_in }
 import ./main { play }
 import ./progress
@@ -31,13 +33,13 @@ pub fn change_design(instructor: TestClient, id: Str, make_edit: fn(edit Design)
 test "the samples are added once, and each can be opened" {
   play(() => {
     (admin, ann) = (signed_in("admin"), joined("ann"))
-    expect admin.send(Server.authoring.add_samples()) == 3
+    expect admin.send(Server.authoring.add_samples()) == 4
     expect admin.send(Server.authoring.add_samples()) == 0
     for it in admin.send(Server.progress.cards()) {
       change_status(admin, it.exercise.version.id, :open)
     }
 
-    expect ann.send(Server.progress.cards()).size == 3
+    expect ann.send(Server.progress.cards()).size == 4
   })
 }
 
@@ -131,5 +133,68 @@ test "a trainee can't change an exercise" {
     expect ann.send(Server.authoring.delete(version_of(ann, id))) fails e and e.kind is :forbidden
     expect ann.send(Server.authoring.duplicate(id)) fails e and e.kind is :forbidden
     expect ann.send(Server.authoring.add_samples()) fails e and e.kind is :forbidden
+  })
+}
+
+test "a valve that sticks drops out of the answer, which has to pass before the exercise opens" {
+  play(() => {
+    admin = signed_in("admin")
+    id = opened(admin, samples.export_line())
+    failure = "The answer has to pass, but its result is “Bleed under pressure”."
+    expect change_design(admin, id, it => { it.system.valves[4].is_stuck_open = true }) fails e
+      and e.message.ends_with(failure)
+    expect change_design(admin, id, it => { it.answer.closed = [3, 4] }) fails e
+      and e.message.ends_with(failure)
+
+    copy_id = admin.send(Server.authoring.duplicate(id))
+    change_design(admin, copy_id, it => { it.system.valves[4].is_stuck_open = true })
+    expect admin.send(Server.exercises.one(copy_id)).design.answer
+      == Plan { closed: [2, 3, 4], bleeds: [11, 12, 13] }
+    expect change_status(admin, copy_id, each(:open, :closed)) fails e
+      and e.message.ends_with(failure)
+    change_design(admin, copy_id, it => it.answer.closed.push(6))
+    change_status(admin, copy_id, :open)
+  })
+}
+
+test "a copy whose vents are wrong can be saved as a draft but not opened, and says why" {
+  play(() => {
+    admin = signed_in("admin")
+    original = opened(admin, samples.export_line())
+    ids = List.filled_by(3, _ => admin.send(Server.authoring.duplicate(original)))
+    change_design(admin, ids[0], it => { it.standard = :single_block })
+    change_design(admin, ids[1], it => { it.system.valves[10].is_stuck_open = true })
+    change_design(admin, ids[2], it => it.system.valves.push(Valve {
+      id: 14,
+      tag: "V11",
+      from: 12,
+      to: 13,
+    }))
+
+    reasons = [
+      "A single block exercise can't have a vent. Remove Vent 1, Vent 2, Vent 3, or change the standard.",
+      "BL1 is a bleed, so it can't be stuck open.",
+      "Vent 1 is a vent, so it needs exactly one valve.",
+    ]
+
+    for i, id in ids {
+      expect change_status(admin, id, :open) fails e
+        and e.message == "This exercise isn't ready for trainees. {reasons[i]}"
+    }
+  })
+}
+
+test "a trainee is sent the standard but not the answer, even one that's left over" {
+  play(() => {
+    (admin, ann) = (signed_in("admin"), joined("ann"))
+    design = each(samples.export_line(), Design {
+      ..samples.cooling_water(),
+      answer: Plan { closed: [2, 3] },
+    })
+
+    (id, blank) = (opened(admin, design), Design { ..design, answer: Plan {} })
+    expect admin.send(Server.exercises.one(id)).design == design
+    expect ann.send(Server.exercises.one(id)).design == blank
+    expect ann.send(Server.progress.cards()).map(it => it.exercise.design) == [blank]
   })
 }

@@ -1,7 +1,9 @@
 // Reading an exercise. authoring.stet changes them, and progress.stet lists them.
 import server/backend { User }
+import ../share/plans { Plan }
 import ../share/system { Design }
 import ./access
+import ./roles { Role }
 import ./state { State }
 
 pub type Status = state.Status
@@ -16,17 +18,19 @@ pub fn Version.of(id: Str, saved: state.Exercise) -> Version {
 
 pub data Exercise { version: Version, design: Design }
 
-pub fn Exercise.of(id: Str, saved: state.Exercise) -> Exercise {
-  Exercise { version: Version.of(id, saved), design: saved.design }
+pub fn Exercise.of(user: User, id: Str, saved: state.Exercise) -> Exercise {
+  Exercise { version: Version.of(id, saved), design: access.design(user, saved) }
 }
 
 export query one(user: User, db: State, id: Text) -> Exercise {
   // The revision that the page sends back with a plan is the one of the design that it drew.
   claim if succeeds {
     db.exercises.row(id) is some(saved)
-      and result.design == saved.design
+      and result.design == Design { ..saved.design, answer: result.design.answer }
+      and result.design.answer
+        == (if user.role < Role.instructor.rank() { Plan {} } else { saved.design.answer })
       and result.version == Version { id, revision: saved.revision, status: saved.status }
   }
 
-  Exercise.of(id, access.exercise(db, user, id))
+  Exercise.of(user, id, access.exercise(db, user, id))
 }

@@ -23,9 +23,13 @@ test "an instructor adds the samples, and each card says what's in its system" w
     expect tab.has_text(css(".empty"), "There are no exercises yet.")
     tab.click("Add samples")
     expect tab.texts(css(".exercise-card h2"))
-      == ["Cooling water booster", "Firewater ring main", "Diesel transfer"]
-    expect tab.texts(css(".size"))
-      == ["7 valves · 1 source", "14 valves · 2 sources", "15 valves · 3 sources"]
+      == ["Cooling water booster", "Firewater ring main", "Diesel transfer", "Export line"]
+    expect tab.texts(css(".size")) == [
+      "7 valves · 1 source",
+      "14 valves · 2 sources",
+      "15 valves · 3 sources",
+      "13 valves · 2 sources",
+    ]
     tab.click("Add samples")
     expect tab.is_visible("You already have all of the samples.")
   })

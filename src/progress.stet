@@ -37,6 +37,8 @@ export query at_exercise(user: User, db: State, exercise_id: Text) -> Tally {
 pub data Card { exercise: Exercise, tally: Tally }
 
 export query cards(user: User, db: State) -> List<Card> {
-  access.exercises(db, user)
-    .map(((id, saved)) => Card { exercise: Exercise.of(id, saved), tally: tally_of(db, user, id) })
+  access.exercises(db, user).map(((id, saved)) => Card {
+    exercise: Exercise.of(user, id, saved),
+    tally: tally_of(db, user, id),
+  })
 }

@@ -13,8 +13,16 @@ pub fn leaves_exercises_alone(before: State, after: State) -> Bool {
 pub fn shows_only_ready_exercises(before: State, after: State) -> Bool {
   after.exercises.all_new_values(
     before.exercises,
-    exercise => (exercise.status, exercise.design.system),
-    ((status, system)) => status == :draft or problems.is_ready(system),
+    exercise => (exercise.status, exercise.design),
+    ((status, design)) => status == :draft or problems.is_ready(design),
+  )
+}
+
+pub fn saves_only_possible_answers(before: State, after: State) -> Bool {
+  after.exercises.all_new_values(
+    before.exercises,
+    exercise => exercise.design,
+    design => design.answer.is_possible(design.system),
   )
 }
 

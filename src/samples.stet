@@ -1,7 +1,8 @@
 // Invented exercises that an instructor can start from, easiest first.
+import ../share/plans { Plan }
 import ../share/system { Column, Design, Junction, Kind, Name, Row, Spot, System, Valve }
 
-pub fn all() -> List<Design> { [cooling_water(), firewater(), diesel()] }
+pub fn all() -> List<Design> { [cooling_water(), firewater(), diesel(), export_line()] }
 
 pub fn cooling_water() -> Design {
   var system = System {}
@@ -76,6 +77,36 @@ pub fn diesel() -> Design {
   }
 }
 
+pub fn export_line() -> Design {
+  var system = System {}
+  separator = add(edit system, "Separator", :source, 0, 1)
+  a = add(edit system, "A", :plain, 1, 1)
+  b = add(edit system, "B", :plain, 2, 1)
+  pump = add(edit system, "Export pump", :pump, 3, 1)
+  c = add(edit system, "C", :plain, 5, 1)
+  d = add(edit system, "D", :plain, 6, 1)
+  pipeline = add(edit system, "Pipeline", :source, 7, 1)
+  fuel = add(edit system, "Fuel skid", :essential, 1, 2)
+  sampler = add(edit system, "Sampler", :equipment, 2, 2)
+  meter = add(edit system, "Meter", :equipment, 6, 2)
+  gauge = add(edit system, "Gauge", :equipment, 3, 2)
+  join(edit system, [(separator, a), (a, b), (b, pump), (pump, c), (c, d), (d, pipeline)])
+  join(edit system, [(a, fuel), (b, sampler), (d, meter), (pump, gauge)])
+  bleeds = [
+    add_bleed(edit system, b, 2),
+    add_bleed(edit system, pump, 3),
+    add_bleed(edit system, c, 5),
+  ]
+
+  Design {
+    title: "Export line",
+    brief: "The export pump has to be opened up, and the fuel skid has to stay supplied. Valves leak and shut-in lines hold pressure, so this job needs double block and bleed. Put two closed valves on every way from a source to the pump, and bleed the pipe between them to a vent. Bleed the pump too, and leave nothing shut in behind a valve that closes it off. A bleed is closed unless you open it, and must never be opened on a live line.",
+    system,
+    standard: :double_block,
+    answer: Plan { closed: [2, 3, 4, 5], bleeds },
+  }
+}
+
 fn add(edit system: System, name: Name, kind: Kind, column: Column, row: Row) -> Int {
   id = system.junctions.size + 1
   system.junctions.push(Junction { id, name, kind, spot: Spot { column, row } })
@@ -88,4 +119,12 @@ fn join(edit system: System, pairs: [(Int, Int)], is_stuck_open: Bool = false) {
     id = system.valves.size + 1
     system.valves.push(Valve { id, tag: "V{id}", from, to, is_stuck_open })
   }
+}
+
+// Joins a junction to a new vent in the top row, and returns the bleed's id.
+fn add_bleed(edit system: System, from: Int, column: Column) -> Int {
+  (id, number) = (system.valves.size + 1, system.ids_of(:vent).size + 1)
+  vent = add(edit system, "Vent {number}", :vent, column, 0)
+  system.valves.push(Valve { id, tag: "BL{number}", from, to: vent })
+  id
 }

@@ -104,6 +104,10 @@ pub State is saved_state.Stored {
     kept_ready = tx.keeps_rule("trainees only see exercises that can be passed", are_ready)
     proved require kept_ready
 
+    are_possible = rules.saves_only_possible_answers(before, after)
+    kept_possible = tx.keeps_rule("an answer only works valves that can be worked", are_possible)
+    proved require kept_possible
+
     are_locked = rules.keeps_attempted_exercises(before, after)
     kept_locked = tx.keeps_rule("an attempted exercise isn't edited, hidden or deleted", are_locked)
     proved require kept_locked

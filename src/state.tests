@@ -1,5 +1,6 @@
 // These tests break each rule in `State.rules` and `State.invariants` on purpose. The mutations
 // never do, so nothing else would notice if a rule were weakened or removed.
+import ../share/plans { Plan }
 import ./samples
 
 // Ines and Ivan are instructors, and everyone else is a trainee.
@@ -13,6 +14,7 @@ fn sample_state() -> State {
   for id in ["open", "tried"] { sample.exercises.insert(id, cooling(:open)) }
   sample.exercises.insert("closed", cooling(:closed))
   sample.exercises.insert("stuck", Exercise { design: samples.firewater(), status: :open })
+  sample.exercises.insert("bleeds", Exercise { design: samples.export_line(), status: :open })
   sample.attempts.insert(("tried", "ann", 1), attempt_by("ann"))
   sample.comments.insert(("tried", "ann", 1, "a"), comment_by("ines"))
   sample
@@ -73,6 +75,21 @@ test "trainees only see exercises that can be passed" {
   expect broken_rule("ines", db => {
     _ = db.exercises.update("draft", it => { it.status = status })
   }) == "trainees only see exercises that can be passed"
+}
+
+test "nor one whose answer doesn't pass" {
+  var design = samples.export_line()
+  design.answer.bleeds = []
+  expect broken_rule("ines", db => db.exercises.put("bleeds", revised(design, :draft))) is none
+  expect broken_rule("ines", db => db.exercises.put("bleeds", revised(design, :open)))
+    == "trainees only see exercises that can be passed"
+}
+
+test "an answer only works valves that can be worked" {
+  answer = each(Plan { closed: [11] }, Plan { bleeds: [2] }, Plan { closed: [14] })
+  design = Design { ..samples.export_line(), answer }
+  expect broken_rule("ines", db => db.exercises.put("draft", revised(design, :draft)))
+    == "an answer only works valves that can be worked"
 }
 
 test "an attempted exercise isn't edited, hidden or deleted" {
