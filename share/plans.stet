@@ -18,6 +18,18 @@ pub fn Plan.shut_valves(self, system: System) -> List<Int> {
 }
 
 pub fn Plan.is_possible(self, system: System) -> Bool {
+  claim result
+    == ((every id in @closed {
+      any valve in system.valves {
+        valve.id == id and not valve.is_stuck_open and not system.is_bleed(valve)
+      }
+    })
+      and every id in @bleeds {
+        any valve in system.valves {
+          valve.id == id and not valve.is_stuck_open and system.is_bleed(valve)
+        }
+      })
+
   @closed.all(id => system.can_close(id)) and @bleeds.all(id => system.can_open(id))
 }
 

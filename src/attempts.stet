@@ -3,12 +3,12 @@ import calls { Seen }
 import server/backend { Now, Tx, User }
 import server/private_rows { Private }
 import ../share/marking { Outcome }
-import ../share/system { System, max_valves }
+import ../share/plans { Plan }
+import ../share/system { Standard, System, max_valves }
 import ./access
 import ./account
 import ./exercises { Version }
 import ./roles { Role }
-import ./rules { are_working_valves }
 import ./state { AttemptKey, State, max_attempts }
 
 pub type Reasoning = state.Reasoning
@@ -25,8 +25,10 @@ pub fn AttemptId.key(self) -> AttemptKey { (@exercise, @trainee, @number) }
 pub data Attempt {
   id: AttemptId,
   exercise_title: Text,
+  standard: Standard,
   trainee_name: Text,
   closed: List<Int>,
+  bleeds: List<Int>,
   reasoning: Text,
   outcome: Outcome,
   submitted: Moment,
@@ -41,6 +43,7 @@ export mutation submit(
   seen: Seen<Version>,
   closed: Ticks,
   reasoning: Reasoning = "",
+  bleeds: Ticks = [],
 ) -> AttemptId {
   // A plan is only marked against the revision that the trainee saw.
   claim if succeeds {
@@ -55,7 +58,7 @@ export mutation submit(
       and (old db).exercises.row(seen.value.id) is some(saved)
       and saved.status == :open
       and seen.value == Version.of(seen.value.id, saved)
-      and are_working_valves(saved.design.system, closed)
+      and Plan { closed, bleeds }.is_possible(saved.design.system)
       and (old db).attempts.count_under((seen.value.id, tx.user_id)) < max_attempts)
 
   // What's saved is just what they ticked, with each valve once.
@@ -64,7 +67,10 @@ export mutation submit(
       and stored.read(private_rows.read_as(tx.user_id)) is some(saved)
       and saved.reasoning == reasoning
       and saved.closed.all_distinct(id => id)
-      and every id: Int { saved.closed.has(id) == closed.has(id) }
+      and saved.bleeds.all_distinct(id => id)
+      and every id: Int {
+        saved.closed.has(id) == closed.has(id) and saved.bleeds.has(id) == bleeds.has(id)
+      }
   }
 
   exercise_id = seen.value.id
@@ -80,29 +86,49 @@ export mutation submit(
   }
 
   system = exercise.design.system
-  plan = checked_plan(system, closed)
-  outcome = marking.single_block_outcome(system, plan)
-  attempt = state.Attempt { closed: plan, reasoning, outcome, submitted: tx.now }
+  plan = checked_plan(system, Plan { closed, bleeds })
+  outcome = marking.outcome(system, exercise.design.standard, plan)
+  attempt = state.Attempt {
+    closed: plan.closed,
+    bleeds: plan.bleeds,
+    reasoning,
+    outcome,
+    submitted: tx.now,
+  }
+
   db.attempts.insert((exercise_id, tx.user_id, number), Private(tx.user_id, attempt))
   AttemptId { exercise: exercise_id, trainee: tx.user_id, number }
 }
 
 // Returns each of the valves once, in the system's order.
-fn checked_plan(system: System, closed: [Int]) -> List<Int> {
-  claim succeeds == are_working_valves(system, closed)
-  claim if succeeds { are_working_valves(system, result) }
+fn checked_plan(system: System, ticked: Plan) -> Plan {
+  claim succeeds == ticked.is_possible(system)
+  claim if succeeds { result.is_possible(system) }
   claim if succeeds {
-    result.all_distinct(id => id) and every id: Int { result.has(id) == closed.has(id) }
+    result.closed.all_distinct(id => id)
+      and result.bleeds.all_distinct(id => id)
+      and every id: Int {
+        result.closed.has(id) == ticked.closed.has(id)
+          and result.bleeds.has(id) == ticked.bleeds.has(id)
+      }
   }
 
-  for id in closed {
+  for id in ticked.closed {
     valve = system.valve(id) else fail calls.invalid("One of those valves isn't in this system.")
     if valve.is_stuck_open {
       fail calls.invalid("{valve.tag} is stuck open, and can't be closed.")
     }
+
+    if system.is_bleed(valve) {
+      fail calls.invalid("{valve.tag} is a bleed, so it's closed unless you open it.")
+    }
   }
 
-  system.valves.map(valve => valve.id).filter(id => closed.has(id))
+  if not ticked.bleeds.all(id => system.can_open(id)) {
+    fail calls.invalid("Only this system's bleeds can be opened.")
+  }
+
+  ticked.within(system)
 }
 
 export query one(user: User, db: State, id: AttemptId) -> Attempt {
@@ -131,12 +157,17 @@ pub fn newest_first(db: State, user: User, rows: [(AttemptKey, state.Attempt)]) 
 pub fn shown(db: State, user: User, key: AttemptKey, saved: state.Attempt) -> Attempt {
   (exercise, trainee, number) = key
   comments = access.comments_on(db, user, key)
+  (exercise_title, standard) = db.exercises.read(
+    exercise,
+    it => (copy it.design.title, it.design.standard),
+  ) else panic("an attempted exercise stays")
   Attempt {
     id: AttemptId { exercise, trainee, number },
-    exercise_title: db.exercises.read(exercise, it => copy it.design.title)
-      else panic("an attempted exercise stays"),
+    exercise_title,
+    standard,
     trainee_name: account.name_of(db, trainee),
     closed: saved.closed,
+    bleeds: saved.bleeds,
     reasoning: saved.reasoning,
     outcome: saved.outcome,
     submitted: saved.submitted,

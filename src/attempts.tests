@@ -12,9 +12,20 @@ import ./samples
 with scenarios
 
 // In the samples, a valve's id is the number in its tag.
-pub fn attempted(trainee: TestClient, exercise_id: Str, closed: List<Int>) -> AttemptId {
-  trainee.send(Server.attempts.submit(version_of(trainee, exercise_id), closed, ""))
+pub fn attempted(
+  trainee: TestClient,
+  exercise_id: Str,
+  closed: List<Int>,
+  bleeds: List<Int> = [],
+) -> AttemptId {
+  trainee.send(Server.attempts.submit(version_of(trainee, exercise_id), closed, "", bleeds))
 }
+
+// The ids of the Export line's bleeds.
+pub const bl1 = 11
+pub const bl2 = 12
+pub const bl3 = 13
+pub const all_bleeds: List<Int> = [bl1, bl2, bl3]
 
 fn outcomes(client: TestClient, exercise_id: Str) -> List<(Text, Int, Outcome)> {
   listed = client.send(Server.attempts.at_exercise(exercise_id))
@@ -47,6 +58,38 @@ test "a plan can't close a valve that's stuck open, or that isn't there" {
     expect attempted(ann, id, [99]) fails e
       and e.message == "One of those valves isn't in this system."
     expect outcomes(ann, id).is_empty()
+  })
+}
+
+test "a plan's bleeds are saved with it, and it can't close a bleed or open anything else" {
+  play(() => {
+    (admin, ann) = (signed_in("admin"), joined("ann"))
+    (id, single) = (opened(admin, samples.export_line()), opened(admin))
+    expect attempted(ann, id, [2, bl1]) fails e
+      and e.message == "BL1 is a bleed, so it's closed unless you open it."
+    for (exercise, bleed) in [(copy id, 2), (copy id, 99), (single, 2)] {
+      expect attempted(ann, exercise, [], [bleed]) fails e
+        and e.message == "Only this system's bleeds can be opened."
+    }
+
+    saved = ann.send(Server.attempts.one(attempted(ann, id, [5, 4, 3, 2], [bl3, bl1, bl2, bl1])))
+    expect (saved.id.number, saved.outcome, saved.standard) == (1, :passed, :double_block)
+    expect saved.closed == [2, 3, 4, 5] and saved.bleeds == all_bleeds
+  })
+}
+
+test "the first attempt locks the standard and the answer, which go with a copy" {
+  play(() => {
+    (admin, design) = (signed_in("admin"), samples.export_line())
+    id = opened(admin, design)
+    _ = attempted(joined("ann"), id, [])
+    locked = "Someone has attempted this exercise"
+    expect change_design(admin, id, it => { it.standard = :single_block }) fails e
+      and e.message.starts_with(locked)
+    expect change_design(admin, id, it => it.answer.closed.push(8)) fails e
+      and e.message.starts_with(locked)
+    copied = admin.send(Server.exercises.one(admin.send(Server.authoring.duplicate(id)))).design
+    expect copied == Design { ..design, title: "Export line (copy)" }
   })
 }
 

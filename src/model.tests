@@ -3,13 +3,14 @@ import calls { Seen }
 import server/scenarios { TestClient, kill, start }
 import ../share/marking { Outcome }
 import ./account { signed_in }
-import ./attempts { AttemptId }
+import ./attempts { AttemptId, all_bleeds }
 import ./authoring { change_design, change_status, opened }
 import ./comments
 import ./exercises { Status, Version }
 import ./main { play }
 import ./people { invited }
 import ./progress { Tally }
+import ./samples
 import ./trainees
 
 // There are two trainees and two exercises, so that steps often meet.
@@ -27,11 +28,18 @@ type Step =
 
 type Steps = List<Step> where it.size <= 16
 
-// These were worked out by hand, for the cooling water sample.
-table plan_for(outcome: Outcome) -> List<Int> {
-  :passed      => [2, 3]
-  :supply_lost => [1]
-  else         => [2]
+// These were worked out by hand. The first exercise is the cooling water sample, which is single
+// block and so has fewer results to give. The second is the Export line.
+table plan_for(exercise: Int, wanted: Outcome) -> (List<Int>, List<Int>, Outcome) {
+  0 | :passed         => ([2, 3], [], :passed)
+  0 | :supply_lost    => ([1], [], :supply_lost)
+  0 | _               => ([2], [], :unsafe)
+  _ | :passed         => ([2, 3, 4, 6], all_bleeds, wanted)
+  _ | :unsafe         => ([2], [], wanted)
+  _ | :live_bleed     => ([3, 4, 5], all_bleeds, wanted)
+  _ | :single_barrier => ([3, 4], [], wanted)
+  _ | :not_bled       => ([2, 3, 4, 5], [], wanted)
+  _ | :supply_lost    => ([1, 3, 4, 5], all_bleeds, wanted)
 }
 
 data Made { trainee: Int, exercise: Int, id: AttemptId, outcome: Outcome, unread: Int = 0 }
@@ -47,7 +55,7 @@ data Lesson {
 
 fn new_lesson() -> Lesson {
   admin = signed_in("admin")
-  ids = [opened(admin), opened(admin)]
+  ids = [opened(admin), opened(admin, samples.export_line())]
   versions = ids.map(id => Version { id, revision: 1, status: :open })
   on_screen = Map.of([(0, 0), (0, 1), (1, 0), (1, 1)], key => (key, copy versions[key.1]))
   Lesson { admin, trainees: [invited("ann"), invited("bo")], ids, versions, on_screen }
@@ -114,9 +122,10 @@ fn Lesson.made_by(self, trainee: Int, exercise: Int) -> List<Made> {
   @made.filter(it => it.trainee == trainee and it.exercise == exercise)
 }
 
-fn Lesson.submit(edit self, trainee: Int, exercise: Int, outcome: Outcome) {
+fn Lesson.submit(edit self, trainee: Int, exercise: Int, wanted: Outcome) {
   ((client, trainee_id), seen) = (@trainees[trainee], @on_screen[(trainee, exercise)])
-  call = Server.attempts.submit(Seen.of(seen), plan_for(outcome), "")
+  (closed, bleeds, outcome) = plan_for(exercise, wanted)
+  call = Server.attempts.submit(Seen.of(seen), closed, "", bleeds)
   match @versions[exercise].status {
     :draft => expect client.send(call) fails e and e.kind is :not_found
     :closed => expect client.send(call) fails e and e.kind is :forbidden
@@ -130,12 +139,7 @@ fn Lesson.submit(edit self, trainee: Int, exercise: Int, outcome: Outcome) {
       }
 
       expect client.send(call) == id
-      @made.push(Made {
-        trainee,
-        exercise,
-        id,
-        outcome: if outcome.is_unsafe { :unsafe } else { outcome },
-      })
+      @made.push(Made { trainee, exercise, id, outcome })
     }
   }
 }
@@ -144,7 +148,7 @@ fn Lesson.tally(self, trainees: [Int], exercise: Int) -> Tally {
   by_trainee = trainees.map(trainee => @made_by(trainee, exercise))
   Tally {
     attempts: by_trainee.sum(made => made.size),
-    unsafe: by_trainee.sum(made => made.count(it => it.outcome == :unsafe)),
+    unsafe: by_trainee.sum(made => made.count(it => it.outcome is not :passed | :supply_lost)),
     unread_comments: by_trainee.sum(made => made.sum(it => it.unread)),
     trainees: by_trainee.count(made => not made.is_empty()),
     passed: by_trainee.count(made => made.any(it => it.outcome == :passed)),

@@ -140,6 +140,7 @@ pub fn same_submit(
   seen: Seen<Version>,
   closed: Ticks,
   reasoning: Reasoning,
+  bleeds: Ticks,
 ) -> ProofOnly<Bool> fails nothing {
   proved require look_alike(a, b, user) and tx.user_id == user.id
   claim result
@@ -149,8 +150,10 @@ pub fn same_submit(
   earlier_in_b = b.attempts.keys_in(:under((seen.value.id, user.id)))
   proof same_members_sorted(earlier_in_a, earlier_in_b, (x, y) => x < y)
 
-  from_a = answer(() => attempts.submit(user, edit a, edit tx, seen, closed, reasoning))
-  from_b = answer(() => attempts.submit(user, edit b, edit tx, seen, closed, reasoning))
+  from_a =
+    answer(() => attempts.submit(user, edit a, edit tx, seen, closed, reasoning, bleeds: bleeds))
+  from_b =
+    answer(() => attempts.submit(user, edit b, edit tx, seen, closed, reasoning, bleeds: bleeds))
   proof_only(identical(from_a, from_b) and look_alike(a, b, user))
 }
 

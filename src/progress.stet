@@ -18,7 +18,7 @@ pub fn tally_of(db: State, user: User, exercise_id: Str) -> Tally {
   passes = made.filter(((_, it)) => it.outcome == :passed).map(((key, _)) => key)
   Tally {
     attempts: made.size,
-    unsafe: made.count(((_, it)) => it.outcome == :unsafe),
+    unsafe: made.count(((_, it)) => it.outcome.is_unsafe),
     unread_comments: made.map(((key, _)) => unread_count(db, user, key)).sum(),
     trainees: Set.of(made.map(((key, _)) => key.1)).size,
     passed: Set.of(passes.map(key => key.1)).size,

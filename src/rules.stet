@@ -3,7 +3,6 @@
 import server/private_rows { Private }
 import ../share/marking
 import ../share/problems
-import ../share/system { System }
 import ./state { Comment, State, max_attempts }
 
 pub fn leaves_exercises_alone(before: State, after: State) -> Bool {
@@ -75,23 +74,16 @@ pub fn saves_only_possible_plans(before: State, after: State) -> Bool {
   after.attempts.all_changes(before.attempts, (key, _, added) => {
     attempt = contents(added else return true)
     exercise = after.exercises.get(key.0) else return false
-    are_working_valves(exercise.design.system, attempt.closed)
+    attempt.plan().is_possible(exercise.design.system)
   })
-}
-
-pub fn are_working_valves(system: System, ids: [Int]) -> Bool {
-  claim result == (every id in ids {
-    any valve in system.valves { valve.id == id and not valve.is_stuck_open }
-  })
-
-  ids.all(id => system.valves.any(valve => valve.id == id and not valve.is_stuck_open))
 }
 
 pub fn marks_attempts_rightly(before: State, after: State) -> Bool {
   after.attempts.all_changes(before.attempts, (key, _, added) => {
     attempt = contents(added else return true)
     exercise = after.exercises.get(key.0) else return false
-    attempt.outcome == marking.single_block_outcome(exercise.design.system, attempt.closed)
+    attempt.outcome
+      == marking.outcome(exercise.design.system, exercise.design.standard, attempt.plan())
   })
 }
 

@@ -5,6 +5,7 @@ import server/private_rows { Private }
 import server/saved_state
 import server/store
 import ../share/marking { Outcome }
+import ../share/plans { Plan }
 import ../share/system { Design }
 import ./roles { Role }
 import ./rules
@@ -28,8 +29,16 @@ pub type AttemptKey = (Text, Text, Int)
 // them all, so with no limit one account could make those too large to load.
 pub const max_attempts = 100
 
-// `closed` has the ids of the valves that the plan closes.
-pub data Attempt { closed: List<Int>, reasoning: Reasoning, outcome: Outcome, submitted: Moment }
+// `closed` has the ids of the valves that the plan closes, and `bleeds` of those that it opens.
+pub data Attempt {
+  closed: List<Int>,
+  bleeds: List<Int> = [],
+  reasoning: Reasoning,
+  outcome: Outcome,
+  submitted: Moment,
+}
+
+pub fn Attempt.plan(self) -> Plan { Plan { closed: @closed, bleeds: @bleeds } }
 
 pub type CommentText = Text
   where not it.is_blank() and it.char_count() <= 2_000, "Write a comment of up to 2,000 characters."
@@ -148,7 +157,7 @@ pub State is saved_state.Stored {
 
     are_possible = rules.saves_only_possible_plans(before, after)
     kept_possible =
-      checks.keeps_rule("a plan only closes working valves of its own system", are_possible)
+      checks.keeps_rule("a plan only works valves and bleeds of its own system", are_possible)
     proved require kept_possible
 
     are_marked = rules.marks_attempts_rightly(before, after)

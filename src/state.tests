@@ -39,8 +39,9 @@ fn attempt_by(
   owner: Str,
   outcome: Outcome = :passed,
   closed: List<Int> = [2, 3],
+  bleeds: List<Int> = [],
 ) -> Private<Attempt> {
-  Private(owner, Attempt { closed, reasoning: "", outcome, submitted: Moment.epoch() })
+  Private(owner, Attempt { closed, bleeds, reasoning: "", outcome, submitted: Moment.epoch() })
 }
 
 // Returns the name of the rule that stops `user_id` from making this edit, or none if they may.
@@ -157,13 +158,31 @@ test "a trainee's attempts are numbered with no gaps" {
   expect broken_rule(key.1, db => db.attempts.put(key, attempt_by(key.1))) == rule
 }
 
-test "a plan only closes working valves of its own system" {
+test "a plan only works valves and bleeds of its own system" {
   // In the firewater system, V7 is stuck open, and there are 14 valves.
   key: AttemptKey = ("stuck", "bo", 1)
   expect broken_rule("bo", db => db.attempts.put(key, attempt_by("bo", :unsafe, [8, 14]))) is none
   closed: List<Int> = each([7, 8], [8, 15])
   expect broken_rule("bo", db => db.attempts.put(key, attempt_by("bo", :unsafe, closed)))
-    == "a plan only closes working valves of its own system"
+    == "a plan only works valves and bleeds of its own system"
+}
+
+test "nor does it close a bleed, or open anything else" {
+  // In the Export line, the bleeds are 11 to 13.
+  key: AttemptKey = ("bleeds", "bo", 1)
+  expect broken_rule("bo", db => db.attempts.put(key, attempt_by("bo", :unsafe, [10], [11])))
+    is none
+  (closed, bleeds): (List<Int>, List<Int>) = each(([11], []), ([], [10]))
+  expect broken_rule("bo", db => db.attempts.put(key, attempt_by("bo", :unsafe, closed, bleeds)))
+    == "a plan only works valves and bleeds of its own system"
+}
+
+test "an attempt is marked by its exercise's standard" {
+  key: AttemptKey = ("bleeds", "bo", 1)
+  expect broken_rule("bo", db => db.attempts.put(key, attempt_by("bo", :single_barrier, [3, 4])))
+    is none
+  expect broken_rule("bo", db => db.attempts.put(key, attempt_by("bo", :passed, [3, 4])))
+    == "an attempt has the result that its plan earns"
 }
 
 test "an attempt has the result that its plan earns" {
