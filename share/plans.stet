@@ -52,3 +52,11 @@ pub fn Plan.within(self, system: System) -> Plan {
     bleeds: ids.filter(id => @bleeds.has(id) and system.can_open(id)),
   }
 }
+
+// Ticks a valve to close or a bleed to open, or takes the tick back.
+pub fn Plan.toggled(self, system: System, valve_id: Int) -> Plan {
+  var plan = copy self
+  edit ticked = if system.can_open(valve_id) { plan.bleeds } else { plan.closed }
+  if ticked.has(valve_id) { ticked.retain(id => id != valve_id) } else { ticked.push(valve_id) }
+  plan
+}

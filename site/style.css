@@ -7,6 +7,7 @@
 h1 { overflow-wrap: anywhere }
 .back-link { display: inline-flex; align-items: center; gap: .15rem; width: fit-content; color: var(--muted-foreground); text-decoration: none }
 .back-link:hover { color: var(--primary-text) }
+.standard { color: var(--foreground); font-weight: 600 }
 .standing, .actions { --gap: .5rem }
 a.badge { text-decoration: none }
 small.email { display: block; color: var(--muted-foreground) }

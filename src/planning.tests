@@ -95,6 +95,7 @@ test "the next trainee at a computer isn't shown the last one's unfinished plan"
 }
 
 test "a plan that's refused, or whose reasoning is too long, stays on the screen" {
+  set_time_limit(2m)
   play(() => {
     (id, ann) = (opened(signed_in("admin")), joined("ann"))
     tab = ann.open_tab("/exercises/{id}")

@@ -1,5 +1,6 @@
 // One attempt: the plan, and what it would have done.
 import widgets/relative_time { RelativeTime }
+import ../../share/plans { Plan }
 import ../../share/system { System }
 import ../../src/account
 import ../../src/attempts { Attempt, AttemptId }
@@ -15,6 +16,8 @@ import ./report { LossList, RouteList, Verdict }
 pub fn address_of(id: AttemptId) -> Href {
   "/exercises/{id.exercise}/attempts/{id.trainee}/{id.number}"
 }
+
+pub fn plan_of(attempt: Attempt) -> Plan { Plan { closed: attempt.closed, bleeds: attempt.bleeds } }
 
 view AttemptScreen(
   exercise_id: Text,
@@ -39,7 +42,8 @@ view AttemptScreen(
         <h1>"{@attempt.trainee_name}, attempt {number}"</h1>
         if @email is some(email) { <p class="email">{email}</p> }
         <p>
-          "Submitted "
+          <span class="standard">{@attempt.standard.label}</span>
+          " · Submitted "
           <RelativeTime at={@attempt.submitted} is_past={true}/>
           if not @comments.is_empty() {
             " · "
@@ -62,7 +66,7 @@ view AttemptScreen(
     <div class="workspace">
       <Diagram
         system={@system}
-        closed={@attempt.closed}
+        plan={plan_of(@attempt)}
         findings={@found}
         picked_route={@picked_route}
       />
@@ -98,16 +102,23 @@ view OtherAttempts(current: AttemptId, history: List<Attempt>) {
 }
 
 view PlanSummary(system: System, attempt: Attempt) {
+  <Tags heading="Valves closed" system={system} ids={attempt.closed}/>
+  if attempt.standard == :double_block {
+    <Tags heading="Bleeds opened" system={system} ids={attempt.bleeds}/>
+  }
+  if not attempt.reasoning.is_blank() {
+    <section><h3>"Reasoning"</h3><p class="written">{attempt.reasoning}</p></section>
+  }
+}
+
+view Tags(heading: Str, system: System, ids: [Int]) {
   <section class="plan-summary">
-    <h3>"Valves closed"</h3>
-    if attempt.closed.is_empty() { <p class="muted">"None."</p> }
+    <h3>{heading}</h3>
+    if ids.is_empty() { <p class="muted">"None."</p> }
     <ul class="chips">
-      for valve in system.valves if attempt.closed.has(valve.id) {
+      for valve in system.valves if ids.has(valve.id) {
         <li class="badge">{valve.tag}</li>
       }
     </ul>
   </section>
-  if not attempt.reasoning.is_blank() {
-    <section><h3>"Reasoning"</h3><p class="written">{attempt.reasoning}</p></section>
-  }
 }

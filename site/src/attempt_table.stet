@@ -12,9 +12,11 @@ data Row {
   trainee: Text,
   email: Text?,
   exercise: Text,
+  standard: Text,
   number: Int,
   outcome: Outcome,
   valves: Int,
+  bleeds: Int?,  // none under single block
   submitted: Moment,
   comments: Int,
   unread: Int,
@@ -28,9 +30,11 @@ fn Row.of(attempt: Attempt, email: Text?) -> Row {
     trainee: attempt.trainee_name,
     email,
     exercise: attempt.exercise_title,
+    standard: attempt.standard.label,
     number: attempt.id.number,
     outcome: attempt.outcome,
     valves: attempt.closed.size,
+    bleeds: if attempt.standard == :double_block { attempt.bleeds.size } else { none },
     submitted: attempt.submitted,
     comments: attempt.comment_count,
     unread: attempt.unread_count,
@@ -40,7 +44,7 @@ fn Row.of(attempt: Attempt, email: Text?) -> Row {
 // What tells the rows apart, and so goes in the first column.
 pub type Heading = number | trainee | exercise
 
-fn columns(by: Heading) -> List<Column> {
+fn columns(by: Heading, has_bleeds: Bool) -> List<Column> {
   results = Outcome.all.map(it => FilterOption { value: it.name, label: it.label })
   first: List<Column> = match by {
     :number => [data_table.column("link", "Attempt", has_data: false)]
@@ -48,22 +52,38 @@ fn columns(by: Heading) -> List<Column> {
       data_table.column("trainee", "Trainee", also_shows: ["email"]),
       data_table.column("number", "Attempt"),
     ]
-    :exercise => [data_table.column("exercise", "Exercise"), data_table.column("number", "Attempt")]
+    :exercise => [
+      data_table.column("exercise", "Exercise"),
+      data_table.column("number", "Attempt"),
+      data_table.column("standard", "Standard"),
+    ]
   }
 
-  first + [
-    data_table.column("outcome", "Result", options: results),
-    data_table.column("valves", "Valves closed"),
-    data_table.column("comments", "Comments"),
-    data_table.column("submitted", "Submitted"),
-  ]
+  bleeds: List<Column> = if has_bleeds {
+    [data_table.column("bleeds", "Bleeds opened")]
+  } else {
+    []
+  }
+
+  first
+    + [
+      data_table.column("outcome", "Result", options: results),
+      data_table.column("valves", "Valves closed"),
+    ]
+    + bleeds
+    + [data_table.column("comments", "Comments"), data_table.column("submitted", "Submitted")]
 }
 
 // `emails` are by trainee, and go under their names.
 pub view AttemptTable(attempts: List<Attempt>, by: Heading, emails: Map<Text, Text> = Map()) {
   live rows = attempts.map(attempt => Row.of(attempt, emails.get(attempt.id.trainee)))
-  live table =
-    data_table.table(@rows, row => "{address_of(row.id)}", columns(by), default_sort: "-submitted")
+  live has_bleeds = @rows.any(row => row.bleeds is not none)
+  live table = data_table.table(
+    @rows,
+    row => "{address_of(row.id)}",
+    columns(by, @has_bleeds),
+    default_sort: "-submitted",
+  )
 
   if by != :number { <data_table.Toolbar table={@table}/> }
   <data_table.Table table={@table} label="Attempts" class="attempts">

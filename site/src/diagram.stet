@@ -1,6 +1,7 @@
 // Drawings of a whole system.
 import extra/zoomable { Zoomable }
 import ../../share/courses { Course, course_of }
+import ../../share/plans { Plan }
 import ../../share/system { Junction, System, Valve }
 import ./findings { Findings }
 import ./geometry { fitted_to, halves, writing_of }
@@ -11,12 +12,14 @@ import ./symbols { JunctionSymbol, PipeRun, ValveSymbol }
 // `picked_route`.
 pub view Diagram(
   system: System,
-  closed: [Int],
+  plan: Plan = Plan {},
   findings: Findings? = none,
   picked_route: Int? = none,
   is_tickable: Bool = false,
-  on.toggle: Int,
+  on.change: Plan,
 ) {
+  live closed = plan.shut_valves(system)
+
   <figure class="card diagram">
     <Zoomable label="Pipe system" most={4.0}>
       <svg class="drawing" viewBox={fitted_to(system, writing_of(system))}>
@@ -27,11 +30,12 @@ pub view Diagram(
             <TickableValve
               valve={valve}
               course={course}
-              is_closed={closed.has(valve.id)}
-              on.toggle={on.toggle(valve.id)}
+              is_closed={@closed.has(valve.id)}
+              is_bleed={system.is_bleed(valve)}
+              on.toggle={on.change(plan.toggled(system, valve.id))}
             />
           } else {
-            <ValveSymbol valve={valve} course={course} is_closed={closed.has(valve.id)}/>
+            <ValveSymbol valve={valve} course={course} is_closed={@closed.has(valve.id)}/>
           }
         }
         for junction in system.junctions {
@@ -43,15 +47,16 @@ pub view Diagram(
   </figure>
 }
 
-view TickableValve(valve: Valve, course: Course, is_closed: Bool, on.toggle) {
+// A tick closes a valve, but opens a bleed.
+view TickableValve(valve: Valve, course: Course, is_closed: Bool, is_bleed: Bool, on.toggle) {
   <ValveSymbol
     valve={valve}
     course={course}
     is_closed={is_closed}
     role="checkbox"
     tabindex="0"
-    aria-label={valve.tag}
-    aria-checked={is_closed}
+    aria-label={if is_bleed { "Open {valve.tag}" } else { valve.tag }}
+    aria-checked={is_closed != is_bleed}
     on.click={on.toggle()}
     on.keydown.space.prevent={on.toggle()}
     // Otherwise a second click, which opens the valve again, would also zoom the drawing.
@@ -95,10 +100,12 @@ fn pressure_at(findings: Findings?, junction: Int) -> Literal {
 // A picture with no controls and no key. A thumbnail has no writing either.
 pub view Picture(
   system: System,
-  closed: [Int] = [],
+  plan: Plan = Plan {},
   findings: Findings? = none,
   is_thumbnail: Bool = false,
 ) {
+  live closed = plan.shut_valves(system)
+
   <svg
     class="drawing"
     class.thumbnail={is_thumbnail}
@@ -108,7 +115,7 @@ pub view Picture(
     <Pipes system={system} findings={findings}/>
     for valve in system.valves {
       course = course_of(system, valve) else continue
-      <ValveSymbol valve={valve} course={course} is_closed={closed.has(valve.id)}/>
+      <ValveSymbol valve={valve} course={course} is_closed={@closed.has(valve.id)}/>
     }
     for junction in system.junctions {
       <JunctionSymbol system={system} junction={junction} class={standing(findings, junction)}/>

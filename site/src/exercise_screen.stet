@@ -1,9 +1,11 @@
 // One exercise, which a trainee attempts and an instructor runs.
+import ../../share/plans { Plan }
 import ../../share/system { Design, Kind, System }
 import ../../src/account
 import ../../src/attempts { Attempt }
 import ../../src/exercises { Exercise, Status }
 import ../../src/progress
+import ./attempt_screen { plan_of }
 import ./attempt_table { AttemptTable }
 import ./badges { StatusBadge }
 import ./diagram { Diagram }
@@ -14,7 +16,7 @@ import ./legend { KindIcon }
 import ./planner { Planner }
 import ./teaching { Teaching }
 
-// `revise` is the number of the trainee's earlier attempt whose valves start out ticked.
+// `revise` is the number of the trainee's earlier attempt whose valves and bleeds start out ticked.
 view ExerciseScreen(id: Text, revise: Int? = none) at "/exercises/{id}" in Shell {
   live exercise = await Server.exercises.one(id)
   live attempts = await Server.attempts.at_exercise(id)
@@ -29,6 +31,7 @@ view ExerciseScreen(id: Text, revise: Int? = none) at "/exercises/{id}" in Shell
       <hgroup>
         <BackLink href="/">"Exercises"</BackLink>
         <h1>{@exercise.design.title}</h1>
+        <p class="standard">{@exercise.design.standard.label}</p>
         if @is_instructor {
           <Standing status={@exercise.version.status} is_attempted={@is_attempted}/>
         }
@@ -84,11 +87,11 @@ view Aim(system: System, kind: Kind, verb: Str) {
 
 view Practice(exercise: Exercise, attempts: List<Attempt>, revise: Int?) {
   if exercise.version.status == :open {
-    earlier = attempts.first_where(it => it.id.number == revise)?.closed else []
+    earlier = if attempts.first_where(it => it.id.number == revise) is some(it) { plan_of(it) } else { Plan {} }
     <Planner exercise={exercise} first_ticks={earlier} key={revise else 0}/>
   } else {
     <p class="alert">"This exercise has been closed, so it takes no more plans."</p>
-    <Diagram system={exercise.design.system} closed={[]}/>
+    <Diagram system={exercise.design.system}/>
   }
   if not attempts.is_empty() {
     <section>

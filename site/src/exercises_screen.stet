@@ -94,6 +94,7 @@ view ExerciseCard(card: Card, is_instructor: Bool) {
     <Picture system={@design.system} is_thumbnail={true}/>
     <div>
       <h2><a href="/exercises/{@version.id}">{@design.title}</a></h2>
+      <p class="standard">{@design.standard.label}</p>
       <p class="muted size">
         "{@design.system.valves.size.with_noun("valve", "valves")} · "
         {@design.system.ids_of(:source).size.with_noun("source", "sources")}

@@ -1,32 +1,42 @@
-// Where a trainee chooses valves, on the drawing or in the list beside it.
+// Where a trainee chooses valves and bleeds, on the drawing or in the lists beside it.
 import calls
 import drafts
 import editing { Draft }
 import router
-import ../../share/system { System, Valve }
+import ../../share/plans { Plan }
 import ../../src/attempts { AttemptId, Reasoning }
 import ../../src/exercises { Exercise }
 import ./attempt_screen { address_of }
+import ./checklists { Checklists }
 import ./diagram { Diagram }
-import ./findings { name_of }
 
-data Plan { ticked: List<Int> = [], reasoning: Reasoning = "" }
+// Browsers keep unsubmitted plans under these names. `ticked` is the valves to close.
+data Entries { ticked: List<Int> = [], bleeds: List<Int> = [], reasoning: Reasoning = "" }
 
 // It shows nothing of what a plan would do until that's been submitted.
-pub view Planner(exercise: Exercise, first_ticks: List<Int>) {
-  var draft = Draft<Plan>.blank().preset((edit plan) => plan.ticked.set(first_ticks))
+pub view Planner(exercise: Exercise, first_ticks: Plan) {
+  var draft = Draft<Entries>.blank().preset((edit entries) => {
+    entries.ticked.set(first_ticks.closed)
+    entries.bleeds.set(first_ticks.bleeds)
+  })
+
   live system = exercise.design.system
-  live closed = closable(@system, @draft.ticked.value() else panic("any ids fit"))
+
+  // Until someone has attempted an exercise, an instructor can change a valve that's been ticked.
+  live plan = Plan {
+    closed: @draft.ticked.value() else panic("any ids fit"),
+    bleeds: @draft.bleeds.value() else panic("any ids fit"),
+  }.within(@system)
+
   live decision = calls.deciding_on(exercise.version)
 
-  fn toggle_valve(id: Int) {
-    var ticked = copy @closed
-    toggle(edit ticked, id)
-    @draft.ticked.set(ticked)
+  fn change(next: Plan) {
+    @draft.ticked.set(next.closed)
+    @draft.bleeds.set(next.bleeds)
   }
 
-  fn submit(plan: Plan) -> AttemptId {
-    await Server.attempts.submit(@decision.seen, @closed, plan.reasoning)
+  fn submit(entries: Entries) -> AttemptId {
+    await Server.attempts.submit(@decision.seen, @plan.closed, entries.reasoning, @plan.bleeds)
   }
 
   <form
@@ -39,14 +49,9 @@ pub view Planner(exercise: Exercise, first_ticks: List<Int>) {
       router.push(address_of(id))
     }
   >
-    <Diagram system={@system} closed={@closed} is_tickable={true} on.toggle={toggle_valve(value)}/>
+    <Diagram system={@system} plan={@plan} is_tickable={true} on.change={change(value)}/>
     <aside class="card panel">
-      <Checklist
-        system={@system}
-        closed={@closed}
-        on.toggle={toggle_valve(value)}
-        on.clear={@draft.ticked.set([])}
-      />
+      <Checklists system={@system} plan={@plan} on.change={change(value)}/>
       <label>
         "Your reasoning (optional)"
         <textarea
@@ -58,60 +63,4 @@ pub view Planner(exercise: Exercise, first_ticks: List<Int>) {
       <button class="primary">"Submit plan"</button>
     </aside>
   </form>
-}
-
-// Until someone has attempted an exercise, an instructor can remove a valve that's been ticked, or
-// make it stick.
-pub fn closable(system: System, ticked: [Int]) -> List<Int> {
-  ticked.filter(id => system.valve(id)?.is_stuck_open == false)
-}
-
-pub fn toggle(edit ticked: List<Int>, valve_id: Int) {
-  if ticked.has(valve_id) { ticked.retain(id => id != valve_id) } else { ticked.push(valve_id) }
-}
-
-view Checklist(system: System, closed: [Int], on.toggle: Int, on.clear) {
-  <section>
-    <div class="row">
-      <h2>"Valves to close"</h2>
-      <span class="muted tick-count">"{closed.size} ticked"</span>
-      <button
-        type="button"
-        class="ghost small end"
-        disabled={closed.is_empty()}
-        on.click={on.clear()}
-      >
-        "Clear"
-      </button>
-    </div>
-    <div class="checklist">
-      for valve in system.valves.sorted_by(it => (it.tag.size, it.tag[..])) {
-        <ValveBox
-          system={system}
-          valve={valve}
-          is_closed={closed.has(valve.id)}
-          on.toggle={on.toggle(valve.id)}
-        />
-      }
-    </div>
-  </section>
-}
-
-view ValveBox(system: System, valve: Valve, is_closed: Bool, on.toggle) {
-  <label>
-    <input
-      type="checkbox"
-      checked={is_closed}
-      disabled={valve.is_stuck_open}
-      on.change={on.toggle()}
-    />
-    <b>{valve.tag}</b>
-    <span class="muted">
-      if valve.is_stuck_open {
-        " Stuck open"
-      } else {
-        " {name_of(system, valve.from)} – {name_of(system, valve.to)}"
-      }
-    </span>
-  </label>
 }

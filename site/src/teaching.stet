@@ -1,5 +1,6 @@
 // What an instructor sees of an exercise: everyone's attempts, and a drawing to try plans on.
 import widgets/tabs
+import ../../share/plans { Plan }
 import ../../share/problems
 import ../../share/supply
 import ../../share/system { System }
@@ -8,7 +9,6 @@ import ../../src/progress { Tally }
 import ./attempt_table { AttemptTable }
 import ./diagram { Diagram }
 import ./findings { Findings }
-import ./planner { closable, toggle }
 import ./report { LossList, RouteList, Verdict }
 
 table Tab  | label: Str {
@@ -58,7 +58,7 @@ view Trial(system: System) {
     <LivePlan system={system}/>
   } else {
     <div class="workspace">
-      <Diagram system={system} closed={[]}/>
+      <Diagram system={system}/>
       <aside class="card panel"><ProblemList problems={@unfinished}/></aside>
     </div>
   }
@@ -74,13 +74,13 @@ pub view ProblemList(problems: [Text]) {
 }
 
 view LivePlan(system: System) {
-  var ticked = List<Int>()
+  var ticked = Plan {}
   var picked_route: Int? = none
-  live closed = closable(system, @ticked)
-  live found = Findings.of(system, @closed)
+  live plan = @ticked.within(system)
+  live found = Findings.of(system, @plan.closed)
 
   task forget_route {
-    restart on @closed
+    restart on @plan
 
     @picked_route = none
   }
@@ -88,21 +88,21 @@ view LivePlan(system: System) {
   <div class="workspace">
     <Diagram
       system={system}
-      closed={@closed}
+      plan={@plan}
       findings={@found}
       picked_route={@picked_route}
       is_tickable={true}
-      on.toggle={toggle(edit @ticked, value)}
+      on.change={@ticked = value}
     />
     <aside class="card panel">
       <section>
         <Verdict system={system} findings={@found}/>
         <p class="muted">"Click valves to close them. Nothing is saved."</p>
         <div class="row">
-          <button class="small" on.click={@ticked = supply.tightest_plan(system)}>
+          <button class="small" on.click={@ticked = Plan { closed: supply.tightest_plan(system) }}>
             "Show a solution"
           </button>
-          <button class="small ghost" on.click={@ticked.clear()}>"Open all valves"</button>
+          <button class="small ghost" on.click={@ticked = Plan {}}>"Open all valves"</button>
         </div>
       </section>
       <RouteList system={system} findings={@found} picked={edit @picked_route}/>

@@ -1,4 +1,5 @@
 // What a visitor sees: what the app is for, beside the sign-in form.
+import ../../share/plans { Plan }
 import ../../share/system { Junction, Spot, System, Valve }
 import ./diagram { Picture }
 import ./findings { Findings }
@@ -30,7 +31,7 @@ pub view Welcome() {
         "Choose the valves that you'd close, and see any route by which pressure could still reach the job."
       </p>
       <div class="card diagram">
-        <Picture system={example} closed={[2]} findings={Findings.of(example, [2])}/>
+        <Picture system={example} plan={Plan { closed: [2] }} findings={Findings.of(example, [2])}/>
       </div>
       <p class="muted">
         "It's for classroom practice on invented systems, and not for planning real isolations."
