@@ -5,6 +5,8 @@
   --pipe: light-dark(#66788a, #8497a9);
   --pipe-dead: light-dark(#bcc6d0, #46566a);
   --pressure: light-dark(#1673c4, #58abf5);
+  --bled: light-dark(#5b6b7b, #a3b3c2);
+  --trapped: light-dark(#7a3bc2, #c39bf7);
   --leak: light-dark(#d21f2c, #ff6670);
   --job: light-dark(#f59e0b, #f5a623);
   --kept: light-dark(#13795b, #45c79a);
@@ -26,6 +28,15 @@
 .pipe .bore { stroke: var(--pipe); stroke-width: 4 }
 .pipe.live .bore { stroke: var(--pressure); stroke-width: 5 }
 .pipe.dead .bore { stroke: var(--pipe-dead); stroke-width: 3 }
+
+/* Under double block and bleed, a bled pipe is dotted, and one that's shut in is a double line. */
+.pipe.bled .bore { stroke: var(--bled); stroke-width: 3.5; stroke-dasharray: 0 7; stroke-linecap: round }
+.pipe.shut_in .casing { stroke: var(--trapped); stroke-width: 10 }
+.pipe.shut_in .bore { stroke: var(--paper); stroke-width: 4 }
+.pressure-mark { stroke: var(--paper); stroke-width: 2; stroke-linejoin: round }
+.pressure-mark.live { fill: var(--pressure) }
+.pressure-mark.bled { fill: var(--paper); stroke: var(--bled); stroke-width: 3 }
+.pressure-mark.shut_in { fill: var(--trapped) }
 
 /* A traced route is dashed as well as red, and a listed one's dashes move toward the pump for a while. */
 .traced .pipe .casing { stroke: color-mix(in srgb, var(--leak) 20%, var(--paper)) }
@@ -68,6 +79,7 @@
 .needless .body { fill: color-mix(in srgb, currentColor 12%, var(--paper)); stroke-dasharray: 6 4 }
 .drawing .needless .name { fill: currentColor; font-weight: 700 }
 .kind-pump.live .target { fill: var(--leak); fill-opacity: .25; stroke: var(--leak); stroke-width: 2 }
+.swatch .at-fault > .target, .drawing .at-fault:is(.valve, .junction) > .target { fill: var(--leak); fill-opacity: .2; stroke: var(--leak); stroke-width: 3 }
 
 .diagram { display: block; margin: 0; padding: 0; overflow: hidden; background: var(--paper) }
 .diagram .drawing { max-height: 70vh; padding-block: 1rem 2.75rem }

@@ -22,7 +22,7 @@ fn result_of(design: Design, closed: List<Int>) -> BrowserTab {
 }
 
 // Returns the numbers of the valves whose pipes match a selector.
-fn pipes(tab: BrowserTab, selector: Str) -> List<Int> {
+pub fn pipes(tab: BrowserTab, selector: Str) -> List<Int> {
   var found = List<Int>()
   for number in 0..=31 {
     if tab.count(css("[data-valve=V{number}]{selector}")) > 0 { found.push(number) }

@@ -19,6 +19,7 @@ pub view Diagram(
   on.change: Plan,
 ) {
   live closed = plan.shut_valves(system)
+  live at_fault = findings?.valves_at_fault() else []
 
   <figure class="card diagram">
     <Zoomable label="Pipe system" most={4.0}>
@@ -31,28 +32,48 @@ pub view Diagram(
               valve={valve}
               course={course}
               is_closed={@closed.has(valve.id)}
+              is_at_fault={@at_fault.has(valve)}
               is_bleed={system.is_bleed(valve)}
               on.toggle={on.change(plan.toggled(system, valve.id))}
             />
           } else {
-            <ValveSymbol valve={valve} course={course} is_closed={@closed.has(valve.id)}/>
+            <ValveSymbol
+              valve={valve}
+              course={course}
+              is_closed={@closed.has(valve.id)}
+              class.at-fault={@at_fault.has(valve)}
+            />
           }
         }
         for junction in system.junctions {
-          <JunctionSymbol system={system} junction={junction} class={standing(findings, junction)}/>
+          <JunctionSymbol
+            system={system}
+            junction={junction}
+            pressure={findings?.pressure_at(junction.id)}
+            class={standing(findings, junction)}
+            class.at-fault={findings?.pumps_at_fault().has(junction) == true}
+          />
         }
       </svg>
     </Zoomable>
-    <Legend system={system} shows_pressure={findings is not none}/>
+    <Legend system={system} findings={findings}/>
   </figure>
 }
 
 // A tick closes a valve, but opens a bleed.
-view TickableValve(valve: Valve, course: Course, is_closed: Bool, is_bleed: Bool, on.toggle) {
+view TickableValve(
+  valve: Valve,
+  course: Course,
+  is_closed: Bool,
+  is_at_fault: Bool,
+  is_bleed: Bool,
+  on.toggle,
+) {
   <ValveSymbol
     valve={valve}
     course={course}
     is_closed={is_closed}
+    class.at-fault={is_at_fault}
     role="checkbox"
     tabindex="0"
     aria-label={if is_bleed { "Open {valve.tag}" } else { valve.tag }}
@@ -65,9 +86,8 @@ view TickableValve(valve: Valve, course: Course, is_closed: Bool, is_bleed: Bool
 }
 
 fn standing(findings: Findings?, junction: Junction) -> Literal {
-  found = findings else return "unmarked"
-  if found.live.has(junction.id) { return "live" }
-  if found.losses.needless.has(junction) { "needless" } else { "dead" }
+  if findings?.losses.needless.has(junction) == true { return "needless" }
+  pressure_at(findings, junction.id)
 }
 
 // Each half of a pipe has the pressure of the junction that it touches. A traced pipe only has a
@@ -94,6 +114,7 @@ pub view Pipes(system: System, findings: Findings? = none, picked_route: Int? = 
 
 fn pressure_at(findings: Findings?, junction: Int) -> Literal {
   found = findings else return "unmarked"
+  if found.pressure_at(junction) is some(pressure) { return pressure.name }
   if found.live.has(junction) { "live" } else { "dead" }
 }
 

@@ -87,7 +87,11 @@ view Aim(system: System, kind: Kind, verb: Str) {
 
 view Practice(exercise: Exercise, attempts: List<Attempt>, revise: Int?) {
   if exercise.version.status == :open {
-    earlier = if attempts.first_where(it => it.id.number == revise) is some(it) { plan_of(it) } else { Plan {} }
+    earlier = if attempts.first_where(it => it.id.number == revise) is some(it) {
+      plan_of(it)
+    } else {
+      Plan {}
+    }
     <Planner exercise={exercise} first_ticks={earlier} key={revise else 0}/>
   } else {
     <p class="alert">"This exercise has been closed, so it takes no more plans."</p>

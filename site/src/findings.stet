@@ -1,9 +1,11 @@
 // What a plan does to a system, ready to be drawn and listed.
+import ../../share/bleeding { Hazards, Pressure, Pressures }
 import ../../share/flow { are_joined }
 import ../../share/inflow { Inflow }
 import ../../share/marking { Outcome }
+import ../../share/plans { Plan }
 import ../../share/supply { Losses }
-import ../../share/system { System, Valve }
+import ../../share/system { Junction, Standard, System, Valve }
 import ../../share/tracing { Trace }
 
 // One valve on a route, and the junction that the pressure goes on to.
@@ -17,12 +19,16 @@ pub data Findings {
   has_more_routes: Bool,
   inflow: Inflow,  // by every open route, and not just those in `routes`
   losses: Losses,
+  pressures: Pressures?,  // none under single block, which only asks what's live
+  hazards: Hazards,       // likewise empty
 }
 
-pub fn Findings.of(system: System, closed: [Int]) -> Findings {
+pub fn Findings.of(system: System, standard: Standard, plan: Plan) -> Findings {
+  spec closed = plan.shut_valves(system)
+
   // The verdict and the routes that are shown beside it never disagree.
   claim result.routes.is_empty() == (result.outcome != :unsafe)
-  claim result.outcome == marking.single_block_outcome(system, closed)
+  claim result.outcome == marking.outcome(system, standard, plan)
   claim every route in result.routes { shows_a_way_in(system, closed, route) }
 
   // Unless one route has been chosen, a pipe is traced exactly when it's on an open route.
@@ -44,18 +50,47 @@ pub fn Findings.of(system: System, closed: [Int]) -> Findings {
   }
 
   claim identical(result.losses, supply.losses(system, closed))
+  claim if standard == :double_block { result.hazards.are_those_of(system, closed) }
+  claim if standard == :double_block {
+    every id: Int {
+      result.pressure_at(id) == bleeding.pressure_at(system, closed, id)
+    }
+  }
+
+  // Each of the results that only double block and bleed has comes with something to name and mark.
+  claim (result.outcome is :live_bleed | :single_barrier | :not_bled)
+    == (not result.valves_at_fault().is_empty() or not result.pumps_at_fault().is_empty())
   claim terminates
   claim never panics
 
-  (trace, open) = (tracing.trace(system, closed), marking.open_valves(system, closed))
+  shut = plan.shut_valves(system)
+  (trace, open) = (tracing.trace(system, shut), marking.open_valves(system, shut))
   Findings {
-    outcome: marking.single_block_outcome(system, closed),
-    live: marking.live_junctions(system, closed),
+    outcome: marking.outcome(system, standard, plan),
+    live: marking.live_junctions(system, shut),
     routes: trace.routes.map(ids => route_through(open, ids)),
     has_more_routes: trace.has_more,
-    inflow: Inflow.of(system, closed),
-    losses: supply.losses(system, closed),
+    inflow: Inflow.of(system, shut),
+    losses: supply.losses(system, shut),
+    pressures: if standard == :double_block { Pressures.of(system, shut) } else { none },
+    hazards: if standard == :double_block { Hazards.of(system, shut) } else { Hazards {} },
   }
+}
+
+pub fn Findings.pressure_at(self, junction: Int) -> Pressure? { @pressures?.at(junction) }
+
+// These two are all that causes the result, which the verdict names and the drawing marks.
+pub fn Findings.valves_at_fault(self) -> List<Valve> {
+  match @outcome {
+    :live_bleed => @hazards.live_bleeds
+    :single_barrier => @hazards.live_blocks
+    :not_bled => @hazards.shut_in_blocks
+    :passed | :unsafe | :supply_lost => []
+  }
+}
+
+pub fn Findings.pumps_at_fault(self) -> List<Junction> {
+  if @outcome == :not_bled { @hazards.shut_in_pumps } else { [] }
 }
 
 // The valves whose pipes the drawing traces.

@@ -1,27 +1,17 @@
 // Says in words what the drawing shows about a plan.
 import icons { Icon }
 import ../../share/marking { Outcome }
-import ../../share/system { Junction, System }
+import ../../share/system { Junction, System, Valve }
 import ./findings { Findings, Route, in_words, name_of }
 
 pub view Verdict(system: System, findings: Findings) {
-  live pump = in_words(system.ids_of(:pump).map(id => name_of(system, id)))
-  live sources = in_words(findings.inflow.sources.map(id => name_of(system, id)))
-
   <div class="verdict {findings.outcome.name}" role="status">
     <Icon
       name={if findings.outcome == :passed { icons.circle_check } else { icons.triangle_alert }}
     />
     <div>
       <h2>{headline(findings.outcome)}</h2>
-      <p>
-        if findings.outcome == :unsafe {
-          "Pressure can still reach {@pump} from {@sources}. "
-        } else {
-          "No open route reaches {@pump}. "
-        }
-        {supply_sentence(system, findings)}
-      </p>
+      <p>"{safety_sentences(system, findings)} {supply_sentence(system, findings)}"</p>
     </div>
   </div>
 }
@@ -32,6 +22,32 @@ table headline(outcome: Outcome) -> Str {
   :supply_lost                                => "Isolated, but essential supply is lost"
   :live_bleed or :single_barrier or :not_bled => outcome.label
 }
+
+fn safety_sentences(system: System, findings: Findings) -> Text {
+  pump = in_words(system.ids_of(:pump).map(id => name_of(system, id)))
+  sources = in_words(findings.inflow.sources.map(id => name_of(system, id)))
+  (valves, live_bleeds) = (findings.valves_at_fault(), findings.hazards.live_bleeds)
+  match findings.outcome {
+    :unsafe if live_bleeds.is_empty() => "Pressure can still reach {pump} from {sources}."
+    :unsafe => "Pressure can still reach {pump} from {sources}. {venting_sentence(live_bleeds)}"
+    :live_bleed => venting_sentence(valves)
+    :single_barrier => "There's live pressure right behind {tags_of(valves)}. Valves leak, and one leak would let it into the job."
+    :not_bled => {
+      var places = findings.pumps_at_fault().map(it => "in {it.name}")
+      if not valves.is_empty() { places.push("behind {tags_of(valves)}") }
+      "Pressure may be trapped {places.join(", and ")}. With no way to a vent, it could escape into the job during the work."
+    }
+    :passed | :supply_lost if findings.pressures is none => "No open route reaches {pump}."
+    :passed | :supply_lost =>
+      "{pump} is bled, and so is the far side of every valve that blocks it in."
+  }
+}
+
+fn venting_sentence(bleeds: [Valve]) -> Text {
+  "Opening {tags_of(bleeds)} would blow a live line out into the air, where people are working."
+}
+
+fn tags_of(valves: [Valve]) -> Text { in_words(valves.map(it => it.tag)) }
 
 fn supply_sentence(system: System, findings: Findings) -> Text {
   essentials = system.ids_of(:essential)

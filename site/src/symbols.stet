@@ -1,5 +1,6 @@
 // The symbols of a drawing. As on a real piping diagram, a closed valve is filled in.
 import icons { Icon }
+import ../../share/bleeding { Pressure }
 import ../../share/courses { Course, Point }
 import ../../share/system { Junction, Kind, System, Valve }
 import ./geometry {
@@ -52,15 +53,25 @@ pub view ValveSymbol(valve: Valve, course: Course, is_closed: Bool, ...g) {
 
 pub view Bowtie() { <path class="bowtie" d="M-16,-11 L16,11 V-11 L-16,11 Z"/> }
 
-pub view JunctionSymbol(system: System, junction: Junction, ...g) {
+pub view JunctionSymbol(system: System, junction: Junction, pressure: Pressure? = none, ...g) {
   live side = free_side(system, junction)
   live lines = name_lines(junction.name)
   live reach = if junction.kind == :plain { 8 } else { 24 }
   live top = if @side == :below { @reach + 23 } else { 6 - @reach - 17 * @lines.size }
 
-  <g class="junction kind-{junction.kind.name}" transform={placed_at(Point.of(junction.spot))} ...>
+  <g
+    class="junction kind-{junction.kind.name}"
+    transform={placed_at(Point.of(junction.spot))}
+    data-pressure={pressure?.label}
+    ...
+  >
     <circle class="target" r="32"/>
     <Shape kind={junction.kind}/>
+    if pressure is some(known) {
+      <g transform={if junction.kind != :plain { "translate(-23 -20)" }}>
+        <PressureMark pressure={known}/>
+      </g>
+    }
     for i, line in @lines key i {
       <text
         class="name {@side.name}"
@@ -69,6 +80,17 @@ pub view JunctionSymbol(system: System, junction: Junction, ...g) {
       >
         {line}
       </text>
+    }
+  </g>
+}
+
+// Its shape says as much as its color.
+pub view PressureMark(pressure: Pressure) {
+  <g class="pressure-mark {pressure.name}" role="img" aria-label={pressure.label}>
+    match pressure {
+      :live => <path d="M0,-13 L12,9 H-12 Z"/>
+      :bled => <circle r="8"/>
+      :shut_in => <rect x="-9" y="-9" width="18" height="18"/>
     }
   </g>
 }

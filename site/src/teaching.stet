@@ -77,7 +77,7 @@ view LivePlan(system: System) {
   var ticked = Plan {}
   var picked_route: Int? = none
   live plan = @ticked.within(system)
-  live found = Findings.of(system, @plan.closed)
+  live found = Findings.of(system, :single_block, @plan)
 
   task forget_route {
     restart on @plan

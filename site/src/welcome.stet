@@ -23,6 +23,8 @@ const example = System {
   ],
 }
 
+const attempt = Plan { closed: [2] }
+
 pub view Welcome() {
   <main class="welcome">
     <div class="stack">
@@ -31,7 +33,11 @@ pub view Welcome() {
         "Choose the valves that you'd close, and see any route by which pressure could still reach the job."
       </p>
       <div class="card diagram">
-        <Picture system={example} plan={Plan { closed: [2] }} findings={Findings.of(example, [2])}/>
+        <Picture
+          system={example}
+          plan={attempt}
+          findings={Findings.of(example, :single_block, attempt)}
+        />
       </div>
       <p class="muted">
         "It's for classroom practice on invented systems, and not for planning real isolations."
