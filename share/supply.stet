@@ -1,31 +1,81 @@
 // Which equipment a plan cuts off, and whether it had to.
 import ./flow { Route, are_joined, has_route, is_route, leads_to }
 import ./marking { is_supplied, isolates_pump, live_junctions, open_valves }
-import ./system { Junction, System, Valve }
+import ./system { Design, Junction, System, Valve }
 
-// Equipment that's cut off needlessly could have stayed supplied with the pump isolated.
-pub data Losses { needless: List<Junction>, unavoidable: List<Junction> }
+// What a plan's losses are compared with. There's nothing while a draft's answer fails.
+pub type Yardstick = best_plan | answer | nothing
 
+// Equipment is cut off needlessly if the yardstick keeps it supplied. The `rest` is cut off too.
+pub data Losses { yardstick: Yardstick, needless: List<Junction>, rest: List<Junction> }
+
+// Under single block, the rest is unavoidable.
 pub fn losses(system: System, closed: [Int]) -> Losses {
+  claim result.yardstick == :best_plan
   claim every it: Junction {
     result.needless.has(it)
       == (is_cut_off(system, closed, it) and is_supplied(system, tightest_plan(system), it.id))
   }
 
   claim every it: Junction {
-    result.unavoidable.has(it) == (is_cut_off(system, closed, it) and not result.needless.has(it))
+    result.rest.has(it) == (is_cut_off(system, closed, it) and not result.needless.has(it))
   }
 
   claim terminates
   claim never panics
 
-  (live, keepable) = (live_junctions(system, closed), live_junctions(system, tightest_plan(system)))
-  cut_off =
-    system.junctions.filter(it => it.kind is :essential | :equipment and not live.has(it.id))
+  (lost, keepable) = (cut_off(system, closed), live_junctions(system, tightest_plan(system)))
   Losses {
-    needless: cut_off.filter(it => keepable.has(it.id)),
-    unavoidable: cut_off.filter(it => not keepable.has(it.id)),
+    yardstick: :best_plan,
+    needless: lost.filter(it => keepable.has(it.id)),
+    rest: lost.filter(it => not keepable.has(it.id)),
   }
+}
+
+// For double block and bleed. `kept` is from `kept_by_answer`, or is none if the answer fails.
+pub fn losses_beside_answer(system: System, closed: [Int], kept: List<Int>?) -> Losses {
+  claim result.yardstick == (if kept is none { :nothing } else { :answer })
+  claim every it: Junction {
+    result.needless.has(it)
+      == (is_cut_off(system, closed, it) and kept is some(ids) and ids.has(it.id))
+  }
+
+  claim every it: Junction {
+    result.rest.has(it) == (is_cut_off(system, closed, it) and not result.needless.has(it))
+  }
+
+  claim terminates
+  claim never panics
+
+  lost = cut_off(system, closed)
+  ids = kept else return Losses { yardstick: :nothing, needless: [], rest: lost }
+  Losses {
+    yardstick: :answer,
+    needless: lost.filter(it => ids.has(it.id)),
+    rest: lost.filter(it => not ids.has(it.id)),
+  }
+}
+
+fn cut_off(system: System, closed: [Int]) -> List<Junction> {
+  live = live_junctions(system, closed)
+  system.junctions.filter(it => it.kind is :essential | :equipment and not live.has(it.id))
+}
+
+// The ids of the equipment that the answer keeps supplied, which is all that a trainee is told of
+// it. Other junctions, or the order in which pressure reaches them, would give more away.
+pub fn kept_by_answer(design: Design) -> List<Int> {
+  claim identical(
+    result,
+    design.system.junctions.filter(it => is_kept(design, it)).map(it => it.id),
+  )
+  claim terminates
+  claim never panics
+
+  if design.standard == :single_block { return [] }
+  live = live_junctions(design.system, design.answer.shut_valves(design.system))
+  design.system.junctions
+    .filter(it => it.kind is :essential | :equipment and live.has(it.id))
+    .map(it => it.id)
 }
 
 // Closes the nearest working valve on every side of the pump. No plan does better, as
@@ -52,6 +102,12 @@ spec fn is_cut_off(system: System, closed: [Int], it: Junction) -> Bool {
   system.junctions.has(it)
     and it.kind is :essential | :equipment
     and not is_supplied(system, closed, it.id)
+}
+
+pub spec fn is_kept(design: Design, it: Junction) -> Bool {
+  design.standard == :double_block
+    and it.kind is :essential | :equipment
+    and is_supplied(design.system, design.answer.shut_valves(design.system), it.id)
 }
 
 // The zone is the pump, and whatever no valve can part from it.

@@ -1,9 +1,10 @@
+import ./plans { Plan }
 import ./sketches { DrawnValve, drawn_system, every_plan, every_route, sketch, spelled }
 
 // Returns the letters of what's cut off needlessly, and of what's cut off unavoidably.
 fn lost(words: Str, closed: [Int]) -> (Text, Text) {
   found = losses(sketch(words), closed)
-  (spelled(found.needless.map(it => it.id)), spelled(found.unavoidable.map(it => it.id)))
+  (spelled(found.needless.map(it => it.id)), spelled(found.rest.map(it => it.id)))
 }
 
 test "equipment that only the pump feeds can't be kept" {
@@ -20,6 +21,23 @@ test "a stuck valve takes more equipment out with the pump" {
 
 test "equipment that can be fed round the other way isn't unavoidable" {
   expect lost("S-P P-X X-B B-S", [1, 2, 4]) == ("X", "")
+}
+
+test "beside an answer, a loss is needless just when the answer avoids it" {
+  system = sketch("S-A A-B B-P B-U P-V B-Z A-Y S-X")
+  design = Design {
+    title: "Sketch",
+    system,
+    standard: :double_block,
+    answer: Plan { closed: [2, 3, 8], bleeds: [4, 5] },
+  }
+
+  expect spelled(kept_by_answer(design)) == "Y"
+  expect kept_by_answer(Design { ..design, standard: :single_block }).is_empty()
+
+  // X stays supplied, though the answer cuts it off.
+  found = losses_beside_answer(system, [1, 3], kept_by_answer(design))
+  expect (found.needless.map(it => it.name), found.rest.map(it => it.name)) == (["Y"], ["Z"])
 }
 
 test "a loss is needless just when some isolating plan avoids it" (drawn: List<DrawnValve>) {

@@ -1,6 +1,7 @@
 // Reading an exercise. authoring.stet changes them, and progress.stet lists them.
 import server/backend { User }
 import ../share/plans { Plan }
+import ../share/supply
 import ../share/system { Design }
 import ./access
 import ./roles { Role }
@@ -16,10 +17,15 @@ pub fn Version.of(id: Str, saved: state.Exercise) -> Version {
   Version { id, revision: saved.revision, status: saved.status }
 }
 
-pub data Exercise { version: Version, design: Design }
+// `kept` has the ids of the equipment that the instructor's answer keeps supplied.
+pub data Exercise { version: Version, design: Design, kept: List<Int> }
 
 pub fn Exercise.of(user: User, id: Str, saved: state.Exercise) -> Exercise {
-  Exercise { version: Version.of(id, saved), design: access.design(user, saved) }
+  Exercise {
+    version: Version.of(id, saved),
+    design: access.design(user, saved),
+    kept: supply.kept_by_answer(saved.design),
+  }
 }
 
 export query one(user: User, db: State, id: Text) -> Exercise {
@@ -29,6 +35,7 @@ export query one(user: User, db: State, id: Text) -> Exercise {
       and result.design == Design { ..saved.design, answer: result.design.answer }
       and result.design.answer
         == (if user.role < Role.instructor.rank() { Plan {} } else { saved.design.answer })
+      and result.kept == supply.kept_by_answer(saved.design)
       and result.version == Version { id, revision: saved.revision, status: saved.status }
   }
 

@@ -1,13 +1,16 @@
 // An instructor runs an exercise from its screen.
 import test_tabs { css }
 import server/scenarios { becomes_true }
+import ../share/plans { Plan }
 import ../share/system { Design }
 import ./account { joined, signed_in }
 import ./attempts { attempted }
 import ./authoring { opened }
+import ./bleeds { bleed }
 import ./main { play }
 import ./planning { valve }
 import ./samples
+import ./verdicts { losses, needless, shared }
 
 with scenarios, test_tabs
 
@@ -46,6 +49,36 @@ test "an instructor tries plans without locking the exercise" {
     expect tab.texts(css(".routes li"))
       == ["Accumulator → V11 → Crane engine → V10 → D → V8 → Transfer pump"]
     expect admin.send(Server.attempts.at_exercise(id)).is_empty()
+  })
+}
+
+test "a trial has bleeds too, and can show the answer" {
+  play(() => {
+    admin = signed_in("admin")
+    tab = admin.open_tab("/exercises/{opened(admin, samples.export_line())}")
+    tab.click("Show the answer")
+    expect tab.is_visible("This plan passes")
+      and losses(tab) == [needless, shared, "Sampler", "Gauge"]
+    expect tab.texts(css(".valve[aria-checked=true] .tag"))
+      == ["V2", "V3", "V4", "V5", "BL1", "BL2", "BL3"]
+    for target in [bleed("BL3"), valve("V9")] { tab.click(target) }
+    expect tab.is_visible("Not bled") and tab.texts(css(".at-fault .tag")) == ["V4"]
+    expect losses(tab) == [needless, "Meter", shared, "Sampler", "Gauge"]
+    tab.click("Start again")
+    expect tab.texts(css(".valve.closed .tag")) == ["BL1", "BL2", "BL3"]
+  })
+}
+
+test "while a draft's answer fails, a trial just lists what's cut off" {
+  play(() => {
+    (admin, design) = (signed_in("admin"), Design { ..samples.export_line(), answer: Plan {} })
+    tab = admin.open_tab("/exercises/{admin.send(Server.authoring.create(design))}")
+    expect tab.texts(css(".problems li"))
+      == ["The answer has to pass, but its result is “Pump still live”."]
+    for tag in ["V2", "V3", "V4", "V6"] { tab.click(valve(tag)) }
+    for tag in ["BL1", "BL2", "BL3"] { tab.click(bleed(tag)) }
+    expect tab.is_visible("This plan passes") and tab.count(css(".needless")) == 0
+    expect losses(tab) == ["Cut off", "Sampler", "Meter", "Gauge"]
   })
 }
 

@@ -32,6 +32,11 @@ fn junctions(tab: BrowserTab, pressure: Str) -> List<Text> {
   tab.texts(css(".junction:has([aria-label='{pressure}']) .name"))
 }
 
+// Returns the headings of the lists of equipment that's cut off, each with its list.
+pub fn losses(tab: BrowserTab) -> List<Text> { tab.texts(css("[class$=-losses] :is(h3, li)")) }
+
+pub const needless = "Cut off needlessly"
+pub const shared = "Also cut off by your instructor's plan"
 const supplied = "All essential equipment stays supplied."
 
 test "the instructor's plan passes, and so does another" {
@@ -45,11 +50,14 @@ test "the instructor's plan passes, and so does another" {
     expect junctions(tab, "Bled")
       == ["B", "Export pump", "C", "Sampler", "Gauge", "Vent 1", "Vent 2", "Vent 3"]
     expect junctions(tab, "Live") == ["Separator", "A", "D", "Pipeline", "Fuel skid", "Meter"]
-    expect marked(tab).is_empty()
+    expect marked(tab).is_empty() and losses(tab) == [needless, shared, "Sampler", "Gauge"]
 
     wider = class.submit([2, 3, 4, 6], all_bleeds, "Passed")
     expect junctions(wider, "Live") == ["Separator", "A", "Pipeline", "Fuel skid"]
     expect junctions(wider, "Bled").has("D")
+    expect losses(wider) == [needless, "Meter", shared, "Sampler", "Gauge"]
+    expect wider.texts(css(".junction.needless .name")) == ["Meter"]
+      and not wider.screen().contains("avoid")
   })
 }
 
@@ -127,7 +135,7 @@ test "lost supply is named whatever the result, but isn't counted as unsafe" {
     lost = "Fuel skid is essential, and would be cut off."
     tab = class.submit([1, 3, 4, 5], all_bleeds, "Essential supply lost")
     expect verdict(tab)[1].ends_with(lost)
-      and tab.texts(css(".needless-losses li"))[0] == "Fuel skid (essential)"
+      and losses(tab) == [needless, "Fuel skid (essential)", shared, "Sampler", "Gauge"]
     expect verdict(class.submit([1, 3, 4, 5], [], "Not bled"))
       == trapped("in Export pump, and behind V3 and V4", supply: lost)
     expect class.admin.open_tab("/exercises/{class.id}").texts(css(".stats dd"))

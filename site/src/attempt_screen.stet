@@ -31,7 +31,7 @@ view AttemptScreen(
   live exercise = await Server.exercises.one(exercise_id)
   live is_instructor = await Server.account.is_instructor()
   live system = @exercise.design.system
-  live found = Findings.of(@system, @attempt.standard, plan_of(@attempt))
+  live found = Findings.of(@system, @attempt.standard, plan_of(@attempt), kept: @exercise.kept)
   var picked_route: Int? = none
 
   <title>"{@attempt.exercise_title}, attempt {number}"</title>

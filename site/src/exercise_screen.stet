@@ -42,12 +42,7 @@ view ExerciseScreen(id: Text, revise: Int? = none) at "/exercises/{id}" in Shell
     </header>
     <Job design={@exercise.design}/>
     if @is_instructor {
-      <Teaching
-        system={@exercise.design.system}
-        attempts={@attempts}
-        emails={@emails}
-        tally={@tally}
-      />
+      <Teaching exercise={@exercise} attempts={@attempts} emails={@emails} tally={@tally}/>
     } else {
       <Practice exercise={@exercise} attempts={@attempts} revise={revise}/>
     }

@@ -23,7 +23,13 @@ pub data Findings {
   hazards: Hazards,       // likewise empty
 }
 
-pub fn Findings.of(system: System, standard: Standard, plan: Plan) -> Findings {
+// `kept` is the equipment that the instructor's answer keeps supplied, if there's one that passes.
+pub fn Findings.of(
+  system: System,
+  standard: Standard,
+  plan: Plan,
+  kept: List<Int>? = none,
+) -> Findings {
   spec closed = plan.shut_valves(system)
 
   // The verdict and the routes that are shown beside it never disagree.
@@ -49,7 +55,11 @@ pub fn Findings.of(system: System, standard: Standard, plan: Plan) -> Findings {
     result.live.has(id) == marking.is_supplied(system, closed, id)
   }
 
-  claim identical(result.losses, supply.losses(system, closed))
+  claim if standard == :single_block { identical(result.losses, supply.losses(system, closed)) }
+  claim if standard == :double_block {
+    identical(result.losses, supply.losses_beside_answer(system, closed, kept))
+  }
+
   claim if standard == :double_block { result.hazards.are_those_of(system, closed) }
   claim if standard == :double_block {
     every id: Int {
@@ -71,7 +81,10 @@ pub fn Findings.of(system: System, standard: Standard, plan: Plan) -> Findings {
     routes: trace.routes.map(ids => route_through(open, ids)),
     has_more_routes: trace.has_more,
     inflow: Inflow.of(system, shut),
-    losses: supply.losses(system, shut),
+    losses: match standard {
+      :single_block => supply.losses(system, shut)
+      :double_block => supply.losses_beside_answer(system, shut, kept)
+    },
     pressures: if standard == :double_block { Pressures.of(system, shut) } else { none },
     hazards: if standard == :double_block { Hazards.of(system, shut) } else { Hazards {} },
   }

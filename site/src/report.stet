@@ -99,22 +99,52 @@ view RouteText(system: System, route: Route) {
 pub view LossList(findings: Findings) {
   live losses = findings.losses
 
-  <section class="needless-losses">
-    <h3>"Cut off needlessly"</h3>
-    if @losses.needless.is_empty() {
+  match @losses.yardstick {
+    :best_plan => {
+      <LossSection
+        class="needless-losses"
+        heading="Cut off needlessly"
+        equipment={@losses.needless}
+        note="There is a way to isolate the pump that avoids this."
+      />
+      if not @losses.rest.is_empty() {
+        <LossSection
+          class="unavoidable-losses"
+          heading="Cut off unavoidably"
+          equipment={@losses.rest}
+          note="No way of isolating the pump avoids this."
+        />
+      }
+    }
+    :answer => {
+      <LossSection
+        class="needless-losses"
+        heading="Cut off needlessly"
+        equipment={@losses.needless}
+        note="Your instructor's plan keeps this supplied."
+      />
+      if not @losses.rest.is_empty() {
+        <LossSection
+          class="shared-losses"
+          heading="Also cut off by your instructor's plan"
+          equipment={@losses.rest}
+        />
+      }
+    }
+    :nothing => <LossSection class="all-losses" heading="Cut off" equipment={@losses.rest}/>
+  }
+}
+
+view LossSection(heading: Str, equipment: [Junction], note: Str? = none, ...section) {
+  <section ...>
+    <h3>{heading}</h3>
+    if equipment.is_empty() {
       <p class="muted">"Nothing."</p>
     } else {
-      <EquipmentList equipment={@losses.needless}/>
-      <p class="muted">"There is a way to isolate the pump that avoids this."</p>
+      <EquipmentList equipment={equipment}/>
+      if note is some(words) { <p class="muted">{words}</p> }
     }
   </section>
-  if not @losses.unavoidable.is_empty() {
-    <section class="unavoidable-losses">
-      <h3>"Cut off unavoidably"</h3>
-      <EquipmentList equipment={@losses.unavoidable}/>
-      <p class="muted">"No way of isolating the pump avoids this."</p>
-    </section>
-  }
 }
 
 view EquipmentList(equipment: [Junction]) {

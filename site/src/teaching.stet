@@ -2,9 +2,9 @@
 import widgets/tabs
 import ../../share/plans { Plan }
 import ../../share/problems
-import ../../share/supply
-import ../../share/system { System }
+import ../../share/system { Design }
 import ../../src/attempts { Attempt }
+import ../../src/exercises { Exercise }
 import ../../src/progress { Tally }
 import ./attempt_table { AttemptTable }
 import ./diagram { Diagram }
@@ -16,7 +16,12 @@ table Tab  | label: Str {
   trial    | "Try a plan"
 }
 
-pub view Teaching(system: System, attempts: List<Attempt>, emails: Map<Text, Text>, tally: Tally) {
+pub view Teaching(
+  exercise: Exercise,
+  attempts: List<Attempt>,
+  emails: Map<Text, Text>,
+  tally: Tally,
+) {
   var tab: Tab = if attempts.is_empty() { :trial } else { :attempts }
 
   <tabs.Tabs
@@ -31,7 +36,7 @@ pub view Teaching(system: System, attempts: List<Attempt>, emails: Map<Text, Tex
   <tabs.Panel id="teaching" class="stack">
     match @tab {
       :attempts => <Results attempts={attempts} emails={emails} tally={tally}/>
-      :trial => <Trial system={system}/>
+      :trial => <Trial design={exercise.design} kept={exercise.kept}/>
     }
   </tabs.Panel>
 }
@@ -51,14 +56,19 @@ view Results(attempts: List<Attempt>, emails: Map<Text, Text>, tally: Tally) {
 }
 
 // Nothing here is saved, so it doesn't lock the exercise.
-view Trial(system: System) {
-  live unfinished = problems.problems(system)
+view Trial(design: Design, kept: List<Int>) {
+  live unfinished = problems.problems(design.system, design.standard, design.answer)
 
-  if @unfinished.is_empty() {
-    <LivePlan system={system}/>
+  // If it's only the answer that's wrong, plans can still be tried, but not compared with that.
+  if @unfinished.is_empty() or problems.system_problems(design.system, design.standard).is_empty() {
+    <LivePlan
+      design={design}
+      kept={if @unfinished.is_empty() { copy kept } else { none }}
+      unfinished={@unfinished}
+    />
   } else {
     <div class="workspace">
-      <Diagram system={system}/>
+      <Diagram system={design.system}/>
       <aside class="card panel"><ProblemList problems={@unfinished}/></aside>
     </div>
   }
@@ -73,11 +83,13 @@ pub view ProblemList(problems: [Text]) {
   </section>
 }
 
-view LivePlan(system: System) {
+view LivePlan(design: Design, kept: List<Int>?, unfinished: [Text]) {
   var ticked = Plan {}
   var picked_route: Int? = none
-  live plan = @ticked.within(system)
-  live found = Findings.of(system, :single_block, @plan)
+  live system = design.system
+  live plan = @ticked.within(@system)
+  live found = Findings.of(@system, design.standard, @plan, kept: kept)
+  live has_bleeds = design.standard == :double_block
 
   task forget_route {
     restart on @plan
@@ -87,7 +99,7 @@ view LivePlan(system: System) {
 
   <div class="workspace">
     <Diagram
-      system={system}
+      system={@system}
       plan={@plan}
       findings={@found}
       picked_route={@picked_route}
@@ -96,17 +108,24 @@ view LivePlan(system: System) {
     />
     <aside class="card panel">
       <section>
-        <Verdict system={system} findings={@found}/>
-        <p class="muted">"Click valves to close them. Nothing is saved."</p>
+        <Verdict system={@system} findings={@found}/>
+        <p class="muted">
+          "Click valves to close them"
+          if @has_bleeds { ", and bleeds to open them" }
+          ". Nothing is saved."
+        </p>
         <div class="row">
-          <button class="small" on.click={@ticked = Plan { closed: supply.tightest_plan(system) }}>
-            "Show a solution"
+          <button class="small" on.click={@ticked = problems.solution(design)}>
+            if @has_bleeds { "Show the answer" } else { "Show a solution" }
           </button>
-          <button class="small ghost" on.click={@ticked = Plan {}}>"Open all valves"</button>
+          <button class="small ghost" on.click={@ticked = Plan {}}>
+            if @has_bleeds { "Start again" } else { "Open all valves" }
+          </button>
         </div>
       </section>
-      <RouteList system={system} findings={@found} picked={edit @picked_route}/>
+      <RouteList system={@system} findings={@found} picked={edit @picked_route}/>
       <LossList findings={@found}/>
+      if not unfinished.is_empty() { <ProblemList problems={unfinished}/> }
     </aside>
   </div>
 }
