@@ -10,10 +10,13 @@ pub data Plan { closed: List<Int> = [], bleeds: List<Int> = [] }
 pub fn Plan.shut_valves(self, system: System) -> List<Int> {
   claim every valve in system.valves {
     result.has(valve.id)
-      == (@closed.has(valve.id) or (system.is_bleed(valve) and not @bleeds.has(valve.id)))
+      == (@closed.has(valve.id)
+        or (system.is_bleed(valve) and not valve.is_stuck_open and not @bleeds.has(valve.id)))
   }
 
-  unopened = system.valves.filter(valve => system.is_bleed(valve) and not @bleeds.has(valve.id))
+  unopened = system.valves.filter(
+    valve => system.is_bleed(valve) and not valve.is_stuck_open and not @bleeds.has(valve.id)
+  )
   @closed + unopened.map(valve => valve.id)
 }
 

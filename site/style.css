@@ -85,12 +85,13 @@ form .panel :not(.row) > button + button { margin-inline-start: .5rem }
 .comment p { margin: 0 }
 
 /* The editor. */
-.design-fields { display: grid; grid-template-columns: minmax(0, 1fr) minmax(0, 2fr); align-items: start; max-width: none }
-.design-fields > :nth-child(n + 3) { grid-column: 1 / -1 }
+.design-fields { display: grid; grid-template-columns: minmax(0, 1fr) 14rem minmax(0, 2fr); align-items: start; max-width: none }
+.design-fields > :nth-child(n + 4) { grid-column: 1 / -1 }
 .design-fields textarea { min-height: 2.25rem }
-@media (max-width: 40rem) { .design-fields { grid-template-columns: minmax(0, 1fr) } }
+@media (max-width: 48rem) { .design-fields { grid-template-columns: minmax(0, 1fr) } }
 .tool-bar { --gap: .15rem; padding: .4rem; border-bottom: 1px solid var(--border); background: var(--card) }
-.toolbox { display: flex; flex-wrap: wrap; gap: .15rem }
+.diagram .diagram { border: 0; border-radius: 0; box-shadow: none }
+.toolbox { display: contents }
 .toolbox button { padding-inline: .5rem }
 .toolbox [aria-pressed=true] { background: color-mix(in srgb, var(--primary) 14%, var(--card)); box-shadow: inset 0 0 0 1px var(--primary) }
 .part-buttons { --gap: .25rem }

@@ -14,21 +14,21 @@ import ./progress
 
 with scenarios, test_tabs
 
-fn junction(name: Str) -> Text { css(".junction[aria-label='{name}']") }
+pub fn junction(name: Str) -> Text { css(".junction[aria-label='{name}']") }
 
-fn place(tab: BrowserTab, tool: Str, column: Int, row: Int, name: Str) {
+pub fn place(tab: BrowserTab, tool: Str, column: Int, row: Int, name: Str) {
   tab.click(css(".toolbox button", text: tool))
   tab.click("Column {column}, row {row}")
   tab.type("Name", name)
 }
 
-fn join(tab: BrowserTab, from: Str, to: Str) {
+pub fn join(tab: BrowserTab, from: Str, to: Str) {
   tab.click("Valve")
   tab.click(junction(from))
   tab.click(junction(to))
 }
 
-fn saved(instructor: TestClient, id: Str) -> Design {
+pub fn saved(instructor: TestClient, id: Str) -> Design {
   instructor.send(Server.exercises.one(id)).design
 }
 

@@ -1,15 +1,20 @@
-// Builds a system: the tools, the grid, the selected part's fields, and what's still wrong.
+// Builds a system and its answer: the tools, the grid, the selected part's fields, and what's still
+// wrong.
 import icons { Icon }
 import extra/undo
 import widgets/shortcuts
 import ../../share/courses { course_of }
+import ../../share/plans { Plan }
 import ../../share/problems
 import ../../share/supply
-import ../../share/system { System }
+import ../../share/system { Standard, System }
 import ./building { Change, Part }
-import ./canvas { Canvas, Tool, Toolbox }
-import ./findings { in_words }
+import ./canvas { Canvas, Tool, Toolbox, hint }
+import ./checklists { Checklists }
+import ./diagram { Diagram }
+import ./findings { Findings, in_words }
 import ./inspector { Inspector }
+import ./report { Verdict }
 import ./teaching { ProblemList }
 
 type Command = undo | redo | remove | deselect
@@ -21,31 +26,55 @@ const commands: List<shortcuts.Command<Command>> = [
   shortcuts.Command { id: Command.deselect, label: "Put the tool down", keys: "escape" },
 ]
 
-pub view Builder(system: System, on.change: System) {
+// These are undone together, since a change to the system can drop a valve from the answer.
+pub data Work { system: System, answer: Plan }
+
+pub view Builder(system: System, standard: Standard, answer: Plan, on.change: Work) {
   var tool: Tool = if system.junctions.is_empty() { :place(:source) } else { :select }
   var selected: Part? = none
-  var history = undo.History<System>.new()
+  var history = undo.History<Work>.new()
   var last_typed_in: Part? = none
   var listener = shortcuts.Listener()
+  live work = Work { system, answer: answer.within(system) }
+  live has_answer = standard == :double_block
+  live is_answering = @has_answer and @tool == :answer
+
+  // The answer's result means nothing until there's a source and a pump.
+  live found = if @has_answer and problems.missing_parts(system).is_empty() {
+    some(Findings.of(system, standard, @work.answer))
+  } else {
+    none
+  }
+
+  task put_answer_down {
+    restart on standard
+
+    if @tool == :answer { @tool = :select }
+  }
 
   fn make(change: Change) {
     next = building.changed(system, change)
-    if next == system { return }
+    go_to(Work { answer: @work.answer.within(next), system: next }, typing_target(change))
+  }
+
+  fn set_answer(next: Plan) { go_to(Work { system, answer: next.within(system) }, none) }
+
+  fn go_to(next: Work, typed_in: Part?) {
+    if next == @work { return }
 
     // All the letters of a name are undone together.
-    typed_in = typing_target(change)
-    if typed_in is none or typed_in != @last_typed_in { @history.record(system) }
+    if typed_in is none or typed_in != @last_typed_in { @history.record(@work) }
     @last_typed_in = typed_in
     on.change(next)
   }
 
   fn run(command: Command) {
-    var restored = copy system
+    var restored = copy @work
     @last_typed_in = none
     match command {
       :undo => if @history.undo(edit restored) { on.change(restored) }
       :redo => if @history.redo(edit restored) { on.change(restored) }
-      :remove => if @selected is some(part) { make(:remove(part)) }
+      :remove => if not @is_answering and @selected is some(part) { make(:remove(part)) }
       :deselect => (@tool, @selected) = (:select, none)
     }
   }
@@ -56,7 +85,7 @@ pub view Builder(system: System, on.change: System) {
   >
     <div class="card diagram">
       <div class="row tool-bar">
-        <Toolbox tool={edit @tool}/>
+        <Toolbox tool={edit @tool} has_answer={@has_answer}/>
         <button
           class="ghost icon end"
           aria-label="Undo"
@@ -74,11 +103,43 @@ pub view Builder(system: System, on.change: System) {
           <Icon name={icons.redo_2}/>
         </button>
       </div>
-      <Canvas system={system} tool={@tool} selected={edit @selected} on.change={make(value)}/>
+      if @is_answering {
+        <Diagram
+          system={system}
+          plan={@work.answer}
+          findings={@found}
+          is_tickable={true}
+          on.change={set_answer(value)}
+        />
+        <p class="legend" role="status">{hint(:answer, false)}</p>
+      } else {
+        shown = if @has_answer { @work.answer } else { Plan {} }
+        <Canvas
+          system={system}
+          closed={shown.shut_valves(system)}
+          tool={@tool}
+          selected={edit @selected}
+          on.change={make(value)}
+        />
+      }
     </div>
     <aside class="card panel">
-      <Inspector system={system} selected={@selected} on.change={make(value)}/>
-      <Readiness system={system}/>
+      if not @is_answering {
+        <Inspector system={system} selected={@selected} on.change={make(value)}/>
+      }
+      if @found is some(found) {
+        <section class="answer">
+          <h3>"Your answer"</h3>
+          <Verdict system={system} findings={found}/>
+          if not @is_answering {
+            <p class="muted">"To change it, choose Answer in the tools."</p>
+          }
+        </section>
+      }
+      if @is_answering {
+        <Checklists system={system} plan={@work.answer} on.change={set_answer(value)}/>
+      }
+      <Readiness system={system} standard={standard} answer={@work.answer}/>
       <LooseValves system={system} on.change={make(value)}/>
     </aside>
   </div>
@@ -92,14 +153,16 @@ fn typing_target(change: Change) -> Part? {
   }
 }
 
-view Readiness(system: System) {
-  live unfinished = problems.problems(system)
+view Readiness(system: System, standard: Standard, answer: Plan) {
+  live unfinished = problems.problems(system, standard, answer)
 
   if @unfinished.is_empty() {
-    tags = supply.tightest_plan(system).filter_map(id => system.valve(id)?.tag)
     <section class="ready">
       <h3 class="status success">"Ready for trainees"</h3>
-      <p>"One plan that passes closes {in_words(tags)}."</p>
+      if standard == :single_block {
+        tags = supply.tightest_plan(system).filter_map(id => system.valve(id)?.tag)
+        <p>"One plan that passes closes {in_words(tags)}."</p>
+      }
     </section>
   } else {
     <ProblemList problems={@unfinished}/>

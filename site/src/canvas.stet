@@ -8,9 +8,10 @@ import ./geometry { far_corner, grid_up_to, placed_at, writing_of }
 import ./legend { KindIcon, Swatch }
 import ./symbols { Bowtie, JunctionSymbol, ValveSymbol }
 
-pub type Tool = select | place(Kind) | join
+// With `answer`, a marked drawing takes the grid's place.
+pub type Tool = select | place(Kind) | join | answer
 
-pub view Toolbox(edit tool: Tool) {
+pub view Toolbox(edit tool: Tool, has_answer: Bool) {
   <div class="toolbox" role="group" aria-label="Tools">
     <ToolButton tool={:select} chosen={edit @tool}>
       <Icon name={icons.mouse_pointer_2}/>"Select"
@@ -19,6 +20,11 @@ pub view Toolbox(edit tool: Tool) {
     for kind in Kind.all {
       <ToolButton tool={:place(kind)} chosen={edit @tool}>
         <KindIcon kind={kind}/>{tool_name(kind)}
+      </ToolButton>
+    }
+    if has_answer {
+      <ToolButton tool={:answer} chosen={edit @tool}>
+        <Icon name={icons.list_checks}/>"Answer"
       </ToolButton>
     }
   </div>
@@ -39,7 +45,13 @@ view ToolButton(tool: Tool, edit chosen: Tool, children: view()) {
   </button>
 }
 
-pub view Canvas(system: System, tool: Tool, edit selected: Part?, on.change: Change) {
+pub view Canvas(
+  system: System,
+  closed: [Int],
+  tool: Tool,
+  edit selected: Part?,
+  on.change: Change,
+) {
   var held: Int? = none     // The junction that's being dragged.
   var joining: Int? = none  // The first of the two junctions that a new valve will join.
   live corner = far_corner(system)
@@ -102,7 +114,7 @@ pub view Canvas(system: System, tool: Tool, edit selected: Part?, on.change: Cha
       <ValveSymbol
         valve={valve}
         course={course}
-        is_closed={false}
+        is_closed={closed.has(valve.id)}
         role="button"
         tabindex="0"
         aria-label={valve.tag}
@@ -128,11 +140,12 @@ pub view Canvas(system: System, tool: Tool, edit selected: Part?, on.change: Cha
   <p class="legend" role="status">{hint(tool, @joining is not none)}</p>
 }
 
-table hint(tool: Tool, has_first: Bool) -> Str {
+pub table hint(tool: Tool, has_first: Bool) -> Str {
   :select   | _     => "Click a junction or a valve to change it. Drag a junction to move it."
   :place(_) | _     => "Click a free spot to put one there. The grid grows as you fill it."
   :join     | false => "Click the first of the two junctions that the valve joins."
   :join     | true  => "Now click the second junction."
+  :answer   | _     => "Click the valves that your answer closes, and the bleeds that it opens."
 }
 
 fn free_spots(system: System, corner: Spot) -> List<Spot> {

@@ -3,6 +3,7 @@ import drafts
 import editing { Draft }
 import form_state
 import router
+import ../../share/system { Standard }
 import ../../src/authoring
 import ../../src/exercises { Exercise }
 import ./builder { Builder }
@@ -91,6 +92,12 @@ view Editor(id: Text, exercise: Exercise, is_attempted: Bool, is_deleted: Bool) 
       }
     >
       <Field label="Title" value={edit @draft.title} required/>
+      <label>
+        "Standard"
+        <select value={edit @draft.standard}>
+          for standard in Standard.all { <option value={standard.name}>{standard.label}</option> }
+        </select>
+      </label>
       <div>
         <label>
           "Brief"
@@ -106,7 +113,12 @@ view Editor(id: Text, exercise: Exercise, is_attempted: Bool, is_deleted: Bool) 
     <Builder
       key={exercise.version.revision}
       system={@draft.system.value() else panic("any merge of two systems is a system")}
-      on.change={@draft.system.set(value)}
+      standard={@draft.standard.value() else panic("one is always chosen")}
+      answer={@draft.answer.value() else panic("any ids fit")}
+      on.change={
+        @draft.system.set(value.system)
+        @draft.answer.set(value.answer)
+      }
     />
   </main>
 }

@@ -1,0 +1,167 @@
+// An instructor gives the answer to a double block and bleed exercise, in the editor.
+import test_tabs { BrowserTab, css }
+import server/scenarios { TestClient, becomes_true, wait }
+import ../share/plans { Plan }
+import ./account { joined, signed_in }
+import ./attempts { all_bleeds, attempted, bl1, bl3 }
+import ./authoring { change_design, opened }
+import ./bleeds { bleed, ticks }
+import ./editor { join, junction, place, saved }
+import ./main { play }
+import ./planning { valve }
+import ./results { address_of }
+import ./samples
+import ./verdicts { losses, needless, shared }
+
+with scenarios, test_tabs
+
+const stuck = "Stuck open, so it can't be closed"
+
+fn result(tab: BrowserTab) -> List<Text> { tab.texts(css(".answer h2")) }
+
+fn editing_a_draft(instructor: TestClient) -> (Text, BrowserTab) {
+  id = instructor.send(Server.authoring.create(samples.export_line()))
+  (id, instructor.open_tab("/exercises/{id}/edit"))
+}
+
+test "an instructor builds an exercise and its answer from nothing, and sees each result" {
+  play(() => {
+    tab = signed_in("admin").open_tab("/")
+    tab.click("New exercise")
+    tab.type("Title", "Gas line")
+    tab.click("Start building")
+    expect tab.value("Standard") == "single_block" and not tab.is_visible("Answer")
+    tab.type("Standard", "double_block")
+    expect result(tab).is_empty()
+    place(tab, "Source", 1, 2, "Well")
+    place(tab, "Junction", 2, 2, "Tee")
+    place(tab, "Pump", 3, 2, "Blower")
+    place(tab, "Vent", 2, 1, "Stack")
+    place(tab, "Vent", 3, 1, "Drain")
+    for (from, to) in [("Well", "Tee"), ("Tee", "Blower"), ("Tee", "Stack"), ("Drain", "Blower")] {
+      join(tab, from, to)
+    }
+
+    expect result(tab) == ["Not safe to start work"]
+
+    tab.click("Answer")
+    steps: List<(Text, Text)> = [
+      (valve("V2"), "Single barrier"),
+      (bleed("BL1"), "Bleed under pressure"),
+      ("V1 Well – Tee", "Not bled"),
+      ("BL2 Drain – Blower", "This plan passes"),
+    ]
+
+    for (target, headline) in steps {
+      expect not tab.is_visible("Ready for trainees")
+      tab.click(target)
+      expect result(tab) == [headline]
+    }
+
+    expect tab.is_visible("Ready for trainees")
+    tab.click("Save")
+    tab.click("Open to trainees")
+    expect tab.texts(css("hgroup :is(.standard, .badge)")) == ["Double block and bleed", "Open"]
+  })
+}
+
+test "in a copy, a valve that sticks leaves the answer, and another takes its place" {
+  play(() => {
+    (admin, ann) = (signed_in("admin"), joined("ann"))
+    original = opened(admin, samples.export_line())
+    _ = attempted(ann, original, [])
+    tab = admin.open_tab("/exercises/{original}")
+    tab.click("Make a copy")
+    id = Text(tab.address().cut_last('/').1 else never)
+    tab.click("Edit")
+    tab.click(valve("V5"))
+    tab.click(stuck)
+    expect result(tab) == ["Bleed under pressure"]
+      and tab.texts(css(".closed .tag")) == ["V2", "V3", "V4"]
+    tab.click("Save")
+    tab.click("Open to trainees")
+    expect tab.has_text(css("body"), "isn't ready for trainees. The answer has to pass")
+
+    tab.click("Edit")
+    tab.click("Answer")
+    tab.click(valve("V6"))
+    tab.click("Save")
+    tab.click("Open to trainees")
+    marked = ann.open_tab(address_of(attempted(ann, id, [2, 3, 4, 6], all_bleeds)))
+    expect marked.is_visible("This plan passes")
+    expect losses(marked) == [needless, shared, "Sampler", "Meter", "Gauge"]
+  })
+}
+
+test "a valve that drops out of the answer stays out, unless that's undone" {
+  play(() => {
+    admin = signed_in("admin")
+    (id, tab) = editing_a_draft(admin)
+    tab.click(valve("V5"))
+    for _ in 0..2 { tab.click(stuck) }
+    for (name, kinds) in [("Vent 2", ["plain", "vent"]), ("A", ["vent", "plain"])] {
+      tab.click(junction(name))
+      for kind in kinds { tab.type("Kind", kind) }
+    }
+
+    tab.click(valve("V3"))
+    tab.click("Remove")
+    tab.click("Answer")
+    expect ticks(tab) == (["V4"], ["BL1", "BL3"])
+    tab.click(valve("V6"))
+    for _ in 0..8 { tab.click("Undo") }
+    expect ticks(tab) == (["V2", "V3", "V4", "V5"], ["BL1", "BL2", "BL3"])
+    for _ in 0..8 { tab.click("Redo") }
+    tab.click("Save")
+    expect saved(admin, id).answer == Plan { closed: [4, 6], bleeds: [bl1, bl3] }
+  })
+}
+
+test "an unsaved standard and answer outlast a reload, and the answer outlasts single block" {
+  play(() => {
+    (_, tab) = editing_a_draft(signed_in("admin"))
+    tab.click("Answer")
+    tab.click(valve("V8"))
+    tab.type("Standard", "single_block")
+    expect result(tab).is_empty() and tab.count(css(".canvas")) == 1
+    tab.set_allowed(:dialogs, true)
+    tab.reload()
+    expect tab.has_text(css(".problems"), "A single block exercise can't have a vent.")
+    tab.type("Standard", "double_block")
+    tab.click("Answer")
+    expect ticks(tab).0 == ["V2", "V3", "V4", "V5", "V8"]
+  })
+}
+
+test "a valve that a colleague makes stick drops out of the answer that's being edited" {
+  play(() => {
+    admin = signed_in("admin")
+    (id, tab) = editing_a_draft(admin)
+    tab.click("Answer")
+    for tag in ["V8", "V9"] { tab.click(valve(tag)) }
+    change_design(admin, id, it => { it.system.valves[7].is_stuck_open = true })
+    expect becomes_true(15s, () => tab.count(css(".stuck")) == 1)
+    expect tab.texts(css(".closed .tag")) == ["V2", "V3", "V4", "V5", "V9"]
+    wait(1s)
+
+    // The first press only points out the colleague's change.
+    for _ in 0..2 { tab.click("Save") }
+    expect saved(admin, id).answer.closed == [2, 3, 4, 5, 9]
+  })
+}
+
+test "an instructor is asked before their answer replaces a colleague's" {
+  play(() => {
+    admin = signed_in("admin")
+    (id, tab) = editing_a_draft(admin)
+    tab.click("Answer")
+    tab.click(valve("V8"))
+    change_design(admin, id, it => it.answer.closed.push(9))
+    wait(5s)
+    tab.click("Save")
+    expect saved(admin, id).answer.closed == [2, 3, 4, 5, 9]
+    tab.click("Keep mine")
+    tab.click("Save")
+    expect saved(admin, id).answer.closed == [2, 3, 4, 5, 8]
+  })
+}
