@@ -41,10 +41,10 @@ pub fn Hazards.of(system: System, closed: [Int]) -> Hazards {
 
   (open, pressures) = (open_valves(system, closed), Pressures.of(system, closed))
   job = flow.distances(open, system.ids_of(:pump))
-  live_vents = system.ids_of(:vent).filter(id => pressures.at(id) == :live)
+  live_vents = system.junctions.filter(it => it.kind == :vent and pressures.at(it.id) == :live)
   blocks = system.valves.filter(it => not open.has(it) and job.has(it.from) != job.has(it.to))
   Hazards {
-    live_bleeds: open.filter(it => live_vents.has(it.from) or live_vents.has(it.to)),
+    live_bleeds: open.filter(it => live_vents.any(vent => vent.id == it.from or vent.id == it.to)),
     live_blocks: blocks.filter(it => pressures.at(far_end(it, job)) == :live),
     shut_in_blocks: blocks.filter(it => pressures.at(far_end(it, job)) == :shut_in),
     shut_in_pumps: system.junctions.filter(

@@ -139,6 +139,32 @@ pub proof fn route_goes_on(open: [Valve], starts: [Int], from: Int, to: Int) {
   }
 }
 
+// If just one of `ids[0]` and `ids[last]` has a route, this finds a step between them at which that
+// changes. No open valve makes that step.
+pub spec fn step_across(open: [Valve], starts: [Int], ids: [Int], last: Int) -> Int {
+  require 0 <= last < ids.size
+    and has_route(open, starts, ids[0]) != has_route(open, starts, ids[last])
+  decreases last
+  claim 0 < result <= last and not are_joined(open, ids[result - 1], ids[result])
+  claim has_route(open, starts, ids[result - 1]) == has_route(open, starts, ids[0])
+  claim has_route(open, starts, ids[result]) == has_route(open, starts, ids[last])
+
+  (from, to) = (ids[last - 1], ids[last])
+  if has_route(open, starts, from) == has_route(open, starts, to) {
+    return step_across(open, starts, ids, last - 1)
+  }
+
+  proof joined_ends_agree(open, starts, from, to)
+  last
+}
+
+proof fn joined_ends_agree(open: [Valve], starts: [Int], a: Int, b: Int) {
+  claim if are_joined(open, a, b) { has_route(open, starts, a) == has_route(open, starts, b) }
+
+  if are_joined(open, a, b) and has_route(open, starts, a) { route_goes_on(open, starts, a, b) }
+  if are_joined(open, a, b) and has_route(open, starts, b) { route_goes_on(open, starts, b, a) }
+}
+
 proof fn routes_go_on(open: [Valve], starts: [Int], reached: Map<Int, Int>, junction: Int) {
   require every known, _ in reached { has_route(open, starts, known) }
   require is_next_to(open, reached, junction)

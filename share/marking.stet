@@ -1,6 +1,6 @@
 // Whether a plan passes. `closed` is the ids of all the valves that it leaves closed.
-import ./bleeding { Hazards, is_block, is_live_bleed, is_shut_in_pump }
-import ./flow { has_route }
+import ./bleeding { Hazards, is_block, is_in_job, is_live_bleed, is_shut_in_pump, pressure_at }
+import ./flow { Route, are_joined, has_route, is_route, leads_to }
 import ./plans { Plan }
 import ./system { Kind, Standard, System, Valve }
 
@@ -75,6 +75,12 @@ fn double_block_outcome(system: System, closed: [Int]) -> Outcome {
   claim result == first_that_applies(system, closed)
 
   (as_single_block, hazards) = (single_block_outcome(system, closed), Hazards.of(system, closed))
+  prove hazards.live_bleeds.is_empty() or is_live_bleed(system, closed, hazards.live_bleeds[0])
+  prove hazards.live_blocks.is_empty() or is_block(system, closed, hazards.live_blocks[0], :live)
+  prove hazards.shut_in_blocks.is_empty()
+    or is_block(system, closed, hazards.shut_in_blocks[0], :shut_in)
+  prove hazards.shut_in_pumps.is_empty()
+    or is_shut_in_pump(system, closed, hazards.shut_in_pumps[0])
   if as_single_block == :unsafe { return :unsafe }
   if not hazards.live_bleeds.is_empty() { return :live_bleed }
   if not hazards.live_blocks.is_empty() { return :single_barrier }
@@ -147,6 +153,92 @@ pub proof fn a_pass_has_a_barrier(system: System, closed: [Int]) {
     // The same goes for the other direction.
     if has_route(open, sources, valve.to) {
       flow.route_goes_on(open, sources, valve.to, valve.from)
+    }
+  }
+}
+
+// If a plan passes double block and bleed, the pump is bled, and every way to it from a source
+// crosses two closed valves with a bled junction between them. A way may use any of the valves.
+pub proof fn a_pass_has_two_barriers(system: System, plan: Plan, pump: Int, way: [Int]) {
+  require outcome(system, :double_block, plan) == :passed and system.ids_of(:pump).has(pump)
+  claim pressure_at(system, plan.shut_valves(system), pump) == :bled
+  claim if is_route(system.valves, system.ids_of(:source), way) and way[way.size - 1] == pump {
+    any second in 1..way.size {
+      any first in 1..second {
+        are_barriers(system, plan.shut_valves(system), way, first, second)
+      }
+    }
+  }
+
+  closed = plan.shut_valves(system)
+  (open, sources, pumps) =
+    (open_valves(system, closed), system.ids_of(:source), system.ids_of(:pump))
+  if not (is_route(system.valves, sources, way) and way[way.size - 1] == pump) { return }
+  flow.start_has_route(open, sources, way[0])
+  flow.start_has_route(open, pumps, pump)
+
+  // The way begins outside the job, so it enters that by a block. The block's far end is bled, so
+  // the way has left what's live before that.
+  job_is_dead(system, closed, way[0])
+  second = flow.step_across(open, pumps, way, way.size - 1)
+  job_is_dead(system, closed, way[second])
+  prove pressure_at(system, closed, way[second - 1]) == :bled
+  first = flow.step_across(open, sources, way, second - 1)
+  prove are_barriers(system, closed, way, first, second)
+}
+
+// No open valve makes either of those two steps, and the junction before the second is bled.
+// They're different valves, since only the first has a live end.
+pub spec fn are_barriers(
+  system: System,
+  closed: [Int],
+  way: [Int],
+  first: Int,
+  second: Int,
+) -> Bool {
+  0 < first < second < way.size
+    and not are_joined(open_valves(system, closed), way[first - 1], way[first])
+    and not are_joined(open_valves(system, closed), way[second - 1], way[second])
+    and pressure_at(system, closed, way[first - 1]) == :live
+    and pressure_at(system, closed, way[second - 1]) == :bled
+    and pressure_at(system, closed, way[second]) != :live
+}
+
+// The pump can only be bled through a bleed, so a plan that opens none doesn't pass.
+pub proof fn a_pass_opens_a_bleed(system: System, plan: Plan) {
+  require not system.ids_of(:pump).is_empty()
+  claim if outcome(system, :double_block, plan) == :passed {
+    any it in system.valves {
+      system.is_bleed(it) and (it.is_stuck_open or plan.bleeds.has(it.id))
+    }
+  }
+
+  if outcome(system, :double_block, plan) != :passed { return }
+  (open, vents, pump) =
+    (open_valves(system, plan.shut_valves(system)), system.ids_of(:vent), system.ids_of(:pump)[0])
+  a_pass_has_two_barriers(system, plan, pump, [])
+  prove not vents.has(pump)
+  prove every route: Route {
+    if leads_to(open, vents, route, pump) {
+      any it in open { system.is_bleed(it) }
+    }
+  } by {
+    prove route.ids.size > 1 and are_joined(open, route.ids[0], route.ids[1])
+  }
+}
+
+proof fn job_is_dead(system: System, closed: [Int], junction: Int) {
+  require isolates_pump(system, closed)
+  claim not (is_in_job(system, closed, junction) and is_supplied(system, closed, junction))
+
+  (open, sources, pumps) =
+    (open_valves(system, closed), system.ids_of(:source), system.ids_of(:pump))
+  prove every route: Route {
+    if leads_to(open, pumps, route, junction) { not has_route(open, sources, junction) }
+  } by {
+    if has_route(open, sources, junction) {
+      step = flow.step_across(open, sources, route.ids, route.ids.size - 1)
+      prove are_joined(open, route.ids[step - 1], route.ids[step])
     }
   }
 }

@@ -14,6 +14,9 @@ pub fn Plan.shut_valves(self, system: System) -> List<Int> {
         or (system.is_bleed(valve) and not valve.is_stuck_open and not @bleeds.has(valve.id)))
   }
 
+  claim terminates
+  claim never panics
+
   unopened = system.valves.filter(
     valve => system.is_bleed(valve) and not valve.is_stuck_open and not @bleeds.has(valve.id)
   )

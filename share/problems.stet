@@ -12,7 +12,10 @@ pub fn is_ready(design: Design) -> Bool {
     outcome(system, design.standard, solution(design)) == :passed
   }
 
-  claim if result { outcome(system, design.standard, Plan {}) != :passed }
+  claim if result {
+    if outcome(system, design.standard, Plan {}) returns idle { idle != :passed }
+  }
+
   claim if result and design.standard == :single_block {
     outcome(system, :single_block, Plan {}) == :unsafe
   }
@@ -21,7 +24,10 @@ pub fn is_ready(design: Design) -> Bool {
   claim terminates
   claim never panics
 
-  problems(design.system, design.standard, design.answer).is_empty()
+  if not problems(design.system, design.standard, design.answer).is_empty() { return false }
+  prove design.standard == :double_block or system.ids_of(:vent).is_empty()
+  proof marking.a_pass_opens_a_bleed(system, Plan {})
+  true
 }
 
 // A plan that passes, if the exercise is ready.
@@ -38,6 +44,19 @@ pub fn problems(
   standard: Standard = :single_block,
   answer: Plan = Plan {},
 ) -> List<Text> {
+  claim if result.is_empty() {
+    has_sound_vents(system, standard) and not system.ids_of(:pump).is_empty()
+  }
+
+  claim if result.is_empty() and standard == :double_block {
+    outcome(system, standard, answer) == :passed
+  }
+
+  claim if result.is_empty() and standard == :single_block {
+    single_block_outcome(system, tightest_plan(system)) == :passed
+      and single_block_outcome(system, []) == :unsafe
+  }
+
   found = system_problems(system, standard)
   if standard == :single_block or not found.is_empty() { return found }
   match outcome(system, standard, answer) {
@@ -48,7 +67,10 @@ pub fn problems(
 
 // The same, whatever the answer is.
 pub fn system_problems(system: System, standard: Standard) -> List<Text> {
-  claim if result.is_empty() { has_sound_vents(system, standard) }
+  claim if result.is_empty() {
+    has_sound_vents(system, standard) and not system.ids_of(:pump).is_empty()
+  }
+
   claim if result.is_empty() { single_block_outcome(system, []) == :unsafe }
   claim if result.is_empty() and standard == :single_block {
     single_block_outcome(system, tightest_plan(system)) == :passed
