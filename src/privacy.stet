@@ -1,30 +1,52 @@
-// Proves that nothing that a trainee asks for depends on anyone else's attempts or comments, or on
-// a draft. Each function makes one call on two States that look alike to the trainee, and compares
-// the answers. Nothing runs this code. Add a function for each export that reads those tables and
-// doesn't take `Staff`.
+// Proves that nothing that a trainee asks for depends on anyone else's attempts or comments, on a
+// draft, or on anything about an instructor's answer but which equipment it keeps supplied. Each
+// function makes one call on two States that look alike to the trainee, and compares the answers.
+// Nothing runs this code. Add a function for each export that reads those tables and doesn't take
+// `Staff`.
 import calls { Seen }
 import server/backend { Tx, User }
+import ../share/marking { is_supplied }
+import ../share/supply { is_kept }
+import ../share/system { Design }
 import ./access { attempt_entries, comment_entries, exercise_entries }
 import ./attempts { AttemptId, Reasoning, Ticks }
 import ./comments
 import ./exercises { Version }
 import ./progress
 import ./roles { Role }
-import ./state { Attempt, AttemptKey, CommentKey, State }
+import ./state { Attempt, AttemptKey, CommentKey, Exercise, State }
 
-// The two may differ in any number of drafts, and of other people's attempts and comments. This
-// doesn't ask access.stet who may see what, or a mistake there would change the rule too.
+// The two may differ in any number of drafts, and of other people's attempts and comments, and in
+// their answers. This doesn't ask access.stet who may see what, or a mistake there would change the
+// rule too.
 spec fn look_alike(a: State, b: State, user: User) -> Bool {
   user.role < Role.instructor.rank()
     and a.is_valid()
     and b.is_valid()
     and identical(a.names, b.names)
-    and (every id: Text { identical(a.published(id), b.published(id)) })
+    and (every id: Text {
+      differ_only_in_answer(a.exercises.row(id), b.exercises.row(id))
+    })
     and (every key: AttemptKey {
       if key.1 == user.id { identical(a.attempts.row(key), b.attempts.row(key)) }
     })
     and (every key: CommentKey {
       if key.1 == user.id { identical(a.comments.row(key), b.comments.row(key)) }
+    })
+}
+
+// To a trainee, a draft is the same as no exercise.
+spec fn differ_only_in_answer(a: Exercise?, b: Exercise?) -> Bool {
+  if (a is none or a?.status == :draft) and (b is none or b?.status == :draft) { return true }
+  x = a else return false
+  y = b else return false
+  system = x.design.system
+  identical(x, Exercise { ..y, design: Design { ..y.design, answer: x.design.answer } })
+    and (x.design.standard == :single_block or every it in system.junctions {
+      if it.kind is :essential | :equipment {
+        is_supplied(system, x.design.answer.shut_valves(system), it.id)
+          == is_supplied(system, y.design.answer.shut_valves(system), it.id)
+      }
     })
 }
 
@@ -40,6 +62,10 @@ fn answer<T, E>(call: fn() -> T fails E) -> Answer<T, E> {
 pub fn same_exercise(a: State, b: State, user: User, id: Text) -> ProofOnly<Bool> fails nothing {
   proved require look_alike(a, b, user)
   claim result
+
+  proof if a.published(id) is some(x) and b.published(id) is some(y) {
+    exercises_agree(user, id, x, y)
+  }
 
   from_a = answer(() => exercises.one(user, a, id))
   from_b = answer(() => exercises.one(user, b, id))
@@ -124,6 +150,17 @@ pub fn same_cards(a: State, b: State, user: User) -> ProofOnly<Bool> fails nothi
     tallies_agree(a, b, user, id)
   }
 
+  spec (in_a, in_b) = (exercise_entries(a, user), exercise_entries(b, user))
+  prove in_a.size == in_b.size
+  prove every i, (id, saved) in in_a {
+    in_b[i].0 == id
+      and if exercises.Exercise.of(user, id, saved) returns x {
+        if exercises.Exercise.of(user, id, in_b[i].1) returns y { identical(x, y) }
+      }
+  } by {
+    exercises_agree(user, id, saved, in_b[i].1)
+  }
+
   from_a = answer(() => progress.cards(user, a))
   from_b = answer(() => progress.cards(user, b))
   proof_only(identical(from_a, from_b))
@@ -144,6 +181,7 @@ pub fn same_submit(
 ) -> ProofOnly<Bool> fails nothing {
   proved require look_alike(a, b, user) and tx.user_id == user.id
   claim result
+  claim look_alike(a, b, user)
 
   // The new attempt's number counts these.
   earlier_in_a = a.attempts.keys_in(:under((seen.value.id, user.id)))
@@ -154,7 +192,7 @@ pub fn same_submit(
     answer(() => attempts.submit(user, edit a, edit tx, seen, closed, reasoning, bleeds: bleeds))
   from_b =
     answer(() => attempts.submit(user, edit b, edit tx, seen, closed, reasoning, bleeds: bleeds))
-  proof_only(identical(from_a, from_b) and look_alike(a, b, user))
+  proof_only(identical(from_a, from_b))
 }
 
 pub fn same_mark_read(
@@ -167,10 +205,11 @@ pub fn same_mark_read(
 ) -> ProofOnly<Bool> fails nothing {
   proved require look_alike(a, b, user) and tx.user_id == user.id
   claim result
+  claim look_alike(a, b, user)
 
   from_a = answer(() => comments.mark_read(user, edit a, edit tx, attempt, id))
   from_b = answer(() => comments.mark_read(user, edit b, edit tx, attempt, id))
-  proof_only(identical(from_a, from_b) and look_alike(a, b, user))
+  proof_only(identical(from_a, from_b))
 }
 
 pub fn same_delete(
@@ -183,17 +222,21 @@ pub fn same_delete(
 ) -> ProofOnly<Bool> fails nothing {
   proved require look_alike(a, b, user) and tx.user_id == user.id
   claim result
+  claim look_alike(a, b, user)
 
   from_a = answer(() => comments.delete(user, edit a, edit tx, attempt, id))
   from_b = answer(() => comments.delete(user, edit b, edit tx, attempt, id))
-  proof_only(identical(from_a, from_b) and look_alike(a, b, user))
+  proof_only(identical(from_a, from_b))
 }
 
 // ## Lemmas
 
 proof fn walks_agree(a: State, b: State, user: User) {
   require look_alike(a, b, user)
-  claim identical(exercise_entries(a, user), exercise_entries(b, user))
+  claim identical(
+    exercise_entries(a, user).map(it => it.0),
+    exercise_entries(b, user).map(it => it.0),
+  )
   claim every id: Text {
     identical(attempt_entries(a, id, user.id), attempt_entries(b, id, user.id))
   } by {
@@ -206,7 +249,34 @@ proof fn walks_agree(a: State, b: State, user: User) {
     comments_agree(a, b, user, key)
   }
 
-  access.same_rows(exercise_entries(a, user), exercise_entries(b, user), (x, y) => x < y)
+  (in_a, in_b) = (exercise_entries(a, user), exercise_entries(b, user))
+  prove every x in in_a {
+    any y in in_b { x.0 == y.0 }
+  } by {
+    prove b.exercises.row(x.0) is some(saved) and saved.status != :draft
+  }
+
+  prove every y in in_b {
+    any x in in_a { x.0 == y.0 }
+  } by {
+    prove a.exercises.row(y.0) is some(saved) and saved.status != :draft
+  }
+
+  same_members_sorted(in_a.map(it => it.0), in_b.map(it => it.0), (x, y) => x < y)
+}
+
+proof fn exercises_agree(user: User, id: Str, x: Exercise, y: Exercise) {
+  require user.role < Role.instructor.rank() and x.status != :draft and differ_only_in_answer(x, y)
+  claim if exercises.Exercise.of(user, id, x) returns from_x {
+    if exercises.Exercise.of(user, id, y) returns from_y { identical(from_x, from_y) }
+  }
+
+  junctions = x.design.system.junctions
+  prove every it in junctions { is_kept(x.design, it) == is_kept(y.design, it) }
+  prove identical(
+    junctions.filter(it => is_kept(x.design, it)),
+    junctions.filter(it => is_kept(y.design, it)),
+  )
 }
 
 proof fn attempts_agree(a: State, b: State, user: User, id: Str) {

@@ -4,8 +4,8 @@
 import server/scenarios { TestClient, anonymous }
 import server/two_worlds
 import ./account { joined, signed_in }
-import ./attempts { attempted }
-import ./authoring { opened, version_of }
+import ./attempts { all_bleeds, attempted }
+import ./authoring { change_status, opened, version_of }
 import ./main { play }
 import ./people { invited }
 import ./samples
@@ -109,5 +109,27 @@ test "a trainee can't tell that there's a draft" {
 
     // Nor does a later exercise's id count it.
     _ = attempted(bo, opened(admin), [2])
+  })
+}
+
+test "a trainee can't tell two answers apart if they keep the same equipment supplied" {
+  set_time_limit(5m)
+  two_worlds.run(play, worlds => {
+    (admin, (bo, _)) = (signed_in("admin"), invited("bo"))
+    var other = samples.export_line()
+    other.answer.closed.push(8)
+    reply = worlds.secretly_either(
+      owner: admin,
+      outsiders: [bo, anonymous()],
+      () => admin.post_call(Server.authoring.create(samples.export_line())),
+      () => admin.post_call(Server.authoring.create(other)),
+    )
+
+    id = reply.text_at("")
+    change_status(admin, id, :open)
+    attempt = attempted(bo, id, [2, 3, 4, 6], all_bleeds)
+    change_status(admin, id, :closed)
+    _ = bo.post_call(Server.attempts.one(attempt))
+    _ = bo.post_call(Server.comments.list(attempt))
   })
 }
