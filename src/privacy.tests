@@ -1,6 +1,7 @@
 // Each test plays a scene twice, changing only a secret, and fails if any route then sends an
 // outsider something different. Unlike the proofs in privacy.stet, these go through sign-in, and
 // find new exports by themselves.
+import test_tabs
 import server/scenarios { TestClient, anonymous }
 import server/two_worlds
 import ./account { joined, signed_in }
@@ -8,6 +9,7 @@ import ./attempts { all_bleeds, attempted }
 import ./authoring { change_status, opened, version_of }
 import ./main { play }
 import ./people { invited }
+import ./results { address_of }
 import ./samples
 
 with scenarios
@@ -116,12 +118,15 @@ test "a trainee can't tell two answers apart if they keep the same equipment sup
   set_time_limit(5m)
   two_worlds.run(play, worlds => {
     (admin, (bo, _)) = (signed_in("admin"), invited("bo"))
-    var other = samples.export_line()
+
+    // Each word of the scene is tried in each input, and the brief has too many.
+    design = Design { ..samples.export_line(), brief: "" }
+    var other = copy design
     other.answer.closed.push(8)
     reply = worlds.secretly_either(
       owner: admin,
       outsiders: [bo, anonymous()],
-      () => admin.post_call(Server.authoring.create(samples.export_line())),
+      () => admin.post_call(Server.authoring.create(design)),
       () => admin.post_call(Server.authoring.create(other)),
     )
 
@@ -131,5 +136,35 @@ test "a trainee can't tell two answers apart if they keep the same equipment sup
     change_status(admin, id, :closed)
     _ = bo.post_call(Server.attempts.one(attempt))
     _ = bo.post_call(Server.comments.list(attempt))
+  })
+}
+
+test "a trainee's page is sent the same about two exercises whose answers differ in that way"
+    with test_tabs {
+  play(() => {
+    (admin, ann) = (signed_in("admin"), joined("ann"))
+    var other = samples.export_line()
+    other.answer.closed.push(8)
+    ids = [opened(admin, samples.export_line()), opened(admin, other)]
+    attempts = ids.map(id => attempted(ann, id, [2, 3, 4, 6], all_bleeds))
+    for id in ids { change_status(admin, id, :closed) }
+
+    sent = attempts.map(attempt => {
+      replies = [
+        ann.post_call(Server.exercises.one(attempt.exercise)),
+        ann.post_call(Server.progress.at_exercise(attempt.exercise)),
+        ann.post_call(Server.comments.list(attempt)),
+      ]
+
+      replies.map(reply => reply.body.replace(attempt.exercise, "ID"))
+    })
+
+    expect sent[0] == sent[1]
+    cards =
+      ann.send(Server.progress.cards()).map(it => (it.exercise.design, it.exercise.kept, it.tally))
+    expect cards[0] == cards[1]
+    expect cards[0].1.map(id => other.system.junction(id)?.name else "") == ["Fuel skid", "Meter"]
+    screens = attempts.map(it => ann.open_tab(address_of(it)).screen().replace(it.exercise, "ID"))
+    expect screens[0] == screens[1]
   })
 }
