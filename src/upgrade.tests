@@ -1,0 +1,56 @@
+// The server starts on data that was saved by the last release before double block and bleed.
+// There, the admin added the samples and opened two, and Ann made three attempts.
+import test_tabs { css }
+import server/scenarios { TestClient, anonymous, checkpoint }
+import ./account { mailed_code, signed_in }
+import ./attempts { attempted }
+import ./main { play_on }
+import ./progress
+import ./reset
+import ./results { address_of, pipes }
+import ./samples
+import ./verdicts { losses, needless }
+
+with scenarios, test_tabs
+
+const state_0: [u8] = embed "../test/before_bleeds/state.0"
+const state_1: [u8] = embed "../test/before_bleeds/state.1"
+const state_end: [u8] = embed "../test/before_bleeds/state.end"
+
+// A scene's fast hashes don't match a password that a real server saved.
+fn with_new_password(name: Str) -> TestClient {
+  since = checkpoint()
+  anonymous().send(Server.reset.send_link("{name}@example.com"))
+  anonymous().send(Server.reset.set_password(mailed_code(name, since), "a-password"))
+  signed_in(name)
+}
+
+test "earlier exercises are single block, their attempts are as they were, and the Export line can be added" {
+  play_on(
+    [("data/state.0", state_0), ("data/state.1", state_1), ("data/state.end", state_end)],
+    () => {
+      (admin, ann) = (with_new_password("admin"), with_new_password("ann"))
+      expect admin.send(Server.progress.cards()).map(it => it.exercise.design) == samples.all()[..3]
+      made = ann.send(Server.attempts.history(none)).attempts.reversed()
+      expect made.map(it => it.outcome.label)
+        == ["Pump still live", "Essential supply lost", "Passed"]
+
+      tab = ann.open_tab(address_of(made[0].id))
+      expect tab.is_visible("Not safe to start work") and pipes(tab, ".traced") == [1, 3, 5, 6]
+      tab.visit(address_of(made[1].id))
+      expect losses(tab) == [needless, "Generator cooler (essential)", "Deck wash"]
+      tab.visit(address_of(made[2].id))
+      expect tab.is_visible("This plan passes") and tab.is_visible("Good.")
+      expect losses(tab) == [needless, "Deck shower", "Cut off unavoidably", "Hose reel"]
+      expect tab.texts(css(".plan-summary :is(h3, li)")) == ["Valves closed", "V6", "V8", "V12"]
+      expect tab.count(css(".pressure-mark, .bled, .shut_in")) == 0
+      expect attempted(ann, made[0].id.exercise, [2, 3]).number == 3
+
+      desk = admin.open_tab("/")
+      desk.click("Add samples")
+      expect desk.texts(css(".exercise-card h2"))[3..] == ["Export line"]
+      expect desk.texts(css(".standard"))
+        == ["Single block", "Single block", "Single block", "Double block and bleed"]
+    },
+  )
+}
