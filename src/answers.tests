@@ -2,6 +2,8 @@
 import test_tabs { BrowserTab, css }
 import server/scenarios { TestClient, becomes_true, wait }
 import ../share/plans { Plan }
+import ../share/sketches { mesh }
+import ../share/system { Design }
 import ./account { joined, signed_in }
 import ./attempts { all_bleeds, attempted, bl1, bl3 }
 import ./authoring { change_design, opened }
@@ -163,5 +165,35 @@ test "an instructor is asked before their answer replaces a colleague's" {
     tab.click("Keep mine")
     tab.click("Save")
     expect saved(admin, id).answer.closed == [2, 3, 4, 5, 8]
+  })
+}
+
+// The last junction of each row is a vent, and the pump is next to the last of those. The answer
+// closes the pump's inlet and both of the source's valves, and opens two bleeds.
+fn largest() -> Design {
+  var system = mesh(10, 6)
+  for row in 0..6 { system.junctions[row * 10 + 9].kind = :vent }
+  system.junctions[58].kind = :pump
+  Design {
+    title: "Mesh",
+    system,
+    standard: :double_block,
+    answer: Plan { closed: [0, 52, 54], bleeds: [44, 53] },
+  }
+}
+
+test "the largest system can be answered, opened and attempted" {
+  set_time_limit(2m)
+  play(() => {
+    (admin, ann) = (signed_in("admin"), joined("ann"))
+    id = opened(admin, largest())
+    tab = admin.open_tab("/exercises/{id}/edit")
+    tab.click("Answer")
+    expect result(tab) == ["This plan passes"]
+      and tab.count(css(".drawing .pressure-mark.bled")) == 59
+    tab.click("Clear")
+    expect result(tab) == ["Not safe to start work"]
+    marked = ann.open_tab(address_of(attempted(ann, id, [0, 52, 54], [53])))
+    expect marked.is_visible("Not bled") and marked.texts(css(".at-fault .tag")) == ["V52"]
   })
 }
