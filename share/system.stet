@@ -61,6 +61,8 @@ pub fn System.valve_count(self, junction: Int) -> Int {
 
 // A bleed is a vent's valve, and is closed unless a plan opens it.
 pub fn System.is_bleed(self, valve: Valve) -> Bool {
+  claim result == (@ids_of(:vent).has(valve.from) or @ids_of(:vent).has(valve.to))
+
   @junctions.any(it => it.kind == :vent and valve.other_end(it.id) is not none)
 }
 

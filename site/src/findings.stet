@@ -67,7 +67,20 @@ pub fn Findings.of(
     }
   }
 
-  // Each of the results that only double block and bleed has comes with something to name and mark.
+  // Each of the results that only double block and bleed has comes with all of its causes, and
+  // there's always at least one.
+  claim every it: Valve {
+    result.valves_at_fault().has(it)
+      == ((result.outcome == :live_bleed and bleeding.is_live_bleed(system, closed, it))
+        or (result.outcome == :single_barrier and bleeding.is_block(system, closed, it, :live))
+        or (result.outcome == :not_bled and bleeding.is_block(system, closed, it, :shut_in)))
+  }
+
+  claim every it: Junction {
+    result.pumps_at_fault().has(it)
+      == (result.outcome == :not_bled and bleeding.is_shut_in_pump(system, closed, it))
+  }
+
   claim (result.outcome is :live_bleed | :single_barrier | :not_bled)
     == (not result.valves_at_fault().is_empty() or not result.pumps_at_fault().is_empty())
   claim terminates
