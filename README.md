@@ -1,6 +1,6 @@
 # Paper Isolation Practice
 
-A web app for offshore maintenance trainees. An instructor draws an invented pipe system, and names its pressure sources, the pump to be repaired and the equipment that has to stay supplied. Trainees tick the valves that they'd close and submit the plan. The app traces every open route to the pump, and lists the equipment that's cut off needlessly. Instructors see every attempt and comment on it. It's for the classroom, and not for planning real isolations.
+A web app for offshore maintenance trainees. An instructor draws an invented pipe system, and names its pressure sources, the pump to be repaired and the equipment that has to stay supplied. Trainees tick the valves that they'd close and submit the plan. The app traces every open route to the pump, and lists the equipment that's cut off needlessly. An exercise asks for either a single block or double block and bleed. Under the second, trainees also tick the bleeds that they'd open, the drawing shows what's live, bled and shut in, and losses are compared with the instructor's own answer. Instructors see every attempt and comment on it. It's for the classroom, and not for planning real isolations.
 
 NOTES.md has the rules, who may do what, and any open questions about SPEC.md.
 
@@ -11,35 +11,41 @@ It needs Stet, and Node 22.15 or later.
 
 Open http://127.0.0.1:8081, sign in as that admin, press **Add samples**, and open one to trainees. Invite trainees and instructors under **People**, since nobody can make an account for themselves. Each is mailed a link to choose a password, and `stet run` prints the mail. Admins give out roles, and can demote or disable each other.
 
+The Export line sample is double block and bleed. To build another, choose that **Standard** in the editor, place vents and join each by one valve, and give your plan with the **Answer** tool.
+
     stet prove --thorough             # proves the claims
     stet test --thorough --scripts    # runs the tests, some of them in Chromium
     stet accept                       # records the saved types, after they change
 
 ## What's proved
 **About every system and plan.** Each of these calculations is also proved to finish without a panic, given enough memory. How long one takes is only tested, on the largest system.
-- A plan passes exactly when no open route joins a source to the pump, and an open route joins each piece of essential equipment to a source. A plan that passes has a barrier of ticked, working valves between the sources and the pump.
+- A plan passes single block exactly when no open route joins a source to the pump, and an open route joins each piece of essential equipment to a source. A plan that passes has a barrier of ticked, working valves between the sources and the pump. A single block exercise with no vents is marked by that rule and the closed valves alone, as it was before there were bleeds.
+- Under double block and bleed, a plan's result is the first of the six in NOTES.md that applies. If it passes, the pump is bled, and every way from a source to the pump crosses two closed valves with a bled junction between them.
+- Under that standard, the page is given each junction as live, bled or shut in just as NOTES.md defines them, and the bleed of every live vent. For "Bleed under pressure", "Single barrier" and "Not bled", it's given exactly the valves and the pump that cause that result. The wording and the marks are only tested.
 - Unless one route has been chosen, the pipes that the drawing is given to trace are exactly those on an open route to the pump, however many routes there are. The sources that the verdict is given to name are exactly those at which such a route begins, each once.
 - A plan's written list has at least one route exactly when the plan leaves the pump live. Each route is open, leads from a source to the pump, and passes no junction twice and no second source. None is left out, unless 12 are listed and the list is marked as having more. The proof follows them as far as the valves that the page is given to draw. That the shortest come first, that none is listed twice, and that there really are more when it says so, is only tested.
-- Where the pump can be isolated at all, cut-off equipment is called needless exactly when some plan that isolates the pump would keep it supplied. The proof follows this, and which junctions are under pressure, as far as what the page is given to draw.
-- A system that's called ready has a plan that passes, and closing nothing doesn't pass it. The check on whether a system can be solved only refuses one that has a junction joined to no source, or that no plan passes. The checks on its parts, names and drawing are only tested.
+- Under single block, where the pump can be isolated at all, cut-off equipment is called needless exactly when some plan that isolates the pump would keep it supplied. The proof follows this, and which junctions are under pressure, as far as what the page is given to draw.
+- Under double block and bleed, an exercise is sent with exactly the equipment that its answer keeps supplied, and a loss is called needless exactly when it's in the list that the page is handed. That the screens hand it that list, or none while a draft's answer fails, is only tested.
+- An exercise that's called ready has a plan that passes, which under double block and bleed is its answer, and ticking nothing doesn't pass it. Each of its vents has one valve, no bleed is stuck, and it has no vent if it's single block. The check on whether a single block system can be solved only refuses one that has a junction joined to no source, or that no plan passes. The other checks on its parts, names and drawing are only tested.
 
 **About every change to the saved data,** each of which is also checked as it's made:
 - Only an instructor or an admin changes an exercise, and one that isn't a draft is ready.
-- An exercise's revision goes up whenever its title, brief or system changes, and never goes down.
-- Once an exercise has an attempt, its title, brief and system stay as they are, and it isn't deleted or made a draft.
+- An answer closes only working valves that aren't bleeds, and opens only working bleeds. That the editor drops a valve from it as soon as that changes is only tested.
+- An exercise's revision goes up whenever its title, brief, system, standard or answer changes, and never goes down.
+- Once an exercise has an attempt, its title, brief, system, standard and answer stay as they are, and it isn't deleted or made a draft.
 - An attempt is a trainee's own, is made while its exercise is open, and is never changed or deleted.
-- Each trainee's attempts at an exercise are numbered from 1, with no gaps, and none is added after the 100th. An attempt closes only working valves of its own system, and has the result that its plan earns.
+- Each trainee's attempts at an exercise are numbered from 1, with no gaps, and none is added after the 100th. An attempt closes only working valves of its own system, opens only its bleeds, and has the result that its plan earns under its exercise's standard.
 - A comment is an instructor's own and is on a real attempt. Nobody rewords it, and only its author deletes it.
 
-Rows that an earlier release saved are outside those proofs. So a release checks the saved attempts' numbers, valves, results, owners and exercises as it starts, and doesn't start if one is wrong. That only an instructor can set someone else's name is checked at each change, and isn't proved.
+Rows that an earlier release saved are outside those proofs. So a release checks the saved attempts' numbers, valves, bleeds, results, owners and exercises as it starts, and doesn't start if one is wrong. That only an instructor can set someone else's name is checked at each change, and isn't proved.
 
 **About submitting a plan,** unless the call panics:
 - An exercise is sent with the revision of its design, and a plan is refused unless it comes with the current one. That the page sends back the revision that it drew is only tested.
-- A trainee's plan is taken whenever it's for an open exercise as it stands, ticks only working valves, and they have an attempt left. What's saved is just the valves that they ticked, and their reasoning.
+- A trainee's plan is taken whenever it's for an open exercise as it stands, closes only working valves that aren't bleeds, opens only bleeds, and they have an attempt left. What's saved is just the valves and the bleeds that they ticked, and their reasoning.
 
 **About accounts.** A request to join is always refused before it reaches the code that mails a code or adds an account, and the compiler checks that nothing else uses Stet's ways of signing up. The two queries that a trainee can call for email addresses, `account.email_of` and `account.emails`, give them none. That no other reply holds one, and that only an instructor or an admin can invite, is only tested.
 
-**About what a trainee can learn** (src/privacy.stet). Other people's attempts, the comments on those, whether those have been read, and drafts make no difference to the reply or the refusal that a trainee gets from any export in attempts.stet, comments.stet, exercises.stet or progress.stet. That covers every count and order, and submitting, marking and deleting as well as reading. The compiler also checks that no export can look inside an attempt or a comment except through `access.readable`, which is proved to open it just for its trainee, an instructor or an admin.
+**About what a trainee can learn** (src/privacy.stet). Other people's attempts, the comments on those, whether those have been read, and drafts make no difference to the reply or the refusal that a trainee gets from any export in attempts.stet, comments.stet, exercises.stet or progress.stet. Nor does anything about an instructor's answer but which equipment it keeps supplied, though saving a new answer raises the revision, as any edit does. That covers every count and order, and submitting, marking and deleting as well as reading. The compiler also checks that no export can look inside an attempt or a comment except through `access.readable`, which is proved to open it just for its trainee, an instructor or an admin.
 
 That proof stops at the exports that privacy.stet lists, so a new one isn't covered until it's added. It takes sign-in's word for who is calling, and relies on Stet to keep trainees out of the exports that take `Staff`, such as `comments.add`. It says nothing of panics, of how long a reply takes, or of when a page is told to refresh.
 
@@ -49,16 +55,17 @@ All of the proofs about the server take Stet's store to work as it says, and the
 - Everything that the page draws, including the drawings and the editor. The room for a name is estimated from a very wide font, and measured in Chromium.
 - That an unsubmitted plan outlasts leaving its screen, and that the editor's work outlasts what others do to its exercise.
 - That the lists, the figures and the class table are right, and that a permitted call succeeds, apart from submitting. src/model.tests compares those with plain lists over generated lessons, which include restarts and out-of-date screens.
+- That data from before double block and bleed opens, and shows what it did. src/upgrade.tests starts on a small store that the release before it saved, in test/before_bleeds/.
 - Accounts, roles and mail, and what happens in races, crashes and lost replies.
 
-Marking, tracing and losses are also compared with a slow search of every route, on generated systems. src/privacy.tests tries the secrets above on the whole server, through sign-in and with every export.
+Marking, tracing and losses are also compared with a slow search of every route, on generated systems, and double block and bleed with a plain model of its own. src/privacy.tests tries the secrets above on the whole server, through sign-in and with every export.
 
 ## The code
 - share/ has the model of a system, and all the reasoning about it. Start with marking.stet. The server marks with it, and the page draws from it.
 - src/ is the server. state.stet and rules.stet have the saved data and its rules, access.stet says who may see what, and privacy.stet proves what trainees can't. Its .tests files play scenes, with a tab for each person.
 - site/ is the page, which starts in site/src/app.stet.
 
-The page uses Stet's look, data tables, zoomable frame, undo history, dialogs, tabs, toasts, shortcuts and icons. It leaves out the zoomable frame in the editor, where a drag moves a junction, and panes, since the side panel goes under the drawing on a phone. It leaves out MultiSelect too, since trainees need to see the valves that they haven't ticked. The People screen is the starter's list.
+The page uses Stet's look, data tables, zoomable frame, undo history, dialogs, tabs, toasts, shortcuts and icons. It leaves out the zoomable frame on the editor's grid, where a drag moves a junction, and panes, since the side panel goes under the drawing on a phone. It leaves out MultiSelect too, since trainees need to see the valves that they haven't ticked. The People screen is the starter's list.
 
 ## Putting it online
 Stet's pages are experimental.
