@@ -62,7 +62,7 @@ A server is one school. Its instructors share all of its exercises, and each see
 - For 2 to 4, the verdict explains the danger and names everything that causes that result, and the drawing marks it. Whatever the result, the verdict names the bleed of each live vent, and any essential equipment that's lost.
 - The instructor gives one plan in the editor as the answer, and sees its result while working. A valve that's removed, sticks, or becomes or stops being a bleed drops out of it. A copy has the same standard and answer.
 - A valve that has dropped out of the answer doesn't come back when it's mended, but Undo restores both. An exercise that's changed to single block keeps its answer, hidden and unused, in case it's changed back.
-- A trainee's unsubmitted tick is dropped in the same way, so it never comes to mean the opposite.
+- If a valve becomes or stops being a bleed, a trainee's unsubmitted tick on it is set aside, so it never comes to mean the opposite.
 - Cut-off equipment is needless if the answer keeps it supplied. The rest is listed as "Also cut off by your instructor's plan". While a draft's answer fails, a trial just lists what's cut off. A draft with any other problem has no trial.
 
 ### Everything else
