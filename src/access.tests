@@ -2,11 +2,12 @@ import server/access_test { Customer }
 import server/scenarios { anonymous }
 import server/two_worlds
 import ./account { joined, signed_in }
-import ./attempts { AttemptId, attempted }
+import ./attempts { AttemptId, all_bleeds, attempted }
 import ./authoring { change_design, opened, version_of }
 import ./comments
 import ./main { play }
 import ./people { invited }
+import ./samples
 
 // This fails if a user can see or change what's another's, or use what's only for staff. It finds
 // each export by itself. The exercises are meant for everyone, apart from drafts, which
@@ -55,6 +56,7 @@ fn set_up_users(name: Str) -> Customer {
   attempt = attempted(user, opened(admin), [2, 3])
   for text in ["Oops", "Well done"] { admin.send(Server.comments.add(attempt, "{text}, {name}.")) }
   admin.send(Server.comments.delete(attempt, user.send(Server.comments.list(attempt))[0].id))
+  _ = attempted(user, opened(admin, samples.export_line()), [2, 3, 4, 5], all_bleeds)
   change_design(admin, opened(admin), design => { design.brief = "Edited" })
   Customer {
     people: [user],
