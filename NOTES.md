@@ -18,6 +18,8 @@ None.
 - Only an instructor can add, change or delete an exercise.
 - Once someone has attempted an exercise, its title, its brief, its pipe system, its standard and its answer never change, and it can't be deleted or hidden.
 - A trainee can't tell that a draft exists.
+- A trainee always sees an exercise with its number, and it's the one that their instructor sees.
+- An exercise's number never changes, and never goes to another exercise, even after it's deleted.
 - Trainees are never set an exercise that can't be passed. Under double block and bleed, the instructor's answer passes it.
 - A trainee is never sent the instructor's answer, only which equipment it keeps supplied.
 - A plan is never marked against a system other than the one that the trainee was looking at.
@@ -65,9 +67,17 @@ A server is one school. Its instructors share all of its exercises, and each see
 - If a valve becomes or stops being a bleed, a trainee's unsubmitted tick on it is set aside, so it never comes to mean the opposite.
 - Cut-off equipment is needless if the answer keeps it supplied. The rest is listed as "Also cut off by your instructor's plan". While a draft's answer fails, a trial just lists what's cut off. A draft with any other problem has no trial.
 
+### Exercise numbers
+- The app gives out the numbers, from 1, each one higher than the last. Nobody can type or change one.
+- An exercise gets its number when trainees can first see it. A new draft or a copy has none until then, since the gap that it left in the numbers would tell trainees that it exists.
+- An exercise that goes back to draft keeps its number. To a trainee, that gap looks the same as a deleted exercise's.
+- The number goes before the title wherever an exercise is named, as in "3. Diesel transfer". It isn't part of the title, or of its 80 characters.
+- The cards, the class table's columns and a list of attempts that's sorted by exercise go in order of number. Drafts that have none come last, oldest first.
+- Open and closed exercises from before there were numbers get theirs as the server starts, in the order in which they were made. Drafts from then get theirs when they're next opened.
+
 ### Everything else
 - Pressure passes through every junction, including the pump and other equipment, and through a valve in either direction.
-- An instructor may mark a valve as stuck open, and then no plan can close it.
+- An instructor may mark a valve as stuck open, and then no plan can close it. The list of valves to close names both of its junctions, as for any other, and adds "Stuck open".
 - Under single block, equipment is cut off needlessly if some plan that isolates the pump would have kept it supplied. Equipment that every such plan cuts off is listed apart, as unavoidable. Neither fails a plan unless it's essential.
 - A plan that leaves the pump live is marked "Pump still live", even if it also cuts off essential equipment.
 - An open route runs from a source to the pump through open valves, and passes no junction twice and no second source. The drawing also colors every other pipe that's under pressure.
