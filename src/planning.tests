@@ -49,7 +49,7 @@ test "a tick can be taken back, and a stuck valve can't be ticked" {
     tab = joined("ann").open_tab("/exercises/{opened(signed_in("admin"), samples.firewater())}")
     for tag in ["V6", "V10", "V8", "V6"] { tab.click(valve(tag)) }
     tab.click(css(".valve.stuck"))
-    expect ticks(tab) == ["V8", "V10"] and tab.is_disabled("V7 Stuck open")
+    expect ticks(tab) == ["V8", "V10"] and tab.is_disabled("V7 D – Jockey pump · Stuck open")
     tab.click("Clear")
     expect ticks(tab).is_empty()
   })

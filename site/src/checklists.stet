@@ -77,11 +77,8 @@ view ValveBox(system: System, valve: Valve, is_ticked: Bool, on.toggle) {
     />
     <b>{valve.tag}</b>
     <span class="muted">
-      if valve.is_stuck_open {
-        " Stuck open"
-      } else {
-        " {name_of(system, valve.from)} – {name_of(system, valve.to)}"
-      }
+      " {name_of(system, valve.from)} – {name_of(system, valve.to)}"
+      if valve.is_stuck_open { " · Stuck open" }
     </span>
   </label>
 }
