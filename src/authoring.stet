@@ -5,6 +5,7 @@ import ../share/problems
 import ../share/system { Design, Title }
 import ./access
 import ./exercises { Version }
+import ./numbering
 import ./samples
 import ./state { Exercise, State, Status }
 
@@ -12,7 +13,7 @@ import ./state { Exercise, State, Status }
 // unsaved work.
 export query to_edit(staff: Staff, db: State, id: Text) -> exercises.Exercise? {
   if not db.exercises.has(id) { return none }
-  exercises.Exercise.of(User.of_staff(staff), id, access.exercise_to_manage(db, staff, id))
+  exercises.Exercise.of(db, User.of_staff(staff), id, access.exercise_to_manage(db, staff, id))
 }
 
 export query is_attempted(_: Staff, db: State, id: Text) -> Bool { db.is_attempted(id) }
@@ -58,6 +59,7 @@ export mutation set_status(staff: Staff, edit db: State, seen: Seen<Version>, st
     check_not_attempted(db, id, "hidden. Close it instead")
   } else {
     check_ready(saved.design, "This exercise isn't ready for trainees.")
+    numbering.give_number(edit db, id)
   }
 
   db.exercises.put(id, Exercise { ..saved, status })

@@ -17,12 +17,14 @@ pub fn Version.of(id: Str, saved: state.Exercise) -> Version {
   Version { id, revision: saved.revision, status: saved.status }
 }
 
-// `kept` has the ids of the equipment that the instructor's answer keeps supplied.
-pub data Exercise { version: Version, design: Design, kept: List<Int> }
+// `number` is none for a draft that trainees have never seen. `kept` has the ids of the equipment
+// that the instructor's answer keeps supplied.
+pub data Exercise { version: Version, number: Int?, design: Design, kept: List<Int> }
 
-pub fn Exercise.of(user: User, id: Str, saved: state.Exercise) -> Exercise {
+pub fn Exercise.of(db: State, user: User, id: Str, saved: state.Exercise) -> Exercise {
   Exercise {
     version: Version.of(id, saved),
+    number: db.numbers.get(id),
     design: access.design(user, saved),
     kept: supply.kept_by_answer(saved.design),
   }
@@ -39,5 +41,5 @@ export query one(user: User, db: State, id: Text) -> Exercise {
       and result.version == Version { id, revision: saved.revision, status: saved.status }
   }
 
-  Exercise.of(user, id, access.exercise(db, user, id))
+  Exercise.of(db, user, id, access.exercise(db, user, id))
 }

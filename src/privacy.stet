@@ -17,8 +17,9 @@ import ./roles { Role }
 import ./state { Attempt, AttemptKey, CommentKey, Exercise, State }
 
 // The two may differ in any number of drafts, and of other people's attempts and comments, and in
-// their answers. This doesn't ask access.stet who may see what, or a mistake there would change the
-// rule too.
+// their answers. A published exercise's number is no secret, and `State.rules` gives none to a
+// draft. This doesn't ask access.stet who may see what, or a mistake there would change the rule
+// too.
 spec fn look_alike(a: State, b: State, user: User) -> Bool {
   user.role < Role.instructor.rank()
     and a.is_valid()
@@ -26,6 +27,9 @@ spec fn look_alike(a: State, b: State, user: User) -> Bool {
     and identical(a.names, b.names)
     and (every id: Text {
       differ_only_in_answer(a.exercises.row(id), b.exercises.row(id))
+    })
+    and (every id: Text {
+      if a.published(id) is not none { a.numbers.row(id) == b.numbers.row(id) }
     })
     and (every key: AttemptKey {
       if key.1 == user.id { identical(a.attempts.row(key), b.attempts.row(key)) }
@@ -64,7 +68,7 @@ pub fn same_exercise(a: State, b: State, user: User, id: Text) -> ProofOnly<Bool
   claim result
 
   proof if a.published(id) is some(x) and b.published(id) is some(y) {
-    exercises_agree(user, id, x, y)
+    exercises_agree(a, b, user, id, x, y)
   }
 
   from_a = answer(() => exercises.one(user, a, id))
@@ -154,11 +158,11 @@ pub fn same_cards(a: State, b: State, user: User) -> ProofOnly<Bool> fails nothi
   prove in_a.size == in_b.size
   prove every i, (id, saved) in in_a {
     in_b[i].0 == id
-      and if exercises.Exercise.of(user, id, saved) returns x {
-        if exercises.Exercise.of(user, id, in_b[i].1) returns y { identical(x, y) }
+      and if exercises.Exercise.of(a, user, id, saved) returns x {
+        if exercises.Exercise.of(b, user, id, in_b[i].1) returns y { identical(x, y) }
       }
   } by {
-    exercises_agree(user, id, saved, in_b[i].1)
+    exercises_agree(a, b, user, id, saved, in_b[i].1)
   }
 
   from_a = answer(() => progress.cards(user, a))
@@ -265,10 +269,11 @@ proof fn walks_agree(a: State, b: State, user: User) {
   same_members_sorted(in_a.map(it => it.0), in_b.map(it => it.0), (x, y) => x < y)
 }
 
-proof fn exercises_agree(user: User, id: Str, x: Exercise, y: Exercise) {
+proof fn exercises_agree(a: State, b: State, user: User, id: Str, x: Exercise, y: Exercise) {
   require user.role < Role.instructor.rank() and x.status != :draft and differ_only_in_answer(x, y)
-  claim if exercises.Exercise.of(user, id, x) returns from_x {
-    if exercises.Exercise.of(user, id, y) returns from_y { identical(from_x, from_y) }
+  require a.numbers.row(id) == b.numbers.row(id)
+  claim if exercises.Exercise.of(a, user, id, x) returns from_x {
+    if exercises.Exercise.of(b, user, id, y) returns from_y { identical(from_x, from_y) }
   }
 
   junctions = x.design.system.junctions

@@ -109,7 +109,25 @@ test "a trainee can't tell that there's a draft" {
       Server.attempts.submit(Seen.of(Version { id, revision: 1, status: :draft }), [7], "")
     )
 
-    // Nor does a later exercise's id count it.
+    // Nor does a later exercise's id or number count it.
+    _ = attempted(bo, opened(admin), [2])
+  })
+}
+
+test "a trainee can't tell whether a missing number is a draft's or a deleted exercise's" {
+  set_time_limit(5m)
+  two_worlds.run(play, worlds => {
+    (admin, (bo, _)) = (signed_in("admin"), invited("bo"))
+    id = opened(admin)
+    seen = version_of(admin, id)
+    _ = worlds.secretly_either(
+      owner: admin,
+      outsiders: [bo],
+      () => admin.post_call(Server.authoring.set_status(seen, :draft)),
+      () => admin.post_call(Server.authoring.delete(seen)),
+    )
+
+    _ = bo.post_call(Server.exercises.one(id))
     _ = attempted(bo, opened(admin), [2])
   })
 }
@@ -149,14 +167,19 @@ test "a trainee's page is sent the same about two exercises whose answers differ
     attempts = ids.map(id => attempted(ann, id, [2, 3, 4, 6], all_bleeds))
     for id in ids { change_status(admin, id, :closed) }
 
-    sent = attempts.map(attempt => {
+    sent = [0, 1].map(i => {
+      attempt = attempts[i]
       replies = [
         ann.post_call(Server.exercises.one(attempt.exercise)),
         ann.post_call(Server.progress.at_exercise(attempt.exercise)),
         ann.post_call(Server.comments.list(attempt)),
       ]
 
-      replies.map(reply => reply.body.replace(attempt.exercise, "ID"))
+      replies.map(
+        reply => reply.body
+          .replace(attempt.exercise, "ID")
+          .replace("\"number\":{i + 1},", "NUMBER,")
+      )
     })
 
     expect sent[0] == sent[1]

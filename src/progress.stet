@@ -38,7 +38,7 @@ pub data Card { exercise: Exercise, tally: Tally }
 
 export query cards(user: User, db: State) -> List<Card> {
   access.exercises(db, user).map(((id, saved)) => Card {
-    exercise: Exercise.of(user, id, saved),
+    exercise: Exercise.of(db, user, id, saved),
     tally: tally_of(db, user, id),
   })
 }

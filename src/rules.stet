@@ -42,6 +42,25 @@ pub fn revises_changed_designs(before: State, after: State) -> Bool {
   })
 }
 
+// This isn't an invariant, so a release still starts on exercises from before there were numbers.
+pub fn shows_only_numbered_exercises(before: State, after: State) -> Bool {
+  after.exercises.all_changes(before.exercises, (id, _, _) => {
+    is_published(before, id) or not is_published(after, id) or after.numbers.has(id)
+  })
+}
+
+pub fn keeps_numbers(before: State, after: State) -> Bool {
+  after.numbers.all_old_rows(before.numbers, _ => false)
+}
+
+// No two rows have the same number, so if none has one beyond their count, there's no gap.
+pub fn gives_out_numbers_in_turn(before: State, after: State) -> Bool {
+  after.numbers.all_changes(before.numbers, (id, _, added) => {
+    number = added else return true
+    before.numbers.size() < number <= after.numbers.size() and is_published(after, id)
+  })
+}
+
 pub fn keeps_attempts(before: State, after: State) -> Bool {
   after.attempts.all_old_rows(before.attempts, _ => false)
 }

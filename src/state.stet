@@ -53,12 +53,23 @@ pub type State {
   pub names: store.Table<Text, UserName> = store.Table(),
   pub exercises: store.Table<Text, Exercise> = store.Table(),  // by id
 
+  // Each exercise's number, by its id. A row outlasts its exercise, so that no number is used
+  // twice.
+  pub numbers: store.Table<Text, Int, store.InMemory, NumberIndexes> = store.Table(),
+
   // An attempt, and each comment on it, is owned by the trainee who made it.
   pub attempts: store.Table<AttemptKey, Private<Attempt>> = store.Table(),
   pub comments: store.Table<CommentKey, Private<Comment>> = store.Table(),
 }
 
 pub State is store.Tables
+
+// The store refuses to save a number that another exercise has.
+pub data NumberIndexes { number: store.Index<Int> }
+
+pub NumberIndexes is store.Indexes<Text, Int> {
+  fn add_keys(edit self, _id: Text, number: Int) { @number.add_unique(number) }
+}
 
 pub fn State.is_attempted(self, exercise_id: Str) -> Bool { @attempts.count_under(exercise_id) > 0 }
 
@@ -99,7 +110,7 @@ pub State is saved_state.Stored {
   // This runs after every change, whichever mutation, job or sign-up made it. If a rule is broken,
   // nothing is saved. state.tests breaks each of them on purpose.
   fn rules(before: State, after: State, edit tx: saved_state.Tx) {
-    State { names, exercises: _, attempts: _, comments: _ } = after
+    State { names, exercises: _, numbers: _, attempts: _, comments: _ } = after
     is_instructor = tx.role >= Role.instructor.rank()
 
     only_own_name = names.all_changes(before.names, (member_id, _, _) => member_id == tx.user_id)
@@ -124,6 +135,18 @@ pub State is saved_state.Stored {
     are_revised = rules.revises_changed_designs(before, after)
     kept_revised = tx.keeps_rule("a changed design has a later revision", are_revised)
     proved require kept_revised
+
+    have_numbers = rules.shows_only_numbered_exercises(before, after)
+    kept_have_numbers = tx.keeps_rule("trainees only see exercises that have numbers", have_numbers)
+    proved require kept_have_numbers
+
+    are_fixed = rules.keeps_numbers(before, after)
+    kept_fixed = tx.keeps_rule("an exercise's number is never changed or freed", are_fixed)
+    proved require kept_fixed
+
+    are_next = rules.gives_out_numbers_in_turn(before, after)
+    kept_next = tx.keeps_rule("a new number is the next, and doesn't go to a draft", are_next)
+    proved require kept_next
 
     are_final = rules.keeps_attempts(before, after)
     kept_final = tx.keeps_rule("an attempt is never changed or deleted", are_final)

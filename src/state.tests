@@ -15,6 +15,7 @@ fn sample_state() -> State {
   sample.exercises.insert("closed", cooling(:closed))
   sample.exercises.insert("stuck", Exercise { design: samples.firewater(), status: :open })
   sample.exercises.insert("bleeds", Exercise { design: samples.export_line(), status: :open })
+  for i, id in ["open", "tried", "closed", "stuck", "bleeds"] { sample.numbers.insert(id, i + 1) }
   sample.attempts.insert(("tried", "ann", 1), attempt_by("ann"))
   sample.comments.insert(("tried", "ann", 1, "a"), comment_by("ines"))
   sample
@@ -70,8 +71,7 @@ test "only an instructor can change an exercise" {
 
 test "trainees only see exercises that can be passed" {
   status = each(Status.open, Status.closed)
-  expect broken_rule("ines", db => db.exercises.put("draft", revised(samples.diesel(), status)))
-    is none
+  expect broken_rule("ines", db => publish(edit db, "draft", 6, status)) is none
 
   expect broken_rule("ines", db => {
     _ = db.exercises.update("draft", it => { it.status = status })
@@ -116,6 +116,40 @@ test "a changed design has a later revision" {
     design,
     revision: each(0, 1),
   })) == rule
+}
+
+// The sample's numbers go up to 5.
+fn publish(edit db: State, id: Str, number: Int?, status: Status = :open) {
+  db.exercises.put(id, revised(samples.diesel(), status))
+  if number is some(given) { db.numbers.put(id, given) }
+}
+
+test "trainees only see exercises that have numbers" {
+  (id, status) = (each("draft", "new"), each(Status.open, Status.closed))
+  expect broken_rule("ines", db => publish(edit db, id, 6, status)) is none
+  expect broken_rule("ines", db => publish(edit db, id, none, status))
+    == "trainees only see exercises that have numbers"
+}
+
+test "an exercise's number is never changed or freed" {
+  rule = "an exercise's number is never changed or freed"
+  expect broken_rule("ines", db => db.exercises.remove("bleeds")) is none
+  expect broken_rule(each("ann", "ines"), db => db.numbers.put("bleeds", 6)) == rule
+  expect broken_rule("ines", db => {
+    db.exercises.remove("bleeds")
+    db.numbers.remove("bleeds")
+  }) == rule
+}
+
+test "a new number is the next, and doesn't go to a draft" {
+  rule = "a new number is the next, and doesn't go to a draft"
+  expect broken_rule("ines", db => publish(edit db, "draft", each(0, 7))) == rule
+  expect broken_rule("ines", db => db.numbers.put(each("draft", "missing"), 6)) == rule
+}
+
+test "no two exercises have the same number" {
+  numbers = sample_state().numbers
+  expect numbers.has_conflict("draft", 5) and not numbers.has_conflict("draft", 6)
 }
 
 test "an attempt is never changed or deleted" {
