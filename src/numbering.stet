@@ -6,3 +6,11 @@ import ./state { State }
 pub fn give_number(edit db: State, id: Text) {
   if not db.numbers.has(id) { db.numbers.insert(id, db.numbers.size() + 1) }
 }
+
+// The server calls this as it starts, for exercises that were saved before there were numbers. Ids
+// sort in the order in which they were made.
+pub fn number_earlier_exercises(edit db: State) {
+  for id in db.exercises.all().keys() {
+    if db.exercises.read(id, it => it.status != :draft) == true { give_number(edit db, id) }
+  }
+}

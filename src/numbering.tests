@@ -7,10 +7,13 @@ import ./exercises
 import ./main { play }
 import ./people { invited }
 import ./samples
+import ./state { Exercise, Status }
 
 with scenarios
 
-fn number_of(client: TestClient, id: Str) -> Int? { client.send(Server.exercises.one(id)).number }
+pub fn number_of(client: TestClient, id: Str) -> Int? {
+  client.send(Server.exercises.one(id)).number
+}
 
 test "an exercise is numbered when trainees can first see it, so a draft leaves no gap" {
   play(() => {
@@ -62,4 +65,14 @@ test "exercises that instructors open at the same time get different numbers" {
     _ = simulate(only: [], () => tasks.map_index(3, i => staff[i].post_call(calls[i])))
     expect ids.filter_map(id => number_of(staff[0], id)).sorted() == [1, 2, 3]
   })
+}
+
+test "earlier exercises are numbered oldest first, and a draft among them leaves no gap" {
+  var db = State {}
+  for (id, status) in [("d", Status.open), ("a", :draft), ("c", :draft), ("b", :closed)] {
+    db.exercises.insert(id, Exercise { design: samples.cooling_water(), status })
+  }
+
+  for _ in 0..each(1, 2) { number_earlier_exercises(edit db) }
+  expect ["a", "b", "c", "d"].map(id => db.numbers.get(id)) == [none, some(1), none, some(2)]
 }

@@ -1,10 +1,11 @@
-// The server starts on data that was saved by the last release before double block and bleed.
-// There, the admin added the samples and opened two, and Ann made three attempts.
+// The server starts on data that earlier releases saved.
 import test_tabs { css }
-import server/scenarios { TestClient, anonymous, checkpoint }
+import server/scenarios { TestClient, anonymous, checkpoint, kill, start }
 import ./account { mailed_code, signed_in }
 import ./attempts { attempted }
+import ./authoring { opened }
 import ./main { play_on }
+import ./numbering { number_of }
 import ./progress
 import ./reset
 import ./results { address_of, pipes }
@@ -13,6 +14,8 @@ import ./verdicts { losses, needless }
 
 with scenarios, test_tabs
 
+// Before double block and bleed, the admin added the samples and opened two, and Ann made three
+// attempts.
 const state_0: [u8] = embed "../test/before_bleeds/state.0"
 const state_1: [u8] = embed "../test/before_bleeds/state.1"
 const state_end: [u8] = embed "../test/before_bleeds/state.end"
@@ -31,6 +34,8 @@ test "earlier exercises are single block, their attempts are as they were, and t
     () => {
       (admin, ann) = (with_new_password("admin"), with_new_password("ann"))
       expect admin.send(Server.progress.cards()).map(it => it.exercise.design) == samples.all()[..3]
+      expect admin.send(Server.progress.cards()).map(it => it.exercise.number)
+        == [some(1), some(2), none]
       made = ann.send(Server.attempts.history(none)).attempts.reversed()
       expect made.map(it => it.outcome.label)
         == ["Pump still live", "Essential supply lost", "Passed"]
@@ -51,6 +56,41 @@ test "earlier exercises are single block, their attempts are as they were, and t
       expect desk.texts(css(".exercise-card h2"))[3..] == ["Export line"]
       expect desk.texts(css(".standard"))
         == ["Single block", "Single block", "Single block", "Double block and bleed"]
+    },
+  )
+}
+
+// Before there were numbers, the admin made Alpha, Bravo and Charlie, and opened them in the
+// reverse order. Ann attempted Alpha, and the admin commented and closed it.
+const unnumbered_0: [u8] = embed "../test/before_numbers/state.0"
+const unnumbered_1: [u8] = embed "../test/before_numbers/state.1"
+const unnumbered_end: [u8] = embed "../test/before_numbers/state.end"
+
+test "earlier exercises are numbered oldest first, and their attempts and comments stay" {
+  play_on(
+    [
+      ("data/state.0", unnumbered_0),
+      ("data/state.1", unnumbered_1),
+      ("data/state.end", unnumbered_end),
+    ],
+    () => {
+      (admin, ann) = (with_new_password("admin"), with_new_password("ann"))
+      for client in [copy admin, copy ann] {
+        cards = client.send(Server.progress.cards())
+          .map(it => (it.exercise.number, it.exercise.design.title))
+        expect cards == [(some(1), "Alpha"), (some(2), "Bravo"), (some(3), "Charlie")]
+      }
+
+      made = ann.send(Server.attempts.history(none)).attempts
+      expect made.map(it => it.outcome.label) == ["Essential supply lost"]
+      tab = ann.open_tab(address_of(made[0].id))
+      expect tab.is_visible("Isolated, but essential supply is lost")
+        and tab.is_visible("Mind the cooler.")
+
+      next = opened(admin)
+      kill()
+      start([])
+      expect number_of(ann, made[0].id.exercise) == 1 and number_of(ann, next) == 4
     },
   )
 }
