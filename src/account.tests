@@ -112,7 +112,7 @@ test "a visitor can't join, but once they're invited they can submit a plan"
     tab.click("Set password")
     tab.click("Sign in with it")
     sign_in_by_form(tab, "ann", "a-password")
-    tab.click("Cooling water booster")
+    tab.click("1. Cooling water booster")
     tab.click("Submit plan")
     expect ines.send(Server.attempts.at_exercise(id)).map(it => it.trainee_name) == ["ann"]
   })

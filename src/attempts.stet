@@ -8,6 +8,7 @@ import ../share/system { Standard, System, max_valves }
 import ./access
 import ./account
 import ./exercises { Version }
+import ./numbering
 import ./roles { Role }
 import ./state { AttemptKey, State, max_attempts }
 
@@ -24,6 +25,7 @@ pub fn AttemptId.key(self) -> AttemptKey { (@exercise, @trainee, @number) }
 
 pub data Attempt {
   id: AttemptId,
+  exercise_number: Int,
   exercise_title: Text,
   standard: Standard,
   trainee_name: Text,
@@ -163,6 +165,7 @@ pub fn shown(db: State, user: User, key: AttemptKey, saved: state.Attempt) -> At
   ) else panic("an attempted exercise stays")
   Attempt {
     id: AttemptId { exercise, trainee, number },
+    exercise_number: numbering.published_number(db, exercise),
     exercise_title,
     standard,
     trainee_name: account.name_of(db, trainee),

@@ -49,7 +49,7 @@ test "bleeds start closed, and are ticked on the drawing or in a list of their o
     expect tab.texts(css(".plan-summary :is(h3, li)"))
       == ["Valves closed", "V4", "Bleeds opened", "BL2", "BL3"]
     expect tab.texts(css(".valve.closed .tag")) == ["V4", "BL1"]
-    tab.click("Export line")
+    tab.click("1. Export line")
     expect ticks(tab) == ([], [])
   })
 }
@@ -94,8 +94,8 @@ test "the card, the screen and the attempts say which standard an exercise has" 
     tab = each(copy admin, copy ann).open_tab("/")
     expect tab.texts(css(".standard")) == ["Single block", "Double block and bleed"]
     for (title, standard) in [
-      ("Cooling water booster", "Single block"),
-      ("Export line", "Double block and bleed"),
+      ("1. Cooling water booster", "Single block"),
+      ("2. Export line", "Double block and bleed"),
     ] {
       tab.visit("/")
       tab.click(title)

@@ -30,7 +30,7 @@ test "an instructor comments on an attempt, and is told once the trainee has rea
     expect tab.texts(css(".comment b, .comment .badge")) == ["ines", "New", "ines", "New"]
     expect not tab.is_visible("Add comment") and not tab.is_visible("Delete comment")
     expect becomes_true(15s, () => desk.texts(css(".comment .badge")) == ["Read", "Read"])
-    tab.click("Cooling water booster")
+    tab.click("1. Cooling water booster")
     expect tab.texts(css(".comment-count")) == ["2"]
   })
 }

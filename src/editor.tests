@@ -54,7 +54,7 @@ test "an instructor builds an exercise from nothing, and a trainee passes it" {
     tab.click("Open to trainees")
 
     trainee = joined("ann").open_tab("/")
-    trainee.click("Air line")
+    trainee.click("1. Air line")
     expect trainee.is_visible("Change the filter.")
     expect trainee.texts(css(".checklist label"))
       == ["V1 Tank – Blower", "V2 Blower – Alarm", "XV-9 Alarm – Tank"]

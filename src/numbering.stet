@@ -2,6 +2,11 @@
 // that went to a draft would leave a gap that told them of it.
 import ./state { State }
 
+// For an exercise that's open or closed.
+pub fn published_number(db: State, id: Str) -> Int {
+  db.numbers.get(id) else panic("trainees only see exercises that have numbers")
+}
+
 // Does nothing if the exercise already has one.
 pub fn give_number(edit db: State, id: Text) {
   if not db.numbers.has(id) { db.numbers.insert(id, db.numbers.size() + 1) }

@@ -20,7 +20,7 @@ test "a trainee fails, revises their plan and passes" {
   play(() => {
     _ = opened(signed_in("admin"))
     tab = joined("ann").open_tab("/")
-    tab.click("Cooling water booster")
+    tab.click("1. Cooling water booster")
     expect tab.texts(css(".job li")) == ["Isolate: Booster pump", "Keep supplied: Generator cooler"]
     tab.click("V2 A – Booster pump")
     tab.type("Your reasoning (optional)", "It's the only inlet.")
@@ -35,7 +35,7 @@ test "a trainee fails, revises their plan and passes" {
     tab.click("Submit plan")
     expect tab.is_visible("ann, attempt 2") and tab.is_visible("This plan passes")
 
-    tab.click("Cooling water booster")
+    tab.click("1. Cooling water booster")
     expect ticks(tab).is_empty()
     expect tab.texts(css(".attempts td")) == [
       "Attempt 2", "Passed", "2", "None", "now",
@@ -74,7 +74,7 @@ test "an unfinished revision is offered when the exercise is next opened" {
     tab = ann.open_tab("/exercises/{id}?revise=1")
     tab.click(valve("V3"))
     tab.click("Attempt 1")
-    tab.click("Cooling water booster")
+    tab.click("1. Cooling water booster")
     tab.click("Continue here")
     expect ticks(tab) == ["V2", "V3"]
   })
@@ -88,7 +88,7 @@ test "the next trainee at a computer isn't shown the last one's unfinished plan"
     tab.type(reasoning, "Suction only")
     tab.click("Sign out")
     sign_in_by_form(tab, "bo", "a-password")
-    tab.click("Cooling water booster")
+    tab.click("1. Cooling water booster")
     expect ticks(tab).is_empty() and tab.value(reasoning) == ""
     expect not tab.screen().contains("Suction only") and not tab.is_visible("Continue here")
   })
@@ -149,7 +149,7 @@ test "the plan on the screen is all that the trainee has done since they last su
           tab.click("Submit plan")
           saved = copy ann.send(Server.attempts.at_exercise(id))[0]
           expect saved.closed == ticked and saved.reasoning == written
-          tab.click("Cooling water booster")
+          tab.click("1. Cooling water booster")
         }
       }
 
@@ -176,7 +176,7 @@ fn interrupt(tab: BrowserTab, instructor: TestClient, id: Str, interruption: Int
     }
     :leave_and_follow_a_link => {
       tab.click("Isolation Practice")
-      tab.click("Cooling water booster")
+      tab.click("1. Cooling water booster")
     }
     :closing | :withdrawal => {
       may_hide = not instructor.send(Server.authoring.is_attempted(id))

@@ -187,7 +187,11 @@ test "a trainee's page is sent the same about two exercises whose answers differ
       ann.send(Server.progress.cards()).map(it => (it.exercise.design, it.exercise.kept, it.tally))
     expect cards[0] == cards[1]
     expect cards[0].1.map(id => other.system.junction(id)?.name else "") == ["Fuel skid", "Meter"]
-    screens = attempts.map(it => ann.open_tab(address_of(it)).screen().replace(it.exercise, "ID"))
+    screens = [0, 1].map(i => {
+      screen = ann.open_tab(address_of(attempts[i])).screen()
+      screen.replace(ids[i], "ID").replace("{i + 1}. Export line", "TITLE")
+    })
+
     expect screens[0] == screens[1]
   })
 }

@@ -36,9 +36,12 @@ export query at_exercise(user: User, db: State, exercise_id: Text) -> Tally {
 
 pub data Card { exercise: Exercise, tally: Tally }
 
+// They're in order of number. Drafts that have none come last, oldest first.
 export query cards(user: User, db: State) -> List<Card> {
-  access.exercises(db, user).map(((id, saved)) => Card {
+  oldest_first = access.exercises(db, user).map(((id, saved)) => Card {
     exercise: Exercise.of(db, user, id, saved),
     tally: tally_of(db, user, id),
   })
+
+  oldest_first.sorted_by(card => card.exercise.number else Int.max_value())
 }

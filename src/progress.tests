@@ -49,8 +49,13 @@ test "the class table shows each trainee's first pass, or else their latest atte
     (admin, ann) = set_up_class()
     _ = attempted(ann, ann.send(Server.progress.cards())[1].exercise.version.id, [1, 4])
     tab = admin.open_tab("/class")
-    expect tab.texts(css("th"))
-      == ["Trainee", "Passed", "Cooling water booster", "Firewater ring main", "Diesel transfer"]
+    expect tab.texts(css("th")) == [
+      "Trainee",
+      "Passed",
+      "1. Cooling water booster",
+      "2. Firewater ring main",
+      "3. Diesel transfer",
+    ]
     expect tab.texts(css("td")) == [
       "ann ann@example.com",
       "1 of 3",
@@ -84,7 +89,7 @@ test "a trainee's attempts are listed for them and for instructors, and for nobo
     (desk, tab) = (admin.open_tab("/class"), ann.open_tab("/"))
     desk.click("bo")
     expect desk.is_visible("bo's attempts")
-    expect desk.texts(css("td:first-child")) == ["Diesel transfer", "Firewater ring main"]
+    expect desk.texts(css("td:first-child")) == ["3. Diesel transfer", "2. Firewater ring main"]
 
     tab.click("My attempts")
     expect tab.texts(css("td:nth-child(2)")) == ["1", "3", "2", "1"]

@@ -103,7 +103,8 @@ test "once there's an attempt, the exercise can only be closed or copied" {
     expect tab.texts(css("h1")) == ["Cooling water booster (copy)"]
     tab.click("Delete")
     tab.click("Delete it")
-    expect tab.address() == "/" and tab.texts(css(".exercise-card h2")) == ["Cooling water booster"]
+    expect tab.address() == "/"
+      and tab.texts(css(".exercise-card h2")) == ["1. Cooling water booster"]
   })
 }
 

@@ -4,10 +4,11 @@ import ../share/marking { Outcome }
 import ./access
 import ./account
 import ./attempts { AttemptId }
+import ./numbering
 import ./roles
 import ./state { database, State }
 
-pub data Heading { key exercise: Text, title: Text }
+pub data Heading { key exercise: Text, number: Int, title: Text }
 
 // It describes the trainee's first pass, or if they have none, their latest attempt.
 pub data Standing { attempt: AttemptId, outcome: Outcome }
@@ -19,7 +20,13 @@ pub data Class { exercises: List<Heading>, trainees: List<Trainee> }
 export query class(staff: Staff) -> Class {
   (user, db) = (User.of_staff(staff), database.state())
   shown = access.exercises(db, user).filter(((_, saved)) => saved.status != :draft)
-  headings = shown.map(((id, saved)) => Heading { exercise: id, title: saved.design.title })
+  headings = shown
+    .map(((id, saved)) => Heading {
+      exercise: id,
+      number: numbering.published_number(db, id),
+      title: saved.design.title,
+    })
+    .sorted_by(it => it.number)
   members = database.members().list().items
   trainees = members
     .filter(it => roles.with_rank(it.role) == :trainee and not it.disabled)

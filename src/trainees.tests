@@ -37,7 +37,7 @@ test "two trainees of the same name each have their own address, in all four pla
       expect becomes_true(5s, () => tab.count(css("tbody tr")) == 1)
       tab.click("Sam Reid")
       expect tab.texts(css("h1, .email, td .badge")) == ["Sam Reid's attempts", email, result]
-      tab.click("Cooling water booster")
+      tab.click("1. Cooling water booster")
       expect tab.texts(css("h1, .email")) == ["Sam Reid, attempt 1", email]
     }
   })

@@ -5,7 +5,7 @@ import ./account { mailed_code, signed_in }
 import ./attempts { attempted }
 import ./authoring { opened }
 import ./main { play_on }
-import ./numbering { number_of }
+import ./numbering { cards }
 import ./progress
 import ./reset
 import ./results { address_of, pipes }
@@ -75,11 +75,8 @@ test "earlier exercises are numbered oldest first, and their attempts and commen
     ],
     () => {
       (admin, ann) = (with_new_password("admin"), with_new_password("ann"))
-      for client in [copy admin, copy ann] {
-        cards = client.send(Server.progress.cards())
-          .map(it => (it.exercise.number, it.exercise.design.title))
-        expect cards == [(some(1), "Alpha"), (some(2), "Bravo"), (some(3), "Charlie")]
-      }
+      earlier: List<Text> = ["1. Alpha", "2. Bravo", "3. Charlie"]
+      expect cards(admin) == earlier and cards(ann) == earlier
 
       made = ann.send(Server.attempts.history(none)).attempts
       expect made.map(it => it.outcome.label) == ["Essential supply lost"]
@@ -87,10 +84,10 @@ test "earlier exercises are numbered oldest first, and their attempts and commen
       expect tab.is_visible("Isolated, but essential supply is lost")
         and tab.is_visible("Mind the cooler.")
 
-      next = opened(admin)
+      _ = opened(admin)
       kill()
       start([])
-      expect number_of(ann, made[0].id.exercise) == 1 and number_of(ann, next) == 4
+      expect cards(ann) == earlier + ["4. Cooling water booster"]
     },
   )
 }

@@ -12,6 +12,7 @@ import ./diagram { Diagram }
 import ./findings { Findings }
 import ./layout { BackLink, Shell }
 import ./report { LossList, RouteList, Verdict }
+import ./titles { numbered_title }
 
 pub fn address_of(id: AttemptId) -> Href {
   "/exercises/{id.exercise}/attempts/{id.trainee}/{id.number}"
@@ -34,11 +35,11 @@ view AttemptScreen(
   live found = Findings.of(@system, @attempt.standard, plan_of(@attempt), kept: @exercise.kept)
   var picked_route: Int? = none
 
-  <title>"{@attempt.exercise_title}, attempt {number}"</title>
+  <title>"{numbered_title(@exercise)}, attempt {number}"</title>
   <main class="flow">
     <header>
       <hgroup>
-        <BackLink href="/exercises/{exercise_id}">{@attempt.exercise_title}</BackLink>
+        <BackLink href="/exercises/{exercise_id}">{numbered_title(@exercise)}</BackLink>
         <h1>"{@attempt.trainee_name}, attempt {number}"</h1>
         if @email is some(email) { <p class="email">{email}</p> }
         <p>

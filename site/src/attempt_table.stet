@@ -6,12 +6,13 @@ import ../../share/marking { Outcome }
 import ../../src/attempts { Attempt, AttemptId }
 import ./attempt_screen { address_of }
 import ./badges { OutcomeBadge }
+import ./titles { numbered }
 
 data Row {
   id: AttemptId,
   trainee: Text,
   email: Text?,
-  exercise: Text,
+  exercise: Text,  // The table sorts its number as a number, so 10 comes after 9.
   standard: Text,
   number: Int,
   outcome: Outcome,
@@ -29,7 +30,7 @@ fn Row.of(attempt: Attempt, email: Text?) -> Row {
     id: attempt.id,
     trainee: attempt.trainee_name,
     email,
-    exercise: attempt.exercise_title,
+    exercise: numbered(attempt.exercise_number, attempt.exercise_title),
     standard: attempt.standard.label,
     number: attempt.id.number,
     outcome: attempt.outcome,

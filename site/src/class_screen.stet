@@ -5,6 +5,7 @@ import ../../src/trainees { Class, Standing }
 import ./attempt_screen { address_of }
 import ./badges { tone }
 import ./layout { Shell }
+import ./titles { numbered }
 
 data Row { id: Text, name: Text, email: Text, passed: Int }
 
@@ -62,7 +63,10 @@ fn columns(class: Class) -> List<Column> {
   [
     data_table.column("name", "Trainee", also_shows: ["email"]),
     data_table.column("passed", "Passed"),
-  ] + class.exercises.map(it => data_table.column(it.exercise, it.title, has_data: false))
+  ]
+    + class.exercises.map(
+      it => data_table.column(it.exercise, numbered(it.number, it.title), has_data: false)
+    )
 }
 
 fn standing_of(class: Class, trainee_id: Str, exercise_id: Str) -> Standing? {

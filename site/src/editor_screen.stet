@@ -8,6 +8,7 @@ import ../../src/authoring
 import ../../src/exercises { Exercise }
 import ./builder { Builder }
 import ./layout { BackLink, DeadEnd, Field, Shell }
+import ./titles { numbered_title }
 
 view EditorScreen(id: Text) at "/exercises/{id}/edit" in Shell {
   live saved = await Server.authoring.to_edit(id)
@@ -42,11 +43,11 @@ view Editor(id: Text, exercise: Exercise, is_attempted: Bool, is_deleted: Bool) 
     )
   }
 
-  <title>"Edit {exercise.design.title}"</title>
+  <title>"Edit {numbered_title(exercise)}"</title>
   <main class="flow">
     <header>
       <hgroup>
-        <BackLink href="/exercises/{id}">{exercise.design.title}</BackLink>
+        <BackLink href="/exercises/{id}">{numbered_title(exercise)}</BackLink>
         <h1>"Edit the exercise"</h1>
       </hgroup>
       <div class="row actions">

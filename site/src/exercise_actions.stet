@@ -6,6 +6,7 @@ import widgets/dialog
 import widgets/toasts
 import ../../src/authoring
 import ../../src/exercises { Exercise, Status }
+import ./titles { numbered_title }
 
 pub view ExerciseActions(exercise: Exercise, is_attempted: Bool) {
   live version = exercise.version
@@ -20,7 +21,7 @@ pub view ExerciseActions(exercise: Exercise, is_attempted: Bool) {
   }
 
   fn delete() {
-    question = "Delete “{exercise.design.title}”?"
+    question = "Delete “{numbered_title(exercise)}”?"
     if await dialog.confirm(
       question,
       "This can't be undone.",

@@ -15,6 +15,7 @@ import ./layout { BackLink, Shell }
 import ./legend { KindIcon }
 import ./planner { Planner }
 import ./teaching { Teaching }
+import ./titles { numbered_title }
 
 // `revise` is the number of the trainee's earlier attempt whose valves and bleeds start out ticked.
 view ExerciseScreen(id: Text, revise: Int? = none) at "/exercises/{id}" in Shell {
@@ -25,12 +26,12 @@ view ExerciseScreen(id: Text, revise: Int? = none) at "/exercises/{id}" in Shell
   live is_instructor = await Server.account.is_instructor()
   live is_attempted = not @attempts.is_empty()
 
-  <title>{@exercise.design.title}</title>
+  <title>{numbered_title(@exercise)}</title>
   <main class="flow">
     <header>
       <hgroup>
         <BackLink href="/">"Exercises"</BackLink>
-        <h1>{@exercise.design.title}</h1>
+        <h1>{numbered_title(@exercise)}</h1>
         <p class="standard">{@exercise.design.standard.label}</p>
         if @is_instructor {
           <Standing status={@exercise.version.status} is_attempted={@is_attempted}/>

@@ -9,6 +9,7 @@ import ../../src/progress { Card, Tally }
 import ./badges { StatusBadge }
 import ./diagram { Picture }
 import ./layout { Field, Shell }
+import ./titles { numbered_title }
 
 view ExercisesScreen() at "/" in Shell {
   live cards = await Server.progress.cards()
@@ -93,7 +94,7 @@ view ExerciseCard(card: Card, is_instructor: Bool) {
   <li class="card exercise-card">
     <Picture system={@design.system} is_thumbnail={true}/>
     <div>
-      <h2><a href="/exercises/{@version.id}">{@design.title}</a></h2>
+      <h2><a href="/exercises/{@version.id}">{numbered_title(card.exercise)}</a></h2>
       <p class="standard">{@design.standard.label}</p>
       <p class="muted size">
         "{@design.system.valves.size.with_noun("valve", "valves")} · "
