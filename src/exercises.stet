@@ -37,6 +37,7 @@ export query one(user: User, db: State, id: Text) -> Exercise {
       and result.design == Design { ..saved.design, answer: result.design.answer }
       and result.design.answer
         == (if user.role < Role.instructor.rank() { Plan {} } else { saved.design.answer })
+      and result.number == db.numbers.row(id)
       and result.kept == supply.kept_by_answer(saved.design)
       and result.version == Version { id, revision: saved.revision, status: saved.status }
   }
