@@ -160,30 +160,37 @@ fn Lesson.published(self) -> List<Int> {
   [0, 1].filter(exercise => @versions[exercise].status != :draft)
 }
 
-fn cards_of(client: TestClient) -> List<(Version, Tally)> {
-  client.send(Server.progress.cards()).map(it => (it.exercise.version, it.tally))
+// The exercises were opened in turn, and no step changes their numbers.
+fn Lesson.card(self, trainees: [Int], exercise: Int) -> (Int?, Version, Tally) {
+  (exercise + 1, @versions[exercise], @tally(trainees, exercise))
+}
+
+fn cards_of(client: TestClient) -> List<(Int?, Version, Tally)> {
+  client.send(Server.progress.cards())
+    .map(it => (it.exercise.number, it.exercise.version, it.tally))
 }
 
 fn Lesson.check_figures(self) {
-  expect cards_of(@admin) == [0, 1].map(it => (copy @versions[it], @tally([0, 1], it)))
+  expect cards_of(@admin) == [0, 1].map(it => @card([0, 1], it))
   for trainee, (client, _) in @trainees {
-    expect cards_of(client) == @published().map(it => (copy @versions[it], @tally([trainee], it)))
+    expect cards_of(client) == @published().map(it => @card([trainee], it))
   }
 }
 
 fn Lesson.check_lists(self) {
   class = @admin.send(Server.trainees.class())
-  expect class.exercises.map(it => it.exercise) == @published().map(it => @ids[it])
+  expect class.exercises.map(it => (it.exercise, it.number))
+    == @published().map(it => (copy @ids[it], it + 1))
   for trainee, (client, _) in @trainees {
     standings = [0, 1].filter_map(exercise => standing(@made_by(trainee, exercise)))
     expect class.trainees[trainee].standings.map(it => (it.attempt, it.outcome)) == standings
 
     history = client.send(Server.attempts.history(none)).attempts
-    expect history.map(it => (it.id, it.outcome, it.unread_count))
+    expect history.map(it => (it.id, it.exercise_number, it.outcome, it.unread_count))
       == @made
         .filter(it => it.trainee == trainee)
         .reversed()
-        .map(it => (it.id, it.outcome, it.unread))
+        .map(it => (it.id, it.exercise + 1, it.outcome, it.unread))
   }
 }
 
