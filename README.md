@@ -1,6 +1,6 @@
 # Paper Isolation Practice
 
-A web app for offshore maintenance trainees. An instructor draws an invented pipe system, and names its pressure sources, the pump to be repaired and the equipment that has to stay supplied. Trainees tick the valves that they'd close and submit the plan. The app traces every open route to the pump, and lists the equipment that's cut off needlessly. An exercise asks for either a single block or double block and bleed. Under the second, trainees also tick the bleeds that they'd open, the drawing shows what's live, bled and shut in, and losses are compared with the instructor's own answer. Instructors see every attempt and comment on it. It's for the classroom, and not for planning real isolations.
+A web app for offshore maintenance trainees. An instructor draws an invented pipe system, and names its pressure sources, the pump to be repaired and the equipment that has to stay supplied. Trainees tick the valves that they'd close and submit the plan. The app traces every open route to the pump, and lists the equipment that's cut off needlessly. An exercise asks for either a single block or double block and bleed. Under the second, trainees also tick the bleeds that they'd open, the drawing shows what's live, bled and shut in, and losses are compared with the instructor's own answer. Instructors see every attempt and comment on it. Each exercise gets a number when it's first opened, as in "3. Diesel transfer". It's for the classroom, and not for planning real isolations.
 
 NOTES.md has the rules, who may do what, and any open questions about SPEC.md.
 
@@ -33,11 +33,14 @@ The Export line sample is double block and bleed. To build another, choose that 
 - An answer closes only working valves that aren't bleeds, and opens only working bleeds. That the editor drops a valve from it as soon as that changes is only tested.
 - An exercise's revision goes up whenever its title, brief, system, standard or answer changes, and never goes down.
 - Once an exercise has an attempt, its title, brief, system, standard and answer stay as they are, and it isn't deleted or made a draft.
+- An exercise has a number from the moment that trainees can first see it. A number is never changed or freed, even when its exercise is deleted. A new one is the next, and never goes to a draft.
 - An attempt is a trainee's own, is made while its exercise is open, and is never changed or deleted.
 - Each trainee's attempts at an exercise are numbered from 1, with no gaps, and none is added after the 100th. An attempt closes only working valves of its own system, opens only its bleeds, and has the result that its plan earns under its exercise's standard.
 - A comment is an instructor's own and is on a real attempt. Nobody rewords it, and only its author deletes it.
 
 Rows that an earlier release saved are outside those proofs. So a release checks the saved attempts' numbers, valves, bleeds, results, owners and exercises as it starts, and doesn't start if one is wrong. That only an instructor can set someone else's name is checked at each change, and isn't proved.
+
+**About exercise numbers.** Giving out a number never makes two the same, counting those of deleted exercises, and the store also refuses any change that would. Once the server has numbered the exercises from an earlier release, each open or closed one has a number. An exercise's screen is sent its saved number, whoever asks. That the earlier exercises are numbered oldest first, the numbers in the lists, and the lists' order are only tested.
 
 **About submitting a plan,** unless the call panics:
 - An exercise is sent with the revision of its design, and a plan is refused unless it comes with the current one. That the page sends back the revision that it drew is only tested.
@@ -45,7 +48,7 @@ Rows that an earlier release saved are outside those proofs. So a release checks
 
 **About accounts.** A request to join is always refused before it reaches the code that mails a code or adds an account, and the compiler checks that nothing else uses Stet's ways of signing up. The two queries that a trainee can call for email addresses, `account.email_of` and `account.emails`, give them none. That no other reply holds one, and that only an instructor or an admin can invite, is only tested.
 
-**About what a trainee can learn** (src/privacy.stet). Other people's attempts, the comments on those, whether those have been read, and drafts make no difference to the reply or the refusal that a trainee gets from any export in attempts.stet, comments.stet, exercises.stet or progress.stet. Nor does anything about an instructor's answer but which equipment it keeps supplied, though saving a new answer raises the revision, as any edit does. That covers every count and order, and submitting, marking and deleting as well as reading. The compiler also checks that no export can look inside an attempt or a comment except through `access.readable`, which is proved to open it just for its trainee, an instructor or an admin.
+**About what a trainee can learn** (src/privacy.stet). Other people's attempts, the comments on those, whether those have been read, and drafts make no difference to the reply or the refusal that a trainee gets from any export in attempts.stet, comments.stet, exercises.stet or progress.stet. Nor does anything about an instructor's answer but which equipment it keeps supplied, though saving a new answer raises the revision, as any edit does. The proof takes the numbers of open and closed exercises as known to trainees, and it's the rule above that keeps a new draft from using one up. It covers every count and order, and submitting, marking and deleting as well as reading. The compiler also checks that no export can look inside an attempt or a comment except through `access.readable`, which is proved to open it just for its trainee, an instructor or an admin.
 
 That proof stops at the exports that privacy.stet lists, so a new one isn't covered until it's added. It takes sign-in's word for who is calling, and relies on Stet to keep trainees out of the exports that take `Staff`, such as `comments.add`. It says nothing of panics, of how long a reply takes, or of when a page is told to refresh.
 
@@ -55,14 +58,14 @@ All of the proofs about the server take Stet's store to work as it says, and the
 - Everything that the page draws, including the drawings and the editor. The room for a name is estimated from a very wide font, and measured in Chromium.
 - That an unsubmitted plan outlasts leaving its screen, and that the editor's work outlasts what others do to its exercise.
 - That the lists, the figures and the class table are right, and that a permitted call succeeds, apart from submitting. src/model.tests compares those with plain lists over generated lessons, which include restarts and out-of-date screens.
-- That data from before double block and bleed opens, and shows what it did. src/upgrade.tests starts on a small store that the release before it saved, in test/before_bleeds/.
+- That data from before double block and bleed opens, and shows what it did. src/upgrade.tests starts on a small store that the release before it saved, in test/before_bleeds/. It does the same for data from before exercises had numbers, in test/before_numbers/.
 - Accounts, roles and mail, and what happens in races, crashes and lost replies.
 
 Marking, tracing and losses are also compared with a slow search of every route, on generated systems, and double block and bleed with a plain model of its own. src/privacy.tests tries the secrets above on the whole server, through sign-in and with every export.
 
 ## The code
 - share/ has the model of a system, and all the reasoning about it. Start with marking.stet. The server marks with it, and the page draws from it.
-- src/ is the server. state.stet and rules.stet have the saved data and its rules, access.stet says who may see what, and privacy.stet proves what trainees can't. Its .tests files play scenes, with a tab for each person.
+- src/ is the server. state.stet and rules.stet have the saved data and its rules, access.stet says who may see what, and privacy.stet proves what trainees can't. numbering.stet gives out the exercises' numbers. Its .tests files play scenes, with a tab for each person.
 - site/ is the page, which starts in site/src/app.stet.
 
 The page uses Stet's look, data tables, zoomable frame, undo history, dialogs, tabs, toasts, shortcuts and icons. It leaves out the zoomable frame on the editor's grid, where a drag moves a junction, and panes, since the side panel goes under the drawing on a phone. It leaves out MultiSelect too, since trainees need to see the valves that they haven't ticked. The People screen is the starter's list.
