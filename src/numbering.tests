@@ -1,6 +1,6 @@
 import tasks
 import test_tabs { BrowserTab, css }
-import server/scenarios { TestClient, kill, start }
+import server/scenarios { TestClient, becomes_true, kill, start }
 import ../share/system { Design, Title }
 import ./account { joined, signed_in }
 import ./attempts { attempted }
@@ -209,5 +209,18 @@ test "lists go by number, and not by age or title, and drafts that have none com
     desk.click("ann")
     desk.click("Exercise")
     expect exercises_listed(desk) == in_order
+  })
+}
+
+test "a column that comes back to a class table on the screen takes its place by number"
+    with test_tabs {
+  play(() => {
+    (admin, _) = (signed_in("admin"), joined("ann"))
+    (first, _) = (opened(admin), opened(admin, samples.firewater()))
+    change_status(admin, first, :draft)
+    desk = admin.open_tab("/class")
+    expect desk.texts(css("th"))[2..] == ["2. Firewater ring main"]
+    change_status(admin, first, :open)
+    expect becomes_true(15s, () => desk.texts(css("th"))[2..] == sample_names[..2])
   })
 }
