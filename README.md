@@ -18,45 +18,65 @@ The Export line sample is double block and bleed. To build another, choose that 
     stet accept                       # records the saved types, after they change
 
 ## What's proved
-**About every system and plan.** Each of these calculations is also proved to finish without a panic, given enough memory. How long one takes is only tested, on the largest system.
-- A plan passes single block exactly when no open route joins a source to the pump, and an open route joins each piece of essential equipment to a source. A plan that passes has a barrier of ticked, working valves between the sources and the pump. A single block exercise with no vents is marked by that rule and the closed valves alone, as it was before there were bleeds.
-- Under double block and bleed, a plan's result is the first of the six in NOTES.md that applies. If it passes, the pump is bled, and every way from a source to the pump crosses two closed valves with a bled junction between them.
-- Under that standard, the page is given each junction as live, bled or shut in just as NOTES.md defines them, and the bleed of every live vent. For "Bleed under pressure", "Single barrier" and "Not bled", it's given exactly the valves and the pump that cause that result. The wording and the marks are only tested.
-- Unless one route has been chosen, the pipes that the drawing is given to trace are exactly those on an open route to the pump, however many routes there are. The sources that the verdict is given to name are exactly those at which such a route begins, each once.
-- A plan's written list has at least one route exactly when the plan leaves the pump live. Each route is open, leads from a source to the pump, and passes no junction twice and no second source. None is left out, unless 12 are listed and the list is marked as having more. The proof follows them as far as the valves that the page is given to draw. That the shortest come first, that none is listed twice, and that there really are more when it says so, is only tested.
-- Under single block, where the pump can be isolated at all, cut-off equipment is called needless exactly when some plan that isolates the pump would keep it supplied. The proof follows this, and which junctions are under pressure, as far as what the page is given to draw.
-- Under double block and bleed, an exercise is sent with exactly the equipment that its answer keeps supplied, and a loss is called needless exactly when it's in the list that the page is handed. That the screens hand it that list, or none while a draft's answer fails, is only tested.
-- An exercise that's called ready has a plan that passes, which under double block and bleed is its answer, and ticking nothing doesn't pass it. Each of its vents has one valve, no bleed is stuck, and it has no vent if it's single block. The check on whether a single block system can be solved only refuses one that has a junction joined to no source, or that no plan passes. The other checks on its parts, names and drawing are only tested.
+The proofs cover what the server saves and sends, and the calculations that the page draws from. They don't cover the screens. So it's only tested that a screen sends the ticks that it shows, uses the right exercise and attempt, and words and draws the results rightly. The proofs about the server take Stet's store to work as it says, and the ranks in src/roles.stet to be right.
 
-**About every change to the saved data,** each of which is also checked as it's made:
+**Marking and tracing,** for every system and plan. Each calculation finishes without a panic, given enough memory. How long it takes is only tested, on the largest system.
+- A plan passes single block exactly when no open route joins a source to the pump, and an open route joins each piece of essential equipment to a source. A plan that passes has a barrier of ticked, working valves between the sources and the pump.
+- Under double block and bleed, a plan's result is the first of the six in NOTES.md that applies. If it passes, the pump is bled, and every way from a source to the pump crosses two closed valves with a bled junction between them.
+- A junction is found to be under pressure exactly when an open route joins it to a source. Under double block and bleed, each is live, bled or shut in just as NOTES.md defines those, and the bleed of every live vent is found.
+- "Bleed under pressure", "Single barrier" and "Not bled" each come with exactly the valves, or the pump, that cause them.
+- Unless one route has been chosen, the traced pipes are exactly those on an open route to the pump, however many routes there are. The sources that are named are exactly those at which such a route begins, each once.
+- At least one route is listed exactly when a plan leaves the pump live. Each is open, leads from a source to the pump, and passes no junction twice and no second source. None is left out, unless 12 are listed and the list says that there are more. It's only tested that the shortest come first, that none is listed twice, and that there really are more when it says so.
+- Under single block, cut-off equipment is called needless exactly when some plan that isolates the pump would keep it supplied, provided that the pump can be isolated at all.
+- Under double block and bleed, cut-off equipment is called needless exactly when the instructor's answer keeps it supplied. The server's list of that equipment is proved right, and so is the comparison with it. It's only tested that the screens use that list, or none while a draft's answer fails.
+
+**Exercises that are ready for trainees**
+- A ready exercise can be passed, and not by ticking nothing. Under double block and bleed, the instructor's answer passes it.
+- Each of its vents has one valve, no bleed is stuck, and it has no vent if it's single block.
+- A single block system is only called unsolvable if no plan passes it, or a junction is joined to no source. The other checks on an exercise's parts, names and drawing are only tested.
+
+**Every change to the saved data.** Each of these is also checked as the change is made.
 - Only an instructor or an admin changes an exercise, and one that isn't a draft is ready.
-- An answer closes only working valves that aren't bleeds, and opens only working bleeds. That the editor drops a valve from it as soon as that changes is only tested.
+- A saved answer closes only working valves that aren't bleeds, and opens only working bleeds.
 - An exercise's revision goes up whenever its title, brief, system, standard or answer changes, and never goes down.
-- Once an exercise has an attempt, its title, brief, system, standard and answer stay as they are, and it isn't deleted or made a draft.
-- An exercise has a number from the moment that trainees can first see it. A number is never changed or freed, even when its exercise is deleted. A new one is the next, and never goes to a draft.
+- Once an exercise has an attempt, those five things stay as they are, and it isn't deleted or made a draft.
 - An attempt is a trainee's own, is made while its exercise is open, and is never changed or deleted.
-- Each trainee's attempts at an exercise are numbered from 1, with no gaps, and none is added after the 100th. An attempt closes only working valves of its own system, opens only its bleeds, and has the result that its plan earns under its exercise's standard.
+- Each trainee's attempts at an exercise are numbered from 1, with no gaps, and none is added after the 100th.
+- An attempt closes only working valves of its own system, opens only its bleeds, and has the result that its plan earns under its exercise's standard.
 - A comment is an instructor's own and is on a real attempt. Nobody rewords it, and only its author deletes it.
 
-Rows that an earlier release saved are outside those proofs. So a release checks the saved attempts' numbers, valves, bleeds, results, owners and exercises as it starts, and doesn't start if one is wrong. That only an instructor can set someone else's name is checked at each change, and isn't proved.
+Data that an earlier release saved is outside those proofs. So the server checks the saved attempts' numbers, valves, bleeds, results, owners and exercises as it starts, and doesn't start if one is wrong. That only an instructor can set someone else's name is checked at each change, and isn't proved.
 
-**About exercise numbers.** Giving out a number never makes two the same, counting those of deleted exercises, and the store also refuses any change that would. Once the server has numbered the exercises from an earlier release, each open or closed one has a number. An exercise's screen is sent its saved number, whoever asks. That the earlier exercises are numbered oldest first, the numbers in the lists, and the lists' order are only tested.
+**Exercise numbers**
+- An exercise has a number from the moment that trainees can first see it. A new number is the next one, and never goes to a draft.
+- A number is never changed, and never goes to another exercise, even after a deletion. That doesn't hold across restoring a backup, which gives out again any numbers that were issued after it was taken.
+- Numbering an earlier release's exercises gives one to each that's open or closed. That they go oldest first is only tested.
+- An exercise's screen is sent its saved number, whoever asks. The numbers on the cards and in the tables, and their order, are only tested.
 
-**About submitting a plan,** unless the call panics:
-- An exercise is sent with the revision of its design, and a plan is refused unless it comes with the current one. That the page sends back the revision that it drew is only tested.
-- A trainee's plan is taken whenever it's for an open exercise as it stands, closes only working valves that aren't bleeds, opens only bleeds, and they have an attempt left. What's saved is just the valves and the bleeds that they ticked, and their reasoning.
+**Submitting a plan,** unless the call panics:
+- An exercise is sent with its revision, and a plan is refused unless it comes with the current one. That the page sends back the revision that it drew is only tested.
+- Otherwise a trainee's plan is always taken if the exercise is open, they have an attempt left, and the plan closes only working valves that aren't bleeds and opens only bleeds. Their reasoning has to fit in 1,000 characters.
+- What's saved is just the valves, the bleeds and the reasoning that were sent.
 
-**About accounts.** A request to join is always refused before it reaches the code that mails a code or adds an account, and the compiler checks that nothing else uses Stet's ways of signing up. The two queries that a trainee can call for email addresses, `account.email_of` and `account.emails`, give them none. That no other reply holds one, and that only an instructor or an admin can invite, is only tested.
+**Accounts**
+- A request to join is always refused before a code is mailed or an account is added, and nothing else uses Stet's ways of signing up. That only an instructor or an admin can invite is only tested.
+- The two queries that a trainee can call for email addresses, `account.email_of` and `account.emails`, give them none. That no other reply holds one is only tested.
 
-**About what a trainee can learn** (src/privacy.stet). Other people's attempts, the comments on those, whether those have been read, and drafts make no difference to the reply or the refusal that a trainee gets from any export in attempts.stet, comments.stet, exercises.stet or progress.stet. Nor does anything about an instructor's answer but which equipment it keeps supplied, though saving a new answer raises the revision, as any edit does. The proof takes the numbers of open and closed exercises as known to trainees, and it's the rule above that keeps a new draft from using one up. It covers every count and order, and submitting, marking and deleting as well as reading. The compiler also checks that no export can look inside an attempt or a comment except through `access.readable`, which is proved to open it just for its trainee, an instructor or an admin.
+**What a trainee can learn from the server** (src/privacy.stet). This covers every reply and refusal about exercises, attempts, comments and progress, including their counts and order. It covers submitting, marking a comment as read and deleting one, as well as reading.
+- Other people's attempts make no difference to what a trainee is told. Nor do the comments on those, or whether they've been read.
+- Drafts make no difference either. But an exercise that goes back to draft keeps its number, so a trainee may see a gap, as they would after a deletion.
+- All that a trainee can learn of an instructor's answer is which equipment it keeps supplied. They can also tell that an exercise has been edited, which includes saving a new answer.
+- Only an attempt's own trainee, an instructor or an admin can be shown what's inside it or its comments. The compiler checks that every export has to go through `access.readable` for that.
 
-That proof stops at the exports that privacy.stet lists, so a new one isn't covered until it's added. It takes sign-in's word for who is calling, and relies on Stet to keep trainees out of the exports that take `Staff`, such as `comments.add`. It says nothing of panics, of how long a reply takes, or of when a page is told to refresh.
-
-All of the proofs about the server take Stet's store to work as it says, and the ranks in src/roles.stet to be right.
+That proof has limits:
+- It covers the exports that privacy.stet lists, so a new one isn't covered until it's added.
+- It takes sign-in's word for who is calling, and relies on Stet to keep trainees out of the exports that take `Staff`, such as `comments.add`.
+- It says nothing of panics, of how long a reply takes, or of when a page is told to refresh.
+- It says nothing of what stays in a browser. An unsubmitted plan, or an answer that was being edited, is still stored there after signing out. The next person at that computer could read it with the browser's developer tools.
 
 ## What's only tested
-- Everything that the page draws, including the drawings and the editor. The room for a name is estimated from a very wide font, and measured in Chromium.
-- That an unsubmitted plan outlasts leaving its screen, and that the editor's work outlasts what others do to its exercise.
+- Everything that the page draws, including the drawings and the editor, and that the editor drops a valve from the answer once it can't be worked. The room for a name is estimated from a very wide font, and measured in Chromium.
+- That an unsubmitted plan outlasts leaving its screen, and that the editor's work outlasts what others do to its exercise. Those tests keep the editor open meanwhile, and REVIEWS.md has two cases in which the work is lost once it's been left or reloaded.
 - That the lists, the figures and the class table are right, and that a permitted call succeeds, apart from submitting. src/model.tests compares those with plain lists over generated lessons, which include restarts and out-of-date screens.
 - That data from before double block and bleed opens, and shows what it did. src/upgrade.tests starts on a small store that the release before it saved, in test/before_bleeds/. It does the same for data from before exercises had numbers, in test/before_numbers/.
 - Accounts, roles and mail, and what happens in races, crashes and lost replies.
