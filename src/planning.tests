@@ -250,3 +250,22 @@ test "zooming in, or a double click on a valve, submits nothing and ticks nothin
     expect ticks(tab) == ["V3"]
   })
 }
+
+test "Enter on a valve's or a bleed's checkbox does nothing, and on Submit plan it submits" {
+  play(() => {
+    (admin, ann) = (signed_in("admin"), joined("ann"))
+    id = opened(admin, samples.export_line())
+    tab = ann.open_tab("/exercises/{id}")
+    boxes = ["V2 A – B", "BL1 B – Vent 1"]
+    for box in boxes {
+      tab.press_in(box, "space")
+      tab.press_in(box, "enter")
+      expect not admin.send(Server.authoring.is_attempted(id))
+    }
+
+    expect boxes.all(box => tab.is_checked(box))
+    tab.press_in("Submit plan", "enter")
+    expect ann.send(Server.attempts.at_exercise(id)).map(it => (it.id.number, it.closed, it.bleeds))
+      == [(1, [2], [11])]
+  })
+}
