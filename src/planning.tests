@@ -269,3 +269,25 @@ test "Enter on a valve's or a bleed's checkbox does nothing, and on Submit plan 
       == [(1, [2], [11])]
   })
 }
+
+test "no other control in the planner makes an attempt, however Enter or Space is pressed on it" {
+  set_time_limit(2m)
+  play(() => {
+    admin = signed_in("admin")
+    id = opened(admin, samples.export_line())
+    tab = joined("ann").open_tab("/exercises/{id}")
+    key = each("enter", "shift+enter", "ctrl+enter", "space")
+
+    // Tab finds the controls, so this covers any that's added later.
+    var pressed = List<Text>()
+    tab.focus("Pipe system")
+    while not tab.is_focused("Submit plan") {
+      pressed.push(tab.name_of(css(":focus")))
+      tab.press(key)
+      expect not admin.send(Server.authoring.is_attempted(id))
+      tab.press("tab")
+    }
+
+    expect pressed.has("V2") and pressed.has("BL3 C – Vent 3") and pressed.has(reasoning)
+  })
+}
