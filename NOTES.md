@@ -27,6 +27,7 @@ None.
 ### Attempts and comments
 - A trainee sees only their own attempts, the comments on those, and figures that count those.
 - Only a trainee can make an attempt, in their own name, and while the exercise is open.
+- An attempt is made only when the trainee presses "Submit plan". Enter on a checkbox does nothing.
 - An attempt is never changed or deleted.
 - Each trainee's attempts at an exercise are numbered 1, 2, 3, with no gaps.
 - No trainee adds more than 100 attempts to an exercise, so one account can't fill the server. To give someone more, an instructor opens a copy.

@@ -67,10 +67,12 @@ view Checklist(
   </section>
 }
 
+// Enter on a form's checkbox submits the form, so this one belongs to none, wherever it's drawn.
 view ValveBox(system: System, valve: Valve, is_ticked: Bool, on.toggle) {
   <label>
     <input
       type="checkbox"
+      form=""
       checked={is_ticked}
       disabled={valve.is_stuck_open}
       on.change={on.toggle()}
