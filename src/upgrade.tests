@@ -91,3 +91,38 @@ test "earlier exercises are numbered oldest first, and their attempts and commen
     },
   )
 }
+
+// While invisible characters still counted, the admin opened the Cooling water booster with V3
+// tagged as V2 and a zero-width space. Ann closed both of those, and passed.
+const invisible_0: [u8] = embed "../test/before_invisible/state.0"
+const invisible_1: [u8] = embed "../test/before_invisible/state.1"
+const invisible_end: [u8] = embed "../test/before_invisible/state.end"
+
+test "an earlier exercise whose tags look the same can be tried, closed, reopened and attempted" {
+  play_on(
+    [
+      ("data/state.0", invisible_0),
+      ("data/state.1", invisible_1),
+      ("data/state.end", invisible_end),
+    ],
+    () => {
+      (admin, ann) = (with_new_password("admin"), with_new_password("ann"))
+      first = copy ann.send(Server.attempts.history(none)).attempts[0].id
+      tab = ann.open_tab(address_of(first))
+      expect tab.is_visible("This plan passes") and tab.is_visible("Both sides.")
+      expect tab.texts(css(".plan-summary li")) == ["V2", "V2\u{200b}"]
+
+      desk = admin.open_tab("/exercises/{first.exercise}")
+      desk.click("Try a plan")
+      desk.click("Show a solution")
+      expect desk.is_visible("This plan passes")
+      desk.click("Close exercise")
+      desk.click("Open to trainees")
+
+      tab.visit("/exercises/{first.exercise}")
+      tab.click("V2 A – Booster pump")
+      tab.click("Submit plan")
+      expect tab.is_visible("ann, attempt 2") and tab.is_visible("Not safe to start work")
+    },
+  )
+}

@@ -1,0 +1,2 @@
+
+4242959407 12233 16 2 5252
