@@ -64,6 +64,40 @@ test "names and tags have to tell the parts apart" {
   expect problems(unclear) == ["More than one junction is called  s.", "Give every valve a tag."]
 }
 
+// All that Unicode calls invisible, the controls, the spaces, and the marks that a document leaves
+// for a picture or an empty braille cell.
+fn unseen_characters() -> List<Char> {
+  List.filled_by(0x110000, code => code).filter_map(code => Char.of(code)).filter(c => {
+    unicode.is_default_ignorable(c)
+      or unicode.category(c) == :control
+      or c.is_space()
+      or c is '\u{fffc}' | '\u{2800}'
+  })
+}
+
+fn problems_with_labels(first: Str, second: Str) -> List<Text> {
+  var system = sketch("S-A A-P")
+  (system.junctions[0].name, system.junctions[1].name) = (first, second)
+  (system.valves[0].tag, system.valves[1].tag) = (first, second)
+  problems(system)
+}
+
+test "no character that shows nothing makes a name or a tag, or tells two apart" {
+  for c in unseen_characters() {
+    expect problems_with_labels("{c} {c}", "X")
+      == ["Give every junction a name.", "Give every valve a tag."]
+    for lookalike in ["{c}é 2", "é 2{c}", "é {c}2", "é {c} 2"] {
+      expect problems_with_labels(lookalike, "é 2")
+        == ["More than one junction is called é 2.", "More than one valve is called é 2."]
+    }
+  }
+}
+
+test "whatever does show still tells two names apart" {
+  (first, second) = each(("e", "é"), ("V 2", "V2"), ("海", "海水"), ("👩‍🔧", "👩"), ("-", "."))
+  expect problems_with_labels(first, second).is_empty()
+}
+
 test "a drawing mustn't suggest a joint that isn't there" {
   expect problems(sketch("S-A S-P")) == ["The pipe of V2 runs through A."]
   expect problems(placed("S-A S-P", [(0, 0), (2, 1), (3, 2)]))
