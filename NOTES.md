@@ -89,6 +89,8 @@ A server is one school. Its instructors share all of its exercises, and each see
 - An exercise is a draft, open or closed. Closing or reopening one doesn't count as editing it. To change one that has been attempted, an instructor makes a copy.
 - If an exercise is attempted or deleted while an instructor is editing it, they can save their work as a new draft.
 - A draft may be unfinished. To be opened, it needs a source, just one pump, every junction joined to a source (counting bleeds as open), distinct names and tags, and a plan that passes. Under double block and bleed, that plan has to be the answer. An open or closed exercise can't be saved without these.
+- Characters that show nothing don't count in deciding whether a name or a tag is blank, or the same as another, and any gap between words counts as one space. The text is saved as it was typed.
+- An open or closed exercise that an earlier release let have such a name can still be tried, attempted, closed and reopened. The name has to be put right to save an edit, or to open it from a draft.
 - An exercise can't be opened if a vent hasn't exactly one valve, a bleed is stuck, or it's single block and has a vent.
 - A system that can't be drawn clearly can't be opened. No two valves may join the same two junctions, and pipes may cross but not overlap or run through a junction. So a junction has at most four valves, and a bypass round a single valve needs a junction of its own.
 - Every name, tag and remark is whole inside the drawing before any zooming, and in the editor. A drawing is made smaller to fit a long one at its edge.

@@ -1,6 +1,6 @@
 // What has to be put right before trainees can be set a system. A draft may have any of these.
-import unicode
 import ./courses { Point, course_of }
+import ./labels { key_of, visible }
 import ./marking { live_junctions, outcome, single_block_outcome }
 import ./plans { Plan }
 import ./supply { tightest_plan }
@@ -149,11 +149,11 @@ fn naming_problems(system: System) -> List<Text> {
 fn label_problems(labels: [Text], part: Str, word: Str) -> List<Text> {
   var found = Set<Text>(), seen = Set<Text>()
   for label in labels {
-    key = unicode.name_key(label)
+    key = key_of(label)
     if key.is_empty() {
       found.add("Give every {part} a {word}.")
     } else if not seen.add(key) {
-      found.add("More than one {part} is called {label}.")
+      found.add("More than one {part} is called {visible(label)}.")
     }
   }
 

@@ -1,3 +1,4 @@
+import unicode
 import ./sketches { sketch }
 import ./system { Spot }
 

@@ -58,7 +58,10 @@ export mutation set_status(staff: Staff, edit db: State, seen: Seen<Version>, st
   if status == :draft {
     check_not_attempted(db, id, "hidden. Close it instead")
   } else {
-    check_ready(saved.design, "This exercise isn't ready for trainees.")
+    if saved.status == :draft {
+      check_ready(saved.design, "This exercise isn't ready for trainees.")
+    }
+
     numbering.give_number(edit db, id)
   }
 

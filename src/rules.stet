@@ -9,11 +9,12 @@ pub fn leaves_exercises_alone(before: State, after: State) -> Bool {
   after.exercises.all_changes(before.exercises, (_, _, _) => false)
 }
 
+// Closing and reopening aren't tested, since an earlier release asked less of names and tags.
 pub fn shows_only_ready_exercises(before: State, after: State) -> Bool {
   after.exercises.all_new_values(
     before.exercises,
-    exercise => (exercise.status, exercise.design),
-    ((status, design)) => status == :draft or problems.is_ready(design),
+    exercise => (exercise.status == :draft, exercise.design),
+    ((is_draft, design)) => is_draft or problems.is_ready(design),
   )
 }
 

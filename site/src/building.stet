@@ -1,5 +1,6 @@
 // The changes that the editor can make to a system.
 import calls
+import ../../share/labels { key_of }
 import ../../share/problems { pipe_problem }
 import ../../share/system {
   Column, Junction, Kind, Name, Row, Spot, System, Tag, Valve, max_junctions, max_valves,
@@ -106,7 +107,8 @@ fn new_valve(system: System, id: Int, from: Int, to: Int) -> Valve {
 fn flipped(valve: Valve) -> Valve { Valve { ..valve, from: valve.to, to: valve.from } }
 
 fn first_unused(used: [Text], label: fn(Int) -> Text) -> Text {
+  keys = used.map(it => key_of(it))
   var number = 1
-  while used.has(label(number)) { number += 1 }
+  while keys.has(key_of(label(number))) { number += 1 }
   label(number)
 }

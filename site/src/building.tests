@@ -22,6 +22,11 @@ test "new parts get names that are free" {
   expect system.valves.map(it => it.tag) == ["V2", "V1"]
 }
 
+test "a name isn't free if another reads the same" {
+  system = built(line() + [:rename(2, "A\u{200b}"), :place(4, :plain, at(1, 1))])
+  expect system.junctions[3].name == "B"
+}
+
 test "a vent's valve is tagged as a bleed, whichever end is chosen first" {
   vents: List<Change> = [:place(4, :vent, at(1, 1)), :place(5, :vent, at(2, 1))]
   system = built(line() + vents + [:join(3, 2, 4), :join(4, 5, 3)])
