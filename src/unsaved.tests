@@ -1,0 +1,82 @@
+// An instructor's unsaved work, and what their colleagues save meanwhile.
+import test_tabs { BrowserTab, css }
+import server/scenarios { TestClient, becomes_true, wait }
+import ../share/system { Design }
+import ./account { joined }
+import ./attempts { all_bleeds, attempted }
+import ./authoring { opened }
+import ./editor { join, junction, place, saved }
+import ./main { play }
+import ./people { invited }
+import ./planning { valve }
+import ./results { address_of }
+import ./samples
+import ./verdicts { losses, needless, shared }
+
+with scenarios, test_tabs
+
+fn instructors() -> (TestClient, TestClient) {
+  (invited("ines", :instructor).0, invited("omar", :instructor).0)
+}
+
+// The tab agrees whenever it's asked about leaving.
+fn editing(instructor: TestClient, id: Str) -> BrowserTab {
+  tab = instructor.open_tab("/exercises/{id}/edit")
+  tab.set_allowed(:dialogs, true)
+  tab
+}
+
+fn rename(tab: BrowserTab, before: Str, after: Str) {
+  tab.click("Select")
+  tab.click(junction(before))
+  tab.type("Name", after)
+}
+
+fn add_galley(tab: BrowserTab, row: Int, source: Str) {
+  place(tab, "Equipment", 1, row, "Galley")
+  join(tab, "Galley", source)
+  tab.type("Tag", "G1")
+}
+
+// After a colleague's change, the first press only points that out.
+fn save(tab: BrowserTab) {
+  tab.click("Save")
+  if tab.address().ends_with("/edit") { tab.click("Save") }
+  expect not tab.address().ends_with("/edit")
+}
+
+fn names(design: Design) -> List<Text> { design.system.junctions.map(it => it.name) }
+fn tags(design: Design) -> List<Text> { design.system.valves.map(it => it.tag) }
+
+test "coming back to unsaved work leaves a colleague's new valve in the answer" {
+  play(() => {
+    (ines, omar) = instructors()
+    id = opened(ines, samples.export_line())
+    hers = editing(ines, id)
+    add_galley(hers, 3, "Separator")
+    hers.click("Class")
+
+    his = editing(omar, id)
+    place(his, "Equipment", 7, 1, "Pig trap")
+    join(his, "Pig trap", "D")
+    his.type("Tag", "V11")
+    his.click("Answer")
+    his.click(valve("V11"))
+    save(his)
+
+    hers.visit("/exercises/{id}/edit")
+    rename(hers, "Galley", "Mess")
+    save(hers)
+    design = saved(ines, id)
+    expect names(design)[14..].sorted() == ["Mess", "Pig trap"]
+    expect tags(design)[13..].sorted() == ["G1", "V11"]
+    expect design.answer.closed.filter_map(it => design.system.valve(it)?.tag)
+      == ["V2", "V3", "V4", "V5", "V11"]
+    expect design.answer.bleeds == all_bleeds
+
+    ann = joined("ann")
+    marked = ann.open_tab(address_of(attempted(ann, id, design.answer.closed, all_bleeds)))
+    expect marked.is_visible("This plan passes")
+    expect losses(marked) == [needless, shared, "Sampler", "Gauge", "Pig trap"]
+  })
+}
