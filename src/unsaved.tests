@@ -80,3 +80,27 @@ test "coming back to unsaved work leaves a colleague's new valve in the answer" 
     expect losses(marked) == [needless, shared, "Sampler", "Gauge", "Pig trap"]
   })
 }
+
+test "after coming back to unsaved work, Undo leaves a colleague's new parts alone" {
+  play(() => {
+    (ines, omar) = instructors()
+    id = ines.send(Server.authoring.create(samples.cooling_water()))
+    hers = editing(ines, id)
+    add_galley(hers, 1, "Cooling header")
+    hers.click("Class")
+
+    his = editing(omar, id)
+    place(his, "Essential", 6, 1, "Deluge")
+    join(his, "Deluge", "B")
+    his.type("Tag", "D1")
+    save(his)
+
+    hers.visit("/exercises/{id}/edit")
+    rename(hers, "Deck wash", "Wash")
+    hers.click("Save")
+    hers.click("Undo")
+    save(hers)
+    expect names(saved(ines, id))[6..].sorted() == ["Deck wash", "Deluge", "Galley"]
+    expect tags(saved(ines, id))[7..].sorted() == ["D1", "G1"]
+  })
+}
