@@ -104,3 +104,42 @@ test "after coming back to unsaved work, Undo leaves a colleague's new parts alo
     expect tags(saved(ines, id))[7..].sorted() == ["D1", "G1"]
   })
 }
+
+fn questions(tab: BrowserTab) -> List<Text> { tab.texts(css(".question span")) }
+
+test "if a colleague removes a junction that was changed, the rest of the work is back" {
+  play(() => {
+    (ines, omar) = instructors()
+    id = ines.send(Server.authoring.create(samples.cooling_water()))
+    hers = editing(ines, id)
+    is_renamed = each(true, false)
+    brief = if is_renamed { "New brief" } else { samples.cooling_water().brief }
+    if is_renamed {
+      rename(hers, "A", "Inlet")
+      hers.type("Brief", brief)
+    } else {
+      hers.click(junction("A"))
+      hers.click("Move down")
+    }
+
+    add_galley(hers, 1, "Cooling header")
+    hers.click("Class")
+
+    his = editing(omar, id)
+    his.click(junction("A"))
+    his.click("Remove")
+    save(his)
+
+    hers.visit("/exercises/{id}/edit")
+    expect hers.count(junction("Galley")) == 1 and hers.count(valve("G1")) == 1
+    expect hers.value("Brief") == brief
+    called = if is_renamed { "A (now Inlet)" } else { "A" }
+    expect questions(hers) == ["Someone has removed junction {called}, which you had changed."]
+    hers.click("Use theirs")
+    save(hers)
+    design = saved(ines, id)
+    expect names(design)
+      == ["Cooling header", "Booster pump", "B", "Generator cooler", "C", "Deck wash", "Galley"]
+    expect tags(design) == ["V3", "V4", "V6", "V7", "G1"] and design.brief == brief
+  })
+}
