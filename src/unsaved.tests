@@ -4,7 +4,7 @@ import server/scenarios { TestClient, becomes_true, wait }
 import ../share/system { Design }
 import ./account { joined }
 import ./attempts { all_bleeds, attempted }
-import ./authoring { opened }
+import ./authoring { opened, version_of }
 import ./editor { join, junction, place, saved }
 import ./main { play }
 import ./people { invited }
@@ -12,6 +12,7 @@ import ./planning { valve }
 import ./results { address_of }
 import ./samples
 import ./verdicts { losses, needless, shared }
+import ./progress
 
 with scenarios, test_tabs
 
@@ -142,4 +143,37 @@ test "if a colleague removes a junction that was changed, the rest of the work i
       == ["Cooling header", "Booster pump", "B", "Generator cooler", "C", "Deck wash", "Galley"]
     expect tags(design) == ["V3", "V4", "V6", "V7", "G1"] and design.brief == brief
   })
+}
+
+const no_such_exercise = "There's no such exercise. It may have been deleted."
+
+test "once a colleague has deleted the exercise, the work outlasts a reload" {
+  play(() => {
+    (ines, omar) = instructors()
+    sample = samples.cooling_water()
+    id = ines.send(Server.authoring.create(sample))
+    hers = editing(ines, id)
+    add_galley(hers, 1, "Cooling header")
+    hers.type("Brief", "New brief")
+    omar.send(Server.authoring.delete(version_of(omar, id)))
+    expect becomes_true(15s, () => hers.is_visible("Save as a new draft"))
+
+    hers.reload()
+    expect not hers.is_visible(no_such_exercise)
+    hers.click("Save as a new draft")
+    design = only_design(ines)
+    expect design.title == sample.title and design.brief == "New brief"
+    expect design.system.junctions[..7] == sample.system.junctions
+      and names(design)[7..] == ["Galley"]
+    expect design.system.valves[..7] == sample.system.valves and tags(design)[7..] == ["G1"]
+
+    hers.visit("/exercises/{id}/edit")
+    expect hers.is_visible(no_such_exercise) and editing(omar, id).is_visible(no_such_exercise)
+  })
+}
+
+fn only_design(instructor: TestClient) -> Design {
+  cards = instructor.send(Server.progress.cards())
+  expect cards.size == 1
+  copy cards[0].exercise.design
 }
