@@ -1,10 +1,10 @@
 // An instructor's unsaved work, and what their colleagues save meanwhile.
 import test_tabs { BrowserTab, css }
 import server/scenarios { TestClient, becomes_true, wait }
-import ../share/system { Design }
+import ../share/system { Design, Junction, Spot, System, Valve }
 import ./account { joined }
 import ./attempts { all_bleeds, attempted }
-import ./authoring { opened, version_of }
+import ./authoring { change_design, change_status, opened, version_of }
 import ./editor { join, junction, place, saved }
 import ./main { play }
 import ./people { invited }
@@ -176,4 +176,200 @@ fn only_design(instructor: TestClient) -> Design {
   cards = instructor.send(Server.progress.cards())
   expect cards.size == 1
   copy cards[0].exercise.design
+}
+
+type Absence = stays | reloads | leaves | closes_the_tab
+
+// Returns the tab that has the editor afterwards.
+fn away(instructor: TestClient, tab: BrowserTab, absence: Absence, meanwhile: fn()) -> BrowserTab {
+  address = tab.address()
+  if absence == :leaves { tab.click("Class") }
+  if absence == :closes_the_tab { tab.close() }
+  meanwhile()
+  wait(3s)
+  match absence {
+    :stays => {}
+    :reloads => tab.reload()
+    :leaves => tab.back()
+    :closes_the_tab => return instructor.open_tab(address)
+  }
+
+  wait(1s)
+  tab
+}
+
+// Ines takes these on the Export line's Sampler and V8, and Omar on its Meter and V9.
+type Step = add | rewrite | move | retag | rename | remove
+type Steps = List<Step> where it.size <= 3
+
+// Each once, in an order in which they can be taken. A quick run draws few lists, so all add parts.
+fn in_order(steps: Steps) -> List<Step> { Step.all.filter(it => it == :add or steps.has(it)) }
+
+fn take_on_page(tab: BrowserTab, step: Step) {
+  tab.click("Select")
+  match step {
+    :add => add_galley(tab, 3, "Separator")
+    :rewrite => tab.type("Brief", "Hers")
+    :move => {
+      tab.click(junction("Sampler"))
+      tab.click("Move down")
+    }
+    :retag => {
+      tab.click(valve("V8"))
+      tab.type("Tag", "Hers")
+    }
+    :rename => rename(tab, "Sampler", "Hers")
+    :remove => {
+      tab.click(
+        if tab.count(junction("Hers")) == 1 { junction("Hers") } else { junction("Sampler") }
+      )
+      tab.click("Remove")
+    }
+  }
+}
+
+fn take_plainly(edit design: Design, step: Step, is_hers: Bool) {
+  (word, junction_id, valve_id) = if is_hers { ("Hers", 9, 8) } else { ("His", 10, 9) }
+  var junctions = copy design.system.junctions, valves = copy design.system.valves
+  match step {
+    :add if is_hers => {
+      junctions.push(Junction {
+        id: 100,
+        name: "Galley",
+        kind: :equipment,
+        spot: Spot { column: 0, row: 2 },
+      })
+
+      valves.push(Valve { id: 100, tag: "G1", from: 100, to: 1 })
+    }
+    :add => {
+      junctions.push(Junction {
+        id: 200,
+        name: "Pig trap",
+        kind: :equipment,
+        spot: Spot { column: 6, row: 0 },
+      })
+
+      valves.push(Valve { id: 200, tag: "V11", from: 200, to: 6 })
+      design.answer.closed.push(200)
+    }
+    :rewrite => if is_hers { design.brief = word } else { design.title = word }
+    :move => for edit it in junctions {
+      if it.id == junction_id { it.spot.row = 3 }
+    }
+    :retag => for edit it in valves {
+      if it.id == valve_id { it.tag = word }
+    }
+    :rename => for edit it in junctions {
+      if it.id == junction_id { it.name = word }
+    }
+    :remove => {
+      junctions.retain(it => it.id != junction_id)
+      valves.retain(it => it.id != valve_id)
+    }
+  }
+
+  design.system = System { junctions, valves }
+}
+
+// Everything but the ids, which the page draws at random, and the order.
+fn facts(design: Design) -> List<Text> {
+  system = design.system
+  of_junctions =
+    system.junctions.map(it => "{it.name}: {it.kind.label}, {it.spot.column} {it.spot.row}")
+  of_valves = system.valves.map(it => {
+    ends = [it.from, it.to].filter_map(id => system.junction(id)?.name).sorted().join(" to ")
+    is_ticked = design.answer.closed.has(it.id) or design.answer.bleeds.has(it.id)
+    "{it.tag}: {ends}, stuck {it.is_stuck_open}, ticked {is_ticked}"
+  })
+
+  [design.title, design.brief, design.standard.label] + (of_junctions + of_valves).sorted()
+}
+
+test "however she's been away, a save has all of her steps and all of her colleague's" (
+  hers: Steps,
+  his: Steps,
+) {
+  set_time_limit(5m)
+  play(() => {
+    (ines, omar) = instructors()
+    var expected = samples.export_line()
+    id = ines.send(Server.authoring.create(expected))
+    first = editing(ines, id)
+    for step in in_order(hers) {
+      take_on_page(first, step)
+      take_plainly(edit expected, step, true)
+    }
+
+    for step in in_order(his) { take_plainly(edit expected, step, false) }
+    tab = away(ines, first, each(Absence.all), () => {
+      for step in in_order(his) {
+        change_design(omar, id, it => take_plainly(edit it, step, false))
+      }
+    })
+
+    // One more step of hers, which is all that there is to undo or redo.
+    rename(tab, "Gauge", "Dial")
+    tab.click("Save")
+    if tab.address().ends_with("/edit") {
+      for button in ["Undo", "Redo", "Undo"] {
+        while tab.is_enabled(button) { tab.click(button) }
+      }
+
+      rename(tab, "Gauge", "Dial")
+      save(tab)
+    }
+
+    for edit it in expected.system.junctions {
+      if it.name == "Gauge" { it.name = "Dial" }
+    }
+
+    expect facts(saved(ines, id)) == facts(expected)
+  })
+}
+
+// What a colleague can do that leaves the work with nothing to go back on to.
+type Blow = removes_everything | deletes_it | has_it_attempted
+
+test "whatever she changed, and whatever becomes of it, she can still save her work" {
+  set_time_limit(5m)
+  play(() => {
+    (ines, omar) = instructors()
+    var expected = samples.export_line()
+    id = opened(ines, expected)
+    first = editing(ines, id)
+    for step in Step.all.filter(it => it != :remove) {
+      take_on_page(first, step)
+      take_plainly(edit expected, step, true)
+    }
+
+    blow = each(Blow.all)
+    tab = away(ines, first, each(Absence.all), () => match blow {
+      :removes_everything => {
+        change_status(omar, id, :draft)
+        change_design(omar, id, it => { it.system = System {} })
+      }
+      :deletes_it => omar.send(Server.authoring.delete(version_of(omar, id)))
+      :has_it_attempted => _ = attempted(joined("ann"), id, [])
+    })
+
+    if blow == :removes_everything {
+      expect questions(tab) == [
+        "Someone has removed junction Sampler (now Hers), which you had changed.",
+        "Someone has removed valve V8 (now Hers), which you had changed.",
+      ]
+      for _ in 0..2 {
+        tab.click(css(".question:first-of-type button", text: "Keep mine"))
+        wait(1s)
+      }
+
+      save(tab)
+      design = saved(ines, id)
+      expect names(design) == ["Hers", "Galley"] and tags(design) == ["Hers", "G1"]
+      expect design.brief == "Hers" and design.system.junctions[0].spot.row == 3
+    } else {
+      tab.click("Save as a new draft")
+      expect facts(saved(ines, tab.address().cut_last('/').1 else never)) == facts(expected)
+    }
+  })
 }
