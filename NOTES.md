@@ -22,6 +22,8 @@ None.
 - An exercise's number never changes, and never goes to another exercise, even after it's deleted.
 - Trainees are never set an exercise that can't be passed. Under double block and bleed, the instructor's answer passes it.
 - A trainee is never sent the instructor's answer, only which equipment it keeps supplied.
+- Saving never removes or changes what a colleague has saved, unless the instructor changed that very thing or chose to keep their own.
+- An instructor's unsaved work outlasts leaving, reloading and whatever others do to its exercise, and they're told of any part that couldn't be kept.
 - A plan is never marked against a system other than the one that the trainee was looking at.
 
 ### Attempts and comments
@@ -76,6 +78,14 @@ A server is one school. Its instructors share all of its exercises, and each see
 - The cards, the class table's columns and a list of attempts that's sorted by exercise go in order of number. Drafts that have none come last, oldest first.
 - Open and closed exercises from before there were numbers get theirs as the server starts, in the order in which they were made. Drafts from then get theirs when they're next opened.
 
+### Unsaved work in the editor
+- It's kept in the instructor's browser, for their account, until they save it, cancel or discard it.
+- What a colleague saves comes in beside it, whether the editor was open or not. The next Save only points that out.
+- If both have changed the same thing in different ways, or one has removed a junction or a valve that the other has changed, the editor names it and asks "Keep mine" or "Use theirs". Nothing is saved until that's answered. A junction that comes back doesn't bring its valves.
+- The things are the title, the brief, the standard, a junction's name, kind and place, a valve's tag, bend and sticking, the valves that the answer closes, and the bleeds that it opens. A valve that only drops out of the answer isn't a change to the answer.
+- If one puts a valve in the answer, and the other's change drops it out, the editor says which.
+- If the exercise has been attempted or deleted, the work can be saved as a new draft, at the editor's address. Someone with no work on a deleted exercise is told that there's no such exercise.
+
 ### Everything else
 - Pressure passes through every junction, including the pump and other equipment, and through a valve in either direction.
 - An instructor may mark a valve as stuck open, and then no plan can close it. The list of valves to close names both of its junctions, as for any other, and adds "Stuck open".
@@ -87,7 +97,6 @@ A server is one school. Its instructors share all of its exercises, and each see
 - Trainees see what a plan does only after they submit it. A pass isn't taken away by a later failure.
 - A plan that hasn't been submitted is kept in the trainee's browser, for their account, even after they sign out.
 - An exercise is a draft, open or closed. Closing or reopening one doesn't count as editing it. To change one that has been attempted, an instructor makes a copy.
-- If an exercise is attempted or deleted while an instructor is editing it, they can save their work as a new draft.
 - A draft may be unfinished. To be opened, it needs a source, just one pump, every junction joined to a source (counting bleeds as open), distinct names and tags, and a plan that passes. Under double block and bleed, that plan has to be the answer. An open or closed exercise can't be saved without these.
 - Characters that show nothing don't count in deciding whether a name or a tag is blank, or the same as another, and any gap between words counts as one space. The text is saved as it was typed.
 - An open or closed exercise that an earlier release let have such a name can still be tried, attempted, closed and reopened. The name has to be put right to save an edit, or to open it from a draft.

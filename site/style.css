@@ -89,6 +89,8 @@ form .panel :not(.row) > button + button { margin-inline-start: .5rem }
 .design-fields > :nth-child(n + 4) { grid-column: 1 / -1 }
 .design-fields textarea { min-height: 2.25rem }
 @media (max-width: 48rem) { .design-fields { grid-template-columns: minmax(0, 1fr) } }
+.question, .dropped { --gap: .5rem; max-width: none; overflow-wrap: anywhere }
+:is(.question, .dropped) > span { flex: 1 1 20rem }
 .tool-bar { --gap: .15rem; padding: .4rem; border-bottom: 1px solid var(--border); background: var(--card) }
 .diagram .diagram { border: 0; border-radius: 0; box-shadow: none }
 .toolbox { display: contents }

@@ -134,7 +134,7 @@ test "if a colleague removes a junction that was changed, the rest of the work i
     hers.visit("/exercises/{id}/edit")
     expect hers.count(junction("Galley")) == 1 and hers.count(valve("G1")) == 1
     expect hers.value("Brief") == brief
-    called = if is_renamed { "A (now Inlet)" } else { "A" }
+    called = if is_renamed { "A (your “Inlet”)" } else { "A" }
     expect questions(hers) == ["Someone has removed junction {called}, which you had changed."]
     hers.click("Use theirs")
     save(hers)
@@ -355,8 +355,8 @@ test "whatever she changed, and whatever becomes of it, she can still save her w
 
     if blow == :removes_everything {
       expect questions(tab) == [
-        "Someone has removed junction Sampler (now Hers), which you had changed.",
-        "Someone has removed valve V8 (now Hers), which you had changed.",
+        "Someone has removed junction Sampler (your “Hers”), which you had changed.",
+        "Someone has removed valve V8 (your “Hers”), which you had changed.",
       ]
       for _ in 0..2 {
         tab.click(css(".question:first-of-type button", text: "Keep mine"))

@@ -1,22 +1,34 @@
 // Where an instructor writes an exercise.
+import calls { Edit }
 import drafts
 import editing { Draft }
 import form_state
+import json
 import router
-import ../../share/system { Standard }
+import ../../share/system { Brief, Design, Standard, Title, max_junctions, max_valves }
 import ../../src/authoring
 import ../../src/exercises { Exercise }
 import ./builder { Builder }
-import ./layout { BackLink, DeadEnd, Field, Shell }
-import ./titles { numbered_title }
+import ./findings { in_words }
+import ./layout { BackLink, Field, Shell }
+import ./merging { Content }
+import ./titles { numbered }
+import ./unsaved { Unsaved }
 
 view EditorScreen(id: Text) at "/exercises/{id}/edit" in Shell {
   live saved = await Server.authoring.to_edit(id)
   live is_attempted = await Server.authoring.is_attempted(id)
+  live needs_new_draft = @is_attempted or @saved is none
 
   // If a colleague deletes the exercise, the editor carries on from this.
   var last_seen = @saved
   live latest = if @saved is none { @last_seen } else { @saved }
+
+  // The work is one text, and blank while there's none. Autosave would refuse to put back a draft
+  // of the design if one of its rows had gone, and would keep only what had changed.
+  var draft = Draft<Text>.blank()
+  live work = resumed(@draft.text(), @latest)
+  var is_copied = false  // If so, it's about to give way to the new draft's screen.
 
   task remember {
     restart on @saved
@@ -24,16 +36,12 @@ view EditorScreen(id: Text) at "/exercises/{id}/edit" in Shell {
     if @saved is not none { @last_seen = @saved }
   }
 
-  if @latest is some(exercise) {
-    <Editor id={id} exercise={exercise} is_attempted={@is_attempted} is_deleted={@saved is none}/>
-  } else {
-    <DeadEnd message="There's no such exercise. It may have been deleted."/>
-  }
-}
+  // What's stored follows each colleague's change, so that nothing is asked twice.
+  task keep_up {
+    restart on @work
 
-view Editor(id: Text, exercise: Exercise, is_attempted: Bool, is_deleted: Bool) {
-  live needs_new_draft = is_attempted or is_deleted
-  var draft = Draft.of(exercise.design)
+    if @work is some(it) { keep(it) }
+  }
 
   task warn_of_unsaved_work {
     run while form_state.is_dirty("design")
@@ -43,38 +51,78 @@ view Editor(id: Text, exercise: Exercise, is_attempted: Bool, is_deleted: Bool) 
     )
   }
 
-  <title>"Edit {numbered_title(exercise)}"</title>
-  <main class="flow">
-    <header>
-      <hgroup>
-        <BackLink href="/exercises/{id}">{numbered_title(exercise)}</BackLink>
-        <h1>"Edit the exercise"</h1>
-      </hgroup>
-      <div class="row actions">
-        <button
-          form="design"
-          type="button"
-          class="ghost"
-          on.click={
-            @draft.set(exercise.design)
-            router.push("/exercises/{id}")
-          }
-        >
-          "Cancel"
-        </button>
-        <button form="design" class="primary">
-          if @needs_new_draft { "Save as a new draft" } else { "Save" }
-        </button>
-      </div>
-    </header>
-    if is_deleted {
-      <p class="alert warning">
-        "Someone has deleted this exercise. You can save your work as a new draft."
-      </p>
-    } else if is_attempted {
-      <p class="alert warning">
-        "Someone has attempted this exercise, so it can't be edited. You can save your changes as a new draft."
-      </p>
+  fn keep(next: Unsaved) {
+    @draft.set(if next.is_empty() { "" } else { json.encode(next) })
+  }
+
+  fn change(mine: Content) { keep(current().changed_to(mine)) }
+
+  fn current() -> Unsaved { @work else panic("its controls are only drawn while there's work") }
+
+  // These two are given the form, which checks the title and the brief.
+  fn save_copy(title: Title, brief: Brief, _draft: Text) -> Text {
+    await Server.authoring.create(design_of(title, brief, current().mine))
+  }
+
+  // Returns false if more was changed while it was being saved.
+  fn save(title: Title, brief: Brief, _draft: Text) -> Bool {
+    sent = current()
+    design = design_of(title, brief, sent.mine)
+    if sent.has_news or not sent.questions.is_empty() { stop_for_news() }
+    _ = await Server.authoring.save(id, Edit.of(sent.base, design)) catch e {
+      if e.code == "changed_elsewhere" { stop_for_news() }
+      fail e
+    }
+
+    current().mine == sent.mine
+  }
+
+  fn stop_for_news() {
+    keep(Unsaved { ..current(), has_news: false })
+    advice = if current().questions.is_empty() { "check it" } else { "choose what to keep," }
+    fail calls.invalid(
+      "That wasn't saved, because this has changed since you opened it. Please {advice} and try again."
+    )
+  }
+
+  <main class="flow" class.narrow={@work is none}>
+    if @work is some(work) {
+      name = numbered(@latest?.number, work.base.title)
+      <title>"Edit {name}"</title>
+      <header>
+        <hgroup>
+          <BackLink href="/exercises/{id}">{name}</BackLink>
+          <h1>"Edit the exercise"</h1>
+        </hgroup>
+        <div class="row actions">
+          <button
+            form="design"
+            type="button"
+            class="ghost"
+            on.click={
+              @draft.set("")
+              router.push("/exercises/{id}")
+            }
+          >
+            "Cancel"
+          </button>
+          <button form="design" class="primary">
+            if @needs_new_draft { "Save as a new draft" } else { "Save" }
+          </button>
+        </div>
+      </header>
+      if @saved is none {
+        <p class="alert warning">
+          "Someone has deleted this exercise. You can save your work as a new draft."
+        </p>
+      } else if @is_attempted {
+        <p class="alert warning">
+          "Someone has attempted this exercise, so it can't be edited. You can save your changes as a new draft."
+        </p>
+      }
+    } else if not @is_copied {
+      <h1>"There's no such exercise. It may have been deleted."</h1>
+      <a href="/">"Go to the exercises"</a>
     }
     <form
       id="design"
@@ -83,43 +131,98 @@ view Editor(id: Text, exercise: Exercise, is_attempted: Bool, is_deleted: Bool) 
       key={id}
       on.submit={
         if @needs_new_draft {
-          // allow(unchecked-edit): This adds a draft, and replaces nothing.
-          copy_id = await Server.authoring.create(form)
+          copy_id = await save_copy(form)
+          @is_copied = true
+          form.reset()
           router.push("/exercises/{copy_id}")
         } else {
-          await Server.authoring.save(id, form)
+          if await save(form) { form.reset() }
           router.push("/exercises/{id}")
         }
       }
     >
-      <Field label="Title" value={edit @draft.title} required/>
-      <label>
-        "Standard"
-        <select value={edit @draft.standard}>
-          for standard in Standard.all { <option value={standard.name}>{standard.label}</option> }
-        </select>
-      </label>
-      <div>
+      if @work?.mine is some(mine) {
+        <Field
+          label="Title"
+          name="title"
+          form-value={mine.title}
+          value={mine.title}
+          on.input={change(Content { ..mine, title: value })}
+          required
+        />
         <label>
-          "Brief"
-          <textarea
-            value={edit @draft.brief}
-            placeholder="What's the job, and what else is going on?"
-          ></textarea>
+          "Standard"
+          <select value={mine.standard} on.change={change(Content { ..mine, standard: value })}>
+            for standard in Standard.all { <option value={standard.name}>{standard.label}</option> }
+          </select>
         </label>
-      </div>
-      <drafts.Autosave name="design"/>
-    </form>
-    // It starts over if a colleague saves a change, since Undo would otherwise take that back too.
-    <Builder
-      key={exercise.version.revision}
-      system={@draft.system.value() else panic("any merge of two systems is a system")}
-      standard={@draft.standard.value() else panic("one is always chosen")}
-      answer={@draft.answer.value() else panic("any ids fit")}
-      on.change={
-        @draft.system.set(value.system)
-        @draft.answer.set(value.answer)
+        <div>
+          <label>
+            "Brief"
+            <textarea
+              name="brief"
+              form-value={mine.brief}
+              value={mine.brief}
+              on.input={change(Content { ..mine, brief: value })}
+              placeholder="What's the job, and what else is going on?"
+            ></textarea>
+          </label>
+        </div>
       }
-    />
+      <drafts.Autosave name="work"/>
+    </form>
+    if @work is some(work) {
+      <Questions work={work} on.change={keep(value)}/>
+      // It starts over if a colleague saves a change, since Undo would otherwise take that back
+      // too.
+      <Builder
+        key={@latest?.version.revision else 0}
+        system={work.mine.system}
+        standard={work.mine.standard}
+        answer={work.mine.answer}
+        on.change={change(Content { ..work.mine, system: value.system, answer: value.answer })}
+      />
+    }
   </main>
+}
+
+// Returns none if there's neither an exercise nor any work on it.
+fn resumed(stored: Str, latest: Exercise?) -> Unsaved? {
+  earlier = json.try_decode<Unsaved>(stored)
+  saved = latest?.design else return earlier
+  earlier?.on_top_of(saved) else Unsaved.of(saved)
+}
+
+fn design_of(title: Title, brief: Brief, mine: Content) -> Design {
+  if mine.system.junctions.size > max_junctions {
+    fail calls.invalid("A system can have up to {max_junctions} junctions.")
+  }
+
+  if mine.system.valves.size > max_valves {
+    fail calls.invalid("A system can have up to {max_valves} valves.")
+  }
+
+  Design { title, brief, system: mine.system, standard: mine.standard, answer: mine.answer }
+}
+
+view Questions(work: Unsaved, on.change: Unsaved) {
+  for question in work.questions key question.text {
+    <p class="alert warning row question">
+      <span>{question.text}</span>
+      <button class="small" on.click={on.change(work.keeping_mine(question.detail))}>
+        "Keep mine"
+      </button>
+      <button class="small" on.click={on.change(work.using_theirs(question.detail))}>
+        "Use theirs"
+      </button>
+    </p>
+  }
+  if not work.dropped.is_empty() {
+    <p class="alert warning row dropped">
+      <span>
+        "With your changes and someone else's together, {in_words(work.dropped)} can't be in the answer."
+      </span>
+      <button class="small" on.click={on.change(Unsaved { ..work, dropped: [] })}>"Dismiss"</button>
+    </p>
+  }
 }

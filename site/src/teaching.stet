@@ -36,7 +36,11 @@ pub view Teaching(
   <tabs.Panel id="teaching" class="stack">
     match @tab {
       :attempts => <Results attempts={attempts} emails={emails} tally={tally}/>
-      :trial => <Trial design={exercise.design} kept={exercise.kept} is_draft={exercise.version.status == :draft}/>
+      :trial => <Trial
+        design={exercise.design}
+        kept={exercise.kept}
+        is_draft={exercise.version.status == :draft}
+      />
     }
   </tabs.Panel>
 }
@@ -58,7 +62,11 @@ view Results(attempts: List<Attempt>, emails: Map<Text, Text>, tally: Tally) {
 // Nothing here is saved, so it doesn't lock the exercise.
 view Trial(design: Design, kept: List<Int>, is_draft: Bool) {
   // Any other was ready when it was opened, though an earlier release asked less of its names.
-  live unfinished: List<Text> = if is_draft { problems.problems(design.system, design.standard, design.answer) } else { [] }
+  live unfinished: List<Text> = if is_draft {
+    problems.problems(design.system, design.standard, design.answer)
+  } else {
+    []
+  }
 
   // If it's only the answer that's wrong, plans can still be tried, but not compared with that.
   if @unfinished.is_empty() or problems.system_problems(design.system, design.standard).is_empty() {

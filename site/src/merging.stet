@@ -1,0 +1,79 @@
+// Puts an instructor's changes on top of what their colleagues have saved since. Throughout, `base`
+// is what both began from.
+import ../../share/plans { Plan }
+import ../../share/system { Design, Junction, Standard, System, Valve }
+
+// All that the editor shows. Unlike a Design, it may have a blank title, or too many parts.
+pub data Content { title: Text, brief: Text, standard: Standard, system: System, answer: Plan }
+
+pub fn Content.of(design: Design) -> Content {
+  Design { title, brief, standard, system, answer } = design
+  Content { title, brief, standard, system, answer }
+}
+
+// Each thing is mine if I've changed it, and otherwise theirs.
+pub fn merged(base: Content, mine: Content, theirs: Content) -> Content {
+  system = merged_system(base.system, mine.system, theirs.system)
+  unchosen = base.answer.within(mine.system)
+  Content {
+    title: pick(base.title, mine.title, theirs.title),
+    brief: pick(base.brief, mine.brief, theirs.brief),
+    standard: pick(base.standard, mine.standard, theirs.standard),
+    system,
+    // A valve that has only dropped out of my answer doesn't count as a change to that.
+    answer: Plan {
+      closed: pick(unchosen.closed, mine.answer.closed, theirs.answer.closed),
+      bleeds: pick(unchosen.bleeds, mine.answer.bleeds, theirs.answer.bleeds),
+    }.within(system),
+  }
+}
+
+fn pick<T: Equal + Copy>(base: T?, mine: T, theirs: T) -> T {
+  if base is some(original) and original == mine { theirs } else { mine }
+}
+
+fn merged_system(base: System, mine: System, theirs: System) -> System {
+  System {
+    junctions: junction_ids(theirs, mine)
+      .filter_map(id => merged_junction(base.junction(id), mine.junction(id), theirs.junction(id))),
+    valves: valve_ids(theirs, mine)
+      .filter_map(id => merged_valve(base.valve(id), mine.valve(id), theirs.valve(id))),
+  }
+}
+
+// The ids that either system has, with the first one's in front.
+pub fn junction_ids(first: System, second: System) -> List<Int> {
+  union(first.junctions.map(it => it.id), second.junctions.map(it => it.id))
+}
+
+pub fn valve_ids(first: System, second: System) -> List<Int> {
+  union(first.valves.map(it => it.id), second.valves.map(it => it.id))
+}
+
+fn union(first: List<Int>, second: List<Int>) -> List<Int> {
+  first + second.filter(id => not first.has(id))
+}
+
+fn merged_junction(base: Junction?, mine: Junction?, theirs: Junction?) -> Junction? {
+  if mine == base { return theirs }
+  (my, their) = (try mine, theirs else return mine)
+  Junction {
+    id: my.id,
+    name: pick(base?.name, my.name, their.name),
+    kind: pick(base?.kind, my.kind, their.kind),
+    spot: pick(base?.spot, my.spot, their.spot),
+  }
+}
+
+fn merged_valve(base: Valve?, mine: Valve?, theirs: Valve?) -> Valve? {
+  if mine == base { return theirs }
+  (my, their) = (try mine, theirs else return mine)
+  (from, to) = pick(base.map(it => (it.from, it.to)), (my.from, my.to), (their.from, their.to))
+  Valve {
+    id: my.id,
+    tag: pick(base?.tag, my.tag, their.tag),
+    from,
+    to,
+    is_stuck_open: pick(base?.is_stuck_open, my.is_stuck_open, their.is_stuck_open),
+  }
+}

@@ -1,0 +1,110 @@
+// An instructor's unsaved work on one exercise, which is whole by itself. So it can go on top of
+// whatever has been saved since, or stand alone if the exercise has been deleted.
+import json { Json }
+import ../../share/system { Design, System }
+import ./clashes { Detail, clashes, is_at_odds, with_theirs }
+import ./findings { in_words }
+import ./merging { Content, merged }
+
+// Until it's answered, the editor shows that detail as its own instructor had it.
+pub data Question { detail: Detail, text: Text }
+
+// Browsers keep this from one visit to the next.
+pub data Unsaved {
+  base: Design,  // The saved design that it's on top of.
+  mine: Content,
+  questions: List<Question> = [],
+  dropped: List<Text> = [],  // The tags of newly ticked valves that couldn't stay in the answer.
+  has_news: Bool = false,    // Whether a colleague's change has come in, and not been pointed out.
+}
+
+pub Unsaved is Json { is_saved = true }
+
+pub fn Unsaved.of(saved: Design) -> Unsaved { Unsaved { base: saved, mine: Content.of(saved) } }
+
+pub fn Unsaved.is_empty(self) -> Bool { @mine == Content.of(@base) and @dropped.is_empty() }
+
+// Returns the same work on top of a later design.
+pub fn Unsaved.on_top_of(self, saved: Design) -> Unsaved {
+  if saved == @base { return self }
+  (base, theirs) = (Content.of(@base), Content.of(saved))
+  together = merged(base, @mine, theirs)
+  raised = clashes(base, @mine, theirs, together)
+  Unsaved {
+    base: saved,
+    mine: together,
+    questions: @questions.filter(it => not raised.has(it.detail))
+      + raised.map(detail => Question { detail, text: wording(base, @mine, theirs, detail) }),
+    dropped: Set.of(
+      @dropped + [@mine, theirs].flat_map(it => dropped_ticks(base, it, together.system))
+    ).keys(),
+    has_news: true,
+  }.changed_to(together)
+}
+
+// A question goes once there's nothing left to choose between.
+pub fn Unsaved.changed_to(self, mine: Content) -> Unsaved {
+  questions = @questions.filter(it => is_at_odds(mine, Content.of(@base), it.detail))
+  Unsaved { ..self, mine, questions }
+}
+
+pub fn Unsaved.keeping_mine(self, detail: Detail) -> Unsaved {
+  Unsaved { ..self, questions: @questions.filter(it => it.detail != detail) }
+}
+
+pub fn Unsaved.using_theirs(self, detail: Detail) -> Unsaved {
+  @changed_to(with_theirs(@mine, Content.of(@base), detail))
+}
+
+fn dropped_ticks(base: Content, later: Content, system: System) -> List<Text> {
+  closed =
+    later.answer.closed.filter(id => not (base.answer.closed.has(id) or system.can_close(id)))
+  bleeds = later.answer.bleeds.filter(id => not (base.answer.bleeds.has(id) or system.can_open(id)))
+  tags_of(later.system, closed + bleeds)
+}
+
+fn tags_of(system: System, ids: [Int]) -> List<Text> { ids.filter_map(id => system.valve(id)?.tag) }
+
+fn wording(base: Content, mine: Content, theirs: Content, detail: Detail) -> Text {
+  (what, to) = match detail {
+    :title => ("the title", "“{theirs.title}”")
+    :brief => ("the brief", "“{theirs.brief}”")
+    :standard => ("the standard", "“{theirs.standard.label}”")
+    :closed => ("the valves that the answer closes", listed(theirs.system, theirs.answer.closed))
+    :bleeds => ("the bleeds that the answer opens", listed(theirs.system, theirs.answer.bleeds))
+    :junction(id, of) => {
+      part = called("junction", base.system.junction(id)?.name, mine.system.junction(id)?.name)
+      their = theirs.system.junction(id) else return removal(part)
+      match of {
+        :presence => return "Someone has changed {part}, which you had removed."
+        :name => ("the name of {part}", "“{their.name}”")
+        :kind => ("the kind of {part}", "“{their.kind.label}”")
+        :spot => ("the place of {part}", "column {their.spot.column + 1}, row {their.spot.row + 1}")
+      }
+    }
+    :valve(id, of) => {
+      part = called("valve", base.system.valve(id)?.tag, mine.system.valve(id)?.tag)
+      their = theirs.system.valve(id) else return removal(part)
+      match of {
+        :presence => return "Someone has changed {part}, which you had removed."
+        :tag => ("the tag of {part}", "“{their.tag}”")
+        :bend => ("the pipe of {part}", "bend the other way")
+        :sticking => (part, if their.is_stuck_open { "stuck open" } else { "working" })
+      }
+    }
+  }
+
+  "Someone has changed {what} to {to}, and you had changed that too."
+}
+
+fn removal(part: Str) -> Text { "Someone has removed {part}, which you had changed." }
+
+// Gives a part the name that both instructors knew it by, and mine too if that differs.
+fn called(kind: Str, base: Text?, mine: Text?) -> Text {
+  known = base else mine else panic("a part that I've changed was there before or after")
+  if mine is some(name) and name != known { "{kind} {known} (your “{name}”)" } else { "{kind} {known}" }
+}
+
+fn listed(system: System, ids: [Int]) -> Text {
+  if ids.is_empty() { "none" } else { in_words(tags_of(system, ids)) }
+}
