@@ -373,3 +373,26 @@ test "whatever she changed, and whatever becomes of it, she can still save her w
     }
   })
 }
+
+test "Undo can't take back a colleague's change that she chose, or bring back what she discarded" {
+  play(() => {
+    (ines, omar) = instructors()
+    id = ines.send(Server.authoring.create(samples.cooling_water()))
+    tab = editing(ines, id)
+    rename(tab, "A", "Inlet")
+    change_design(omar, id, it => { it.system.junctions[1].name = "Outlet" })
+    _ = away(ines, tab, :reloads, () => {})
+    for (before, after) in [("B", "Tee"), ("C", "Elbow")] { rename(tab, before, after) }
+    tab.click("Undo")
+    for button in each(["Use theirs"][..], ["Discard", "Discard them all"][..]) {
+      tab.click(button)
+    }
+
+    expect tab.is_disabled("Undo") and tab.is_disabled("Redo")
+
+    rename(tab, "Deck wash", "Wash")
+    while tab.is_enabled("Undo") { tab.click("Undo") }
+    save(tab)
+    expect names(saved(ines, id)).has("Outlet") and names(saved(ines, id)).has("Deck wash")
+  })
+}
