@@ -23,6 +23,7 @@ None.
 - Trainees are never set an exercise that can't be passed. Under double block and bleed, the instructor's answer passes it.
 - A trainee is never sent the instructor's answer, only which equipment it keeps supplied.
 - Saving never removes or changes what a colleague has saved, unless the instructor changed that very thing or chose to keep their own.
+- Undo and Redo only ever affect the instructor's own steps.
 - An instructor's unsaved work outlasts leaving, reloading and whatever others do to its exercise, and they're told of any part that couldn't be kept.
 - A plan is never marked against a system other than the one that the trainee was looking at.
 
@@ -83,6 +84,7 @@ A server is one school. Its instructors share all of its exercises, and each see
 - What a colleague saves comes in beside it, whether the editor was open or not. The next Save only points that out.
 - If both have changed the same thing in different ways, or one has removed a junction or a valve that the other has changed, the editor names it and asks "Keep mine" or "Use theirs". Nothing is saved until that's answered. A junction that comes back doesn't bring its valves.
 - The things are the title, the brief, the standard, a junction's name, kind and place, a valve's tag, bend and sticking, the valves that the answer closes, and the bleeds that it opens. A valve that only drops out of the answer isn't a change to the answer.
+- Undo starts afresh when a colleague saves, or when "Use theirs" or Discard changes the drawing or the answer.
 - If one puts a valve in the answer, and the other's change drops it out, the editor says which.
 - If the exercise has been attempted or deleted, the work can be saved as a new draft, at the editor's address. Someone with no work on a deleted exercise is told that there's no such exercise.
 

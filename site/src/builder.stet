@@ -33,6 +33,7 @@ pub view Builder(system: System, standard: Standard, answer: Plan, on.change: Wo
   var tool: Tool = if system.junctions.is_empty() { :place(:source) } else { :select }
   var selected: Part? = none
   var history = undo.History<Work>.new()
+  var last_made: Work? = none
   var last_typed_in: Part? = none
   var listener = shortcuts.Listener()
   live work = Work { system, answer: answer.within(system) }
@@ -44,6 +45,17 @@ pub view Builder(system: System, standard: Standard, answer: Plan, on.change: Wo
     some(Findings.of(system, standard, @work.answer))
   } else {
     none
+  }
+
+  // A step in the history is the whole of the work, so it would also take back any change that
+  // wasn't made here, such as a colleague's.
+  task forget_history {
+    restart on @work
+
+    if @work != @last_made {
+      @history.clear()
+      @last_typed_in = none
+    }
   }
 
   task put_answer_down {
@@ -65,6 +77,11 @@ pub view Builder(system: System, standard: Standard, answer: Plan, on.change: Wo
     // All the letters of a name are undone together.
     if typed_in is none or typed_in != @last_typed_in { @history.record(@work) }
     @last_typed_in = typed_in
+    show(next)
+  }
+
+  fn show(next: Work) {
+    @last_made = next
     on.change(next)
   }
 
@@ -72,8 +89,8 @@ pub view Builder(system: System, standard: Standard, answer: Plan, on.change: Wo
     var restored = copy @work
     @last_typed_in = none
     match command {
-      :undo => if @history.undo(edit restored) { on.change(restored) }
-      :redo => if @history.redo(edit restored) { on.change(restored) }
+      :undo => if @history.undo(edit restored) { show(restored) }
+      :redo => if @history.redo(edit restored) { show(restored) }
       :remove => if not @is_answering and @selected is some(part) { make(:remove(part)) }
       :deselect => (@tool, @selected) = (:select, none)
     }

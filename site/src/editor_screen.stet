@@ -173,8 +173,8 @@ view EditorScreen(id: Text) at "/exercises/{id}/edit" in Shell {
     </form>
     if @work is some(work) {
       <Questions work={work} on.change={keep(value)}/>
-      // It starts over if a colleague saves a change, since Undo would otherwise take that back
-      // too.
+      // It starts over if a colleague saves, even a change that leaves it as it is, since they may
+      // have saved the very step that Undo would take back.
       <Builder
         key={@latest?.version.revision else 0}
         system={work.mine.system}
