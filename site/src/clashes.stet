@@ -21,11 +21,11 @@ pub type OfValve = presence | tag | bend | sticking
 // `together` is the merge of the other three.
 pub fn clashes(base: Content, mine: Content, theirs: Content, together: Content) -> List<Detail> {
   var details: List<Detail> = [:title, :brief, :standard]
-  for id in junction_ids(mine.system, theirs.system) {
+  for id in junction_ids(theirs.system, mine.system) {
     details += OfJunction.all.map(it => Detail.junction(id, it))
   }
 
-  for id in valve_ids(mine.system, theirs.system) {
+  for id in valve_ids(theirs.system, mine.system) {
     details += OfValve.all.map(it => Detail.valve(id, it))
   }
 
@@ -76,14 +76,14 @@ pub fn with_theirs(mine: Content, theirs: Content, detail: Detail) -> Content {
     :title => content.title = theirs.title
     :brief => content.brief = theirs.brief
     :standard => content.standard = theirs.standard
-    :junction(changed, of) => content.system.junctions = junction_ids(my, their).filter_map(id => {
+    :junction(changed, of) => content.system.junctions = junction_ids(their, my).filter_map(id => {
       if id == changed {
         their_junction(my.junction(id), their.junction(id), of)
       } else {
         my.junction(id)
       }
     })
-    :valve(changed, of) => content.system.valves = valve_ids(my, their).filter_map(id => {
+    :valve(changed, of) => content.system.valves = valve_ids(their, my).filter_map(id => {
       if id == changed { their_valve(my.valve(id), their.valve(id), of) } else { my.valve(id) }
     })
     :closed => content.answer.closed = theirs.answer.closed

@@ -41,13 +41,13 @@ fn merged_system(base: System, mine: System, theirs: System) -> System {
   }
 }
 
-// The ids that either system has, with the first one's in front.
-pub fn junction_ids(first: System, second: System) -> List<Int> {
-  union(first.junctions.map(it => it.id), second.junctions.map(it => it.id))
+// The ids that either system has. Theirs come first, so that a save doesn't shuffle them.
+pub fn junction_ids(theirs: System, mine: System) -> List<Int> {
+  union(theirs.junctions.map(it => it.id), mine.junctions.map(it => it.id))
 }
 
-pub fn valve_ids(first: System, second: System) -> List<Int> {
-  union(first.valves.map(it => it.id), second.valves.map(it => it.id))
+pub fn valve_ids(theirs: System, mine: System) -> List<Int> {
+  union(theirs.valves.map(it => it.id), mine.valves.map(it => it.id))
 }
 
 fn union(first: List<Int>, second: List<Int>) -> List<Int> {

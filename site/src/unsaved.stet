@@ -53,7 +53,11 @@ pub fn Unsaved.keeping_mine(self, detail: Detail) -> Unsaved {
 }
 
 pub fn Unsaved.using_theirs(self, detail: Detail) -> Unsaved {
-  @changed_to(with_theirs(@mine, Content.of(@base), detail))
+  mine = with_theirs(@mine, Content.of(@base), detail)
+
+  // That may have put a dropped valve back in the answer.
+  ticked = tags_of(mine.system, mine.answer.closed + mine.answer.bleeds)
+  Unsaved { ..@changed_to(mine), dropped: @dropped.filter(tag => not ticked.has(tag)) }
 }
 
 fn dropped_ticks(base: Content, later: Content, system: System) -> List<Text> {
@@ -102,7 +106,11 @@ fn removal(part: Str) -> Text { "Someone has removed {part}, which you had chang
 // Gives a part the name that both instructors knew it by, and mine too if that differs.
 fn called(kind: Str, base: Text?, mine: Text?) -> Text {
   known = base else mine else panic("a part that I've changed was there before or after")
-  if mine is some(name) and name != known { "{kind} {known} (your “{name}”)" } else { "{kind} {known}" }
+  if mine is some(name) and name != known {
+    "{kind} {known} (your “{name}”)"
+  } else {
+    "{kind} {known}"
+  }
 }
 
 fn listed(system: System, ids: [Int]) -> Text {
