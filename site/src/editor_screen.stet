@@ -57,7 +57,9 @@ view EditorScreen(id: Text) at "/exercises/{id}/edit" in Shell {
 
   fn change(mine: Content) { keep(current().changed_to(mine)) }
 
-  fn current() -> Unsaved { @work else panic("its controls are only drawn while there's work") }
+  fn current() -> Unsaved {
+    @work else panic("its controls are only drawn while there's work")
+  }
 
   // These two are given the form, which checks the title and the brief.
   fn save_copy(title: Title, brief: Brief, _draft: Text) -> Text {

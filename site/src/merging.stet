@@ -13,6 +13,32 @@ pub fn Content.of(design: Design) -> Content {
 
 // Each thing is mine if I've changed it, and otherwise theirs.
 pub fn merged(base: Content, mine: Content, theirs: Content) -> Content {
+  claim loses_nothing(base.title, mine.title, theirs.title, result.title)
+  claim loses_nothing(base.brief, mine.brief, theirs.brief, result.brief)
+  claim loses_nothing(base.standard, mine.standard, theirs.standard, result.standard)
+  claim loses_no_part(base.system, mine.system, theirs.system, result.system)
+
+  // Unless I've ticked or unticked a valve, their answer stands, as far as it can be worked.
+  claim if mine.answer.closed == base.answer.within(mine.system).closed {
+    every id: Int {
+      result.answer.closed.has(id) == (theirs.answer.closed.has(id) and result.system.can_close(id))
+    }
+  } else {
+    every id: Int {
+      result.answer.closed.has(id) == (mine.answer.closed.has(id) and result.system.can_close(id))
+    }
+  }
+
+  claim if mine.answer.bleeds == base.answer.within(mine.system).bleeds {
+    every id: Int {
+      result.answer.bleeds.has(id) == (theirs.answer.bleeds.has(id) and result.system.can_open(id))
+    }
+  } else {
+    every id: Int {
+      result.answer.bleeds.has(id) == (mine.answer.bleeds.has(id) and result.system.can_open(id))
+    }
+  }
+
   system = merged_system(base.system, mine.system, theirs.system)
   unchosen = base.answer.within(mine.system)
   Content {
@@ -33,6 +59,8 @@ fn pick<T: Equal + Copy>(base: T?, mine: T, theirs: T) -> T {
 }
 
 fn merged_system(base: System, mine: System, theirs: System) -> System {
+  claim loses_no_part(base, mine, theirs, result)
+
   System {
     junctions: junction_ids(theirs, mine)
       .filter_map(id => merged_junction(base.junction(id), mine.junction(id), theirs.junction(id))),
@@ -77,3 +105,56 @@ fn merged_valve(base: Valve?, mine: Valve?, theirs: Valve?) -> Valve? {
     is_stuck_open: pick(base?.is_stuck_open, my.is_stuck_open, their.is_stuck_open),
   }
 }
+
+// What I haven't changed is as they saved it, and what only I have changed is as I left it.
+spec fn loses_nothing<T: Equal>(base: T, mine: T, theirs: T, together: T) -> Bool {
+  (if mine == base { together == theirs }) and (if theirs == base { together == mine })
+}
+
+// That goes for each part, including one that's added or removed. If we both still have a part, it
+// goes for each thing about it too, and if they've removed one that I'd changed, I still have it.
+spec fn loses_no_part(base: System, mine: System, theirs: System, together: System) -> Bool {
+  (every id: Int {
+    loses_no_junction(
+      base.junction(id),
+      mine.junction(id),
+      theirs.junction(id),
+      together.junction(id),
+    )
+  })
+    and every id: Int {
+      loses_no_valve(base.valve(id), mine.valve(id), theirs.valve(id), together.valve(id))
+    }
+}
+
+spec fn loses_no_junction(
+  base: Junction?,
+  mine: Junction?,
+  theirs: Junction?,
+  together: Junction?,
+) -> Bool {
+  loses_nothing(base, mine, theirs, together)
+    and (if mine != base and theirs is none { together == mine })
+    and if mine is not none and theirs is not none {
+      loses_nothing(base?.name, mine?.name, theirs?.name, together?.name)
+        and loses_nothing(base?.kind, mine?.kind, theirs?.kind, together?.kind)
+        and loses_nothing(base?.spot, mine?.spot, theirs?.spot, together?.spot)
+    }
+}
+
+spec fn loses_no_valve(base: Valve?, mine: Valve?, theirs: Valve?, together: Valve?) -> Bool {
+  loses_nothing(base, mine, theirs, together)
+    and (if mine != base and theirs is none { together == mine })
+    and if mine is not none and theirs is not none {
+      loses_nothing(base?.tag, mine?.tag, theirs?.tag, together?.tag)
+        and loses_nothing(ends(base), ends(mine), ends(theirs), ends(together))
+        and loses_nothing(
+          base?.is_stuck_open,
+          mine?.is_stuck_open,
+          theirs?.is_stuck_open,
+          together?.is_stuck_open,
+        )
+    }
+}
+
+spec fn ends(valve: Valve?) -> (Int, Int)? { valve.map(it => (it.from, it.to)) }
