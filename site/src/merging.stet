@@ -71,10 +71,22 @@ fn merged_system(base: System, mine: System, theirs: System) -> System {
 
 // The ids that either system has. Theirs come first, so that a save doesn't shuffle them.
 pub fn junction_ids(theirs: System, mine: System) -> List<Int> {
+  claim every id: Int {
+    result.has(id) == (theirs.junction(id) is not none or mine.junction(id) is not none)
+  }
+
+  claim result.all_distinct(id => id)
+
   union(theirs.junctions.map(it => it.id), mine.junctions.map(it => it.id))
 }
 
 pub fn valve_ids(theirs: System, mine: System) -> List<Int> {
+  claim every id: Int {
+    result.has(id) == (theirs.valve(id) is not none or mine.valve(id) is not none)
+  }
+
+  claim result.all_distinct(id => id)
+
   union(theirs.valves.map(it => it.id), mine.valves.map(it => it.id))
 }
 
@@ -157,4 +169,4 @@ spec fn loses_no_valve(base: Valve?, mine: Valve?, theirs: Valve?, together: Val
     }
 }
 
-spec fn ends(valve: Valve?) -> (Int, Int)? { valve.map(it => (it.from, it.to)) }
+pub spec fn ends(valve: Valve?) -> (Int, Int)? { valve.map(it => (it.from, it.to)) }

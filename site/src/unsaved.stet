@@ -2,7 +2,9 @@
 // whatever has been saved since, or stand alone if the exercise has been deleted.
 import json { Json }
 import ../../share/system { Design, System }
-import ./clashes { Detail, clashes, is_at_odds, with_theirs }
+import ./clashes {
+  Detail, clashes, has_their_changes, is_at_odds, unasked_changes_stand, with_theirs,
+}
 import ./findings { in_words }
 import ./merging { Content, merged }
 
@@ -26,20 +28,30 @@ pub fn Unsaved.is_empty(self) -> Bool { @mine == Content.of(@base) and @dropped.
 
 // Returns the same work on top of a later design.
 pub fn Unsaved.on_top_of(self, saved: Design) -> Unsaved {
+  claim result.base == saved
+  claim result.mine
+    == if saved == @base { @mine } else { merged(Content.of(@base), @mine, Content.of(saved)) }
+
+  // Nothing that they've saved gives way to my work without a question.
+  claim if result.questions.is_empty() {
+    has_their_changes(Content.of(@base), Content.of(saved), result.mine)
+  }
+
   if saved == @base { return self }
   (base, theirs) = (Content.of(@base), Content.of(saved))
   together = merged(base, @mine, theirs)
   raised = clashes(base, @mine, theirs, together)
-  Unsaved {
-    base: saved,
-    mine: together,
-    questions: @questions.filter(it => not raised.has(it.detail))
-      + raised.map(detail => Question { detail, text: wording(base, @mine, theirs, detail) }),
-    dropped: Set.of(
-      @dropped + [@mine, theirs].flat_map(it => dropped_ticks(base, it, together.system))
-    ).keys(),
-    has_news: true,
-  }.changed_to(together)
+  if raised.is_empty() {
+    proof unasked_changes_stand(base, @mine, theirs, together)
+  }
+
+  earlier =
+    @questions.filter(it => not raised.has(it.detail) and is_at_odds(together, theirs, it.detail))
+  questions =
+    earlier + raised.map(detail => Question { detail, text: wording(base, @mine, theirs, detail) })
+  newly_dropped = [@mine, theirs].flat_map(it => dropped_ticks(base, it, together.system))
+  dropped = Set.of(@dropped + newly_dropped).keys()
+  Unsaved { base: saved, mine: together, questions, dropped, has_news: true }
 }
 
 // A question goes once there's nothing left to choose between.
