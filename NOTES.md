@@ -86,6 +86,7 @@ A server is one school. Its instructors share all of its exercises, and each see
 - The things are the title, the brief, the standard, a junction's name, kind and place, a valve's tag, bend and sticking, the valves that the answer closes, and the bleeds that it opens. A valve that only drops out of the answer isn't a change to the answer.
 - Undo starts afresh when a colleague saves, or when "Use theirs" or Discard changes the drawing or the answer.
 - If one puts a valve in the answer, and the other's change drops it out, the editor says which.
+- Work that an earlier release left in a browser is taken over, and each saved part that it lacks is asked about. If it changed a part that has since gone, only its typed text is shown, to copy.
 - If the exercise has been attempted or deleted, the work can be saved as a new draft, at the editor's address. Someone with no work on a deleted exercise is told that there's no such exercise.
 
 ### Everything else

@@ -1,10 +1,12 @@
 // The server starts on data that earlier releases saved.
-import test_tabs { css }
+import test_tabs { BrowserTab, css }
 import server/scenarios { TestClient, anonymous, checkpoint, kill, start }
+import ../share/system { Junction, Spot }
 import ./account { mailed_code, signed_in }
 import ./attempts { attempted }
-import ./authoring { opened }
-import ./main { play_on }
+import ./authoring { change_design, opened }
+import ./editor { junction, saved }
+import ./main { play, play_on }
 import ./numbering { cards }
 import ./progress
 import ./reset
@@ -125,4 +127,58 @@ test "an earlier exercise whose tags look the same can be tried, closed, reopene
       expect tab.is_visible("ann, attempt 2") and tab.is_visible("Not safe to start work")
     },
   )
+}
+
+// What a browser stored before the editor kept its work whole. In the Cooling water booster, the
+// admin renamed A to Inlet, added and joined Galley, and rewrote the brief.
+const earlier_draft: Str = embed "../test/before_merging/draft.json"
+
+const earlier_key = "stet-draft/ababc4c4-435e-4dd1-81de-7508b7876b0a"
+
+fn with_earlier_draft(instructor: TestClient) -> (Text, BrowserTab) {
+  id = instructor.send(Server.authoring.create(samples.cooling_water()))
+  tab = instructor.open_tab("/")
+  tab.store(:unsent, earlier_key, earlier_draft.trim().replace("EXERCISE", id))
+  tab.set_allowed(:dialogs, true)
+  (id, tab)
+}
+
+const not_back = "That work is from before the app was updated, and none of it has been put back."
+
+test "unsaved work from an earlier release is back, and doesn't remove a colleague's part unasked" {
+  play(() => {
+    admin = signed_in("admin")
+    (id, tab) = with_earlier_draft(admin)
+    is_overtaken = each(false, true)
+    spare = Junction { id: 100, name: "Spare", kind: :plain, spot: Spot { column: 9, row: 6 } }
+    if is_overtaken {
+      change_design(admin, id, it => it.system.junctions.push(spare))
+    }
+
+    tab.visit("/exercises/{id}/edit")
+    expect tab.count(junction("Galley")) == 1 and not tab.is_visible(not_back)
+    expect not tab.stored_keys(:unsent).has(earlier_key)
+    tab.reload()
+    if is_overtaken {
+      expect tab.is_visible("Your unsaved work doesn't have junction Spare.")
+      tab.click("Use theirs")
+    }
+
+    tab.click("Save")
+    design = saved(admin, id)
+    expect design.brief == "New brief" and design.system.valves.size == 8
+    expect design.system.junctions[1].name == "Inlet"
+    expect design.system.junctions[7..].map(it => it.name).join(" ")
+      == if is_overtaken { "Spare Galley" } else { "Galley" }
+  })
+}
+
+test "if such work can't be put back, the editor says so" {
+  play(() => {
+    admin = signed_in("admin")
+    (id, tab) = with_earlier_draft(admin)
+    change_design(admin, id, it => it.system.junctions.retain(other => other.name != "A"))
+    tab.visit("/exercises/{id}/edit")
+    expect tab.is_visible(not_back) and tab.is_visible("New brief")
+  })
 }

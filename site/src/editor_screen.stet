@@ -9,6 +9,7 @@ import ../../share/system { Brief, Design, Standard, Title, max_junctions, max_v
 import ../../src/authoring
 import ../../src/exercises { Exercise }
 import ./builder { Builder }
+import ./earlier_work { EarlierWork, has_earlier_work }
 import ./findings { in_words }
 import ./layout { BackLink, Field, Shell }
 import ./merging { Content }
@@ -174,6 +175,9 @@ view EditorScreen(id: Text) at "/exercises/{id}/edit" in Shell {
       <drafts.Autosave name="work"/>
     </form>
     if @work is some(work) {
+      if work.is_empty() and has_earlier_work() {
+        <EarlierWork id={id} saved={work.base} on.found={keep(value)}/>
+      }
       <Questions work={work} on.change={keep(value)}/>
       // It starts over if a colleague saves, even a change that leaves it as it is, since they may
       // have saved the very step that Undo would take back.

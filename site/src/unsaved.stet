@@ -24,6 +24,22 @@ pub Unsaved is Json { is_saved = true }
 
 pub fn Unsaved.of(saved: Design) -> Unsaved { Unsaved { base: saved, mine: Content.of(saved) } }
 
+// A part that such work lacks may have been removed in it, or added by a colleague since, so each
+// is asked about.
+pub fn Unsaved.with_unknown_base(saved: Design, mine: Content) -> Unsaved {
+  junctions = saved.system.junctions.map(it => Question {
+    detail: :junction(it.id, :presence),
+    text: "Your unsaved work doesn't have junction {it.name}.",
+  })
+
+  valves = saved.system.valves.map(it => Question {
+    detail: :valve(it.id, :presence),
+    text: "Your unsaved work doesn't have valve {it.tag}.",
+  })
+
+  Unsaved { ..Unsaved.of(saved), questions: junctions + valves }.changed_to(mine)
+}
+
 pub fn Unsaved.is_empty(self) -> Bool { @mine == Content.of(@base) and @dropped.is_empty() }
 
 // Returns the same work on top of a later design.
