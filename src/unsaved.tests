@@ -396,3 +396,130 @@ test "Undo can't take back a colleague's change that she chose, or bring back wh
     expect names(saved(ines, id)).has("Outlet") and names(saved(ines, id)).has("Deck wash")
   })
 }
+
+test "nothing is saved while a question stands, even after a reload, and either answer holds" {
+  play(() => {
+    (ines, omar) = instructors()
+    id = ines.send(Server.authoring.create(samples.cooling_water()))
+    tab = editing(ines, id)
+    tab.type("Title", "Hers")
+    _ = away(ines, tab, :leaves, () => change_design(omar, id, it => { it.title = "His" }))
+    tab.reload()
+    for _ in 0..2 { tab.click("Save") }
+    expect tab.has_text(css(".form-error"), "Please choose what to keep, and try again.")
+    expect saved(ines, id).title == "His"
+    expect questions(tab)
+      == ["Someone has changed the title to “His”, and you had changed that too."]
+
+    (button, title) = each(("Keep mine", "Hers"), ("Use theirs", "His"))
+    tab.click(button)
+    expect tab.value("Title") == title and questions(tab).is_empty()
+    tab.click("Save")
+    expect saved(ines, id).title == title and tab.stored_keys(:unsent).is_empty()
+  })
+}
+
+test "she's told if a valve that she put in the answer can't stay there" {
+  play(() => {
+    (ines, omar) = instructors()
+    id = ines.send(Server.authoring.create(samples.export_line()))
+    tab = editing(ines, id)
+    tab.click("Answer")
+    tab.click(valve("V8"))
+    _ = away(ines, tab, :leaves, () => {
+      change_design(omar, id, it => { it.system.valves[7].is_stuck_open = true })
+    })
+
+    expect tab.texts(css(".dropped span"))
+      == ["With your changes and someone else's together, V8 can't be in the answer."]
+    tab.click(css(".dropped button"))
+    expect tab.count(css(".dropped")) == 0 and tab.stored_keys(:unsent).is_empty()
+  })
+}
+
+test "if two instructors save at once, the later is stopped just once, and both are kept" {
+  play(() => {
+    (ines, omar) = instructors()
+    id = ines.send(Server.authoring.create(samples.cooling_water()))
+    (hers, his) = (editing(ines, id), editing(omar, id))
+    rename(hers, "A", "Inlet")
+    rename(his, "B", "Outlet")
+    hers.set_network(:late_request(1s))
+    hers.click("Save")
+    his.click("Save")
+    wait(5s)
+    expect hers.has_text(css(".form-error"), "this has changed since you opened it.")
+    hers.click("Save")
+    expect names(saved(ines, id))[1..4] == ["Inlet", "Booster pump", "Outlet"]
+  })
+}
+
+test "a step that's taken during a slow save is kept as unsaved work" {
+  play(() => {
+    ines = instructors().0
+    id = ines.send(Server.authoring.create(samples.cooling_water()))
+    tab = editing(ines, id)
+    rename(tab, "A", "Inlet")
+    tab.set_network(:late_reply(1s))
+    tab.click("Save")
+    rename(tab, "B", "Outlet")
+    wait(5s)
+    expect names(saved(ines, id))[1..4] == ["Inlet", "Booster pump", "B"]
+    tab.click("Edit")
+    expect tab.count(junction("Inlet")) == 1 and tab.count(junction("Outlet")) == 1
+  })
+}
+
+test "a title or a brief that doesn't fit is kept, but isn't saved" {
+  play(() => {
+    ines = instructors().0
+    design = Design { title: "Line", brief: "x".repeat(2_000) }
+    id = ines.send(Server.authoring.create(design))
+    tab = editing(ines, id)
+    tab.type("Title", " ")
+    tab.press_in("Brief", "y")
+    tab.reload()
+    tab.click("Save")
+    expect tab.texts(css(".field-error"))
+      == ["Enter a title of up to 80 characters.", "Keep the brief to 2,000 characters."]
+    expect saved(ines, id) == design
+  })
+}
+
+test "if what the browser stored can't be read, she isn't told that it's back" {
+  play(() => {
+    ines = instructors().0
+    id = ines.send(Server.authoring.create(samples.cooling_water()))
+    tab = editing(ines, id)
+    tab.type("Title", "Hers")
+    _ = away(ines, tab, :leaves, () => {
+      key = copy tab.stored_keys(:unsent)[0]
+      tab.store(:unsent, key, (tab.stored(:unsent, key) else never).replace("mine", "mime"))
+    })
+
+    expect tab.is_visible("Your unsaved work couldn't be read, so none of it has been put back.")
+  })
+}
+
+type Setback = stopped_for_news | refused | lost_request
+
+test "work that a press of Save didn't save is back after she's been away" {
+  set_time_limit(2m)
+  play(() => {
+    (ines, omar) = instructors()
+    id = opened(ines)
+    first = editing(ines, id)
+    place(first, "Equipment", 1, 1, "Galley")
+    match each(Setback.all) {
+      :stopped_for_news => change_design(omar, id, it => { it.brief = "His" })
+      :refused => {}  // Galley isn't joined to anything.
+      :lost_request => first.set_network(:lost_request(100))
+    }
+
+    wait(3s)
+    first.click("Save")
+    tab = away(ines, first, each(Absence.reloads, Absence.closes_the_tab), () => {})
+    tab.set_network(:ok)
+    expect becomes_true(1m, () => tab.count(junction("Galley")) == 1)
+  })
+}

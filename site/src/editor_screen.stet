@@ -28,7 +28,8 @@ view EditorScreen(id: Text) at "/exercises/{id}/edit" in Shell {
   // The work is one text, and blank while there's none. Autosave would refuse to put back a draft
   // of the design if one of its rows had gone, and would keep only what had changed.
   var draft = Draft<Text>.blank()
-  live work = resumed(@draft.text(), @latest)
+  live stored = json.try_decode<Unsaved>(@draft.text())
+  live work = resumed(@stored, @latest)
   var is_copied = false  // If so, it's about to give way to the new draft's screen.
 
   task remember {
@@ -67,8 +68,8 @@ view EditorScreen(id: Text) at "/exercises/{id}/edit" in Shell {
     await Server.authoring.create(design_of(title, brief, current().mine))
   }
 
-  // Returns false if more was changed while it was being saved.
-  fn save(title: Title, brief: Brief, _draft: Text) -> Bool {
+  // Returns what's still unsaved, since the drawing can be changed while this waits.
+  fn save(title: Title, brief: Brief, _draft: Text) -> Unsaved {
     sent = current()
     design = design_of(title, brief, sent.mine)
     if sent.has_news or not sent.questions.is_empty() { stop_for_news() }
@@ -77,7 +78,7 @@ view EditorScreen(id: Text) at "/exercises/{id}/edit" in Shell {
       fail e
     }
 
-    current().mine == sent.mine
+    if current().base == design { Unsaved.of(design).changed_to(current().mine) } else { current() }
   }
 
   fn stop_for_news() {
@@ -139,7 +140,9 @@ view EditorScreen(id: Text) at "/exercises/{id}/edit" in Shell {
           form.reset()
           router.push("/exercises/{copy_id}")
         } else {
-          if await save(form) { form.reset() }
+          rest = await save(form)
+          form.reset()
+          keep(rest)
           router.push("/exercises/{id}")
         }
       }
@@ -174,6 +177,9 @@ view EditorScreen(id: Text) at "/exercises/{id}/edit" in Shell {
       }
       <drafts.Autosave name="work"/>
     </form>
+    if @stored is none and not @draft.text().is_empty() {
+      <p class="alert warning">"Your unsaved work couldn't be read, so none of it has been put back."</p>
+    }
     if @work is some(work) {
       if work.is_empty() and has_earlier_work() {
         <EarlierWork id={id} saved={work.base} on.found={keep(value)}/>
@@ -193,10 +199,9 @@ view EditorScreen(id: Text) at "/exercises/{id}/edit" in Shell {
 }
 
 // Returns none if there's neither an exercise nor any work on it.
-fn resumed(stored: Str, latest: Exercise?) -> Unsaved? {
-  earlier = json.try_decode<Unsaved>(stored)
-  saved = latest?.design else return earlier
-  earlier?.on_top_of(saved) else Unsaved.of(saved)
+fn resumed(stored: Unsaved?, latest: Exercise?) -> Unsaved? {
+  saved = latest?.design else return stored
+  stored?.on_top_of(saved) else Unsaved.of(saved)
 }
 
 fn design_of(title: Title, brief: Brief, mine: Content) -> Design {
