@@ -82,7 +82,7 @@ A server is one school. Its instructors share all of its exercises, and each see
 ### Unsaved work in the editor
 - It's kept in the instructor's browser, for their account, until they save it, cancel or discard it.
 - What a colleague saves comes in beside it, whether the editor was open or not. The next Save only points that out.
-- If both have changed the same thing in different ways, or one has removed a junction or a valve that the other has changed, the editor names it and asks "Keep mine" or "Use theirs". Nothing is saved until that's answered. A junction that comes back doesn't bring its valves.
+- If both have changed the same thing in different ways, or one has removed a junction or a valve that the other has changed, the editor names it and asks "Keep mine" or "Use theirs". So it does if a colleague has joined a valve to a junction that the work removes. The exercise isn't saved until that's answered. A junction that comes back doesn't bring its valves.
 - The things are the title, the brief, the standard, a junction's name, kind and place, a valve's tag, bend and sticking, the valves that the answer closes, and the bleeds that it opens. A valve that only drops out of the answer isn't a change to the answer.
 - Undo starts afresh when a colleague saves, or when "Use theirs" or Discard changes the drawing or the answer.
 - If one puts a valve in the answer, and the other's change drops it out, the editor says which.

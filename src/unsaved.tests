@@ -523,3 +523,14 @@ test "work that a press of Save didn't save is back after she's been away" {
     expect becomes_true(1m, () => tab.count(junction("Galley")) == 1)
   })
 }
+
+test "a brief is saved just as it was typed, and then nothing is left unsaved" {
+  play(() => {
+    ines = instructors().0
+    id = ines.send(Server.authoring.create(samples.cooling_water()))
+    tab = editing(ines, id)
+    tab.type("Brief", " One\n\n“Two” \"\\ ")
+    tab.click("Save")
+    expect saved(ines, id).brief == " One\n\n“Two” \"\\ " and tab.stored_keys(:unsent).is_empty()
+  })
+}

@@ -89,7 +89,8 @@ fn details(theirs: System, mine: System) -> List<Detail> {
   found
 }
 
-// A valve that has only dropped out of the answer doesn't count as a change to that.
+// Joining a valve to a junction counts as a change to its presence, which the valve relies on. A
+// valve that has only dropped out of the answer doesn't count as a change to that.
 fn is_changed(base: Content, later: Content, detail: Detail) -> Bool {
   match detail {
     :title => base.title != later.title
@@ -98,7 +99,7 @@ fn is_changed(base: Content, later: Content, detail: Detail) -> Bool {
     :junction(id, of) => {
       (before, after) = (base.system.junction(id), later.system.junction(id))
       match of {
-        :presence => before != after
+        :presence => before != after or later.system.valves.any(it => it.other_end(id) is not none and base.system.valve(it.id) is none)
         :name => before?.name != after?.name
         :kind => before?.kind != after?.kind
         :spot => before?.spot != after?.spot

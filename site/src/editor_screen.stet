@@ -217,7 +217,7 @@ fn design_of(title: Title, brief: Brief, mine: Content) -> Design {
 }
 
 view Questions(work: Unsaved, on.change: Unsaved) {
-  for question in work.questions key question.text {
+  for question in work.questions key question.detail {
     <p class="alert warning row question">
       <span>{question.text}</span>
       <button class="small" on.click={on.change(work.keeping_mine(question.detail))}>

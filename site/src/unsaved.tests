@@ -84,6 +84,12 @@ test "each clash is put in words" {
   }
 }
 
+test "I'm asked before I remove a junction that they've joined a valve to" {
+  work =
+    work_after([:build(:remove(:junction(id_of("X"))))], [:build(:join(9, id_of("S"), id_of("X")))])
+  expect asked(work) == ["Someone has changed junction X, which you had removed."]
+}
+
 test "changes to different things about one junction, or the same change, need no question" {
   a = id_of("A")
   (rename, move) = (Step.build(:rename(a, "In")), Step.build(:move(a, Spot { column: 9, row: 6 })))
