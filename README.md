@@ -35,8 +35,14 @@ The proofs cover what the server saves and sends, and the calculations that the 
 - Each of its vents has one valve, no bleed is stuck, and it has no vent if it's single block.
 - A single block system is only called unsolvable if no plan passes it, or a junction is joined to no source. The other checks on an exercise's parts, names and drawing are only tested.
 
+**Two instructors' changes,** when one's unsaved work is put on top of what the other has saved since:
+- Whatever the first hasn't changed is as the colleague saved it, and whatever only the first has changed is as they left it. That goes for the title, the brief, the standard, each junction and valve, and each thing about a part that both still have. A part that the first had changed is still there if the colleague has removed it.
+- Unless a question is left to answer, every change that the colleague made to those stands.
+- The colleague's answer closes the same valves, as far as they can still be worked, unless the first has changed which of their own working valves it closes. The same goes for its bleeds.
+- It's only tested that a clash over the answer is asked about, that a dropped tick is named, and what "Keep mine" and "Use theirs" do. So is the editor's part: storing the work, stopping a Save, and Undo.
+
 **Every change to the saved data.** Each of these is also checked as the change is made.
-- Only an instructor or an admin changes an exercise, and one that isn't a draft is ready.
+- Only an instructor or an admin changes an exercise. It's ready whenever it stops being a draft, and whenever it's edited after that. Closing and reopening don't check it again, since an earlier release asked less of names and tags.
 - A saved answer closes only working valves that aren't bleeds, and opens only working bleeds.
 - An exercise's revision goes up whenever its title, brief, system, standard or answer changes, and never goes down.
 - Once an exercise has an attempt, those five things stay as they are, and it isn't deleted or made a draft.
@@ -72,23 +78,25 @@ That proof has limits:
 - It covers the exports that privacy.stet lists, so a new one isn't covered until it's added.
 - It takes sign-in's word for who is calling, and relies on Stet to keep trainees out of the exports that take `Staff`, such as `comments.add`.
 - It says nothing of panics, of how long a reply takes, or of when a page is told to refresh.
-- It says nothing of what stays in a browser. An unsubmitted plan, or an answer that was being edited, is still stored there after signing out. The next person at that computer could read it with the browser's developer tools.
+- It says nothing of what stays in a browser. An unsubmitted plan is still stored there after signing out. So is an instructor's unsaved work, which holds the whole exercise, with its answer. The next person at that computer could read it with the browser's developer tools.
 
 ## What's only tested
 - Everything that the page draws, including the drawings and the editor, and that the editor drops a valve from the answer once it can't be worked. The room for a name is estimated from a very wide font, and measured in Chromium.
-- That an unsubmitted plan outlasts leaving its screen, and that the editor's work outlasts what others do to its exercise. Those tests keep the editor open meanwhile, and REVIEWS.md has two cases in which the work is lost once it's been left or reloaded.
+- That an unsubmitted plan outlasts leaving its screen, and that the editor's work outlasts what others do to its exercise. src/unsaved.tests tries that with the editor open, reloaded, left and closed.
+- That only "Submit plan" makes an attempt, which is tried with Enter and Space on each of the planner's controls.
+- That characters which show nothing don't make a name or a tag, or tell two apart. That's tried with each one that Unicode calls invisible.
 - That the lists, the figures and the class table are right, and that a permitted call succeeds, apart from submitting. src/model.tests compares those with plain lists over generated lessons, which include restarts and out-of-date screens.
-- That data from before double block and bleed opens, and shows what it did. src/upgrade.tests starts on a small store that the release before it saved, in test/before_bleeds/. It does the same for data from before exercises had numbers, in test/before_numbers/.
+- That data from before double block and bleed opens, and shows what it did. src/upgrade.tests starts on a small store that the release before it saved, in test/before_bleeds/. It does the same for data from before exercises had numbers, in test/before_numbers/, for an open exercise with an invisible character in a tag, in test/before_invisible/, and for unsaved work that a browser stored, in test/before_merging/.
 - Accounts, roles and mail, and what happens in races, crashes and lost replies.
 
-Marking, tracing and losses are also compared with a slow search of every route, on generated systems, and double block and bleed with a plain model of its own. src/privacy.tests tries the secrets above on the whole server, through sign-in and with every export.
+Marking, tracing and losses are also compared with a slow search of every route, on generated systems, and double block and bleed with a plain model of its own. So is the merge of two instructors' work. src/privacy.tests tries the secrets above on the whole server, through sign-in and with every export.
 
 ## The code
 - share/ has the model of a system, and all the reasoning about it. Start with marking.stet. The server marks with it, and the page draws from it.
 - src/ is the server. state.stet and rules.stet have the saved data and its rules, access.stet says who may see what, and privacy.stet proves what trainees can't. numbering.stet gives out the exercises' numbers. Its .tests files play scenes, with a tab for each person.
-- site/ is the page, which starts in site/src/app.stet.
+- site/ is the page, which starts in site/src/app.stet. unsaved.stet has the editor's unsaved work, which merging.stet and clashes.stet put together with a colleague's.
 
-The page uses Stet's look, data tables, zoomable frame, undo history, dialogs, tabs, toasts, shortcuts and icons. It leaves out the zoomable frame on the editor's grid, where a drag moves a junction, and panes, since the side panel goes under the drawing on a phone. It leaves out MultiSelect too, since trainees need to see the valves that they haven't ticked. The People screen is the starter's list.
+The page uses Stet's look, data tables, zoomable frame, undo history, dialogs, tabs, toasts, shortcuts and icons. It leaves out the zoomable frame on the editor's grid, where a drag moves a junction, and panes, since the side panel goes under the drawing on a phone. It leaves out MultiSelect too, since trainees need to see the valves that they haven't ticked. The People screen is the starter's list. The editor stores its work with Stet's Autosave, but has its own merge, since Autosave won't put back a draft once a row that it changed has gone.
 
 ## Putting it online
 Stet's pages are experimental.
