@@ -99,7 +99,10 @@ fn is_changed(base: Content, later: Content, detail: Detail) -> Bool {
     :junction(id, of) => {
       (before, after) = (base.system.junction(id), later.system.junction(id))
       match of {
-        :presence => before != after or later.system.valves.any(it => it.other_end(id) is not none and base.system.valve(it.id) is none)
+        :presence => before != after
+          or later.system.valves.any(
+            it => it.other_end(id) is not none and base.system.valve(it.id) is none
+          )
         :name => before?.name != after?.name
         :kind => before?.kind != after?.kind
         :spot => before?.spot != after?.spot

@@ -34,6 +34,8 @@ pub view EarlierWork(id: Text, saved: Design, on.found: Unsaved) {
   <form id="earlier-work" edits={edit @draft} key={id}>
     <drafts.Autosave name="design"/>
     // Once the work has been handed over, this view isn't drawn.
-    <p class="alert warning">"That work is from before the app was updated, and none of it has been put back."</p>
+    <p class="alert warning">
+      "That work is from before the app was updated, and none of it has been put back."
+    </p>
   </form>
 }

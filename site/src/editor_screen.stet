@@ -178,7 +178,9 @@ view EditorScreen(id: Text) at "/exercises/{id}/edit" in Shell {
       <drafts.Autosave name="work"/>
     </form>
     if @stored is none and not @draft.text().is_empty() {
-      <p class="alert warning">"Your unsaved work couldn't be read, so none of it has been put back."</p>
+      <p class="alert warning">
+        "Your unsaved work couldn't be read, so none of it has been put back."
+      </p>
     }
     if @work is some(work) {
       if work.is_empty() and has_earlier_work() {
