@@ -286,11 +286,7 @@ fn facts(design: Design) -> List<Text> {
   [design.title, design.brief, design.standard.label] + (of_junctions + of_valves).sorted()
 }
 
-test "however she's been away, a save has all of her steps and all of her colleague's" (
-  hers: Steps,
-  his: Steps,
-) {
-  set_time_limit(5m)
+fn expect_both_saved(hers: Steps, his: Steps, absence: Absence) {
   play(() => {
     (ines, omar) = instructors()
     var expected = samples.export_line()
@@ -302,7 +298,7 @@ test "however she's been away, a save has all of her steps and all of her collea
     }
 
     for step in in_order(his) { take_plainly(edit expected, step, false) }
-    tab = away(ines, first, each(Absence.all), () => {
+    tab = away(ines, first, absence, () => {
       for step in in_order(his) {
         change_design(omar, id, it => take_plainly(edit it, step, false))
       }
@@ -326,6 +322,16 @@ test "however she's been away, a save has all of her steps and all of her collea
 
     expect facts(saved(ines, id)) == facts(expected)
   })
+}
+
+test "however she's been away, a save has all of her steps and all of her colleague's" {
+  set_time_limit(2m)
+  expect_both_saved([:rewrite, :move, :retag], [:rewrite, :rename], each(Absence.all))
+}
+
+test "and so it has whichever steps they took" (hers: Steps, his: Steps, absence: Absence) {
+  set_time_limit(5m)
+  expect_both_saved(hers, his, absence)
 }
 
 // What a colleague can do that leaves the work with nothing to go back on to.
