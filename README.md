@@ -17,6 +17,16 @@ The Export line sample is double block and bleed. To build another, choose that 
     stet test --thorough --scripts    # runs the tests, some of them in Chromium
     stet accept                       # records the saved types, after they change
 
+## Known limits
+The owner has accepted these.
+- An instructor's unsaved work, with its answer, and a trainee's unsubmitted plans stay in a browser after they sign out. The next person at that computer could read them with the browser's developer tools.
+- Unsaved work on an exercise that has been attempted or deleted can only be reached at the editor's address, which is /exercises/ID/edit.
+- A class table that falls to 25 rows loses its page controls, and can hide rows until a reload.
+- A restored backup gives out again any exercise numbers that were issued after it was taken.
+- Nobody can change a person's name.
+- A long name can hide part of a valve's tag.
+- A junction can't be dragged by touch, though the arrow buttons move it.
+
 ## What's proved
 The proofs cover what the server saves and sends, and the calculations that the page draws from. They don't cover the screens. So it's only tested that a screen sends the ticks that it shows, uses the right exercise and attempt, and words and draws the results rightly. The proofs about the server take Stet's store to work as it says, and the ranks in src/roles.stet to be right.
 
