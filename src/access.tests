@@ -1,13 +1,13 @@
 import server/access_test { Customer }
 import server/scenarios { anonymous }
 import server/two_worlds
-import ./account { joined, signed_in }
-import ./attempts { AttemptId, all_bleeds, attempted }
-import ./authoring { change_design, opened, version_of }
 import ./comments
 import ./main { play }
-import ./people { invited }
+import ./people
 import ./samples
+import ./testing/clients {
+  all_bleeds, attempted, change_design, invited, invited_with_id, opened, signed_in,
+}
 
 // This fails if a user can see or change what's another's, or use what's only for staff. It finds
 // each export by itself. The exercises are meant for everyone, apart from drafts, which
@@ -30,7 +30,7 @@ test "each route keeps users apart" with scenarios {
 test "only staff can tell what a member's email address is" with scenarios {
   set_time_limit(5m)
   two_worlds.run(play, worlds => {
-    (admin, (bo, _)) = (signed_in("admin"), invited("bo"))
+    (admin, bo) = (signed_in("admin"), invited("bo"))
     _ = worlds.secretly_either(
       owner: admin,
       outsiders: [bo, anonymous()],
@@ -49,10 +49,10 @@ const only_for_admins = """
 // This is called for each of two users, on one server. If the test can't make an export work, it
 // prints a line to add here, and a release waits for that.
 fn set_up_users(name: Str) -> Customer {
-  (user, signed_out, admin) = (joined(name), joined("old-{name}"), signed_in("admin"))
+  (user, signed_out, admin) = (invited(name), invited("old-{name}"), signed_in("admin"))
   expect signed_out.post("/_calls/sign_out", "").status() == 204
-  ((clerk, _), (leaver, leaver_id)) =
-    (invited("clerk-{name}", :instructor), invited("left-{name}", :instructor))
+  (clerk, (leaver, leaver_id)) =
+    (invited("clerk-{name}", :instructor), invited_with_id("left-{name}", :instructor))
   attempt = attempted(user, opened(admin), [2, 3])
   for text in ["Oops", "Well done"] { admin.send(Server.comments.add(attempt, "{text}, {name}.")) }
   admin.send(Server.comments.delete(attempt, user.send(Server.comments.list(attempt))[0].id))

@@ -1,30 +1,22 @@
 // An instructor gives the answer to a double block and bleed exercise, in the editor.
 import test_tabs { BrowserTab, css }
-import server/scenarios { TestClient, becomes_true, wait }
+import server/scenarios { becomes_true, wait }
 import ../share/plans { Plan }
 import ../share/sketches { mesh }
 import ../share/system { Design }
-import ./account { joined, signed_in }
-import ./attempts { all_bleeds, attempted, bl1, bl3 }
-import ./authoring { change_design, opened }
-import ./bleeds { bleed, ticks }
-import ./editor { join, junction, place, saved }
 import ./main { play }
-import ./planning { valve }
-import ./results { address_of }
 import ./samples
-import ./verdicts { losses, needless, shared }
+import ./testing/clients {
+  all_bleeds, attempted, bl1, bl3, change_design, drafted, invited, opened, saved_design, signed_in,
+}
+import ./testing/editor { editing, join, place, reload, remove, save, stuck_open }
+import ./testing/screens {
+  address_of, bleed, exercise_shown, junction, losses, needless, shared, ticks, valve,
+}
 
 with scenarios, test_tabs
 
-const stuck = "Stuck open, so it can't be closed"
-
 fn result(tab: BrowserTab) -> List<Text> { tab.texts(css(".answer h2")) }
-
-fn editing_a_draft(instructor: TestClient) -> (Text, BrowserTab) {
-  id = instructor.send(Server.authoring.create(samples.export_line()))
-  (id, instructor.open_tab("/exercises/{id}/edit"))
-}
 
 test "an instructor builds an exercise and its answer from nothing, and sees each result" {
   play(() => {
@@ -69,15 +61,15 @@ test "an instructor builds an exercise and its answer from nothing, and sees eac
 
 test "in a copy, a valve that sticks leaves the answer, and another takes its place" {
   play(() => {
-    (admin, ann) = (signed_in("admin"), joined("ann"))
+    (admin, ann) = (signed_in("admin"), invited("ann"))
     original = opened(admin, samples.export_line())
     _ = attempted(ann, original, [])
     tab = admin.open_tab("/exercises/{original}")
     tab.click("Make a copy")
-    id = Text(tab.address().cut_last('/').1 else never)
+    id = exercise_shown(tab)
     tab.click("Edit")
     tab.click(valve("V5"))
-    tab.click(stuck)
+    tab.click(stuck_open)
     expect result(tab) == ["Bleed under pressure"]
       and tab.texts(css(".closed .tag")) == ["V2", "V3", "V4"]
     tab.click("Save")
@@ -98,16 +90,16 @@ test "in a copy, a valve that sticks leaves the answer, and another takes its pl
 test "a valve that drops out of the answer stays out, unless that's undone" {
   play(() => {
     admin = signed_in("admin")
-    (id, tab) = editing_a_draft(admin)
+    id = drafted(admin, samples.export_line())
+    tab = editing(admin, id)
     tab.click(valve("V5"))
-    for _ in 0..2 { tab.click(stuck) }
+    for _ in 0..2 { tab.click(stuck_open) }
     for (name, kinds) in [("Vent 2", ["plain", "vent"]), ("A", ["vent", "plain"])] {
       tab.click(junction(name))
       for kind in kinds { tab.type("Kind", kind) }
     }
 
-    tab.click(valve("V3"))
-    tab.click("Remove")
+    remove(tab, valve("V3"))
     tab.click("Answer")
     expect ticks(tab) == (["V4"], ["BL1", "BL3"])
     tab.click(valve("V6"))
@@ -115,19 +107,19 @@ test "a valve that drops out of the answer stays out, unless that's undone" {
     expect ticks(tab) == (["V2", "V3", "V4", "V5"], ["BL1", "BL2", "BL3"])
     for _ in 0..8 { tab.click("Redo") }
     tab.click("Save")
-    expect saved(admin, id).answer == Plan { closed: [4, 6], bleeds: [bl1, bl3] }
+    expect saved_design(admin, id).answer == Plan { closed: [4, 6], bleeds: [bl1, bl3] }
   })
 }
 
 test "an unsaved standard and answer outlast a reload, and the answer outlasts single block" {
   play(() => {
-    (_, tab) = editing_a_draft(signed_in("admin"))
+    admin = signed_in("admin")
+    tab = editing(admin, drafted(admin, samples.export_line()))
     tab.click("Answer")
     tab.click(valve("V8"))
     tab.type("Standard", "single_block")
     expect result(tab).is_empty() and tab.count(css(".canvas")) == 1
-    tab.set_allowed(:dialogs, true)
-    tab.reload()
+    reload(tab)
     expect tab.has_text(css(".problems"), "A single block exercise can't have a vent.")
     tab.type("Standard", "double_block")
     tab.click("Answer")
@@ -138,33 +130,33 @@ test "an unsaved standard and answer outlast a reload, and the answer outlasts s
 test "a valve that a colleague makes stick drops out of the answer that's being edited" {
   play(() => {
     admin = signed_in("admin")
-    (id, tab) = editing_a_draft(admin)
+    id = drafted(admin, samples.export_line())
+    tab = editing(admin, id)
     tab.click("Answer")
     for tag in ["V8", "V9"] { tab.click(valve(tag)) }
     change_design(admin, id, it => { it.system.valves[7].is_stuck_open = true })
     expect becomes_true(15s, () => tab.count(css(".stuck")) == 1)
     expect tab.texts(css(".closed .tag")) == ["V2", "V3", "V4", "V5", "V9"]
     wait(1s)
-
-    // The first press only points out the colleague's change.
-    for _ in 0..2 { tab.click("Save") }
-    expect saved(admin, id).answer.closed == [2, 3, 4, 5, 9]
+    save(tab)
+    expect saved_design(admin, id).answer.closed == [2, 3, 4, 5, 9]
   })
 }
 
 test "an instructor is asked before their answer replaces a colleague's" {
   play(() => {
     admin = signed_in("admin")
-    (id, tab) = editing_a_draft(admin)
+    id = drafted(admin, samples.export_line())
+    tab = editing(admin, id)
     tab.click("Answer")
     tab.click(valve("V8"))
     change_design(admin, id, it => it.answer.closed.push(9))
     wait(5s)
     tab.click("Save")
-    expect saved(admin, id).answer.closed == [2, 3, 4, 5, 9]
+    expect saved_design(admin, id).answer.closed == [2, 3, 4, 5, 9]
     tab.click("Keep mine")
     tab.click("Save")
-    expect saved(admin, id).answer.closed == [2, 3, 4, 5, 8]
+    expect saved_design(admin, id).answer.closed == [2, 3, 4, 5, 8]
   })
 }
 
@@ -185,9 +177,9 @@ fn largest() -> Design {
 test "the largest system can be answered, opened and attempted" {
   set_time_limit(2m)
   play(() => {
-    (admin, ann) = (signed_in("admin"), joined("ann"))
+    (admin, ann) = (signed_in("admin"), invited("ann"))
     id = opened(admin, largest())
-    tab = admin.open_tab("/exercises/{id}/edit")
+    tab = editing(admin, id)
     tab.click("Answer")
     expect result(tab) == ["This plan passes"]
       and tab.count(css(".drawing .pressure-mark.bled")) == 59

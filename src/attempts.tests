@@ -1,31 +1,18 @@
 import tasks
 import test_tabs { css }
-import server/scenarios { TestClient, kill, start }
+import server/scenarios { TestClient }
 import ../share/sketches { mesh }
 import ../share/system { Design }
-import ./account { joined, signed_in }
-import ./authoring { change_design, change_status, opened, version_of }
+import ./authoring
 import ./main { play }
-import ./people { invited }
+import ./people
 import ./samples
-
-with scenarios
-
-// In the samples, a valve's id is the number in its tag.
-pub fn attempted(
-  trainee: TestClient,
-  exercise_id: Str,
-  closed: List<Int>,
-  bleeds: List<Int> = [],
-) -> AttemptId {
-  trainee.send(Server.attempts.submit(version_of(trainee, exercise_id), closed, "", bleeds))
+import ./testing/clients {
+  all_bleeds, attempted, bl1, bl2, bl3, change_design, change_status, delete_exercise, invited,
+  invited_with_id, opened, restart, saved_design, signed_in, version_of,
 }
 
-// The ids of the Export line's bleeds.
-pub const bl1 = 11
-pub const bl2 = 12
-pub const bl3 = 13
-pub const all_bleeds: List<Int> = [bl1, bl2, bl3]
+with scenarios
 
 fn outcomes(client: TestClient, exercise_id: Str) -> List<(Text, Int, Outcome)> {
   listed = client.send(Server.attempts.at_exercise(exercise_id))
@@ -34,7 +21,7 @@ fn outcomes(client: TestClient, exercise_id: Str) -> List<(Text, Int, Outcome)> 
 
 test "each plan is marked, and a trainee sees only their own" {
   play(() => {
-    (admin, ann, bo) = (signed_in("admin"), joined("ann"), joined("bo"))
+    (admin, ann, bo) = (signed_in("admin"), invited("ann"), invited("bo"))
     id = opened(admin)
     first = attempted(ann, id, [2])
     _ = attempted(bo, id, [1])
@@ -52,7 +39,7 @@ test "each plan is marked, and a trainee sees only their own" {
 
 test "a plan can't close a valve that's stuck open, or that isn't there" {
   play(() => {
-    (id, ann) = (opened(signed_in("admin"), samples.firewater()), joined("ann"))
+    (id, ann) = (opened(signed_in("admin"), samples.firewater()), invited("ann"))
     expect attempted(ann, id, [7, 8]) fails e
       and e.message == "V7 is stuck open, and can't be closed."
     expect attempted(ann, id, [99]) fails e
@@ -63,7 +50,7 @@ test "a plan can't close a valve that's stuck open, or that isn't there" {
 
 test "a plan's bleeds are saved with it, and it can't close a bleed or open anything else" {
   play(() => {
-    (admin, ann) = (signed_in("admin"), joined("ann"))
+    (admin, ann) = (signed_in("admin"), invited("ann"))
     (id, single) = (opened(admin, samples.export_line()), opened(admin))
     expect attempted(ann, id, [2, bl1]) fails e
       and e.message == "BL1 is a bleed, so it's closed unless you open it."
@@ -82,7 +69,7 @@ test "the first attempt locks the standard and the answer, which go with a copy"
   play(() => {
     (admin, design) = (signed_in("admin"), samples.export_line())
     id = opened(admin, design)
-    _ = attempted(joined("ann"), id, [])
+    _ = attempted(invited("ann"), id, [])
     locked = "Someone has attempted this exercise"
     expect change_design(admin, id, it => { it.standard = :single_block }) fails e
       and e.message.starts_with(locked)
@@ -96,20 +83,20 @@ test "the first attempt locks the standard and the answer, which go with a copy"
 test "a trainee gets 100 attempts at each exercise, however many others have made" {
   set_time_limit(2m)
   play(() => {
-    (admin, ann) = (signed_in("admin"), joined("ann"))
+    (admin, ann) = (signed_in("admin"), invited("ann"))
     (id, other) = (opened(admin), opened(admin))
     submit = Server.attempts.submit(version_of(ann, id), [2], "🔧".repeat(1_000))
     for _ in 0..100 { _ = ann.send(submit) }
     expect ann.send(submit) fails e
       and e.message == "You've used all 100 of your attempts at this exercise."
     expect outcomes(admin, id).size == 100
-    expect attempted(ann, other, [2]).number == 1 and attempted(joined("bo"), id, [2]).number == 1
+    expect attempted(ann, other, [2]).number == 1 and attempted(invited("bo"), id, [2]).number == 1
   })
 }
 
 test "only a trainee can attempt an exercise, and only while it's open" {
   play(() => {
-    (admin, ann) = (signed_in("admin"), joined("ann"))
+    (admin, ann) = (signed_in("admin"), invited("ann"))
     id = opened(admin)
     submit = Server.attempts.submit(version_of(ann, id), [2, 3], "")
     expect admin.send(submit) fails e and e.kind is :forbidden
@@ -125,15 +112,14 @@ test "only a trainee can attempt an exercise, and only while it's open" {
 
 test "an attempted exercise can be closed or copied, but not edited, hidden or deleted" {
   play(() => {
-    (admin, ann) = (signed_in("admin"), joined("ann"))
+    (admin, ann) = (signed_in("admin"), invited("ann"))
     id = opened(admin)
     _ = attempted(ann, id, [])
     locked = "Someone has attempted this exercise"
     expect change_design(admin, id, it => { it.brief = "" }) fails e
       and e.message.starts_with(locked)
     expect change_status(admin, id, :draft) fails e and e.message.starts_with(locked)
-    expect admin.send(Server.authoring.delete(version_of(admin, id))) fails e
-      and e.message.starts_with(locked)
+    expect delete_exercise(admin, id) fails e and e.message.starts_with(locked)
 
     change_status(admin, id, :closed)
     expect change_design(admin, id, it => { it.brief = "" }) fails e
@@ -145,7 +131,7 @@ test "an attempted exercise can be closed or copied, but not edited, hidden or d
 
 test "when an edit races with a first attempt, just one of them is saved" {
   play(() => {
-    (admin, ann) = (signed_in("admin"), joined("ann"))
+    (admin, ann) = (signed_in("admin"), invited("ann"))
     (id, design) = (opened(admin), samples.cooling_water())
     save = Server.authoring.save(id, calls.Edit.of(design, samples.firewater()))
     submit = Server.attempts.submit(version_of(ann, id), [2, 3], "")
@@ -156,14 +142,14 @@ test "when an edit races with a first attempt, just one of them is saved" {
     })
 
     expect saved_count == 1
-    is_unchanged = ann.send(Server.exercises.one(id)).design == design
+    is_unchanged = saved_design(ann, id) == design
     expect outcomes(ann, id).size == if is_unchanged { 1 } else { 0 }
   })
 }
 
 test "plans that arrive together are all kept, and numbered for each trainee" {
   play(() => {
-    (admin, trainees) = (signed_in("admin"), [joined("ann"), joined("bo")])
+    (admin, trainees) = (signed_in("admin"), [invited("ann"), invited("bo")])
     id = opened(admin)
     submit = Server.attempts.submit(version_of(admin, id), [2, 3], "")
     _ = simulate(only: [], () => tasks.map_index(4, i => trainees[i % 2].post_call(submit)))
@@ -174,22 +160,21 @@ test "plans that arrive together are all kept, and numbered for each trainee" {
 
 test "an attempt is saved once, even if the server crashes or its disk fails" {
   play(() => {
-    (id, ann) = (opened(signed_in("admin")), joined("ann"))
+    (id, ann) = (opened(signed_in("admin")), invited("ann"))
     submit = Server.attempts.submit(version_of(ann, id), [2, 3], "")
     same_call = ann.with_header("idempotency-key", "first-plan")
     _ = simulate(() => same_call.post_call(submit))
     expect same_call.send(submit).number == 1
-    kill()
-    start([])
+    restart()
     expect outcomes(ann, id) == [("ann", 1, :passed)]
   })
 }
 
 test "an instructor who's made a trainee stops seeing other people's attempts" {
   play(() => {
-    (admin, (ines, ines_id)) = (signed_in("admin"), invited("ines", :instructor))
+    (admin, (ines, ines_id)) = (signed_in("admin"), invited_with_id("ines", :instructor))
     id = opened(ines)
-    anns = attempted(joined("ann"), id, [2])
+    anns = attempted(invited("ann"), id, [2])
     expect outcomes(ines, id).size == 1
     admin.send(Server.people.set_role(ines_id, :trainee))
     expect outcomes(ines, id).is_empty()
@@ -199,7 +184,7 @@ test "an instructor who's made a trainee stops seeing other people's attempts" {
 
 test "the largest system can be opened, attempted and traced" with test_tabs {
   play(() => {
-    ann = joined("ann")
+    ann = invited("ann")
     id = opened(signed_in("admin"), Design { title: "Mesh", system: mesh(10, 6) })
     tab = ann.open_tab("/exercises/{id}")
     expect tab.count(css(".junction[transform]")) == 60 and tab.count(css(".checklist input")) == 90

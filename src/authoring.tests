@@ -1,38 +1,18 @@
 import server/scenarios { Reply, TestClient }
 import ../share/plans { Plan }
 import ../share/system { Valve }
-import ./account { joined, signed_in }
 import ./main { play }
 import ./progress
-import ./people { invited }
+import ./testing/clients {
+  change_design, change_status, delete_exercise, drafted, invited, opened, saved_design, signed_in,
+  version_of,
+}
 
 with scenarios
 
-pub fn version_of(client: TestClient, id: Str) -> Seen<Version> {
-  Seen.of(client.send(Server.exercises.one(id)).version)
-}
-
-pub fn change_status(instructor: TestClient, id: Str, status: Status) {
-  instructor.send(Server.authoring.set_status(version_of(instructor, id), status))
-}
-
-// Adds an exercise, opens it to trainees and returns its id.
-pub fn opened(instructor: TestClient, design: Design = samples.cooling_water()) -> Text {
-  id = instructor.send(Server.authoring.create(design))
-  change_status(instructor, id, :open)
-  id
-}
-
-pub fn change_design(instructor: TestClient, id: Str, make_edit: fn(edit Design)) {
-  saved = instructor.send(Server.exercises.one(id)).design
-  var design = copy saved
-  make_edit(edit design)
-  _ = instructor.send(Server.authoring.save(id, Edit.of(saved, design)))
-}
-
 test "the samples are added once, and each can be opened" {
   play(() => {
-    (admin, ann) = (signed_in("admin"), joined("ann"))
+    (admin, ann) = (signed_in("admin"), invited("ann"))
     expect admin.send(Server.authoring.add_samples()) == 4
     expect admin.send(Server.authoring.add_samples()) == 0
     for it in admin.send(Server.progress.cards()) {
@@ -46,7 +26,7 @@ test "the samples are added once, and each can be opened" {
 test "a draft may be unfinished, but then it can't be shown to trainees" {
   play(() => {
     admin = signed_in("admin")
-    id = admin.send(Server.authoring.create(Design { title: "Empty" }))
+    id = drafted(admin, Design { title: "Empty" })
     change_design(admin, id, design => { design.brief = "To do" })
     for status in [Status.open, Status.closed] {
       expect change_status(admin, id, status) fails e
@@ -87,17 +67,17 @@ test "an open exercise can be edited, but not so that no plan passes" {
     id = opened(admin)
     expect change_design(admin, id, it => { it.system.valves[1].is_stuck_open = true }) fails e
       and e.message.ends_with("always cuts off Generator cooler.")
-    expect admin.send(Server.exercises.one(id)).design == samples.cooling_water()
+    expect saved_design(admin, id) == samples.cooling_water()
     change_design(admin, id, design => { design.title = "Renamed" })
-    expect admin.send(Server.exercises.one(id)).design.title == "Renamed"
+    expect saved_design(admin, id).title == "Renamed"
   })
 }
 
 test "an instructor can't overwrite, open or delete what a colleague has just changed" {
   play(() => {
-    (admin, (ines, _)) = (signed_in("admin"), invited("ines", :instructor))
+    (admin, ines) = (signed_in("admin"), invited("ines", :instructor))
     design = samples.cooling_water()
-    id = admin.send(Server.authoring.create(design))
+    id = drafted(admin, design)
     seen = version_of(admin, id)
     change_design(ines, id, it => { it.title = "Hers" })
 
@@ -107,14 +87,14 @@ test "an instructor can't overwrite, open or delete what a colleague has just ch
     expect admin.send(Server.authoring.set_status(seen, :open)) fails e
       and e.code == "changed_elsewhere"
     expect admin.send(Server.authoring.delete(seen)) fails e and e.code == "changed_elsewhere"
-    admin.send(Server.authoring.delete(version_of(admin, id)))
+    delete_exercise(admin, id)
     expect ines.send(Server.progress.cards()).is_empty()
   })
 }
 
 test "a copy is a draft, which a trainee can't tell from nothing" {
   play(() => {
-    (admin, ann) = (signed_in("admin"), joined("ann"))
+    (admin, ann) = (signed_in("admin"), invited("ann"))
     id = admin.send(Server.authoring.duplicate(opened(admin)))
     copied = admin.send(Server.exercises.one(id))
     expect copied.design.title == "Cooling water booster (copy)" and copied.version.status == :draft
@@ -126,11 +106,11 @@ test "a copy is a draft, which a trainee can't tell from nothing" {
 
 test "a trainee can't change an exercise" {
   play(() => {
-    (id, ann) = (opened(signed_in("admin")), joined("ann"))
+    (id, ann) = (opened(signed_in("admin")), invited("ann"))
     expect change_design(ann, id, design => { design.title = "Easy" }) fails e
       and e.kind is :forbidden
     expect change_status(ann, id, :closed) fails e and e.kind is :forbidden
-    expect ann.send(Server.authoring.delete(version_of(ann, id))) fails e and e.kind is :forbidden
+    expect delete_exercise(ann, id) fails e and e.kind is :forbidden
     expect ann.send(Server.authoring.duplicate(id)) fails e and e.kind is :forbidden
     expect ann.send(Server.authoring.add_samples()) fails e and e.kind is :forbidden
   })
@@ -148,8 +128,7 @@ test "a valve that sticks drops out of the answer, which has to pass before the 
 
     copy_id = admin.send(Server.authoring.duplicate(id))
     change_design(admin, copy_id, it => { it.system.valves[4].is_stuck_open = true })
-    expect admin.send(Server.exercises.one(copy_id)).design.answer
-      == Plan { closed: [2, 3, 4], bleeds: [11, 12, 13] }
+    expect saved_design(admin, copy_id).answer == Plan { closed: [2, 3, 4], bleeds: [11, 12, 13] }
     expect change_status(admin, copy_id, each(:open, :closed)) fails e
       and e.message.ends_with(failure)
     change_design(admin, copy_id, it => it.answer.closed.push(6))
@@ -186,15 +165,15 @@ test "a copy whose vents are wrong can be saved as a draft but not opened, and s
 
 test "a trainee is sent the standard but not the answer, even one that's left over" {
   play(() => {
-    (admin, ann) = (signed_in("admin"), joined("ann"))
+    (admin, ann) = (signed_in("admin"), invited("ann"))
     design = each(samples.export_line(), Design {
       ..samples.cooling_water(),
       answer: Plan { closed: [2, 3] },
     })
 
     (id, blank) = (opened(admin, design), Design { ..design, answer: Plan {} })
-    expect admin.send(Server.exercises.one(id)).design == design
-    expect ann.send(Server.exercises.one(id)).design == blank
+    expect saved_design(admin, id) == design
+    expect saved_design(ann, id) == blank
     expect ann.send(Server.progress.cards()).map(it => it.exercise.design) == [blank]
   })
 }

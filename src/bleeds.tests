@@ -1,32 +1,16 @@
 // A trainee plans double block and bleed on the page, with the Export line.
-import test_tabs { BrowserTab, css }
-import server/scenarios { becomes_true, wait }
-import ./account { joined, signed_in }
-import ./attempts { all_bleeds, attempted, bl1, bl2, bl3 }
-import ./authoring { change_design, opened }
+import test_tabs { css }
+import server/scenarios { becomes_true }
 import ./main { play }
-import ./planning { valve }
 import ./samples
+import ./testing/clients { all_bleeds, attempted, bl2, change_design, invited, opened, signed_in }
+import ./testing/screens { bleed, ticks, valve }
 
 with scenarios, test_tabs
 
-pub fn bleed(tag: Str) -> Text { valve("Open {tag}") }
-
-// Returns the valves and the bleeds that are ticked, which the drawing and the lists agree on.
-pub fn ticks(tab: BrowserTab) -> (List<Text>, List<Text>) {
-  (closed, bleeds) = (
-    tab.texts(css(".valves-to-close :checked + b")),
-    tab.texts(css(".bleeds-to-open :checked + b")),
-  )
-  expect tab.texts(css(".valve[aria-checked=true] .tag")) == closed + bleeds
-  expect tab.texts(css(".valve.closed .tag"))
-    == closed + tab.texts(css(".bleeds-to-open input:not(:checked) + b"))
-  (closed, bleeds)
-}
-
 test "bleeds start closed, and are ticked on the drawing or in a list of their own" {
   play(() => {
-    ann = joined("ann")
+    ann = invited("ann")
     id = opened(signed_in("admin"), samples.export_line())
     tab = ann.open_tab("/exercises/{id}")
     expect tab.texts(css(".valve.closed .tag")) == ["BL1", "BL2", "BL3"]
@@ -56,7 +40,7 @@ test "bleeds start closed, and are ticked on the drawing or in a list of their o
 
 test "a revision starts with the attempt's valves and bleeds ticked" {
   play(() => {
-    (id, ann) = (opened(signed_in("admin"), samples.export_line()), joined("ann"))
+    (id, ann) = (opened(signed_in("admin"), samples.export_line()), invited("ann"))
     _ = attempted(ann, id, [2, 3, 4, 6], all_bleeds)
     tab = ann.open_tab("/exercises/{id}")
     tab.click("Attempt 1")
@@ -71,7 +55,7 @@ test "a tick is dropped, and not reversed, when its valve becomes or stops being
   play(() => {
     admin = signed_in("admin")
     id = opened(admin, samples.export_line())
-    tab = joined("ann").open_tab("/exercises/{id}")
+    tab = invited("ann").open_tab("/exercises/{id}")
     for target in [valve("V2"), valve("V8"), bleed("BL1"), bleed("BL2")] { tab.click(target) }
 
     // Sampler and Vent 1 change places.
@@ -88,7 +72,7 @@ test "a tick is dropped, and not reversed, when its valve becomes or stops being
 
 test "the card, the screen and the attempts say which standard an exercise has" {
   play(() => {
-    (admin, ann) = (signed_in("admin"), joined("ann"))
+    (admin, ann) = (signed_in("admin"), invited("ann"))
     _ = attempted(ann, opened(admin), [2, 3])
     _ = attempted(ann, opened(admin, samples.export_line()), [3, 4], [bl2])
     tab = each(copy admin, copy ann).open_tab("/")

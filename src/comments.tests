@@ -1,18 +1,15 @@
 import test_tabs { css }
 import server/scenarios { becomes_true }
-import ./account { joined, signed_in }
-import ./attempts { attempted }
-import ./authoring { change_status, opened }
 import ./main { play }
-import ./people { invited }
-import ./results { address_of }
+import ./testing/clients { attempted, change_status, invited, opened, signed_in }
+import ./testing/screens { address_of }
 
 with scenarios
 
 test "an instructor comments on an attempt, and is told once the trainee has read it"
     with test_tabs {
   play(() => {
-    ((ines, _), ann) = (invited("ines", :instructor), joined("ann"))
+    (ines, ann) = (invited("ines", :instructor), invited("ann"))
     id = opened(ines)
     (first, second) = (attempted(ann, id, [2]), attempted(ann, id, [2, 3]))
     desk = ines.open_tab(address_of(first))
@@ -38,7 +35,7 @@ test "an instructor comments on an attempt, and is told once the trainee has rea
 test "a blank comment is refused, and its author can delete one" with test_tabs {
   play(() => {
     admin = signed_in("admin")
-    desk = admin.open_tab(address_of(attempted(joined("ann"), opened(admin), [2])))
+    desk = admin.open_tab(address_of(attempted(invited("ann"), opened(admin), [2])))
     desk.type("Your comment", " ")
     desk.click("Add comment")
     expect desk.is_visible("Write a comment of up to 2,000 characters.")
@@ -52,8 +49,8 @@ test "a blank comment is refused, and its author can delete one" with test_tabs 
 
 test "only the right people can write, read, delete or mark a comment" {
   play(() => {
-    (admin, (ines, _), ann, bo) =
-      (signed_in("admin"), invited("ines", :instructor), joined("ann"), joined("bo"))
+    (admin, ines, ann, bo) =
+      (signed_in("admin"), invited("ines", :instructor), invited("ann"), invited("bo"))
     attempt = attempted(ann, opened(admin), [2])
     change_status(admin, attempt.exercise, :closed)
     ines.send(Server.comments.add(attempt, "Try again."))
@@ -80,7 +77,7 @@ test "only the right people can write, read, delete or mark a comment" {
 
 test "marking a comment that has just been deleted doesn't bring it back" {
   play(() => {
-    (admin, ann) = (signed_in("admin"), joined("ann"))
+    (admin, ann) = (signed_in("admin"), invited("ann"))
     attempt = attempted(ann, opened(admin), [2])
     admin.send(Server.comments.add(attempt, "Oops"))
     id = copy ann.send(Server.comments.list(attempt))[0].id

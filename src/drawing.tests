@@ -3,9 +3,8 @@ import test_tabs { BrowserTab, css }
 import server/scenarios
 import ../share/sketches { mesh }
 import ../share/system { Design, System }
-import ./account { joined, signed_in }
-import ./authoring { opened }
 import ./main { play }
+import ./testing/clients { drafted, invited, opened, signed_in }
 
 with scenarios, test_tabs
 
@@ -30,7 +29,7 @@ test "a long name at each end of a full row is whole, before and after submittin
   system.junctions[9].name = "HYDRODESULPHURISATION"
   play(() => {
     id = opened(signed_in("admin"), Design { title: "Row", system })
-    tab = joined("ann").open_tab("/exercises/{id}")
+    tab = invited("ann").open_tab("/exercises/{id}")
     expect cut_off(tab) == []
     tab.click("Submit plan")
     expect tab.is_visible("Not safe to start work") and cut_off(tab) == []
@@ -84,7 +83,7 @@ fn expect_whole_everywhere(width: Int, left: Writing, right: Writing) {
   write(edit system, width - 1, right)
   play(() => {
     admin = signed_in("admin")
-    id = admin.send(Server.authoring.create(Design { title: "Edges", system }))
+    id = drafted(admin, Design { title: "Edges", system })
     tab = admin.open_tab("/exercises/{id}")
     expect cut_off(tab) == []
     tab.resize(390, 800)

@@ -1,36 +1,21 @@
 // An instructor builds and edits an exercise on the page.
-import test_tabs { BrowserTab, css }
+import test_tabs { css }
 import server/scenarios { TestClient, becomes_true, wait }
 import ../share/sketches { mesh }
 import ../share/system { Design, Junction, Spot, System, Valve, max_junctions, max_valves }
-import ./account { joined, signed_in }
-import ./attempts { attempted }
-import ./authoring { change_design, change_status, opened, version_of }
-import ./main { play }
-import ./planning { valve }
-import ./samples
+import ./authoring
 import ./exercises { Status }
+import ./main { play }
 import ./progress
+import ./samples
+import ./testing/clients {
+  attempted, change_design, change_status, delete_exercise, drafted, invited, opened, saved_design,
+  signed_in,
+}
+import ./testing/editor { editing, is_in_editor, join, place, reload, rename, save, stuck_open }
+import ./testing/screens { junction, problems_listed, valve }
 
 with scenarios, test_tabs
-
-pub fn junction(name: Str) -> Text { css(".junction[aria-label='{name}']") }
-
-pub fn place(tab: BrowserTab, tool: Str, column: Int, row: Int, name: Str) {
-  tab.click(css(".toolbox button", text: tool))
-  tab.click("Column {column}, row {row}")
-  tab.type("Name", name)
-}
-
-pub fn join(tab: BrowserTab, from: Str, to: Str) {
-  tab.click("Valve")
-  tab.click(junction(from))
-  tab.click(junction(to))
-}
-
-pub fn saved(instructor: TestClient, id: Str) -> Design {
-  instructor.send(Server.exercises.one(id)).design
-}
 
 test "an instructor builds an exercise from nothing, and a trainee passes it" {
   play(() => {
@@ -43,9 +28,9 @@ test "an instructor builds an exercise from nothing, and a trainee passes it" {
     place(tab, "Pump", 3, 1, "Blower")
     place(tab, "Essential", 3, 2, "Alarm")
     join(tab, "Tank", "Blower")
-    expect tab.texts(css(".problems li")) == ["Join Alarm to a pressure source."]
+    expect problems_listed(tab) == ["Join Alarm to a pressure source."]
     join(tab, "Blower", "Alarm")
-    expect tab.texts(css(".problems li"))
+    expect problems_listed(tab)
       == ["No plan can pass, since isolating the pump always cuts off Alarm."]
     join(tab, "Tank", "Alarm")
     tab.type("Tag", "XV-9")
@@ -53,7 +38,7 @@ test "an instructor builds an exercise from nothing, and a trainee passes it" {
     tab.click("Save")
     tab.click("Open to trainees")
 
-    trainee = joined("ann").open_tab("/")
+    trainee = invited("ann").open_tab("/")
     trainee.click("1. Air line")
     expect trainee.is_visible("Change the filter.")
     expect trainee.texts(css(".checklist label"))
@@ -75,9 +60,9 @@ test "parts can be moved, changed and removed, and each step undone" {
     tab.click("Move left")
     tab.type("Kind", "essential")
     tab.click(valve("V7"))
-    expect tab.texts(css(".problems li")) == ["The pipes of V6 and V7 overlap."]
+    expect problems_listed(tab) == ["The pipes of V6 and V7 overlap."]
     tab.click("Bend the other way")
-    tab.click("Stuck open, so it can't be closed")
+    tab.click(stuck_open)
     tab.click(junction("C"))
     tab.press("delete")
     expect tab.texts(css(".canvas .tag")) == ["V1", "V2", "V3", "V4"]
@@ -90,7 +75,7 @@ test "parts can be moved, changed and removed, and each step undone" {
     expected.system.junctions[6].spot = Spot { column: 4, row: 3 }
     expected.system.junctions[6].kind = :essential
     expected.system.valves[6] = Valve { id: 7, tag: "V7", from: 7, to: 6, is_stuck_open: true }
-    expect saved(admin, id) == expected
+    expect saved_design(admin, id) == expected
   })
 }
 
@@ -98,19 +83,17 @@ test "unsaved work is asked about, outlasts a reload, and Cancel throws it away"
   play(() => {
     admin = signed_in("admin")
     id = opened(admin)
-    tab = admin.open_tab("/exercises/{id}/edit")
+    tab = editing(admin, id)
     place(tab, "Equipment", 1, 1, "Galley")
     tab.click("Class")
     expect tab.address() == "/exercises/{id}/edit"
-    tab.set_allowed(:dialogs, true)
-    tab.reload()
-    tab.set_allowed(:dialogs, false)
+    reload(tab)
     expect tab.count(junction("Galley")) == 1
     tab.click("Save")
     expect tab.has_text(css("body"), "can't be saved like this. Join Galley to a pressure source.")
     tab.click("Cancel")
     tab.click("Edit")
-    expect tab.count(junction("Galley")) == 0 and saved(admin, id) == samples.cooling_water()
+    expect tab.count(junction("Galley")) == 0 and saved_design(admin, id) == samples.cooling_water()
   })
 }
 
@@ -118,16 +101,15 @@ test "a colleague's change is kept beside the editor's own" {
   play(() => {
     admin = signed_in("admin")
     id = opened(admin)
-    tab = admin.open_tab("/exercises/{id}/edit")
-    tab.click(junction("A"))
-    tab.type("Name", "Inlet")
+    tab = editing(admin, id)
+    rename(tab, "A", "Inlet")
     change_design(admin, id, it => { it.system.valves[0].tag = "XV-1" })
     expect becomes_true(15s, () => tab.count(valve("XV-1")) == 1)
     expect tab.is_disabled("Undo")
     tab.click("Save")
-    expect saved(admin, id).system.junctions[1].name == "A"
+    expect saved_design(admin, id).system.junctions[1].name == "A"
     tab.click("Save")
-    system = saved(admin, id).system
+    system = saved_design(admin, id).system
     expect system.junctions[1].name == "Inlet" and system.valves[0].tag == "XV-1"
   })
 }
@@ -136,7 +118,7 @@ test "a valve can be removed after a colleague has removed its junction" {
   play(() => {
     admin = signed_in("admin")
     id = opened(admin)
-    tab = admin.open_tab("/exercises/{id}/edit")
+    tab = editing(admin, id)
     join(tab, "Deck wash", "Generator cooler")
     change_design(admin, id, it => {
       it.system.valves.truncate(6)
@@ -166,8 +148,8 @@ test "any valve that a draft can hold can be removed by itself" (drawn: Ends) {
     }
 
     admin = signed_in("admin")
-    id = admin.send(Server.authoring.create(design))
-    tab = admin.open_tab("/exercises/{id}/edit")
+    id = drafted(admin, design)
+    tab = editing(admin, id)
     for it in design.system.valves {
       if tab.count(valve(it.tag)) == 1 {
         tab.press_in(valve(it.tag), "enter")
@@ -178,7 +160,7 @@ test "any valve that a draft can hold can be removed by itself" (drawn: Ends) {
     }
 
     tab.click("Save")
-    expect saved(admin, id).system == System { junctions: design.system.junctions }
+    expect saved_design(admin, id).system == System { junctions: design.system.junctions }
   })
 }
 
@@ -198,10 +180,9 @@ fn spare_junction(number: Int) -> Junction {
 test "the editor's work stays when a colleague takes the last junction" {
   play(() => {
     admin = signed_in("admin")
-    id = admin.send(Server.authoring.create(nearly_full(1, 0)))
-    tab = admin.open_tab("/exercises/{id}/edit")
-    tab.click(junction("J1"))
-    tab.type("Name", "Inlet")
+    id = drafted(admin, nearly_full(1, 0))
+    tab = editing(admin, id)
+    rename(tab, "J1", "Inlet")
     place(tab, "Equipment", 1, 7, "Galley")
     change_design(admin, id, it => it.system.junctions.push(spare_junction(0)))
     expect becomes_true(15s, () => tab.count(junction("Spare 0")) == 1)
@@ -218,10 +199,9 @@ test "two instructors' additions are all shown, and can be saved once they fit" 
   set_time_limit(5m)
   play(() => {
     (admin, are_valves) = (signed_in("admin"), each(false, true))
-    id = admin.send(Server.authoring.create(nearly_full(2, 2)))
-    tab = admin.open_tab("/exercises/{id}/edit")
-    tab.click(junction("J1"))
-    tab.type("Name", "Inlet")
+    id = drafted(admin, nearly_full(2, 2))
+    tab = editing(admin, id)
+    rename(tab, "J1", "Inlet")
     for i in 0..mine {
       if are_valves {
         join(tab, "J0", "J{20 + i}")
@@ -257,10 +237,8 @@ test "two instructors' additions are all shown, and can be saved once they fit" 
       }
     }
 
-    // The first press that could save only points out the colleague's change.
-    tab.click("Save")
-    tab.click("Save")
-    system = saved(admin, id).system
+    save(tab)
+    system = saved_design(admin, id).system
     count = if are_valves { system.valves.size } else { system.junctions.size }
     expect count == limit - 2 + min(mine + theirs, 2) and system.junctions[1].name == "Inlet"
   })
@@ -270,23 +248,23 @@ test "if a trainee gets in first, the editor's work can be saved as a new draft"
   play(() => {
     admin = signed_in("admin")
     id = opened(admin)
-    tab = admin.open_tab("/exercises/{id}/edit")
+    tab = editing(admin, id)
     tab.type("Title", "Harder")
-    _ = attempted(joined("ann"), id, [2])
+    _ = attempted(invited("ann"), id, [2])
     expect becomes_true(15s, () => tab.is_visible("Save as a new draft"))
     tab.click("Save as a new draft")
     expect tab.texts(css("h1, hgroup .badge")) == ["Harder", "Draft"]
-    expect saved(admin, id) == samples.cooling_water()
+    expect saved_design(admin, id) == samples.cooling_water()
   })
 }
 
 test "the editor's work stays when a colleague deletes the exercise" {
   play(() => {
     admin = signed_in("admin")
-    id = admin.send(Server.authoring.create(Design { title: "Air line" }))
-    tab = admin.open_tab("/exercises/{id}/edit")
+    id = drafted(admin, Design { title: "Air line" })
+    tab = editing(admin, id)
     place(tab, "Source", 1, 1, "Tank")
-    admin.send(Server.authoring.delete(version_of(admin, id)))
+    delete_exercise(admin, id)
     expect becomes_true(15s, () => tab.is_visible("Save as a new draft"))
     expect tab.count(junction("Tank")) == 1
     wait(1s)
@@ -306,7 +284,7 @@ test "whatever happens to an exercise meanwhile, the editor's work can be saved"
   play(() => {
     admin = signed_in("admin")
     id = opened(admin)
-    tab = admin.open_tab("/exercises/{id}/edit")
+    tab = editing(admin, id)
     tab.click(junction("Deck wash"))
     tab.click("Move down")
     tab.type("Title", "Mine")
@@ -318,7 +296,7 @@ test "whatever happens to an exercise meanwhile, the editor's work can be saved"
 
     // After a colleague's change, the first press may only point that out.
     for _ in 0..2 {
-      if tab.address().ends_with("/edit") { tab.click(css(".actions .primary")) }
+      if is_in_editor(tab) { tab.click(css(".actions .primary")) }
     }
 
     designs = admin.send(Server.progress.cards()).map(it => it.exercise.design)
@@ -332,14 +310,14 @@ fn make_happen(colleague: TestClient, id: Str, event: Event, number: Int) {
     :rewritten => change_design(colleague, id, it => { it.brief = "Take {number}" })
     :given_status(status) => change_status(colleague, id, status)
     :copied => _ = colleague.send(Server.authoring.duplicate(id))
-    :tried => _ = attempted(joined("trainee{number}"), id, [])
-    :deleted => colleague.send(Server.authoring.delete(version_of(colleague, id)))
+    :tried => _ = attempted(invited("trainee{number}"), id, [])
+    :deleted => delete_exercise(colleague, id)
   }
 }
 
 test "a trainee can't open the editor" {
   play(() => {
-    tab = joined("ann").open_tab("/exercises/{opened(signed_in("admin"))}/edit")
+    tab = invited("ann").open_tab("/exercises/{opened(signed_in("admin"))}/edit")
     expect tab.count(css(".canvas")) == 0 and tab.is_visible("Go to the exercises")
   })
 }

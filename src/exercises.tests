@@ -1,16 +1,15 @@
 import test_tabs { css }
 import server/scenarios { anonymous }
-import ./account { joined, signed_in }
-import ./authoring
 import ./main { play }
 import ./progress
+import ./testing/clients { drafted, invited, signed_in }
 
 with scenarios
 
 test "a draft is listed for instructors, and for nobody else" with test_tabs {
   play(() => {
-    (admin, ann) = (signed_in("admin"), joined("ann"))
-    _ = admin.send(Server.authoring.create(Design { title: "Cooling loop" }))
+    (admin, ann) = (signed_in("admin"), invited("ann"))
+    _ = drafted(admin, Design { title: "Cooling loop" })
     expect admin.open_tab("/").is_visible("Cooling loop")
     expect ann.send(Server.progress.cards()).is_empty()
     expect anonymous().send(Server.progress.cards()) fails e and e.kind is :signed_out

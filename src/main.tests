@@ -1,8 +1,8 @@
-// Scenes run the real main on a simulated network, disk and clock. exercises.tests has examples.
+// Scenes run the real main on a simulated network, disk and clock. Their helpers are in testing/.
 import server/scenarios
-import ./account { joined }  // so that stet eval has it
+import ./testing/clients { invited, signed_in }  // so that stet eval has them
 
-// Starts the server and runs a scene. Put any settings that the server needs here, as in "LIMIT=5".
+// Starts the server and runs a scene.
 pub fn play(scene: fn()) { play_on([], scene) }
 
 // The same, on a disk that begins with these files.

@@ -1,17 +1,17 @@
 // Runs generated lessons on the server and on plain lists, and compares what everyone is shown.
 import calls { Seen }
-import server/scenarios { TestClient, kill, start }
+import server/scenarios { TestClient }
 import ../share/marking { Outcome }
-import ./account { signed_in }
-import ./attempts { AttemptId, all_bleeds }
-import ./authoring { change_design, change_status, opened }
+import ./attempts { AttemptId }
 import ./comments
 import ./exercises { Status, Version }
 import ./main { play }
-import ./people { invited }
 import ./progress { Tally }
 import ./samples
 import ./trainees
+import ./testing/clients {
+  all_bleeds, change_design, change_status, invited_with_id, opened, restart, signed_in,
+}
 
 // There are two trainees and two exercises, so that steps often meet.
 type Index = Int where 0 <= it <= 1
@@ -58,7 +58,13 @@ fn new_lesson() -> Lesson {
   ids = [opened(admin), opened(admin, samples.export_line())]
   versions = ids.map(id => Version { id, revision: 1, status: :open })
   on_screen = Map.of([(0, 0), (0, 1), (1, 0), (1, 1)], key => (key, copy versions[key.1]))
-  Lesson { admin, trainees: [invited("ann"), invited("bo")], ids, versions, on_screen }
+  Lesson {
+    admin,
+    trainees: [invited_with_id("ann"), invited_with_id("bo")],
+    ids,
+    versions,
+    on_screen,
+  }
 }
 
 test "the attempts, the figures and the class table agree with plain lists" (steps: Steps)
@@ -109,10 +115,7 @@ fn Lesson.follow(edit self, step: Step) {
 
       it.unread = 0
     }
-    :crash => {
-      kill()
-      start([])
-    }
+    :crash => restart()
   }
 }
 

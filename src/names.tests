@@ -1,12 +1,11 @@
 // Characters that show nothing don't make a name.
-import test_tabs { css }
+import test_tabs
 import server/scenarios
-import ./account { signed_in }
-import ./editor { junction, saved }
 import ./main { play }
-import ./planning { valve }
 import ./samples
-import ./authoring
+import ./testing/clients { drafted, saved_design, signed_in }
+import ./testing/editor { editing, rename }
+import ./testing/screens { junction, problems_listed, valve }
 
 with scenarios, test_tabs
 
@@ -19,13 +18,13 @@ test "with a name or a tag that only looks blank or repeated, a draft is saved b
     )
 
     admin = signed_in("admin")
-    id = admin.send(Server.authoring.create(samples.cooling_water()))
-    tab = admin.open_tab("/exercises/{id}/edit")
+    id = drafted(admin)
+    tab = editing(admin, id)
     tab.click(part)
     tab.type(field, text)
-    expect tab.texts(css(".problems li")) == [problem]
+    expect problems_listed(tab) == [problem]
     tab.click("Save")
-    expect saved(admin, id) != samples.cooling_water()
+    expect saved_design(admin, id) != samples.cooling_water()
     tab.click("Open to trainees")
     expect tab.is_visible("This exercise isn't ready for trainees. {problem}")
   })
@@ -34,12 +33,9 @@ test "with a name or a tag that only looks blank or repeated, a draft is saved b
 test "names in any script are fine" {
   play(() => {
     admin = signed_in("admin")
-    id = admin.send(Server.authoring.create(samples.cooling_water()))
-    tab = admin.open_tab("/exercises/{id}/edit")
-    for (before, after) in [("A", "Pompe à eau"), ("B", "海水")] {
-      tab.click(junction(before))
-      tab.type("Name", after)
-    }
+    id = drafted(admin)
+    tab = editing(admin, id)
+    for (before, after) in [("A", "Pompe à eau"), ("B", "海水")] { rename(tab, before, after) }
 
     expect tab.is_visible("Ready for trainees")
   })

@@ -1,16 +1,18 @@
 import tasks
 import test_tabs { BrowserTab, css }
-import server/scenarios { TestClient, becomes_true, kill, start }
+import server/scenarios { TestClient, becomes_true }
 import ../share/system { Design, Title }
-import ./account { joined, signed_in }
-import ./attempts { attempted }
-import ./authoring { change_design, change_status, opened, version_of }
+import ./authoring
 import ./exercises
 import ./main { play }
-import ./people { invited }
 import ./progress
 import ./samples
 import ./state { Exercise, Status }
+import ./testing/clients {
+  attempted, change_design, change_status, delete_exercise, drafted, invited, opened, restart,
+  signed_in, version_of,
+}
+import ./testing/screens { card_titles }
 
 with scenarios
 
@@ -18,8 +20,8 @@ fn number_of(client: TestClient, id: Str) -> Int? { client.send(Server.exercises
 
 test "an exercise is numbered when trainees can first see it, so a draft leaves no gap" {
   play(() => {
-    (admin, ann) = (signed_in("admin"), joined("ann"))
-    draft = admin.send(Server.authoring.create(samples.diesel()))
+    (admin, ann) = (signed_in("admin"), invited("ann"))
+    draft = drafted(admin, samples.diesel())
     first = opened(admin)
     copied = admin.send(Server.authoring.duplicate(first))
     expect number_of(ann, first) == 1 and number_of(admin, first) == 1
@@ -34,7 +36,7 @@ test "an exercise is numbered when trainees can first see it, so a draft leaves 
 test "an exercise that isn't ready to be opened uses up no number" {
   play(() => {
     admin = signed_in("admin")
-    empty = admin.send(Server.authoring.create(Design { title: "Empty" }))
+    empty = drafted(admin, Design { title: "Empty" })
     expect change_status(admin, empty, :open) fails e and e.kind is :invalid
     expect number_of(admin, empty) is none and number_of(admin, opened(admin)) == 1
   })
@@ -51,7 +53,7 @@ test "an exercise keeps its number as a draft, and nobody gets it once it's dele
     change_status(admin, id, :open)
     expect number_of(admin, id) == 1
 
-    for it in [id, last] { admin.send(Server.authoring.delete(version_of(admin, it))) }
+    for it in [id, last] { delete_exercise(admin, it) }
     restart()
     expect number_of(admin, opened(admin)) == 3
   })
@@ -59,8 +61,8 @@ test "an exercise keeps its number as a draft, and nobody gets it once it's dele
 
 test "exercises that instructors open at the same time get different numbers" {
   play(() => {
-    staff = [signed_in("admin"), invited("ines", :instructor).0, invited("ivan", :instructor).0]
-    ids = staff.map(it => it.send(Server.authoring.create(samples.cooling_water())))
+    staff = [signed_in("admin"), invited("ines", :instructor), invited("ivan", :instructor)]
+    ids = staff.map(it => drafted(it))
     calls = ids.map(id => Server.authoring.set_status(version_of(staff[0], id), :open))
     _ = simulate(only: [], () => tasks.map_index(3, i => staff[i].post_call(calls[i])))
     expect ids.filter_map(id => number_of(staff[0], id)).sorted() == [1, 2, 3]
@@ -77,18 +79,9 @@ test "earlier exercises are numbered oldest first, and a draft among them leaves
   expect ["a", "b", "c", "d"].map(id => db.numbers.get(id)) == [none, some(1), none, some(2)]
 }
 
-pub fn cards(client: TestClient) -> List<Text> {
-  client.open_tab("/").texts(css(".exercise-card h2"))
-}
-
 fn heading(tab: BrowserTab) -> Text { tab.texts(css("h1"))[0] }
 
 fn exercises_listed(tab: BrowserTab) -> List<Text> { tab.texts(css(".attempts td:first-child")) }
-
-fn restart() {
-  kill()
-  start([])
-}
 
 const sample_names: List<Text> = [
   "1. Cooling water booster",
@@ -101,7 +94,7 @@ test "a class follows its exercises by number, through copies, edits, deletions 
     with test_tabs {
   set_time_limit(120s)
   play(() => {
-    (admin, ann) = (signed_in("admin"), joined("ann"))
+    (admin, ann) = (signed_in("admin"), invited("ann"))
     ids = open_the_samples(admin, ann)
     attempt_the_export_line(admin, ann)
     fifth = copy_under_the_same_title(admin, ann, ids[3])
@@ -111,12 +104,14 @@ test "a class follows its exercises by number, through copies, edits, deletions 
     for status in [Status.closed, Status.open] { change_status(admin, ids[2], status) }
     restart()
     first_four: List<Text> = [sample_names[0], sample_names[1], "3. {long_title}", sample_names[3]]
-    expect cards(ann) == first_four + ["5. Export line"] and cards(admin) == cards(ann)
+    expect card_titles(ann) == first_four + ["5. Export line"]
+      and card_titles(admin) == card_titles(ann)
 
-    admin.send(Server.authoring.delete(version_of(admin, fifth)))
+    delete_exercise(admin, fifth)
     restart()
     _ = opened_copy(admin, ids[3])
-    expect cards(ann) == first_four + ["6. Export line (copy)"] and cards(admin) == cards(ann)
+    expect card_titles(ann) == first_four + ["6. Export line (copy)"]
+      and card_titles(admin) == card_titles(ann)
 
     copies = List.filled_by(4, _ => opened_copy(admin, ids[3]))
     expect admin.open_tab("/class").texts(css("th"))[2..]
@@ -140,7 +135,7 @@ fn open_the_samples(admin: TestClient, ann: TestClient) -> List<Text> {
     desk.visit("/")
   }
 
-  expect cards(admin) == sample_names and cards(ann) == sample_names
+  expect card_titles(admin) == sample_names and card_titles(ann) == sample_names
   tab = ann.open_tab("/")
   tab.click("2. Firewater ring main")
   expect tab.is_disabled("V7 D – Jockey pump · Stuck open")
@@ -192,18 +187,16 @@ fn opened_copy(instructor: TestClient, original: Str) -> Text {
 test "lists go by number, and not by age or title, and drafts that have none come last"
     with test_tabs {
   play(() => {
-    (admin, ann) = (signed_in("admin"), joined("ann"))
+    (admin, ann) = (signed_in("admin"), invited("ann"))
     titles: List<Title> = ["Old draft", "0", "9 bar", "New draft", "Zulu"]
-    ids = titles.map(title => admin.send(Server.authoring.create(Design {
-      ..samples.cooling_water(),
-      title,
-    })))
+    ids = titles.map(title => drafted(admin, Design { ..samples.cooling_water(), title }))
 
     for i in [4, 2, 1] { change_status(admin, ids[i], :open) }
     for i in [2, 4, 1] { _ = attempted(ann, ids[i], [2]) }
 
     in_order: List<Text> = ["1. Zulu", "2. 9 bar", "3. 0"]
-    expect cards(ann) == in_order and cards(admin) == in_order + ["Old draft", "New draft"]
+    expect card_titles(ann) == in_order
+      and card_titles(admin) == in_order + ["Old draft", "New draft"]
     desk = admin.open_tab("/class")
     expect desk.texts(css("th"))[2..] == in_order
     desk.click("ann")
@@ -215,7 +208,7 @@ test "lists go by number, and not by age or title, and drafts that have none com
 test "a column that comes back to a class table on the screen takes its place by number"
     with test_tabs {
   play(() => {
-    (admin, _) = (signed_in("admin"), joined("ann"))
+    (admin, _) = (signed_in("admin"), invited("ann"))
     (first, _) = (opened(admin), opened(admin, samples.firewater()))
     change_status(admin, first, :draft)
     desk = admin.open_tab("/class")

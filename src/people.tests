@@ -1,24 +1,8 @@
 import test_tabs { open_tab }
-import server/scenarios { TestClient, anonymous, checkpoint }
-import ./account { mailed_code, signed_in }
+import server/scenarios { checkpoint }
 import ./main { play }
 import ./people
-import ./reset
-import ./roles { Role }
-
-// Returns someone whom the admin has invited, and their account's id. `name` begins their
-// address, and is also what they're `called` unless that's given.
-pub fn invited(name: Str, role: Role = :trainee, called: Str? = none) -> (TestClient, Text) {
-  (admin, since) = (signed_in("admin"), checkpoint())
-  admin.send(Server.people.invite(called else name, "{name}@example.com", role))
-  anonymous().send(Server.reset.set_password(mailed_code(name, since), "a-password"))
-  (signed_in(name), id_of(admin, name))
-}
-
-fn id_of(staff: TestClient, name: Str) -> Text {
-  everyone = staff.send(Server.people.list())
-  copy (everyone.first_where(it => it.email == "{name}@example.com") else panic("not listed")).id
-}
+import ./testing/clients { id_of, invited, invited_with_id, signed_in, signed_in_by_link }
 
 test "an admin invites someone as an instructor, demotes them, and disables them"
     with scenarios, test_tabs {
@@ -29,9 +13,8 @@ test "an admin invites someone as an instructor, demotes them, and disables them
     office.type("Their email", "ann@example.com")
     office.type("Their role", "instructor")
     office.click("Invite")
-    anonymous().send(Server.reset.set_password(mailed_code("ann", since), "a-password"))
 
-    ann = signed_in("ann")
+    ann = signed_in_by_link("ann", since)
     expect ann.send(Server.people.list()).size == 2
     office.click("Make ann@example.com trainee")
     expect ann.send(Server.people.list()) fails e and e.kind is :forbidden
@@ -42,7 +25,7 @@ test "an admin invites someone as an instructor, demotes them, and disables them
 
 test "an instructor can't give a role, or change their equals or an admin" with scenarios {
   play(() => {
-    ((ann, _), _) = (invited("ann", :instructor), invited("bo", :instructor))
+    (ann, _) = (invited("ann", :instructor), invited("bo", :instructor))
     inviting = Server.people.invite("cy", "cy@example.com", :instructor)
     expect ann.send(inviting) fails e and e.kind is :forbidden
     for person in ann.send(Server.people.list()) {
@@ -53,7 +36,7 @@ test "an instructor can't give a role, or change their equals or an admin" with 
 
 test "an admin can disable another, even the first, but not themselves" with scenarios {
   play(() => {
-    ((ann, ann_id), first) = (invited("ann", :admin), signed_in("admin"))
+    ((ann, ann_id), first) = (invited_with_id("ann", :admin), signed_in("admin"))
     ann.send(Server.people.set_disabled(id_of(ann, "admin"), true))
     expect first.send(Server.people.list()) fails e and e.kind is :signed_out
     expect ann.send(Server.people.set_disabled(ann_id, true)) fails e and e.kind is :forbidden

@@ -1,42 +1,36 @@
 // A trainee makes a plan on the page.
 import test_tabs { BrowserTab, css }
 import server/scenarios { TestClient, becomes_true, wait }
-import ./account { joined, sign_in_by_form, signed_in }
-import ./attempts { attempted }
-import ./authoring { change_design, change_status, opened }
+import ./attempts
+import ./authoring
 import ./main { play }
 import ./samples
+import ./testing/clients { attempted, change_design, change_status, invited, opened, signed_in }
+import ./testing/screens { sign_in_by_form, ticks, valve }
 
 with scenarios, test_tabs
-
-pub fn valve(tag: Str) -> Text { css(".valve[aria-label='{tag}']") }
-
-fn ticks(tab: BrowserTab) -> List<Text> {
-  expect tab.texts(css(".valve.closed .tag")) == tab.texts(css(".checklist :checked + b"))
-  tab.texts(css(".valve.closed .tag"))
-}
 
 test "a trainee fails, revises their plan and passes" {
   play(() => {
     _ = opened(signed_in("admin"))
-    tab = joined("ann").open_tab("/")
+    tab = invited("ann").open_tab("/")
     tab.click("1. Cooling water booster")
     expect tab.texts(css(".job li")) == ["Isolate: Booster pump", "Keep supplied: Generator cooler"]
     tab.click("V2 A – Booster pump")
     tab.type("Your reasoning (optional)", "It's the only inlet.")
-    expect ticks(tab) == ["V2"] and tab.count(css(".drawing .live, .verdict")) == 0
+    expect ticks(tab) == (["V2"], []) and tab.count(css(".drawing .live, .verdict")) == 0
     tab.click("Submit plan")
     expect tab.is_visible("Not safe to start work") and tab.is_visible("It's the only inlet.")
 
     wait(5m)
     tab.click("Revise this plan")
     tab.click(valve("V3"))
-    expect ticks(tab) == ["V2", "V3"] and tab.is_visible("2 ticked")
+    expect ticks(tab) == (["V2", "V3"], []) and tab.is_visible("2 ticked")
     tab.click("Submit plan")
     expect tab.is_visible("ann, attempt 2") and tab.is_visible("This plan passes")
 
     tab.click("1. Cooling water booster")
-    expect ticks(tab).is_empty()
+    expect ticks(tab) == ([], [])
     expect tab.texts(css(".attempts td")) == [
       "Attempt 2", "Passed", "2", "None", "now",
       "Attempt 1", "Pump still live", "1", "None", "5 minutes ago",
@@ -46,12 +40,12 @@ test "a trainee fails, revises their plan and passes" {
 
 test "a tick can be taken back, and a stuck valve can't be ticked" {
   play(() => {
-    tab = joined("ann").open_tab("/exercises/{opened(signed_in("admin"), samples.firewater())}")
+    tab = invited("ann").open_tab("/exercises/{opened(signed_in("admin"), samples.firewater())}")
     for tag in ["V6", "V10", "V8", "V6"] { tab.click(valve(tag)) }
     tab.click(css(".valve.stuck"))
-    expect ticks(tab) == ["V8", "V10"] and tab.is_disabled("V7 D – Jockey pump · Stuck open")
+    expect ticks(tab) == (["V8", "V10"], []) and tab.is_disabled("V7 D – Jockey pump · Stuck open")
     tab.click("Clear")
-    expect ticks(tab).is_empty()
+    expect ticks(tab) == ([], [])
   })
 }
 
@@ -59,37 +53,37 @@ const reasoning = "Your reasoning (optional)"
 
 test "a plan that hasn't been submitted outlasts a reload" {
   play(() => {
-    tab = joined("ann").open_tab("/exercises/{opened(signed_in("admin"))}")
+    tab = invited("ann").open_tab("/exercises/{opened(signed_in("admin"))}")
     for tag in ["V2", "V3"] { tab.click(valve(tag)) }
     tab.type(reasoning, "Both sides")
     tab.reload()
-    expect ticks(tab) == ["V2", "V3"] and tab.value(reasoning) == "Both sides"
+    expect ticks(tab) == (["V2", "V3"], []) and tab.value(reasoning) == "Both sides"
   })
 }
 
 test "an unfinished revision is offered when the exercise is next opened" {
   play(() => {
-    (id, ann) = (opened(signed_in("admin")), joined("ann"))
+    (id, ann) = (opened(signed_in("admin")), invited("ann"))
     _ = attempted(ann, id, [2])
     tab = ann.open_tab("/exercises/{id}?revise=1")
     tab.click(valve("V3"))
     tab.click("Attempt 1")
     tab.click("1. Cooling water booster")
     tab.click("Continue here")
-    expect ticks(tab) == ["V2", "V3"]
+    expect ticks(tab) == (["V2", "V3"], [])
   })
 }
 
 test "the next trainee at a computer isn't shown the last one's unfinished plan" {
   play(() => {
-    (id, _) = (opened(signed_in("admin")), joined("bo"))
-    tab = joined("ann").open_tab("/exercises/{id}")
+    (id, _) = (opened(signed_in("admin")), invited("bo"))
+    tab = invited("ann").open_tab("/exercises/{id}")
     tab.click(valve("V2"))
     tab.type(reasoning, "Suction only")
     tab.click("Sign out")
     sign_in_by_form(tab, "bo", "a-password")
     tab.click("1. Cooling water booster")
-    expect ticks(tab).is_empty() and tab.value(reasoning) == ""
+    expect ticks(tab) == ([], []) and tab.value(reasoning) == ""
     expect not tab.screen().contains("Suction only") and not tab.is_visible("Continue here")
   })
 }
@@ -97,19 +91,19 @@ test "the next trainee at a computer isn't shown the last one's unfinished plan"
 test "a plan that's refused, or whose reasoning is too long, stays on the screen" {
   set_time_limit(2m)
   play(() => {
-    (id, ann) = (opened(signed_in("admin")), joined("ann"))
+    (id, ann) = (opened(signed_in("admin")), invited("ann"))
     tab = ann.open_tab("/exercises/{id}")
     tab.click(valve("V2"))
     tab.type(reasoning, "x".repeat(1_001))
     tab.click("Submit plan")
-    expect tab.is_visible("Keep your reasoning to 1,000 characters.") and ticks(tab) == ["V2"]
+    expect tab.is_visible("Keep your reasoning to 1,000 characters.") and ticks(tab) == (["V2"], [])
 
     tab.type(reasoning, "Shorter")
     for _ in 0..100 { _ = attempted(ann, id, []) }
     wait(2s)
     tab.click("Submit plan")
     expect tab.has_text(css("body"), "You've used all 100 of your attempts at this exercise.")
-    expect ticks(tab) == ["V2"] and tab.value(reasoning) == "Shorter"
+    expect ticks(tab) == (["V2"], []) and tab.value(reasoning) == "Shorter"
   })
 }
 
@@ -131,7 +125,7 @@ test "the plan on the screen is all that the trainee has done since they last su
 ) {
   set_time_limit(5m)
   play(() => {
-    (admin, ann) = (signed_in("admin"), joined("ann"))
+    (admin, ann) = (signed_in("admin"), invited("ann"))
     id = opened(admin)
     tab = ann.open_tab("/exercises/{id}")
     var ticked = List<Int>(), written = ""
@@ -162,7 +156,7 @@ test "the plan on the screen is all that the trainee has done since they last su
         :submit => (ticked, written) = ([], "")
       }
 
-      expect ticks(tab) == ticked.map(it => "V{it}") and tab.value(reasoning) == written
+      expect ticks(tab) == (ticked.map(it => "V{it}"), []) and tab.value(reasoning) == written
     }
   })
 }
@@ -195,7 +189,7 @@ fn interrupt(tab: BrowserTab, instructor: TestClient, id: Str, interruption: Int
 
 test "a plan is submitted once, whatever the network does" {
   play(() => {
-    (id, ann) = (opened(signed_in("admin")), joined("ann"))
+    (id, ann) = (opened(signed_in("admin")), invited("ann"))
     tab = ann.open_tab("/exercises/{id}")
     tab.click(valve("V2"))
     tab.set_network(each(:lost_request(1), :lost_reply(1), :repeat(5s)))
@@ -207,7 +201,7 @@ test "a plan is submitted once, whatever the network does" {
 
 test "a plan that's overtaken by an edit isn't marked against the new system" {
   play(() => {
-    (admin, ann) = (signed_in("admin"), joined("ann"))
+    (admin, ann) = (signed_in("admin"), invited("ann"))
     id = opened(admin)
     tab = ann.open_tab("/exercises/{id}")
     for tag in ["V2", "V3", "V7"] { tab.click(valve(tag)) }
@@ -218,7 +212,7 @@ test "a plan that's overtaken by an edit isn't marked against the new system" {
     expect ann.send(Server.attempts.at_exercise(id)).is_empty()
 
     tab.set_network(:ok)
-    expect becomes_true(15s, () => ticks(tab) == ["V2", "V3"])
+    expect becomes_true(15s, () => ticks(tab) == (["V2", "V3"], []))
     tab.click("Submit plan")
     expect tab.is_visible("This plan passes")
   })
@@ -226,7 +220,7 @@ test "a plan that's overtaken by an edit isn't marked against the new system" {
 
 test "a closed exercise takes no plans, and still shows the trainee's attempts" {
   play(() => {
-    (admin, ann) = (signed_in("admin"), joined("ann"))
+    (admin, ann) = (signed_in("admin"), invited("ann"))
     id = opened(admin)
     _ = attempted(ann, id, [2])
     tab = ann.open_tab("/exercises/{id}")
@@ -240,20 +234,20 @@ test "a closed exercise takes no plans, and still shows the trainee's attempts" 
 
 test "zooming in, or a double click on a valve, submits nothing and ticks nothing" {
   play(() => {
-    (id, ann) = (opened(signed_in("admin")), joined("ann"))
+    (id, ann) = (opened(signed_in("admin")), invited("ann"))
     tab = ann.open_tab("/exercises/{id}")
     tab.double_click(valve("V2"))
     expect tab.is_disabled("Zoom out")
     tab.click("Zoom in")
-    expect ticks(tab).is_empty() and ann.send(Server.attempts.at_exercise(id)).is_empty()
+    expect ticks(tab) == ([], []) and ann.send(Server.attempts.at_exercise(id)).is_empty()
     tab.press_in(valve("V3"), "space")
-    expect ticks(tab) == ["V3"]
+    expect ticks(tab) == (["V3"], [])
   })
 }
 
 test "Enter on a valve's or a bleed's checkbox does nothing, and on Submit plan it submits" {
   play(() => {
-    (admin, ann) = (signed_in("admin"), joined("ann"))
+    (admin, ann) = (signed_in("admin"), invited("ann"))
     id = opened(admin, samples.export_line())
     tab = ann.open_tab("/exercises/{id}")
     boxes = ["V2 A – B", "BL1 B – Vent 1"]
@@ -275,7 +269,7 @@ test "no other control in the planner makes an attempt, however Enter or Space i
   play(() => {
     admin = signed_in("admin")
     id = opened(admin, samples.export_line())
-    tab = joined("ann").open_tab("/exercises/{id}")
+    tab = invited("ann").open_tab("/exercises/{id}")
     key = each("enter", "shift+enter", "ctrl+enter", "space")
 
     // Tab finds the controls, so this covers any that's added later.

@@ -4,20 +4,20 @@
 import test_tabs
 import server/scenarios { TestClient, anonymous }
 import server/two_worlds
-import ./account { joined, signed_in }
-import ./attempts { all_bleeds, attempted }
-import ./authoring { change_status, opened, version_of }
+import ./authoring
 import ./main { play }
-import ./people { invited }
-import ./results { address_of }
 import ./samples
+import ./testing/clients {
+  all_bleeds, attempted, change_status, invited, invited_with_id, opened, signed_in, version_of,
+}
+import ./testing/screens { address_of }
 
 with scenarios
 
 test "a trainee can't tell that another has made an attempt" {
   set_time_limit(5m)
   two_worlds.run(play, worlds => {
-    (id, (ann, anns_id), bo) = (opened(signed_in("admin")), invited("ann"), joined("bo"))
+    (id, (ann, anns_id), bo) = (opened(signed_in("admin")), invited_with_id("ann"), invited("bo"))
     submit = Server.attempts.submit(version_of(ann, id), [2], "Suction only")
     _ = worlds.secretly(owner: ann, outsiders: [bo, anonymous()], () => ann.post_call(submit))
     anns = AttemptId { exercise: id, trainee: anns_id, number: 1 }
@@ -30,7 +30,7 @@ test "a trainee can't tell that another has made an attempt" {
 test "a trainee can't tell whether another passed, or what their plan was" {
   set_time_limit(5m)
   two_worlds.run(play, worlds => {
-    (id, (ann, anns_id), bo) = (opened(signed_in("admin")), invited("ann"), joined("bo"))
+    (id, (ann, anns_id), bo) = (opened(signed_in("admin")), invited_with_id("ann"), invited("bo"))
     seen = version_of(ann, id)
     _ = worlds.secretly_either(
       owner: ann,
@@ -50,7 +50,7 @@ test "a trainee can't tell whether another passed, or what their plan was" {
 data Scene { admin: TestClient, ann: TestClient, bo: TestClient, anns: AttemptId, comment_id: Text }
 
 fn set_up_comments() -> Scene {
-  (admin, (ann, _), bo) = (signed_in("admin"), invited("ann"), joined("bo"))
+  (admin, ann, bo) = (signed_in("admin"), invited("ann"), invited("bo"))
   id = opened(admin)
   (anns, bos) = (attempted(ann, id, [2]), attempted(bo, id, [2]))
   for attempt in [copy anns, bos] { admin.send(Server.comments.add(attempt, "Look again.")) }
@@ -98,7 +98,7 @@ test "a trainee can't tell whether another has read a comment" {
 test "a trainee can't tell that there's a draft" {
   set_time_limit(5m)
   two_worlds.run(play, worlds => {
-    (admin, (bo, _)) = (signed_in("admin"), invited("bo"))
+    (admin, bo) = (signed_in("admin"), invited("bo"))
     create = Server.authoring.create(samples.firewater())
     reply =
       worlds.secretly(owner: admin, outsiders: [bo, anonymous()], () => admin.post_call(create))
@@ -117,7 +117,7 @@ test "a trainee can't tell that there's a draft" {
 test "a trainee can't tell whether a missing number is a draft's or a deleted exercise's" {
   set_time_limit(5m)
   two_worlds.run(play, worlds => {
-    (admin, (bo, _)) = (signed_in("admin"), invited("bo"))
+    (admin, bo) = (signed_in("admin"), invited("bo"))
     id = opened(admin)
     seen = version_of(admin, id)
     _ = worlds.secretly_either(
@@ -135,7 +135,7 @@ test "a trainee can't tell whether a missing number is a draft's or a deleted ex
 test "a trainee can't tell two answers apart if they keep the same equipment supplied" {
   set_time_limit(5m)
   two_worlds.run(play, worlds => {
-    (admin, (bo, _)) = (signed_in("admin"), invited("bo"))
+    (admin, bo) = (signed_in("admin"), invited("bo"))
 
     // Each word of the scene is tried in each input, and the brief has too many.
     design = Design { ..samples.export_line(), brief: "" }
@@ -160,7 +160,7 @@ test "a trainee can't tell two answers apart if they keep the same equipment sup
 test "a trainee's page is sent the same about two exercises whose answers differ in that way"
     with test_tabs {
   play(() => {
-    (admin, ann) = (signed_in("admin"), joined("ann"))
+    (admin, ann) = (signed_in("admin"), invited("ann"))
     var other = samples.export_line()
     other.answer.closed.push(8)
     ids = [opened(admin, samples.export_line()), opened(admin, other)]

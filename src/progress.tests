@@ -1,19 +1,19 @@
 import test_tabs { css }
 import server/scenarios { TestClient }
-import ./account { joined, signed_in }
-import ./attempts { attempted }
-import ./authoring { change_status, opened }
+import ./attempts
+import ./authoring
 import ./comments
 import ./main { play }
 import ./people
 import ./samples
 import ./trainees
+import ./testing/clients { attempted, change_status, invited, opened, signed_in }
 
 with scenarios, test_tabs
 
 // Returns the admin and Ann. There are three exercises and a draft, and Cy has attempted nothing.
 fn set_up_class() -> (TestClient, TestClient) {
-  (admin, ann, bo, _) = (signed_in("admin"), joined("ann"), joined("bo"), joined("cy"))
+  (admin, ann, bo, _) = (signed_in("admin"), invited("ann"), invited("bo"), invited("cy"))
   (cooling, firewater) = (opened(admin), opened(admin, samples.firewater()))
   diesel = opened(admin, samples.diesel())
   _ = admin.send(Server.authoring.duplicate(cooling))

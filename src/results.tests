@@ -3,32 +3,17 @@ import test_tabs { BrowserTab, css }
 import server/scenarios
 import ../share/sketches { every_route, mesh, mesh_with_far_tank, sketch, valves_along }
 import ../share/system { Design, Spot }
-import ./account { joined, signed_in }
-import ./attempts { AttemptId, attempted }
-import ./authoring { opened }
+import ./attempts { AttemptId }
 import ./main { play }
-import ./planning { valve }
 import ./samples
+import ./testing/clients { attempted, invited, opened, signed_in }
+import ./testing/screens { address_of, pipes, valve }
 
 with scenarios, test_tabs
 
-pub fn address_of(id: AttemptId) -> Text {
-  "/exercises/{id.exercise}/attempts/{id.trainee}/{id.number}"
-}
-
 fn result_of(design: Design, closed: List<Int>) -> BrowserTab {
-  ann = joined("ann")
+  ann = invited("ann")
   ann.open_tab(address_of(attempted(ann, opened(signed_in("admin"), design), closed)))
-}
-
-// Returns the numbers of the valves whose pipes match a selector.
-pub fn pipes(tab: BrowserTab, selector: Str) -> List<Int> {
-  var found = List<Int>()
-  for number in 0..=31 {
-    if tab.count(css("[data-valve=V{number}]{selector}")) > 0 { found.push(number) }
-  }
-
-  found
 }
 
 test "closing only the suction valve shows the route round through the bypass" {
@@ -147,7 +132,7 @@ test "an attempt and a trial show the pipes and the sources of every open route,
   routes = every_route(system, closed, 15)
   sources = system.junctions.filter(it => routes.any(route => route[0] == it.id))
   play(() => {
-    (admin, ann) = (signed_in("admin"), joined("ann"))
+    (admin, ann) = (signed_in("admin"), invited("ann"))
     id = opened(admin, Design { title: "Mesh", system })
     trial = admin.open_tab("/exercises/{id}")
     for number in closed { trial.click(valve("V{number}")) }
@@ -190,9 +175,9 @@ test "shutting off the sources isolates the pump, and names the essential equipm
 
 test "another trainee who has the link is told no more than if there were no such attempt" {
   play(() => {
-    id = attempted(joined("ann"), opened(signed_in("admin")), [2])
+    id = attempted(invited("ann"), opened(signed_in("admin")), [2])
     address = address_of(AttemptId { ..id, number: each(1, 2) })
-    expect joined("bo").open_tab(address).texts(css("h1"))
+    expect invited("bo").open_tab(address).texts(css("h1"))
       == ["There's no such attempt, or it isn't yours."]
   })
 }

@@ -3,22 +3,19 @@ import test_tabs { css }
 import server/scenarios { becomes_true }
 import ../share/plans { Plan }
 import ../share/system { Design }
-import ./account { joined, signed_in }
-import ./attempts { attempted }
-import ./authoring { opened }
-import ./bleeds { bleed }
+import ./attempts
 import ./main { play }
-import ./planning { valve }
 import ./samples
-import ./verdicts { losses, needless, shared }
+import ./testing/clients { attempted, drafted, invited, opened, signed_in }
+import ./testing/screens { bleed, losses, needless, problems_listed, shared, valve }
 
 with scenarios, test_tabs
 
 test "the figures count trainees, and the table lists everyone's attempts" {
   play(() => {
-    (admin, ann, bo, cy) = (signed_in("admin"), joined("ann"), joined("bo"), joined("cy"))
+    (admin, ann, bo, cy) = (signed_in("admin"), invited("ann"), invited("bo"), invited("cy"))
     (id, other) = (opened(admin), opened(admin, samples.diesel()))
-    _ = attempted(joined("di"), other, [])
+    _ = attempted(invited("di"), other, [])
     for plan in [[2, 4], [2, 3], [2, 3]] { _ = attempted(ann, id, plan) }
     for plan in [[2, 3], [1, 2]] { _ = attempted(bo, id, plan) }
     tab = admin.open_tab("/exercises/{id}")
@@ -72,9 +69,8 @@ test "a trial has bleeds too, and can show the answer" {
 test "while a draft's answer fails, a trial just lists what's cut off" {
   play(() => {
     (admin, design) = (signed_in("admin"), Design { ..samples.export_line(), answer: Plan {} })
-    tab = admin.open_tab("/exercises/{admin.send(Server.authoring.create(design))}")
-    expect tab.texts(css(".problems li"))
-      == ["The answer has to pass, but its result is “Pump still live”."]
+    tab = admin.open_tab("/exercises/{drafted(admin, design)}")
+    expect problems_listed(tab) == ["The answer has to pass, but its result is “Pump still live”."]
     for tag in ["V2", "V3", "V4", "V6"] { tab.click(valve(tag)) }
     for tag in ["BL1", "BL2", "BL3"] { tab.click(bleed(tag)) }
     expect tab.is_visible("This plan passes") and tab.count(css(".needless")) == 0
@@ -84,8 +80,8 @@ test "while a draft's answer fails, a trial just lists what's cut off" {
 
 test "once there's an attempt, the exercise can only be closed or copied" {
   play(() => {
-    (admin, ann) = (signed_in("admin"), joined("ann"))
-    id = admin.send(Server.authoring.create(samples.cooling_water()))
+    (admin, ann) = (signed_in("admin"), invited("ann"))
+    id = drafted(admin)
     tab = admin.open_tab("/exercises/{id}")
     tab.click("Open to trainees")
     expect tab.is_visible("Delete") and tab.is_visible("Back to draft")
@@ -111,11 +107,8 @@ test "once there's an attempt, the exercise can only be closed or copied" {
 test "an unfinished draft says what it lacks, and can't be opened" {
   play(() => {
     admin = signed_in("admin")
-    tab = admin.open_tab(
-      "/exercises/{admin.send(Server.authoring.create(Design { title: "Empty" }))}"
-    )
-    expect tab.texts(css(".problems li"))
-      == ["Add a pressure source.", "Add the pump to be repaired."]
+    tab = admin.open_tab("/exercises/{drafted(admin, Design { title: "Empty" })}")
+    expect problems_listed(tab) == ["Add a pressure source.", "Add the pump to be repaired."]
     tab.click("Open to trainees")
     expect tab.has_text(css("body"), "This exercise isn't ready for trainees.")
   })

@@ -1,21 +1,20 @@
 // An instructor can tell whose work they're marking, and a trainee learns nobody's address.
 import test_tabs { css }
-import server/scenarios { anonymous, becomes_true, checkpoint, last_as_reply }
-import ./account { mailed_code, signed_in }
-import ./attempts { attempted }
-import ./authoring { opened }
+import server/scenarios { becomes_true, checkpoint, last_as_reply }
 import ./comments
 import ./main { play }
-import ./people { invited }
-import ./reset
-import ./results { address_of }
+import ./people
+import ./testing/clients {
+  attempted, invited, invited_with_id, opened, signed_in, signed_in_by_link,
+}
+import ./testing/screens { address_of }
 
 with scenarios, test_tabs
 
 test "two trainees of the same name each have their own address, in all four places" {
   play(() => {
-    (staff, _) = invited("ines", each(:instructor, :admin))
-    (id, (first, _), (second, _)) =
+    staff = invited("ines", each(:instructor, :admin))
+    (id, first, second) =
       (opened(staff), invited("sam1", called: "Sam Reid"), invited("sam2", called: "Sam Reid"))
     _ = (attempted(first, id, [2]), attempted(second, id, [2, 3]))
 
@@ -47,9 +46,9 @@ test "the address is shown for someone who's new since the screen was opened, or
   play(() => {
     admin = signed_in("admin")
     id = opened(admin)
-    _ = attempted(invited("ann").0, id, [2])
+    _ = attempted(invited("ann"), id, [2])
     tab = admin.open_tab("/exercises/{id}")
-    (bo, bos_id) = invited("bo")
+    (bo, bos_id) = invited_with_id("bo")
     attempt = attempted(bo, id, [2])
     both: List<Text> = ["bo@example.com", "ann@example.com"]
     expect becomes_true(15s, () => tab.texts(css(".email")) == both)
@@ -67,11 +66,10 @@ test "the address is shown for someone who's new since the screen was opened, or
 test "nothing that a trainee is sent holds a classmate's or an instructor's address" {
   play(() => {
     ((ines, ines_id), (second, seconds_id)) =
-      (invited("ines", :instructor), invited("sam2", called: "Sam Reid"))
+      (invited_with_id("ines", :instructor), invited_with_id("sam2", called: "Sam Reid"))
     (id, since) = (opened(ines), checkpoint())
     ines.send(Server.people.invite("Sam Reid", "sam1@example.com", :trainee))
-    anonymous().send(Server.reset.set_password(mailed_code("sam1", since), "a-password"))
-    first = signed_in("sam1")
+    first = signed_in_by_link("sam1", since)
     (own, other) = (attempted(first, id, [2]), attempted(second, id, [2, 3]))
     tab = first.open_tab(address_of(own))
     ines.send(Server.comments.add(own, "Look at the bypass."))
@@ -90,7 +88,7 @@ test "nothing that a trainee is sent holds a classmate's or an instructor's addr
 
 test "an instructor who's made a trainee is no longer given addresses" {
   play(() => {
-    ((ines, ines_id), (_, anns_id)) = (invited("ines", :instructor), invited("ann"))
+    ((ines, ines_id), (_, anns_id)) = (invited_with_id("ines", :instructor), invited_with_id("ann"))
     expect ines.send(Server.account.email_of(anns_id)) == "ann@example.com"
     signed_in("admin").send(Server.people.set_role(ines_id, :trainee))
     expect ines.send(Server.account.email_of(anns_id)) is none

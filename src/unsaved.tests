@@ -2,48 +2,28 @@
 import test_tabs { BrowserTab, css }
 import server/scenarios { TestClient, becomes_true, wait }
 import ../share/system { Design, Junction, Spot, System, Valve }
-import ./account { joined }
-import ./attempts { all_bleeds, attempted }
-import ./authoring { change_design, change_status, opened, version_of }
-import ./editor { join, junction, place, saved }
 import ./main { play }
-import ./people { invited }
-import ./planning { valve }
-import ./results { address_of }
-import ./samples
-import ./verdicts { losses, needless, shared }
 import ./progress
+import ./samples
+import ./testing/clients {
+  all_bleeds, attempted, change_design, change_status, delete_exercise, drafted, invited, opened,
+  saved_design,
+}
+import ./testing/editor {
+  Absence, away, editing, is_in_editor, join, leave, place, questions, reload, remove, rename, save,
+}
+import ./testing/screens { address_of, exercise_shown, junction, losses, needless, shared, valve }
 
 with scenarios, test_tabs
 
 fn instructors() -> (TestClient, TestClient) {
-  (invited("ines", :instructor).0, invited("omar", :instructor).0)
-}
-
-// The tab agrees whenever it's asked about leaving.
-fn editing(instructor: TestClient, id: Str) -> BrowserTab {
-  tab = instructor.open_tab("/exercises/{id}/edit")
-  tab.set_allowed(:dialogs, true)
-  tab
-}
-
-fn rename(tab: BrowserTab, before: Str, after: Str) {
-  tab.click("Select")
-  tab.click(junction(before))
-  tab.type("Name", after)
+  (invited("ines", :instructor), invited("omar", :instructor))
 }
 
 fn add_galley(tab: BrowserTab, row: Int, source: Str) {
   place(tab, "Equipment", 1, row, "Galley")
   join(tab, "Galley", source)
   tab.type("Tag", "G1")
-}
-
-// After a colleague's change, the first press only points that out.
-fn save(tab: BrowserTab) {
-  tab.click("Save")
-  if tab.address().ends_with("/edit") { tab.click("Save") }
-  expect not tab.address().ends_with("/edit")
 }
 
 fn names(design: Design) -> List<Text> { design.system.junctions.map(it => it.name) }
@@ -55,7 +35,7 @@ test "coming back to unsaved work leaves a colleague's new valve in the answer" 
     id = opened(ines, samples.export_line())
     hers = editing(ines, id)
     add_galley(hers, 3, "Separator")
-    hers.click("Class")
+    leave(hers)
 
     his = editing(omar, id)
     place(his, "Equipment", 7, 1, "Pig trap")
@@ -68,14 +48,14 @@ test "coming back to unsaved work leaves a colleague's new valve in the answer" 
     hers.visit("/exercises/{id}/edit")
     rename(hers, "Galley", "Mess")
     save(hers)
-    design = saved(ines, id)
+    design = saved_design(ines, id)
     expect names(design)[14..].sorted() == ["Mess", "Pig trap"]
     expect tags(design)[13..].sorted() == ["G1", "V11"]
     expect design.answer.closed.filter_map(it => design.system.valve(it)?.tag)
       == ["V2", "V3", "V4", "V5", "V11"]
     expect design.answer.bleeds == all_bleeds
 
-    ann = joined("ann")
+    ann = invited("ann")
     marked = ann.open_tab(address_of(attempted(ann, id, design.answer.closed, all_bleeds)))
     expect marked.is_visible("This plan passes")
     expect losses(marked) == [needless, shared, "Sampler", "Gauge", "Pig trap"]
@@ -85,10 +65,10 @@ test "coming back to unsaved work leaves a colleague's new valve in the answer" 
 test "after coming back to unsaved work, Undo leaves a colleague's new parts alone" {
   play(() => {
     (ines, omar) = instructors()
-    id = ines.send(Server.authoring.create(samples.cooling_water()))
+    id = drafted(ines)
     hers = editing(ines, id)
     add_galley(hers, 1, "Cooling header")
-    hers.click("Class")
+    leave(hers)
 
     his = editing(omar, id)
     place(his, "Essential", 6, 1, "Deluge")
@@ -101,17 +81,15 @@ test "after coming back to unsaved work, Undo leaves a colleague's new parts alo
     hers.click("Save")
     hers.click("Undo")
     save(hers)
-    expect names(saved(ines, id))[6..].sorted() == ["Deck wash", "Deluge", "Galley"]
-    expect tags(saved(ines, id))[7..].sorted() == ["D1", "G1"]
+    expect names(saved_design(ines, id))[6..].sorted() == ["Deck wash", "Deluge", "Galley"]
+    expect tags(saved_design(ines, id))[7..].sorted() == ["D1", "G1"]
   })
 }
-
-fn questions(tab: BrowserTab) -> List<Text> { tab.texts(css(".question span")) }
 
 test "if a colleague removes a junction that was changed, the rest of the work is back" {
   play(() => {
     (ines, omar) = instructors()
-    id = ines.send(Server.authoring.create(samples.cooling_water()))
+    id = drafted(ines)
     hers = editing(ines, id)
     is_renamed = each(true, false)
     brief = if is_renamed { "New brief" } else { samples.cooling_water().brief }
@@ -124,11 +102,10 @@ test "if a colleague removes a junction that was changed, the rest of the work i
     }
 
     add_galley(hers, 1, "Cooling header")
-    hers.click("Class")
+    leave(hers)
 
     his = editing(omar, id)
-    his.click(junction("A"))
-    his.click("Remove")
+    remove(his, junction("A"))
     save(his)
 
     hers.visit("/exercises/{id}/edit")
@@ -138,7 +115,7 @@ test "if a colleague removes a junction that was changed, the rest of the work i
     expect questions(hers) == ["Someone has removed junction {called}, which you had changed."]
     hers.click("Use theirs")
     save(hers)
-    design = saved(ines, id)
+    design = saved_design(ines, id)
     expect names(design)
       == ["Cooling header", "Booster pump", "B", "Generator cooler", "C", "Deck wash", "Galley"]
     expect tags(design) == ["V3", "V4", "V6", "V7", "G1"] and design.brief == brief
@@ -151,14 +128,14 @@ test "once a colleague has deleted the exercise, the work outlasts a reload" {
   play(() => {
     (ines, omar) = instructors()
     sample = samples.cooling_water()
-    id = ines.send(Server.authoring.create(sample))
+    id = drafted(ines, sample)
     hers = editing(ines, id)
     add_galley(hers, 1, "Cooling header")
     hers.type("Brief", "New brief")
-    omar.send(Server.authoring.delete(version_of(omar, id)))
+    delete_exercise(omar, id)
     expect becomes_true(15s, () => hers.is_visible("Save as a new draft"))
 
-    hers.reload()
+    reload(hers)
     expect not hers.is_visible(no_such_exercise)
     hers.click("Save as a new draft")
     design = only_design(ines)
@@ -176,26 +153,6 @@ fn only_design(instructor: TestClient) -> Design {
   cards = instructor.send(Server.progress.cards())
   expect cards.size == 1
   copy cards[0].exercise.design
-}
-
-type Absence = stays | reloads | leaves | closes_the_tab
-
-// Returns the tab that has the editor afterwards.
-fn away(instructor: TestClient, tab: BrowserTab, absence: Absence, meanwhile: fn()) -> BrowserTab {
-  address = tab.address()
-  if absence == :leaves { tab.click("Class") }
-  if absence == :closes_the_tab { tab.close() }
-  meanwhile()
-  wait(3s)
-  match absence {
-    :stays => {}
-    :reloads => tab.reload()
-    :leaves => tab.back()
-    :closes_the_tab => return instructor.open_tab(address)
-  }
-
-  wait(1s)
-  tab
 }
 
 // Ines takes these on the Export line's Sampler and V8, and Omar on its Meter and V9.
@@ -290,7 +247,7 @@ fn expect_both_saved(hers: Steps, his: Steps, absence: Absence) {
   play(() => {
     (ines, omar) = instructors()
     var expected = samples.export_line()
-    id = ines.send(Server.authoring.create(expected))
+    id = drafted(ines, expected)
     first = editing(ines, id)
     for step in in_order(hers) {
       take_on_page(first, step)
@@ -307,7 +264,7 @@ fn expect_both_saved(hers: Steps, his: Steps, absence: Absence) {
     // One more step of hers, which is all that there is to undo or redo.
     rename(tab, "Gauge", "Dial")
     tab.click("Save")
-    if tab.address().ends_with("/edit") {
+    if is_in_editor(tab) {
       for button in ["Undo", "Redo", "Undo"] {
         while tab.is_enabled(button) { tab.click(button) }
       }
@@ -320,7 +277,7 @@ fn expect_both_saved(hers: Steps, his: Steps, absence: Absence) {
       if it.name == "Gauge" { it.name = "Dial" }
     }
 
-    expect facts(saved(ines, id)) == facts(expected)
+    expect facts(saved_design(ines, id)) == facts(expected)
   })
 }
 
@@ -355,8 +312,8 @@ test "whatever she changed, and whatever becomes of it, she can still save her w
         change_status(omar, id, :draft)
         change_design(omar, id, it => { it.system = System {} })
       }
-      :deletes_it => omar.send(Server.authoring.delete(version_of(omar, id)))
-      :has_it_attempted => _ = attempted(joined("ann"), id, [])
+      :deletes_it => delete_exercise(omar, id)
+      :has_it_attempted => _ = attempted(invited("ann"), id, [])
     })
 
     if blow == :removes_everything {
@@ -370,12 +327,12 @@ test "whatever she changed, and whatever becomes of it, she can still save her w
       }
 
       save(tab)
-      design = saved(ines, id)
+      design = saved_design(ines, id)
       expect names(design) == ["Hers", "Galley"] and tags(design) == ["Hers", "G1"]
       expect design.brief == "Hers" and design.system.junctions[0].spot.row == 3
     } else {
       tab.click("Save as a new draft")
-      expect facts(saved(ines, tab.address().cut_last('/').1 else never)) == facts(expected)
+      expect facts(saved_design(ines, exercise_shown(tab))) == facts(expected)
     }
   })
 }
@@ -383,7 +340,7 @@ test "whatever she changed, and whatever becomes of it, she can still save her w
 test "Undo can't take back a colleague's change that she chose, or bring back what she discarded" {
   play(() => {
     (ines, omar) = instructors()
-    id = ines.send(Server.authoring.create(samples.cooling_water()))
+    id = drafted(ines)
     tab = editing(ines, id)
     rename(tab, "A", "Inlet")
     change_design(omar, id, it => { it.system.junctions[1].name = "Outlet" })
@@ -399,21 +356,22 @@ test "Undo can't take back a colleague's change that she chose, or bring back wh
     rename(tab, "Deck wash", "Wash")
     while tab.is_enabled("Undo") { tab.click("Undo") }
     save(tab)
-    expect names(saved(ines, id)).has("Outlet") and names(saved(ines, id)).has("Deck wash")
+    expect names(saved_design(ines, id)).has("Outlet")
+      and names(saved_design(ines, id)).has("Deck wash")
   })
 }
 
 test "nothing is saved while a question stands, even after a reload, and either answer holds" {
   play(() => {
     (ines, omar) = instructors()
-    id = ines.send(Server.authoring.create(samples.cooling_water()))
+    id = drafted(ines)
     tab = editing(ines, id)
     tab.type("Title", "Hers")
     _ = away(ines, tab, :leaves, () => change_design(omar, id, it => { it.title = "His" }))
-    tab.reload()
+    reload(tab)
     for _ in 0..2 { tab.click("Save") }
     expect tab.has_text(css(".form-error"), "Please choose what to keep, and try again.")
-    expect saved(ines, id).title == "His"
+    expect saved_design(ines, id).title == "His"
     expect questions(tab)
       == ["Someone has changed the title to “His”, and you had changed that too."]
 
@@ -421,14 +379,14 @@ test "nothing is saved while a question stands, even after a reload, and either 
     tab.click(button)
     expect tab.value("Title") == title and questions(tab).is_empty()
     tab.click("Save")
-    expect saved(ines, id).title == title and tab.stored_keys(:unsent).is_empty()
+    expect saved_design(ines, id).title == title and tab.stored_keys(:unsent).is_empty()
   })
 }
 
 test "she's told if a valve that she put in the answer can't stay there" {
   play(() => {
     (ines, omar) = instructors()
-    id = ines.send(Server.authoring.create(samples.export_line()))
+    id = drafted(ines, samples.export_line())
     tab = editing(ines, id)
     tab.click("Answer")
     tab.click(valve("V8"))
@@ -446,7 +404,7 @@ test "she's told if a valve that she put in the answer can't stay there" {
 test "if two instructors save at once, the later is stopped just once, and both are kept" {
   play(() => {
     (ines, omar) = instructors()
-    id = ines.send(Server.authoring.create(samples.cooling_water()))
+    id = drafted(ines)
     (hers, his) = (editing(ines, id), editing(omar, id))
     rename(hers, "A", "Inlet")
     rename(his, "B", "Outlet")
@@ -456,21 +414,21 @@ test "if two instructors save at once, the later is stopped just once, and both 
     wait(5s)
     expect hers.has_text(css(".form-error"), "this has changed since you opened it.")
     hers.click("Save")
-    expect names(saved(ines, id))[1..4] == ["Inlet", "Booster pump", "Outlet"]
+    expect names(saved_design(ines, id))[1..4] == ["Inlet", "Booster pump", "Outlet"]
   })
 }
 
 test "a step that's taken during a slow save is kept as unsaved work" {
   play(() => {
     ines = instructors().0
-    id = ines.send(Server.authoring.create(samples.cooling_water()))
+    id = drafted(ines)
     tab = editing(ines, id)
     rename(tab, "A", "Inlet")
     tab.set_network(:late_reply(1s))
     tab.click("Save")
     rename(tab, "B", "Outlet")
     wait(5s)
-    expect names(saved(ines, id))[1..4] == ["Inlet", "Booster pump", "B"]
+    expect names(saved_design(ines, id))[1..4] == ["Inlet", "Booster pump", "B"]
     tab.click("Edit")
     expect tab.count(junction("Inlet")) == 1 and tab.count(junction("Outlet")) == 1
   })
@@ -480,22 +438,22 @@ test "a title or a brief that doesn't fit is kept, but isn't saved" {
   play(() => {
     ines = instructors().0
     design = Design { title: "Line", brief: "x".repeat(2_000) }
-    id = ines.send(Server.authoring.create(design))
+    id = drafted(ines, design)
     tab = editing(ines, id)
     tab.type("Title", " ")
     tab.press_in("Brief", "y")
-    tab.reload()
+    reload(tab)
     tab.click("Save")
     expect tab.texts(css(".field-error"))
       == ["Enter a title of up to 80 characters.", "Keep the brief to 2,000 characters."]
-    expect saved(ines, id) == design
+    expect saved_design(ines, id) == design
   })
 }
 
 test "if what the browser stored can't be read, she isn't told that it's back" {
   play(() => {
     ines = instructors().0
-    id = ines.send(Server.authoring.create(samples.cooling_water()))
+    id = drafted(ines)
     tab = editing(ines, id)
     tab.type("Title", "Hers")
     _ = away(ines, tab, :leaves, () => {
@@ -533,10 +491,11 @@ test "work that a press of Save didn't save is back after she's been away" {
 test "a brief is saved just as it was typed, and then nothing is left unsaved" {
   play(() => {
     ines = instructors().0
-    id = ines.send(Server.authoring.create(samples.cooling_water()))
+    id = drafted(ines)
     tab = editing(ines, id)
     tab.type("Brief", " One\n\n“Two” \"\\ ")
     tab.click("Save")
-    expect saved(ines, id).brief == " One\n\n“Two” \"\\ " and tab.stored_keys(:unsent).is_empty()
+    expect saved_design(ines, id).brief == " One\n\n“Two” \"\\ "
+      and tab.stored_keys(:unsent).is_empty()
   })
 }

@@ -1,12 +1,11 @@
 // What each plan for the Export line is told. The answers are the owner's.
 import test_tabs { BrowserTab, css }
 import server/scenarios { TestClient }
-import ./account { joined, signed_in }
-import ./attempts { all_bleeds, attempted, bl1, bl2 }
-import ./authoring { opened }
+import ./attempts
 import ./main { play }
-import ./results { address_of, pipes }
 import ./samples
+import ./testing/clients { all_bleeds, attempted, bl1, bl2, invited, opened, signed_in }
+import ./testing/screens { address_of, losses, needless, pipes, shared, verdict }
 
 with scenarios, test_tabs
 
@@ -15,7 +14,7 @@ data Class { admin: TestClient, ann: TestClient, id: Text }
 fn Class.new() -> Class {
   admin = signed_in("admin")
   id = opened(admin, samples.export_line())
-  Class { admin, ann: joined("ann"), id }
+  Class { admin, ann: invited("ann"), id }
 }
 
 // Returns the attempt's screen, once it has checked the result that was saved.
@@ -25,18 +24,12 @@ fn Class.submit(self, closed: List<Int>, bleeds: List<Int>, label: Str) -> Brows
   @ann.open_tab(address_of(attempt))
 }
 
-fn verdict(tab: BrowserTab) -> List<Text> { tab.texts(css(".verdict :is(h2, p)")) }
 fn marked(tab: BrowserTab) -> List<Text> { tab.texts(css(".drawing .at-fault text")) }
 
 fn junctions(tab: BrowserTab, pressure: Str) -> List<Text> {
   tab.texts(css(".junction:has([aria-label='{pressure}']) .name"))
 }
 
-// Returns the headings of the lists of equipment that's cut off, each with its list.
-pub fn losses(tab: BrowserTab) -> List<Text> { tab.texts(css("[class$=-losses] :is(h3, li)")) }
-
-pub const needless = "Cut off needlessly"
-pub const shared = "Also cut off by your instructor's plan"
 const supplied = "All essential equipment stays supplied."
 
 test "the instructor's plan passes, and so does another" {
