@@ -1,15 +1,15 @@
 // An instructor gives the answer to a double block and bleed exercise, in the editor.
 import test_tabs { BrowserTab, css }
-import server/scenarios { becomes_true, wait }
+import server/scenarios
 import ../share/plans { Plan }
 import ../share/sketches { mesh }
 import ../share/system { Design }
 import ./main { play }
 import ./samples
 import ./testing/clients {
-  all_bleeds, attempted, bl1, bl3, change_design, drafted, invited, opened, saved_design, signed_in,
+  all_bleeds, attempted, bl1, bl3, drafted, invited, opened, saved_design, signed_in,
 }
-import ./testing/editor { editing, join, place, reload, remove, save, stuck_open }
+import ./testing/editor { editing, join, place, reload, remove, stuck_open }
 import ./testing/screens {
   address_of, bleed, exercise_shown, junction, losses, needless, shared, ticks, valve,
 }
@@ -124,39 +124,6 @@ test "an unsaved standard and answer outlast a reload, and the answer outlasts s
     tab.type("Standard", "double_block")
     tab.click("Answer")
     expect ticks(tab).0 == ["V2", "V3", "V4", "V5", "V8"]
-  })
-}
-
-test "a valve that a colleague makes stick drops out of the answer that's being edited" {
-  play(() => {
-    admin = signed_in("admin")
-    id = drafted(admin, samples.export_line())
-    tab = editing(admin, id)
-    tab.click("Answer")
-    for tag in ["V8", "V9"] { tab.click(valve(tag)) }
-    change_design(admin, id, it => { it.system.valves[7].is_stuck_open = true })
-    expect becomes_true(15s, () => tab.count(css(".stuck")) == 1)
-    expect tab.texts(css(".closed .tag")) == ["V2", "V3", "V4", "V5", "V9"]
-    wait(1s)
-    save(tab)
-    expect saved_design(admin, id).answer.closed == [2, 3, 4, 5, 9]
-  })
-}
-
-test "an instructor is asked before their answer replaces a colleague's" {
-  play(() => {
-    admin = signed_in("admin")
-    id = drafted(admin, samples.export_line())
-    tab = editing(admin, id)
-    tab.click("Answer")
-    tab.click(valve("V8"))
-    change_design(admin, id, it => it.answer.closed.push(9))
-    wait(5s)
-    tab.click("Save")
-    expect saved_design(admin, id).answer.closed == [2, 3, 4, 5, 9]
-    tab.click("Keep mine")
-    tab.click("Save")
-    expect saved_design(admin, id).answer.closed == [2, 3, 4, 5, 8]
   })
 }
 

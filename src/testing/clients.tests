@@ -46,6 +46,11 @@ pub fn invited_with_id(
   (client, id_of(signed_in("admin"), name))
 }
 
+// Returns Ines and Omar.
+pub fn instructors() -> (TestClient, TestClient) {
+  (invited("ines", :instructor), invited("omar", :instructor))
+}
+
 // Chooses a password by the link that has been mailed to them, and signs in with it.
 pub fn signed_in_by_link(name: Str, since: Checkpoint) -> TestClient {
   anonymous().send(Server.reset.set_password(mailed_code(name, since), "a-password"))
