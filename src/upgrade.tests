@@ -1,4 +1,4 @@
-// The server starts on data that earlier releases saved.
+// The server and the page start on data that earlier releases saved.
 import test_tabs { BrowserTab, css }
 import server/scenarios { TestClient, anonymous, checkpoint, start }
 import ../share/system { Junction, Spot }
@@ -10,7 +10,7 @@ import ./samples
 import ./testing/clients {
   attempted, change_design, drafted, opened, restart, saved_design, signed_in, signed_in_by_link,
 }
-import ./testing/editor { reload }
+import ./testing/editor { questions, reload }
 import ./testing/screens { address_of, card_titles, junction, losses, needless, pipes }
 
 with scenarios, test_tabs
@@ -113,25 +113,28 @@ test "an earlier exercise whose tags look the same can be tried, closed, reopene
   })
 }
 
-// What a browser stored before the editor kept its work whole. In the Cooling water booster, the
-// admin renamed A to Inlet, added and joined Galley, and rewrote the brief.
-const earlier_draft: Str = embed "../test/before_merging/draft.json"
+// ## Unsaved work that browsers stored
 
 const earlier_key = "stet-draft/ababc4c4-435e-4dd1-81de-7508b7876b0a"
 
-fn with_earlier_draft(instructor: TestClient) -> (Text, BrowserTab) {
+// Returns a draft of the Cooling water booster, and a tab whose browser has that work on it.
+fn with_earlier_draft(instructor: TestClient, draft: Str) -> (Text, BrowserTab) {
   id = drafted(instructor)
   tab = instructor.open_tab("/")
-  tab.store(:unsent, earlier_key, earlier_draft.trim().replace("EXERCISE", id))
+  tab.store(:unsent, earlier_key, draft.trim().replace("EXERCISE", id))
   (id, tab)
 }
+
+// Before the editor kept its work whole, the admin renamed A to Inlet, added and joined Galley, and
+// rewrote the brief.
+const changes_only: Str = embed "../test/before_merging/draft.json"
 
 const not_back = "That work is from before the app was updated, and none of it has been put back."
 
 test "unsaved work from an earlier release is back, and doesn't remove a colleague's part unasked" {
   play(() => {
     admin = signed_in("admin")
-    (id, tab) = with_earlier_draft(admin)
+    (id, tab) = with_earlier_draft(admin, changes_only)
     is_overtaken = each(false, true)
     spare = Junction { id: 100, name: "Spare", kind: :plain, spot: Spot { column: 9, row: 6 } }
     if is_overtaken {
@@ -159,9 +162,38 @@ test "unsaved work from an earlier release is back, and doesn't remove a colleag
 test "if such work can't be put back, the editor says so" {
   play(() => {
     admin = signed_in("admin")
-    (id, tab) = with_earlier_draft(admin)
+    (id, tab) = with_earlier_draft(admin, changes_only)
     change_design(admin, id, it => it.system.junctions.retain(other => other.name != "A"))
     tab.visit("/exercises/{id}/edit")
     expect tab.is_visible(not_back) and tab.is_visible("New brief")
+  })
+}
+
+// The admin renamed A to Inlet, chose double block and bleed, and put V2 and V7 in the answer. Then
+// a save came in that renamed A to Suction and made V7 stick.
+const whole_work: Str = embed "../test/before_tidying/draft.json"
+
+test "work that was stored whole is back, with its question, its dropped tick and its news" {
+  play(() => {
+    admin = signed_in("admin")
+    (id, tab) = with_earlier_draft(admin, whole_work)
+    change_design(admin, id, it => {
+      it.system.junctions[1].name = "Suction"
+      it.system.valves[6].is_stuck_open = true
+    })
+
+    tab.visit("/exercises/{id}/edit")
+    expect questions(tab) == [
+      "Someone has changed the name of junction A (your “Inlet”) to “Suction”, and you had changed that too.",
+    ]
+    expect tab.has_text(css(".dropped"), "V7 can't be in the answer.")
+    tab.click("Keep mine")
+    tab.click("Save")
+    expect tab.has_text(css(".form-error"), "Please check it and try again.")
+    tab.click(css(".dropped button"))
+    tab.click("Save")
+    design = saved_design(admin, id)
+    expect design.system.junctions[1].name == "Inlet" and design.system.valves[6].is_stuck_open
+    expect design.standard == :double_block and design.answer.closed == [2]
   })
 }
