@@ -4,7 +4,7 @@ import ./attempts
 import ./main { play }
 import ./reset
 import ./testing/clients { invited, mailed_code, opened }
-import ./testing/screens { sign_in_by_form }
+import ./testing/screens { invite_by_form, sign_in_by_form }
 
 fn post_join(name: Str, code: Text?) -> Reply {
   anonymous().post_call(Server.account.join(name, "{name}@example.com", "a-password", code))
@@ -55,9 +55,7 @@ test "a visitor can't join, but once they're invited they can submit a plan"
     desk.click("People")
     expect desk.count(css(".list li")) == 2 and not desk.screen().contains("ann@")
 
-    desk.type("Their name", "ann")
-    desk.type("Their email", "ann@example.com")
-    desk.click("Invite")
+    invite_by_form(desk, "ann", "ann@example.com")
     tab.visit("/reset#{mailed_code("ann", since)}")
     tab.type("Password", "a-password")
     tab.click("Set password")

@@ -104,6 +104,15 @@ test "a copy is a draft, which a trainee can't tell from nothing" {
   })
 }
 
+test "a copy's title only says that it's a copy if there's room" {
+  play(() => {
+    (admin, (length, ending)) = (signed_in("admin"), each((73, " (copy)"), (74, "")))
+    title = Title.of("x".repeat(length)) else panic("it fits")
+    id = admin.send(Server.authoring.duplicate(drafted(admin, Design { title })))
+    expect saved_design(admin, id).title == "{title}{ending}"
+  })
+}
+
 test "a trainee can't change an exercise" {
   play(() => {
     (id, ann) = (opened(signed_in("admin")), invited("ann"))

@@ -15,7 +15,9 @@ import ./testing/clients {
 import ./testing/editor {
   Absence, away, editing, is_in_editor, join, leave, place, questions, reload, remove, rename, save,
 }
-import ./testing/screens { address_of, exercise_shown, junction, losses, needless, shared, valve }
+import ./testing/screens {
+  address_of, exercise_shown, junction, losses, needless, problems_listed, shared, valve,
+}
 
 with scenarios, test_tabs
 
@@ -91,6 +93,26 @@ test "after coming back to unsaved work, Undo leaves a colleague's new parts alo
     save(hers)
     expect names(saved_design(ines, id))[6..].sorted() == ["Deck wash", "Deluge", "Galley"]
     expect tags(saved_design(ines, id))[7..].sorted() == ["D1", "G1"]
+  })
+}
+
+test "two junctions that they put on one spot are a problem, and not a question" {
+  play(() => {
+    (ines, omar) = instructors()
+    id = drafted(ines)
+    (hers, his) = (editing(ines, id), editing(omar, id))
+    add_galley(hers, 1, "Cooling header")
+    place(his, "Essential", 1, 1, "Deluge")
+    save(his)
+    expect becomes_true(15s, () => hers.count(junction("Deluge")) == 1)
+    expect questions(hers).is_empty()
+    expect problems_listed(hers)
+      == ["Join Deluge to a pressure source.", "Deluge and Galley are on the same spot."]
+
+    hers.click("Save")
+    expect saved_design(ines, id).system.junctions.size == 8
+    hers.click("Save")
+    expect names(saved_design(ines, id))[7..] == ["Deluge", "Galley"]
   })
 }
 
@@ -238,6 +260,29 @@ test "if a colleague removes a junction that was changed, the rest of the work i
     expect names(design)
       == ["Cooling header", "Booster pump", "B", "Generator cooler", "C", "Deck wash", "Galley"]
     expect tags(design) == ["V3", "V4", "V6", "V7", "G1"] and design.brief == brief
+  })
+}
+
+test "a junction that she keeps comes back without its valves" {
+  play(() => {
+    (ines, omar) = instructors()
+    id = drafted(ines)
+    hers = editing(ines, id)
+    rename(hers, "A", "Inlet")
+    _ = away(ines, hers, :leaves, () => {
+      his = editing(omar, id)
+      remove(his, junction("A"))
+      save(his)
+    })
+
+    hers.click("Keep mine")
+    hers.click("Save")
+    expect hers.texts(css(".form-error")) == [
+      "That wasn't saved, because this has changed since you opened it. Please check it and try again.",
+    ]
+    hers.click("Save")
+    design = saved_design(ines, id)
+    expect names(design).has("Inlet") and tags(design) == ["V3", "V4", "V6", "V7"]
   })
 }
 
@@ -520,6 +565,29 @@ test "once a colleague has deleted the exercise, the work stays, even through a 
 
     hers.visit("/exercises/{id}/edit")
     for tab in [hers, editing(omar, id)] { expect tab.texts(css("h1")) == [no_such_exercise] }
+  })
+}
+
+test "a question that's unanswered at a deletion doesn't hold up the new draft, which has her side" {
+  play(() => {
+    (ines, omar) = instructors()
+    id = drafted(ines)
+    (hers, his) = (editing(ines, id), editing(omar, id))
+    rename(hers, "A", "Inlet")
+    rename(his, "A", "Suction")
+    his.type("Brief", "His brief")
+    save(his)
+    expect becomes_true(15s, () => not questions(hers).is_empty())
+    expect questions(hers) == [
+      "Someone has changed the name of junction A (your “Inlet”) to “Suction”, and you had changed that too.",
+    ]
+
+    delete_exercise(omar, id)
+    expect becomes_true(15s, () => hers.is_visible("Save as a new draft"))
+    hers.click("Save as a new draft")
+    copied = ines.send(Server.exercises.one(exercise_shown(hers)))
+    expect copied.number is none and copied.design.brief == "His brief"
+    expect names(copied.design).has("Inlet") and not names(copied.design).has("Suction")
   })
 }
 

@@ -72,6 +72,28 @@ test "parts can be moved, changed and removed, and each step undone" {
   })
 }
 
+test "Delete removes a part, Ctrl+Z and Ctrl+Shift+Z undo and redo, and Escape puts the tool down" {
+  play(() => {
+    admin = signed_in("admin")
+    tab = editing(admin, drafted(admin))
+    six: List<Text> = ["V1", "V2", "V3", "V4", "V5", "V6"]
+    tab.click(junction("Deck wash"))
+    tab.press("delete")
+    expect tab.texts(css(".canvas .tag")) == six
+    tab.click(junction("C"))
+    tab.press("ctrl+z")
+    expect tab.texts(css(".canvas .tag")) == six + ["V7"]
+    tab.press("ctrl+shift+z")
+    expect tab.texts(css(".canvas .tag")) == six
+
+    tab.click("Valve")
+    tab.click(junction("C"))
+    tab.press("escape")
+    expect tab.texts(css(".toolbox [aria-pressed=true]")) == ["Select"]
+    expect tab.is_visible("Select a junction or a valve to change it.")
+  })
+}
+
 // The sample's junctions are 1 to 7, so the rest are missing.
 type End = Int where 1 <= it <= 10
 type Ends = List<(End, End)> where it.size <= 4

@@ -2,17 +2,18 @@ import test_tabs { open_tab }
 import server/scenarios { checkpoint }
 import ./main { play }
 import ./people
-import ./testing/clients { id_of, invited, invited_with_id, signed_in, signed_in_by_link }
+import ./testing/clients {
+  id_of, invited, invited_with_id, mailed_code, signed_in, signed_in_by_link,
+}
+import ./testing/screens { invite_by_form }
 
 test "an admin invites someone as an instructor, demotes them, and disables them"
     with scenarios, test_tabs {
   play(() => {
     (office, since) = (signed_in("admin").open_tab("/account"), checkpoint())
     office.click("People")
-    office.type("Their name", "ann")
-    office.type("Their email", "ann@example.com")
     office.type("Their role", "instructor")
-    office.click("Invite")
+    invite_by_form(office, "ann", "ann@example.com")
 
     ann = signed_in_by_link("ann", since)
     expect ann.send(Server.people.list()).size == 2
@@ -20,6 +21,26 @@ test "an admin invites someone as an instructor, demotes them, and disables them
     expect ann.send(Server.people.list()) fails e and e.kind is :forbidden
     office.click("Disable ann@example.com")
     expect ann.send(Server.people.list()) fails e and e.kind is :signed_out
+  })
+}
+
+test "deleting an unused invitation ends its link, and frees its address"
+    with scenarios, test_tabs {
+  play(() => {
+    (office, since) = (invited("ines", :instructor).open_tab("/people"), checkpoint())
+    invite_by_form(office, "Cy", "cy@example.com")
+    first_code = mailed_code("cy", since)
+    office.click("Delete cy@example.com")
+    expect not office.screen().contains("cy@example.com")
+
+    tab = open_tab("/reset#{first_code}", browser: "cy")
+    tab.type("Password", "a-password")
+    tab.click("Set password")
+    expect tab.is_visible("This link has been used or has expired.")
+
+    later = checkpoint()
+    invite_by_form(office, "Cyrus", "cy@example.com")
+    expect signed_in_by_link("cy", later).send(Server.account.my_name()) == "Cyrus"
   })
 }
 

@@ -7,7 +7,7 @@ import ./main { play }
 import ./people
 import ./samples
 import ./trainees
-import ./testing/clients { attempted, change_status, invited, opened, signed_in }
+import ./testing/clients { attempted, change_status, invited, invited_with_id, opened, signed_in }
 
 with scenarios, test_tabs
 
@@ -105,5 +105,21 @@ test "the class table leaves out someone who has been disabled, but their attemp
     admin.send(Server.people.set_disabled(ann_id, true))
     expect admin.open_tab("/class").texts(css("td:first-child a")) == ["bo", "cy"]
     expect admin.send(Server.attempts.history(ann_id)).attempts.size == 4
+  })
+}
+
+test "someone who's enabled again is back in the class table, and carries on counting" {
+  play(() => {
+    (admin, (ann, anns_id)) = (signed_in("admin"), invited_with_id("ann"))
+    id = opened(admin)
+    _ = attempted(ann, id, [2, 3])
+    admin.send(Server.people.set_disabled(anns_id, true))
+    expect admin.open_tab("/class")
+      .is_visible("There are no trainees yet. Invite them under People.")
+
+    admin.send(Server.people.set_disabled(anns_id, false))
+    expect admin.open_tab("/class").texts(css("td"))
+      == ["ann ann@example.com", "1 of 1", "Passed · try 1"]
+    expect attempted(signed_in("ann"), id, [2]).number == 2
   })
 }

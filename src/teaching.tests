@@ -7,7 +7,7 @@ import ./attempts
 import ./main { play }
 import ./samples
 import ./testing/clients { attempted, drafted, invited, opened, signed_in }
-import ./testing/screens { bleed, losses, needless, problems_listed, shared, valve }
+import ./testing/screens { bleed, losses, needless, problems_listed, shared, valve, verdict }
 
 with scenarios, test_tabs
 
@@ -46,6 +46,27 @@ test "an instructor tries plans without locking the exercise" {
     expect tab.texts(css(".routes li"))
       == ["Accumulator → V11 → Crane engine → V10 → D → V8 → Transfer pump"]
     expect admin.send(Server.attempts.at_exercise(id)).is_empty()
+  })
+}
+
+test "opening all the valves in a trial shows every route again" {
+  play(() => {
+    ines = invited("ines", :instructor)
+    tab = ines.open_tab("/exercises/{opened(ines)}")
+    tab.click("Try a plan")
+    tab.click("Show a solution")
+    expect tab.texts(css(".valve.closed .tag")) == ["V2", "V3"]
+      and tab.is_visible("This plan passes")
+    tab.click("Open all valves")
+    expect tab.count(css(".valve.closed")) == 0
+    expect verdict(tab) == [
+      "Not safe to start work",
+      "Pressure can still reach Booster pump from Cooling header. All essential equipment stays supplied.",
+    ]
+    expect tab.texts(css(".routes li")) == [
+      "Cooling header → V1 → A → V2 → Booster pump",
+      "Cooling header → V1 → A → V5 → C → V6 → B → V3 → Booster pump",
+    ]
   })
 }
 

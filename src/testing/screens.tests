@@ -9,6 +9,13 @@ pub fn sign_in_by_form(tab: BrowserTab, name: Str, password: Str) {
   tab.click("Sign in")
 }
 
+// The tab has to be at People.
+pub fn invite_by_form(tab: BrowserTab, name: Str, email: Str) {
+  tab.type("Their name", name)
+  tab.type("Their email", email)
+  tab.click("Invite")
+}
+
 pub fn address_of(id: AttemptId) -> Text {
   "/exercises/{id.exercise}/attempts/{id.trainee}/{id.number}"
 }
