@@ -113,4 +113,3 @@ form .panel :not(.row) > button + button { margin-inline-start: .5rem }
 .sign-in-again[open] { display: grid; gap: 1rem }
 .sign-in-again > .row { order: -1 }
 .sign-in-again::backdrop { background: var(--background) }
-fieldset[name=code] { display: contents }

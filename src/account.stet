@@ -1,9 +1,7 @@
-// Joining, signing in, a user's own account, and people's names and addresses.
+// Signing in, a user's own account, and people's names and addresses.
 import calls
 import server/backend { Password, Session, User }
-import ../share/joining { anyone_may_join }
 import ./access
-import ./account_mail
 import ./roles { Role }
 import ./state { database, State }
 
@@ -36,12 +34,9 @@ export query emails(user: User) -> Map<Text, Text> {
 export query is_instructor(user: User) -> Bool { access.is_instructor(user) }
 export query is_admin(user: User) -> Bool { user.role >= Role.admin.rank() }
 
-// The page calls this twice: the first call mails a code, and the second brings it. Without that, a
-// stranger could take someone's address, and be given their records by staff who go by it. The
-// function that's passed last runs in the transaction that adds the user. It can refuse them or
-// save rows.
+// An earlier release's page let people make their own accounts, so it may still ask for one.
 export mutation join(
-  edit session: Session,
+  edit _session: Session,
   name: UserName,
   email: Text,
   password: Password,
@@ -49,14 +44,10 @@ export mutation join(
 ) by anyone {
   safe to repeat
 
-  // Nobody can make an account for themselves, or have a code mailed to do it with.
-  claim fails and backend.sign_up_with_code never called
+  claim fails
 
-  if not anyone_may_join { fail calls.forbidden("You need an invitation to join.") }
-  account_mail.check_can_send()
-  backend.sign_up_with_code(edit session, email, password, code, database, (draft, user) => {
-    draft.state.names.insert(user.id, name)
-  })
+  _ = (name, email, password, code)  // They're declared so that such a request can be read.
+  fail calls.forbidden("You need an invitation to join.")
 }
 
 export mutation sign_in(edit session: Session, email: Text, password: Password) by anyone {

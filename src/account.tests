@@ -6,10 +6,6 @@ import ./reset
 import ./testing/clients { invited, mailed_code, opened }
 import ./testing/screens { invite_by_form, sign_in_by_form }
 
-fn post_join(name: Str, code: Text?) -> Reply {
-  anonymous().post_call(Server.account.join(name, "{name}@example.com", "a-password", code))
-}
-
 test "signing in takes the right password, which its owner can change" with scenarios, test_tabs {
   play(() => {
     (_, tab) = (invited("ann"), open_tab("/"))
@@ -24,14 +20,16 @@ test "signing in takes the right password, which its owner can change" with scen
   })
 }
 
-test "nobody joins without the code that was mailed to their address" with scenarios {
+// It's written out as an earlier release's page sent it.
+test "a request to join is refused, mails nothing and adds no account" with scenarios {
   play(() => {
-    since = checkpoint()
-    _ = post_join("ann", none)
-    code = if anyone_may_join { mailed_code("ann", since) } else { "" }
-    refusal = if anyone_may_join { "That code is wrong" } else { "You need an invitation" }
-    expect post_join("bo", code).contains(refusal)
-    expect anonymous().send(Server.account.sign_in("bo@example.com", "a-password")) fails _
+    (since, code) = (checkpoint(), each(`null`, `""`, `"k7qm-2x9d-ht4b"`))
+    request = `{"name":"ann","email":"ann@example.com","password":"a-password","code":CODE}`
+    reply = anonymous().post("/_calls/account/join", request.replace("CODE", code))
+    expect reply.status() == 403 and reply.contains("You need an invitation to join.")
+    wait(10m)
+    expect since.outgoing_calls("MAIL").is_empty()
+    expect anonymous().send(Server.account.sign_in("ann@example.com", "a-password")) fails _
   })
 }
 

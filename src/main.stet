@@ -15,7 +15,6 @@ import server/private_rows
 import server/rules
 import server/saved_state
 import ./access
-import ./account
 import ./numbering
 import ./people
 import ./privacy
@@ -29,10 +28,10 @@ claim never uses private_rows.read_as except [
   state.State.invariants,
 ]
 
-// Nobody can make an account for themselves. account.join claims that it never gets that far.
-claim never uses backend.sign_up_with_code except [account.join]
-claim never uses members.sign_up except [backend.sign_up_with_code]
-claim never uses members.sign_up_and_log_in except [backend.sign_up_with_code]
+// Nobody can make an account for themselves.
+claim never uses backend.sign_up_with_code
+claim never uses members.sign_up
+claim never uses members.sign_up_and_log_in
 claim never uses members.sign_up_by_name
 claim never uses members.sign_up_with_identity
 claim never uses members.sign_up_as_guest
