@@ -1,5 +1,4 @@
-// What double block and bleed asks for, beyond isolating the pump. Here `closed` is all the valves
-// that a plan leaves closed, including bleeds.
+// What double block and bleed asks for, beyond isolating the pump.
 import ./flow { has_route }
 import ./marking { is_supplied, live_junctions, open_valves }
 import ./system { Junction, System, Valve }
@@ -13,13 +12,13 @@ pub table Pressure | label: Str {
 // The ids of the junctions that are live, and of those that are joined to the air.
 pub type Pressures { live: Set<Int>, vented: Set<Int> }
 
-pub fn Pressures.of(system: System, closed: [Int]) -> Pressures {
-  claim every id: Int { result.at(id) == pressure_at(system, closed, id) }
+pub fn Pressures.of(system: System, shut: [Int]) -> Pressures {
+  claim every id: Int { result.at(id) == pressure_at(system, shut, id) }
   claim terminates
   claim never panics
 
-  vented = flow.distances(open_valves(system, closed), system.ids_of(:vent))
-  Pressures { live: live_junctions(system, closed), vented: Set.of(vented.keys()) }
+  vented = flow.distances(open_valves(system, shut), system.ids_of(:vent))
+  Pressures { live: live_junctions(system, shut), vented: Set.of(vented.keys()) }
 }
 
 pub fn Pressures.at(self, junction: Int) -> Pressure {
@@ -34,12 +33,12 @@ pub data Hazards {
   shut_in_pumps: List<Junction> = [],
 }
 
-pub fn Hazards.of(system: System, closed: [Int]) -> Hazards {
-  claim result.are_those_of(system, closed)
+pub fn Hazards.of(system: System, shut: [Int]) -> Hazards {
+  claim result.are_those_of(system, shut)
   claim terminates
   claim never panics
 
-  (open, pressures) = (open_valves(system, closed), Pressures.of(system, closed))
+  (open, pressures) = (open_valves(system, shut), Pressures.of(system, shut))
   job = flow.distances(open, system.ids_of(:pump))
   live_vents = system.junctions.filter(it => it.kind == :vent and pressures.at(it.id) == :live)
   blocks = system.valves.filter(it => not open.has(it) and job.has(it.from) != job.has(it.to))
@@ -59,50 +58,47 @@ fn far_end(block: Valve, job: Map<Int, Int>) -> Int {
 
 // ## The standard's words
 
-pub spec fn pressure_at(system: System, closed: [Int], junction: Int) -> Pressure {
-  if is_supplied(system, closed, junction) { return :live }
-  if has_route(open_valves(system, closed), system.ids_of(:vent), junction) {
+pub spec fn pressure_at(system: System, shut: [Int], junction: Int) -> Pressure {
+  if is_supplied(system, shut, junction) { return :live }
+  if has_route(open_valves(system, shut), system.ids_of(:vent), junction) {
     :bled
   } else {
     :shut_in
   }
 }
 
-pub spec fn is_in_job(system: System, closed: [Int], junction: Int) -> Bool {
-  has_route(open_valves(system, closed), system.ids_of(:pump), junction)
+pub spec fn is_in_job(system: System, shut: [Int], junction: Int) -> Bool {
+  has_route(open_valves(system, shut), system.ids_of(:pump), junction)
 }
 
 // It's open, and leaves its vent live.
-pub spec fn is_live_bleed(system: System, closed: [Int], valve: Valve) -> Bool {
-  open_valves(system, closed).has(valve) and any it in system.junctions {
+pub spec fn is_live_bleed(system: System, shut: [Int], valve: Valve) -> Bool {
+  open_valves(system, shut).has(valve) and any it in system.junctions {
     it.kind == :vent
       and (it.id == valve.from or it.id == valve.to)
-      and is_supplied(system, closed, it.id)
+      and is_supplied(system, shut, it.id)
   }
 }
 
 // It's closed, just one of its ends is in the job, and the other has this pressure.
-pub spec fn is_block(system: System, closed: [Int], valve: Valve, far: Pressure) -> Bool {
-  (from_is_in, to_is_in) =
-    (is_in_job(system, closed, valve.from), is_in_job(system, closed, valve.to))
+pub spec fn is_block(system: System, shut: [Int], valve: Valve, far: Pressure) -> Bool {
+  (from_is_in, to_is_in) = (is_in_job(system, shut, valve.from), is_in_job(system, shut, valve.to))
   system.valves.has(valve)
-    and closed.has(valve.id)
+    and shut.has(valve.id)
     and not valve.is_stuck_open
-    and ((from_is_in and not to_is_in and pressure_at(system, closed, valve.to) == far)
-      or (to_is_in and not from_is_in and pressure_at(system, closed, valve.from) == far))
+    and ((from_is_in and not to_is_in and pressure_at(system, shut, valve.to) == far)
+      or (to_is_in and not from_is_in and pressure_at(system, shut, valve.from) == far))
 }
 
-pub spec fn is_shut_in_pump(system: System, closed: [Int], it: Junction) -> Bool {
-  system.junctions.has(it) and it.kind == :pump and pressure_at(system, closed, it.id) == :shut_in
+pub spec fn is_shut_in_pump(system: System, shut: [Int], it: Junction) -> Bool {
+  system.junctions.has(it) and it.kind == :pump and pressure_at(system, shut, it.id) == :shut_in
 }
 
-pub spec fn Hazards.are_those_of(self, system: System, closed: [Int]) -> Bool {
-  (every it: Valve { @live_bleeds.has(it) == is_live_bleed(system, closed, it) })
-    and (every it: Valve { @live_blocks.has(it) == is_block(system, closed, it, :live) })
+pub spec fn Hazards.are_those_of(self, system: System, shut: [Int]) -> Bool {
+  (every it: Valve { @live_bleeds.has(it) == is_live_bleed(system, shut, it) })
+    and (every it: Valve { @live_blocks.has(it) == is_block(system, shut, it, :live) })
     and (every it: Valve {
-      @shut_in_blocks.has(it) == is_block(system, closed, it, :shut_in)
+      @shut_in_blocks.has(it) == is_block(system, shut, it, :shut_in)
     })
-    and (every it: Junction {
-      @shut_in_pumps.has(it) == is_shut_in_pump(system, closed, it)
-    })
+    and (every it: Junction { @shut_in_pumps.has(it) == is_shut_in_pump(system, shut, it) })
 }

@@ -99,10 +99,10 @@ fn checked_outcome(system: System, ticked: [Int]) -> Outcome {
     bleeds: ticked.filter(id => bleeds.has(id)),
   }
 
-  (model, closed) = (Groups.of(system, plan), plan.shut_valves(system))
-  pressures = Pressures.of(system, closed)
+  (model, shut) = (Groups.of(system, plan), plan.shut_valves(system))
+  pressures = Pressures.of(system, shut)
   expect system.junctions.all(it => pressures.at(it.id) == model.pressure(it.id))
-  expect Hazards.of(system, closed) == Hazards {
+  expect Hazards.of(system, shut) == Hazards {
     live_bleeds: system.valves.filter(
       it => model.having(:vent, :live).any(vent => vent.id == it.to)
     ),

@@ -11,25 +11,23 @@ import ./tracing {
 // The valves that are on an open route, and the ids of the sources at which one begins.
 pub data Inflow { valves: List<Valve>, sources: List<Int> }
 
-pub fn Inflow.of(system: System, closed: [Int]) -> Inflow {
-  claim every valve: Valve {
-    result.valves.has(valve) == is_on_route(system, closed, valve)
-  }
+pub fn Inflow.of(system: System, shut: [Int]) -> Inflow {
+  claim every valve: Valve { result.valves.has(valve) == is_on_route(system, shut, valve) }
 
-  claim every id: Int { result.sources.has(id) == begins_a_route(system, closed, id) }
+  claim every id: Int { result.sources.has(id) == begins_a_route(system, shut, id) }
   claim result.sources.all_distinct(id => id)
   claim terminates
   claim never panics
 
   sources = system.ids_of(:source)
-  valves = valves_on_routes(open_valves(system, closed), sources, system.ids_of(:pump))
+  valves = valves_on_routes(open_valves(system, shut), sources, system.ids_of(:pump))
   prove every route: Route {
-    if tracing.is_route_to_pump(system, closed, route.ids) {
+    if tracing.is_route_to_pump(system, shut, route.ids) {
       any it in valves { it.other_end(route.ids[0]) is not none }
     }
   } by {
-    prove route.ids.size > 1 and are_joined(open_valves(system, closed), route.ids[0], route.ids[1])
-    prove every it in open_valves(system, closed) {
+    prove route.ids.size > 1 and are_joined(open_valves(system, shut), route.ids[0], route.ids[1])
+    prove every it in open_valves(system, shut) {
       if it.other_end(route.ids[1]) == route.ids[0] { passes(route.ids, it) }
     }
   }

@@ -21,8 +21,8 @@ test "a source that's reached two ways is given once" {
 test "the valves and the sources are those that trying every route finds" (
   drawn: List<DrawnValve>,
 ) {
-  (system, closed) = drawn_system(drawn)
-  expect_every_route(system, closed)
+  (system, shut) = drawn_system(drawn)
+  expect_every_route(system, shut)
 }
 
 test "so are they for every plan on a dense system" {
@@ -30,8 +30,8 @@ test "so are they for every plan on a dense system" {
   for plan in every_plan(system) { expect_every_route(system, plan) }
 }
 
-fn expect_every_route(system: System, closed: [Int]) {
-  (found, routes) = (Inflow.of(system, closed), every_route(system, closed, Int('P')))
+fn expect_every_route(system: System, shut: [Int]) {
+  (found, routes) = (Inflow.of(system, shut), every_route(system, shut, Int('P')))
   expect found.valves.sorted_by(it => it.id) == valves_along(system, routes)
   expect found.sources.sorted() == Set.of(routes.map(route => route[0])).keys().sorted()
 }

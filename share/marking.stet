@@ -1,4 +1,4 @@
-// Whether a plan passes. `closed` is the ids of all the valves that it leaves closed.
+// Whether a plan passes.
 import ./bleeding { Hazards, is_block, is_in_job, is_live_bleed, is_shut_in_pump, pressure_at }
 import ./flow { Route, are_joined, has_route, is_route, leads_to }
 import ./plans { Plan }
@@ -36,33 +36,32 @@ pub fn outcome(system: System, standard: Standard, plan: Plan) -> Outcome {
   }
 }
 
-pub fn open_valves(system: System, closed: [Int]) -> List<Valve> {
+pub fn open_valves(system: System, shut: [Int]) -> List<Valve> {
   claim every valve: Valve {
     result.has(valve)
-      == (system.valves.has(valve) and (valve.is_stuck_open or not closed.has(valve.id)))
+      == (system.valves.has(valve) and (valve.is_stuck_open or not shut.has(valve.id)))
   }
 
-  system.valves.filter(valve => valve.is_stuck_open or not closed.has(valve.id))
+  system.valves.filter(valve => valve.is_stuck_open or not shut.has(valve.id))
 }
 
-// Returns the ids of the junctions that are under pressure once those valves are closed.
-pub fn live_junctions(system: System, closed: [Int]) -> Set<Int> {
-  claim every id: Int { result.has(id) == is_supplied(system, closed, id) }
+// Returns the ids of the junctions that are under pressure while those valves are shut.
+pub fn live_junctions(system: System, shut: [Int]) -> Set<Int> {
+  claim every id: Int { result.has(id) == is_supplied(system, shut, id) }
   claim terminates
   claim never panics
 
-  Set.of(flow.distances(open_valves(system, closed), system.ids_of(:source)).keys())
+  Set.of(flow.distances(open_valves(system, shut), system.ids_of(:source)).keys())
 }
 
-pub fn single_block_outcome(system: System, closed: [Int]) -> Outcome {
-  claim (result == :passed)
-    == (isolates_pump(system, closed) and supplies_essentials(system, closed))
-  claim (result == :unsafe) == (not isolates_pump(system, closed))
+pub fn single_block_outcome(system: System, shut: [Int]) -> Outcome {
+  claim (result == :passed) == (isolates_pump(system, shut) and supplies_essentials(system, shut))
+  claim (result == :unsafe) == (not isolates_pump(system, shut))
   claim result is :passed | :unsafe | :supply_lost
   claim terminates
   claim never panics
 
-  live = live_junctions(system, closed)
+  live = live_junctions(system, shut)
   if system.junctions.any(it => it.kind == :pump and live.has(it.id)) { return :unsafe }
   if system.junctions.any(it => it.kind == :essential and not live.has(it.id)) {
     return :supply_lost
@@ -71,16 +70,15 @@ pub fn single_block_outcome(system: System, closed: [Int]) -> Outcome {
   :passed
 }
 
-fn double_block_outcome(system: System, closed: [Int]) -> Outcome {
-  claim result == first_that_applies(system, closed)
+fn double_block_outcome(system: System, shut: [Int]) -> Outcome {
+  claim result == first_that_applies(system, shut)
 
-  (as_single_block, hazards) = (single_block_outcome(system, closed), Hazards.of(system, closed))
-  prove hazards.live_bleeds.is_empty() or is_live_bleed(system, closed, hazards.live_bleeds[0])
-  prove hazards.live_blocks.is_empty() or is_block(system, closed, hazards.live_blocks[0], :live)
+  (as_single_block, hazards) = (single_block_outcome(system, shut), Hazards.of(system, shut))
+  prove hazards.live_bleeds.is_empty() or is_live_bleed(system, shut, hazards.live_bleeds[0])
+  prove hazards.live_blocks.is_empty() or is_block(system, shut, hazards.live_blocks[0], :live)
   prove hazards.shut_in_blocks.is_empty()
-    or is_block(system, closed, hazards.shut_in_blocks[0], :shut_in)
-  prove hazards.shut_in_pumps.is_empty()
-    or is_shut_in_pump(system, closed, hazards.shut_in_pumps[0])
+    or is_block(system, shut, hazards.shut_in_blocks[0], :shut_in)
+  prove hazards.shut_in_pumps.is_empty() or is_shut_in_pump(system, shut, hazards.shut_in_pumps[0])
   if as_single_block == :unsafe { return :unsafe }
   if not hazards.live_bleeds.is_empty() { return :live_bleed }
   if not hazards.live_blocks.is_empty() { return :single_barrier }
@@ -93,28 +91,28 @@ fn double_block_outcome(system: System, closed: [Int]) -> Outcome {
 
 // ## The spec's words
 
-pub spec fn first_that_applies(system: System, closed: [Int]) -> Outcome {
-  if not isolates_pump(system, closed) { return :unsafe }
-  if (any it in system.valves { is_live_bleed(system, closed, it) }) { return :live_bleed }
-  if (any it in system.valves { is_block(system, closed, it, :live) }) { return :single_barrier }
-  if (any it in system.junctions { is_shut_in_pump(system, closed, it) }) { return :not_bled }
-  if (any it in system.valves { is_block(system, closed, it, :shut_in) }) { return :not_bled }
-  if supplies_essentials(system, closed) { :passed } else { :supply_lost }
+pub spec fn first_that_applies(system: System, shut: [Int]) -> Outcome {
+  if not isolates_pump(system, shut) { return :unsafe }
+  if (any it in system.valves { is_live_bleed(system, shut, it) }) { return :live_bleed }
+  if (any it in system.valves { is_block(system, shut, it, :live) }) { return :single_barrier }
+  if (any it in system.junctions { is_shut_in_pump(system, shut, it) }) { return :not_bled }
+  if (any it in system.valves { is_block(system, shut, it, :shut_in) }) { return :not_bled }
+  if supplies_essentials(system, shut) { :passed } else { :supply_lost }
 }
 
-pub spec fn is_supplied(system: System, closed: [Int], junction: Int) -> Bool {
-  has_route(open_valves(system, closed), system.ids_of(:source), junction)
+pub spec fn is_supplied(system: System, shut: [Int], junction: Int) -> Bool {
+  has_route(open_valves(system, shut), system.ids_of(:source), junction)
 }
 
-pub spec fn isolates_pump(system: System, closed: [Int]) -> Bool {
+pub spec fn isolates_pump(system: System, shut: [Int]) -> Bool {
   every it in system.junctions {
-    if it.kind == :pump { not is_supplied(system, closed, it.id) }
+    if it.kind == :pump { not is_supplied(system, shut, it.id) }
   }
 }
 
-pub spec fn supplies_essentials(system: System, closed: [Int]) -> Bool {
+pub spec fn supplies_essentials(system: System, shut: [Int]) -> Bool {
   every it in system.junctions {
-    if it.kind == :essential { is_supplied(system, closed, it.id) }
+    if it.kind == :essential { is_supplied(system, shut, it.id) }
   }
 }
 
@@ -123,21 +121,20 @@ pub spec fn supplies_essentials(system: System, closed: [Int]) -> Bool {
 // This is worded with no routes, in case they were defined wrongly. If a plan passes, a line can be
 // drawn with all of the sources on one side and the pump on the other, and every valve that it
 // crosses was ticked and really shuts.
-pub proof fn a_pass_has_a_barrier(system: System, closed: [Int]) {
-  require single_block_outcome(system, closed) == :passed
+pub proof fn a_pass_has_a_barrier(system: System, shut: [Int]) {
+  require single_block_outcome(system, shut) == :passed
   claim every it in system.junctions {
-    (if it.kind == :source { live_junctions(system, closed).has(it.id) })
-      and (if it.kind == :pump { not live_junctions(system, closed).has(it.id) })
+    (if it.kind == :source { live_junctions(system, shut).has(it.id) })
+      and (if it.kind == :pump { not live_junctions(system, shut).has(it.id) })
   }
 
   claim every valve in system.valves {
-    if live_junctions(system, closed).has(valve.from)
-        != live_junctions(system, closed).has(valve.to) {
-      closed.has(valve.id) and not valve.is_stuck_open
+    if live_junctions(system, shut).has(valve.from) != live_junctions(system, shut).has(valve.to) {
+      shut.has(valve.id) and not valve.is_stuck_open
     }
   }
 
-  (open, sources) = (open_valves(system, closed), system.ids_of(:source))
+  (open, sources) = (open_valves(system, shut), system.ids_of(:source))
   prove every id in sources { has_route(open, sources, id) } by {
     flow.start_has_route(open, sources, id)
   }
@@ -170,38 +167,31 @@ pub proof fn a_pass_has_two_barriers(system: System, plan: Plan, pump: Int, way:
     }
   }
 
-  closed = plan.shut_valves(system)
-  (open, sources, pumps) =
-    (open_valves(system, closed), system.ids_of(:source), system.ids_of(:pump))
+  shut = plan.shut_valves(system)
+  (open, sources, pumps) = (open_valves(system, shut), system.ids_of(:source), system.ids_of(:pump))
   if not (is_route(system.valves, sources, way) and way[way.size - 1] == pump) { return }
   flow.start_has_route(open, sources, way[0])
   flow.start_has_route(open, pumps, pump)
 
   // The way begins outside the job, so it enters that by a block. The block's far end is bled, so
   // the way has left what's live before that.
-  job_is_dead(system, closed, way[0])
+  job_is_dead(system, shut, way[0])
   second = flow.step_across(open, pumps, way, way.size - 1)
-  job_is_dead(system, closed, way[second])
-  prove pressure_at(system, closed, way[second - 1]) == :bled
+  job_is_dead(system, shut, way[second])
+  prove pressure_at(system, shut, way[second - 1]) == :bled
   first = flow.step_across(open, sources, way, second - 1)
-  prove are_barriers(system, closed, way, first, second)
+  prove are_barriers(system, shut, way, first, second)
 }
 
 // No open valve makes either of those two steps, and the junction before the second is bled.
 // They're different valves, since only the first has a live end.
-pub spec fn are_barriers(
-  system: System,
-  closed: [Int],
-  way: [Int],
-  first: Int,
-  second: Int,
-) -> Bool {
+pub spec fn are_barriers(system: System, shut: [Int], way: [Int], first: Int, second: Int) -> Bool {
   0 < first < second < way.size
-    and not are_joined(open_valves(system, closed), way[first - 1], way[first])
-    and not are_joined(open_valves(system, closed), way[second - 1], way[second])
-    and pressure_at(system, closed, way[first - 1]) == :live
-    and pressure_at(system, closed, way[second - 1]) == :bled
-    and pressure_at(system, closed, way[second]) != :live
+    and not are_joined(open_valves(system, shut), way[first - 1], way[first])
+    and not are_joined(open_valves(system, shut), way[second - 1], way[second])
+    and pressure_at(system, shut, way[first - 1]) == :live
+    and pressure_at(system, shut, way[second - 1]) == :bled
+    and pressure_at(system, shut, way[second]) != :live
 }
 
 // The pump can only be bled through a bleed, so a plan that opens none doesn't pass.
@@ -227,12 +217,11 @@ pub proof fn a_pass_opens_a_bleed(system: System, plan: Plan) {
   }
 }
 
-proof fn job_is_dead(system: System, closed: [Int], junction: Int) {
-  require isolates_pump(system, closed)
-  claim not (is_in_job(system, closed, junction) and is_supplied(system, closed, junction))
+proof fn job_is_dead(system: System, shut: [Int], junction: Int) {
+  require isolates_pump(system, shut)
+  claim not (is_in_job(system, shut, junction) and is_supplied(system, shut, junction))
 
-  (open, sources, pumps) =
-    (open_valves(system, closed), system.ids_of(:source), system.ids_of(:pump))
+  (open, sources, pumps) = (open_valves(system, shut), system.ids_of(:source), system.ids_of(:pump))
   prove every route: Route {
     if leads_to(open, pumps, route, junction) { not has_route(open, sources, junction) }
   } by {

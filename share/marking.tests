@@ -34,10 +34,10 @@ test "any one source is supply enough" {
 }
 
 test "the outcome agrees with trying every route" (drawn: List<DrawnValve>) {
-  (system, closed) = drawn_system(drawn)
-  is_unsafe = not every_route(system, closed, Int('P')).is_empty()
+  (system, shut) = drawn_system(drawn)
+  is_unsafe = not every_route(system, shut, Int('P')).is_empty()
   is_lost =
-    system.junctions.any(it => it.name == "E") and every_route(system, closed, Int('E')).is_empty()
+    system.junctions.any(it => it.name == "E") and every_route(system, shut, Int('E')).is_empty()
   expected: Outcome = if is_unsafe { :unsafe } else if is_lost { :supply_lost } else { :passed }
-  expect single_block_outcome(system, closed) == expected
+  expect single_block_outcome(system, shut) == expected
 }

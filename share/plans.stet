@@ -5,8 +5,8 @@ import ./system { System }
 // a tick can't come to mean the opposite when a valve becomes a bleed.
 pub data Plan { closed: List<Int> = [], bleeds: List<Int> = [] }
 
-// Returns the ids of all the valves that it leaves closed, including the bleeds that it doesn't
-// open.
+// Returns the ids of the valves that it closes, and of the bleeds that it doesn't open. The marking
+// and the drawings go by these, and call them `shut`.
 pub fn Plan.shut_valves(self, system: System) -> List<Int> {
   claim every valve in system.valves {
     result.has(valve.id)

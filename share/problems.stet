@@ -122,7 +122,7 @@ fn job_problems(system: System, standard: Standard) -> List<Text> {
         or single_block_outcome(system, tightest_plan(system)) == :passed)
       and every it in system.junctions { marking.is_supplied(system, [], it.id) })
 
-  // With no valve closed, the bleeds are open too.
+  // With no valve shut, the bleeds are open too.
   live = live_junctions(system, [])
   apart = system.junctions.filter(it => not live.has(it.id))
   if not apart.is_empty() { return ["Join {names_of(apart)} to a pressure source."] }

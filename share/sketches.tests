@@ -102,7 +102,7 @@ pub data DrawnValve { from: LetterIndex, to: LetterIndex, setting: Setting }
 
 // Returns a system that has the valves of `start` and more, and a plan for those others.
 pub fn drawn_system(drawn: [DrawnValve], start: Str = "S-A B-P") -> (System, List<Int>) {
-  var words = Text(start), closed = List<Int>(), count = start.split(' ').list().size
+  var words = Text(start), shut = List<Int>(), count = start.split(' ').list().size
   for valve in drawn {
     (from, to) = (Char(drawn_letters[valve.from]), Char(drawn_letters[valve.to]))
     if from == to or count == 12 { continue }
@@ -112,15 +112,15 @@ pub fn drawn_system(drawn: [DrawnValve], start: Str = "S-A B-P") -> (System, Lis
 
     words.add(" {from}{if valve.setting == :stuck_open { "=" } else { "-" }}{to}")
     count += 1
-    if valve.setting == :closed { closed.push(count) }
+    if valve.setting == :closed { shut.push(count) }
   }
 
-  (sketch(words), closed)
+  (sketch(words), shut)
 }
 
 // Returns every open route from a source to `target` that passes no junction twice and no other
 // source. It tries them all, and shares no code with the app.
-pub fn every_route(system: System, closed: [Int], target: Int) -> List<List<Int>> {
+pub fn every_route(system: System, shut: [Int], target: Int) -> List<List<Int>> {
   var found = List<List<Int>>(), unfinished: List<List<Int>> = [[target]]
   while unfinished.pop() is some(route) {
     if system.junctions.any(it => it.id == route[0] and it.kind == :source) {
@@ -129,7 +129,7 @@ pub fn every_route(system: System, closed: [Int], target: Int) -> List<List<Int>
     }
 
     for valve in system.valves {
-      if closed.has(valve.id) and not valve.is_stuck_open { continue }
+      if shut.has(valve.id) and not valve.is_stuck_open { continue }
       for (near, far) in [(valve.from, valve.to), (valve.to, valve.from)] {
         if near == route[0] and not route.has(far) { unfinished.push([far] + route) }
       }

@@ -10,21 +10,21 @@ pub type Yardstick = best_plan | answer | nothing
 pub data Losses { yardstick: Yardstick, needless: List<Junction>, rest: List<Junction> }
 
 // Under single block, the rest is unavoidable.
-pub fn losses(system: System, closed: [Int]) -> Losses {
+pub fn losses(system: System, shut: [Int]) -> Losses {
   claim result.yardstick == :best_plan
   claim every it: Junction {
     result.needless.has(it)
-      == (is_cut_off(system, closed, it) and is_supplied(system, tightest_plan(system), it.id))
+      == (is_cut_off(system, shut, it) and is_supplied(system, tightest_plan(system), it.id))
   }
 
   claim every it: Junction {
-    result.rest.has(it) == (is_cut_off(system, closed, it) and not result.needless.has(it))
+    result.rest.has(it) == (is_cut_off(system, shut, it) and not result.needless.has(it))
   }
 
   claim terminates
   claim never panics
 
-  (lost, keepable) = (cut_off(system, closed), live_junctions(system, tightest_plan(system)))
+  (lost, keepable) = (cut_off(system, shut), live_junctions(system, tightest_plan(system)))
   Losses {
     yardstick: :best_plan,
     needless: lost.filter(it => keepable.has(it.id)),
@@ -33,21 +33,21 @@ pub fn losses(system: System, closed: [Int]) -> Losses {
 }
 
 // For double block and bleed. `kept` is from `kept_by_answer`, or is none if the answer fails.
-pub fn losses_beside_answer(system: System, closed: [Int], kept: List<Int>?) -> Losses {
+pub fn losses_beside_answer(system: System, shut: [Int], kept: List<Int>?) -> Losses {
   claim result.yardstick == (if kept is none { :nothing } else { :answer })
   claim every it: Junction {
     result.needless.has(it)
-      == (is_cut_off(system, closed, it) and kept is some(ids) and ids.has(it.id))
+      == (is_cut_off(system, shut, it) and kept is some(ids) and ids.has(it.id))
   }
 
   claim every it: Junction {
-    result.rest.has(it) == (is_cut_off(system, closed, it) and not result.needless.has(it))
+    result.rest.has(it) == (is_cut_off(system, shut, it) and not result.needless.has(it))
   }
 
   claim terminates
   claim never panics
 
-  lost = cut_off(system, closed)
+  lost = cut_off(system, shut)
   ids = kept else return Losses { yardstick: :nothing, needless: [], rest: lost }
   Losses {
     yardstick: :answer,
@@ -56,8 +56,8 @@ pub fn losses_beside_answer(system: System, closed: [Int], kept: List<Int>?) -> 
   }
 }
 
-fn cut_off(system: System, closed: [Int]) -> List<Junction> {
-  live = live_junctions(system, closed)
+fn cut_off(system: System, shut: [Int]) -> List<Junction> {
+  live = live_junctions(system, shut)
   system.junctions.filter(it => it.kind is :essential | :equipment and not live.has(it.id))
 }
 
@@ -98,10 +98,10 @@ fn stuck_valves(system: System) -> List<Valve> {
 
 // ## Proofs
 
-spec fn is_cut_off(system: System, closed: [Int], it: Junction) -> Bool {
+spec fn is_cut_off(system: System, shut: [Int], it: Junction) -> Bool {
   system.junctions.has(it)
     and it.kind is :essential | :equipment
-    and not is_supplied(system, closed, it.id)
+    and not is_supplied(system, shut, it.id)
 }
 
 pub spec fn is_kept(design: Design, it: Junction) -> Bool {
@@ -159,28 +159,28 @@ pub proof fn tightest_plan_passes_if_any_does(system: System, other: [Int]) {
   }
 }
 
-proof fn zone_is_dead(system: System, closed: [Int], junction: Int) {
-  require isolates_pump(system, closed) and is_in_zone(system, junction)
-  claim not is_supplied(system, closed, junction)
+proof fn zone_is_dead(system: System, shut: [Int], junction: Int) {
+  require isolates_pump(system, shut) and is_in_zone(system, junction)
+  claim not is_supplied(system, shut, junction)
 
   prove every route: Route {
     if leads_to(stuck_valves(system), system.ids_of(:pump), route, junction) {
-      not is_supplied(system, closed, junction)
+      not is_supplied(system, shut, junction)
     }
   } by {
-    stuck_route_is_dead(system, closed, route.ids, route.ids.size - 1)
+    stuck_route_is_dead(system, shut, route.ids, route.ids.size - 1)
   }
 }
 
-proof fn stuck_route_is_dead(system: System, closed: [Int], ids: [Int], at: Int) {
-  require isolates_pump(system, closed)
+proof fn stuck_route_is_dead(system: System, shut: [Int], ids: [Int], at: Int) {
+  require isolates_pump(system, shut)
   require is_route(stuck_valves(system), system.ids_of(:pump), ids) and 0 <= at < ids.size
-  claim not is_supplied(system, closed, ids[at])
+  claim not is_supplied(system, shut, ids[at])
 
   if at == 0 { return }
-  stuck_route_is_dead(system, closed, ids, at - 1)
-  if is_supplied(system, closed, ids[at]) {
-    flow.route_goes_on(open_valves(system, closed), system.ids_of(:source), ids[at], ids[at - 1])
+  stuck_route_is_dead(system, shut, ids, at - 1)
+  if is_supplied(system, shut, ids[at]) {
+    flow.route_goes_on(open_valves(system, shut), system.ids_of(:source), ids[at], ids[at - 1])
   }
 }
 

@@ -2,8 +2,8 @@ import ./plans { Plan }
 import ./sketches { DrawnValve, drawn_system, every_plan, every_route, sketch, spelled }
 
 // Returns the letters of what's cut off needlessly, and of what's cut off unavoidably.
-fn lost(words: Str, closed: [Int]) -> (Text, Text) {
-  found = losses(sketch(words), closed)
+fn lost(words: Str, shut: [Int]) -> (Text, Text) {
+  found = losses(sketch(words), shut)
   (spelled(found.needless.map(it => it.id)), spelled(found.rest.map(it => it.id)))
 }
 
@@ -41,15 +41,15 @@ test "beside an answer, a loss is needless just when the answer avoids it" {
 }
 
 test "a loss is needless just when some isolating plan avoids it" (drawn: List<DrawnValve>) {
-  (system, closed) = drawn_system(drawn[..min(drawn.size, 5)])
+  (system, shut) = drawn_system(drawn[..min(drawn.size, 5)])
   isolating = every_plan(system).filter(plan => every_route(system, plan, Int('P')).is_empty())
   if isolating.is_empty() { return }
 
   needless = system.junctions.filter(it => {
     it.name is "E" | "X" | "Y"
-      and every_route(system, closed, it.id).is_empty()
+      and every_route(system, shut, it.id).is_empty()
       and isolating.any(plan => not every_route(system, plan, it.id).is_empty())
   })
 
-  expect losses(system, closed).needless == needless
+  expect losses(system, shut).needless == needless
 }

@@ -15,25 +15,22 @@ pub data Trace { routes: List<List<Int>>, has_more: Bool }
 data Ending { ids: List<Int>, length: Int }
 
 // Lists the open routes, shortest first. None passes a junction twice, or a second source.
-pub fn trace(system: System, closed: [Int]) -> Trace {
-  claim every route in result.routes { is_route_to_pump(system, closed, route) }
+pub fn trace(system: System, shut: [Int]) -> Trace {
+  claim every route in result.routes { is_route_to_pump(system, shut, route) }
 
   // A trainee who leaves the pump live is always shown why.
-  claim result.routes.is_empty() == isolates_pump(system, closed)
+  claim result.routes.is_empty() == isolates_pump(system, shut)
 
   // A route is only left out if the list is full, and then it says so.
   claim result.routes.size <= 12 and (if result.has_more { result.routes.size == 12 })
   claim every route: Route {
-    if is_route_to_pump(system, closed, route.ids) {
-      result.has_more or result.routes.has(route.ids)
-    }
+    if is_route_to_pump(system, shut, route.ids) { result.has_more or result.routes.has(route.ids) }
   }
 
   claim terminates
   claim never panics
 
-  (open, sources, pumps) =
-    (open_valves(system, closed), system.ids_of(:source), system.ids_of(:pump))
+  (open, sources, pumps) = (open_valves(system, shut), system.ids_of(:source), system.ids_of(:pump))
   var routes = List<List<Int>>()
   var endings = pumps.map(pump => Ending { ids: [pump], length: 0 })
   while not endings.is_empty() {
@@ -125,20 +122,20 @@ pub fn unused_valves(open: [Valve], ids: [Int]) -> List<Valve> {
 }
 
 // An open route from a source to the pump, which passes no junction twice and no second source.
-pub spec fn is_route_to_pump(system: System, closed: [Int], ids: [Int]) -> Bool {
-  is_direct_route(open_valves(system, closed), system.ids_of(:source), system.ids_of(:pump), ids)
+pub spec fn is_route_to_pump(system: System, shut: [Int], ids: [Int]) -> Bool {
+  is_direct_route(open_valves(system, shut), system.ids_of(:source), system.ids_of(:pump), ids)
 }
 
 // The valve is open, and one of those routes goes through it.
-pub spec fn is_on_route(system: System, closed: [Int], valve: Valve) -> Bool {
-  open_valves(system, closed).has(valve) and any route: Route {
-    is_route_to_pump(system, closed, route.ids) and passes(route.ids, valve)
+pub spec fn is_on_route(system: System, shut: [Int], valve: Valve) -> Bool {
+  open_valves(system, shut).has(valve) and any route: Route {
+    is_route_to_pump(system, shut, route.ids) and passes(route.ids, valve)
   }
 }
 
-pub spec fn begins_a_route(system: System, closed: [Int], source: Int) -> Bool {
+pub spec fn begins_a_route(system: System, shut: [Int], source: Int) -> Bool {
   any route: Route {
-    is_route_to_pump(system, closed, route.ids) and route.ids[0] == source
+    is_route_to_pump(system, shut, route.ids) and route.ids[0] == source
   }
 }
 

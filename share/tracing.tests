@@ -1,7 +1,7 @@
 import ./sketches { DrawnValve, drawn_system, every_plan, every_route, mesh, sketch, spelled }
 
-fn routes_of(words: Str, closed: [Int]) -> List<Text> {
-  trace(sketch(words), closed).routes.map(route => spelled(route))
+fn routes_of(words: Str, shut: [Int]) -> List<Text> {
+  trace(sketch(words), shut).routes.map(route => spelled(route))
 }
 
 test "every open route is listed, shortest first" {
@@ -19,8 +19,8 @@ test "a route begins at the last source that it passes" {
 }
 
 test "the routes are the shortest of those that trying them all finds" (drawn: List<DrawnValve>) {
-  (system, closed) = drawn_system(drawn)
-  expect_shortest_routes(system, closed)
+  (system, shut) = drawn_system(drawn)
+  expect_shortest_routes(system, shut)
 }
 
 // Unlike a generated system, this often has more routes than are listed.
@@ -29,8 +29,8 @@ test "so are they for every plan on a dense system" {
   for plan in every_plan(system) { expect_shortest_routes(system, plan) }
 }
 
-fn expect_shortest_routes(system: System, closed: [Int]) {
-  (found, all) = (trace(system, closed), every_route(system, closed, Int('P')))
+fn expect_shortest_routes(system: System, shut: [Int]) {
+  (found, all) = (trace(system, shut), every_route(system, shut, Int('P')))
   expect found.routes.all(route => all.has(route))
     and Set.of(found.routes).size == found.routes.size
   expect found.routes.map(it => it.size) == all.map(it => it.size).sorted()[..min(all.size, 12)]

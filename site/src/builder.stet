@@ -133,7 +133,7 @@ pub view Builder(system: System, standard: Standard, answer: Plan, on.change: Wo
         shown = if @has_answer { @work.answer } else { Plan {} }
         <Canvas
           system={system}
-          closed={shown.shut_valves(system)}
+          shut={shown.shut_valves(system)}
           tool={@tool}
           selected={edit @selected}
           on.change={make(value)}

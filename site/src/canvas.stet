@@ -45,13 +45,7 @@ view ToolButton(tool: Tool, edit chosen: Tool, children: view()) {
   </button>
 }
 
-pub view Canvas(
-  system: System,
-  closed: [Int],
-  tool: Tool,
-  edit selected: Part?,
-  on.change: Change,
-) {
+pub view Canvas(system: System, shut: [Int], tool: Tool, edit selected: Part?, on.change: Change) {
   var held: Int? = none     // The junction that's being dragged.
   var joining: Int? = none  // The first of the two junctions that a new valve will join.
   live corner = far_corner(system)
@@ -114,7 +108,7 @@ pub view Canvas(
       <ValveSymbol
         valve={valve}
         course={course}
-        is_closed={closed.has(valve.id)}
+        is_closed={shut.has(valve.id)}
         role="button"
         tabindex="0"
         aria-label={valve.tag}

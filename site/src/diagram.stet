@@ -18,7 +18,7 @@ pub view Diagram(
   is_tickable: Bool = false,
   on.change: Plan,
 ) {
-  live closed = plan.shut_valves(system)
+  live shut = plan.shut_valves(system)
   live at_fault = findings?.valves_at_fault() else []
 
   <figure class="card diagram">
@@ -31,7 +31,7 @@ pub view Diagram(
             <TickableValve
               valve={valve}
               course={course}
-              is_closed={@closed.has(valve.id)}
+              is_closed={@shut.has(valve.id)}
               is_at_fault={@at_fault.has(valve)}
               is_bleed={system.is_bleed(valve)}
               on.toggle={on.change(plan.toggled(system, valve.id))}
@@ -40,7 +40,7 @@ pub view Diagram(
             <ValveSymbol
               valve={valve}
               course={course}
-              is_closed={@closed.has(valve.id)}
+              is_closed={@shut.has(valve.id)}
               class.at-fault={@at_fault.has(valve)}
             />
           }
@@ -125,7 +125,7 @@ pub view Picture(
   findings: Findings? = none,
   is_thumbnail: Bool = false,
 ) {
-  live closed = plan.shut_valves(system)
+  live shut = plan.shut_valves(system)
 
   <svg
     class="drawing"
@@ -136,7 +136,7 @@ pub view Picture(
     <Pipes system={system} findings={findings}/>
     for valve in system.valves {
       course = course_of(system, valve) else continue
-      <ValveSymbol valve={valve} course={course} is_closed={@closed.has(valve.id)}/>
+      <ValveSymbol valve={valve} course={course} is_closed={@shut.has(valve.id)}/>
     }
     for junction in system.junctions {
       <JunctionSymbol system={system} junction={junction} class={standing(findings, junction)}/>

@@ -30,40 +30,38 @@ pub fn Findings.of(
   plan: Plan,
   kept: List<Int>? = none,
 ) -> Findings {
-  spec closed = plan.shut_valves(system)
+  spec shut = plan.shut_valves(system)
 
   // The verdict and the routes that are shown beside it never disagree.
   claim result.routes.is_empty() == (result.outcome != :unsafe)
   claim result.outcome == marking.outcome(system, standard, plan)
-  claim every route in result.routes { shows_a_way_in(system, closed, route) }
+  claim every route in result.routes { shows_a_way_in(system, shut, route) }
 
   // Unless one route has been chosen, a pipe is traced exactly when it's on an open route.
   claim every valve: Valve {
-    result.traced_valves(none).has(valve) == tracing.is_on_route(system, closed, valve)
+    result.traced_valves(none).has(valve) == tracing.is_on_route(system, shut, valve)
   }
 
   // The verdict is given each source at which one begins, once.
   claim every id: Int {
-    result.inflow.sources.has(id) == tracing.begins_a_route(system, closed, id)
+    result.inflow.sources.has(id) == tracing.begins_a_route(system, shut, id)
   }
 
   claim result.inflow.sources.all_distinct(id => id)
 
   // What's proved in share/ of the routes, the pressure and the losses reaches the page whole.
-  claim result.lists(tracing.trace(system, closed))
-  claim every id: Int {
-    result.live.has(id) == marking.is_supplied(system, closed, id)
-  }
+  claim result.lists(tracing.trace(system, shut))
+  claim every id: Int { result.live.has(id) == marking.is_supplied(system, shut, id) }
 
-  claim if standard == :single_block { identical(result.losses, supply.losses(system, closed)) }
+  claim if standard == :single_block { identical(result.losses, supply.losses(system, shut)) }
   claim if standard == :double_block {
-    identical(result.losses, supply.losses_beside_answer(system, closed, kept))
+    identical(result.losses, supply.losses_beside_answer(system, shut, kept))
   }
 
-  claim if standard == :double_block { result.hazards.are_those_of(system, closed) }
+  claim if standard == :double_block { result.hazards.are_those_of(system, shut) }
   claim if standard == :double_block {
     every id: Int {
-      result.pressure_at(id) == bleeding.pressure_at(system, closed, id)
+      result.pressure_at(id) == bleeding.pressure_at(system, shut, id)
     }
   }
 
@@ -71,14 +69,14 @@ pub fn Findings.of(
   // there's always at least one.
   claim every it: Valve {
     result.valves_at_fault().has(it)
-      == ((result.outcome == :live_bleed and bleeding.is_live_bleed(system, closed, it))
-        or (result.outcome == :single_barrier and bleeding.is_block(system, closed, it, :live))
-        or (result.outcome == :not_bled and bleeding.is_block(system, closed, it, :shut_in)))
+      == ((result.outcome == :live_bleed and bleeding.is_live_bleed(system, shut, it))
+        or (result.outcome == :single_barrier and bleeding.is_block(system, shut, it, :live))
+        or (result.outcome == :not_bled and bleeding.is_block(system, shut, it, :shut_in)))
   }
 
   claim every it: Junction {
     result.pumps_at_fault().has(it)
-      == (result.outcome == :not_bled and bleeding.is_shut_in_pump(system, closed, it))
+      == (result.outcome == :not_bled and bleeding.is_shut_in_pump(system, shut, it))
   }
 
   claim (result.outcome is :live_bleed | :single_barrier | :not_bled)
@@ -153,12 +151,12 @@ fn route_through(open: [Valve], ids: [Int]) -> Route {
 
 // Someone who follows the route from its source, valve by valve, gets to the pump and meets nothing
 // that's shut.
-spec fn shows_a_way_in(system: System, closed: [Int], route: Route) -> Bool {
+spec fn shows_a_way_in(system: System, shut: [Int], route: Route) -> Bool {
   system.ids_of(:source).has(route.source)
     and system.ids_of(:pump).has(route.junction_after(route.steps.size))
     and every i, step in route.steps {
       system.valves.has(step.valve)
-        and (step.valve.is_stuck_open or not closed.has(step.valve.id))
+        and (step.valve.is_stuck_open or not shut.has(step.valve.id))
         and step.valve.other_end(route.junction_after(i)) == step.to
     }
 }
