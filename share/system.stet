@@ -45,6 +45,13 @@ pub fn System.junction(self, id: Int) -> read Junction? {
 
 pub fn System.valve(self, id: Int) -> read Valve? { @valves.first_where(it => it.id == id) }
 
+// It's blank if there's no such junction.
+pub fn System.name_of(self, junction: Int) -> Text { @junction(junction)?.name else "" }
+
+pub fn System.tags_of(self, valves: [Int]) -> List<Text> {
+  valves.filter_map(id => @valve(id)?.tag)
+}
+
 pub fn System.ids_of(self, kind: Kind) -> List<Int> {
   claim every id: Int {
     result.has(id) == (any it in @junctions { it.id == id and it.kind == kind })

@@ -12,10 +12,11 @@ import ./building { Change, Part }
 import ./canvas { Canvas, Tool, Toolbox, hint }
 import ./checklists { Checklists }
 import ./diagram { Diagram }
-import ./findings { Findings, in_words }
+import ./findings { Findings }
 import ./inspector { Inspector }
 import ./report { Verdict }
 import ./teaching { ProblemList }
+import ./wording { in_words }
 
 type Command = undo | redo | remove | deselect
 
@@ -177,7 +178,7 @@ view Readiness(system: System, standard: Standard, answer: Plan) {
     <section class="ready">
       <h3 class="status success">"Ready for trainees"</h3>
       if standard == :single_block {
-        tags = supply.tightest_plan(system).filter_map(id => system.valve(id)?.tag)
+        tags = system.tags_of(supply.tightest_plan(system))
         <p>"One plan that passes closes {in_words(tags)}."</p>
       }
     </section>

@@ -1,7 +1,6 @@
 // A plan as lists to tick: the valves to close, and any bleeds to open.
 import ../../share/plans { Plan }
 import ../../share/system { System, Valve }
-import ./findings { name_of }
 
 pub view Checklists(system: System, plan: Plan, on.change: Plan) {
   live bleeds = system.valves.filter(it => system.is_bleed(it))
@@ -79,7 +78,7 @@ view ValveBox(system: System, valve: Valve, is_ticked: Bool, on.toggle) {
     />
     <b>{valve.tag}</b>
     <span class="muted">
-      " {name_of(system, valve.from)} – {name_of(system, valve.to)}"
+      " {system.name_of(valve.from)} – {system.name_of(valve.to)}"
       if valve.is_stuck_open { " · Stuck open" }
     </span>
   </label>

@@ -10,11 +10,11 @@ import ../../src/authoring
 import ../../src/exercises { Exercise }
 import ./builder { Builder }
 import ./earlier_work { EarlierWork, has_earlier_work }
-import ./findings { in_words }
 import ./layout { BackLink, Field, Shell }
 import ./merging { Content }
 import ./titles { numbered }
 import ./unsaved { Unsaved }
+import ./wording { in_words }
 
 view EditorScreen(id: Text) at "/exercises/{id}/edit" in Shell {
   live saved = await Server.authoring.to_edit(id)

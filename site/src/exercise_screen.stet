@@ -10,12 +10,12 @@ import ./attempt_table { AttemptTable }
 import ./badges { StatusBadge }
 import ./diagram { Diagram }
 import ./exercise_actions { ExerciseActions }
-import ./findings { in_words, name_of }
 import ./layout { BackLink, Shell }
 import ./legend { KindIcon }
 import ./planner { Planner }
 import ./teaching { Teaching }
 import ./titles { numbered_title }
+import ./wording { in_words }
 
 // `revise` is the number of the trainee's earlier attempt whose valves and bleeds start out ticked.
 view ExerciseScreen(id: Text, revise: Int? = none) at "/exercises/{id}" in Shell {
@@ -74,7 +74,7 @@ view Job(design: Design) {
 }
 
 view Aim(system: System, kind: Kind, verb: Str) {
-  live names = system.ids_of(kind).map(id => name_of(system, id))
+  live names = system.ids_of(kind).map(id => system.name_of(id))
 
   if not @names.is_empty() {
     <li><KindIcon kind={kind}/><span>"{verb}: " <b>{in_words(@names)}</b></span></li>

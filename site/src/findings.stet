@@ -174,13 +174,3 @@ spec fn Route.follows(self, ids: [Int]) -> Bool {
 spec fn Route.junction_after(self, step_count: Int) -> Int {
   if step_count == 0 { @source } else { @steps[step_count - 1].to }
 }
-
-pub fn name_of(system: System, junction: Int) -> Text { system.junction(junction)?.name else "" }
-
-// Joins names as in "A, B and C".
-pub fn in_words(names: [Text]) -> Text {
-  last = names.last() else return ""
-  if names.size == 1 { last } else { "{names[..names.size - 1].join(", ")} and {last}" }
-}
-
-expect in_words(["V1"]) == "V1" and in_words(["V1", "V2", "V3"]) == "V1, V2 and V3"

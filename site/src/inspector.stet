@@ -2,7 +2,6 @@
 import icons { Icon }
 import ../../share/system { Junction, Kind, System, Valve, max_name_length, max_tag_length }
 import ./building { Change, Part, next_free }
-import ./findings { name_of }
 
 pub view Inspector(system: System, selected: Part?, on.change: Change) {
   if selected is some(:junction(id)) and system.junction(id) is some(junction) {
@@ -66,7 +65,7 @@ view ValveFields(system: System, valve: Valve, on.change: Change) {
         on.input={on.change(:retag(valve.id, value))}
       />
     </label>
-    <p class="muted">"Joins {name_of(system, valve.from)} and {name_of(system, valve.to)}."</p>
+    <p class="muted">"Joins {system.name_of(valve.from)} and {system.name_of(valve.to)}."</p>
     <label>
       <input
         type="checkbox"

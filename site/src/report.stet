@@ -2,7 +2,8 @@
 import icons { Icon }
 import ../../share/marking { Outcome }
 import ../../share/system { Junction, System, Valve }
-import ./findings { Findings, Route, in_words, name_of }
+import ./findings { Findings, Route }
+import ./wording { in_words }
 
 pub view Verdict(system: System, findings: Findings) {
   <div class="verdict {findings.outcome.name}" role="status">
@@ -24,17 +25,17 @@ table headline(outcome: Outcome) -> Str {
 }
 
 fn safety_sentences(system: System, findings: Findings) -> Text {
-  pump = in_words(system.ids_of(:pump).map(id => name_of(system, id)))
-  sources = in_words(findings.inflow.sources.map(id => name_of(system, id)))
+  pump = in_words(system.ids_of(:pump).map(id => system.name_of(id)))
+  sources = in_words(findings.inflow.sources.map(id => system.name_of(id)))
   (valves, live_bleeds) = (findings.valves_at_fault(), findings.hazards.live_bleeds)
   match findings.outcome {
     :unsafe if live_bleeds.is_empty() => "Pressure can still reach {pump} from {sources}."
     :unsafe => "Pressure can still reach {pump} from {sources}. {venting_sentence(live_bleeds)}"
     :live_bleed => venting_sentence(valves)
-    :single_barrier => "There's live pressure right behind {tags_of(valves)}. Valves leak, and one leak would let it into the job."
+    :single_barrier => "There's live pressure right behind {tags_in_words(valves)}. Valves leak, and one leak would let it into the job."
     :not_bled => {
       var places = findings.pumps_at_fault().map(it => "in {it.name}")
-      if not valves.is_empty() { places.push("behind {tags_of(valves)}") }
+      if not valves.is_empty() { places.push("behind {tags_in_words(valves)}") }
       "Pressure may be trapped {places.join(", and ")}. With no way to a vent, it could escape into the job during the work."
     }
     :passed | :supply_lost if findings.pressures is none => "No open route reaches {pump}."
@@ -44,14 +45,14 @@ fn safety_sentences(system: System, findings: Findings) -> Text {
 }
 
 fn venting_sentence(bleeds: [Valve]) -> Text {
-  "Opening {tags_of(bleeds)} would blow a live line out into the air, where people are working."
+  "Opening {tags_in_words(bleeds)} would blow a live line out into the air, where people are working."
 }
 
-fn tags_of(valves: [Valve]) -> Text { in_words(valves.map(it => it.tag)) }
+fn tags_in_words(valves: [Valve]) -> Text { in_words(valves.map(it => it.tag)) }
 
 fn supply_sentence(system: System, findings: Findings) -> Text {
   essentials = system.ids_of(:essential)
-  lost = essentials.filter(id => not findings.live.has(id)).map(id => name_of(system, id))
+  lost = essentials.filter(id => not findings.live.has(id)).map(id => system.name_of(id))
   if essentials.is_empty() { return "" }
   if lost.is_empty() { return "All essential equipment stays supplied." }
   "{in_words(lost)} {if lost.size == 1 { "is" } else { "are" }} essential, and would be cut off."
@@ -88,11 +89,11 @@ pub view RouteList(system: System, findings: Findings, edit picked: Int?) {
 }
 
 view RouteText(system: System, route: Route) {
-  {name_of(system, route.source)}
+  {system.name_of(route.source)}
   for step in route.steps key step.to {
     " → "
     <b>{step.valve.tag}</b>
-    " → {name_of(system, step.to)}"
+    " → {system.name_of(step.to)}"
   }
 }
 

@@ -5,8 +5,8 @@ import ../../share/system { Design, System }
 import ./clashes {
   Detail, clashes, has_their_changes, is_at_odds, unasked_changes_stand, with_theirs,
 }
-import ./findings { in_words }
 import ./merging { Content, merged }
+import ./wording { in_words }
 
 // Until it's answered, the editor shows that detail as its own instructor had it.
 pub data Question { detail: Detail, text: Text }
@@ -84,7 +84,7 @@ pub fn Unsaved.using_theirs(self, detail: Detail) -> Unsaved {
   mine = with_theirs(@mine, Content.of(@base), detail)
 
   // That may have put a dropped valve back in the answer.
-  ticked = tags_of(mine.system, mine.answer.closed + mine.answer.bleeds)
+  ticked = mine.system.tags_of(mine.answer.closed + mine.answer.bleeds)
   Unsaved { ..@changed_to(mine), dropped: @dropped.filter(tag => not ticked.has(tag)) }
 }
 
@@ -92,10 +92,8 @@ fn dropped_ticks(base: Content, later: Content, system: System) -> List<Text> {
   closed =
     later.answer.closed.filter(id => not (base.answer.closed.has(id) or system.can_close(id)))
   bleeds = later.answer.bleeds.filter(id => not (base.answer.bleeds.has(id) or system.can_open(id)))
-  tags_of(later.system, closed + bleeds)
+  later.system.tags_of(closed + bleeds)
 }
-
-fn tags_of(system: System, ids: [Int]) -> List<Text> { ids.filter_map(id => system.valve(id)?.tag) }
 
 fn wording(base: Content, mine: Content, theirs: Content, detail: Detail) -> Text {
   (what, to) = match detail {
@@ -142,5 +140,5 @@ fn called(kind: Str, base: Text?, mine: Text?) -> Text {
 }
 
 fn listed(system: System, ids: [Int]) -> Text {
-  if ids.is_empty() { "none" } else { in_words(tags_of(system, ids)) }
+  if ids.is_empty() { "none" } else { in_words(system.tags_of(ids)) }
 }
