@@ -132,7 +132,7 @@ fn job_problems(system: System, standard: Standard) -> List<Text> {
   match single_block_outcome(system, best) {
     :passed => []
     :supply_lost => {
-      lost = supply.losses(system, best).rest.filter(it => it.kind == :essential)
+      lost = supply.losses(system, best, :best_plan).rest.filter(it => it.kind == :essential)
       ["No plan can pass, since isolating the pump always cuts off {names_of(lost)}."]
     }
     else => ["No plan can pass, since stuck valves join a source to the pump."]

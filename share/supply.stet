@@ -3,41 +3,19 @@ import ./flow { Route, are_joined, has_route, is_route, leads_to }
 import ./marking { is_supplied, isolates_pump, live_junctions, open_valves }
 import ./system { Design, Junction, System, Valve }
 
-// What a plan's losses are compared with. There's nothing while a draft's answer fails.
-pub type Yardstick = best_plan | answer | nothing
+// What a plan's losses are compared with.
+pub type Yardstick =
+  | best_plan                // under single block
+  | answer(kept: List<Int>)  // under double block and bleed, from `kept_by_answer`
+  | nothing                  // while a draft's answer fails
 
 // Equipment is cut off needlessly if the yardstick keeps it supplied. The `rest` is cut off too.
 pub data Losses { yardstick: Yardstick, needless: List<Junction>, rest: List<Junction> }
 
-// Under single block, the rest is unavoidable.
-pub fn losses(system: System, shut: [Int]) -> Losses {
-  claim result.yardstick == :best_plan
+pub fn losses(system: System, shut: [Int], yardstick: Yardstick) -> Losses {
+  claim result.yardstick == yardstick
   claim every it: Junction {
-    result.needless.has(it)
-      == (is_cut_off(system, shut, it) and is_supplied(system, tightest_plan(system), it.id))
-  }
-
-  claim every it: Junction {
-    result.rest.has(it) == (is_cut_off(system, shut, it) and not result.needless.has(it))
-  }
-
-  claim terminates
-  claim never panics
-
-  (lost, keepable) = (cut_off(system, shut), live_junctions(system, tightest_plan(system)))
-  Losses {
-    yardstick: :best_plan,
-    needless: lost.filter(it => keepable.has(it.id)),
-    rest: lost.filter(it => not keepable.has(it.id)),
-  }
-}
-
-// For double block and bleed. `kept` is from `kept_by_answer`, or is none if the answer fails.
-pub fn losses_beside_answer(system: System, shut: [Int], kept: List<Int>?) -> Losses {
-  claim result.yardstick == (if kept is none { :nothing } else { :answer })
-  claim every it: Junction {
-    result.needless.has(it)
-      == (is_cut_off(system, shut, it) and kept is some(ids) and ids.has(it.id))
+    result.needless.has(it) == (is_cut_off(system, shut, it) and yardstick.keeps(system, it.id))
   }
 
   claim every it: Junction {
@@ -48,11 +26,16 @@ pub fn losses_beside_answer(system: System, shut: [Int], kept: List<Int>?) -> Lo
   claim never panics
 
   lost = cut_off(system, shut)
-  ids = kept else return Losses { yardstick: :nothing, needless: [], rest: lost }
+  kept: Set<Int> = match yardstick {
+    :best_plan => live_junctions(system, tightest_plan(system))
+    :answer(ids) => Set.of(ids)
+    :nothing => Set()
+  }
+
   Losses {
-    yardstick: :answer,
-    needless: lost.filter(it => ids.has(it.id)),
-    rest: lost.filter(it => not ids.has(it.id)),
+    yardstick,
+    needless: lost.filter(it => kept.has(it.id)),
+    rest: lost.filter(it => not kept.has(it.id)),
   }
 }
 
@@ -102,6 +85,14 @@ spec fn is_cut_off(system: System, shut: [Int], it: Junction) -> Bool {
   system.junctions.has(it)
     and it.kind is :essential | :equipment
     and not is_supplied(system, shut, it.id)
+}
+
+spec fn Yardstick.keeps(self, system: System, junction: Int) -> Bool {
+  match self {
+    :best_plan => is_supplied(system, tightest_plan(system), junction)
+    :answer(kept) => kept.has(junction)
+    :nothing => false
+  }
 }
 
 pub spec fn is_kept(design: Design, it: Junction) -> Bool {

@@ -3,7 +3,7 @@ import ./sketches { DrawnValve, drawn_system, every_plan, every_route, sketch, s
 
 // Returns the letters of what's cut off needlessly, and of what's cut off unavoidably.
 fn lost(words: Str, shut: [Int]) -> (Text, Text) {
-  found = losses(sketch(words), shut)
+  found = losses(sketch(words), shut, :best_plan)
   (spelled(found.needless.map(it => it.id)), spelled(found.rest.map(it => it.id)))
 }
 
@@ -36,7 +36,7 @@ test "beside an answer, a loss is needless just when the answer avoids it" {
   expect kept_by_answer(Design { ..design, standard: :single_block }).is_empty()
 
   // X stays supplied, though the answer cuts it off.
-  found = losses_beside_answer(system, [1, 3], kept_by_answer(design))
+  found = losses(system, [1, 3], :answer(kept_by_answer(design)))
   expect (found.needless.map(it => it.name), found.rest.map(it => it.name)) == (["Y"], ["Z"])
 }
 
@@ -51,5 +51,5 @@ test "a loss is needless just when some isolating plan avoids it" (drawn: List<D
       and isolating.any(plan => not every_route(system, plan, it.id).is_empty())
   })
 
-  expect losses(system, shut).needless == needless
+  expect losses(system, shut, :best_plan).needless == needless
 }

@@ -4,7 +4,7 @@ import ../../share/flow { are_joined }
 import ../../share/inflow { Inflow }
 import ../../share/marking { Outcome }
 import ../../share/plans { Plan }
-import ../../share/supply { Losses }
+import ../../share/supply { Losses, Yardstick }
 import ../../share/system { Junction, Standard, System, Valve }
 import ../../share/tracing { Trace }
 
@@ -53,10 +53,7 @@ pub fn Findings.of(
   claim result.lists(tracing.trace(system, shut))
   claim every id: Int { result.live.has(id) == marking.is_supplied(system, shut, id) }
 
-  claim if standard == :single_block { identical(result.losses, supply.losses(system, shut)) }
-  claim if standard == :double_block {
-    identical(result.losses, supply.losses_beside_answer(system, shut, kept))
-  }
+  claim identical(result.losses, supply.losses(system, shut, yardstick_for(standard, kept)))
 
   claim if standard == :double_block { result.hazards.are_those_of(system, shut) }
   claim if standard == :double_block {
@@ -92,13 +89,19 @@ pub fn Findings.of(
     routes: trace.routes.map(ids => route_through(open, ids)),
     has_more_routes: trace.has_more,
     inflow: Inflow.of(system, shut),
-    losses: match standard {
-      :single_block => supply.losses(system, shut)
-      :double_block => supply.losses_beside_answer(system, shut, kept)
-    },
+    losses: supply.losses(system, shut, yardstick_for(standard, kept)),
     pressures: if standard == :double_block { Pressures.of(system, shut) } else { none },
     hazards: if standard == :double_block { Hazards.of(system, shut) } else { Hazards {} },
   }
+}
+
+fn yardstick_for(standard: Standard, kept: List<Int>?) -> Yardstick {
+  claim (result == :best_plan) == (standard == :single_block)
+  claim if standard == :double_block and kept is some(ids) { result == :answer(ids) }
+  claim if standard == :double_block and kept is none { result == :nothing }
+
+  if standard == :single_block { return :best_plan }
+  :answer(kept else return :nothing)
 }
 
 pub fn Findings.pressure_at(self, junction: Int) -> Pressure? { @pressures?.at(junction) }

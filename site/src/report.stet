@@ -1,6 +1,7 @@
 // Says in words what the drawing shows about a plan.
 import icons { Icon }
 import ../../share/marking { Outcome }
+import ../../share/supply { Yardstick }
 import ../../share/system { Junction, System, Valve }
 import ./findings { Findings, Route }
 import ./wording { in_words }
@@ -100,39 +101,48 @@ view RouteText(system: System, route: Route) {
 pub view LossList(findings: Findings) {
   live losses = findings.losses
 
-  match @losses.yardstick {
-    :best_plan => {
+  if loss_words(@losses.yardstick) is some(words) {
+    <LossSection
+      class="needless-losses"
+      heading="Cut off needlessly"
+      equipment={@losses.needless}
+      note={words.needless_note}
+    />
+    if not @losses.rest.is_empty() {
       <LossSection
-        class="needless-losses"
-        heading="Cut off needlessly"
-        equipment={@losses.needless}
-        note="There is a way to isolate the pump that avoids this."
+        class={words.rest_class}
+        heading={words.rest_heading}
+        equipment={@losses.rest}
+        note={words.rest_note}
       />
-      if not @losses.rest.is_empty() {
-        <LossSection
-          class="unavoidable-losses"
-          heading="Cut off unavoidably"
-          equipment={@losses.rest}
-          note="No way of isolating the pump avoids this."
-        />
-      }
     }
-    :answer => {
-      <LossSection
-        class="needless-losses"
-        heading="Cut off needlessly"
-        equipment={@losses.needless}
-        note="Your instructor's plan keeps this supplied."
-      />
-      if not @losses.rest.is_empty() {
-        <LossSection
-          class="shared-losses"
-          heading="Also cut off by your instructor's plan"
-          equipment={@losses.rest}
-        />
-      }
+  } else {
+    <LossSection class="all-losses" heading="Cut off" equipment={@losses.rest}/>
+  }
+}
+
+data LossWords {
+  needless_note: Text,
+  rest_class: Literal,
+  rest_heading: Text,
+  rest_note: Text? = none,
+}
+
+// Returns none if there's nothing to compare the losses with.
+fn loss_words(yardstick: Yardstick) -> LossWords? {
+  match yardstick {
+    :best_plan => LossWords {
+      needless_note: "There is a way to isolate the pump that avoids this.",
+      rest_class: "unavoidable-losses",
+      rest_heading: "Cut off unavoidably",
+      rest_note: "No way of isolating the pump avoids this.",
     }
-    :nothing => <LossSection class="all-losses" heading="Cut off" equipment={@losses.rest}/>
+    :answer(_) => LossWords {
+      needless_note: "Your instructor's plan keeps this supplied.",
+      rest_class: "shared-losses",
+      rest_heading: "Also cut off by your instructor's plan",
+    }
+    :nothing => none
   }
 }
 
