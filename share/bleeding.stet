@@ -1,6 +1,6 @@
 // What double block and bleed asks for, beyond isolating the pump.
 import ./flow { has_route }
-import ./marking { is_supplied, live_junctions, open_valves }
+import ./marking { is_supplied, open_valves }
 import ./system { Junction, System, Valve }
 
 pub table Pressure | label: Str {
@@ -17,8 +17,11 @@ pub fn Pressures.of(system: System, shut: [Int]) -> Pressures {
   claim terminates
   claim never panics
 
-  vented = flow.distances(open_valves(system, shut), system.ids_of(:vent))
-  Pressures { live: live_junctions(system, shut), vented: Set.of(vented.keys()) }
+  open = open_valves(system, shut)
+  Pressures {
+    live: Set.of(flow.distances(open, system.ids_of(:source)).keys()),
+    vented: Set.of(flow.distances(open, system.ids_of(:vent)).keys()),
+  }
 }
 
 pub fn Pressures.at(self, junction: Int) -> Pressure {

@@ -49,8 +49,8 @@ pub view Diagram(
           <JunctionSymbol
             system={system}
             junction={junction}
-            pressure={findings?.pressure_at(junction.id)}
-            class={standing(findings, junction)}
+            pressure={findings?.pressure_mark(junction.id)}
+            class={junction_class(findings, junction)}
             class.at-fault={findings?.pumps_at_fault().has(junction) == true}
           />
         }
@@ -85,9 +85,15 @@ view TickableValve(
   />
 }
 
-fn standing(findings: Findings?, junction: Junction) -> Literal {
+fn junction_class(findings: Findings?, junction: Junction) -> Literal {
   if findings?.losses.needless.has(junction) == true { return "needless" }
-  pressure_at(findings, junction.id)
+  pressure_class(findings, junction.id)
+}
+
+fn pressure_class(findings: Findings?, junction: Int) -> Literal {
+  found = findings else return "unmarked"
+  if found.pressure_mark(junction) is some(pressure) { return pressure.name }
+  if found.is_live(junction) { "live" } else { "dead" }
 }
 
 // Each half of a pipe has the pressure of the junction that it touches. A traced pipe only has a
@@ -106,16 +112,10 @@ pub view Pipes(system: System, findings: Findings? = none, picked_route: Int? = 
       class.backward={step?.to == valve.from}
       data-valve={valve.tag}
     >
-      <PipeRun points={first} class={pressure_at(findings, valve.from)}/>
-      <PipeRun points={second} class={pressure_at(findings, valve.to)}/>
+      <PipeRun points={first} class={pressure_class(findings, valve.from)}/>
+      <PipeRun points={second} class={pressure_class(findings, valve.to)}/>
     </g>
   }
-}
-
-fn pressure_at(findings: Findings?, junction: Int) -> Literal {
-  found = findings else return "unmarked"
-  if found.pressure_at(junction) is some(pressure) { return pressure.name }
-  if found.live.has(junction) { "live" } else { "dead" }
 }
 
 // A picture with no controls and no key. A thumbnail has no writing either.
@@ -139,7 +139,11 @@ pub view Picture(
       <ValveSymbol valve={valve} course={course} is_closed={@shut.has(valve.id)}/>
     }
     for junction in system.junctions {
-      <JunctionSymbol system={system} junction={junction} class={standing(findings, junction)}/>
+      <JunctionSymbol
+        system={system}
+        junction={junction}
+        class={junction_class(findings, junction)}
+      />
     }
   </svg>
 }

@@ -13,14 +13,14 @@ pub data Step { valve: Valve, to: Int }
 pub data Route { source: Int, steps: List<Step> }
 
 pub data Findings {
+  standard: Standard,
   outcome: Outcome,
-  live: Set<Int>,
+  pressures: Pressures,
   routes: List<Route>,
   has_more_routes: Bool,
   inflow: Inflow,  // by every open route, and not just those in `routes`
   losses: Losses,
-  pressures: Pressures?,  // none under single block, which only asks what's live
-  hazards: Hazards,       // likewise empty
+  hazards: Hazards,  // empty under single block
 }
 
 // `kept` is the equipment that the instructor's answer keeps supplied, if there's one that passes.
@@ -34,7 +34,7 @@ pub fn Findings.of(
 
   // The verdict and the routes that are shown beside it never disagree.
   claim result.routes.is_empty() == (result.outcome != :unsafe)
-  claim result.outcome == marking.outcome(system, standard, plan)
+  claim result.standard == standard and result.outcome == marking.outcome(system, standard, plan)
   claim every route in result.routes { shows_a_way_in(system, shut, route) }
 
   // Unless one route has been chosen, a pipe is traced exactly when it's on an open route.
@@ -51,14 +51,12 @@ pub fn Findings.of(
 
   // What's proved in share/ of the routes, the pressure and the losses reaches the page whole.
   claim result.lists(tracing.trace(system, shut))
-  claim every id: Int { result.live.has(id) == marking.is_supplied(system, shut, id) }
-
+  claim every id: Int { result.is_live(id) == marking.is_supplied(system, shut, id) }
   claim identical(result.losses, supply.losses(system, shut, yardstick_for(standard, kept)))
-
   claim if standard == :double_block { result.hazards.are_those_of(system, shut) }
   claim if standard == :double_block {
     every id: Int {
-      result.pressure_at(id) == bleeding.pressure_at(system, shut, id)
+      result.pressure_mark(id) == bleeding.pressure_at(system, shut, id)
     }
   }
 
@@ -84,13 +82,13 @@ pub fn Findings.of(
   shut = plan.shut_valves(system)
   (trace, open) = (tracing.trace(system, shut), marking.open_valves(system, shut))
   Findings {
+    standard,
     outcome: marking.outcome(system, standard, plan),
-    live: marking.live_junctions(system, shut),
+    pressures: Pressures.of(system, shut),
     routes: trace.routes.map(ids => route_through(open, ids)),
     has_more_routes: trace.has_more,
     inflow: Inflow.of(system, shut),
     losses: supply.losses(system, shut, yardstick_for(standard, kept)),
-    pressures: if standard == :double_block { Pressures.of(system, shut) } else { none },
     hazards: if standard == :double_block { Hazards.of(system, shut) } else { Hazards {} },
   }
 }
@@ -104,7 +102,13 @@ fn yardstick_for(standard: Standard, kept: List<Int>?) -> Yardstick {
   :answer(kept else return :nothing)
 }
 
-pub fn Findings.pressure_at(self, junction: Int) -> Pressure? { @pressures?.at(junction) }
+pub fn Findings.is_live(self, junction: Int) -> Bool { @pressures.at(junction) == :live }
+
+// The mark that a junction gets in the drawing. Single block has none, since it only asks what's
+// live.
+pub fn Findings.pressure_mark(self, junction: Int) -> Pressure? {
+  if @standard == :double_block { @pressures.at(junction) } else { none }
+}
 
 // These two are all that causes the result, which the verdict names and the drawing marks.
 pub fn Findings.valves_at_fault(self) -> List<Valve> {

@@ -12,7 +12,7 @@ pub view Legend(system: System, findings: Findings?) {
     <span><Swatch><Bowtie/></Swatch>"Open valve"</span>
     <span><Swatch><g class="closed"><Bowtie/></g></Swatch>"Closed valve"</span>
     if findings is some(found) {
-      if found.pressures is none {
+      if found.standard == :single_block {
         <span><Swatch><Line state="live"/></Swatch>"Under pressure"</span>
         <span><Swatch><Line state="dead"/></Swatch>"No pressure"</span>
       } else {

@@ -39,7 +39,7 @@ fn safety_sentences(system: System, findings: Findings) -> Text {
       if not valves.is_empty() { places.push("behind {tags_in_words(valves)}") }
       "Pressure may be trapped {places.join(", and ")}. With no way to a vent, it could escape into the job during the work."
     }
-    :passed | :supply_lost if findings.pressures is none => "No open route reaches {pump}."
+    :passed | :supply_lost if findings.standard == :single_block => "No open route reaches {pump}."
     :passed | :supply_lost =>
       "{pump} is bled, and so is the far side of every valve that blocks it in."
   }
@@ -53,7 +53,7 @@ fn tags_in_words(valves: [Valve]) -> Text { in_words(valves.map(it => it.tag)) }
 
 fn supply_sentence(system: System, findings: Findings) -> Text {
   essentials = system.ids_of(:essential)
-  lost = essentials.filter(id => not findings.live.has(id)).map(id => system.name_of(id))
+  lost = essentials.filter(id => not findings.is_live(id)).map(id => system.name_of(id))
   if essentials.is_empty() { return "" }
   if lost.is_empty() { return "All essential equipment stays supplied." }
   "{in_words(lost)} {if lost.size == 1 { "is" } else { "are" }} essential, and would be cut off."
