@@ -1,7 +1,7 @@
 // What instructors do to exercises.
 import calls { Edit, Seen }
 import server/backend { Staff, Tx, User }
-import ../share/problems
+import ../share/readiness { Readiness }
 import ../share/system { Design, Title }
 import ./access
 import ./exercises { Version }
@@ -94,8 +94,6 @@ fn check_not_attempted(db: State, id: Str, ending: Str) {
 }
 
 fn check_ready(design: Design, refusal: Str) {
-  if not problems.is_ready(design) {
-    found = problems.problems(design.system, design.standard, design.answer)
-    fail calls.invalid("{refusal} {found[0]}")
-  }
+  readiness = Readiness.of(design.system, design.standard, design.answer)
+  if readiness != :ready { fail calls.invalid("{refusal} {readiness.problems()[0]}") }
 }

@@ -2,7 +2,7 @@
 // with the State after it.
 import server/private_rows { Private }
 import ../share/marking
-import ../share/problems
+import ../share/readiness { Readiness }
 import ./state { Comment, State, max_attempts }
 
 pub fn leaves_exercises_alone(before: State, after: State) -> Bool {
@@ -14,7 +14,8 @@ pub fn shows_only_ready_exercises(before: State, after: State) -> Bool {
   after.exercises.all_new_values(
     before.exercises,
     exercise => (exercise.status == :draft, exercise.design),
-    ((is_draft, design)) => is_draft or problems.is_ready(design),
+    ((is_draft, design)) => is_draft
+      or Readiness.of(design.system, design.standard, design.answer) == :ready,
   )
 }
 

@@ -5,8 +5,7 @@ import extra/undo
 import widgets/shortcuts
 import ../../share/courses { course_of }
 import ../../share/plans { Plan }
-import ../../share/problems
-import ../../share/supply
+import ../../share/readiness { missing_parts }
 import ../../share/system { Standard, System }
 import ./building { Change, Part }
 import ./canvas { Canvas, Tool, Toolbox, hint }
@@ -14,9 +13,8 @@ import ./checklists { Checklists }
 import ./diagram { Diagram }
 import ./findings { Findings }
 import ./inspector { Inspector }
+import ./readiness_notes { ReadinessNote }
 import ./report { Verdict }
-import ./teaching { ProblemList }
-import ./wording { in_words }
 
 type Command = undo | redo | remove | deselect
 
@@ -42,7 +40,7 @@ pub view Builder(system: System, standard: Standard, answer: Plan, on.change: Wo
   live is_answering = @has_answer and @tool == :answer
 
   // The answer's result means nothing until there's a source and a pump.
-  live found = if @has_answer and problems.missing_parts(system).is_empty() {
+  live found = if @has_answer and missing_parts(system).is_empty() {
     some(Findings.of(system, standard, @work.answer))
   } else {
     none
@@ -157,7 +155,7 @@ pub view Builder(system: System, standard: Standard, answer: Plan, on.change: Wo
       if @is_answering {
         <Checklists system={system} plan={@work.answer} on.change={set_answer(value)}/>
       }
-      <Readiness system={system} standard={standard} answer={@work.answer}/>
+      <ReadinessNote system={system} standard={standard} answer={@work.answer}/>
       <LooseValves system={system} on.change={make(value)}/>
     </aside>
   </div>
@@ -168,22 +166,6 @@ fn typing_target(change: Change) -> Part? {
     :rename(id, _) => :junction(id)
     :retag(id, _) => :valve(id)
     else => none
-  }
-}
-
-view Readiness(system: System, standard: Standard, answer: Plan) {
-  live unfinished = problems.problems(system, standard, answer)
-
-  if @unfinished.is_empty() {
-    <section class="ready">
-      <h3 class="status success">"Ready for trainees"</h3>
-      if standard == :single_block {
-        tags = system.tags_of(supply.tightest_plan(system))
-        <p>"One plan that passes closes {in_words(tags)}."</p>
-      }
-    </section>
-  } else {
-    <ProblemList problems={@unfinished}/>
   }
 }
 

@@ -1,7 +1,7 @@
 // The changes that the editor can make to a system.
 import calls
 import ../../share/labels { key_of }
-import ../../share/problems { pipe_problem }
+import ../../share/readiness { pipe_problem }
 import ../../share/system {
   Column, Junction, Kind, Name, Row, Spot, System, Tag, Valve, max_junctions, max_valves,
 }

@@ -1,4 +1,5 @@
-import ../../share/problems { problems }
+import ../../share/plans { Plan }
+import ../../share/readiness { Readiness }
 
 fn at(column: Column, row: Row) -> Spot { Spot { column, row } }
 
@@ -39,7 +40,8 @@ test "removing a junction removes its valves, and no others" {
 }
 
 test "a new pipe bends away from what's already there" {
-  expect problems(built(line() + [:place(4, :equipment, at(2, 1)), :join(3, 1, 4)])).is_empty()
+  system = built(line() + [:place(4, :equipment, at(2, 1)), :join(3, 1, 4)])
+  expect Readiness.of(system, :single_block, Plan {}) == :ready
 }
 
 test "two junctions are joined only once" {

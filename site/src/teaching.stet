@@ -1,14 +1,14 @@
 // What an instructor sees of an exercise: everyone's attempts, and a drawing to try plans on.
 import widgets/tabs
 import ../../share/plans { Plan }
-import ../../share/problems
-import ../../share/system { Design }
+import ../../share/readiness { Readiness, solution }
 import ../../src/attempts { Attempt }
 import ../../src/exercises { Exercise }
 import ../../src/progress { Tally }
 import ./attempt_table { AttemptTable }
 import ./diagram { Diagram }
 import ./findings { Findings }
+import ./readiness_notes { ProblemList }
 import ./report { LossList, RouteList, Verdict }
 
 table Tab  | label: Str {
@@ -36,11 +36,7 @@ pub view Teaching(
   <tabs.Panel id="teaching" class="stack">
     match @tab {
       :attempts => <Results attempts={attempts} emails={emails} tally={tally}/>
-      :trial => <Trial
-        design={exercise.design}
-        kept={exercise.kept}
-        is_draft={exercise.version.status == :draft}
-      />
+      :trial => <Trial exercise={exercise}/>
     }
   </tabs.Panel>
 }
@@ -60,45 +56,38 @@ view Results(attempts: List<Attempt>, emails: Map<Text, Text>, tally: Tally) {
 }
 
 // Nothing here is saved, so it doesn't lock the exercise.
-view Trial(design: Design, kept: List<Int>, is_draft: Bool) {
-  // Any other was ready when it was opened, though an earlier release asked less of its names.
-  live unfinished: List<Text> = if is_draft {
-    problems.problems(design.system, design.standard, design.answer)
-  } else {
-    []
-  }
+view Trial(exercise: Exercise) {
+  live readiness = readiness_of(exercise)
 
-  // If it's only the answer that's wrong, plans can still be tried, but not compared with that.
-  if @unfinished.is_empty() or problems.system_problems(design.system, design.standard).is_empty() {
-    <LivePlan
-      design={design}
-      kept={if @unfinished.is_empty() { copy kept } else { none }}
-      unfinished={@unfinished}
-    />
-  } else {
+  if @readiness is :unfinished(problems) {
     <div class="workspace">
-      <Diagram system={design.system}/>
-      <aside class="card panel"><ProblemList problems={@unfinished}/></aside>
+      <Diagram system={exercise.design.system}/>
+      <aside class="card panel"><ProblemList problems={problems}/></aside>
     </div>
+  } else {
+    <LivePlan exercise={exercise} readiness={@readiness}/>
   }
 }
 
-pub view ProblemList(problems: [Text]) {
-  <section class="problems">
-    <h3>"Before trainees can use this"</h3>
-    <ul>
-      for i, problem in problems key i { <li>{problem}</li> }
-    </ul>
-  </section>
+// Only a draft is judged. Any other was ready when it was opened, even if the rules for names have
+// got stricter since.
+fn readiness_of(exercise: Exercise) -> Readiness {
+  design = exercise.design
+  if exercise.version.status != :draft { return :ready }
+  Readiness.of(design.system, design.standard, design.answer)
 }
 
-view LivePlan(design: Design, kept: List<Int>?, unfinished: [Text]) {
+view LivePlan(exercise: Exercise, readiness: Readiness) {
   var ticked = Plan {}
   var picked_route: Int? = none
-  live system = design.system
+  live system = exercise.design.system
+  live standard = exercise.design.standard
+  live has_bleeds = @standard == :double_block
   live plan = @ticked.within(@system)
-  live found = Findings.of(@system, design.standard, @plan, kept: kept)
-  live has_bleeds = design.standard == :double_block
+
+  // Losses aren't compared with an answer that fails.
+  live kept: List<Int>? = if readiness == :ready { copy exercise.kept } else { none }
+  live found = Findings.of(@system, @standard, @plan, kept: @kept)
 
   task forget_route {
     restart on @plan
@@ -124,7 +113,10 @@ view LivePlan(design: Design, kept: List<Int>?, unfinished: [Text]) {
           ". Nothing is saved."
         </p>
         <div class="row">
-          <button class="small" on.click={@ticked = problems.solution(design)}>
+          <button
+            class="small"
+            on.click={@ticked = solution(@system, @standard, exercise.design.answer)}
+          >
             if @has_bleeds { "Show the answer" } else { "Show a solution" }
           </button>
           <button class="small ghost" on.click={@ticked = Plan {}}>
@@ -134,7 +126,7 @@ view LivePlan(design: Design, kept: List<Int>?, unfinished: [Text]) {
       </section>
       <RouteList system={@system} findings={@found} picked={edit @picked_route}/>
       <LossList findings={@found}/>
-      if not unfinished.is_empty() { <ProblemList problems={unfinished}/> }
+      if readiness != :ready { <ProblemList problems={readiness.problems()}/> }
     </aside>
   </div>
 }

@@ -10,51 +10,60 @@ fn placed(words: Str, spots: [(Int, Int)]) -> System {
   System { junctions: moved, valves }
 }
 
+fn single_block_problems(system: System) -> List<Text> {
+  Readiness.of(system, :single_block, Plan {}).problems()
+}
+
+fn double_block_problems(system: System) -> List<Text> {
+  Readiness.of(system, :double_block, Plan {}).problems()
+}
+
 test "a system that can be solved, and is clearly drawn, is ready" {
-  expect is_ready(Design { title: "Sketch", system: sketch("E-S S-A A=P P-X") })
+  expect Readiness.of(sketch("E-S S-A A=P P-X"), :single_block, Plan {}) == :ready
 }
 
 test "a system needs a source and just one pump" {
-  expect problems(System {}) == ["Add a pressure source.", "Add the pump to be repaired."]
+  expect single_block_problems(System {})
+    == ["Add a pressure source.", "Add the pump to be repaired."]
   var two_pumps = sketch("S-P P-A")
   two_pumps.junctions[2].kind = :pump
-  expect problems(two_pumps) == ["Only one pump can be the one to repair."]
+  expect single_block_problems(two_pumps) == ["Only one pump can be the one to repair."]
 }
 
 test "everything has to be joined to a source" {
-  expect problems(sketch("S-A P-X")) == ["Join P, X to a pressure source."]
+  expect single_block_problems(sketch("S-A P-X")) == ["Join P, X to a pressure source."]
 }
 
 test "a system that no plan can pass is refused, with the reason" {
-  expect problems(sketch("S=A A=P"))
+  expect single_block_problems(sketch("S=A A=P"))
     == ["No plan can pass, since stuck valves join a source to the pump."]
-  expect problems(sketch("S-P P-X X-E"))
+  expect single_block_problems(sketch("S-P P-X X-E"))
     == ["No plan can pass, since isolating the pump always cuts off E."]
 }
 
 test "a single block exercise can't have a vent" {
-  expect problems(sketch("U-S S-P P-V"))
+  expect single_block_problems(sketch("U-S S-P P-V"))
     == ["A single block exercise can't have a vent. Remove U, V, or change the standard."]
 }
 
 test "a vent needs exactly one valve, which isn't stuck" {
-  expect problems(sketch("S-P P-U U-V"), :double_block)
+  expect double_block_problems(sketch("S-P P-U U-V"))
     == ["U is a vent, so it needs exactly one valve."]
-  expect problems(sketch("S-P P=U"), :double_block) == ["V2 is a bleed, so it can't be stuck open."]
+  expect double_block_problems(sketch("S-P P=U")) == ["V2 is a bleed, so it can't be stuck open."]
   var bare = sketch("S-P P-U")
   bare.valves.truncate(1)
-  expect problems(bare, :double_block) == ["U is a vent, so it needs exactly one valve."]
+  expect double_block_problems(bare) == ["U is a vent, so it needs exactly one valve."]
 }
 
 test "a vent is joined to a source through its bleed, if it's joined at all" {
-  expect system_problems(sketch("S-P P-U"), :double_block).is_empty()
-  expect problems(sketch("S-P U-V"), :double_block) == ["Join U, V to a pressure source."]
+  expect Readiness.of(sketch("S-P P-U"), :double_block, Plan {}) == :answer_fails(:unsafe)
+  expect double_block_problems(sketch("S-P U-V")) == ["Join U, V to a pressure source."]
 }
 
 test "under double block and bleed, the answer has to pass" {
   system = placed("S-A A-P A-U P-V", [(0, 0), (1, 0), (2, 0), (1, 1), (2, 1)])
-  expect problems(system, :double_block, Plan { closed: [1, 2], bleeds: [3, 4] }).is_empty()
-  expect problems(system, :double_block, Plan { closed: [2] })
+  expect Readiness.of(system, :double_block, Plan { closed: [1, 2], bleeds: [3, 4] }) == :ready
+  expect Readiness.of(system, :double_block, Plan { closed: [2] }).problems()
     == ["The answer has to pass, but its result is “Single barrier”."]
 }
 
@@ -62,7 +71,8 @@ test "names and tags have to tell the parts apart" {
   var unclear = sketch("S-A A-P")
   unclear.junctions[1].name = " s"
   unclear.valves[0].tag = " "
-  expect problems(unclear) == ["More than one junction is called  s.", "Give every valve a tag."]
+  expect single_block_problems(unclear)
+    == ["More than one junction is called  s.", "Give every valve a tag."]
 }
 
 // All that Unicode calls invisible, the controls, the spaces, and the marks that a document leaves
@@ -80,7 +90,7 @@ fn problems_with_labels(first: Str, second: Str) -> List<Text> {
   var system = sketch("S-A A-P")
   (system.junctions[0].name, system.junctions[1].name) = (first, second)
   (system.valves[0].tag, system.valves[1].tag) = (first, second)
-  problems(system)
+  single_block_problems(system)
 }
 
 test "no character that shows nothing makes a name or a tag, or tells two apart" {
@@ -100,28 +110,19 @@ test "whatever does show still tells two names apart" {
 }
 
 test "a drawing mustn't suggest a joint that isn't there" {
-  expect problems(sketch("S-A S-P")) == ["The pipe of V2 runs through A."]
-  expect problems(placed("S-A S-P", [(0, 0), (2, 1), (3, 2)]))
+  expect single_block_problems(sketch("S-A S-P")) == ["The pipe of V2 runs through A."]
+  expect single_block_problems(placed("S-A S-P", [(0, 0), (2, 1), (3, 2)]))
     == ["The pipes of V1 and V2 overlap."]
-  expect problems(placed("S-P P-S", [(0, 0), (1, 1)])) == ["V1 and V2 join the same two junctions."]
-  expect problems(placed("S-P", [(1, 1), (1, 1)])) == ["S and P are on the same spot."]
+  expect single_block_problems(placed("S-P P-S", [(0, 0), (1, 1)]))
+    == ["V1 and V2 join the same two junctions."]
+  expect single_block_problems(placed("S-P", [(1, 1), (1, 1)])) == ["S and P are on the same spot."]
 }
 
 test "pipes may cross, but not at a valve or a bend" {
-  expect is_ready(Design {
-    title: "Sketch",
-    system: placed("S-P T-X", [(0, 1), (3, 1), (1, 0), (1, 3)]),
-  })
-
-  expect not is_ready(Design {
-    title: "Sketch",
-    system: placed("S-P T-X", [(0, 1), (2, 1), (1, 0), (1, 3)]),
-  })
-
-  expect not is_ready(Design {
-    title: "Sketch",
-    system: placed("S-P T-X", [(0, 2), (2, 1), (5, 2), (2, 3)]),
-  })
+  expect Readiness.of(placed("S-P T-X", [(0, 1), (3, 1), (1, 0), (1, 3)]), :single_block, Plan {})
+    == :ready
+  expect not single_block_problems(placed("S-P T-X", [(0, 1), (2, 1), (1, 0), (1, 3)])).is_empty()
+  expect not single_block_problems(placed("S-P T-X", [(0, 2), (2, 1), (5, 2), (2, 3)])).is_empty()
 }
 
 // Walks a pipe one spot at a time, across and then up or down. It shares no code with courses.stet.
@@ -171,6 +172,6 @@ test "on a small grid, two separate pipes are accepted just when they only meet 
 test "a valve has to join two junctions that exist" {
   var loose = sketch("S-P P-A")
   loose.junctions.truncate(2)
-  expect problems(loose) == ["V2 has lost a junction. Remove it."]
-  expect problems(sketch("S-P P-P")) == ["V2 joins a junction to itself."]
+  expect single_block_problems(loose) == ["V2 has lost a junction. Remove it."]
+  expect single_block_problems(sketch("S-P P-P")) == ["V2 joins a junction to itself."]
 }

@@ -1,85 +1,87 @@
-// What has to be put right before trainees can be set a system. A draft may have any of these.
+// Whether trainees can be set an exercise, and if not, what has to be put right. Only a draft may
+// be saved when it isn't ready.
 import ./courses { Point, course_of }
 import ./labels { key_of, visible }
-import ./marking { live_junctions, outcome, single_block_outcome }
+import ./marking { Outcome, live_junctions, outcome, single_block_outcome }
 import ./plans { Plan }
 import ./supply { tightest_plan }
-import ./system { Design, Junction, Standard, System, Valve }
+import ./system { Junction, Standard, System, Valve }
 
-pub fn is_ready(design: Design) -> Bool {
-  spec system = design.system
-  claim if result {
-    outcome(system, design.standard, solution(design)) == :passed
+pub type Readiness =
+  | ready
+  | answer_fails(result: Outcome)     // That's all that's wrong, so plans can still be tried.
+  | unfinished(problems: List<Text>)  // The system is at fault, whatever the answer is.
+
+// It takes a design's pieces, since what's in the editor may not yet fit in a Design.
+pub fn Readiness.of(system: System, standard: Standard, answer: Plan) -> Readiness {
+  claim if result == :ready {
+    outcome(system, standard, solution(system, standard, answer)) == :passed
   }
 
-  claim if result {
-    if outcome(system, design.standard, Plan {}) returns idle { idle != :passed }
+  claim if result == :ready {
+    if outcome(system, standard, Plan {}) returns idle { idle != :passed }
   }
 
-  claim if result and design.standard == :single_block {
+  claim if result == :ready and standard == :single_block {
     outcome(system, :single_block, Plan {}) == :unsafe
   }
 
-  claim if result { has_sound_vents(system, design.standard) }
+  claim if result is not :unfinished(_) { has_sound_piping(system, standard) }
+  claim result.problems().is_empty() == (result == :ready)
   claim terminates
   claim never panics
 
-  if not problems(design.system, design.standard, design.answer).is_empty() { return false }
-  prove design.standard == :double_block or system.ids_of(:vent).is_empty()
+  problems = piping_problems(system, standard) + naming_problems(system) + drawing_problems(system)
+  if not problems.is_empty() { return :unfinished(problems) }
+  prove standard == :double_block or system.ids_of(:vent).is_empty()
   proof marking.a_pass_opens_a_bleed(system, Plan {})
-  true
+  if standard == :single_block { return :ready }
+  match outcome(system, standard, answer) {
+    :passed => :ready
+    failure => :answer_fails(failure)
+  }
+}
+
+// Returns a sentence for each thing that has to be put right.
+pub fn Readiness.problems(self) -> List<Text> {
+  match self {
+    :ready => []
+    :answer_fails(failure) => ["The answer has to pass, but its result is “{failure.label}”."]
+    :unfinished(problems) => problems
+  }
 }
 
 // A plan that passes, if the exercise is ready.
-pub fn solution(design: Design) -> Plan {
-  match design.standard {
-    :single_block => Plan { closed: tightest_plan(design.system) }
-    :double_block => design.answer
+pub fn solution(system: System, standard: Standard, answer: Plan) -> Plan {
+  match standard {
+    :single_block => Plan { closed: tightest_plan(system) }
+    :double_block => answer
   }
 }
 
-// Returns a sentence for each problem.
-pub fn problems(
-  system: System,
-  standard: Standard = :single_block,
-  answer: Plan = Plan {},
-) -> List<Text> {
-  claim if result.is_empty() {
-    has_sound_vents(system, standard) and not system.ids_of(:pump).is_empty()
-  }
+// ## The piping
 
-  claim if result.is_empty() and standard == :double_block {
-    outcome(system, standard, answer) == :passed
-  }
+// Each check means little until the one before it has passed.
+fn piping_problems(system: System, standard: Standard) -> List<Text> {
+  claim if result.is_empty() { has_sound_piping(system, standard) }
 
-  claim if result.is_empty() and standard == :single_block {
-    single_block_outcome(system, tightest_plan(system)) == :passed
-      and single_block_outcome(system, []) == :unsafe
-  }
-
-  found = system_problems(system, standard)
-  if standard == :single_block or not found.is_empty() { return found }
-  match outcome(system, standard, answer) {
-    :passed => []
-    failure => ["The answer has to pass, but its result is “{failure.label}”."]
+  of_parts = missing_parts(system) + vent_problems(system, standard)
+  if not of_parts.is_empty() { return of_parts }
+  unconnected = unconnected_parts(system)
+  if not unconnected.is_empty() { return unconnected }
+  match standard {
+    :single_block => why_no_plan_passes(system)
+    :double_block => []  // It's for the answer to show that a plan can pass.
   }
 }
 
-// The same, whatever the answer is.
-pub fn system_problems(system: System, standard: Standard) -> List<Text> {
-  claim if result.is_empty() {
-    has_sound_vents(system, standard) and not system.ids_of(:pump).is_empty()
-  }
-
-  claim if result.is_empty() { single_block_outcome(system, []) == :unsafe }
-  claim if result.is_empty() and standard == :single_block {
-    single_block_outcome(system, tightest_plan(system)) == :passed
-  }
-
-  // Whether it can be solved means little until the parts are in place.
-  missing = missing_parts(system) + vent_problems(system, standard)
-  of_job = if missing.is_empty() { job_problems(system, standard) } else { missing }
-  of_job + naming_problems(system) + drawing_problems(system)
+spec fn has_sound_piping(system: System, standard: Standard) -> Bool {
+  has_sound_vents(system, standard)
+    and not system.ids_of(:pump).is_empty()
+    and single_block_outcome(system, []) == :unsafe
+    and if standard == :single_block {
+      single_block_outcome(system, tightest_plan(system)) == :passed
+    }
 }
 
 pub fn missing_parts(system: System) -> List<Text> {
@@ -116,17 +118,19 @@ spec fn has_sound_vents(system: System, standard: Standard) -> Bool {
   }) and every it in system.valves { not (system.is_bleed(it) and it.is_stuck_open) }
 }
 
-fn job_problems(system: System, standard: Standard) -> List<Text> {
+fn unconnected_parts(system: System) -> List<Text> {
   claim result.is_empty()
-    == ((standard == :double_block
-        or single_block_outcome(system, tightest_plan(system)) == :passed)
-      and every it in system.junctions { marking.is_supplied(system, [], it.id) })
+    == (every it in system.junctions { marking.is_supplied(system, [], it.id) })
 
   // With no valve shut, the bleeds are open too.
   live = live_junctions(system, [])
   apart = system.junctions.filter(it => not live.has(it.id))
-  if not apart.is_empty() { return ["Join {names_of(apart)} to a pressure source."] }
-  if standard == :double_block { return [] }  // It's for the answer to show that a plan can pass.
+  if apart.is_empty() { [] } else { ["Join {names_of(apart)} to a pressure source."] }
+}
+
+// This is for single block, where the tightest plan passes if any does.
+fn why_no_plan_passes(system: System) -> List<Text> {
+  claim result.is_empty() == (single_block_outcome(system, tightest_plan(system)) == :passed)
 
   best = tightest_plan(system)
   match single_block_outcome(system, best) {
@@ -140,6 +144,8 @@ fn job_problems(system: System, standard: Standard) -> List<Text> {
 }
 
 fn names_of(junctions: [Junction]) -> Text { junctions.map(it => it.name).join(", ") }
+
+// ## Names and tags
 
 fn naming_problems(system: System) -> List<Text> {
   label_problems(system.junctions.map(it => it.name), "junction", "name")
@@ -159,6 +165,8 @@ fn label_problems(labels: [Text], part: Str, word: Str) -> List<Text> {
 
   found.keys()
 }
+
+// ## The drawing
 
 // A drawing that misleads would make the exercise unfair.
 fn drawing_problems(system: System) -> List<Text> {
