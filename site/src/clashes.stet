@@ -1,5 +1,7 @@
 // The things that two instructors have both changed in different ways, and so have to be chosen
 // between.
+part clashes_proofs
+
 import ../../share/plans { Plan }
 import ../../share/system { Junction, System, Valve }
 import ./merging { Content, ends, junction_ids, merged, valve_ids }
@@ -46,14 +48,6 @@ fn is_clash(
     and is_at_odds(together, theirs, detail)
 }
 
-spec fn is_listed(theirs: System, mine: System, detail: Detail) -> Bool {
-  match detail {
-    :junction(id, _) => theirs.junction(id) is not none or mine.junction(id) is not none
-    :valve(id, _) => theirs.valve(id) is not none or mine.valve(id) is not none
-    else => true
-  }
-}
-
 fn details(theirs: System, mine: System) -> List<Detail> {
   claim every detail: Detail {
     if is_listed(theirs, mine, detail) { result.has(detail) }
@@ -89,53 +83,60 @@ fn details(theirs: System, mine: System) -> List<Detail> {
   found
 }
 
-// Joining a valve to a junction counts as a change to its presence, which the valve relies on. A
-// valve that has only dropped out of the answer doesn't count as a change to that.
+// Any change to a part counts as one to its presence, since removing the part would undo it. So
+// does joining a valve to a junction, which the valve relies on.
 fn is_changed(base: Content, later: Content, detail: Detail) -> Bool {
+  (before, after) = (base.system, later.system)
   match detail {
-    :title => base.title != later.title
-    :brief => base.brief != later.brief
-    :standard => base.standard != later.standard
-    :junction(id, of) => {
-      (before, after) = (base.system.junction(id), later.system.junction(id))
-      match of {
-        :presence => before != after
-          or later.system.valves.any(
-            it => it.other_end(id) is not none and base.system.valve(it.id) is none
-          )
-        :name => before?.name != after?.name
-        :kind => before?.kind != after?.kind
-        :spot => before?.spot != after?.spot
-      }
-    }
-    :valve(id, of) => {
-      (before, after) = (base.system.valve(id), later.system.valve(id))
-      match of {
-        :presence => before != after
-        :tag => before?.tag != after?.tag
-        :bend => before?.from != after?.from or before?.to != after?.to
-        :sticking => before?.is_stuck_open != after?.is_stuck_open
-      }
-    }
-    :closed => base.answer.within(later.system).closed != later.answer.closed
-    :bleeds => base.answer.within(later.system).bleeds != later.answer.bleeds
+    :junction(id, :presence) => before.junction(id) != after.junction(id)
+      or after.valves.any(it => it.other_end(id) is not none and before.valve(it.id) is none)
+    :valve(id, :presence) => before.valve(id) != after.valve(id)
+    else => differs(later, base, detail)
   }
 }
 
 // Whether there's anything to choose between. If only one of us has a part, that's all there is.
 pub fn is_at_odds(mine: Content, theirs: Content, detail: Detail) -> Bool {
-  (is_presence, i_lack_it, they_lack_it) = match detail {
-    :junction(id, of) =>
-      (of == :presence, mine.system.junction(id) is none, theirs.system.junction(id) is none)
-    :valve(id, of) =>
-      (of == :presence, mine.system.valve(id) is none, theirs.system.valve(id) is none)
-    else => (false, false, false)
-  }
+  applies_to(mine.system, detail)
+    and applies_to(theirs.system, detail)
+    and differs(mine, theirs, detail)
+}
 
-  if i_lack_it != they_lack_it {
-    is_presence
-  } else {
-    not is_presence and is_changed(theirs, mine, detail)
+// A part that isn't there has no name, tag or anything else to compare.
+fn applies_to(system: System, detail: Detail) -> Bool {
+  match detail {
+    :junction(id, of) => of == :presence or system.junction(id) is not none
+    :valve(id, of) => of == :presence or system.valve(id) is not none
+    else => true
+  }
+}
+
+// A valve that the other's answer has, but that `one` can't work, doesn't count as a difference.
+fn differs(one: Content, other: Content, detail: Detail) -> Bool {
+  match detail {
+    :title => one.title != other.title
+    :brief => one.brief != other.brief
+    :standard => one.standard != other.standard
+    :junction(id, of) => {
+      (a, b) = (one.system.junction(id), other.system.junction(id))
+      match of {
+        :presence => (a is none) != (b is none)
+        :name => a?.name != b?.name
+        :kind => a?.kind != b?.kind
+        :spot => a?.spot != b?.spot
+      }
+    }
+    :valve(id, of) => {
+      (a, b) = (one.system.valve(id), other.system.valve(id))
+      match of {
+        :presence => (a is none) != (b is none)
+        :tag => a?.tag != b?.tag
+        :bend => a?.from != b?.from or a?.to != b?.to
+        :sticking => a?.is_stuck_open != b?.is_stuck_open
+      }
+    }
+    :closed => one.answer.closed != other.answer.within(one.system).closed
+    :bleeds => one.answer.bleeds != other.answer.within(one.system).bleeds
   }
 }
 
@@ -188,74 +189,4 @@ fn their_valve(mine: Valve?, theirs: Valve?, of: OfValve) -> Valve? {
     :bend => Valve { ..my, from: their.from, to: their.to }
     :sticking => Valve { ..my, is_stuck_open: their.is_stuck_open }
   }
-}
-
-// Where nothing clashes, the merge has all that they changed, apart from the answer.
-pub proof fn unasked_changes_stand(
-  base: Content,
-  mine: Content,
-  theirs: Content,
-  together: Content,
-) {
-  require together == merged(base, mine, theirs)
-  require clashes(base, mine, theirs, together).is_empty()
-  claim has_their_changes(base, theirs, together)
-
-  prove every id: Int {
-    junction_stands(
-      base.system.junction(id),
-      theirs.system.junction(id),
-      together.system.junction(id),
-    )
-  } by {
-    prove not is_clash(base, mine, theirs, together, :junction(id, :presence))
-    prove not is_clash(base, mine, theirs, together, :junction(id, :name))
-    prove not is_clash(base, mine, theirs, together, :junction(id, :kind))
-    prove not is_clash(base, mine, theirs, together, :junction(id, :spot))
-  }
-
-  prove every id: Int {
-    valve_stands(base.system.valve(id), theirs.system.valve(id), together.system.valve(id))
-  } by {
-    prove not is_clash(base, mine, theirs, together, :valve(id, :presence))
-    prove not is_clash(base, mine, theirs, together, :valve(id, :tag))
-    prove not is_clash(base, mine, theirs, together, :valve(id, :bend))
-    prove not is_clash(base, mine, theirs, together, :valve(id, :sticking))
-  }
-
-  prove not is_clash(base, mine, theirs, together, :title)
-  prove not is_clash(base, mine, theirs, together, :brief)
-  prove not is_clash(base, mine, theirs, together, :standard)
-}
-
-pub spec fn has_their_changes(base: Content, theirs: Content, together: Content) -> Bool {
-  stands(base.title, theirs.title, together.title)
-    and stands(base.brief, theirs.brief, together.brief)
-    and stands(base.standard, theirs.standard, together.standard)
-    and (every id: Int {
-      junction_stands(
-        base.system.junction(id),
-        theirs.system.junction(id),
-        together.system.junction(id),
-      )
-    })
-    and every id: Int {
-      valve_stands(base.system.valve(id), theirs.system.valve(id), together.system.valve(id))
-    }
-}
-
-spec fn junction_stands(base: Junction?, theirs: Junction?, together: Junction?) -> Bool {
-  stands(base?.name, theirs?.name, together?.name)
-    and stands(base?.kind, theirs?.kind, together?.kind)
-    and stands(base?.spot, theirs?.spot, together?.spot)
-}
-
-spec fn valve_stands(base: Valve?, theirs: Valve?, together: Valve?) -> Bool {
-  stands(base?.tag, theirs?.tag, together?.tag)
-    and stands(ends(base), ends(theirs), ends(together))
-    and stands(base?.is_stuck_open, theirs?.is_stuck_open, together?.is_stuck_open)
-}
-
-spec fn stands<T: Equal>(base: T, theirs: T, together: T) -> Bool {
-  theirs == base or together == theirs
 }
