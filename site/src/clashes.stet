@@ -4,7 +4,8 @@ part clashes_proofs
 
 import ../../share/plans { Plan }
 import ../../share/system { Junction, System, Valve }
-import ./merging { Content, ends, junction_ids, merged, valve_ids }
+import ./merging { ends, junction_ids, merged, valve_ids }
+import ./rough_design { RoughDesign }
 
 // One thing that's kept or given up by itself.
 pub type Detail =
@@ -21,7 +22,12 @@ pub type OfJunction = presence | name | kind | spot
 pub type OfValve = presence | tag | bend | sticking
 
 // `together` is the merge of the other three.
-pub fn clashes(base: Content, mine: Content, theirs: Content, together: Content) -> List<Detail> {
+pub fn clashes(
+  base: RoughDesign,
+  mine: RoughDesign,
+  theirs: RoughDesign,
+  together: RoughDesign,
+) -> List<Detail> {
   claim every detail: Detail {
     if result.has(detail) { is_at_odds(together, theirs, detail) }
   }
@@ -37,10 +43,10 @@ pub fn clashes(base: Content, mine: Content, theirs: Content, together: Content)
 }
 
 fn is_clash(
-  base: Content,
-  mine: Content,
-  theirs: Content,
-  together: Content,
+  base: RoughDesign,
+  mine: RoughDesign,
+  theirs: RoughDesign,
+  together: RoughDesign,
   detail: Detail,
 ) -> Bool {
   is_changed(base, mine, detail)
@@ -85,7 +91,7 @@ fn details(theirs: System, mine: System) -> List<Detail> {
 
 // Any change to a part counts as one to its presence, since removing the part would undo it. So
 // does joining a valve to a junction, which the valve relies on.
-fn is_changed(base: Content, later: Content, detail: Detail) -> Bool {
+fn is_changed(base: RoughDesign, later: RoughDesign, detail: Detail) -> Bool {
   (before, after) = (base.system, later.system)
   match detail {
     :junction(id, :presence) => before.junction(id) != after.junction(id)
@@ -96,7 +102,7 @@ fn is_changed(base: Content, later: Content, detail: Detail) -> Bool {
 }
 
 // Whether there's anything to choose between. If only one of us has a part, that's all there is.
-pub fn is_at_odds(mine: Content, theirs: Content, detail: Detail) -> Bool {
+pub fn is_at_odds(mine: RoughDesign, theirs: RoughDesign, detail: Detail) -> Bool {
   applies_to(mine.system, detail)
     and applies_to(theirs.system, detail)
     and differs(mine, theirs, detail)
@@ -112,7 +118,7 @@ fn applies_to(system: System, detail: Detail) -> Bool {
 }
 
 // A valve that the other's answer has, but that `one` can't work, doesn't count as a difference.
-fn differs(one: Content, other: Content, detail: Detail) -> Bool {
+fn differs(one: RoughDesign, other: RoughDesign, detail: Detail) -> Bool {
   match detail {
     :title => one.title != other.title
     :brief => one.brief != other.brief
@@ -140,35 +146,35 @@ fn differs(one: Content, other: Content, detail: Detail) -> Bool {
   }
 }
 
-// Returns my content, with this one thing as they have it.
-pub fn with_theirs(mine: Content, theirs: Content, detail: Detail) -> Content {
-  var content = copy mine
+// Returns my design, with this one thing as they have it.
+pub fn with_theirs(mine: RoughDesign, theirs: RoughDesign, detail: Detail) -> RoughDesign {
+  var design = copy mine
   (my, their) = (mine.system, theirs.system)
   match detail {
-    :title => content.title = theirs.title
-    :brief => content.brief = theirs.brief
-    :standard => content.standard = theirs.standard
-    :junction(changed, of) => content.system.junctions = junction_ids(their, my).filter_map(id => {
+    :title => design.title = theirs.title
+    :brief => design.brief = theirs.brief
+    :standard => design.standard = theirs.standard
+    :junction(changed, of) => design.system.junctions = junction_ids(their, my).filter_map(id => {
       if id == changed {
         their_junction(my.junction(id), their.junction(id), of)
       } else {
         my.junction(id)
       }
     })
-    :valve(changed, of) => content.system.valves = valve_ids(their, my).filter_map(id => {
+    :valve(changed, of) => design.system.valves = valve_ids(their, my).filter_map(id => {
       if id == changed { their_valve(my.valve(id), their.valve(id), of) } else { my.valve(id) }
     })
-    :closed => content.answer.closed = theirs.answer.closed
-    :bleeds => content.answer.bleeds = theirs.answer.bleeds
+    :closed => design.answer.closed = theirs.answer.closed
+    :bleeds => design.answer.bleeds = theirs.answer.bleeds
   }
 
   // If the change that I'm giving up had dropped a valve from their answer, it goes back in.
-  content.answer = Plan {
-    closed: content.answer.closed + theirs.answer.closed.filter(id => not my.can_close(id)),
-    bleeds: content.answer.bleeds + theirs.answer.bleeds.filter(id => not my.can_open(id)),
-  }.within(content.system)
+  design.answer = Plan {
+    closed: design.answer.closed + theirs.answer.closed.filter(id => not my.can_close(id)),
+    bleeds: design.answer.bleeds + theirs.answer.bleeds.filter(id => not my.can_open(id)),
+  }.within(design.system)
 
-  content
+  design
 }
 
 fn their_junction(mine: Junction?, theirs: Junction?, of: OfJunction) -> Junction? {

@@ -11,10 +11,10 @@ spec fn is_listed(theirs: System, mine: System, detail: Detail) -> Bool {
 
 // Where nothing clashes, the merge has all that they changed, apart from the answer.
 pub proof fn unasked_changes_stand(
-  base: Content,
-  mine: Content,
-  theirs: Content,
-  together: Content,
+  base: RoughDesign,
+  mine: RoughDesign,
+  theirs: RoughDesign,
+  together: RoughDesign,
 ) {
   require together == merged(base, mine, theirs)
   require clashes(base, mine, theirs, together).is_empty()
@@ -47,7 +47,11 @@ pub proof fn unasked_changes_stand(
   prove not is_clash(base, mine, theirs, together, :standard)
 }
 
-pub spec fn has_their_changes(base: Content, theirs: Content, together: Content) -> Bool {
+pub spec fn has_their_changes(
+  base: RoughDesign,
+  theirs: RoughDesign,
+  together: RoughDesign,
+) -> Bool {
   stands(base.title, theirs.title, together.title)
     and stands(base.brief, theirs.brief, together.brief)
     and stands(base.standard, theirs.standard, together.standard)

@@ -3,13 +3,13 @@ import drafts
 import editing { Draft }
 import form_state
 import ../../share/system { Design }
-import ./merging { Content }
-import ./unsaved { Unsaved }
+import ./rough_design { RoughDesign }
+import ./unsaved { UnsavedWork }
 
 pub fn has_earlier_work() -> Bool { drafts.exists("design") }
 
 // The form has no fields, and is only there for Autosave to put the draft back in.
-pub view EarlierWork(id: Text, saved: Design, on.found: Unsaved) {
+pub view EarlierWork(id: Text, saved: Design, on.found: UnsavedWork) {
   // allow(unchecked-edit): This form saves nothing.
   var draft = Draft.of(saved)
 
@@ -17,7 +17,7 @@ pub view EarlierWork(id: Text, saved: Design, on.found: Unsaved) {
     run while form_state.is_dirty("earlier-work")
 
     system = @draft.system.value() else panic("any merge of two systems is a system")
-    found = Content {
+    found = RoughDesign {
       title: @draft.title.text(),
       brief: @draft.brief.text(),
       standard: @draft.standard.value() else panic("one is always chosen"),
@@ -25,7 +25,7 @@ pub view EarlierWork(id: Text, saved: Design, on.found: Unsaved) {
       answer: (@draft.answer.value() else panic("any ids fit")).within(system),
     }
 
-    on.found(Unsaved.with_unknown_base(saved, found))
+    on.found(UnsavedWork.with_unknown_base(saved, found))
     for it in drafts.all {
       if it.place == "/exercises/{id}/edit#design" and it.status == :restored { drafts.discard(it) }
     }

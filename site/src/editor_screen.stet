@@ -11,9 +11,9 @@ import ../../src/exercises { Exercise }
 import ./builder { Builder }
 import ./earlier_work { EarlierWork, has_earlier_work }
 import ./layout { BackLink, Field, Shell }
-import ./merging { Content }
+import ./rough_design { RoughDesign }
 import ./titles { numbered }
-import ./unsaved { Unsaved }
+import ./unsaved { UnsavedWork }
 import ./wording { in_words }
 
 view EditorScreen(id: Text) at "/exercises/{id}/edit" in Shell {
@@ -28,7 +28,7 @@ view EditorScreen(id: Text) at "/exercises/{id}/edit" in Shell {
   // The work is one text, and blank while there's none. Autosave would refuse to put back a draft
   // of the design if one of its rows had gone, and would keep only what had changed.
   var draft = Draft<Text>.blank()
-  live stored = json.try_decode<Unsaved>(@draft.text())
+  live stored = json.try_decode<UnsavedWork>(@draft.text())
   live work = resumed(@stored, @latest)
   var is_copied = false  // If so, it's about to give way to the new draft's screen.
 
@@ -53,13 +53,13 @@ view EditorScreen(id: Text) at "/exercises/{id}/edit" in Shell {
     )
   }
 
-  fn keep(next: Unsaved) {
+  fn keep(next: UnsavedWork) {
     @draft.set(if next.is_empty() { "" } else { json.encode(next) })
   }
 
-  fn change(mine: Content) { keep(current().changed_to(mine)) }
+  fn change(mine: RoughDesign) { keep(current().changed_to(mine)) }
 
-  fn current() -> Unsaved {
+  fn current() -> UnsavedWork {
     @work else panic("its controls are only drawn while there's work")
   }
 
@@ -69,7 +69,7 @@ view EditorScreen(id: Text) at "/exercises/{id}/edit" in Shell {
   }
 
   // Returns what's still unsaved, since the drawing can be changed while this waits.
-  fn save(title: Title, brief: Brief, _draft: Text) -> Unsaved {
+  fn save(title: Title, brief: Brief, _draft: Text) -> UnsavedWork {
     sent = current()
     design = design_of(title, brief, sent.mine)
     if sent.has_news or not sent.questions.is_empty() { stop_for_news() }
@@ -78,11 +78,15 @@ view EditorScreen(id: Text) at "/exercises/{id}/edit" in Shell {
       fail e
     }
 
-    if current().base == design { Unsaved.of(design).changed_to(current().mine) } else { current() }
+    if current().base == design {
+      UnsavedWork.of(design).changed_to(current().mine)
+    } else {
+      current()
+    }
   }
 
   fn stop_for_news() {
-    keep(Unsaved { ..current(), has_news: false })
+    keep(UnsavedWork { ..current(), has_news: false })
     advice = if current().questions.is_empty() { "check it" } else { "choose what to keep," }
     fail calls.invalid(
       "That wasn't saved, because this has changed since you opened it. Please {advice} and try again."
@@ -153,12 +157,12 @@ view EditorScreen(id: Text) at "/exercises/{id}/edit" in Shell {
           name="title"
           form-value={mine.title}
           value={mine.title}
-          on.input={change(Content { ..mine, title: value })}
+          on.input={change(RoughDesign { ..mine, title: value })}
           required
         />
         <label>
           "Standard"
-          <select value={mine.standard} on.change={change(Content { ..mine, standard: value })}>
+          <select value={mine.standard} on.change={change(RoughDesign { ..mine, standard: value })}>
             for standard in Standard.all { <option value={standard.name}>{standard.label}</option> }
           </select>
         </label>
@@ -169,7 +173,7 @@ view EditorScreen(id: Text) at "/exercises/{id}/edit" in Shell {
               name="brief"
               form-value={mine.brief}
               value={mine.brief}
-              on.input={change(Content { ..mine, brief: value })}
+              on.input={change(RoughDesign { ..mine, brief: value })}
               placeholder="What's the job, and what else is going on?"
             ></textarea>
           </label>
@@ -194,19 +198,19 @@ view EditorScreen(id: Text) at "/exercises/{id}/edit" in Shell {
         system={work.mine.system}
         standard={work.mine.standard}
         answer={work.mine.answer}
-        on.change={change(Content { ..work.mine, system: value.system, answer: value.answer })}
+        on.change={change(RoughDesign { ..work.mine, system: value.system, answer: value.answer })}
       />
     }
   </main>
 }
 
 // Returns none if there's neither an exercise nor any work on it.
-fn resumed(stored: Unsaved?, latest: Exercise?) -> Unsaved? {
+fn resumed(stored: UnsavedWork?, latest: Exercise?) -> UnsavedWork? {
   saved = latest?.design else return stored
-  stored?.on_top_of(saved) else Unsaved.of(saved)
+  stored?.on_top_of(saved) else UnsavedWork.of(saved)
 }
 
-fn design_of(title: Title, brief: Brief, mine: Content) -> Design {
+fn design_of(title: Title, brief: Brief, mine: RoughDesign) -> Design {
   if mine.system.junctions.size > max_junctions {
     fail calls.invalid("A system can have up to {max_junctions} junctions.")
   }
@@ -218,7 +222,7 @@ fn design_of(title: Title, brief: Brief, mine: Content) -> Design {
   Design { title, brief, system: mine.system, standard: mine.standard, answer: mine.answer }
 }
 
-view Questions(work: Unsaved, on.change: Unsaved) {
+view Questions(work: UnsavedWork, on.change: UnsavedWork) {
   for question in work.questions key question.detail {
     <p class="alert warning row question">
       <span>{question.text}</span>
@@ -235,7 +239,9 @@ view Questions(work: Unsaved, on.change: Unsaved) {
       <span>
         "With your changes and someone else's together, {in_words(work.dropped)} can't be in the answer."
       </span>
-      <button class="small" on.click={on.change(Unsaved { ..work, dropped: [] })}>"Dismiss"</button>
+      <button class="small" on.click={on.change(UnsavedWork { ..work, dropped: [] })}>
+        "Dismiss"
+      </button>
     </p>
   }
 }

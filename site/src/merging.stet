@@ -3,18 +3,11 @@
 part merging_proofs
 
 import ../../share/plans { Plan }
-import ../../share/system { Design, Junction, Standard, System, Valve }
-
-// All that the editor shows. Unlike a Design, it may have a blank title, or too many parts.
-pub data Content { title: Text, brief: Text, standard: Standard, system: System, answer: Plan }
-
-pub fn Content.of(design: Design) -> Content {
-  Design { title, brief, standard, system, answer } = design
-  Content { title, brief, standard, system, answer }
-}
+import ../../share/system { Junction, System, Valve }
+import ./rough_design { RoughDesign }
 
 // Each thing is mine if I've changed it, and otherwise theirs.
-pub fn merged(base: Content, mine: Content, theirs: Content) -> Content {
+pub fn merged(base: RoughDesign, mine: RoughDesign, theirs: RoughDesign) -> RoughDesign {
   claim loses_nothing(base.title, mine.title, theirs.title, result.title)
   claim loses_nothing(base.brief, mine.brief, theirs.brief, result.brief)
   claim loses_nothing(base.standard, mine.standard, theirs.standard, result.standard)
@@ -43,7 +36,7 @@ pub fn merged(base: Content, mine: Content, theirs: Content) -> Content {
 
   system = merged_system(base.system, mine.system, theirs.system)
   unchosen = base.answer.within(mine.system)
-  Content {
+  RoughDesign {
     title: pick(base.title, mine.title, theirs.title),
     brief: pick(base.brief, mine.brief, theirs.brief),
     standard: pick(base.standard, mine.standard, theirs.standard),

@@ -5,28 +5,31 @@ import ../../share/system { Design, System }
 import ./clashes {
   Detail, clashes, has_their_changes, is_at_odds, unasked_changes_stand, with_theirs,
 }
-import ./merging { Content, merged }
+import ./merging { merged }
+import ./rough_design { RoughDesign }
 import ./wording { in_words }
 
 // Until it's answered, the editor shows that detail as its own instructor had it.
 pub data Question { detail: Detail, text: Text }
 
 // Browsers keep this from one visit to the next.
-pub data Unsaved {
-  base: Design,  // The saved design that it's on top of.
-  mine: Content,
+pub data UnsavedWork {
+  base: Design,       // The saved design that it's on top of.
+  mine: RoughDesign,  // What the editor shows.
   questions: List<Question> = [],
   dropped: List<Text> = [],  // The tags of newly ticked valves that couldn't stay in the answer.
   has_news: Bool = false,    // Whether a colleague's change has come in, and not been pointed out.
 }
 
-pub Unsaved is Json { is_saved = true }
+pub UnsavedWork is Json { is_saved = true }
 
-pub fn Unsaved.of(saved: Design) -> Unsaved { Unsaved { base: saved, mine: Content.of(saved) } }
+pub fn UnsavedWork.of(saved: Design) -> UnsavedWork {
+  UnsavedWork { base: saved, mine: RoughDesign.of(saved) }
+}
 
 // A part that such work lacks may have been removed in it, or added by a colleague since, so each
 // is asked about.
-pub fn Unsaved.with_unknown_base(saved: Design, mine: Content) -> Unsaved {
+pub fn UnsavedWork.with_unknown_base(saved: Design, mine: RoughDesign) -> UnsavedWork {
   junctions = saved.system.junctions.map(it => Question {
     detail: :junction(it.id, :presence),
     text: "Your unsaved work doesn't have junction {it.name}.",
@@ -37,24 +40,28 @@ pub fn Unsaved.with_unknown_base(saved: Design, mine: Content) -> Unsaved {
     text: "Your unsaved work doesn't have valve {it.tag}.",
   })
 
-  Unsaved { ..Unsaved.of(saved), questions: junctions + valves }.changed_to(mine)
+  UnsavedWork { ..UnsavedWork.of(saved), questions: junctions + valves }.changed_to(mine)
 }
 
-pub fn Unsaved.is_empty(self) -> Bool { @mine == Content.of(@base) and @dropped.is_empty() }
+pub fn UnsavedWork.is_empty(self) -> Bool { @mine == RoughDesign.of(@base) and @dropped.is_empty() }
 
 // Returns the same work on top of a later design.
-pub fn Unsaved.on_top_of(self, saved: Design) -> Unsaved {
+pub fn UnsavedWork.on_top_of(self, saved: Design) -> UnsavedWork {
   claim result.base == saved
   claim result.mine
-    == if saved == @base { @mine } else { merged(Content.of(@base), @mine, Content.of(saved)) }
+    == if saved == @base {
+      @mine
+    } else {
+      merged(RoughDesign.of(@base), @mine, RoughDesign.of(saved))
+    }
 
   // Nothing that they've saved gives way to my work without a question.
   claim if result.questions.is_empty() {
-    has_their_changes(Content.of(@base), Content.of(saved), result.mine)
+    has_their_changes(RoughDesign.of(@base), RoughDesign.of(saved), result.mine)
   }
 
   if saved == @base { return self }
-  (base, theirs) = (Content.of(@base), Content.of(saved))
+  (base, theirs) = (RoughDesign.of(@base), RoughDesign.of(saved))
   together = merged(base, @mine, theirs)
   raised = clashes(base, @mine, theirs, together)
   if raised.is_empty() {
@@ -67,35 +74,35 @@ pub fn Unsaved.on_top_of(self, saved: Design) -> Unsaved {
     earlier + raised.map(detail => Question { detail, text: wording(base, @mine, theirs, detail) })
   newly_dropped = [@mine, theirs].flat_map(it => dropped_ticks(base, it, together.system))
   dropped = Set.of(@dropped + newly_dropped).keys()
-  Unsaved { base: saved, mine: together, questions, dropped, has_news: true }
+  UnsavedWork { base: saved, mine: together, questions, dropped, has_news: true }
 }
 
 // A question goes once there's nothing left to choose between.
-pub fn Unsaved.changed_to(self, mine: Content) -> Unsaved {
-  questions = @questions.filter(it => is_at_odds(mine, Content.of(@base), it.detail))
-  Unsaved { ..self, mine, questions }
+pub fn UnsavedWork.changed_to(self, mine: RoughDesign) -> UnsavedWork {
+  questions = @questions.filter(it => is_at_odds(mine, RoughDesign.of(@base), it.detail))
+  UnsavedWork { ..self, mine, questions }
 }
 
-pub fn Unsaved.keeping_mine(self, detail: Detail) -> Unsaved {
-  Unsaved { ..self, questions: @questions.filter(it => it.detail != detail) }
+pub fn UnsavedWork.keeping_mine(self, detail: Detail) -> UnsavedWork {
+  UnsavedWork { ..self, questions: @questions.filter(it => it.detail != detail) }
 }
 
-pub fn Unsaved.using_theirs(self, detail: Detail) -> Unsaved {
-  mine = with_theirs(@mine, Content.of(@base), detail)
+pub fn UnsavedWork.using_theirs(self, detail: Detail) -> UnsavedWork {
+  mine = with_theirs(@mine, RoughDesign.of(@base), detail)
 
   // That may have put a dropped valve back in the answer.
   ticked = mine.system.tags_of(mine.answer.closed + mine.answer.bleeds)
-  Unsaved { ..@changed_to(mine), dropped: @dropped.filter(tag => not ticked.has(tag)) }
+  UnsavedWork { ..@changed_to(mine), dropped: @dropped.filter(tag => not ticked.has(tag)) }
 }
 
-fn dropped_ticks(base: Content, later: Content, system: System) -> List<Text> {
+fn dropped_ticks(base: RoughDesign, later: RoughDesign, system: System) -> List<Text> {
   closed =
     later.answer.closed.filter(id => not (base.answer.closed.has(id) or system.can_close(id)))
   bleeds = later.answer.bleeds.filter(id => not (base.answer.bleeds.has(id) or system.can_open(id)))
   later.system.tags_of(closed + bleeds)
 }
 
-fn wording(base: Content, mine: Content, theirs: Content, detail: Detail) -> Text {
+fn wording(base: RoughDesign, mine: RoughDesign, theirs: RoughDesign, detail: Detail) -> Text {
   (what, to) = match detail {
     :title => ("the title", "“{theirs.title}”")
     :brief => ("the brief", "“{theirs.brief}”")

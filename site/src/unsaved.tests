@@ -32,9 +32,9 @@ fn after(design: Design, steps: [Step]) -> Design {
   next
 }
 
-fn work_after(mine: [Step], theirs: [Step]) -> Unsaved {
-  Unsaved.of(original())
-    .changed_to(Content.of(after(original(), mine)))
+fn work_after(mine: [Step], theirs: [Step]) -> UnsavedWork {
+  UnsavedWork.of(original())
+    .changed_to(RoughDesign.of(after(original(), mine)))
     .on_top_of(after(original(), theirs))
 }
 
@@ -42,7 +42,7 @@ fn id_of(name: Str) -> Int {
   original().system.junctions.first_where(it => it.name == name)?.id else never
 }
 
-fn asked(work: Unsaved) -> List<Text> { work.questions.map(it => it.text) }
+fn asked(work: UnsavedWork) -> List<Text> { work.questions.map(it => it.text) }
 
 test "each clash is put in words" {
   (a, too) = (id_of("A"), ", and you had changed that too.")
@@ -94,7 +94,7 @@ test "changes to different things about one junction, or the same change, need n
   a = id_of("A")
   (rename, move) = (Step.build(:rename(a, "In")), Step.build(:move(a, Spot { column: 9, row: 6 })))
   work = work_after([rename], [move])
-  expect asked(work).is_empty() and work.mine == Content.of(after(original(), [rename, move]))
+  expect asked(work).is_empty() and work.mine == RoughDesign.of(after(original(), [rename, move]))
   expect work_after([rename], [rename]).is_empty()
 }
 
@@ -157,16 +157,16 @@ fn steps_of(drawn: Drawn, new_id: Int) -> List<Step> {
 }
 
 // A plain model: each thing that can be changed by itself, and what it's set to.
-fn settings(content: Content) -> Map<Text, Text> {
+fn settings(design: RoughDesign) -> Map<Text, Text> {
   var found = Map<Text, Text>()
-  (found["title"], found["brief"]) = (content.title, content.brief)
-  for it in content.system.junctions {
+  (found["title"], found["brief"]) = (design.title, design.brief)
+  for it in design.system.junctions {
     found["junction {it.id} name"] = it.name
     found["junction {it.id} kind"] = it.kind.label
     found["junction {it.id} spot"] = "{it.spot.column} {it.spot.row}"
   }
 
-  for it in content.system.valves {
+  for it in design.system.valves {
     found["valve {it.id} tag"] = it.tag
     found["valve {it.id} ends"] = "{it.from} {it.to}"
     found["valve {it.id} stuck"] = "{it.is_stuck_open}"
@@ -175,7 +175,7 @@ fn settings(content: Content) -> Map<Text, Text> {
   found
 }
 
-fn answered(work: Unsaved, keeps_mine: Bool) -> Content {
+fn answered(work: UnsavedWork, keeps_mine: Bool) -> RoughDesign {
   var rest = copy work
   while rest.questions.first()?.detail is some(detail) {
     rest = if keeps_mine { rest.keeping_mine(detail) } else { rest.using_theirs(detail) }
@@ -189,8 +189,8 @@ test "whoever's side is taken, all that they changed is there, and nothing else 
   their_steps: Drawn,
 ) {
   (my, their) = (steps_of(my_steps, 100), steps_of(their_steps, 200))
-  (base, keeps_mine) = (Content.of(original()), each(true, false))
-  (mine, theirs) = (Content.of(after(original(), my)), Content.of(after(original(), their)))
+  (base, keeps_mine) = (RoughDesign.of(original()), each(true, false))
+  (mine, theirs) = (RoughDesign.of(after(original(), my)), RoughDesign.of(after(original(), their)))
   work = work_after(my, their)
   ending = answered(work, keeps_mine)
   (winner, loser) = if keeps_mine { (mine, theirs) } else { (theirs, mine) }
@@ -211,5 +211,5 @@ test "whoever's side is taken, all that they changed is there, and nothing else 
   }
 
   expect ending.answer == ending.answer.within(ending.system)
-  expect json.try_decode<Unsaved>(json.encode(work)) == work
+  expect json.try_decode<UnsavedWork>(json.encode(work)) == work
 }
