@@ -1,7 +1,6 @@
 // Builds a system and its answer: the tools, the grid, the selected part's fields, and what's still
 // wrong.
 import icons { Icon }
-import extra/undo
 import widgets/shortcuts
 import ../../share/courses { course_of }
 import ../../share/plans { Plan }
@@ -15,6 +14,8 @@ import ./findings { Findings }
 import ./inspector { Inspector }
 import ./readiness_notes { ReadinessNote }
 import ./report { Verdict }
+import ./rough_design { RoughDesign }
+import ./undo_history { undo_history }
 
 type Command = undo | redo | remove | deselect
 
@@ -25,36 +26,39 @@ const commands: List<shortcuts.Command<Command>> = [
   shortcuts.Command { id: Command.deselect, label: "Put the tool down", keys: "escape" },
 ]
 
-// These are undone together, since a change to the system can drop a valve from the answer.
-pub data Work { system: System, answer: Plan }
+// `revision` is that of the saved exercise.
+pub view Builder(design: RoughDesign, revision: Int, on.change: RoughDesign) {
+  live history = undo_history(design, revision)
 
-pub view Builder(system: System, standard: Standard, answer: Plan, on.change: Work) {
+  // A colleague's save puts the tool down, and leaves nothing selected.
+  <Workbench
+    key={revision}
+    system={design.system}
+    standard={design.standard}
+    answer={design.answer}
+    history={@history}
+    on.change={on.change(value)}
+  />
+}
+
+view Workbench(
+  system: System,
+  standard: Standard,
+  answer: Plan,
+  history: undo_history,
+  on.change: RoughDesign,
+) {
   var tool: Tool = if system.junctions.is_empty() { :place(:source) } else { :select }
   var selected: Part? = none
-  var history = undo.History<Work>.new()
-  var last_made: Work? = none
-  var last_typed_in: Part? = none
   var listener = shortcuts.Listener()
-  live work = Work { system, answer: answer.within(system) }
   live has_answer = standard == :double_block
   live is_answering = @has_answer and @tool == :answer
 
   // The answer's result means nothing until there's a source and a pump.
   live found = if @has_answer and missing_parts(system).is_empty() {
-    some(Findings.of(system, standard, @work.answer))
+    some(Findings.of(system, standard, answer))
   } else {
     none
-  }
-
-  // A step in the history is the whole of the work, so it would also take back any change that
-  // wasn't made here, such as a colleague's.
-  task forget_history {
-    restart on @work
-
-    if @work != @last_made {
-      @history.clear()
-      @last_typed_in = none
-    }
   }
 
   task put_answer_down {
@@ -65,31 +69,20 @@ pub view Builder(system: System, standard: Standard, answer: Plan, on.change: Wo
 
   fn make(change: Change) {
     next = building.changed(system, change)
-    go_to(Work { answer: @work.answer.within(next), system: next }, typing_target(change))
+    show(history.step_to(next, answer.within(next), typing_target(change)))
   }
 
-  fn set_answer(next: Plan) { go_to(Work { system, answer: next.within(system) }, none) }
+  fn set_answer(next: Plan) { show(history.step_to(system, next.within(system), none)) }
 
-  fn go_to(next: Work, typed_in: Part?) {
-    if next == @work { return }
-
-    // All the letters of a name are undone together.
-    if typed_in is none or typed_in != @last_typed_in { @history.record(@work) }
-    @last_typed_in = typed_in
-    show(next)
-  }
-
-  fn show(next: Work) {
-    @last_made = next
-    on.change(next)
+  fn show(next: RoughDesign?) {
+    if next is some(design) { on.change(design) }
   }
 
   fn run(command: Command) {
-    var restored = copy @work
-    @last_typed_in = none
+    history.end_typing()
     match command {
-      :undo => if @history.undo(edit restored) { show(restored) }
-      :redo => if @history.redo(edit restored) { show(restored) }
+      :undo => show(history.step_back())
+      :redo => show(history.step_forward())
       :remove => if not @is_answering and @selected is some(part) { make(:remove(part)) }
       :deselect => (@tool, @selected) = (:select, none)
     }
@@ -105,7 +98,7 @@ pub view Builder(system: System, standard: Standard, answer: Plan, on.change: Wo
         <button
           class="ghost icon end"
           aria-label="Undo"
-          disabled={not @history.can_undo()}
+          disabled={not history.can_undo}
           on.click={run(:undo)}
         >
           <Icon name={icons.undo_2}/>
@@ -113,7 +106,7 @@ pub view Builder(system: System, standard: Standard, answer: Plan, on.change: Wo
         <button
           class="ghost icon"
           aria-label="Redo"
-          disabled={not @history.can_redo()}
+          disabled={not history.can_redo}
           on.click={run(:redo)}
         >
           <Icon name={icons.redo_2}/>
@@ -122,14 +115,14 @@ pub view Builder(system: System, standard: Standard, answer: Plan, on.change: Wo
       if @is_answering {
         <Diagram
           system={system}
-          plan={@work.answer}
+          plan={answer}
           findings={@found}
           is_tickable={true}
           on.change={set_answer(value)}
         />
         <p class="legend" role="status">{hint(:answer, false)}</p>
       } else {
-        shown = if @has_answer { @work.answer } else { Plan {} }
+        shown = if @has_answer { answer } else { Plan {} }
         <Canvas
           system={system}
           shut={shown.shut_valves(system)}
@@ -153,9 +146,9 @@ pub view Builder(system: System, standard: Standard, answer: Plan, on.change: Wo
         </section>
       }
       if @is_answering {
-        <Checklists system={system} plan={@work.answer} on.change={set_answer(value)}/>
+        <Checklists system={system} plan={answer} on.change={set_answer(value)}/>
       }
-      <ReadinessNote system={system} standard={standard} answer={@work.answer}/>
+      <ReadinessNote system={system} standard={standard} answer={answer}/>
       <LooseValves system={system} on.change={make(value)}/>
     </aside>
   </div>

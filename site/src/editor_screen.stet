@@ -191,14 +191,10 @@ view EditorScreen(id: Text) at "/exercises/{id}/edit" in Shell {
         <EarlierWork id={id} saved={work.base} on.found={keep(value)}/>
       }
       <Questions work={work} on.change={keep(value)}/>
-      // It starts over if a colleague saves, even a change that leaves it as it is, since they may
-      // have saved the very step that Undo would take back.
       <Builder
-        key={@latest?.version.revision else 0}
-        system={work.mine.system}
-        standard={work.mine.standard}
-        answer={work.mine.answer}
-        on.change={change(RoughDesign { ..work.mine, system: value.system, answer: value.answer })}
+        design={work.mine}
+        revision={@latest?.version.revision else 0}
+        on.change={change(value)}
       />
     }
   </main>
