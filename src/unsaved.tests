@@ -44,6 +44,10 @@ test "a step that's taken during a slow save is kept as unsaved work" {
       == ["Inlet", "Booster pump", "B"]
     tab.click("Edit")
     expect tab.count(junction("Inlet")) == 1 and tab.count(junction("Outlet")) == 1
+
+    // Her own save isn't pointed out as a colleague's would be.
+    tab.click("Save")
+    expect saved_design(ines, id).system.junctions[3].name == "Outlet"
   })
 }
 

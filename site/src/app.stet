@@ -23,6 +23,6 @@ view ErrorPage(error: CallError) at else in Layout {
   if error.kind is :signed_out and not Server.session_ended {
     <Welcome/>
   } else {
-    <DeadEnd message={error.message}/>
+    <main class="flow narrow"><DeadEnd message={error.message}/></main>
   }
 }

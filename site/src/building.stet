@@ -2,9 +2,8 @@
 import calls
 import ../../share/labels { key_of }
 import ../../share/readiness { pipe_problem }
-import ../../share/system {
-  Column, Junction, Kind, Name, Row, Spot, System, Tag, Valve, max_junctions, max_valves,
-}
+import ../../share/system { Column, Junction, Kind, Name, Row, Spot, System, Tag, Valve }
+import ./rough_design { check_junction_count, check_valve_count }
 
 pub type Part = junction(Int) | valve(Int)
 
@@ -65,10 +64,7 @@ pub fn next_free(system: System, from: Spot, across: Int, down: Int) -> Spot? {
 }
 
 fn new_junction(system: System, id: Int, kind: Kind, spot: Spot) -> Junction {
-  if system.junctions.size >= max_junctions {
-    fail calls.invalid("A system can have up to {max_junctions} junctions.")
-  }
-
+  check_junction_count(system.junctions.size + 1)
   if not is_free(system, spot) { fail calls.invalid("That spot is taken.") }
   name = first_unused(system.junctions.map(it => it.name), number => default_name(kind, number))
   Junction { id, name, kind, spot }
@@ -86,10 +82,7 @@ fn default_name(kind: Kind, number: Int) -> Text {
 
 // The pipe bends whichever way keeps the drawing clear.
 fn new_valve(system: System, id: Int, from: Int, to: Int) -> Valve {
-  if system.valves.size >= max_valves {
-    fail calls.invalid("A system can have up to {max_valves} valves.")
-  }
-
+  check_valve_count(system.valves.size + 1)
   if from == to or system.junction(from) is none or system.junction(to) is none {
     fail calls.invalid("Choose two junctions for the valve to join.")
   }

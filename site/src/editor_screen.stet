@@ -1,48 +1,38 @@
 // Where an instructor writes an exercise.
-import calls { Edit }
 import drafts
 import editing { Draft }
 import form_state
-import json
 import router
-import ../../share/system { Brief, Design, Standard, Title, max_junctions, max_valves }
+import ../../share/system { Standard }
 import ../../src/authoring
-import ../../src/exercises { Exercise }
 import ./builder { Builder }
 import ./earlier_work { EarlierWork, has_earlier_work }
-import ./layout { BackLink, Field, Shell }
+import ./kept_work { KeptWork, text_to_keep }
+import ./layout { BackLink, DeadEnd, Field, Shell }
+import ./overtaken { Obstacle, last_known }
+import ./questions { Questions }
 import ./rough_design { RoughDesign }
+import ./saving { news_refusal, save_as_new, save_over }
 import ./titles { numbered }
 import ./unsaved { UnsavedWork }
-import ./wording { in_words }
 
+// It holds the work, and hands it to the parts that draw and save it. The queries and the draft
+// have to be in one view, since a save reads both again as soon as it's answered.
 view EditorScreen(id: Text) at "/exercises/{id}/edit" in Shell {
   live saved = await Server.authoring.to_edit(id)
   live is_attempted = await Server.authoring.is_attempted(id)
-  live needs_new_draft = @is_attempted or @saved is none
+  live obstacle = Obstacle.of(@saved, @is_attempted)
+  live known = last_known(@saved)
 
-  // If a colleague deletes the exercise, the editor carries on from this.
-  var last_seen = @saved
-  live latest = if @saved is none { @last_seen } else { @saved }
-
-  // The work is one text, and blank while there's none. Autosave would refuse to put back a draft
-  // of the design if one of its rows had gone, and would keep only what had changed.
   var draft = Draft<Text>.blank()
-  live stored = json.try_decode<UnsavedWork>(@draft.text())
-  live work = resumed(@stored, @latest)
+  live kept = KeptWork.read(@draft.text(), @known.exercise?.design)
   var is_copied = false  // If so, it's about to give way to the new draft's screen.
-
-  task remember {
-    restart on @saved
-
-    if @saved is not none { @last_seen = @saved }
-  }
 
   // What's stored follows each colleague's change, so that nothing is asked twice.
   task keep_up {
-    restart on @work
+    restart on @kept.work
 
-    if @work is some(it) { keep(it) }
+    if @kept.work is some(work) { keep(work) }
   }
 
   task warn_of_unsaved_work {
@@ -53,191 +43,128 @@ view EditorScreen(id: Text) at "/exercises/{id}/edit" in Shell {
     )
   }
 
-  fn keep(next: UnsavedWork) {
-    @draft.set(if next.is_empty() { "" } else { json.encode(next) })
+  fn keep(work: UnsavedWork) { @draft.set(text_to_keep(work)) }
+
+  fn current() -> UnsavedWork {
+    @kept.work else panic("its controls are only drawn while there's work")
   }
 
   fn change(mine: RoughDesign) { keep(current().changed_to(mine)) }
 
-  fn current() -> UnsavedWork {
-    @work else panic("its controls are only drawn while there's work")
-  }
-
-  // These two are given the form, which checks the title and the brief.
-  fn save_copy(title: Title, brief: Brief, _draft: Text) -> Text {
-    await Server.authoring.create(design_of(title, brief, current().mine))
-  }
-
-  // Returns what's still unsaved, since the drawing can be changed while this waits.
-  fn save(title: Title, brief: Brief, _draft: Text) -> UnsavedWork {
-    sent = current()
-    design = design_of(title, brief, sent.mine)
-    if sent.has_news or not sent.questions.is_empty() { stop_for_news() }
-    _ = await Server.authoring.save(id, Edit.of(sent.base, design)) catch e {
-      if e.code == "changed_elsewhere" { stop_for_news() }
-      fail e
-    }
-
-    if current().base == design {
-      UnsavedWork.of(design).changed_to(current().mine)
-    } else {
-      current()
-    }
-  }
-
-  fn stop_for_news() {
+  fn point_out_news() {
     keep(UnsavedWork { ..current(), has_news: false })
-    advice = if current().questions.is_empty() { "check it" } else { "choose what to keep," }
-    fail calls.invalid(
-      "That wasn't saved, because this has changed since you opened it. Please {advice} and try again."
-    )
+    fail news_refusal(current())
   }
 
-  <main class="flow" class.narrow={@work is none}>
-    if @work is some(work) {
-      name = numbered(@latest?.number, work.base.title)
-      <title>"Edit {name}"</title>
-      <header>
-        <hgroup>
-          <BackLink href="/exercises/{id}">{name}</BackLink>
-          <h1>"Edit the exercise"</h1>
-        </hgroup>
-        <div class="row actions">
-          <button
-            form="design"
-            type="button"
-            class="ghost"
-            on.click={
-              @draft.set("")
-              router.push("/exercises/{id}")
-            }
-          >
-            "Cancel"
-          </button>
-          <button form="design" class="primary">
-            if @needs_new_draft { "Save as a new draft" } else { "Save" }
-          </button>
-        </div>
-      </header>
-      if @saved is none {
-        <p class="alert warning">
-          "Someone has deleted this exercise. You can save your work as a new draft."
-        </p>
-      } else if @is_attempted {
-        <p class="alert warning">
-          "Someone has attempted this exercise, so it can't be edited. You can save your changes as a new draft."
-        </p>
-      }
+  <main class="flow" class.narrow={@kept.work is none}>
+    if @kept.work is some(work) {
+      name = numbered(@known.exercise?.number, work.base.title)
+      <Heading id={id} name={name} obstacle={@obstacle} on.cancel={@draft.set("")}/>
     } else if not @is_copied {
-      <h1>"There's no such exercise. It may have been deleted."</h1>
-      <a href="/">"Go to the exercises"</a>
+      <DeadEnd message="There's no such exercise. It may have been deleted."/>
     }
+
+    // It's drawn even with no work, since its Autosave is what brings that back.
     <form
       id="design"
       class="design-fields"
       edits={edit @draft}
       key={id}
       on.submit={
-        if @needs_new_draft {
-          copy_id = await save_copy(form)
-          @is_copied = true
-          form.reset()
-          router.push("/exercises/{copy_id}")
-        } else {
-          rest = await save(form)
+        if @obstacle is none {
+          design = await save_over(id, current(), form) else return point_out_news()
+          rest = current().after_saving(design)
           form.reset()
           keep(rest)
           router.push("/exercises/{id}")
+        } else {
+          copy_id = await save_as_new(current(), form)
+          @is_copied = true
+          form.reset()
+          router.push("/exercises/{copy_id}")
         }
       }
     >
-      if @work?.mine is some(mine) {
-        <Field
-          label="Title"
-          name="title"
-          form-value={mine.title}
-          value={mine.title}
-          on.input={change(RoughDesign { ..mine, title: value })}
-          required
-        />
-        <label>
-          "Standard"
-          <select value={mine.standard} on.change={change(RoughDesign { ..mine, standard: value })}>
-            for standard in Standard.all { <option value={standard.name}>{standard.label}</option> }
-          </select>
-        </label>
-        <div>
-          <label>
-            "Brief"
-            <textarea
-              name="brief"
-              form-value={mine.brief}
-              value={mine.brief}
-              on.input={change(RoughDesign { ..mine, brief: value })}
-              placeholder="What's the job, and what else is going on?"
-            ></textarea>
-          </label>
-        </div>
+      if @kept.work?.mine is some(mine) {
+        <DesignFields design={mine} on.change={change(value)}/>
       }
       <drafts.Autosave name="work"/>
     </form>
-    if @stored is none and not @draft.text().is_empty() {
+    if @kept.is_unreadable {
       <p class="alert warning">
         "Your unsaved work couldn't be read, so none of it has been put back."
       </p>
     }
-    if @work is some(work) {
+    if @kept.work is some(work) {
       if work.is_empty() and has_earlier_work() {
         <EarlierWork id={id} saved={work.base} on.found={keep(value)}/>
       }
       <Questions work={work} on.change={keep(value)}/>
       <Builder
         design={work.mine}
-        revision={@latest?.version.revision else 0}
+        revision={@known.exercise?.version.revision else 0}
         on.change={change(value)}
       />
     }
   </main>
 }
 
-// Returns none if there's neither an exercise nor any work on it.
-fn resumed(stored: UnsavedWork?, latest: Exercise?) -> UnsavedWork? {
-  saved = latest?.design else return stored
-  stored?.on_top_of(saved) else UnsavedWork.of(saved)
+// Its buttons belong to the form below it.
+view Heading(id: Text, name: Str, obstacle: Obstacle?, on.cancel) {
+  <title>"Edit {name}"</title>
+  <header>
+    <hgroup>
+      <BackLink href="/exercises/{id}">{name}</BackLink>
+      <h1>"Edit the exercise"</h1>
+    </hgroup>
+    <div class="row actions">
+      <button
+        form="design"
+        type="button"
+        class="ghost"
+        on.click={
+          on.cancel()
+          router.push("/exercises/{id}")
+        }
+      >
+        "Cancel"
+      </button>
+      <button form="design" class="primary">
+        if obstacle is none { "Save" } else { "Save as a new draft" }
+      </button>
+    </div>
+  </header>
+  if obstacle is some(it) { <p class="alert warning">{it.warning()}</p> }
 }
 
-fn design_of(title: Title, brief: Brief, mine: RoughDesign) -> Design {
-  if mine.system.junctions.size > max_junctions {
-    fail calls.invalid("A system can have up to {max_junctions} junctions.")
-  }
-
-  if mine.system.valves.size > max_valves {
-    fail calls.invalid("A system can have up to {max_valves} valves.")
-  }
-
-  Design { title, brief, system: mine.system, standard: mine.standard, answer: mine.answer }
-}
-
-view Questions(work: UnsavedWork, on.change: UnsavedWork) {
-  for question in work.questions key question.detail {
-    <p class="alert warning row question">
-      <span>{question.text}</span>
-      <button class="small" on.click={on.change(work.keeping_mine(question.detail))}>
-        "Keep mine"
-      </button>
-      <button class="small" on.click={on.change(work.using_theirs(question.detail))}>
-        "Use theirs"
-      </button>
-    </p>
-  }
-  if not work.dropped.is_empty() {
-    <p class="alert warning row dropped">
-      <span>
-        "With your changes and someone else's together, {in_words(work.dropped)} can't be in the answer."
-      </span>
-      <button class="small" on.click={on.change(UnsavedWork { ..work, dropped: [] })}>
-        "Dismiss"
-      </button>
-    </p>
-  }
+view DesignFields(design: RoughDesign, on.change: RoughDesign) {
+  <Field
+    label="Title"
+    name="title"
+    form-value={design.title}
+    value={design.title}
+    on.input={on.change(RoughDesign { ..design, title: value })}
+    required
+  />
+  <label>
+    "Standard"
+    <select
+      value={design.standard}
+      on.change={on.change(RoughDesign { ..design, standard: value })}
+    >
+      for standard in Standard.all { <option value={standard.name}>{standard.label}</option> }
+    </select>
+  </label>
+  <div>
+    <label>
+      "Brief"
+      <textarea
+        name="brief"
+        form-value={design.brief}
+        value={design.brief}
+        on.input={on.change(RoughDesign { ..design, brief: value })}
+        placeholder="What's the job, and what else is going on?"
+      ></textarea>
+    </label>
+  </div>
 }

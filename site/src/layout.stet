@@ -89,10 +89,8 @@ pub view BackLink(children: view(), ...a) {
   <a class="back-link" ...><Icon name={icons.chevron_left}/>children()</a>
 }
 
-// Takes the place of a screen that has nothing to show.
+// Goes in a screen that has nothing to show.
 pub view DeadEnd(message: Str) {
-  <main class="flow narrow">
-    <h1>{message}</h1>
-    <a href="/">"Go to the exercises"</a>
-  </main>
+  <h1>{message}</h1>
+  <a href="/">"Go to the exercises"</a>
 }

@@ -77,6 +77,12 @@ pub fn UnsavedWork.on_top_of(self, saved: Design) -> UnsavedWork {
   UnsavedWork { base: saved, mine: together, questions, dropped, has_news: true }
 }
 
+// Returns what's still unsaved, since more steps can be taken while a save is on its way. The
+// instructor's own save isn't news.
+pub fn UnsavedWork.after_saving(self, design: Design) -> UnsavedWork {
+  if @base == design { UnsavedWork.of(design).changed_to(@mine) } else { self }
+}
+
 // A question goes once there's nothing left to choose between.
 pub fn UnsavedWork.changed_to(self, mine: RoughDesign) -> UnsavedWork {
   questions = @questions.filter(it => is_at_odds(mine, RoughDesign.of(@base), it.detail))
