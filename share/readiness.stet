@@ -65,6 +65,14 @@ pub fn solution(system: System, standard: Standard, answer: Plan) -> Plan {
 fn piping_problems(system: System, standard: Standard) -> List<Text> {
   claim if result.is_empty() { has_sound_piping(system, standard) }
 
+  // Once the parts are in place, piping is only refused for one of these two reasons.
+  claim if missing_parts(system).is_empty() and has_sound_vents(system, standard) {
+    result.is_empty()
+      == ((every it in system.junctions { marking.is_supplied(system, [], it.id) })
+        and (standard == :double_block
+          or single_block_outcome(system, tightest_plan(system)) == :passed))
+  }
+
   of_parts = missing_parts(system) + vent_problems(system, standard)
   if not of_parts.is_empty() { return of_parts }
   unconnected = unconnected_parts(system)
