@@ -14,7 +14,7 @@ None.
 ### Exercises
 - Once someone has attempted an exercise, its title, brief, system, standard and answer never change, and it can't be deleted or hidden.
 - Trainees are never set an exercise that can't be passed. Under double block and bleed, the instructor's answer passes it.
-- An exercise that trainees can see has a number, which is the same for everyone. It never changes, and never goes to another exercise, even after a deletion.
+- An exercise that trainees can see has a number, which is the same for everyone. It never changes, and never goes to another exercise, even after a deletion. README.md gives the one exception, which is a restored backup.
 - Saving never removes or changes what a colleague has saved, unless the instructor changed that very thing or chose to keep their own.
 - Undo and Redo only ever affect the instructor's own steps.
 - An instructor's unsaved work outlasts leaving, reloading and whatever others do to its exercise, and they're told of any part that couldn't be kept.

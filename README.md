@@ -1,21 +1,29 @@
 # Paper Isolation Practice
 
-A web app for offshore maintenance trainees. An instructor draws an invented pipe system, and names its pressure sources, the pump to be repaired and the equipment that has to stay supplied. Trainees tick the valves that they'd close and submit the plan. The app traces every open route to the pump, and lists the equipment that's cut off needlessly. An exercise asks for either a single block or double block and bleed. Under the second, trainees also tick the bleeds that they'd open, the drawing shows what's live, bled and shut in, and losses are compared with the instructor's own answer. Instructors see every attempt and comment on it. Each exercise gets a number when it's first opened, as in "3. Diesel transfer". It's for the classroom, and not for planning real isolations.
+This is a web app in which offshore maintenance trainees practice isolating a pump for repair. It's for the classroom, and not for planning real isolations.
 
-NOTES.md has the rules, who may do what, and any open questions about SPEC.md.
+An instructor draws an invented pipe system, and names its pressure sources, the pump and the equipment that has to stay supplied. A trainee ticks the valves that they'd close and submits the plan. The app marks it, traces every route by which pressure could still reach the pump, and lists any equipment that was cut off needlessly. Instructors see every attempt and can comment on it, while trainees see only their own.
 
-## Starting it
-It needs Stet, and Node 22.15 or later.
+An exercise asks for either a single block, or double block and bleed. Under the second, trainees also tick the bleeds that they'd open. NOTES.md has the rules in full.
 
-    ADMIN_EMAIL=you@example.com ADMIN_PASSWORD=choose-a-long-one stet run --watch
+## From starting the server to a marked plan
+You need Stet, and Node 22.15 or later. Start the server from this folder, and wait until it prints `ready 8080`.
 
-Open http://127.0.0.1:8081, sign in as that admin, press **Add samples**, and open one to trainees. Invite trainees and instructors under **People**, since nobody can make an account for themselves. Each is mailed a link to choose a password, and `stet run` prints the mail. Admins give out roles, and can demote or disable each other.
+    ADMIN_EMAIL=ines@example.com ADMIN_PASSWORD=choose-a-long-one stet run
 
-The Export line sample is double block and bleed. To build another, choose that **Standard** in the editor, place vents and join each by one valve, and give your plan with the **Answer** tool.
+1. Open http://127.0.0.1:8080, and sign in with that email address and password. You're an admin, who can do all that an instructor can.
+2. Press **Add samples**, choose **Cooling water booster**, and press **Open to trainees**.
+3. Under **People**, enter the name Ann and the address ann@example.com, and press **Invite**. No mail is set up, so the server prints her invitation, with a link that begins `http://127.0.0.1:8080/reset#`.
+4. Press **Sign out**, and open that link. Enter a password, and press **Set password** and then **Sign in with it**. Sign in as ann@example.com.
+5. Choose **1. Cooling water booster**, tick V2, and press **Submit plan**. The verdict is "Not safe to start work", and the drawing traces the route that's still open:
 
-    stet prove --thorough             # proves the claims
-    stet test --thorough --scripts    # runs the tests, some of them in Chromium
-    stet accept                       # records the saved types, after they change
+       Cooling header → V1 → A → V5 → C → V6 → B → V3 → Booster pump
+
+6. Press **Revise this plan**, tick V3 as well, and submit it. The verdict is now "This plan passes".
+
+To build an exercise of your own, sign in as the admin and press **New exercise**. For double block and bleed, choose that **Standard**, join each vent by one valve, and give your own plan with the **Answer** tool. The Export line sample shows how that looks.
+
+Nobody can make an account for themselves. Instructors invite trainees, and admins also give out roles. Any admin can demote or disable another.
 
 ## Known limits
 The owner has accepted these.
@@ -28,83 +36,38 @@ The owner has accepted these.
 - A junction can't be dragged by touch, though the arrow buttons move it.
 
 ## What's proved
-The proofs cover what the server saves and sends, and the calculations that the page draws from. They don't cover the screens. So it's only tested that a screen sends the ticks that it shows, uses the right exercise and attempt, and words and draws the results rightly. The proofs about the server take Stet's store to work as it says, and the ranks in src/roles.stet to be right.
+These hold for every input. They cover the server and the calculations that the page draws from, but not the screens, and they take Stet's store and sign-in to work as they say.
 
-**Marking and tracing,** for every system and plan. Each calculation finishes without a panic, given enough memory. How long it takes is only tested, on the largest system.
-- A plan passes single block exactly when no open route joins a source to the pump, and an open route joins each piece of essential equipment to a source. A plan that passes has a barrier of ticked, working valves between the sources and the pump.
-- Under double block and bleed, a plan's result is the first of the six in NOTES.md that applies. If it passes, the pump is bled, and every way from a source to the pump crosses two closed valves with a bled junction between them.
-- A junction is found to be under pressure exactly when an open route joins it to a source. Under double block and bleed, each is live, bled or shut in just as NOTES.md defines those, and the bleed of every live vent is found.
-- "Bleed under pressure", "Single barrier" and "Not bled" each come with exactly the valves, or the pump, that cause them.
-- Unless one route has been chosen, the traced pipes are exactly those on an open route to the pump, however many routes there are. The sources that are named are exactly those at which such a route begins, each once.
-- At least one route is listed exactly when a plan leaves the pump live. Each is open, leads from a source to the pump, and passes no junction twice and no second source. None is left out, unless 12 are listed and the list says that there are more. It's only tested that the shortest come first, that none is listed twice, and that there really are more when it says so.
-- Under single block, cut-off equipment is called needless exactly when some plan that isolates the pump would keep it supplied, provided that the pump can be isolated at all.
-- Under double block and bleed, cut-off equipment is called needless exactly when the instructor's answer keeps it supplied. The server's list of that equipment is proved right, and so is the comparison with it. It's only tested that the screens use that list, or none while a draft's answer fails.
+- **Marking.** Every plan gets the result that the rules in NOTES.md give it. A pass has closed valves between the sources and the pump, and under double block and bleed it has two on every way in, with a bled junction between them.
+- **Tracing.** Every listed route is open, and none is left out unless 12 are listed and the list says that there are more. The pipes that are traced, the pressure at each junction and the valves that are blamed for a result are exactly the right ones.
+- **Losses.** Cut-off equipment is called needless exactly when it could have been kept. Under single block that means by some plan that isolates the pump, if there is one, and under double block and bleed it means by the instructor's answer.
+- **Exercises.** Only instructors and admins change an exercise. One that's opened from a draft, or edited after that, can be passed, and not by ticking nothing. Once it's attempted, it isn't edited, hidden or deleted. Its number never changes or goes to another.
+- **Attempts.** An attempt is a trainee's own, holds just what they sent, and has the result that it earns. It's refused unless it comes with the exercise's current revision, and it's never changed or deleted. Nobody rewords a comment, and only its author deletes it.
+- **Privacy.** In the calls that src/privacy.stet lists, what a trainee is told doesn't depend on other people's attempts or on drafts. Of an instructor's answer, they learn only which equipment it keeps supplied, and that the exercise has been edited. That proof says nothing of timing, panics or what stays in a browser.
+- **Two instructors.** Merging one's unsaved work with another's save keeps each change that only one of them made to the title, the brief, the standard or a part. A colleague's change to those never gives way without a question.
+- **Accounts.** A request to join is always refused, and nothing uses Stet's ways of signing up.
 
-**Exercises that are ready for trainees**
-- A ready exercise can be passed, and not by ticking nothing. Under double block and bleed, the instructor's answer passes it.
-- Each of its vents has one valve, no bleed is stuck, and it has no vent if it's single block.
-- A single block system is only called unsolvable if no plan passes it, or a junction is joined to no source. The other checks on an exercise's parts, names and drawing are only tested.
-
-**Two instructors' changes,** when one's unsaved work is put on top of what the other has saved since:
-- Whatever the first hasn't changed is as the colleague saved it, and whatever only the first has changed is as they left it. That goes for the title, the brief, the standard, each junction and valve, and each thing about a part that both still have. A part that the first had changed is still there if the colleague has removed it.
-- Unless a question is left to answer, every change that the colleague made to those stands.
-- The colleague's answer closes the same valves, as far as they can still be worked, unless the first has changed which of their own working valves it closes. The same goes for its bleeds.
-- It's only tested that a clash over the answer is asked about, that a dropped tick is named, and what "Keep mine" and "Use theirs" do. So is the editor's part: storing the work, stopping a Save, and Undo.
-
-**Every change to the saved data.** Each of these is also checked as the change is made.
-- Only an instructor or an admin changes an exercise. It's ready whenever it stops being a draft, and whenever it's edited after that. Closing and reopening don't check it again, since an earlier release asked less of names and tags.
-- A saved answer closes only working valves that aren't bleeds, and opens only working bleeds.
-- An exercise's revision goes up whenever its title, brief, system, standard or answer changes, and never goes down.
-- Once an exercise has an attempt, those five things stay as they are, and it isn't deleted or made a draft.
-- An attempt is a trainee's own, is made while its exercise is open, and is never changed or deleted.
-- Each trainee's attempts at an exercise are numbered from 1, with no gaps, and none is added after the 100th.
-- An attempt closes only working valves of its own system, opens only its bleeds, and has the result that its plan earns under its exercise's standard.
-- A comment is an instructor's own and is on a real attempt. Nobody rewords it, and only its author deletes it.
-
-Data that an earlier release saved is outside those proofs. So the server checks the saved attempts' numbers, valves, bleeds, results, owners and exercises as it starts, and doesn't start if one is wrong. That only an instructor can set someone else's name is checked at each change, and isn't proved.
-
-**Exercise numbers**
-- An exercise has a number from the moment that trainees can first see it. A new number is the next one, and never goes to a draft.
-- A number is never changed, and never goes to another exercise, even after a deletion. That doesn't hold across restoring a backup, which gives out again any numbers that were issued after it was taken.
-- Numbering an earlier release's exercises gives one to each that's open or closed. That they go oldest first is only tested.
-- An exercise's screen is sent its saved number, whoever asks. The numbers on the cards and in the tables, and their order, are only tested.
-
-**Submitting a plan,** unless the call panics:
-- An exercise is sent with its revision, and a plan is refused unless it comes with the current one. That the page sends back the revision that it drew is only tested.
-- Otherwise a trainee's plan is always taken if the exercise is open, they have an attempt left, and the plan closes only working valves that aren't bleeds and opens only bleeds. Their reasoning has to fit in 1,000 characters.
-- What's saved is just the valves, the bleeds and the reasoning that were sent.
-
-**Accounts**
-- A request to join is always refused before a code is mailed or an account is added, and nothing else uses Stet's ways of signing up. That only an instructor or an admin can invite is only tested.
-- The two queries that a trainee can call for email addresses, `account.email_of` and `account.emails`, give them none. That no other reply holds one is only tested.
-
-**What a trainee can learn from the server** (src/privacy.stet). This covers every reply and refusal about exercises, attempts, comments and progress, including their counts and order. It covers submitting, marking a comment as read and deleting one, as well as reading.
-- Other people's attempts make no difference to what a trainee is told. Nor do the comments on those, or whether they've been read.
-- Drafts make no difference either. But an exercise that goes back to draft keeps its number, so a trainee may see a gap, as they would after a deletion.
-- All that a trainee can learn of an instructor's answer is which equipment it keeps supplied. They can also tell that an exercise has been edited, which includes saving a new answer.
-- Only an attempt's own trainee, an instructor or an admin can be shown what's inside it or its comments. The compiler checks that every export has to go through `access.readable` for that.
-
-That proof has limits:
-- It covers the exports that privacy.stet lists, so a new one isn't covered until it's added.
-- It takes sign-in's word for who is calling, and relies on Stet to keep trainees out of the exports that take `Staff`, such as `comments.add`.
-- It says nothing of panics, of how long a reply takes, or of when a page is told to refresh.
-- It says nothing of what stays in a browser. An unsubmitted plan is still stored there after signing out. So is an instructor's unsaved work, which holds the whole exercise, with its answer. The next person at that computer could read it with the browser's developer tools.
+Data that an earlier release saved is outside these proofs, so the server checks the saved attempts as it starts, and doesn't start if one is wrong.
 
 ## What's only tested
-- Everything that the page draws, including the drawings and the editor, and that the editor drops a valve from the answer once it can't be worked. The room for a name is estimated from a very wide font, and measured in Chromium.
-- That an unsubmitted plan outlasts leaving its screen, and that the editor's work outlasts what others do to its exercise. src/unsaved.tests tries that with the editor open, reloaded, left and closed.
-- That only "Submit plan" makes an attempt, which is tried with Enter and Space on each of the planner's controls.
-- That characters which show nothing don't make a name or a tag, or tell two apart. That's tried with each one that Unicode calls invisible.
-- That the lists, the figures and the class table are right, and that a permitted call succeeds, apart from submitting. src/model.tests compares those with plain lists over generated lessons, which include restarts and out-of-date screens.
-- That data from before double block and bleed opens, and shows what it did. src/upgrade.tests starts on a small store that the release before it saved, in test/before_bleeds/. It does the same for data from before exercises had numbers, in test/before_numbers/, for an open exercise with an invisible character in a tag, in test/before_invisible/, and for unsaved work that a browser stored, in test/before_merging/.
-- Accounts, roles and mail, and what happens in races, crashes and lost replies.
+- Everything that the screens show and send is only tested. That includes the drawings, the editor, Undo, the questions about a clash, and keeping unsaved work in the browser.
+- So are the order of the routes, that none is listed twice, and the checks on an exercise's names and drawing.
+- So are the lists, the figures and the class table, which are compared with a plain model over generated lessons.
+- So are invitations, roles, mail, and keeping email addresses out of a trainee's replies.
+- So are races, crashes, lost replies, the largest system, and opening what earlier releases saved.
 
-Marking, tracing and losses are also compared with a slow search of every route, on generated systems, and double block and bleed with a plain model of its own. So is the merge of two instructors' work. src/privacy.tests tries the secrets above on the whole server, through sign-in and with every export.
+Marking, tracing, losses and the merge are also compared with slow, plain models on generated inputs.
 
 ## The code
-- share/ has the model of a system, and all the reasoning about it. Start with marking.stet. The server marks with it, and the page draws from it.
-- src/ is the server. state.stet and rules.stet have the saved data and its rules, access.stet says who may see what, and privacy.stet proves what trainees can't. numbering.stet gives out the exercises' numbers. Its .tests files play scenes, with a tab for each person.
-- site/ is the page, which starts in site/src/app.stet. unsaved.stet has the editor's unsaved work, which merging.stet and clashes.stet put together with a colleague's.
+- share/ has the model of a system and all the reasoning about it, so start with marking.stet there. The server marks with it, and the page draws from it.
+- src/ is the server. state.stet and rules.stet have the saved data and its rules, and access.stet says who may see what. The .tests files there play scenes with a tab for each person, and share the helpers in src/testing/.
+- site/ is the page, which starts in site/src/app.stet. AGENTS.md has a map of the editor.
+
+These commands check a change. The last is only needed if it changed a type that's saved.
+
+    stet prove --thorough
+    stet test --thorough --scripts
+    stet accept
 
 The page uses Stet's look, data tables, zoomable frame, undo history, dialogs, tabs, toasts, shortcuts and icons. It leaves out the zoomable frame on the editor's grid, where a drag moves a junction, and panes, since the side panel goes under the drawing on a phone. It leaves out MultiSelect too, since trainees need to see the valves that they haven't ticked. The People screen is the starter's list. The editor stores its work with Stet's Autosave, but has its own merge, since Autosave won't put back a draft once a row that it changed has gone.
 
