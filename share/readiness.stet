@@ -33,8 +33,7 @@ pub fn Readiness.of(system: System, standard: Standard, answer: Plan) -> Readine
 
   problems = piping_problems(system, standard) + naming_problems(system) + drawing_problems(system)
   if not problems.is_empty() { return :unfinished(problems) }
-  prove standard == :double_block or system.ids_of(:vent).is_empty()
-  proof marking.a_pass_opens_a_bleed(system, Plan {})
+  proof ticking_nothing_fails(system, standard)
   if standard == :single_block { return :ready }
   match outcome(system, standard, answer) {
     :passed => :ready
@@ -83,15 +82,6 @@ fn piping_problems(system: System, standard: Standard) -> List<Text> {
   }
 }
 
-spec fn has_sound_piping(system: System, standard: Standard) -> Bool {
-  has_sound_vents(system, standard)
-    and not system.ids_of(:pump).is_empty()
-    and single_block_outcome(system, []) == :unsafe
-    and if standard == :single_block {
-      single_block_outcome(system, tightest_plan(system)) == :passed
-    }
-}
-
 pub fn missing_parts(system: System) -> List<Text> {
   var found = List<Text>()
   if system.ids_of(:source).is_empty() { found.push("Add a pressure source.") }
@@ -118,12 +108,6 @@ fn vent_problems(system: System, standard: Standard) -> List<Text> {
   stuck = system.valves.filter(it => it.is_stuck_open and system.is_bleed(it))
   misjoined.map(it => "{it.name} is a vent, so it needs exactly one valve.")
     + stuck.map(it => "{it.tag} is a bleed, so it can't be stuck open.")
-}
-
-spec fn has_sound_vents(system: System, standard: Standard) -> Bool {
-  (every it in system.junctions {
-    if it.kind == :vent { standard == :double_block and system.valve_count(it.id) == 1 }
-  }) and every it in system.valves { not (system.is_bleed(it) and it.is_stuck_open) }
 }
 
 fn unconnected_parts(system: System) -> List<Text> {
@@ -213,4 +197,31 @@ pub fn pipe_problem(system: System, valve: Valve, others: [Valve]) -> Text? {
   }
 
   none
+}
+
+// ## Proofs
+
+spec fn has_sound_vents(system: System, standard: Standard) -> Bool {
+  (every it in system.junctions {
+    if it.kind == :vent { standard == :double_block and system.valve_count(it.id) == 1 }
+  }) and every it in system.valves { not (system.is_bleed(it) and it.is_stuck_open) }
+}
+
+spec fn has_sound_piping(system: System, standard: Standard) -> Bool {
+  has_sound_vents(system, standard)
+    and not system.ids_of(:pump).is_empty()
+    and single_block_outcome(system, []) == :unsafe
+    and if standard == :single_block {
+      single_block_outcome(system, tightest_plan(system)) == :passed
+    }
+}
+
+proof fn ticking_nothing_fails(system: System, standard: Standard) {
+  require has_sound_piping(system, standard)
+  claim outcome(system, standard, Plan {}) != :passed
+  claim if standard == :single_block { outcome(system, :single_block, Plan {}) == :unsafe }
+
+  prove standard == :double_block or system.ids_of(:vent).is_empty()
+
+  marking.a_pass_opens_a_bleed(system, Plan {})
 }

@@ -34,7 +34,12 @@ export mutation duplicate(staff: Staff, edit db: State, edit tx: Tx, id: Text) -
 export mutation add_samples(_: Staff, edit db: State, edit tx: Tx) -> Int {
   titles = db.exercises.all().map(row => row.value().design.title)
   missing = samples.all().filter(sample => not titles.has(sample.title))
-  for sample in missing { _ = add_draft(edit db, edit tx, sample) }
+  for sample in missing {
+    invariant only_adds_drafts(old db, db)
+
+    _ = add_draft(edit db, edit tx, sample)
+  }
+
   missing.size
 }
 
@@ -80,6 +85,16 @@ fn add_draft(edit db: State, edit tx: Tx, design: Design) -> Text {
   id = tx.new_id()
   db.exercises.insert(id, Exercise { design: with_possible_answer(design) })
   id
+}
+
+spec fn only_adds_drafts(before: State, after: State) -> Bool {
+  every id: Text {
+    identical(after.exercises.row(id), before.exercises.row(id))
+      or (before.exercises.row(id) is none
+        and after.exercises.row(id) is some(added)
+        and added.status == :draft
+        and added.design.answer.is_possible(added.design.system))
+  }
 }
 
 // The editor does this too, but a colleague's change to the system may have been merged in since.
