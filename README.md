@@ -36,12 +36,12 @@ The owner has accepted these.
 - A junction can't be dragged by touch, though the arrow buttons move it.
 
 ## What's proved
-These hold for every input. They cover the server and the calculations that the page draws from, but not the screens, and they take Stet's store and sign-in to work as they say.
+These hold for every input. They cover the server and the calculations that the page draws from, but not the screens, and they assume that Stet's store and sign-in, and the ranks in src/roles.stet, are right.
 
 - **Marking.** Every plan gets the result that the rules in NOTES.md give it. A pass has closed valves between the sources and the pump, and under double block and bleed it has two on every way in, with a bled junction between them.
-- **Tracing.** Every listed route is open, and none is left out unless 12 are listed and the list says that there are more. The pipes that are traced, the pressure at each junction and the valves that are blamed for a result are exactly the right ones.
+- **Tracing.** Every listed route is open, and none is left out unless 12 are listed and the list says that there are more. The app finds exactly the pipes that are on an open route, the pressure at each junction, and the valves that cause a result.
 - **Losses.** Cut-off equipment is called needless exactly when it could have been kept. Under single block that means by some plan that isolates the pump, if there is one, and under double block and bleed it means by the instructor's answer.
-- **Exercises.** Only instructors and admins change an exercise. One that's opened from a draft, or edited after that, can be passed, and not by ticking nothing. Once it's attempted, it isn't edited, hidden or deleted. Its number never changes or goes to another.
+- **Exercises.** Only instructors and admins change an exercise. One that's opened from a draft, or edited after that, can be passed, and not by ticking nothing. Once it's attempted, it isn't edited, hidden or deleted. Its number never changes or goes to another, unless a backup is restored.
 - **Attempts.** An attempt is a trainee's own, holds just what they sent, and has the result that it earns. It's refused unless it comes with the exercise's current revision, and it's never changed or deleted. Nobody rewords a comment, and only its author deletes it.
 - **Privacy.** In the calls that src/privacy.stet lists, what a trainee is told doesn't depend on other people's attempts or on drafts. Of an instructor's answer, they learn only which equipment it keeps supplied, and that the exercise has been edited. That proof says nothing of timing, panics or what stays in a browser.
 - **Two instructors.** Merging one's unsaved work with another's save keeps each change that only one of them made to the title, the brief, the standard or a part. A colleague's change to those never gives way without a question.
